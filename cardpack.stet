@@ -1,0 +1,3 @@
+// Packs trading-card collections without paying for the order of their cards.
+
+pub module
