@@ -1,0 +1,87 @@
+// How likely each 32-bit symbol is, and how to code one in about log2(1 / likelihood) bits.
+//
+// There are 2^32 slots. Each known symbol owns a run of them, in ascending order of symbol, and is
+// coded as one of its slots. The slots left at the end are an escape, after which any other symbol
+// is spelled out.
+import ./ans { Stack }
+
+const slot_count = ans.max_range
+
+// A run of slots, and the symbol that owns it.
+type Span { symbol: u32, start: u32, size: u32 }
+
+pub type Distribution { spans: List<Span>, by_symbol: Map<u32, Span>, escape_start: u32 }
+
+// Makes each symbol as likely as it was frequent. This uses only integers, so that every machine
+// gets the same answer.
+pub fn Distribution.of_counts(counts: Map<u32, Int>) -> Distribution {
+  require counts.size < slot_count, counts.all((_, count) => count > 0)
+
+  // Symbols that were seen just once show how often a new one turns up (the Good-Turing estimate).
+  escapes = 1 + counts.count((_, count) => count == 1)
+  total = i128(counts.values().sum()) + escapes
+
+  // One slot is set aside for each symbol and for the escape, so that rounding leaves none empty.
+  shared_slots = slot_count - counts.size - 1
+  var spans = List<Span>(), start = u32(0)
+  for symbol in counts.keys().sorted() {
+    size = u32(1 + i128(counts[symbol]) * shared_slots / total)
+    spans.push(Span { symbol, start, size })
+    start += size
+  }
+
+  Distribution.of_spans(spans, start)
+}
+
+fn Distribution.of_spans(take spans: List<Span>, escape_start: u32) -> Distribution {
+  by_symbol = Map.of(spans, span => (span.symbol, span))
+  Distribution { spans, by_symbol, escape_start }
+}
+
+pub inline fn Distribution.push(self, edit stack: Stack, symbol: u32) {
+  if @by_symbol.get(symbol) is some(span) {
+    push_slot(edit stack, span.start, span.size)
+  } else {
+    push_spelled_out(edit stack, symbol)
+    push_slot(edit stack, @escape_start, slot_count - @escape_start)
+  }
+}
+
+pub inline fn Distribution.pop(self, edit stack: Stack) -> u32 {
+  slot = stack.pop(slot_count)
+  if slot >= @escape_start {
+    stack.push(slot - @escape_start, slot_count - @escape_start)
+    return pop_spelled_out(edit stack)
+  }
+
+  span = @spans[@spans.partition_point(span => span.start <= slot) - 1]
+  stack.push(slot - span.start, span.size)
+  span.symbol
+}
+
+// Any slot of the run would do, so the stack chooses, which takes log2(size) bits off it.
+inline fn push_slot(edit stack: Stack, start: u32, size: ans.Range) {
+  offset = stack.pop(size)
+  stack.push(start + offset, slot_count)
+}
+
+// A symbol has from 0 to 32 significant bits.
+const width_count = 33
+
+// Pushes the bits below the symbol's highest 1, and then its width, so small symbols cost less.
+fn push_spelled_out(edit stack: Stack, symbol: u32) {
+  width = u64(symbol).bit_width()
+  if width > 0 {
+    highest_bit = 1 << (width - 1)
+    stack.push(symbol - highest_bit, highest_bit)
+  }
+
+  stack.push(width, width_count)
+}
+
+fn pop_spelled_out(edit stack: Stack) -> u32 {
+  width = stack.pop(width_count)
+  if width == 0 { return 0 }
+  highest_bit = 1 << (width - 1)
+  u32(highest_bit + stack.pop(highest_bit))
+}

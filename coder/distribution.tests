@@ -1,0 +1,52 @@
+// Counts as large as 2^40 make some symbols far rarer than one in 2^32.
+type Count = Int where 1 <= it <= 1 << 40
+
+fn of_pairs(pairs: [(u32, Count)]) -> Distribution {
+  Distribution.of_counts(Map.of(pairs, ((symbol, count)) => (symbol, Int(count))))
+}
+
+fn bytes_for(distribution: Distribution, symbols: [u32]) -> Size {
+  var stack = Stack.new(), bytes = List<u8>()
+  for symbol in symbols { distribution.push(edit stack, symbol) }
+  stack.write(edit bytes)
+  bytes.size
+}
+
+fn expect_round_trip(distribution: Distribution, symbols: [u32]) {
+  var stack = Stack.new()
+  for symbol in symbols { distribution.push(edit stack, symbol) }
+  for symbol in reverse symbols { expect distribution.pop(edit stack) == symbol }
+  expect stack.is_empty()
+}
+
+test "slots are shared out by count, with some left for the escape" {
+  distribution = of_pairs([(9, 2), (4, 5)])
+  expect distribution.spans == [
+    Span { symbol: 4, start: 0, size: 0x9fff_ffff },
+    Span { symbol: 9, start: 0x9fff_ffff, size: 0x4000_0000 },
+  ]
+  expect distribution.escape_start == 0xdfff_ffff
+}
+
+test "known and unknown symbols come back" (pairs: List<(u32, Count)>, others: List<u32>) {
+  expect_round_trip(of_pairs(pairs), pairs.map(pair => pair.0) + others)
+}
+
+test "a symbol that's one in a trillion comes back" {
+  expect_round_trip(of_pairs([(0, 1), (1, 1 << 40), (2, 1)]), [0, 1, 2, 3, 1, 1, 2, 0])
+}
+
+test "a symbol of any width can be spelled out" {
+  for width in 0..32 {
+    lowest = u32(1) << width
+    expect_round_trip(of_pairs([]), [lowest - 1, lowest, lowest + (lowest - 1)])
+  }
+}
+
+test "a symbol costs log2(1 / likelihood) bits" {
+  // These take 1, 2 and 2 bits.
+  distribution = of_pairs([(10, 2 << 30), (20, 1 << 30), (30, 1 << 30)])
+  bits = 800 * (1 + 2 + 2)
+  symbols = List.filled_by(3 * 800, i => u32(10 + 10 * (i % 3)))
+  expect bits / 8 <= bytes_for(distribution, symbols) <= bits / 8 + 8
+}
