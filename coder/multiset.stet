@@ -1,0 +1,44 @@
+// Codes cards without their order, by bits-back coding (Severo and others, "Compressing Multisets
+// with Large Alphabets").
+//
+// The encoder has to take the cards in some order, and any will do. So it pops a choice off the
+// stack to pick each one, which makes the stack smaller. The decoder sees which card came next,
+// works out the choice, and pushes it back. For n cards with c1, c2… copies of each, that saves
+// log2(n! / (c1! c2! …)) bits, which is all that their order could have said.
+import sorted/numbers
+import ./ans { Stack }
+import ./distribution { Distribution }
+import ./pile { Pile }
+import ./tally { Tally }
+
+// The caller has to record how many cards there are.
+pub fn push(edit stack: Stack, popularity: Distribution, cards: [u32]) {
+  // Nothing below looks at the cards as they came, so their order can't affect the result.
+  var sorted_cards = copy cards
+  numbers.sort_u32s(edit sorted_cards)
+
+  var pile = Pile.new(sorted_cards)
+  for left in reverse 1..=cards.size {
+    draw = pile.draw(stack.pop(left))
+
+    // The decoder can't tell copies apart, so the choice among them goes back on the stack.
+    stack.push(draw.which, draw.copies)
+    popularity.push(edit stack, draw.card)
+  }
+}
+
+// Runs the steps of `push` backward, and returns the cards in ascending order.
+pub fn pop(edit stack: Stack, popularity: Distribution, size: u32) -> List<u32> {
+  var cards = List<u32>(), tally = Tally.new()
+  for left in 1..=Int(size) {
+    card = popularity.pop(edit stack)
+    cards.push(card)
+
+    run = tally.add(card)
+    which = stack.pop(run.copies)
+    stack.push(run.start + which, left)
+  }
+
+  numbers.sort_u32s(edit cards)
+  cards
+}
