@@ -1,0 +1,74 @@
+// The wrapping that shows whether stored bytes are whole. Its numbers are little-endian.
+//
+//   4 bytes  a tag, which says what the body is and in which version of the format
+//   8 bytes  the size of the body
+//   …        the body
+//   4 bytes  the CRC-32C of everything before it
+import crc
+import ./refusal { Refusal }
+
+must only panic explicitly
+
+const header_size = 12
+const checksum_size = 4
+
+pub fn seal(tag: u32, body: [u8]) -> List<u8> {
+  claim is_sealed(result, tag) and body_of(result) == body
+
+  var bytes = List<u8>()
+  bytes.put_le32(tag)
+  bytes.put_le64(u64(body.size))
+  bytes.extend(body)
+  bytes.put_le32(crc.crc32c(0, bytes))
+  bytes
+}
+
+// Returns the body.
+pub fn open(tag: u32, bytes: [u8]) -> [u8] fails Refusal {
+  claim succeeds == is_sealed(bytes, tag)
+  claim if succeeds { result == body_of(bytes) }
+
+  if bytes.le32(0) is some(found) and found != tag { fail :wrong_format }
+  end = bytes.size - checksum_size
+  if end < header_size { fail :truncated }
+
+  stated_size = bytes.load_le64(4)
+  body = bytes[header_size..end]
+  if stated_size > u64(body.size) { fail :truncated }
+  if stated_size < u64(body.size) { fail :damaged }
+  if bytes.load_le32(end) != crc.crc32c(0, bytes[..end]) { fail :damaged }
+  body
+}
+
+// The rest of this file is only for the proofs.
+
+pub spec fn is_sealed(bytes: [u8], tag: u32) -> Bool {
+  bytes.size >= 16
+    and bytes.load_le32(0) == tag
+    and bytes.load_le64(4) == bytes.size - 16
+    and bytes.load_le32(bytes.size - 4) == crc.crc32c_of(0, bytes[..bytes.size - 4])
+}
+
+pub spec fn body_of(bytes: [u8]) -> [u8] {
+  if bytes.size >= 16 { bytes[12..bytes.size - 4] } else { [] }
+}
+
+pub proof fn cutting_breaks_the_seal(bytes: [u8], tag: u32, size: Int) {
+  require is_sealed(bytes, tag), 0 <= size < bytes.size
+
+  claim not is_sealed(bytes[..size], tag)
+}
+
+pub proof fn changing_a_byte_breaks_the_seal(bytes: [u8], tag: u32, at: Int, byte: u8) {
+  require is_sealed(bytes, tag), 0 <= at < bytes.size, byte != bytes[at]
+
+  claim not is_sealed(bytes.with_item_at(at, byte), tag)
+
+  end = bytes.size - 4
+  if at < end {
+    crc.crc32c_shows_change(0, bytes[..end], at, byte)
+    prove bytes.with_item_at(at, byte)[..end] == bytes[..end].with_item_at(at, byte)
+  } else {
+    prove bytes.with_item_at(at, byte)[..end] == bytes[..end]
+  }
+}
