@@ -3,6 +3,7 @@
 // There are 2^32 slots. Each known symbol owns a run of them, in ascending order of symbol, and is
 // coded as one of its slots. The slots left at the end are an escape, after which any other symbol
 // is spelled out.
+import leb128
 import ./ans { Stack }
 
 const slot_count = ans.max_range
@@ -37,6 +38,36 @@ fn Distribution.of_spans(take spans: List<Span>, escape_start: u32) -> Distribut
   by_symbol = Map.of(spans, span => (span.symbol, span))
   Distribution { spans, by_symbol, escape_start }
 }
+
+// Appends varints: the number of known symbols, and then for each one, how many symbols were
+// skipped before it and how many slots it has.
+pub fn Distribution.write(self, edit output: List<u8>) {
+  leb128.put(edit output, u64(@spans.size))
+  var next_symbol = 0
+  for span in @spans {
+    leb128.put(edit output, u64(span.symbol - next_symbol))
+    leb128.put(edit output, span.size)
+    next_symbol = Int(span.symbol) + 1
+  }
+}
+
+// Reads what `write` wrote at `at`, and moves past it. Returns none unless every symbol, and the
+// escape, has a slot.
+pub fn Distribution.read(bytes: [u8], edit at: Int) -> Distribution? {
+  var spans = List<Span>(), next_symbol = 0, start = u32(0)
+  for _ in 0..try read_u32(bytes, edit at) {
+    symbol = try u32.of(next_symbol + try read_u32(bytes, edit at))
+    size = try read_u32(bytes, edit at)
+    if size == 0 { return none }
+    spans.push(Span { symbol, start, size })
+    next_symbol = Int(symbol) + 1
+    start = try start.checked_add(size)
+  }
+
+  Distribution.of_spans(spans, start)
+}
+
+fn read_u32(bytes: [u8], edit at: Int) -> u32? { u32.of(try leb128.read(bytes, edit at)) }
 
 pub inline fn Distribution.push(self, edit stack: Stack, symbol: u32) {
   if @by_symbol.get(symbol) is some(span) {

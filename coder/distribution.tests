@@ -50,3 +50,24 @@ test "a symbol costs log2(1 / likelihood) bits" {
   symbols = List.filled_by(3 * 800, i => u32(10 + 10 * (i % 3)))
   expect bits / 8 <= bytes_for(distribution, symbols) <= bits / 8 + 8
 }
+
+fn read_varints(numbers: [Int]) -> Distribution? {
+  var bytes = List<u8>(), at = 0
+  for number in numbers { leb128.put(edit bytes, u64(number)) }
+  Distribution.read(bytes, edit at)
+}
+
+test "a distribution reads back as it was written" (pairs: List<(u32, Count)>) {
+  var bytes = List<u8>(), at = 0
+  of_pairs(pairs).write(edit bytes)
+  expect Distribution.read(bytes, edit at) == of_pairs(pairs) and at == bytes.size
+}
+
+test "an impossible distribution is refused" {
+  last = slot_count - 1
+  expect read_varints([1, last, last]) is not none
+  expect read_varints([2, 0, 5]) is none           // The second symbol is missing.
+  expect read_varints([1, 0, 0]) is none           // The symbol has no slot.
+  expect read_varints([2, 0, last, 0, 1]) is none  // The escape has no slot.
+  expect read_varints([2, last, 1, 0, 1]) is none  // The second symbol needs 33 bits.
+}
