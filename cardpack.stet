@@ -2,8 +2,13 @@
 
 pub module
 
+import cursor
+import leb128
+import system
 import xxh
+import ./coder/ans { Stack }
 import ./coder/distribution { Distribution }
+import ./coder/multiset
 import ./format/envelope
 import ./format/refusal
 
@@ -65,4 +70,75 @@ pub fn Model.from_bytes(bytes: [u8]) -> Model fails Refusal {
   sizes = Distribution.read(body, edit at) else fail :malformed
   if at != body.size { fail :malformed }
   Model.of(cards, sizes)
+}
+
+// A batch is an envelope whose body has:
+//
+//   8 bytes   the model's fingerprint, little-endian
+//   a varint  the number of collections
+//   a varint  the number of cards in all of them
+//   the rest  one ANS stack, from which come each collection's size and then its cards
+const batch_tag = "CPB1".bytes.load_le32(0)
+
+// Packs collections into one batch. They share a stack, so each borrows bits from those that were
+// packed before it, and only the first has none to borrow.
+pub fn Model.pack_batch(self, collections: [List<Card>]) -> List<u8> {
+  require collections.all(collection => collection.size <= max_collection_size)
+
+  claim envelope.is_sealed(result, batch_tag)
+
+  var stack = Stack.new()
+  for collection in reverse collections {  // What's pushed last is unpacked first.
+    multiset.push(edit stack, @cards, collection)
+    @sizes.push(edit stack, u32(collection.size))
+  }
+
+  var body = List<u8>()
+  body.put_le64(@fingerprint)
+  leb128.put(edit body, u64(collections.size))
+  leb128.put(edit body, u64(collections.sum(collection => collection.size)))
+  stack.write(edit body)
+  envelope.seal(batch_tag, body)
+}
+
+// Returns a batch's collections in the order they were given, each with its cards in ascending
+// order.
+//
+// A few bytes can stand for billions of cards, and anyone can compute a checksum. So if the batch
+// isn't your own, set `max_items`, which limits the collections and cards, counted together.
+pub fn Model.unpack_batch(
+  self,
+  batch: [u8],
+  max_items: Size = system.default_decode_limit,
+) -> List<List<Card>> fails Refusal {
+  claim if succeeds { envelope.is_sealed(batch, batch_tag) }
+
+  body = envelope.open(batch_tag, batch)
+  header = read_header(body) catch _ { fail :malformed }
+  if header.fingerprint != @fingerprint { fail :wrong_model(header.fingerprint) }
+  if header.collection_count + header.card_count > max_items { fail :too_large(max_items) }
+
+  var stack = Stack.read(body[header.size..]) else fail :malformed
+  var collections = List<List<Card>>(), cards_left = header.card_count
+  for _ in 0..header.collection_count {
+    size = @sizes.pop(edit stack)
+    if size > cards_left { fail :malformed }
+    cards_left -= size
+    collections.push(multiset.pop(edit stack, @cards, size))
+  }
+
+  // Once every borrowed bit has been returned, the stack is as empty as the encoder found it.
+  if cards_left > 0 or not stack.is_empty() { fail :malformed }
+  collections
+}
+
+// `size` is how many bytes the header takes.
+type Header { fingerprint: u64, collection_count: Size, card_count: Size, size: Size }
+
+fn read_header(body: [u8]) -> Header fails cursor.Error {
+  var fields = cursor.new(body)
+  fingerprint = fields.le64()
+  collection_count = fields.varint_size()
+  card_count = fields.varint_size()
+  Header { fingerprint, collection_count, card_count, size: fields.position() }
 }

@@ -1,3 +1,5 @@
+import random
+
 const sample: List<List<Card>> = [[7, 7, 20, 3], [], [7, 3], [7, 4_000_000_000], [20, 7, 7, 7]]
 
 test "a saved model loads as it was" (collections: List<List<Card>>) {
@@ -28,4 +30,95 @@ test "a saved model that's cut, damaged or forged is refused" {
   expect Model.from_bytes(envelope.seal(model_tag, [0, 0])) == Model.learn([])
   expect Model.from_bytes(envelope.seal(model_tag, [0])) fails :malformed
   expect Model.from_bytes(envelope.seal(model_tag, [0, 0, 0])) fails :malformed
+}
+
+fn each_sorted(collections: [List<Card>]) -> List<List<Card>> {
+  collections.map(collection => collection.sorted())
+}
+
+fn expect_round_trip(model: Model, collections: [List<Card>]) {
+  expect model.unpack_batch(model.pack_batch(collections)) == each_sorted(collections)
+}
+
+test "collections come back under any model" (known: List<List<Card>>, others: List<List<Card>>) {
+  expect_round_trip(Model.learn(known), others + known)
+}
+
+test "empty and all-duplicate collections come back" {
+  duplicates = List.filled(1000, Card(7))
+  for model in [
+    Model.learn([]),
+    Model.learn([[]]),
+    Model.learn([duplicates]),
+    Model.learn(sample),
+  ] {
+    expect_round_trip(model, [])
+    expect_round_trip(model, [[]])
+    expect_round_trip(model, [[], [], []])
+    expect_round_trip(model, [duplicates])
+    expect_round_trip(model, [[], duplicates, [], [0, 0], [Card.max_value(), Card.max_value()], []])
+  }
+}
+
+test "shuffling never changes the bytes" (collections: List<List<u8>>, seed: u32) {
+  original = collections.map(collection => collection.map(card => Card(card)))
+  var shuffled = copy original, rng = random.new(seed)
+  for edit collection in shuffled { rng.shuffle(edit collection) }
+  model = Model.learn(sample + original.first_items(2))
+  expect model.pack_batch(shuffled) == model.pack_batch(original)
+}
+
+test "a batch that's cut anywhere, or has any bit flipped, is refused" {
+  model = Model.learn(sample)
+  batch = model.pack_batch(sample)
+  for size in 0..batch.size { expect model.unpack_batch(batch[..size]) fails :truncated }
+  for bit in 0..8 * batch.size {
+    var changed = copy batch
+    changed[bit / 8] ^= u8(1) << (bit % 8)
+    expect model.unpack_batch(changed) fails
+  }
+}
+
+test "a batch isn't unpacked with another model, or mistaken for one" {
+  model = Model.learn(sample)
+  batch = model.pack_batch(sample)
+  expect Model.learn(sample[1..]).unpack_batch(batch) fails :wrong_model(model.fingerprint)
+  expect Model.from_bytes(batch) fails :wrong_format
+  expect model.unpack_batch(model.to_bytes()) fails :wrong_format
+}
+
+test "max_items counts collections and cards" {
+  model = Model.learn(sample)
+  batch = model.pack_batch(sample)
+  expect model.unpack_batch(batch, max_items: 5 + 12) == each_sorted(sample)
+  expect model.unpack_batch(batch, max_items: 5 + 11) fails :too_large(16)
+}
+
+// A batch with the right checksum and fingerprint, whatever follows them.
+fn forge(model: Model, rest: [u8]) -> List<u8> {
+  envelope.seal(batch_tag, concat([model.fingerprint.le_bytes(), rest]))
+}
+
+test "a batch whose counts don't match its stack is refused" {
+  model = Model.learn(sample)
+  stack = copy envelope.open(batch_tag, model.pack_batch(sample))[10..]
+  expect model.unpack_batch(forge(model, concat([[5, 12], stack]))) == each_sorted(sample)
+  for counts in [[u8(5), 11], [5, 13], [4, 12], [4, 8]] {
+    expect model.unpack_batch(forge(model, concat([counts, stack]))) fails :malformed
+  }
+
+  expect model.unpack_batch(forge(model, [5])) fails :malformed
+  expect model.unpack_batch(forge(model, [5, 12, 0])) fails :malformed
+}
+
+test "a forged batch can't panic, or pass the limit" (count: u8, cards: u8, words: List<u32>) {
+  model = Model.learn(sample)
+  var rest: List<u8> = [count % 8, cards % 128]
+  for word in words { rest.put_le32(word) }
+  collections = model.unpack_batch(forge(model, rest), max_items: 100) catch e {
+    expect e is :malformed | :too_large(100)
+    return
+  }
+
+  expect collections.size + collections.sum(collection => collection.size) <= 100
 }

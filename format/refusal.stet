@@ -1,6 +1,12 @@
 // Why stored bytes can't be read.
 
-pub type Refusal = truncated | wrong_format | damaged | malformed
+pub type Refusal =
+  | truncated
+  | wrong_format
+  | damaged
+  | malformed
+  | wrong_model(u64)  // This is the fingerprint of the model that's needed.
+  | too_large(Size)   // This is the limit that the caller set.
 
 pub Refusal is Shown {
   fn text(self) -> Text {
@@ -9,6 +15,8 @@ pub Refusal is Shown {
       :wrong_format => "the data is of another kind, or from another version of the format"
       :damaged => "the data doesn't match its length or its checksum"
       :malformed => "the data has the right checksum, but its contents are impossible"
+      :wrong_model(needed) => "the batch needs the model whose fingerprint is {needed.hex(16)}"
+      :too_large(limit) => "the batch has more collections and cards than max_items ({limit})"
     }
   }
 }
