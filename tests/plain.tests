@@ -1,0 +1,116 @@
+// A slow and obvious encoder that shares no code with the package. A round trip would still pass if
+// the real encoder and decoder made the same mistake, and this comparison wouldn't.
+import cardpack { Card, Model }
+import crc
+import leb128
+import random
+import xxh
+
+const two_to_32 = 4_294_967_296
+
+type PlainStack { head: i128 = 0, words: List<Int> = [] }
+
+fn PlainStack.push(edit self, choice: Int, range: Int) {
+  @head = @head * range + choice
+  if @head / two_to_32 >= two_to_32 {
+    @words.push(Int(@head % two_to_32))
+    @head /= two_to_32
+  }
+}
+
+fn PlainStack.pop(edit self, range: Int) -> Int {
+  if @head / two_to_32 < range and @words.pop() is some(word) { @head = @head * two_to_32 + word }
+  choice = @head % range
+  @head /= range
+  Int(choice)
+}
+
+data Share { symbol: Int, slots: Int }
+
+fn shares_of(seen: [Int]) -> List<Share> {
+  symbols = Set.of(seen).keys().sorted()
+  counts = symbols.map(symbol => seen.count(other => other == symbol))
+  total = seen.size + 1 + counts.count(count => count == 1)
+  List.filled_by(symbols.size, i => {
+    Share { symbol: symbols[i], slots: 1 + counts[i] * (two_to_32 - symbols.size - 1) / total }
+  })
+}
+
+fn PlainStack.push_symbol(edit self, shares: [Share], symbol: Int) {
+  var start = 0
+  for share in shares {
+    if share.symbol == symbol {
+      offset = @pop(share.slots)
+      @push(start + offset, two_to_32)
+      return
+    }
+
+    start += share.slots
+  }
+
+  var width = 0
+  while 2.pow(width) <= symbol { width += 1 }
+  if width > 0 { @push(symbol - 2.pow(width - 1), 2.pow(width - 1)) }
+  @push(width, 33)
+  offset = @pop(two_to_32 - start)
+  @push(start + offset, two_to_32)
+}
+
+fn put_shares(edit output: List<u8>, shares: [Share]) {
+  leb128.put(edit output, u64(shares.size))
+  for i, share in shares {
+    skipped = if i == 0 { share.symbol } else { share.symbol - shares[i - 1].symbol - 1 }
+    leb128.put(edit output, u64(skipped))
+    leb128.put(edit output, u64(share.slots))
+  }
+}
+
+fn sealed(tag: Str, body: [u8]) -> List<u8> {
+  bytes = concat([tag, u64(body.size).le_bytes(), body])
+  concat([bytes, crc.crc32c(0, bytes).le_bytes()])
+}
+
+fn expect_plain_bytes(sample: [List<Card>], collections: [List<Card>]) {
+  card_shares = shares_of(sample.flatten().map(card => Int(card)))
+  size_shares = shares_of(sample.map(collection => collection.size))
+  var model_body = List<u8>()
+  put_shares(edit model_body, card_shares)
+  put_shares(edit model_body, size_shares)
+
+  var stack = PlainStack {}
+  for collection in reverse collections {
+    var left = collection.sorted()
+    while not left.is_empty() {
+      position = stack.pop(left.size)
+      card = left[position]
+      stack.push(position - left.count(other => other < card), left.count(other => other == card))
+      stack.push_symbol(card_shares, card)
+      _ = left.remove(position)
+    }
+
+    stack.push_symbol(size_shares, collection.size)
+  }
+
+  var body = copy xxh.xxh64(model_body).le_bytes()[..]
+  leb128.put(edit body, u64(collections.size))
+  leb128.put(edit body, u64(collections.flatten().size))
+  body.put_le64(u64(stack.head))
+  for word in stack.words { body.put_le32(u32(word)) }
+
+  model = Model.learn(sample)
+  expect model.to_bytes() == sealed("CPM1", model_body)
+  expect model.pack_batch(collections) == sealed("CPB1", body)
+  expect model.unpack_batch(sealed("CPB1", body)) == collections.map(cards => cards.sorted())
+}
+
+test "the bytes are the plain encoder's" (known: List<List<Card>>, others: List<List<Card>>) {
+  expect_plain_bytes(known, others + known)
+}
+
+// Generated lists are mostly short.
+test "the bytes are the plain encoder's at every size up to 140" {
+  var rng = random.new(1)
+  kinds = each(1, 3, 40, 500)
+  collections = List.filled_by(141, size => List.filled_by(size, _ => Card(rng.below(kinds))))
+  expect_plain_bytes(collections[..20], collections)
+}
