@@ -4,6 +4,7 @@ pub module
 
 import cursor
 import leb128
+import parallel
 import system
 import xxh
 import ./coder/ans { Stack }
@@ -70,6 +71,45 @@ pub fn Model.from_bytes(bytes: [u8]) -> Model fails Refusal {
   sizes = Distribution.read(body, edit at) else fail :malformed
   if at != body.size { fail :malformed }
   Model.of(cards, sizes)
+}
+
+// A batch takes up to about 40 bytes besides its collections. At this size that's too little to
+// notice, and unpacking a batch to reach one player still takes only a millisecond or so.
+pub const default_batch_size = 1024
+
+// Packs collections into batches, on all cores. Collection `i` is number `i % batch_size` in batch
+// `i / batch_size`, and each batch can be stored and unpacked by itself.
+pub fn Model.pack(
+  self,
+  collections: [List<Card>],
+  batch_size: Size = default_batch_size,
+) -> List<List<u8>> {
+  require batch_size > 0
+
+  parallel.map(collections.chunks(batch_size).list(), chunk => @pack_batch(chunk))
+}
+
+// The first batch that was refused, by its position in the list, and why.
+pub data BadBatch { index: Size, reason: Refusal }
+
+pub BadBatch is Shown {
+  fn text(self) -> Text { "batch {@index}: {@reason}" }
+}
+
+// Unpacks batches on all cores, and joins their collections. `max_items` applies to each batch, as
+// in `unpack_batch`.
+pub fn Model.unpack(
+  self,
+  batches: [List<u8>],
+  max_items: Size = system.default_decode_limit,
+) -> List<List<Card>> fails BadBatch {
+  parts = parallel.filled_by(batches.size, index => {
+    @unpack_batch(batches[index], max_items) catch reason { fail BadBatch { index, reason } }
+  })
+
+  var collections = List<List<Card>>()
+  for part in take parts { collections.append(part) }
+  collections
 }
 
 // A batch is an envelope whose body has:

@@ -122,3 +122,32 @@ test "a forged batch can't panic, or pass the limit" (count: u8, cards: u8, word
 
   expect collections.size + collections.sum(collection => collection.size) <= 100
 }
+
+type BatchSize = Int where 1 <= it <= 5
+
+test "each collection is in the batch that its position gives" (
+  collections: List<List<Card>>,
+  batch_size: BatchSize,
+) {
+  model = Model.learn(sample)
+  batches = model.pack(collections, batch_size)
+  expect batches.size == collections.size.ceil_div(batch_size)
+  expect model.unpack(batches) == each_sorted(collections)
+  for i, collection in collections {
+    expect model.unpack_batch(batches[i / batch_size])[i % batch_size] == collection.sorted()
+  }
+}
+
+test "unpack names the first batch that's refused" {
+  model = Model.learn(sample)
+  var batches = model.pack(sample, batch_size: 1)
+  expect model.unpack(batches, max_items: 4) fails BadBatch { index: 0, reason: :too_large(4) }
+  batches[2].truncate(20)
+  batches[4][20] ^= 1
+  expect model.unpack(batches) fails BadBatch { index: 2, reason: :truncated }
+}
+
+test "a refusal has a message" {
+  expect "{BadBatch { index: 2, reason: :wrong_model(0xbeef) }}"
+    == "batch 2: the batch needs the model whose fingerprint is 000000000000beef"
+}
