@@ -7,11 +7,20 @@ import leb128
 import ./ans { Stack }
 
 const slot_count = ans.max_range
+const blocks_per_span = 4
 
 // A run of slots, and the symbol that owns it.
 type Span { symbol: u32, start: u32, size: u32 }
 
-pub type Distribution { spans: List<Span>, by_symbol: Map<u32, Span>, escape_start: u32 }
+pub type Distribution {
+  spans: List<Span>,
+  by_symbol: Map<u32, Span>,
+  escape_start: u32,
+  // The slots are cut into equal blocks, and this has the span in which each block starts. There
+  // are so many blocks that most lie within one span, and need no search.
+  guide: List<u32>,
+  block_bits: Int,
+}
 
 // Makes each symbol as likely as it was frequent. This uses only integers, so that every machine
 // gets the same answer.
@@ -36,7 +45,12 @@ pub fn Distribution.of_counts(counts: Map<u32, Int>) -> Distribution {
 
 fn Distribution.of_spans(take spans: List<Span>, escape_start: u32) -> Distribution {
   by_symbol = Map.of(spans, span => (span.symbol, span))
-  Distribution { spans, by_symbol, escape_start }
+  block_bits = max(32 - u64(blocks_per_span * spans.size).bit_width(), 0)
+  guide = List.filled_by((slot_count >> block_bits) + 1, block => {
+    u32(max(spans.partition_point(span => span.start <= block << block_bits) - 1, 0))
+  })
+
+  Distribution { spans, by_symbol, escape_start, guide, block_bits }
 }
 
 // Appends varints: the number of known symbols, and then for each one, how many symbols were
@@ -85,9 +99,17 @@ pub inline fn Distribution.pop(self, edit stack: Stack) -> u32 {
     return pop_spelled_out(edit stack)
   }
 
-  span = @spans[@spans.partition_point(span => span.start <= slot) - 1]
+  span = @span_at(slot)
   stack.push(slot - span.start, span.size)
   span.symbol
+}
+
+inline fn Distribution.span_at(self, slot: Int) -> Span {
+  block = slot >> @block_bits
+  first = Int(@guide[block])
+  if slot - @spans[first].start < @spans[first].size { return @spans[first] }
+  later = @spans[first + 1..=Int(@guide[block + 1])]
+  later[later.partition_point(span => span.start <= slot) - 1]
 }
 
 // Any slot of the run would do, so the stack chooses, which takes log2(size) bits off it.

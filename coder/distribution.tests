@@ -71,3 +71,11 @@ test "an impossible distribution is refused" {
   expect read_varints([2, 0, last, 0, 1]) is none  // The escape has no slot.
   expect read_varints([2, last, 1, 0, 1]) is none  // The second symbol needs 33 bits.
 }
+
+test "the guide finds both ends of every span" (pairs: List<(u32, Count)>) {
+  distribution = of_pairs(pairs)
+  for span in distribution.spans {
+    expect distribution.span_at(span.start) == span
+    expect distribution.span_at(span.start + span.size - 1) == span
+  }
+}
