@@ -10,7 +10,7 @@ const slot_count = ans.max_range
 const blocks_per_span = 4
 
 // A run of slots, and the symbol that owns it.
-type Span { symbol: u32, start: u32, size: u32 }
+pub type Span { symbol: u32, start: u32, size: u32 }
 
 pub type Distribution {
   spans: List<Span>,
@@ -84,10 +84,21 @@ pub fn Distribution.read(bytes: [u8], edit at: Int) -> Distribution? {
 fn read_u32(bytes: [u8], edit at: Int) -> u32? { u32.of(try leb128.read(bytes, edit at)) }
 
 pub inline fn Distribution.push(self, edit stack: Stack, symbol: u32) {
-  if @by_symbol.get(symbol) is some(span) {
+  @push_span(edit stack, @span_of(symbol))
+}
+
+// The first half of `push`. It doesn't depend on the stack, so a caller can look up many symbols
+// ahead of time, and their cache misses then overlap. An unknown symbol's span has no slots.
+pub inline fn Distribution.span_of(self, symbol: u32) -> Span {
+  @by_symbol.get(symbol) else Span { symbol, start: 0, size: 0 }
+}
+
+// The second half of `push`.
+pub inline fn Distribution.push_span(self, edit stack: Stack, span: Span) {
+  if span.size > 0 {
     push_slot(edit stack, span.start, span.size)
   } else {
-    push_spelled_out(edit stack, symbol)
+    push_spelled_out(edit stack, span.symbol)
     push_slot(edit stack, @escape_start, slot_count - @escape_start)
   }
 }

@@ -17,13 +17,14 @@ pub fn push(edit stack: Stack, popularity: Distribution, cards: [u32]) {
   var sorted_cards = copy cards
   numbers.sort_u32s(edit sorted_cards)
 
+  spans = sorted_cards.map(card => popularity.span_of(card))
   var pile = Pile.new(sorted_cards)
   for left in reverse 1..=cards.size {
     draw = pile.draw(stack.pop(left))
 
     // The decoder can't tell copies apart, so the choice among them goes back on the stack.
     stack.push(draw.which, draw.copies)
-    popularity.push(edit stack, draw.card)
+    popularity.push_span(edit stack, spans[draw.first])
   }
 }
 

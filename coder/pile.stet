@@ -1,24 +1,24 @@
 // The cards that the encoder has yet to draw, in a counting tree.
 
-// `card` was copy number `which`, from 0, of the `copies` that the pile had.
-pub data Draw { card: u32, which: Int, copies: Int }
+// The card that's at `first` in the sorted cards was drawn. It was copy number `which`, from 0, of
+// the `copies` that the pile still had.
+pub data Draw { first: Int, which: Int, copies: Int }
 
-// The tree is complete, and its leaves are the different cards in ascending order. Node 1 is the
-// root, node n has the children 2n and 2n + 1, and `counts[n]` is how many cards are under it.
-pub type Pile { cards: List<u32>, counts: List<u32> }
+// The tree is complete, and has a leaf for each of the sorted cards. All of a card's copies are
+// counted in the first of their leaves. Node 1 is the root, node n has the children 2n and 2n + 1,
+// and `counts[n]` is how many cards are under it.
+pub type Pile { counts: List<u32> }
 
 pub fn Pile.new(sorted_cards: [u32]) -> Pile {
-  var cards = List<u32>(), copies = List<u32>()
-  for run in sorted_cards.chunks_by(card => card) {
-    cards.push(run[0])
-    copies.push(u32(run.size))
+  leaves = 1 << u64(max(sorted_cards.size, 1) - 1).bit_width()
+  var counts = List.filled(2 * leaves, u32(0)), first = 0
+  for i, card in sorted_cards {
+    first = if card == sorted_cards[first] { first } else { i }
+    counts[leaves + first] += 1
   }
 
-  leaves = 1 << u64(max(cards.size, 1) - 1).bit_width()
-  var counts = List.filled(2 * leaves, u32(0))
-  counts[leaves..leaves + copies.size].copy_from(copies)
   for node in reverse 1..leaves { counts[node] = counts[2 * node] + counts[2 * node + 1] }
-  Pile { cards, counts }
+  Pile { counts }
 }
 
 pub fn Pile.size(self) -> Size { @counts[1] }
@@ -34,12 +34,12 @@ pub inline fn Pile.draw(edit self, position: Int) -> Draw {
     on_left = Int(@counts[2 * node])
 
     // The position is as good as random, so a branch here would be mispredicted half the time.
-    side = Int(which >= on_left)
-    which -= side * on_left
-    node = 2 * node + side
+    goes_right = which >= on_left
+    which = if goes_right { which - on_left } else { which }
+    node = 2 * node + Int(goes_right)
   }
 
   copies = Int(@counts[node])
   @counts[node] -= 1
-  Draw { card: @cards[node - leaves], which, copies }
+  Draw { first: node - leaves, which, copies }
 }
