@@ -9,7 +9,7 @@ import sorted/numbers
 import ./ans { Stack }
 import ./distribution { Distribution }
 import ./pile { Pile }
-import ./tally { Tally }
+import ./tally { Run, Tally }
 
 // The caller has to record how many cards there are.
 pub fn push(edit stack: Stack, popularity: Distribution, cards: [u32]) {
@@ -29,17 +29,32 @@ pub fn push(edit stack: Stack, popularity: Distribution, cards: [u32]) {
 }
 
 // Runs the steps of `push` backward, and returns the cards in ascending order.
-pub fn pop(edit stack: Stack, popularity: Distribution, size: u32) -> List<u32> {
-  var cards = List<u32>(), tally = Tally.new()
-  for left in 1..=Int(size) {
+pub simd fn pop(edit stack: Stack, popularity: Distribution, size: u32) -> List<u32> {
+  var cards = List.filled(size, u32(0)), tally = Tally.new()
+  for i in 0..cards.size {
     card = popularity.pop(edit stack)
-    cards.push(card)
-
-    run = tally.add(card)
+    cards[i] = card
+    run = if size <= max_scanned { scan_for_run(cards[..i], card) } else { tally.add(card) }
     which = stack.pop(run.copies)
-    stack.push(run.start + which, left)
+    stack.push(run.start + which, i + 1)
   }
 
   numbers.sort_u32s(edit cards)
   cards
+}
+
+// Up to this many cards, comparing each with all the others by vector instructions is faster than
+// walking down a tree.
+const max_scanned = 256
+
+// Returns what a tally of the `earlier` cards would, if `card` were added to it.
+inline fn scan_for_run(earlier: [u32], card: u32) -> Run {
+  // These count at most max_scanned cards, so they never wrap. A guard would stop vectorization.
+  var start = u32(0), copies = u32(1)
+  for other in earlier {
+    start +%= if other < card { 1 } else { 0 }
+    copies +%= if other == card { 1 } else { 0 }
+  }
+
+  Run { start, copies }
 }

@@ -47,6 +47,12 @@ test "cards come back at every size, however many are duplicates" {
   }
 }
 
+test "cards come back on both sides of the switch from scanning to the tree" {
+  size = each(max_scanned - 1, max_scanned, max_scanned + 1, 3 * max_scanned)
+  kinds = each(1, 2, 7, 150, 1000)
+  expect_round_trip(List.filled_by(size, i => u32(i * 37 % kinds)))
+}
+
 test "the saving is the logarithm of the number of orders" {
   cases: List<(List<u32>, F64)> = [
     ([], 1.0),

@@ -114,3 +114,9 @@ test "the bytes are the plain encoder's at every size up to 140" {
   collections = List.filled_by(141, size => List.filled_by(size, _ => Card(rng.below(kinds))))
   expect_plain_bytes(collections[..20], collections)
 }
+
+test "the bytes are the plain encoder's for a large collection" {
+  var rng = random.new(2)
+  cards = List.filled_by(1500, _ => Card.wrap(rng.next() >> rng.below(64)))
+  expect_plain_bytes([copy cards[..100]], [cards])
+}
