@@ -21,3 +21,20 @@ pub fn push_undoes_pop(before: Stack, range: Range) -> Bool {
   stack.push(choice, range)
   stack == before
 }
+
+// The shortcuts for a whole word do just what the general calls would.
+pub fn push_word_is_a_push(before: Stack, word: u32) -> Bool {
+  claim result
+
+  var short = before, general = before
+  short.push_word(word)
+  general.push(word, ans.max_range)
+  short == general
+}
+
+pub fn pop_word_is_a_pop(before: Stack) -> Bool {
+  claim result
+
+  var short = before, general = before
+  short.pop_word() == general.pop(ans.max_range) and short == general
+}

@@ -51,6 +51,19 @@ pub inline fn Stack.pop(edit self, range: Range) -> Int {
   Int(choice)
 }
 
+// This is `push` for the largest range, which needs no arithmetic.
+pub inline fn Stack.push_word(edit self, word: u32) {
+  if @head >= 1 << 32 { @words.push(word) } else { @head = (@head << 32) + word }
+}
+
+// This is `pop` for the largest range.
+pub inline fn Stack.pop_word(edit self) -> u32 {
+  if @words.pop() is some(word) { return word }
+  word = u32.wrap(@head)
+  @head >>= 32
+  word
+}
+
 // Appends the head and then the words, from the bottom of the stack up, all little-endian.
 pub fn Stack.write(self, edit output: List<u8>) {
   output.put_le64(@head)

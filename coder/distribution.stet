@@ -104,7 +104,7 @@ pub inline fn Distribution.push_span(self, edit stack: Stack, span: Span) {
 }
 
 pub inline fn Distribution.pop(self, edit stack: Stack) -> u32 {
-  slot = stack.pop(slot_count)
+  slot = Int(stack.pop_word())
   if slot >= @escape_start {
     stack.push(slot - @escape_start, slot_count - @escape_start)
     return pop_spelled_out(edit stack)
@@ -126,7 +126,7 @@ inline fn Distribution.span_at(self, slot: Int) -> Span {
 // Any slot of the run would do, so the stack chooses, which takes log2(size) bits off it.
 inline fn push_slot(edit stack: Stack, start: u32, size: ans.Range) {
   offset = stack.pop(size)
-  stack.push(start + offset, slot_count)
+  stack.push_word(u32(start + offset))
 }
 
 // A symbol has from 0 to 32 significant bits.
