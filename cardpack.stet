@@ -125,7 +125,7 @@ const batch_tag = "CPB1".bytes.load_le32(0)
 pub fn Model.pack_batch(self, collections: [List<Card>]) -> List<u8> {
   require collections.all(collection => collection.size <= max_collection_size)
 
-  claim envelope.is_sealed(result, batch_tag)
+  claim envelope.is_sealed(result, batch_tag) and model_named_by(result) == @fingerprint
 
   var stack = Stack.new()
   for collection in reverse collections {  // What's pushed last is unpacked first.
@@ -151,7 +151,13 @@ pub fn Model.unpack_batch(
   batch: [u8],
   max_items: Size = system.default_decode_limit,
 ) -> List<List<Card>> fails Refusal {
-  claim if succeeds { envelope.is_sealed(batch, batch_tag) }
+  claim if succeeds {
+    envelope.is_sealed(batch, batch_tag) and model_named_by(batch) == @fingerprint
+  }
+
+  claim if succeeds {
+    result.size + result.sum(collection => collection.size) <= max_items
+  }
 
   body = envelope.open(batch_tag, batch)
   header = read_header(body) catch _ { fail :malformed }
@@ -171,6 +177,8 @@ pub fn Model.unpack_batch(
   if cards_left > 0 or not stack.is_empty() { fail :malformed }
   collections
 }
+
+spec fn model_named_by(batch: [u8]) -> u64? { envelope.body_of(batch).le64(0) }
 
 // `size` is how many bytes the header takes.
 type Header { fingerprint: u64, collection_count: Size, card_count: Size, size: Size }

@@ -1,5 +1,40 @@
 // Laws that involve more than one call. This file is only here for its proofs.
+import ./cardpack { Card, Model }
 import ./coder/ans { Range, Stack }
+import ./format/envelope
+
+pub fn a_cut_batch_is_refused(model: Model, collections: [List<Card>], size: Size) -> Bool {
+  claim result
+
+  batch = model.pack_batch(collections)
+  size >= batch.size or is_refused(model, batch[..size])
+}
+
+pub fn a_changed_byte_is_refused(
+  model: Model,
+  collections: [List<Card>],
+  at: Size,
+  byte: u8,
+) -> Bool {
+  claim result
+
+  var batch = model.pack_batch(collections)
+  if at >= batch.size or batch[at] == byte { return true }
+  proof envelope.changing_a_byte_breaks_the_seal(batch, batch.load_le32(0), at, byte)
+  batch[at] = byte
+  is_refused(model, batch)
+}
+
+pub fn another_model_is_refused(packer: Model, other: Model, collections: [List<Card>]) -> Bool {
+  claim result
+
+  packer.fingerprint == other.fingerprint or is_refused(other, packer.pack_batch(collections))
+}
+
+fn is_refused(model: Model, batch: [u8]) -> Bool {
+  _ = model.unpack_batch(batch) catch _ { return true }
+  false
+}
 
 // What was pushed is what's popped, and the stack is then as it was.
 pub fn pop_undoes_push(before: Stack, choice: Int, range: Range) -> Bool {

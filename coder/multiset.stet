@@ -30,6 +30,8 @@ pub fn push(edit stack: Stack, popularity: Distribution, cards: [u32]) {
 
 // Runs the steps of `push` backward, and returns the cards in ascending order.
 pub simd fn pop(edit stack: Stack, popularity: Distribution, size: u32) -> List<u32> {
+  claim result.size == size
+
   var cards = List.filled(size, u32(0)), tally = Tally.new()
   for i in 0..cards.size {
     card = popularity.pop(edit stack)
