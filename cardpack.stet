@@ -7,6 +7,7 @@ import leb128
 import parallel
 import system
 import xxh
+import sorted/numbers
 import ./coder/ans { Stack }
 import ./coder/distribution { Distribution }
 import ./coder/multiset
@@ -127,6 +128,21 @@ pub fn Model.pack_batch(self, collections: [List<Card>]) -> List<u8> {
 
   claim envelope.is_sealed(result, batch_tag) and model_named_by(result) == @fingerprint
 
+  // Only the sorted copies go any further, so the order of the cards can't affect the bytes.
+  @pack_sorted(collections.map(in_ascending_order))
+}
+
+fn in_ascending_order(collection: List<Card>) -> List<Card> {
+  claim result == numbers.sorted_copy(collection)
+
+  var cards = copy collection
+  numbers.sort_u32s(edit cards)
+  cards
+}
+
+fn Model.pack_sorted(self, collections: [List<Card>]) -> List<u8> {
+  claim envelope.is_sealed(result, batch_tag) and model_named_by(result) == @fingerprint
+
   var stack = Stack.new()
   for collection in reverse collections {  // What's pushed last is unpacked first.
     multiset.push(edit stack, @cards, collection)
@@ -178,8 +194,6 @@ pub fn Model.unpack_batch(
   collections
 }
 
-spec fn model_named_by(batch: [u8]) -> u64? { envelope.body_of(batch).le64(0) }
-
 // `size` is how many bytes the header takes.
 type Header { fingerprint: u64, collection_count: Size, card_count: Size, size: Size }
 
@@ -189,4 +203,22 @@ fn read_header(body: [u8]) -> Header fails cursor.Error {
   collection_count = fields.varint_size()
   card_count = fields.varint_size()
   Header { fingerprint, collection_count, card_count, size: fields.position() }
+}
+
+// The rest of this file is only for the proofs.
+
+spec fn model_named_by(batch: [u8]) -> u64? { envelope.body_of(batch).le64(0) }
+
+pub proof fn shuffling_never_changes_the_bytes(model: Model, a: [List<Card>], b: [List<Card>]) {
+  require a.size == b.size, every i in 0..a.size { is_permutation(a[i], b[i]) }
+  require a.all(cards => cards.size <= max_collection_size)
+  require b.all(cards => cards.size <= max_collection_size)
+
+  claim model.pack_batch(a) == model.pack_batch(b)
+
+  prove every i in 0..a.size { numbers.sorted_copy(a[i]) == numbers.sorted_copy(b[i]) } by {
+    permutation_sorted(numbers.sorted_copy(a[i]), numbers.sorted_copy(b[i]), (x, y) => x < y)
+  }
+
+  prove a.map(in_ascending_order) == b.map(in_ascending_order)
 }

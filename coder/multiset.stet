@@ -12,14 +12,12 @@ import ./pile { Pile }
 import ./tally { Run, Tally }
 
 // The caller has to record how many cards there are.
-pub fn push(edit stack: Stack, popularity: Distribution, cards: [u32]) {
-  // Nothing below looks at the cards as they came, so their order can't affect the result.
-  var sorted_cards = copy cards
-  numbers.sort_u32s(edit sorted_cards)
+pub fn push(edit stack: Stack, popularity: Distribution, sorted_cards: [u32]) {
+  require sorted_cards.is_sorted()
 
   spans = sorted_cards.map(card => popularity.span_of(card))
   var pile = Pile.new(sorted_cards)
-  for left in reverse 1..=cards.size {
+  for left in reverse 1..=sorted_cards.size {
     draw = pile.draw(stack.pop(left))
 
     // The decoder can't tell copies apart, so the choice among them goes back on the stack.

@@ -21,7 +21,7 @@ fn bits_saved(cards: [u32]) -> F64 {
   by_popularity = popularity()
   var ordered = full_stack(), unordered = full_stack()
   for card in cards { by_popularity.push(edit ordered, card) }
-  push(edit unordered, by_popularity, cards)
+  push(edit unordered, by_popularity, cards.sorted())
   bits_in(ordered) - bits_in(unordered)
 }
 
@@ -29,7 +29,7 @@ fn expect_round_trip(cards: [u32]) {
   by_popularity = popularity()
   for before in [Stack.new(), full_stack()] {
     var stack = copy before
-    push(edit stack, by_popularity, cards)
+    push(edit stack, by_popularity, cards.sorted())
     expect pop(edit stack, by_popularity, u32(cards.size)) == cards.sorted()
     expect stack == before
   }
