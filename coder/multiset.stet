@@ -15,14 +15,14 @@ import ./tally { Run, Tally }
 pub fn push(edit stack: Stack, popularity: Distribution, sorted_cards: [u32]) {
   require sorted_cards.is_sorted()
 
-  spans = sorted_cards.map(card => popularity.span_of(card))
   var pile = Pile.new(sorted_cards)
+  spans = pile.kinds.map(card => popularity.span_of(card))
   for left in reverse 1..=sorted_cards.size {
     draw = pile.draw(stack.pop(left))
 
     // The decoder can't tell copies apart, so the choice among them goes back on the stack.
     stack.push(draw.which, draw.copies)
-    popularity.push_span(edit stack, spans[draw.first])
+    popularity.push_span(edit stack, spans[draw.kind])
   }
 }
 

@@ -1,24 +1,27 @@
 // The cards that the encoder has yet to draw, in a counting tree.
 
-// The card that's at `first` in the sorted cards was drawn. It was copy number `which`, from 0, of
-// the `copies` that the pile still had.
-pub data Draw { first: Int, which: Int, copies: Int }
+// The card `kinds[kind]` was drawn. It was copy number `which`, from 0, of the `copies` that the
+// pile still had.
+pub data Draw { kind: Int, which: Int, copies: Int }
 
-// The tree is complete, and has a leaf for each of the sorted cards. All of a card's copies are
-// counted in the first of their leaves. Node 1 is the root, node n has the children 2n and 2n + 1,
-// and `counts[n]` is how many cards are under it.
-pub type Pile { counts: List<u32> }
+// The tree is complete, and its leaves are the `kinds`, which are the different cards in ascending
+// order. Node 1 is the root, node n has the children 2n and 2n + 1, and `counts[n]` is how many
+// cards are under it.
+pub type Pile { pub readonly kinds: List<u32>, counts: List<u32> }
 
 pub fn Pile.new(sorted_cards: [u32]) -> Pile {
-  leaves = 1 << u64(max(sorted_cards.size, 1) - 1).bit_width()
-  var counts = List.filled(2 * leaves, u32(0)), first = 0
-  for i, card in sorted_cards {
-    first = if card == sorted_cards[first] { first } else { i }
-    counts[leaves + first] += 1
+  var kinds = copy sorted_cards
+  kinds.dedup()
+
+  leaves = 1 << u64(max(kinds.size, 1) - 1).bit_width()
+  var counts = List.filled(2 * leaves, u32(0)), kind = 0
+  for card in sorted_cards {
+    kind += Int(card != kinds[kind])
+    counts[leaves + kind] += 1
   }
 
   for node in reverse 1..leaves { counts[node] = counts[2 * node] + counts[2 * node + 1] }
-  Pile { counts }
+  Pile { kinds, counts }
 }
 
 pub fn Pile.size(self) -> Size { @counts[1] }
@@ -41,5 +44,5 @@ pub inline fn Pile.draw(edit self, position: Int) -> Draw {
 
   copies = Int(@counts[node])
   @counts[node] -= 1
-  Draw { first: node - leaves, which, copies }
+  Draw { kind: node - leaves, which, copies }
 }
