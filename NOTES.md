@@ -16,3 +16,9 @@
 6. Two million collections of a couple of dozen cards pack in seconds, and one huge collection
    doesn't take quadratic time.
 7. What I stored yesterday still unpacks today.
+
+## Other rules
+- Batches don't know about each other. `unpack` can't tell that a whole batch is missing, repeated
+  or out of place, so the caller keeps track of which players each one holds.
+- `pack` makes no batches from no collections, while `pack_batch` makes one that's empty.
+- Bytes after the end of a batch or a saved model count as damage.

@@ -1,4 +1,6 @@
 // Packs trading-card collections without paying for the order of their cards.
+//
+// Learn a Model from some typical collections, and use it to `pack` and `unpack` them.
 
 pub module
 
