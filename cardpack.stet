@@ -221,6 +221,4 @@ pub proof fn shuffling_never_changes_the_bytes(model: Model, a: [List<Card>], b:
   prove every i in 0..a.size { numbers.sorted_copy(a[i]) == numbers.sorted_copy(b[i]) } by {
     permutation_sorted(numbers.sorted_copy(a[i]), numbers.sorted_copy(b[i]), (x, y) => x < y)
   }
-
-  prove a.map(in_ascending_order) == b.map(in_ascending_order)
 }

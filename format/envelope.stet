@@ -65,10 +65,5 @@ pub proof fn changing_a_byte_breaks_the_seal(bytes: [u8], tag: u32, at: Int, byt
   claim not is_sealed(bytes.with_item_at(at, byte), tag)
 
   end = bytes.size - 4
-  if at < end {
-    crc.crc32c_shows_change(0, bytes[..end], at, byte)
-    prove bytes.with_item_at(at, byte)[..end] == bytes[..end].with_item_at(at, byte)
-  } else {
-    prove bytes.with_item_at(at, byte)[..end] == bytes[..end]
-  }
+  if at < end { crc.crc32c_shows_change(0, bytes[..end], at, byte) }
 }
