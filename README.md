@@ -31,7 +31,7 @@ A card is any `u32`, and a collection is a list of up to 2^32 - 1 of them. Colle
 The checksum catches accidents, and not forgery, and a few bytes can stand for billions of cards. If a batch comes from someone else, pass `max_items` to `unpack` or `unpack_batch`, to limit how many collections and cards it may hold.
 
 ## How it works
-The coder is a stack of bits (ANS, with a 64-bit head and 32-bit words). To pack a collection, it pops bits to choose one of the remaining cards from a counting tree, and then pushes that card by its popularity. Unpacking runs the steps backward, and returns the borrowed bits. A batch's collections share one stack, so only the first has nothing to borrow, and a batch costs about 40 bytes besides its collections.
+The coder is a stack of bits (ANS, with a 64-bit head and 32-bit words). To pack a collection, it pops bits to choose one of the remaining cards from a counting tree, and then pushes that card by its popularity. Unpacking runs the steps backward, and returns the borrowed bits. It has a counting tree too, but scans a collection of up to 256 cards, which is faster. A batch's collections share one stack, so only the first has nothing to borrow, and a batch costs about 40 bytes besides its collections.
 
 coder/multiset.stet has those steps. The byte layouts are described in cardpack.stet and format/envelope.stet.
 
