@@ -11,6 +11,7 @@ import system
 import xxh
 import sorted/numbers
 import ./coder/ans { Stack }
+import ./coder/census { Census }
 import ./coder/distribution { Distribution }
 import ./coder/multiset
 import ./format/envelope
@@ -35,17 +36,42 @@ pub type Model {
   pub readonly fingerprint: u64,
 }
 
-// Counts the cards in some typical collections. Their order makes no difference.
+// Counts the cards in some typical collections, on all cores. Their order makes no difference.
+// Like `pack`, it panics if a collection is larger than `max_collection_size`.
 pub fn Model.learn(sample: [List<Card>]) -> Model {
-  require sample.all(collection => collection.size <= max_collection_size)
+  part_size = max(sample.size.ceil_div(max_census_count), min_census_size)
+  parts = parallel.map(sample.chunks(part_size).list(), count_cards_and_sizes)
 
   var card_counts = Map<u32, Int>(), size_counts = Map<u32, Int>()
-  for collection in sample {
-    size_counts.increment(u32(collection.size))
-    for card in collection { card_counts.increment(card) }
+  for (cards, sizes) in parts {
+    cards.add_to(edit card_counts)
+    sizes.add_to(edit size_counts)
   }
 
   Model.of(Distribution.of_counts(card_counts), Distribution.of_counts(size_counts))
+}
+
+// Each part of the sample needs tables of its own, so the parts are few and large.
+const max_census_count = 16
+const min_census_size = 20_000
+
+// How many collections ahead of the one in hand to fetch from memory.
+const prefetch_distance = 8
+
+simd fn count_cards_and_sizes(collections: [List<Card>]) -> (Census, Census) {
+  first_cards = collections.first_items(min_census_size).sum(collection => collection.size)
+  var cards = Census.new(first_cards), sizes = Census.new(first_cards.isqrt())
+  for i, collection in collections {
+    if collections.get(i + prefetch_distance) is some(later) {
+      later.prefetch(0)
+      later.prefetch(16)
+    }
+
+    sizes.add_all([u32(collection.size)])
+    cards.add_all(collection)
+  }
+
+  (cards, sizes)
 }
 
 fn Model.of(take cards: Distribution, take sizes: Distribution) -> Model {
