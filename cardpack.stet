@@ -11,9 +11,12 @@ import system
 import xxh
 import sorted/numbers
 import ./coder/ans { Stack }
+import ./coder/catalog { Catalog }
 import ./coder/census { Census }
 import ./coder/distribution { Distribution }
+import ./coder/hand { Hand }
 import ./coder/multiset
+import ./coder/quick
 import ./format/envelope
 import ./format/refusal
 
@@ -32,6 +35,8 @@ pub const max_collection_size = 0xffff_ffff
 pub type Model {
   cards: Distribution,
   sizes: Distribution,
+  // The cards again, for the fast coders. Without it, only the general ones run.
+  catalog: Catalog?,
   // A hash of the model, which a batch records. Use it to name a saved model.
   pub readonly fingerprint: u64,
 }
@@ -76,7 +81,7 @@ simd fn count_cards_and_sizes(collections: [List<Card>]) -> (Census, Census) {
 
 fn Model.of(take cards: Distribution, take sizes: Distribution) -> Model {
   fingerprint = xxh.xxh64(model_body(cards, sizes))
-  Model { cards, sizes, fingerprint }
+  Model { catalog: Catalog.of(cards.spans), cards, sizes, fingerprint }
 }
 
 const model_tag = "CPM1".bytes.load_le32(0)
@@ -199,7 +204,7 @@ pub fn Model.unpack_batch(
     envelope.is_sealed(batch, batch_tag) and model_named_by(batch) == @fingerprint
   }
 
-  claim if succeeds {
+  tested claim if succeeds {
     result.size + result.sum(collection => collection.size) <= max_items
   }
 
@@ -209,12 +214,15 @@ pub fn Model.unpack_batch(
   if header.collection_count + header.card_count > max_items { fail :too_large(max_items) }
 
   var stack = Stack.read(body[header.size..]) else fail :malformed
-  var collections = List<List<Card>>(), cards_left = header.card_count
+  var collections = List<List<Card>>(), cards_left = header.card_count, hand = Hand.new()
   for _ in 0..header.collection_count {
     size = @sizes.pop(edit stack)
     if size > cards_left { fail :malformed }
     cards_left -= size
-    collections.push(multiset.pop(edit stack, @cards, size))
+    collections.push(match @catalog {
+      some(catalog) => quick.pop(edit stack, @cards, catalog, edit hand, size)
+      none => multiset.pop(edit stack, @cards, size)
+    })
   }
 
   // Once every borrowed bit has been returned, the stack is as empty as the encoder found it.

@@ -15,11 +15,22 @@ pub const max_range = 1 << 32
 // The number of options that a choice has.
 pub type Range = Int where 1 <= it <= max_range
 
-pub type Stack { head: u64, words: List<u32> }
+pub type Stack { pub readonly head: u64, pub readonly words: List<u32> }
   // This is how `pop` can tell whether the matching `push` moved a word out of the head.
   claim @words.is_empty() or @head >= 1 << 32
 
 pub fn Stack.new() -> Stack { Stack { head: 0, words: [] } }
+
+// These two let a fast coder work on the head and the words directly, and then hand them back.
+pub inline fn Stack.take_parts(edit self) -> (u64, List<u32>) {
+  (replace(edit @head, 0), @words.take())
+}
+
+pub inline fn Stack.of_parts(head: u64, take words: List<u32>) -> Stack {
+  require words.is_empty() or head >= 1 << 32
+
+  Stack { head, words }
+}
 
 pub fn Stack.is_empty(self) -> Bool { @head == 0 }
 

@@ -10,10 +10,10 @@ const slot_count = ans.max_range
 const blocks_per_span = 4
 
 // A run of slots, and the symbol that owns it.
-pub type Span { symbol: u32, start: u32, size: u32 }
+pub data Span { symbol: u32, start: u32, size: u32 }
 
 pub type Distribution {
-  spans: List<Span>,
+  pub readonly spans: List<Span>,
   by_symbol: Map<u32, Span>,
   escape_start: u32,
   // The slots are cut into equal blocks, and this has the span in which each block starts. There

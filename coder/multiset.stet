@@ -26,12 +26,25 @@ pub fn push(edit stack: Stack, popularity: Distribution, sorted_cards: [u32]) {
   }
 }
 
-// Runs the steps of `push` backward, and returns the cards in ascending order.
-pub simd fn pop(edit stack: Stack, popularity: Distribution, size: u32) -> List<u32> {
+// Runs the steps of `push` backward, and returns the cards in ascending order. If some of the
+// `size` cards have already been popped, they're passed as `found`.
+pub simd fn pop(
+  edit stack: Stack,
+  popularity: Distribution,
+  size: u32,
+  found: [u32] = [],
+) -> List<u32> {
+  require found.size <= size
+
   claim result.size == size
 
   var cards = List.filled(size, u32(0)), tally = Tally.new()
-  for i in 0..cards.size {
+  cards[..found.size].copy_from(found)
+  if size > max_scanned {
+    for card in found { _ = tally.add(card) }
+  }
+
+  for i in found.size..cards.size {
     card = popularity.pop(edit stack)
     cards[i] = card
     run = if size <= max_scanned { scan_for_run(cards[..i], card) } else { tally.add(card) }

@@ -66,3 +66,12 @@ test "the saving is the logarithm of the number of orders" {
 
   for (cards, orders) in cases { expect (bits_saved(cards) - orders.log2()).abs() < 0.001 }
 }
+
+test "a collection can be finished after some of its cards were popped" {
+  size = each(5, max_scanned, max_scanned + 1)
+  by_popularity = popularity()
+  var whole = full_stack(), in_parts = full_stack()
+  found = pop(edit in_parts, by_popularity, u32(size / 2))
+  cards = pop(edit in_parts, by_popularity, u32(size), found)
+  expect cards == pop(edit whole, by_popularity, u32(size)) and in_parts == whole
+}

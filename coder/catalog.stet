@@ -1,0 +1,79 @@
+// A distribution of cards, laid out for the fast coders. They name each known card by a key, which
+// is its position among them in ascending order. Keys sort as their cards do, in half the space.
+import hint
+import ./distribution { Span }
+
+pub type Key = u16
+
+// This is no card's key, and sorts after all of them.
+pub const no_key = Key.max_value()
+
+// A key's run of slots.
+pub data Slots { start: u32, size: u32 }
+
+pub inline fn Slots.has(self, slot: u32) -> Bool { u64.wrap(Int(slot) - @start) < @size }
+
+// The largest table takes 512 KB, so it stays in a core's cache.
+const max_table_bits = 17
+
+type TableBits = Int where 1 <= it <= max_table_bits
+
+pub type Catalog {
+  // Both of these are indexed by key.
+  pub readonly cards: List<u32>,
+  pub readonly slots: List<Slots>,
+  // The slots are cut into 2^bits equal blocks, and this has an entry for each, in 65,536ths. Its
+  // whole part is the key that owns the block's first slot, and its fraction is how much of the
+  // block comes after that key's slots. So adding a position in the block carries into the next key
+  // just when it should.
+  guide: List<u32>,
+  bits: TableBits,
+}
+
+// Returns none if there are no cards, or more than there are keys.
+pub fn Catalog.of(spans: [Span]) -> Catalog? {
+  if not (1 <= spans.size <= no_key) { return none }
+
+  bits = min(u64(spans.size).bit_width() + 2, max_table_bits)
+  Catalog {
+    cards: spans.map(span => span.symbol),
+    slots: spans.map(span => Slots { start: span.start, size: span.size }),
+    guide: guide_to(spans, bits),
+    bits,
+  }
+}
+
+fn guide_to(spans: [Span], bits: TableBits) -> List<u32> {
+  block_size = 1 << (32 - bits)
+  var guide = List<u32>(), key = 0
+  guide.reserve_exact(1 << bits)
+  for block_start in 0..1 << 32 by block_size {
+    while key + 1 < spans.size and spans[key + 1].start <= block_start { key += 1 }
+    after = if spans.get(key + 1) is some(next) { block_start + block_size - next.start } else { 0 }
+    guide.push(u32((key << 16) + (max(after, 0) << bits >> 16)))
+  }
+
+  guide
+}
+
+// Nearly always returns the key that owns `slot`, and otherwise an earlier one.
+pub inline fn Catalog.guess_key_at(self, slot: u32) -> u32 {
+  position_in_block = (slot <<% @bits) >> 16
+  u32((u64(@guide[slot >> (32 - @bits)]) + position_in_block) >> 16)
+}
+
+// Returns the key that owns `slot`, after a wrong guess, or none if it's one of the escape's slots.
+pub fn Catalog.key_after(self, guess: u32, slot: u32) -> Key? {
+  hint.no_inline()
+
+  // The key is usually the next one, so the search takes longer and longer steps from here.
+  var key = Int(guess), step = 1
+  while @slots.get(key + step) is some(later) and later.start <= slot {
+    key += step
+    if later.has(slot) { return Key(key) }
+    step *= 2
+  }
+
+  key += @slots[key..].first_items(step).partition_point(slots => slots.start <= slot) - 1
+  if @slots[key].has(slot) { Key(key) } else { none }
+}
