@@ -6,10 +6,12 @@
 // collection.
 import hint
 import cpu/simd512
+import sorted/numbers
 import ./ans { Stack }
 import ./catalog { Catalog, Key }
 import ./distribution { Distribution }
 import ./hand { Hand, max_hand_size }
+import ./key_tree { KeyTree, max_tree_size }
 import ./multiset
 import ./tally { Run }
 
@@ -24,11 +26,30 @@ pub simd fn pop(
   tested claim result.size == size
 
   simd512.enable()
-  if size > max_hand_size { return multiset.pop(edit stack, popularity, size) }
+  cards = if size <= max_hand_size {
+    found = pop_keys(edit stack, catalog, size, (key, count) => hand.add(key, count))
+    hand.take_cards(found, catalog.cards)
+  } else if size <= max_tree_size {
+    pop_into_tree(edit stack, catalog, size)
+  } else {
+    []
+  }
 
-  found = pop_keys(edit stack, catalog, size, (key, count) => hand.add(key, count))
-  cards = hand.take_cards(found, catalog.cards)
-  if found == size { cards } else { multiset.pop(edit stack, popularity, size, cards) }
+  if cards.size == size { cards } else { multiset.pop(edit stack, popularity, size, cards) }
+}
+
+// Returns up to `size` cards, in ascending order.
+simd fn pop_into_tree(edit stack: Stack, catalog: Catalog, size: u32) -> List<u32> {
+  simd512.enable()
+  var tree = KeyTree.new(catalog.cards.size), cards = List<u32>()
+  cards.reserve_exact(size)
+  _ = pop_keys(edit stack, catalog, size, (key, _) => {
+    cards.push(catalog.cards[key])
+    tree.add(key)
+  })
+
+  numbers.sort_u32s(edit cards)
+  cards
 }
 
 // Passes up to `size` keys to `add`, each with the number before it, and returns how many it did.
