@@ -15,6 +15,8 @@ import ./coder/catalog { Catalog }
 import ./coder/census { Census }
 import ./coder/distribution { Distribution }
 import ./coder/hand { Hand }
+import ./coder/lane_decoder
+import ./coder/lanes
 import ./coder/multiset
 import ./coder/quick
 import ./format/envelope
@@ -137,6 +139,10 @@ pub fn Model.unpack(
   batches: [List<u8>],
   max_items: Size = system.default_decode_limit,
 ) -> List<List<Card>> fails BadBatch {
+  if batches.size >= min_batches_for_lanes and @unpack_in_lanes(batches, max_items) is some(all) {
+    return all
+  }
+
   parts = parallel.filled_by(batches.size, index => {
     @unpack_batch(batches[index], max_items) catch reason { fail BadBatch { index, reason } }
   })
@@ -144,6 +150,55 @@ pub fn Model.unpack(
   var collections = List<List<Card>>()
   for part in take parts { collections.append(part) }
   collections
+}
+
+// With fewer batches than this, sharing them among the cores does more good than filling lanes.
+const min_batches_for_lanes = 4 * lanes.lane_count
+
+// Some lanes are idle at the end of a share, so the shares are few and large.
+fn batches_per_share(batch_count: Size) -> Size {
+  batch_count.ceil_div(16).clamp(lanes.lane_count, 16 * lanes.lane_count)
+}
+
+// Returns what `unpack` does, or none if a batch is refused or doesn't suit this way of working.
+fn Model.unpack_in_lanes(self, batches: [List<u8>], max_items: Size) -> List<List<Card>>? {
+  catalog = try @catalog
+  tables = lane_decoder.Tables { cards: @cards, sizes: @sizes, catalog }
+
+  // Each collection goes straight to its place in the answer.
+  var starts: List<Size> = [0]
+  for i, batch in batches {
+    starts.push(starts[i] + try likely_collection_count(batch, max_items))
+  }
+
+  var collections = parallel.filled_by(starts[batches.size], _ => List<Card>())
+
+  share_size = batches_per_share(batches.size)
+  bounds = List.filled_by(batches.size.ceil_div(share_size) + 1, share => {
+    starts[min(share * share_size, batches.size)]
+  })
+
+  parallel.parts(edit collections, bounds, (share, edit output) => {
+    first = share * share_size
+    lane_decoder.unpack(tables, min(share_size, batches.size - first), job => {
+      (header, stack) = @open_batch(batches[first + job], max_items) catch _ { return none }
+      start = starts[first + job] - starts[first]
+      end = start + header.collection_count
+      lane_decoder.Job { stack, card_count: header.card_count, start, end }
+    }, edit output)
+  }) catch _ {
+    return none
+  }
+
+  collections
+}
+
+// Reads a batch's count before its checksum has been tested. The count decides how much memory is
+// set aside, so this returns none if it's out of proportion to the batch.
+fn likely_collection_count(batch: [u8], max_items: Size) -> Size? {
+  header = read_header(envelope.unchecked_body(batch)) catch _ { return none }
+  if header.collection_count > min(max(batch.size, default_batch_size), max_items) { return none }
+  header.collection_count
 }
 
 // A batch is an envelope whose body has:
@@ -208,12 +263,7 @@ pub fn Model.unpack_batch(
     result.size + result.sum(collection => collection.size) <= max_items
   }
 
-  body = envelope.open(batch_tag, batch)
-  header = read_header(body) catch _ { fail :malformed }
-  if header.fingerprint != @fingerprint { fail :wrong_model(header.fingerprint) }
-  if header.collection_count + header.card_count > max_items { fail :too_large(max_items) }
-
-  var stack = Stack.read(body[header.size..]) else fail :malformed
+  var (header, stack) = @open_batch(batch, max_items)
   var collections = List<List<Card>>(), cards_left = header.card_count, hand = Hand.new()
   for _ in 0..header.collection_count {
     size = @sizes.pop(edit stack)
@@ -228,6 +278,21 @@ pub fn Model.unpack_batch(
   // Once every borrowed bit has been returned, the stack is as empty as the encoder found it.
   if cards_left > 0 or not stack.is_empty() { fail :malformed }
   collections
+}
+
+// Checks all that can be checked without decoding.
+fn Model.open_batch(self, batch: [u8], max_items: Size) -> (Header, Stack) fails Refusal {
+  claim if succeeds {
+    envelope.is_sealed(batch, batch_tag) and model_named_by(batch) == @fingerprint
+  }
+
+  claim if succeeds { result.0.collection_count + result.0.card_count <= max_items }
+
+  body = envelope.open(batch_tag, batch)
+  header = read_header(body) catch _ { fail :malformed }
+  if header.fingerprint != @fingerprint { fail :wrong_model(header.fingerprint) }
+  if header.collection_count + header.card_count > max_items { fail :too_large(max_items) }
+  (header, Stack.read(body[header.size..]) else fail :malformed)
 }
 
 // `size` is how many bytes the header takes.

@@ -151,3 +151,24 @@ test "a refusal has a message" {
   expect "{BadBatch { index: 2, reason: :wrong_model(0xbeef) }}"
     == "batch 2: the batch needs the model whose fingerprint is 000000000000beef"
 }
+
+// `unpack` would hide a fault here, by starting again with one batch at a time.
+test "good batches are unpacked in lanes" {
+  var rng = random.new(1)
+  collections = List.filled_by(2000, _ => {
+    List.filled_by(rng.below(2 << rng.below(9)), _ => Card(rng.below(1 + rng.below(2000))))
+  })
+
+  model = Model.learn(collections[..each(100, 2000)])
+  batches = model.pack(collections, batch_size: 10)
+  expect model.unpack_in_lanes(batches, Size(1 << 20)) == each_sorted(collections)
+}
+
+test "no room is set aside for a count that's out of proportion to its batch" {
+  model = Model.learn(sample)
+  var rest = List<u8>()
+  leb128.put(edit rest, 1 << 50)
+  rest.extend([0, 1, 2, 3])
+  batches = List.filled(min_batches_for_lanes, forge(model, rest))
+  expect model.unpack(batches) fails BadBatch { index: 0, reason: :malformed }
+}

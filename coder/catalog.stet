@@ -2,16 +2,23 @@
 // is its position among them in ascending order. Keys sort as their cards do, in half the space.
 import hint
 import ./distribution { Span }
+import ./lane_math { Word, low_word }
 
 pub type Key = u16
 
 // This is no card's key, and sorts after all of them.
 pub const no_key = Key.max_value()
 
-// A key's run of slots.
-pub data Slots { start: u32, size: u32 }
+// A key's run of slots. It's one number, so that one vector instruction can fetch several.
+pub type Slots { both: u64 }
 
-pub inline fn Slots.has(self, slot: u32) -> Bool { u64.wrap(Int(slot) - @start) < @size }
+pub inline fn Slots.new(start: u32, count: u32) -> Slots {
+  Slots { both: (u64(count) << 32) | start }
+}
+
+pub inline fn Slots.start(self) -> Word { low_word(@both) }
+pub inline fn Slots.count(self) -> Word { @both >> 32 }
+pub inline fn Slots.has(self, slot: u32) -> Bool { u64(slot) -% @start() < @count() }
 
 // The largest table takes 512 KB, so it stays in a core's cache.
 const max_table_bits = 17
@@ -37,7 +44,7 @@ pub fn Catalog.of(spans: [Span]) -> Catalog? {
   bits = min(u64(spans.size).bit_width() + 2, max_table_bits)
   Catalog {
     cards: spans.map(span => span.symbol),
-    slots: spans.map(span => Slots { start: span.start, size: span.size }),
+    slots: spans.map(span => Slots.new(span.start, span.size)),
     guide: guide_to(spans, bits),
     bits,
   }
@@ -59,7 +66,25 @@ fn guide_to(spans: [Span], bits: TableBits) -> List<u32> {
 // Nearly always returns the key that owns `slot`, and otherwise an earlier one.
 pub inline fn Catalog.guess_key_at(self, slot: u32) -> u32 {
   position_in_block = (slot <<% @bits) >> 16
-  u32((u64(@guide[slot >> (32 - @bits)]) + position_in_block) >> 16)
+  (@guide[slot >> (32 - @bits)] + position_in_block) >> 16
+}
+
+// Does the same for many slots at once.
+pub inline fn Catalog.guess_keys_at<n>(self, slots: [u32; n]) -> [u32; n] {
+  var blocks = [u32(0); n], entries = [u32(0); n], keys = [u32(0); n]
+  for k in 0..n { blocks[k] = slots[k] >> (32 - @bits) }
+  for k in 0..n { entries[k] = @guide[blocks[k]] }
+  for k in 0..n { keys[k] = (entries[k] + ((slots[k] <<% @bits) >> 16)) >> 16 }
+  keys
+}
+
+// Returns the first slot of each key, and how many it has.
+pub inline fn Catalog.slots_of<n>(self, keys: [u32; n]) -> ([Word; n], [Word; n]) {
+  var both = [u64(0); n], starts = [Word(0); n], counts = [Word(0); n]
+  for k in 0..n { both[k] = @slots[keys[k]].both }
+  for k in 0..n { starts[k] = Slots { both: both[k] }.start() }
+  for k in 0..n { counts[k] = Slots { both: both[k] }.count() }
+  (starts, counts)
 }
 
 // Returns the key that owns `slot`, after a wrong guess, or none if it's one of the escape's slots.
@@ -68,12 +93,12 @@ pub fn Catalog.key_after(self, guess: u32, slot: u32) -> Key? {
 
   // The key is usually the next one, so the search takes longer and longer steps from here.
   var key = Int(guess), step = 1
-  while @slots.get(key + step) is some(later) and later.start <= slot {
+  while @slots.get(key + step) is some(later) and later.start() <= slot {
     key += step
     if later.has(slot) { return Key(key) }
     step *= 2
   }
 
-  key += @slots[key..].first_items(step).partition_point(slots => slots.start <= slot) - 1
+  key += @slots[key..].first_items(step).partition_point(slots => slots.start() <= slot) - 1
   if @slots[key].has(slot) { Key(key) } else { none }
 }

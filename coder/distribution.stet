@@ -115,6 +115,11 @@ pub inline fn Distribution.pop(self, edit stack: Stack) -> u32 {
   span.symbol
 }
 
+// Returns none for the escape's slots.
+pub inline fn Distribution.known_span_at(self, slot: u32) -> Span? {
+  if slot < @escape_start { @span_at(slot) } else { none }
+}
+
 inline fn Distribution.span_at(self, slot: Int) -> Span {
   block = slot >> @block_bits
   first = Int(@guide[block])

@@ -5,7 +5,9 @@ import ./catalog { Key, no_key }
 import ./tally { Run }
 
 pub const row_size = 32
-pub const max_rows = 8
+
+// This is odd so that the first rows of many hands don't compete for the same sets of the cache.
+pub const max_rows = 9
 pub const max_hand_size = max_rows * row_size
 
 pub type RowIndex = Int where 0 <= it < max_rows
@@ -15,27 +17,51 @@ pub type Hand { keys: [Key; max_hand_size] }
 
 pub fn Hand.new() -> Hand { Hand { keys: [no_key; max_hand_size] } }
 
+// How many keys are lower than some key, and how many are the same.
+pub data Rank { lower: u16, same: u16 }
+
 // Adds a key to the `size` that it has, and returns the run that the key is now part of.
 pub inline fn Hand.add(edit self, key: Key, size: Size) -> Run {
   require size < max_hand_size
 
-  var start = 0, copies = 1, incoming = key
-  for index in 0..=size / row_size {
-    at = index * row_size
-    var row = [no_key; row_size], moved = [no_key; row_size]
-    for k in 0..row_size { row[k] = @keys[at + k] }
-    start += masks.bitmask_x32(k => row[k] < key).count_ones()
-    copies += masks.bitmask_x32(k => row[k] == key).count_ones()
-    last = @keys[at + row_size - 1]
-    for k in 0..row_size {
-      moved[k] = if k == 0 { 0 } else { row[k - 1] }
-    }
-
-    for k in 0..row_size { @keys[at + k] = min(row[k], max(moved[k], incoming)) }
-    incoming = max(last, key)
+  var start = 0, copies = 1
+  for row in reverse 0..=size / row_size {
+    rank = @add_to_row(row, key)
+    start += rank.lower
+    copies += rank.same
   }
 
   Run { start, copies }
+}
+
+// Does one row's part of `add`. The rows after it have to be done first.
+pub inline fn Hand.add_to_row(edit self, index: RowIndex, key: Key) -> Rank {
+  at = index * row_size
+  incoming = if index == 0 { key } else { max(@keys[at - 1], key) }
+  var row = [no_key; row_size], moved = [no_key; row_size]
+  for k in 0..row_size { row[k] = @keys[at + k] }
+  for k in 0..row_size { moved[k] = row[max(k, 1) - 1] }
+
+  for k in 0..row_size {
+    @keys[at + k] = min(row[k], if k == 0 { incoming } else { max(moved[k], incoming) })
+  }
+
+  Rank {
+    lower: u16(masks.bitmask_x32(k => row[k] < key).count_ones()),
+    same: u16(masks.bitmask_x32(k => row[k] == key).count_ones()),
+  }
+}
+
+// Empties the hand into `output`, a whole row at a time. `size` is how many keys it has.
+pub inline fn Hand.move_to(edit self, size: Size, edit output: [Key]) {
+  require size <= max_hand_size, output.size == max_hand_size
+
+  for at in 0..size by row_size {
+    var row = [no_key; row_size]
+    for k in 0..row_size { row[k] = @keys[at + k] }
+    for k in 0..row_size { output[at + k] = row[k] }
+    for k in 0..row_size { @keys[at + k] = no_key }
+  }
 }
 
 // Empties the hand, and returns the cards that its `size` keys stand for.

@@ -74,7 +74,7 @@ inline fn pop_keys(
     }
 
     // This is a toss-up, so it's done without a branch.
-    var (high, low) = multiply_add(head, slots.size, top - slots.start)
+    var (high, low) = wide_multiply_add(head, u32(slots.count()), top - u32(slots.start()))
     under = words[words.size - 1]
     top = if high > 0 { u32.wrap(low) } else { under }
     head = if high > 0 { (high << 32) | (low >> 32) } else { low }
@@ -90,7 +90,7 @@ inline fn pop_keys(
     }
 
     (quotient, which) = high.div_wide(low, u64(run.copies))
-    (high, head) = multiply_add(quotient, u32(count), u32(run.start) + u32(which))
+    (high, head) = wide_multiply_add(quotient, u32(count), u32(run.start) + u32(which))
     if high > 0 {
       words.push(top)
       top = u32.wrap(head)
@@ -104,7 +104,7 @@ inline fn pop_keys(
 }
 
 // Returns the high and low 64 bits of `a * b + c`.
-inline fn multiply_add(a: u64, b: u32, c: u32) -> (u64, u64) {
+inline fn wide_multiply_add(a: u64, b: u32, c: u32) -> (u64, u64) {
   wide = i128(a) * b + c
   (u64(wide >> 64), u64.wrap(wide))
 }

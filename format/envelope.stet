@@ -40,6 +40,11 @@ pub fn open(tag: u32, bytes: [u8]) -> [u8] fails Refusal {
   body
 }
 
+// Returns what `open` would if it succeeded.
+pub fn unchecked_body(bytes: [u8]) -> [u8] {
+  bytes.slice(header_size, bytes.size - checksum_size) else []
+}
+
 // The rest of this file is only for the proofs.
 
 pub spec fn is_sealed(bytes: [u8], tag: u32) -> Bool {

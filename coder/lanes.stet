@@ -1,0 +1,195 @@
+// Many stacks side by side, one in each lane of the processor's vectors.
+//
+// One stack's steps have to wait for each other, but different stacks' don't. These functions take
+// the same step on every lane at once, with no branches, and leave each stack just as the calls in
+// ans.stet would.
+import hint
+import masks
+import cpu/simd
+import cpu/simd512
+import ./ans { Stack }
+import ./distribution { Span }
+import ./lane_math { Word, divide, multiply_add }
+
+pub const lane_count = 64
+
+pub type Lane = Int where 0 <= it < lane_count
+
+// A number for each lane.
+pub type Numbers = [Word; lane_count]
+
+// A bit for each lane.
+pub type LaneSet = u64
+
+pub inline fn lanes_where(holds: fn(Lane) -> Bool) -> LaneSet { masks.bitmask_x64(holds) }
+
+pub inline fn only(lane: Lane) -> LaneSet { LaneSet(1) << lane }
+
+// The lanes of a set, for a `for` loop.
+pub type Members { left: LaneSet }
+
+pub inline fn members(lanes: LaneSet) -> Members { Members { left: lanes } }
+
+pub Members is Iterator {
+  inline fn next(edit self) -> Lane? {
+    if @left == 0 { return none }
+    lane = Lane(@left.trailing_zeros())
+    @left &= @left - 1
+    lane
+  }
+}
+
+const window_size = 128
+
+// How many words a window starts with. The decoder takes more words than it adds.
+const starting_depth = window_size - 16
+
+type Depth = u32 where it <= window_size
+
+// A step looks at the top three words, and adds at most one.
+const min_depth = 3
+const max_depth = window_size - 1
+
+// The top `depths[lane]` words of a stack are in that lane's part of `windows`, where one vector
+// instruction can reach every lane's. The very top one is in `tops`, and its place in the window is
+// out of date. The rest of the words are in `deeper`.
+pub type Lanes {
+  windows: [u32; lane_count * window_size],
+  heads: [u64; lane_count],
+  pub readonly tops: Numbers,
+  depths: [Depth; lane_count],
+  deeper: List<List<u32>>,
+}
+
+// Every lane starts with an empty stack.
+pub fn Lanes.new() -> Lanes {
+  Lanes {
+    windows: [0; lane_count * window_size],
+    heads: [0; lane_count],
+    tops: [0; lane_count],
+    depths: [0; lane_count],
+    deeper: List.filled(lane_count, List<u32>()),
+  }
+}
+
+// Replaces a lane's stack.
+pub fn Lanes.put(edit self, lane: Lane, take stack: Stack) {
+  var source = stack
+  var (head, words) = source.take_parts()
+  shown = words.last_items(starting_depth)
+  @windows[lane * window_size..][..shown.size].copy_from(shown)
+  (@heads[lane], @tops[lane], @depths[lane]) = (head, shown.last() else 0, u32(shown.size))
+  words.truncate(words.size - shown.size)
+  @deeper[lane] = words
+
+  // These will be wanted next.
+  below = @deeper[lane].last_items(window_size)
+  for at in 0..below.size by 16 { below.prefetch(at) }
+}
+
+// Takes a lane's stack, and leaves it an empty one.
+pub fn Lanes.remove(edit self, lane: Lane) -> Stack {
+  var words = @deeper[lane].take()
+  words.extend(@windows[lane * window_size..][..replace(edit @depths[lane], 0)])
+  if edit words.last() is some(top) { top = u32(@tops[lane]) }
+  Stack.of_parts(replace(edit @heads[lane], 0), words)
+}
+
+// Lends a lane's stack to a general coder.
+pub inline fn Lanes.with_stack<T>(edit self, lane: Lane, work: fn(edit Stack) -> T) -> T {
+  var stack = @remove(lane)
+  answer = work(edit stack)
+  @put(lane, stack)
+  answer
+}
+
+// Every lane takes every step, so one that has no work needs a made-up stack.
+pub fn Lanes.put_dummy(edit self, lane: Lane) {
+  (@heads[lane], @tops[lane], @depths[lane]) = (1 << 32, 0, window_size / 2)
+}
+
+// The steps below may only be taken when this holds.
+pub inline fn Lanes.is_ready(self, lane: Lane) -> Bool {
+  (@depths[lane] >= min_depth) & (@depths[lane] <= max_depth)
+}
+
+// Moves the lane's window if it has to. Returns false if the stack has too few words for a step.
+pub inline fn Lanes.make_ready(edit self, lane: Lane) -> Bool {
+  if not @is_ready(lane) { @put(lane, @remove(lane)) }
+  @is_ready(lane)
+}
+
+// Where the word that's `down` from the top of a lane's stack belongs.
+inline fn place(lane: Lane, depth: Depth, down: u32) -> u32 {
+  u32(lane * window_size) + depth - (down + 1)
+}
+
+// Finishes popping a symbol from one lane, whose top word is one of the span's slots.
+pub inline fn Lanes.pop_span(edit self, lane: Lane, span: Span) {
+  depth = @depths[lane]
+  pushed = multiply_add(@heads[lane], span.size, @tops[lane] - span.start)
+  under = @windows[place(lane, depth, 1)]
+  @heads[lane] = pushed.head
+  @tops[lane] = pushed.top(under)
+  @depths[lane] = if pushed.spills { depth } else { depth - 1 }
+}
+
+// What the decoder knows of the card that's on top of each stack.
+pub data Found {
+  // Which of the card's slots the top word is, and how many it has.
+  offsets: Numbers,
+  slot_counts: Numbers,
+  // How many of the cards found before it are lower, and how many copies it now has.
+  lower: Numbers,
+  copies: Numbers,
+  // How many cards have been found, with this one.
+  counts: Numbers,
+}
+
+// Takes the decoder's step: pops the card, pops which copy it is, and pushes its position.
+pub simd fn Lanes.pop_cards(edit self, found: Found) {
+  hint.no_inline()
+  simd512.enable()
+  simd.enable_gathers()
+  var seconds = [u32(0); lane_count], thirds = [u32(0); lane_count], bottoms = [u32(0); lane_count]
+  for lane in 0..lane_count { bottoms[lane] = place(lane, @depths[lane], 2) }
+  for lane in 0..lane_count { thirds[lane] = @windows[bottoms[lane]] }
+  for lane in 0..lane_count { seconds[lane] = @windows[bottoms[lane] + 1] }
+  var tops = [Word(0); lane_count], unders = [Word(0); lane_count]
+  for lane in 0..lane_count { tops[lane] = seconds[lane] }
+  for lane in 0..lane_count { unders[lane] = thirds[lane] }
+
+  // The three parts have a loop each, since the processor overlaps more passes of a short loop.
+  // `kept` is how many words are left above the third, and `added` also counts the position's.
+  var heads = [u64(0); lane_count], kept = [u64(0); lane_count], added = [u64(0); lane_count]
+  for lane in 0..lane_count {
+    card = multiply_add(@heads[lane], found.slot_counts[lane], found.offsets[lane])
+    heads[lane] = card.head
+    unders[lane] = if card.spills { tops[lane] } else { unders[lane] }
+    tops[lane] = card.top(tops[lane])
+    kept[lane] = if card.spills { 1 } else { 0 }
+  }
+
+  var choices = [Word(0); lane_count]
+  for lane in 0..lane_count {
+    copy_number = divide(heads[lane], tops[lane], found.copies[lane])
+    (heads[lane], choices[lane]) = (copy_number.head, copy_number.choice)
+    tops[lane] = if copy_number.takes_word { unders[lane] } else { tops[lane] }
+    kept[lane] += if copy_number.takes_word { 0 } else { 1 }
+  }
+
+  var covered = [u32(0); lane_count], places = [u32(0); lane_count]
+  for lane in 0..lane_count { covered[lane] = u32(tops[lane]) }
+  for lane in 0..lane_count { places[lane] = bottoms[lane] + u32(kept[lane]) }
+  for lane in 0..lane_count {
+    position = multiply_add(heads[lane], found.counts[lane], found.lower[lane] + choices[lane])
+    @heads[lane] = position.head
+    @tops[lane] = position.top(tops[lane])
+    added[lane] = kept[lane] + if position.spills { 1 } else { 0 }
+  }
+
+  var depths = [u32(0); lane_count]
+  for lane in 0..lane_count { depths[lane] = @depths[lane] - 2 + u32(added[lane]) }
+  for lane in 0..lane_count { @depths[lane] = depths[lane] }
+  for lane in 0..lane_count { @windows[places[lane]] = covered[lane] }
+}
