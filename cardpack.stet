@@ -16,9 +16,11 @@ import ./coder/census { Census }
 import ./coder/distribution { Distribution }
 import ./coder/hand { Hand }
 import ./coder/lane_decoder
+import ./coder/lane_encoder
 import ./coder/lanes
 import ./coder/multiset
 import ./coder/quick
+import ./coder/tables { Tables }
 import ./format/envelope
 import ./format/refusal
 
@@ -122,7 +124,32 @@ pub fn Model.pack(
 ) -> List<List<u8>> {
   require batch_size > 0
 
+  batch_count = collections.size.ceil_div(batch_size)
+  if batch_count >= min_batches_for_lanes and @catalog is some(catalog) {
+    return @pack_in_lanes(catalog, collections, batch_size)
+  }
+
   parallel.map(collections.chunks(batch_size).list(), chunk => @pack_batch(chunk))
+}
+
+fn Model.pack_in_lanes(
+  self,
+  catalog: Catalog,
+  collections: [List<Card>],
+  batch_size: Size,
+) -> List<List<u8>> {
+  require batch_size > 0
+
+  tables = Tables { cards: @cards, sizes: @sizes, catalog }
+  var batches = List.filled(collections.size.ceil_div(batch_size), List<u8>())
+  batches.parallel_chunks(batches_per_share(batches.size), (first, edit output) => {
+    share = collections[first * batch_size..].first_items(output.size * batch_size)
+    lane_encoder.pack(tables, share, batch_size, packed => {
+      output[packed.index] = @seal_batch(packed.collection_count, packed.card_count, packed.stack)
+    })
+  })
+
+  batches
 }
 
 // The first batch that was refused, by its position in the list, and why.
@@ -163,7 +190,7 @@ fn batches_per_share(batch_count: Size) -> Size {
 // Returns what `unpack` does, or none if a batch is refused or doesn't suit this way of working.
 fn Model.unpack_in_lanes(self, batches: [List<u8>], max_items: Size) -> List<List<Card>>? {
   catalog = try @catalog
-  tables = lane_decoder.Tables { cards: @cards, sizes: @sizes, catalog }
+  tables = Tables { cards: @cards, sizes: @sizes, catalog }
 
   // Each collection goes straight to its place in the answer.
   var starts: List<Size> = [0]
@@ -237,10 +264,16 @@ fn Model.pack_sorted(self, collections: [List<Card>]) -> List<u8> {
     @sizes.push(edit stack, u32(collection.size))
   }
 
+  @seal_batch(collections.size, collections.sum(collection => collection.size), stack)
+}
+
+fn Model.seal_batch(self, collection_count: Size, card_count: Size, stack: Stack) -> List<u8> {
+  claim envelope.is_sealed(result, batch_tag) and model_named_by(result) == @fingerprint
+
   var body = List<u8>()
   body.put_le64(@fingerprint)
-  leb128.put(edit body, u64(collections.size))
-  leb128.put(edit body, u64(collections.sum(collection => collection.size)))
+  leb128.put(edit body, u64(collection_count))
+  leb128.put(edit body, u64(card_count))
   stack.write(edit body)
   envelope.seal(batch_tag, body)
 }

@@ -78,7 +78,7 @@ pub inline fn Stack.pop_word(edit self) -> u32 {
 // Appends the head and then the words, from the bottom of the stack up, all little-endian.
 pub fn Stack.write(self, edit output: List<u8>) {
   output.put_le64(@head)
-  for word in @words { output.put_le32(word) }
+  output.put_le32s(@words, word => word)
 }
 
 // Returns none unless `write` could have written exactly these bytes.

@@ -1,6 +1,7 @@
 // A distribution of cards, laid out for the fast coders. They name each known card by a key, which
 // is its position among them in ascending order. Keys sort as their cards do, in half the space.
 import hint
+import ./census { hash }
 import ./distribution { Span }
 import ./lane_math { Word, low_word }
 
@@ -34,6 +35,8 @@ pub type Catalog {
   // block comes after that key's slots. So adding a position in the block carries into the next key
   // just when it should.
   guide: List<u32>,
+  // A card's hash gives it two places here, and one of them usually has its key.
+  keys_by_hash: List<Key>,
   bits: TableBits,
 }
 
@@ -46,6 +49,7 @@ pub fn Catalog.of(spans: [Span]) -> Catalog? {
     cards: spans.map(span => span.symbol),
     slots: spans.map(span => Slots.new(span.start, span.size)),
     guide: guide_to(spans, bits),
+    keys_by_hash: keys_by_hash(spans, bits),
     bits,
   }
 }
@@ -61,6 +65,37 @@ fn guide_to(spans: [Span], bits: TableBits) -> List<u32> {
   }
 
   guide
+}
+
+// Where cards compete for a place, the most popular gets it.
+fn keys_by_hash(spans: [Span], bits: TableBits) -> List<Key> {
+  var keys = List.filled(1 << bits, no_key)
+  first_choices = spans.map(span => hash(span.symbol) >> (32 - bits))
+  for key, at in first_choices {
+    if keys[at] == no_key or spans[keys[at]].size < spans[key].size { keys[at] = Key(key) }
+  }
+
+  for key, at in first_choices {
+    if keys[at] != Key(key) and keys[at ^ 1] == no_key { keys[at ^ 1] = Key(key) }
+  }
+
+  keys
+}
+
+// Returns none for an unknown card.
+pub inline fn Catalog.key_of(self, card: u32) -> Key? {
+  at = hash(card) >> (32 - @bits)
+  key = @keys_by_hash[at]
+  if @cards.get(key) == card { key } else { @search_for(card, at ^ 1) }
+}
+
+fn Catalog.search_for(self, card: u32, second_choice: u32) -> Key? {
+  hint.cold_path()
+  hint.no_inline()
+  likely = @keys_by_hash[second_choice]
+  if @cards.get(likely) == card { return likely }
+  key = @cards.partition_point(other => other < card)
+  if @cards.get(key) == card { Key(key) } else { none }
 }
 
 // Nearly always returns the key that owns `slot`, and otherwise an earlier one.

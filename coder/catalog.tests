@@ -36,3 +36,21 @@ test "there's no catalog of no cards, or of too many" {
   expect Catalog.of([]) is none
   expect Catalog.of(even_spans(Int(no_key) + 1, 1)) is none
 }
+
+test "a card has a key just if it's in the catalog" (seed: u32, size: u8, others: List<u32>) {
+  var rng = random.new(seed)
+  spans = samples.any_distribution(edit rng, 1 + Int(size)).spans
+  catalog = Catalog.of(spans) else panic("no catalog")
+  for card in catalog.cards + others {
+    expect catalog.key_of(card) == catalog.cards.find(card).map(key => Key(key))
+  }
+}
+
+test "cards have their keys even if their hashes all want the same place" {
+  // Multiplying by this undoes the hash.
+  cards = List.filled_by(100, i => u32(i) *% 0x0e8b_2f51).sorted()
+  expect cards.all(card => hash(card) < 100)
+  spans = List.filled_by(100, key => Span { symbol: cards[key], start: u32(key), size: 1 })
+  catalog = Catalog.of(spans) else panic("no catalog")
+  for key, card in cards { expect catalog.key_of(card) == Key(key) }
+}

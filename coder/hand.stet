@@ -1,10 +1,11 @@
 // The keys of a small collection, in ascending order. At this size, moving them all along by vector
 // instructions is faster than walking down a tree.
 import masks
-import ./catalog { Key, no_key }
+import ./catalog { Catalog, Key, no_key }
+import ./row_sort
 import ./tally { Run }
 
-pub const row_size = 32
+pub const row_size = row_sort.row_size
 
 // This is odd so that the first rows of many hands don't compete for the same sets of the cache.
 pub const max_rows = 9
@@ -16,6 +17,14 @@ pub type RowIndex = Int where 0 <= it < max_rows
 pub type Hand { keys: [Key; max_hand_size] }
 
 pub fn Hand.new() -> Hand { Hand { keys: [no_key; max_hand_size] } }
+
+pub fn Hand.of_copies(key: Key, size: Size) -> Hand {
+  require size <= max_hand_size
+
+  var hand = Hand.new()
+  hand.keys[..size].fill(key)
+  hand
+}
 
 // How many keys are lower than some key, and how many are the same.
 pub data Rank { lower: u16, same: u16 }
@@ -46,6 +55,47 @@ pub inline fn Hand.add_to_row(edit self, index: RowIndex, key: Key) -> Rank {
     @keys[at + k] = min(row[k], if k == 0 { incoming } else { max(moved[k], incoming) })
   }
 
+  rank_in(row, key)
+}
+
+// Gives an empty hand the keys of these cards. If one is unknown, it stays empty and returns false.
+pub inline fn Hand.deal(edit self, cards: [u32], catalog: Catalog) -> Bool {
+  require cards.size <= max_hand_size
+
+  for i, card in cards {
+    @keys[i] = catalog.key_of(card) else {
+      @keys.fill(no_key)
+      return false
+    }
+  }
+
+  row_sort.sort(edit @keys, cards.size.ceil_div(row_size))
+  true
+}
+
+pub inline fn Hand.key_at(self, position: Size) -> Key { @keys[position] }
+
+// Does one row's part of removing a key that the hand has. The rows before it have to be done
+// first. The rank is from before the key was removed.
+pub inline fn Hand.remove_from_row(edit self, index: RowIndex, key: Key) -> Rank {
+  at = index * row_size
+
+  // If the row before this has moved along, its last place is empty, and gets this row's first key.
+  if index > 0 { @keys[at - 1] = min(@keys[at - 1], @keys[at]) }
+  var row = [no_key; row_size], moved = [no_key; row_size]
+  for k in 0..row_size { row[k] = @keys[at + k] }
+  for k in 0..row_size {
+    moved[k] = if k == row_size - 1 { no_key } else { row[k + 1] }
+  }
+
+  for k in 0..row_size {
+    @keys[at + k] = if row[k] < key { row[k] } else { moved[k] }
+  }
+
+  rank_in(row, key)
+}
+
+inline fn rank_in(row: [Key; row_size], key: Key) -> Rank {
   Rank {
     lower: u16(masks.bitmask_x32(k => row[k] < key).count_ones()),
     same: u16(masks.bitmask_x32(k => row[k] == key).count_ones()),

@@ -20,3 +20,23 @@ test "a tree can be filled with copies of one key" {
   var tree = KeyTree.new(2000)
   for i in 1..=Int(max_tree_size) { expect tree.add(1500) == Run { start: 0, copies: i } }
 }
+
+test "a tree is drawn from like a sorted list" (some_keys: List<Key>, picks: List<u16>) {
+  var tree = KeyTree.new(65_535), left = List<Key>()
+  for key in some_keys + some_keys + [0, 31, 32, 1023, 1024, 32_767, 32_768, 65_534] {
+    _ = tree.add(key)
+    left.push(key)
+  }
+
+  left.sort()
+  for i in 0..left.size {
+    position = Int(picks.get(i) else 0) % left.size
+    key = left[position]
+    which = u16(position - left.count(other => other < key))
+    copies = u16(left.count(other => other == key))
+    expect tree.draw(u16(position)) == Drawn { key, which, copies }
+    _ = left.remove(position)
+  }
+
+  expect tree == KeyTree.new(65_535)
+}

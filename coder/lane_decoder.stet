@@ -17,6 +17,7 @@ import ./lane_math { Word }
 import ./multiset
 import ./outbox { Outbox }
 import ./quick
+import ./tables { Tables }
 
 // A batch's stack, how many cards it's said to hold, and where in the output its collections go.
 pub data Job { stack: Stack, card_count: Size, start: Size, end: Size }
@@ -47,8 +48,6 @@ type Decoder {
   outbox: Outbox,
 }
 
-pub data Tables { cards: read Distribution, sizes: read Distribution, catalog: read Catalog }
-
 // Fills `output`, which starts as empty collections, from the jobs numbered 0 to `job_count - 1`.
 pub simd fn unpack(
   tables: Tables,
@@ -60,7 +59,7 @@ pub simd fn unpack(
   zeros = [Word(0); lane_count]
   var decoder = Decoder {
     hands: [Hand.new(); lane_count],
-    stacks: Lanes.new(),
+    stacks: Lanes.new(:shrinking),
     found: Found { offsets: zeros, slot_counts: zeros, lower: zeros, copies: zeros, counts: zeros },
     keys: [0; lane_count],
     sizes: [0; lane_count],

@@ -41,8 +41,11 @@ pub Members is Iterator {
 
 const window_size = 128
 
-// How many words a window starts with. The decoder takes more words than it adds.
-const starting_depth = window_size - 16
+// Whether the stacks will mostly gain words or lose them, which decides how full a window starts.
+pub table Trend | starting_depth: Size {
+  growing       | 16
+  shrinking     | window_size - 16
+}
 
 type Depth = u32 where it <= window_size
 
@@ -59,16 +62,18 @@ pub type Lanes {
   pub readonly tops: Numbers,
   depths: [Depth; lane_count],
   deeper: List<List<u32>>,
+  trend: Trend,
 }
 
 // Every lane starts with an empty stack.
-pub fn Lanes.new() -> Lanes {
+pub fn Lanes.new(trend: Trend) -> Lanes {
   Lanes {
     windows: [0; lane_count * window_size],
     heads: [0; lane_count],
     tops: [0; lane_count],
     depths: [0; lane_count],
     deeper: List.filled(lane_count, List<u32>()),
+    trend,
   }
 }
 
@@ -76,7 +81,7 @@ pub fn Lanes.new() -> Lanes {
 pub fn Lanes.put(edit self, lane: Lane, take stack: Stack) {
   var source = stack
   var (head, words) = source.take_parts()
-  shown = words.last_items(starting_depth)
+  shown = words.last_items(@trend.starting_depth)
   @windows[lane * window_size..][..shown.size].copy_from(shown)
   (@heads[lane], @tops[lane], @depths[lane]) = (head, shown.last() else 0, u32(shown.size))
   words.truncate(words.size - shown.size)
@@ -190,6 +195,87 @@ pub simd fn Lanes.pop_cards(edit self, found: Found) {
 
   var depths = [u32(0); lane_count]
   for lane in 0..lane_count { depths[lane] = @depths[lane] - 2 + u32(added[lane]) }
+  for lane in 0..lane_count { @depths[lane] = depths[lane] }
+  for lane in 0..lane_count { @windows[places[lane]] = covered[lane] }
+}
+
+// Pushes a symbol onto one lane, by one of the span's slots.
+pub inline fn Lanes.push_span(edit self, lane: Lane, span: Span) {
+  (head, top, depth) = (@heads[lane], @tops[lane], @depths[lane])
+  takes_word = head >> 32 < span.size
+  high = if takes_word { head >> 32 } else { 0 }
+  low = if takes_word { (head <<% 32) | top } else { head }
+  (quotient, offset) = high.div_wide(low, span.size)
+  @windows[place(lane, depth, 0)] = u32(top)
+  @heads[lane] = quotient
+  @tops[lane] = span.start + offset
+  @depths[lane] = if takes_word { depth } else { depth + 1 }
+}
+
+// Takes the first half of the encoder's step: pops a position among each lane's `counts` cards.
+pub simd fn Lanes.pop_positions(edit self, counts: Numbers, edit positions: Numbers) {
+  hint.no_inline()
+  simd512.enable()
+  simd.enable_gathers()
+  var places = [u32(0); lane_count], seconds = [u32(0); lane_count], unders = [Word(0); lane_count]
+  for lane in 0..lane_count { places[lane] = place(lane, @depths[lane], 1) }
+  for lane in 0..lane_count { seconds[lane] = @windows[places[lane]] }
+  for lane in 0..lane_count { unders[lane] = seconds[lane] }
+
+  var taken = [u64(0); lane_count]
+  for lane in 0..lane_count {
+    position = divide(@heads[lane], @tops[lane], counts[lane])
+    (@heads[lane], positions[lane]) = (position.head, position.choice)
+    @tops[lane] = if position.takes_word { unders[lane] } else { @tops[lane] }
+    taken[lane] = if position.takes_word { 1 } else { 0 }
+  }
+
+  var depths = [u32(0); lane_count]
+  for lane in 0..lane_count { depths[lane] = @depths[lane] - u32(taken[lane]) }
+  for lane in 0..lane_count { @depths[lane] = depths[lane] }
+}
+
+// What the encoder knows of the card at each lane's position.
+pub data Chosen {
+  // Which of its copies is at that position, and how many there are.
+  which: Numbers,
+  copies: Numbers,
+  // Its first slot, and how many it has.
+  starts: Numbers,
+  slot_counts: Numbers,
+}
+
+// Takes the second half of the encoder's step: pushes which copy was chosen, and then the card.
+pub simd fn Lanes.push_cards(edit self, chosen: Chosen) {
+  hint.no_inline()
+  simd512.enable()
+  simd.enable_gathers()
+
+  // This puts back no more than the first half took. So if it spills, the first half took a word,
+  // and the top one came from the window, where it still is.
+  var heads = [u64(0); lane_count], tops = [Word(0); lane_count], spilled = [u64(0); lane_count]
+  for lane in 0..lane_count {
+    copy_number = multiply_add(@heads[lane], chosen.copies[lane], chosen.which[lane])
+    heads[lane] = copy_number.head
+    tops[lane] = copy_number.top(@tops[lane])
+    spilled[lane] = if copy_number.spills { 1 } else { 0 }
+  }
+
+  var added = [u64(0); lane_count]
+  for lane in 0..lane_count {
+    offset = divide(heads[lane], tops[lane], chosen.slot_counts[lane])
+    @heads[lane] = offset.head
+    @tops[lane] = chosen.starts[lane] + offset.choice
+    added[lane] = spilled[lane] + if offset.takes_word { 0 } else { 1 }
+  }
+
+  var covered = [u32(0); lane_count], places = [u32(0); lane_count], depths = [u32(0); lane_count]
+  for lane in 0..lane_count { covered[lane] = u32(tops[lane]) }
+  for lane in 0..lane_count {
+    places[lane] = place(lane, @depths[lane], 0) + u32(spilled[lane])
+  }
+
+  for lane in 0..lane_count { depths[lane] = @depths[lane] + u32(added[lane]) }
   for lane in 0..lane_count { @depths[lane] = depths[lane] }
   for lane in 0..lane_count { @windows[places[lane]] = covered[lane] }
 }

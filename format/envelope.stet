@@ -16,6 +16,7 @@ pub fn seal(tag: u32, body: [u8]) -> List<u8> {
   claim is_sealed(result, tag) and body_of(result) == body
 
   var bytes = List<u8>()
+  bytes.reserve_exact(header_size + body.size + checksum_size)
   bytes.put_le32(tag)
   bytes.put_le64(u64(body.size))
   bytes.extend(body)

@@ -1,5 +1,5 @@
-// With enough batches, `unpack` works on many at once, by code of its own. These tests compare it
-// with taking the batches one at a time.
+// With enough batches, `pack` and `unpack` work on many at once, by code of their own. These tests
+// compare that with taking the batches one at a time.
 import cardpack { BadBatch, Card, Model }
 import crc
 import random
