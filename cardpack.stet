@@ -65,7 +65,7 @@ const max_census_count = 16
 const min_census_size = 20_000
 
 // How many collections ahead of the one in hand to fetch from memory.
-const prefetch_distance = 8
+const prefetch_distance = 16
 
 simd fn count_cards_and_sizes(collections: [List<Card>]) -> (Census, Census) {
   first_cards = collections.first_items(min_census_size).sum(collection => collection.size)
@@ -74,6 +74,9 @@ simd fn count_cards_and_sizes(collections: [List<Card>]) -> (Census, Census) {
     if collections.get(i + prefetch_distance) is some(later) {
       later.prefetch(0)
       later.prefetch(16)
+      later.prefetch(32)
+      later.prefetch(later.size - 1)
+      collections.prefetch(i + 64)
     }
 
     sizes.add_all([u32(collection.size)])

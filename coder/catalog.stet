@@ -21,8 +21,8 @@ pub inline fn Slots.start(self) -> Word { low_word(@both) }
 pub inline fn Slots.count(self) -> Word { @both >> 32 }
 pub inline fn Slots.has(self, slot: u32) -> Bool { u64(slot) -% @start() < @count() }
 
-// The largest table takes 512 KB, so it stays in a core's cache.
-const max_table_bits = 17
+// The largest table takes 256 KB, so it stays in a core's cache.
+const max_table_bits = 16
 
 type TableBits = Int where 1 <= it <= max_table_bits
 

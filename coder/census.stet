@@ -9,8 +9,8 @@ import hint
 // A place is free if its count is 0.
 type Place { symbol: u32, count: u32 }
 
-// The largest table takes 1 MB, so it stays in a core's cache.
-const max_table_bits = 17
+// The largest table takes 512 KB, so it stays in a core's cache.
+const max_table_bits = 16
 
 type TableBits = Int where 1 <= it <= max_table_bits
 
