@@ -58,7 +58,8 @@ pub inline fn Hand.add_to_row(edit self, index: RowIndex, key: Key) -> Rank {
   rank_in(row, key)
 }
 
-// Gives an empty hand the keys of these cards. If one is unknown, it stays empty and returns false.
+// Gives an empty hand the keys of these cards, which then need a `sort`. If a card is unknown,
+// the hand stays empty and this returns false.
 pub inline fn Hand.deal(edit self, cards: [u32], catalog: Catalog) -> Bool {
   require cards.size <= max_hand_size
 
@@ -69,8 +70,11 @@ pub inline fn Hand.deal(edit self, cards: [u32], catalog: Catalog) -> Bool {
     }
   }
 
-  row_sort.sort(edit @keys, cards.size.ceil_div(row_size))
   true
+}
+
+pub inline fn Hand.sort(edit self, size: Size) {
+  row_sort.sort(edit @keys, size.ceil_div(row_size))
 }
 
 pub inline fn Hand.key_at(self, position: Size) -> Key { @keys[position] }

@@ -25,6 +25,7 @@ test "a hand is drawn from like a sorted list, until it's empty" (seed: u32, siz
   var rng = random.new(seed), hand = Hand.new()
   keys = List.filled_by(Int(size) % (max_hand_size + 1), _ => Key(rng.below(Int(kinds) + 1)))
   expect hand.deal(keys.map(key => 10 * u32(key)), catalog_of(256))
+  hand.sort(keys.size)
 
   var left = keys.sorted()
   while not left.is_empty() {

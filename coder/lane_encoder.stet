@@ -9,7 +9,7 @@ import cpu/simd512
 import sorted/numbers
 import ./ans { Stack }
 import ./catalog { Catalog, Key }
-import ./distribution { Distribution }
+import ./distribution { Distribution, Span }
 import ./hand { Hand, max_hand_size, max_rows, row_size }
 import ./key_tree { KeyTree, max_tree_size }
 import ./lanes { Chosen, Lane, LaneSet, Lanes, Numbers, lane_count, lanes_where, members, only }
@@ -40,6 +40,8 @@ type Encoder {
   trees: List<KeyTree>,
   large: LaneSet,
   busy: LaneSet,
+  // The spans of the smaller sizes, which are quicker to find here than in their distribution.
+  size_spans: List<Span>,
 }
 
 // Passes each batch to `finish`, in no particular order.
@@ -58,6 +60,7 @@ pub simd fn pack(tables: Tables, collections: [List<u32>], batch_size: Size, fin
     trees: List.filled(lane_count, KeyTree.new(0)),
     large: 0,
     busy: 0,
+    size_spans: List.filled_by(max_hand_size, size => tables.sizes.span_of(u32(size))),
   }
 
   // These lanes have come to the end of a collection, or can go no further with it.
@@ -77,6 +80,11 @@ pub simd fn pack(tables: Tables, collections: [List<u32>], batch_size: Size, fin
         encoder.start_batch(lane, assigned, end)
         assigned = end
       }
+    }
+
+    // A sort is a long chain of steps, so it helps to have several in a row, which can overlap.
+    for lane in members(stopped & encoder.busy & ~encoder.large) {
+      encoder.hands[lane].sort(Int(encoder.counts[lane]))
     }
 
     if encoder.busy.count_ones() < min_busy_lanes { break }
@@ -217,7 +225,7 @@ fn Encoder.push_slowly(edit self, lane: Lane, popularity: Distribution, cards: [
 }
 
 inline fn Encoder.push_size(edit self, lane: Lane, sizes: Distribution, size: u32) {
-  span = sizes.span_of(size)
+  span = @size_spans.get(size) else sizes.span_of(size)
   if span.size > 0 and @stacks.is_ready(lane) {
     @stacks.push_span(lane, span)
   } else {
