@@ -76,9 +76,9 @@ simd fn count_cards_and_sizes(collections: [List<Card>]) -> (Census, Census) {
       later.prefetch(16)
       later.prefetch(32)
       later.prefetch(later.size - 1)
-      collections.prefetch(i + 64)
     }
 
+    collections.prefetch(i + 4 * prefetch_distance)
     sizes.add_all([u32(collection.size)])
     cards.add_all(collection)
   }
@@ -115,7 +115,7 @@ pub fn Model.from_bytes(bytes: [u8]) -> Model fails Refusal {
 }
 
 // A batch takes up to about 40 bytes besides its collections. At this size that's too little to
-// notice, and unpacking a batch to reach one player still takes only a millisecond or so.
+// notice, and unpacking a batch to reach one player still takes under a millisecond.
 pub const default_batch_size = 1024
 
 // Packs collections into batches, on all cores. Collection `i` is number `i % batch_size` in batch
@@ -128,7 +128,7 @@ pub fn Model.pack(
   require batch_size > 0
 
   batch_count = collections.size.ceil_div(batch_size)
-  if batch_count >= min_batches_for_lanes and @catalog is some(catalog) {
+  if @suits_lanes(batch_count) and @catalog is some(catalog) {
     return @pack_in_lanes(catalog, collections, batch_size)
   }
 
@@ -169,9 +169,7 @@ pub fn Model.unpack(
   batches: [List<u8>],
   max_items: Size = system.default_decode_limit,
 ) -> List<List<Card>> fails BadBatch {
-  if batches.size >= min_batches_for_lanes and @unpack_in_lanes(batches, max_items) is some(all) {
-    return all
-  }
+  if @suits_lanes(batches.size) and @unpack_in_lanes(batches, max_items) is some(all) { return all }
 
   parts = parallel.filled_by(batches.size, index => {
     @unpack_batch(batches[index], max_items) catch reason { fail BadBatch { index, reason } }
@@ -184,6 +182,13 @@ pub fn Model.unpack(
 
 // With fewer batches than this, sharing them among the cores does more good than filling lanes.
 const min_batches_for_lanes = 4 * lanes.lane_count
+
+// One unknown card takes its whole collection out of the lanes, so they're a loss if that's common.
+const max_chance_of_unknown = 0.02
+
+fn Model.suits_lanes(self, batch_count: Size) -> Bool {
+  batch_count >= min_batches_for_lanes and @cards.chance_of_unknown() <= max_chance_of_unknown
+}
 
 // Some lanes are idle at the end of a share, so the shares are few and large.
 fn batches_per_share(batch_count: Size) -> Size {

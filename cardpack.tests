@@ -165,7 +165,8 @@ test "good batches are unpacked in lanes" {
 }
 
 test "no room is set aside for a count that's out of proportion to its batch" {
-  model = Model.learn(sample)
+  model = Model.learn(sample.repeat(100))
+  expect model.suits_lanes(min_batches_for_lanes)
   var rest = List<u8>()
   leb128.put(edit rest, 1 << 50)
   rest.extend([0, 1, 2, 3])

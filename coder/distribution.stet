@@ -83,6 +83,9 @@ pub fn Distribution.read(bytes: [u8], edit at: Int) -> Distribution? {
 
 fn read_u32(bytes: [u8], edit at: Int) -> u32? { u32.of(try leb128.read(bytes, edit at)) }
 
+// The share of the slots that the escape has.
+pub fn Distribution.chance_of_unknown(self) -> F64 { 1.0 - F64(@escape_start) / F64(slot_count) }
+
 pub inline fn Distribution.push(self, edit stack: Stack, symbol: u32) {
   @push_span(edit stack, @span_of(symbol))
 }

@@ -40,14 +40,15 @@ pub simd fn pop(
 
   var cards = List.filled(size, u32(0)), tally = Tally.new()
   cards[..found.size].copy_from(found)
-  if size > max_scanned {
+  scans = size - found.size <= max_scanned
+  if not scans {
     for card in found { _ = tally.add(card) }
   }
 
   for i in found.size..cards.size {
     card = popularity.pop(edit stack)
     cards[i] = card
-    run = if size <= max_scanned { scan_for_run(cards[..i], card) } else { tally.add(card) }
+    run = if scans { scan_for_run(cards[..i], card) } else { tally.add(card) }
     which = stack.pop(run.copies)
     stack.push(run.start + which, i + 1)
   }
@@ -56,13 +57,13 @@ pub simd fn pop(
   cards
 }
 
-// Up to this many cards, comparing each with all the others by vector instructions is faster than
-// walking down a tree.
+// With up to this many cards to pop, comparing each with all the others by vector instructions is
+// faster than building a tree.
 const max_scanned = 256
 
 // Returns what a tally of the `earlier` cards would, if `card` were added to it.
 inline fn scan_for_run(earlier: [u32], card: u32) -> Run {
-  // These count at most max_scanned cards, so they never wrap. A guard would stop vectorization.
+  // A collection's size fits 32 bits, so these never wrap. A guard would stop vectorization.
   var start = u32(0), copies = u32(1)
   for other in earlier {
     start +%= if other < card { 1 } else { 0 }

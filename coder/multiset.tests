@@ -68,7 +68,7 @@ test "the saving is the logarithm of the number of orders" {
 }
 
 test "a collection can be finished after some of its cards were popped" {
-  size = each(5, max_scanned, max_scanned + 1)
+  size = each(5, 2 * max_scanned, 2 * max_scanned + 2)
   by_popularity = popularity()
   var whole = full_stack(), in_parts = full_stack()
   found = pop(edit in_parts, by_popularity, u32(size / 2))

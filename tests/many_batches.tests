@@ -34,7 +34,10 @@ test "many batches, with few or many kinds of card, some of them unknown" {
   set_time_limit(120s)
   kinds = each(1, 5, 300, 20_000)
   collections = any_collections(kinds, 8 * batch_count - 3, kinds)
-  expect_like_single_batches(Model.learn(collections[..each(0, 40, 2000)]), collections, 8)
+  sample = collections[..each(0, 40, 2000)]
+
+  // A model that has seen each card twice doesn't expect unknown ones, and uses the lanes anyway.
+  expect_like_single_batches(Model.learn(sample.repeat(each(1, 2))), collections, 8)
 }
 
 test "many batches of one collection" {
