@@ -300,7 +300,7 @@ pub fn Model.unpack_batch(
     envelope.is_sealed(batch, batch_tag) and model_named_by(batch) == @fingerprint
   }
 
-  tested claim if succeeds {
+  claim if succeeds {
     result.size + result.sum(collection => collection.size) <= max_items
   }
 

@@ -23,7 +23,7 @@ pub simd fn pop(
   edit hand: Hand,
   size: u32,
 ) -> List<u32> {
-  tested claim result.size == size
+  claim result.size == size
 
   simd512.enable()
   cards = if size <= max_hand_size {
