@@ -12,6 +12,21 @@ test "the order of the sample doesn't change the model" (collections: List<List<
   expect Model.learn(backward).to_bytes() == Model.learn(collections).to_bytes()
 }
 
+test "a sample that's counted in parts gives the model that one count would" {
+  var rng = random.new(1), cards = Map<u32, Int>(), sizes = Map<u32, Int>()
+  collections = List.filled_by(2 * min_census_size + 1, _ => {
+    List.filled_by(rng.below(5), _ => Card.wrap(rng.next() >> rng.below(64)))
+  })
+
+  for collection in collections {
+    sizes.increment(u32(collection.size))
+    for card in collection { cards.increment(card) }
+  }
+
+  expect Model.learn(collections)
+    == Model.of(Distribution.of_counts(cards), Distribution.of_counts(sizes))
+}
+
 test "a model's fingerprint depends on its cards and on its sizes" {
   fingerprint = Model.learn([[1, 2]]).fingerprint
   expect Model.learn([[1, 3]]).fingerprint != fingerprint

@@ -1,5 +1,6 @@
 // Runs the package on as much data as the spec speaks of, and prints the times and the sizes.
 import cardpack { Card, Model }
+import parallel
 import random
 
 const player_count = 2_000_000
@@ -84,6 +85,12 @@ fn many_collections(edit rng: random.Rng) {
   unpacked = timed("unpack", () => model.unpack(batches))
   check(unpacked == collections.map(collection => collection.sorted()), "the cards changed")
   check(model.pack(unpacked) == batches, "the order of the cards changed the bytes")
+
+  // `pack` and `unpack` have code of their own for this many batches.
+  chunks = unpacked.chunks(cardpack.default_batch_size).list()
+  check(parallel.map(chunks, chunk => model.pack_batch(chunk)) == batches, "pack_batch disagrees")
+  agrees = parallel.filled_by(batches.size, i => model.unpack_batch(batches[i]) == chunks[i])
+  check(not agrees.has(false), "unpack_batch disagrees")
 
   var in_order = 0.0
   for collection in unpacked { in_order += order_bits(collection) }

@@ -40,6 +40,26 @@ test "many batches, with few or many kinds of card, some of them unknown" {
   expect_like_single_batches(Model.learn(sample.repeat(each(1, 2))), collections, 8)
 }
 
+test "many generated batches" (seed: u32, kinds: u16, known: u8) {
+  set_time_limit(120s)
+  collections = any_collections(seed, 3 * batch_count, 1 + Int(kinds))
+  expect_like_single_batches(
+    Model.learn(collections[..4 + 3 * Int(known)].repeat(2)),
+    collections,
+    3,
+  )
+}
+
+test "many batches, around the largest number of cards that have 16-bit keys" {
+  set_time_limit(120s)
+  kinds = each(65_535, 65_536)
+  catalog = List.filled_by(kinds, i => Card(7 * i))
+  var collections = any_collections(6, 4 * batch_count, kinds)
+  collections[1] = copy catalog.last_items(20)
+  collections[5] = copy catalog.last_items(400)
+  expect_like_single_batches(Model.learn([catalog, catalog] + collections), collections, 4)
+}
+
 test "many batches of one collection" {
   collections = any_collections(1, batch_count, 300)
   expect_like_single_batches(Model.learn(collections), collections, 1)
