@@ -1,6 +1,5 @@
 // A distribution of cards, laid out for the fast coders. They name each known card by a key, which
 // is its position among them in ascending order. Keys sort as their cards do, in half the space.
-import hint
 import ./census { hash }
 import ./distribution { Span }
 import ./lane_math { Word, low_word }
@@ -90,8 +89,6 @@ pub inline fn Catalog.key_of(self, card: u32) -> Key? {
 }
 
 fn Catalog.search_for(self, card: u32, second_choice: u32) -> Key? {
-  hint.cold_path()
-  hint.no_inline()
   likely = @keys_by_hash[second_choice]
   if @cards.get(likely) == card { return likely }
   key = @cards.partition_point(other => other < card)
@@ -124,8 +121,6 @@ pub inline fn Catalog.slots_of<n>(self, keys: [u32; n]) -> ([Word; n], [Word; n]
 
 // Returns the key that owns `slot`, after a wrong guess, or none if it's one of the escape's slots.
 pub fn Catalog.key_after(self, guess: u32, slot: u32) -> Key? {
-  hint.no_inline()
-
   // The key is usually the next one, so the search takes longer and longer steps from here.
   var key = Int(guess), step = 1
   while @slots.get(key + step) is some(later) and later.start() <= slot {

@@ -4,8 +4,6 @@
 // Common symbols tend to arrive early, so they get their first choice. Those that find no room are
 // counted in a Map, so that no choice of symbols can make a search long.
 
-import hint
-
 // A place is free if its count is 0.
 type Place { symbol: u32, count: u32 }
 
@@ -39,8 +37,6 @@ pub inline fn Census.add_all(edit self, symbols: [u32]) {
 }
 
 fn Census.add_elsewhere(edit self, first_choice: u32, symbol: u32) {
-  hint.cold_path()
-  hint.no_inline()
   for at in [first_choice, first_choice ^ 1] {
     place = @places[at]
     if place.count == 0 or (place.symbol == symbol and place.count < u32.max_value()) {

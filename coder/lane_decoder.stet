@@ -3,7 +3,6 @@
 // In each round, every lane pops one card. Between rounds, the few lanes that need it get attention
 // of their own, such as to start a collection or a batch. At anything unusual, such as an unknown
 // card or the bottom of a stack, multiset.pop finishes that lane's collection.
-import hint
 import cpu/simd
 import cpu/simd512
 import sorted/numbers
@@ -147,7 +146,6 @@ inline fn Decoder.start_collection(
 }
 
 fn Decoder.end_job(edit self, lane: Lane) fails Mismatch {
-  hint.no_inline()
   if @progress[lane].cards_left > 0 or not @stacks.remove(lane).is_empty() { fail Mismatch {} }
   @busy &= ~only(lane)
 }
@@ -157,7 +155,6 @@ inline fn Decoder.pop_size(edit self, lane: Lane, sizes: Distribution) -> u32 fa
     @stacks.pop_span(lane, span)
     span.symbol
   } else {
-    hint.cold_path()
     @stacks.with_stack(lane, (edit stack) => sizes.pop(edit stack))
   }
 
@@ -167,7 +164,6 @@ inline fn Decoder.pop_size(edit self, lane: Lane, sizes: Distribution) -> u32 fa
 }
 
 fn Decoder.start_large(edit self, lane: Lane, catalog: Catalog, size: u32) {
-  hint.no_inline()
   @trees[lane].tree = KeyTree.new(catalog.cards.size)
   @trees[lane].cards.reserve_exact(size)
   @large |= only(lane)
@@ -187,7 +183,6 @@ inline fn Decoder.finish_collection(
     return
   }
 
-  hint.cold_path()
   var cards = if @large & only(lane) == 0 {
     @hands[lane].take_cards(count, tables.catalog.cards)
   } else {
@@ -200,7 +195,6 @@ inline fn Decoder.finish_collection(
 }
 
 fn Decoder.finish_large(edit self, lane: Lane) -> List<u32> {
-  hint.no_inline()
   @large &= ~only(lane)
   @hands[lane] = Hand.new()
   @trees[lane].tree = KeyTree.new(0)
@@ -216,14 +210,12 @@ fn Decoder.pop_slowly(
   size: u32,
   found: [u32],
 ) -> List<u32> {
-  hint.no_inline()
   @stacks.with_stack(lane, (edit stack) => multiset.pop(edit stack, cards, size, found))
 }
 
 // Does the rest of a lane's job by itself.
 fn Decoder.finish_job(edit self, lane: Lane, tables: Tables, edit output: [List<u32>])
     fails Mismatch {
-  hint.no_inline()
   @finish_collection(lane, tables, edit output)
   for edit cards in output[@progress[lane].next..@progress[lane].end] {
     size = @pop_size(lane, tables.sizes)
@@ -237,7 +229,6 @@ fn Decoder.finish_job(edit self, lane: Lane, tables: Tables, edit output: [List<
 
 // Finds the card on top of each stack. Returns the lanes that have an unknown one.
 simd fn Decoder.find_keys(edit self, catalog: Catalog) -> LaneSet {
-  hint.no_inline()
   simd512.enable()
   simd.enable_gathers()
   var slots = [u32(0); lane_count], offsets = [Word(0); lane_count]
@@ -265,7 +256,6 @@ simd fn Decoder.find_keys(edit self, catalog: Catalog) -> LaneSet {
 
 // Adds each lane's card to its collection, and notes where it goes.
 simd fn Decoder.add_keys(edit self, catalog: Catalog) {
-  hint.no_inline()
   simd512.enable()
   var lower = [u16(0); lane_count], same = [u16(0); lane_count]
   for lane in members(@large) {

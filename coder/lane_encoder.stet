@@ -3,7 +3,6 @@
 // In each round, every lane draws one card and pushes it. Between rounds, the few lanes that need
 // it get attention of their own, such as to start a collection or a batch. At anything unusual,
 // such as an unknown card or the bottom of a stack, multiset.push finishes that lane's collection.
-import hint
 import cpu/simd
 import cpu/simd512
 import sorted/numbers
@@ -112,7 +111,6 @@ fn Encoder.start_batch(edit self, lane: Lane, start: Size, end: Size) {
 }
 
 fn Encoder.end_batch(edit self, lane: Lane, batch_size: Size) -> Packed {
-  hint.no_inline()
   Progress { start, end, card_count, .. } = @progress[lane]
   @busy &= ~only(lane)
   Packed {
@@ -182,7 +180,6 @@ inline fn Encoder.deal(edit self, lane: Lane, cards: [u32], catalog: Catalog) ->
 }
 
 simd fn Encoder.deal_large(edit self, lane: Lane, cards: [u32], catalog: Catalog) -> Bool {
-  hint.no_inline()
   simd512.enable()
   var tree = KeyTree.new(catalog.cards.size)
   for card in cards { _ = tree.add(catalog.key_of(card) else return false) }
@@ -203,8 +200,6 @@ inline fn Encoder.finish_collection(
 
 // Pushes any cards that are left, and empties the lane's hand or tree.
 fn Encoder.push_undrawn(edit self, lane: Lane, tables: Tables) {
-  hint.cold_path()
-  hint.no_inline()
   count = Int(@counts[lane])
   cards = if @large & only(lane) == 0 {
     @hands[lane].take_cards(count, tables.catalog.cards)
@@ -218,7 +213,6 @@ fn Encoder.push_undrawn(edit self, lane: Lane, tables: Tables) {
 }
 
 fn Encoder.push_slowly(edit self, lane: Lane, popularity: Distribution, cards: [u32]) {
-  hint.no_inline()
   var sorted_cards = copy cards
   numbers.sort_u32s(edit sorted_cards)
   @stacks.with_stack(lane, (edit stack) => multiset.push(edit stack, popularity, sorted_cards))
@@ -229,14 +223,12 @@ inline fn Encoder.push_size(edit self, lane: Lane, sizes: Distribution, size: u3
   if span.size > 0 and @stacks.is_ready(lane) {
     @stacks.push_span(lane, span)
   } else {
-    hint.cold_path()
     @stacks.with_stack(lane, (edit stack) => sizes.push_span(edit stack, span))
   }
 }
 
 // Does the rest of a lane's batch by itself.
 fn Encoder.finish_batch(edit self, lane: Lane, tables: Tables, collections: [List<u32>]) {
-  hint.no_inline()
   @finish_collection(lane, tables, collections)
   while @progress[lane].next > @progress[lane].start {
     cards = collections[@take_next(lane, collections)]
@@ -247,7 +239,6 @@ fn Encoder.finish_batch(edit self, lane: Lane, tables: Tables, collections: [Lis
 
 // Removes the card at each lane's position from its collection, and looks it up.
 simd fn Encoder.draw_cards(edit self, catalog: Catalog) {
-  hint.no_inline()
   simd512.enable()
   simd.enable_gathers()
 

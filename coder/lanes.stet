@@ -3,7 +3,6 @@
 // One stack's steps have to wait for each other, but different stacks' don't. These functions take
 // the same step on every lane at once, with no branches, and leave each stack just as the calls in
 // ans.stet would.
-import hint
 import masks
 import cpu/simd
 import cpu/simd512
@@ -153,7 +152,6 @@ pub data Found {
 
 // Takes the decoder's step: pops the card, pops which copy it is, and pushes its position.
 pub simd fn Lanes.pop_cards(edit self, found: Found) {
-  hint.no_inline()
   simd512.enable()
   simd.enable_gathers()
   var seconds = [u32(0); lane_count], thirds = [u32(0); lane_count], bottoms = [u32(0); lane_count]
@@ -214,7 +212,6 @@ pub inline fn Lanes.push_span(edit self, lane: Lane, span: Span) {
 
 // Takes the first half of the encoder's step: pops a position among each lane's `counts` cards.
 pub simd fn Lanes.pop_positions(edit self, counts: Numbers, edit positions: Numbers) {
-  hint.no_inline()
   simd512.enable()
   simd.enable_gathers()
   var places = [u32(0); lane_count], seconds = [u32(0); lane_count], unders = [Word(0); lane_count]
@@ -247,7 +244,6 @@ pub data Chosen {
 
 // Takes the second half of the encoder's step: pushes which copy was chosen, and then the card.
 pub simd fn Lanes.push_cards(edit self, chosen: Chosen) {
-  hint.no_inline()
   simd512.enable()
   simd.enable_gathers()
 

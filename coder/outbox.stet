@@ -2,7 +2,6 @@
 //
 // A new list is in memory that the core hasn't used before, so writing one holds up whatever comes
 // next. Writing many together lets those waits overlap.
-import hint
 import cpu/simd
 import cpu/simd512
 import ./catalog { Key }
@@ -31,7 +30,6 @@ pub inline fn Outbox.add(edit self, edit hand: Hand, size: Size, position: Size)
 }
 
 pub simd fn Outbox.deliver(edit self, cards_by_key: [u32], edit output: [List<u32>]) {
-  hint.no_inline()
   simd512.enable()
   simd.enable_gathers()
   for label in @labels { output.prefetch(label.position) }

@@ -4,7 +4,6 @@
 // mispredicted branches. This takes the same steps as multiset.pop, with shorter waits. At anything
 // unusual, such as an unknown card or the bottom of the stack, multiset.pop finishes the
 // collection.
-import hint
 import cpu/simd512
 import sorted/numbers
 import ./ans { Stack }
@@ -68,7 +67,6 @@ inline fn pop_keys(
     var key = catalog.guess_key_at(top)
     var slots = catalog.slots[key]
     if not slots.has(top) {
-      hint.cold_path()
       key = catalog.key_after(key, top) else break
       slots = catalog.slots[key]
     }
@@ -84,7 +82,6 @@ inline fn pop_keys(
     count += 1
     (high, low) = (0, head)
     if head >> 32 < u64(run.copies) {
-      hint.cold_path()
       (high, low) = (head >> 32, (head <<% 32) | top)
       top = words.pop() else panic("there were two words")
     }
