@@ -188,3 +188,17 @@ test "no room is set aside for a count that's out of proportion to its batch" {
   batches = List.filled(min_batches_for_lanes, forge(model, rest))
   expect model.unpack(batches) fails BadBatch { index: 0, reason: :malformed }
 }
+
+test "in lanes too, a batch whose counts don't match its stack is refused" {
+  collections = sample.repeat(4 * min_batches_for_lanes)
+  model = Model.learn(collections)
+  var batches = model.pack(collections, batch_size: 20)
+  expect model.suits_lanes(batches.size)
+
+  // The right counts are 20 and 48, and the last collection has 4 cards.
+  counts = each([u8(20), 47], [u8(20), 49], [u8(19), 44])
+  index = each(0, batches.size - 1)
+  stack = copy envelope.open(batch_tag, batches[index])[10..]
+  batches[index] = forge(model, concat([counts, stack]))
+  expect model.unpack(batches) fails BadBatch { index, reason: :malformed }
+}
