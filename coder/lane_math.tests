@@ -8,10 +8,16 @@ fn expect_exact(head: u64, top: u32, range: u32) {
   expect pushed.head == u64(if pushed.spills { sum >> 32 } else { sum })
   expect pushed.top(7) == if pushed.spills { u32.wrap(sum) } else { 7 }
 
-  takes_word = head >> 32 < range
-  dividend = if takes_word { (i128(head) << 32) + top } else { head }
-  expect divide(head, top, range)
-    == Popped { head: u64(dividend / range), takes_word, choice: u64(dividend % range) }
+  takes = head >> 32 < range
+  whole = if takes { (i128(head) << 32) + top } else { head }
+  (quotient, remainder) = (u64(whole / range), Word(u64(whole % range)))
+  expect takes_word(head, range) == takes
+  expect divide([head], [top], [range]) == ([quotient], [remainder])
+  expect divide_by_integers([head], [top], [range]) == ([quotient], [remainder])
+
+  // `divide` would hide a fault in these, by taking the slow way.
+  expect estimate_quotient(head, top, range) == quotient
+  expect multiply_back(head, top, range, quotient) == (remainder, 0)
 }
 
 test "the arithmetic is exact" (head: u64, top: u32, range: u32) {

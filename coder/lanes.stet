@@ -8,7 +8,7 @@ import cpu/simd
 import cpu/simd512
 import ./ans { Stack }
 import ./distribution { Span }
-import ./lane_math { Word, divide, multiply_add }
+import ./lane_math { Word, divide, divide_one, multiply_add, takes_word }
 
 pub const lane_count = 64
 
@@ -173,19 +173,18 @@ pub simd fn Lanes.pop_cards(edit self, found: Found) {
     kept[lane] = if card.spills { 1 } else { 0 }
   }
 
-  var choices = [Word(0); lane_count]
+  (quotients, choices) = divide(heads, tops, found.copies)
   for lane in 0..lane_count {
-    copy_number = divide(heads[lane], tops[lane], found.copies[lane])
-    (heads[lane], choices[lane]) = (copy_number.head, copy_number.choice)
-    tops[lane] = if copy_number.takes_word { unders[lane] } else { tops[lane] }
-    kept[lane] += if copy_number.takes_word { 0 } else { 1 }
+    takes = takes_word(heads[lane], found.copies[lane])
+    tops[lane] = if takes { unders[lane] } else { tops[lane] }
+    kept[lane] += if takes { 0 } else { 1 }
   }
 
   var covered = [u32(0); lane_count], places = [u32(0); lane_count]
   for lane in 0..lane_count { covered[lane] = u32(tops[lane]) }
   for lane in 0..lane_count { places[lane] = bottoms[lane] + u32(kept[lane]) }
   for lane in 0..lane_count {
-    position = multiply_add(heads[lane], found.counts[lane], found.lower[lane] + choices[lane])
+    position = multiply_add(quotients[lane], found.counts[lane], found.lower[lane] + choices[lane])
     @heads[lane] = position.head
     @tops[lane] = position.top(tops[lane])
     added[lane] = kept[lane] + if position.spills { 1 } else { 0 }
@@ -200,14 +199,11 @@ pub simd fn Lanes.pop_cards(edit self, found: Found) {
 // Pushes a symbol onto one lane, by one of the span's slots.
 pub inline fn Lanes.push_span(edit self, lane: Lane, span: Span) {
   (head, top, depth) = (@heads[lane], @tops[lane], @depths[lane])
-  takes_word = head >> 32 < span.size
-  high = if takes_word { head >> 32 } else { 0 }
-  low = if takes_word { (head <<% 32) | top } else { head }
-  (quotient, offset) = high.div_wide(low, span.size)
+  offset = divide_one(head, top, span.size)
   @windows[place(lane, depth, 0)] = u32(top)
-  @heads[lane] = quotient
-  @tops[lane] = span.start + offset
-  @depths[lane] = if takes_word { depth } else { depth + 1 }
+  @heads[lane] = offset.head
+  @tops[lane] = span.start + offset.choice
+  @depths[lane] = if takes_word(head, span.size) { depth } else { depth + 1 }
 }
 
 // Takes the first half of the encoder's step: pops a position among each lane's `counts` cards.
@@ -220,11 +216,12 @@ pub simd fn Lanes.pop_positions(edit self, counts: Numbers, edit positions: Numb
   for lane in 0..lane_count { unders[lane] = seconds[lane] }
 
   var taken = [u64(0); lane_count]
+  (quotients, choices) = divide(@heads, @tops, counts)
   for lane in 0..lane_count {
-    position = divide(@heads[lane], @tops[lane], counts[lane])
-    (@heads[lane], positions[lane]) = (position.head, position.choice)
-    @tops[lane] = if position.takes_word { unders[lane] } else { @tops[lane] }
-    taken[lane] = if position.takes_word { 1 } else { 0 }
+    takes = takes_word(@heads[lane], counts[lane])
+    (@heads[lane], positions[lane]) = (quotients[lane], choices[lane])
+    @tops[lane] = if takes { unders[lane] } else { @tops[lane] }
+    taken[lane] = if takes { 1 } else { 0 }
   }
 
   var depths = [u32(0); lane_count]
@@ -258,11 +255,12 @@ pub simd fn Lanes.push_cards(edit self, chosen: Chosen) {
   }
 
   var added = [u64(0); lane_count]
+  (quotients, offsets) = divide(heads, tops, chosen.slot_counts)
   for lane in 0..lane_count {
-    offset = divide(heads[lane], tops[lane], chosen.slot_counts[lane])
-    @heads[lane] = offset.head
-    @tops[lane] = chosen.starts[lane] + offset.choice
-    added[lane] = spilled[lane] + if offset.takes_word { 0 } else { 1 }
+    takes = takes_word(heads[lane], chosen.slot_counts[lane])
+    @heads[lane] = quotients[lane]
+    @tops[lane] = chosen.starts[lane] + offsets[lane]
+    added[lane] = spilled[lane] + if takes { 0 } else { 1 }
   }
 
   var covered = [u32(0); lane_count], places = [u32(0); lane_count], depths = [u32(0); lane_count]
