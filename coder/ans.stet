@@ -7,6 +7,7 @@
 //
 // Each of `push` and `pop` undoes the other, in either order and for any range. Bits-back coding
 // depends on that, since it pops choices that were never pushed.
+import ../reference/stack { State, pop_is, pop_of_word }
 
 must only panic explicitly
 
@@ -18,6 +19,8 @@ pub type Range = Int where 1 <= it <= max_range
 pub type Stack { pub readonly head: u64, pub readonly words: List<u32> }
   // This is how `pop` can tell whether the matching `push` moved a word out of the head.
   claim @words.is_empty() or @head >= 1 << 32
+
+pub spec fn Stack.state(self) -> State { State.of(@head, @words) }
 
 pub fn Stack.new() -> Stack { Stack { head: 0, words: [] } }
 
@@ -38,6 +41,9 @@ pub fn Stack.is_empty(self) -> Bool { @head == 0 }
 pub inline fn Stack.push(edit self, choice: Int, range: Range) {
   require 0 <= choice < range
 
+  claim @state() == (old self).state().pushed(choice, range)
+
+  proof unfold @state().pushed(choice, range)
   wide = i128(@head) * range + choice
   if wide >= 1 << 64 {
     @words.push(u32.wrap(wide))
@@ -50,7 +56,10 @@ pub inline fn Stack.push(edit self, choice: Int, range: Range) {
 // Takes log2(range) bits off the stack. An empty stack gives 0, and stays empty.
 pub inline fn Stack.pop(edit self, range: Range) -> Int {
   claim 0 <= result < range
+  claim result == (old self).state().choice(range)
+  claim @state() == (old self).state().popped(range)
 
+  spec before = @state()
   var high = u64(0), low = @head
   if @head >> 32 < u64(range) and @words.pop() is some(word) {
     high = @head >> 32
@@ -58,17 +67,25 @@ pub inline fn Stack.pop(edit self, range: Range) -> Int {
   }
 
   (quotient, choice) = high.div_wide(low, u64(range))
+  proof pop_is(before, range, quotient, choice)
   @head = quotient
   Int(choice)
 }
 
 // This is `push` for the largest range, which needs no arithmetic.
 pub inline fn Stack.push_word(edit self, word: u32) {
+  claim @state() == (old self).state().pushed(word, max_range)
+
+  proof unfold @state().pushed(word, max_range)
   if @head >= 1 << 32 { @words.push(word) } else { @head = (@head << 32) + word }
 }
 
 // This is `pop` for the largest range.
 pub inline fn Stack.pop_word(edit self) -> u32 {
+  claim result == (old self).state().choice(max_range)
+  claim @state() == (old self).state().popped(max_range)
+
+  proof pop_of_word(@state())
   if @words.pop() is some(word) { return word }
   word = u32.wrap(@head)
   @head >>= 32

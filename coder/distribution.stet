@@ -5,12 +5,12 @@
 // is spelled out.
 import leb128
 import ./ans { Stack }
+import ../reference/symbols { Top, escape_start, is_valid, width_count }
 
 const slot_count = ans.max_range
 const blocks_per_span = 4
 
-// A run of slots, and the symbol that owns it.
-pub data Span { symbol: u32, start: u32, size: u32 }
+pub type Span = symbols.Span
 
 pub type Distribution {
   pub readonly spans: List<Span>,
@@ -19,7 +19,35 @@ pub type Distribution {
   // The slots are cut into equal blocks, and this has the span in which each block starts. There
   // are so many blocks that most lie within one span, and need no search.
   guide: List<u32>,
-  block_bits: Int,
+  block_bits: BlockBits,
+}
+  claim is_valid(@spans) and @escape_start == escape_start(@spans)
+  claim is_index_of(@by_symbol, @spans)
+  claim is_guide_to(@guide, @block_bits, @spans)
+
+type BlockBits = Int where 0 <= it <= 32
+
+spec fn is_index_of(by_symbol: Map<u32, Span>, spans: [Span]) -> Bool {
+  opaque
+
+  every symbol: u32 {
+    (by_symbol.get(symbol) else Span { symbol, start: 0, size: 0 })
+      == symbols.span_of(spans, symbol)
+  }
+}
+
+spec fn is_guide_to(guide: [u32], block_bits: BlockBits, spans: [Span]) -> Bool {
+  opaque
+
+  guide.size == (slot_count >> block_bits) + 1 and every block in 0..guide.size {
+    spans.size == 0 or is_last_to_start_by(spans, guide[block], block << block_bits)
+  }
+}
+
+spec fn is_last_to_start_by(spans: [Span], at: Int, slot: Int) -> Bool {
+  0 <= at < spans.size
+    and spans[at].start <= slot
+    and (at + 1 == spans.size or spans[at + 1].start > slot)
 }
 
 // Makes each symbol as likely as it was frequent. This uses only integers, so that every machine
@@ -34,23 +62,44 @@ pub fn Distribution.of_counts(counts: Map<u32, Int>) -> Distribution {
   // One slot is set aside for each symbol and for the escape, so that rounding leaves none empty.
   shared_slots = slot_count - counts.size - 1
   var spans = List<Span>(), start = u32(0)
-  for symbol in counts.keys().sorted() {
+  known = counts.keys().sorted()
+  proof symbols.no_spans_are_valid()
+  for i, symbol in known {
+    invariant is_valid(spans) and start == escape_start(spans)
+    invariant spans.size == i and (i == 0 or spans[i - 1].symbol == known[i - 1])
+
     size = u32(1 + i128(counts[symbol]) * shared_slots / total)
+    next_start = start + size
+    proof symbols.one_more_span(spans, Span { symbol, start, size })
     spans.push(Span { symbol, start, size })
-    start += size
+    start = next_start
   }
 
   Distribution.of_spans(spans, start)
 }
 
-fn Distribution.of_spans(take spans: List<Span>, escape_start: u32) -> Distribution {
+fn Distribution.of_spans(take spans: List<Span>, end: u32) -> Distribution {
+  proved require is_valid(spans), end == escape_start(spans)
+
+  claim result.spans == spans
+  claim never panics
+
+  proof symbols.spans_are_in_order(spans)
   by_symbol = Map.of(spans, span => (span.symbol, span))
   block_bits = max(32 - u64(blocks_per_span * spans.size).bit_width(), 0)
   guide = List.filled_by((slot_count >> block_bits) + 1, block => {
-    u32(max(spans.partition_point(span => span.start <= block << block_bits) - 1, 0))
+    last_to_start_by(spans, block << block_bits)
   })
 
-  Distribution { spans, by_symbol, escape_start, guide, block_bits }
+  prove is_index_of(by_symbol, spans) by { index_is_right(by_symbol, spans) }
+  prove is_guide_to(guide, block_bits, spans) by { unfold is_guide_to(guide, block_bits, spans) }
+  Distribution { spans, by_symbol, escape_start: end, guide, block_bits }
+}
+
+inline fn last_to_start_by(spans: [Span], slot: Int) -> u32 {
+  claim if spans.size > 0 and spans[0].start <= slot { is_last_to_start_by(spans, result, slot) }
+
+  u32(max(spans.partition_point(span => span.start <= slot) - 1, 0))
 }
 
 // Appends varints: the number of known symbols, and then for each one, how many symbols were
@@ -68,14 +117,22 @@ pub fn Distribution.write(self, edit output: List<u8>) {
 // Reads what `write` wrote at `at`, and moves past it. Returns none unless every symbol, and the
 // escape, has a slot.
 pub fn Distribution.read(bytes: [u8], edit at: Int) -> Distribution? {
+  claim never panics
+
   var spans = List<Span>(), next_symbol = 0, start = u32(0)
+  proof symbols.no_spans_are_valid()
   for _ in 0..try read_u32(bytes, edit at) {
+    invariant is_valid(spans) and start == escape_start(spans)
+    invariant next_symbol == if spans.last() is some(last) { last.symbol + 1 } else { 0 }
+
     symbol = try u32.of(next_symbol + try read_u32(bytes, edit at))
     size = try read_u32(bytes, edit at)
     if size == 0 { return none }
+    next_start = try start.checked_add(size)
+    proof symbols.one_more_span(spans, Span { symbol, start, size })
     spans.push(Span { symbol, start, size })
     next_symbol = Int(symbol) + 1
-    start = try start.checked_add(size)
+    start = next_start
   }
 
   Distribution.of_spans(spans, start)
@@ -87,17 +144,27 @@ fn read_u32(bytes: [u8], edit at: Int) -> u32? { u32.of(try leb128.read(bytes, e
 pub fn Distribution.chance_of_unknown(self) -> F64 { 1.0 - F64(@escape_start) / F64(slot_count) }
 
 pub inline fn Distribution.push(self, edit stack: Stack, symbol: u32) {
+  claim stack.state() == symbols.with_symbol(@spans, (old stack).state(), symbol)
+
   @push_span(edit stack, @span_of(symbol))
 }
 
 // The first half of `push`. It doesn't depend on the stack, so a caller can look up many symbols
 // ahead of time, and their cache misses then overlap. An unknown symbol's span has no slots.
 pub inline fn Distribution.span_of(self, symbol: u32) -> Span {
+  claim result == symbols.span_of(@spans, symbol)
+
+  proof unfold is_index_of(@by_symbol, @spans)
   @by_symbol.get(symbol) else Span { symbol, start: 0, size: 0 }
 }
 
 // The second half of `push`.
 pub inline fn Distribution.push_span(self, edit stack: Stack, span: Span) {
+  claim if span == symbols.span_of(@spans, span.symbol) {
+    stack.state() == symbols.with_symbol(@spans, (old stack).state(), span.symbol)
+  }
+
+  proof unfold symbols.with_symbol(@spans, stack.state(), span.symbol)
   if span.size > 0 {
     push_slot(edit stack, span.start, span.size)
   } else {
@@ -107,41 +174,62 @@ pub inline fn Distribution.push_span(self, edit stack: Stack, span: Span) {
 }
 
 pub inline fn Distribution.pop(self, edit stack: Stack) -> u32 {
+  claim Top { symbol: result, rest: stack.state() }
+    == symbols.top_symbol(@spans, (old stack).state())
+  claim never panics
+
+  spec before = stack.state()
   slot = Int(stack.pop_word())
   if slot >= @escape_start {
+    proof symbols.unknown_top(@spans, before)
     stack.push(slot - @escape_start, slot_count - @escape_start)
     return pop_spelled_out(edit stack)
   }
 
   span = @span_at(slot)
+  proof symbols.top_in_span(@spans, before, span)
   stack.push(slot - span.start, span.size)
   span.symbol
 }
 
 // Returns none for the escape's slots.
 pub inline fn Distribution.known_span_at(self, slot: u32) -> Span? {
+  claim if result is some(span) { @spans.has(span) and span.has(slot) }
+  claim never panics
+
   if slot < @escape_start { @span_at(slot) } else { none }
 }
 
 inline fn Distribution.span_at(self, slot: Int) -> Span {
+  proved require 0 <= slot < @escape_start
+
+  claim @spans.has(result) and result.has(slot)
+  claim never panics
+
   block = slot >> @block_bits
+  proof guide_brackets(@guide, @block_bits, @spans, slot)
   first = Int(@guide[block])
   if slot - @spans[first].start < @spans[first].size { return @spans[first] }
+  proof symbols.next_span(@spans, first)
   later = @spans[first + 1..=Int(@guide[block + 1])]
-  later[later.partition_point(span => span.start <= slot) - 1]
+  at = later.partition_point(span => span.start <= slot) - 1
+  proof symbols.next_span(@spans, first + 1 + at)
+  later[at]
 }
 
 // Any slot of the run would do, so the stack chooses, which takes log2(size) bits off it.
 inline fn push_slot(edit stack: Stack, start: u32, size: ans.Range) {
+  claim stack.state() == symbols.with_slot((old stack).state(), start, size)
+
   offset = stack.pop(size)
   stack.push_word(u32(start + offset))
 }
 
-// A symbol has from 0 to 32 significant bits.
-const width_count = 33
-
 // Pushes the bits below the symbol's highest 1, and then its width, so small symbols cost less.
 fn push_spelled_out(edit stack: Stack, symbol: u32) {
+  claim stack.state() == symbols.with_spelling((old stack).state(), symbol)
+
+  proof unfold symbols.with_spelling(stack.state(), symbol)
   width = u64(symbol).bit_width()
   if width > 0 {
     highest_bit = 1 << (width - 1)
@@ -152,8 +240,51 @@ fn push_spelled_out(edit stack: Stack, symbol: u32) {
 }
 
 fn pop_spelled_out(edit stack: Stack) -> u32 {
+  claim Top { symbol: result, rest: stack.state() } == symbols.top_spelling((old stack).state())
+  claim never panics
+
+  proof unfold symbols.top_spelling(stack.state())
   width = stack.pop(width_count)
   if width == 0 { return 0 }
   highest_bit = 1 << (width - 1)
   u32(highest_bit + stack.pop(highest_bit))
+}
+
+// The rest of this file is only for the proofs.
+
+proof fn index_is_right(by_symbol: Map<u32, Span>, spans: [Span]) {
+  require is_valid(spans)
+  require every span in spans { by_symbol.has(span.symbol) }
+  require every symbol, span in by_symbol { span.symbol == symbol and spans.has(span) }
+
+  claim is_index_of(by_symbol, spans)
+
+  prove every symbol: u32 {
+    (by_symbol.get(symbol) else Span { symbol, start: 0, size: 0 })
+      == symbols.span_of(spans, symbol)
+  } by {
+    symbols.spans_are_in_order(spans)
+    unfold symbols.span_of(spans, symbol)
+  }
+
+  unfold is_index_of(by_symbol, spans)
+}
+
+// A slot's span is no earlier than its block's, and no later than the next block's.
+proof fn guide_brackets(guide: [u32], block_bits: BlockBits, spans: [Span], slot: Int) {
+  require is_valid(spans), is_guide_to(guide, block_bits, spans), 0 <= slot < escape_start(spans)
+
+  spec block = slot >> block_bits
+
+  claim 0 <= block and block + 1 < guide.size
+  claim guide[block] < spans.size and spans[guide[block]].start <= slot
+  claim guide[block + 1] < spans.size
+    and slot < spans[guide[block + 1]].start + spans[guide[block + 1]].size
+  claim guide[block] <= guide[block + 1]
+
+  unfold is_guide_to(guide, block_bits, spans)
+  symbols.spans_are_in_order(spans)
+  prove block < slot_count >> block_bits by { cases block_bits }
+  prove block << block_bits <= slot < (block + 1) << block_bits by { cases block_bits }
+  symbols.next_span(spans, guide[block + 1])
 }

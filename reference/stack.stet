@@ -1,0 +1,112 @@
+// What a stack of choices is, in exact arithmetic. The files in this folder define the format for
+// the proofs, and are never compiled. Each real coder is proved to do what they say.
+
+pub const word_count = 1 << 32
+
+pub spec type State { pub readonly head: Int, pub readonly words: List<u32> }
+  claim 0 <= @head < 1 << 64
+  claim @words.size == 0 or @head >= word_count
+
+pub spec fn State.of(head: Int, words: [u32]) -> State {
+  require 0 <= head < 1 << 64, words.size == 0 or head >= word_count
+
+  State { head, words }
+}
+
+pub spec fn State.empty() -> State { State { head: 0, words: [] } }
+
+// The stack with one more choice on it.
+pub spec fn State.pushed(self, choice: Int, range: Int) -> State {
+  opaque
+
+  if not (0 <= choice < range <= word_count) { return self }
+  wide = @head * range + choice
+  if wide < 1 << 64 { return State { head: wide, words: @words } }
+  State { head: wide / word_count, words: @words + [u32(wide % word_count)] }
+}
+
+pub spec fn State.needs_word(self, range: Int) -> Bool {
+  @words.size > 0 and @head < range * word_count
+}
+
+// The number that a pop divides.
+pub spec fn State.dividend(self, range: Int) -> Int {
+  if @needs_word(range) { @head * word_count + @words[@words.size - 1] } else { @head }
+}
+
+// The choice that's on top of the stack.
+pub spec fn State.choice(self, range: Int) -> Int {
+  opaque
+
+  claim result >= 0
+  claim if range > 0 { result < range }
+
+  if range > 0 { @dividend(range) % range } else { 0 }
+}
+
+// The stack without that choice.
+pub spec fn State.popped(self, range: Int) -> State {
+  opaque
+
+  if not (1 <= range <= word_count) { return self }
+  words = if @needs_word(range) { @words[..@words.size - 1] } else { @words }
+  State { head: @dividend(range) / range, words }
+}
+
+// A pop can be recognized by multiplying, which is easier to reason about than dividing.
+pub proof fn pop_is(state: State, range: Int, quotient: Int, remainder: Int) {
+  require 0 <= remainder < range <= word_count
+  require quotient * range + remainder == state.dividend(range)
+
+  claim state.choice(range) == remainder and state.popped(range).head == quotient
+  claim state.popped(range).words
+    == if state.needs_word(range) { state.words[..state.words.size - 1] } else { state.words }
+
+  prove state.dividend(range) / range == quotient
+
+  unfold state.choice(range)
+  unfold state.popped(range)
+}
+
+// The largest range needs no arithmetic.
+pub proof fn pop_of_word(state: State) {
+  claim if state.words.last() is some(word) {
+    state.choice(word_count) == word
+      and state.popped(word_count) == State.of(state.head, state.words[..state.words.size - 1])
+  } else {
+    state.choice(word_count) == state.head % word_count
+      and state.popped(word_count) == State.of(state.head / word_count, [])
+  }
+
+  unfold state.choice(word_count)
+  unfold state.popped(word_count)
+}
+
+// What was pushed is what's popped, and the stack is then as it was.
+pub proof fn pop_undoes_push(state: State, choice: Int, range: Int) {
+  require 0 <= choice < range <= word_count
+
+  claim state.pushed(choice, range).choice(range) == choice
+  claim state.pushed(choice, range).popped(range) == state
+
+  after = state.pushed(choice, range)
+  wide = state.head * range + choice
+  unfold state.pushed(choice, range)
+  prove wide < range * (1 << 64)
+  prove if state.words.size > 0 { wide >= range * word_count }
+  prove after.needs_word(range) == (wide >= 1 << 64)
+  prove after.dividend(range) == wide
+  pop_is(after, range, state.head, choice)
+}
+
+// Borrowed bits can always be returned, even to a stack that had too few to lend.
+pub proof fn push_undoes_pop(state: State, range: Int) {
+  require 1 <= range <= word_count
+
+  claim state.popped(range).pushed(state.choice(range), range) == state
+
+  (rest, choice) = (state.popped(range), state.choice(range))
+  pop_is(state, range, state.dividend(range) / range, state.dividend(range) % range)
+  prove rest.head * range + choice == state.dividend(range)
+  unfold rest.pushed(choice, range)
+}
