@@ -10,20 +10,40 @@ import ./ans { Stack }
 import ./distribution { Distribution }
 import ./pile { Pile }
 import ./tally { Run, Tally }
+import ../reference/collection { Work }
+import ../reference/ranks { below, copies_of, is_ascending, is_sorting_of }
 
 // The caller has to record how many cards there are.
 pub fn push(edit stack: Stack, popularity: Distribution, sorted_cards: [u32]) {
   require sorted_cards.is_sorted()
 
+  spec goal = Work { cards: sorted_cards, state: (old stack).state() }.all_pushed(popularity.spans)
+
+  claim stack.state() == goal
+
+  proof ranks.neighbors_suffice(sorted_cards)
   var pile = Pile.new(sorted_cards)
   spans = pile.kinds.map(card => popularity.span_of(card))
-  for left in reverse 1..=sorted_cards.size {
+  spec kinds = pile.kinds
+  for left in reverse 1..sorted_cards.size + 1 {
+    spec work = Work { cards: pile.cards, state: stack.state() }
+
+    invariant pile.cards.size == left - 1 and pile.kinds == kinds
+    invariant work.all_pushed(popularity.spans) == goal
+
+    proof {
+      unfold work.all_pushed(popularity.spans)
+      unfold work.after_push(popularity.spans)
+    }
+
     draw = pile.draw(stack.pop(left))
 
     // The decoder can't tell copies apart, so the choice among them goes back on the stack.
     stack.push(draw.which, draw.copies)
     popularity.push_span(edit stack, spans[draw.kind])
   }
+
+  proof unfold Work { cards: pile.cards, state: stack.state() }.all_pushed(popularity.spans)
 }
 
 // Runs the steps of `push` backward, and returns the cards in ascending order. If some of the
@@ -36,21 +56,53 @@ pub simd fn pop(
 ) -> List<u32> {
   require found.size <= size
 
+  spec start = Work { cards: numbers.sorted_copy(found), state: (old stack).state() }
+
   claim result.size == size
+  claim Work { cards: result, state: stack.state() } == start.popped_to(popularity.spans, size)
+  claim never panics
+  claim terminates
 
   var cards = List.filled(size, u32(0)), tally = Tally.new()
   cards[..found.size].copy_from(found)
   scans = size - found.size <= max_scanned
   if not scans {
-    for card in found { _ = tally.add(card) }
+    for i, card in found {
+      invariant tally.cards() == found[..i]
+
+      _ = tally.add(card)
+    }
   }
 
+  proof ranks.sorted_copy_is_the_sorting(found)
+  spec var work = start
   for i in found.size..cards.size {
+    invariant cards.size == size and (scans or tally.cards() == cards[..i])
+    invariant is_sorting_of(work.cards, cards[..i]) and work.cards.size == i
+    invariant work.state == stack.state()
+    invariant work.popped_to(popularity.spans, size) == start.popped_to(popularity.spans, size)
+
+    spec earlier = cards[..i]
     card = popularity.pop(edit stack)
     cards[i] = card
+    prove cards[..i] == earlier and cards[..i + 1] == earlier + [card]
     run = if scans { scan_for_run(cards[..i], card) } else { tally.add(card) }
+    proof ranks.same_run(work.cards, earlier, card)
     which = stack.pop(run.copies)
     stack.push(run.start + which, i + 1)
+
+    proof ranks.sorting_grows(work.cards, earlier, card)
+    proof {
+      unfold work.popped_to(popularity.spans, size)
+      unfold work.after_pop(popularity.spans)
+    }
+
+    spec work = work.after_pop(popularity.spans)
+  }
+
+  proof {
+    ranks.only_one_sorting(work.cards, cards)
+    unfold work.popped_to(popularity.spans, size)
   }
 
   numbers.sort_u32s(edit cards)
@@ -63,11 +115,24 @@ const max_scanned = 256
 
 // Returns what a tally of the `earlier` cards would, if `card` were added to it.
 inline fn scan_for_run(earlier: [u32], card: u32) -> Run {
+  proved require earlier.size < u32.max_value()
+
+  claim result.is_for(card, earlier)
+
   // A collection's size fits 32 bits, so these never wrap. A guard would stop vectorization.
   var start = u32(0), copies = u32(1)
-  for other in earlier {
+  for i, other in earlier {
+    invariant start == earlier[..i].count(item => item < card)
+    invariant start + copies == 1 + earlier[..i].count(item => item < card + 1)
+    invariant copies >= 1
+
     start +%= if other < card { 1 } else { 0 }
     copies +%= if other == card { 1 } else { 0 }
+  }
+
+  proof {
+    unfold below(earlier, card)
+    unfold below(earlier, card + 1)
   }
 
   Run { start, copies }

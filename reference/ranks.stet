@@ -212,6 +212,16 @@ pub proof fn sorting_grows(ordered: [u32], items: [u32], item: u32) {
   unfold is_sorting_of(inserted(ordered, item), items + [item])
 }
 
+pub proof fn same_run(ordered: [u32], items: [u32], item: u32) {
+  require is_sorting_of(ordered, items)
+
+  claim below(ordered, item) == below(items, item)
+  claim copies_of(ordered, item) == copies_of(items, item) >= 0
+
+  unfold is_sorting_of(ordered, items)
+  below_grows(items, item, item + 1)
+}
+
 pub proof fn sorted_copy_is_the_sorting(items: [u32]) {
   claim is_sorting_of(numbers.sorted_copy(items), items)
   claim is_ascending(numbers.sorted_copy(items))
