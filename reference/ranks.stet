@@ -256,3 +256,16 @@ pub proof fn ascending_is_sorted(items: [u32]) {
   unfold is_sorting_of(items, items)
   only_one_sorting(items, items)
 }
+
+pub proof fn sorted_copy_by_inserting(items: [u32]) {
+  require items.size > 0
+
+  spec last = items.size - 1
+
+  claim numbers.sorted_copy(items) == inserted(numbers.sorted_copy(items[..last]), items[last])
+
+  prove items == items[..last] + [items[last]]
+  sorted_copy_is_the_sorting(items[..last])
+  sorting_grows(numbers.sorted_copy(items[..last]), items[..last], items[last])
+  only_one_sorting(inserted(numbers.sorted_copy(items[..last]), items[last]), items)
+}
