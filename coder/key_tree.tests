@@ -38,5 +38,6 @@ test "a tree is drawn from like a sorted list" (some_keys: List<Key>, picks: Lis
     _ = left.remove(position)
   }
 
-  expect tree == KeyTree.new(65_535)
+  empty = KeyTree.new(65_535)
+  expect tree.root == empty.root and tree.middle == empty.middle and tree.bottom == empty.bottom
 }
