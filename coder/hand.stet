@@ -2,10 +2,11 @@
 // instructions is faster than walking down a tree.
 import masks
 import ./catalog { Catalog, Key, no_key }
+import ./row_count
 import ./row_sort
 import ./tally { Run }
 
-pub const row_size = row_sort.row_size
+pub const row_size = row_count.row_size
 
 // This is odd so that the first rows of many hands don't compete for the same sets of the cache.
 pub const max_rows = 9
