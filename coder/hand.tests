@@ -1,5 +1,4 @@
 import random
-import ./distribution { Span }
 
 test "a hand counts like a list, and is empty again afterward" (seed: u32, size: u8, kinds: u8) {
   var rng = random.new(seed), hand = Hand.new()
