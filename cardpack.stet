@@ -4,8 +4,6 @@
 
 pub module
 
-import cursor
-import leb128
 import parallel
 import system
 import xxh
@@ -21,8 +19,12 @@ import ./coder/lanes
 import ./coder/multiset
 import ./coder/quick
 import ./coder/tables { Tables }
+import ./format/batch as batch_format { bytes_for, collections_in, is_accepted }
 import ./format/envelope
 import ./format/refusal
+import ./reference/codebook { Codebook }
+import ./reference/collection { Work }
+import ./reference/ranks
 
 // Any number can name a card, and the numbers needn't be close together.
 pub type Card = u32
@@ -44,6 +46,7 @@ pub type Model {
   // A hash of the model, which a batch records. Use it to name a saved model.
   pub readonly fingerprint: u64,
 }
+  claim if @catalog is some(catalog) { catalog.spans() == @cards.spans }
 
 // Counts the cards in some typical collections, on all cores. Their order makes no difference.
 // Like `pack`, it panics if a collection is larger than `max_collection_size`.
@@ -148,7 +151,8 @@ fn Model.pack_in_lanes(
   batches.parallel_chunks(batches_per_share(batches.size), (first, edit output) => {
     share = collections[first * batch_size..].first_items(output.size * batch_size)
     lane_encoder.pack(tables, share, batch_size, packed => {
-      output[packed.index] = @seal_batch(packed.collection_count, packed.card_count, packed.stack)
+      output[packed.index] =
+        batch_format.seal(@fingerprint, packed.collection_count, packed.card_count, packed.stack)
     })
   })
 
@@ -216,7 +220,10 @@ fn Model.unpack_in_lanes(self, batches: [List<u8>], max_items: Size) -> List<Lis
   parallel.parts(edit collections, bounds, (share, edit output) => {
     first = share * share_size
     lane_decoder.unpack(tables, min(share_size, batches.size - first), job => {
-      (header, stack) = @open_batch(batches[first + job], max_items) catch _ { return none }
+      (header, stack) = batch_format.open(batches[first + job], @fingerprint, max_items) catch _ {
+        return none
+      }
+
       start = starts[first + job] - starts[first]
       end = start + header.collection_count
       lane_decoder.Job { stack, card_count: header.card_count, start, end }
@@ -231,59 +238,31 @@ fn Model.unpack_in_lanes(self, batches: [List<u8>], max_items: Size) -> List<Lis
 // Reads a batch's count before its checksum has been tested. The count decides how much memory is
 // set aside, so this returns none if it's out of proportion to the batch.
 fn likely_collection_count(batch: [u8], max_items: Size) -> Size? {
-  header = read_header(envelope.unchecked_body(batch)) catch _ { return none }
+  header = try batch_format.unchecked_header(batch)
   if header.collection_count > min(max(batch.size, default_batch_size), max_items) { return none }
   header.collection_count
 }
-
-// A batch is an envelope whose body has:
-//
-//   8 bytes   the model's fingerprint, little-endian
-//   a varint  the number of collections
-//   a varint  the number of cards in all of them
-//   the rest  one ANS stack, from which come each collection's size and then its cards
-const batch_tag = "CPB1".bytes.load_le32(0)
 
 // Packs collections into one batch. They share a stack, so each borrows bits from those that were
 // packed before it, and only the first has none to borrow.
 pub fn Model.pack_batch(self, collections: [List<Card>]) -> List<u8> {
   require collections.all(collection => collection.size <= max_collection_size)
 
-  claim envelope.is_sealed(result, batch_tag) and model_named_by(result) == @fingerprint
-
-  // Only the sorted copies go any further, so the order of the cards can't affect the bytes.
-  @pack_sorted(collections.map(in_ascending_order))
-}
-
-fn in_ascending_order(collection: List<Card>) -> List<Card> {
-  claim result == numbers.sorted_copy(collection)
-
-  var cards = copy collection
-  numbers.sort_u32s(edit cards)
-  cards
-}
-
-fn Model.pack_sorted(self, collections: [List<Card>]) -> List<u8> {
-  claim envelope.is_sealed(result, batch_tag) and model_named_by(result) == @fingerprint
+  claim result == bytes_for(@book(), collections)
 
   var stack = Stack.new()
-  for collection in reverse collections {  // What's pushed last is unpacked first.
-    multiset.push(edit stack, @cards, collection)
-    @sizes.push(edit stack, u32(collection.size))
+  proof unfold @book().packed(collections[collections.size..])
+  for i, collection in reverse collections {  // What's pushed last is unpacked first.
+    invariant stack.state() == @book().packed(collections[i..])
+
+    var cards = copy collection
+    numbers.sort_u32s(edit cards)
+    multiset.push(edit stack, @cards, cards)
+    @sizes.push(edit stack, u32(cards.size))
+    proof unfold @book().packed(collections[i..])
   }
 
-  @seal_batch(collections.size, collections.sum(collection => collection.size), stack)
-}
-
-fn Model.seal_batch(self, collection_count: Size, card_count: Size, stack: Stack) -> List<u8> {
-  claim envelope.is_sealed(result, batch_tag) and model_named_by(result) == @fingerprint
-
-  var body = List<u8>()
-  body.put_le64(@fingerprint)
-  leb128.put(edit body, u64(collection_count))
-  leb128.put(edit body, u64(card_count))
-  stack.write(edit body)
-  envelope.seal(batch_tag, body)
+  batch_format.seal(@fingerprint, collections.size, collections.sum(cards => cards.size), stack)
 }
 
 // Returns a batch's collections in the order they were given, each with its cards in ascending
@@ -296,17 +275,30 @@ pub fn Model.unpack_batch(
   batch: [u8],
   max_items: Size = system.default_decode_limit,
 ) -> List<List<Card>> fails Refusal {
-  claim if succeeds {
-    envelope.is_sealed(batch, batch_tag) and model_named_by(batch) == @fingerprint
-  }
-
+  claim succeeds == is_accepted(@book(), batch, max_items)
+  claim if succeeds { result == collections_in(@book(), batch) }
   claim if succeeds {
     result.size + result.sum(collection => collection.size) <= max_items
   }
 
-  var (header, stack) = @open_batch(batch, max_items)
+  claim never panics
+  claim terminates
+
+  spec book = @book()
+  var (header, stack) = batch_format.open(batch, @fingerprint, max_items)
   var collections = List<List<Card>>(), cards_left = header.card_count, hand = Hand.new()
-  for _ in 0..header.collection_count {
+  for done in 0..header.collection_count {
+    spec left = header.collection_count - done
+
+    invariant hand.holds([])
+    invariant collections + book.unpacked(stack.state(), left) == collections_in(book, batch)
+    invariant book.holds(stack.state(), left, cards_left) == is_accepted(book, batch, max_items)
+
+    proof {
+      unfold book.unpacked(stack.state(), left)
+      unfold book.holds(stack.state(), left, cards_left)
+    }
+
     size = @sizes.pop(edit stack)
     if size > cards_left { fail :malformed }
     cards_left -= size
@@ -317,48 +309,16 @@ pub fn Model.unpack_batch(
   }
 
   // Once every borrowed bit has been returned, the stack is as empty as the encoder found it.
+  proof unfold book.holds(stack.state(), 0, cards_left)
   if cards_left > 0 or not stack.is_empty() { fail :malformed }
   collections
 }
 
-// Checks all that can be checked without decoding.
-fn Model.open_batch(self, batch: [u8], max_items: Size) -> (Header, Stack) fails Refusal {
-  claim if succeeds {
-    envelope.is_sealed(batch, batch_tag) and model_named_by(batch) == @fingerprint
-  }
-
-  claim if succeeds { result.0.collection_count + result.0.card_count <= max_items }
-
-  body = envelope.open(batch_tag, batch)
-  header = read_header(body) catch _ { fail :malformed }
-  if header.fingerprint != @fingerprint { fail :wrong_model(header.fingerprint) }
-  if header.collection_count + header.card_count > max_items { fail :too_large(max_items) }
-  (header, Stack.read(body[header.size..]) else fail :malformed)
-}
-
-// `size` is how many bytes the header takes.
-type Header { fingerprint: u64, collection_count: Size, card_count: Size, size: Size }
-
-fn read_header(body: [u8]) -> Header fails cursor.Error {
-  var fields = cursor.new(body)
-  fingerprint = fields.le64()
-  collection_count = fields.varint_size()
-  card_count = fields.varint_size()
-  Header { fingerprint, collection_count, card_count, size: fields.position() }
-}
-
 // The rest of this file is only for the proofs.
 
-spec fn model_named_by(batch: [u8]) -> u64? { envelope.body_of(batch).le64(0) }
+// All of a model that its batches depend on.
+internal spec fn Model.book(self) -> Codebook {
+  claim result.is_valid() and result.fingerprint == @fingerprint
 
-pub proof fn shuffling_never_changes_the_bytes(model: Model, a: [List<Card>], b: [List<Card>]) {
-  require a.size == b.size, every i in 0..a.size { is_permutation(a[i], b[i]) }
-  require a.all(cards => cards.size <= max_collection_size)
-  require b.all(cards => cards.size <= max_collection_size)
-
-  claim model.pack_batch(a) == model.pack_batch(b)
-
-  prove every i in 0..a.size { numbers.sorted_copy(a[i]) == numbers.sorted_copy(b[i]) } by {
-    permutation_sorted(numbers.sorted_copy(a[i]), numbers.sorted_copy(b[i]), (x, y) => x < y)
-  }
+  Codebook { cards: @cards.spans, sizes: @sizes.spans, fingerprint: @fingerprint }
 }

@@ -1,12 +1,40 @@
 // Laws that involve more than one call. This file is only here for its proofs.
 import ./cardpack { Card, Model }
 import ./coder/ans { Range, Stack }
+import ./format/batch as batch_format
 import ./format/envelope
+import ./reference/codebook { are_shuffles, card_count, each_sorted }
+import ./reference/stack as reference
+
+// Every collection comes back in its place, with the same cards in the same quantities.
+pub fn a_batch_comes_back(
+  model: Model,
+  collections: [List<Card>],
+  max_items: Size,
+) -> List<List<Card>> {
+  proved require collections.size + card_count(collections) <= max_items
+
+  claim succeeds and result == each_sorted(collections)
+
+  batch = model.pack_batch(collections)
+  proof batch_format.a_batch_reads_back(model.book(), collections, max_items)
+  model.unpack_batch(batch, max_items)
+}
+
+pub fn shuffling_never_changes_a_batch(model: Model, a: [List<Card>], b: [List<Card>]) -> Bool {
+  proved require are_shuffles(a, b)
+
+  claim result
+
+  proof codebook.shuffles_pack_alike(model.book(), a, b)
+  model.pack_batch(a) == model.pack_batch(b)
+}
 
 pub fn a_cut_batch_is_refused(model: Model, collections: [List<Card>], size: Size) -> Bool {
   claim result
 
   batch = model.pack_batch(collections)
+  proof batch_format.a_batch_names_its_model(model.book(), collections)
   size >= batch.size or is_refused(model, batch[..size])
 }
 
@@ -19,6 +47,7 @@ pub fn a_changed_byte_is_refused(
   claim result
 
   var batch = model.pack_batch(collections)
+  proof batch_format.a_batch_names_its_model(model.book(), collections)
   if at >= batch.size or batch[at] == byte { return true }
   proof envelope.changing_a_byte_breaks_the_seal(batch, batch.load_le32(0), at, byte)
   batch[at] = byte
@@ -28,7 +57,9 @@ pub fn a_changed_byte_is_refused(
 pub fn another_model_is_refused(packer: Model, other: Model, collections: [List<Card>]) -> Bool {
   claim result
 
-  packer.fingerprint == other.fingerprint or is_refused(other, packer.pack_batch(collections))
+  batch = packer.pack_batch(collections)
+  proof batch_format.a_batch_names_its_model(packer.book(), collections)
+  packer.fingerprint == other.fingerprint or is_refused(other, batch)
 }
 
 fn is_refused(model: Model, batch: [u8]) -> Bool {
@@ -42,6 +73,7 @@ pub fn pop_undoes_push(before: Stack, choice: Int, range: Range) -> Bool {
 
   claim result
 
+  proof reference.pop_undoes_push(before.state(), choice, range)
   var stack = before
   stack.push(choice, range)
   stack.pop(range) == choice and stack == before
@@ -51,6 +83,7 @@ pub fn pop_undoes_push(before: Stack, choice: Int, range: Range) -> Bool {
 pub fn push_undoes_pop(before: Stack, range: Range) -> Bool {
   claim result
 
+  proof reference.push_undoes_pop(before.state(), range)
   var stack = before
   choice = stack.pop(range)
   stack.push(choice, range)

@@ -94,12 +94,31 @@ pub inline fn Stack.pop_word(edit self) -> u32 {
 
 // Appends the head and then the words, from the bottom of the stack up, all little-endian.
 pub fn Stack.write(self, edit output: List<u8>) {
+  claim output == old output + @state().bytes()
+
   output.put_le64(@head)
+  spec start = output.size
   output.put_le32s(@words, word => word)
+  prove every at in 0..4 * @words.size {
+    output[start + at] == stack.byte_of(@words[at / 4], at % 4)
+  } by {
+    prove has_le32(output[start..], 4 * (at / 4), @words[at / 4])
+  }
+
+  proof unfold @state().bytes()
 }
 
 // Returns none unless `write` could have written exactly these bytes.
 pub fn Stack.read(bytes: [u8]) -> Stack? {
+  claim if result is some(found) {
+    State.read(bytes) == found.state()
+  } else {
+    State.read(bytes) is none
+  }
+
+  claim never panics
+
+  proof unfold State.read(bytes)
   head = try bytes.le64(0)
   rest = bytes[8..]
   if rest.size % 4 != 0 or (not rest.is_empty() and head < 1 << 32) { return none }

@@ -14,12 +14,15 @@ const checksum_size = 4
 
 pub fn seal(tag: u32, body: [u8]) -> List<u8> {
   claim is_sealed(result, tag) and body_of(result) == body
+  claim result == sealed(tag, body)
 
   var bytes = List<u8>()
   bytes.reserve_exact(header_size + body.size + checksum_size)
   bytes.put_le32(tag)
   bytes.put_le64(u64(body.size))
   bytes.extend(body)
+  prove bytes == tag.le_bytes() + u64(body.size).le_bytes() + body
+  proof unfold sealed(tag, body)
   bytes.put_le32(crc.crc32c(0, bytes))
   bytes
 }
@@ -43,10 +46,30 @@ pub fn open(tag: u32, bytes: [u8]) -> [u8] fails Refusal {
 
 // Returns what `open` would if it succeeded.
 pub fn unchecked_body(bytes: [u8]) -> [u8] {
+  claim result == body_of(bytes)
+
   bytes.slice(header_size, bytes.size - checksum_size) else []
 }
 
 // The rest of this file is only for the proofs.
+
+pub spec fn sealed(tag: u32, body: [u8]) -> [u8] {
+  opaque
+
+  claim result.size == body.size + 16
+
+  checked = tag.le_bytes() + u64(min(body.size, 1 << 56)).le_bytes() + body
+  checked + crc.crc32c_of(0, checked).le_bytes()
+}
+
+pub proof fn sealing_works(tag: u32, body: [u8]) {
+  require body.size <= 1 << 56
+
+  claim is_sealed(sealed(tag, body), tag) and body_of(sealed(tag, body)) == body
+
+  unfold sealed(tag, body)
+  prove sealed(tag, body)[..body.size + 12] == tag.le_bytes() + u64(body.size).le_bytes() + body
+}
 
 pub spec fn is_sealed(bytes: [u8], tag: u32) -> Bool {
   bytes.size >= 16

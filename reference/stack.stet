@@ -110,3 +110,48 @@ pub proof fn push_undoes_pop(state: State, range: Int) {
   prove rest.head * range + choice == state.dividend(range)
   unfold rest.pushed(choice, range)
 }
+
+// The head and then the words, from the bottom of the stack up, all little-endian.
+pub spec fn State.bytes(self) -> [u8] {
+  opaque
+
+  u64(@head).le_bytes() + range_list(0, 4 * @words.size).map(at => byte_of(@words[at / 4], at % 4))
+}
+
+pub spec fn byte_of(word: u32, at: Int) -> u8 {
+  u8.wrap(
+    if at == 0 {
+      word
+    } else if at == 1 {
+      word >> 8
+    } else if at == 2 {
+      word >> 16
+    } else {
+      word >> 24
+    }
+  )
+}
+
+pub spec fn State.read(bytes: [u8]) -> State? {
+  opaque
+
+  if bytes.size < 8 or bytes.size % 4 != 0 { return none }
+  if bytes.size > 8 and bytes.load_le64(0) < word_count { return none }
+  State {
+    head: bytes.load_le64(0),
+    words: range_list(0, bytes.size / 4 - 2).map(at => bytes.load_le32(8 + 4 * at)),
+  }
+}
+
+pub proof fn a_stack_reads_back(state: State) {
+  claim State.read(state.bytes()) == state
+
+  bytes = state.bytes()
+  unfold state.bytes()
+  prove bytes.load_le64(0) == state.head
+  prove every at in 0..state.words.size { bytes.load_le32(8 + 4 * at) == state.words[at] } by {
+    prove every k in 0..4 { bytes[8 + 4 * at + k] == byte_of(state.words[at], k) }
+  }
+
+  unfold State.read(bytes)
+}

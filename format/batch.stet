@@ -1,0 +1,197 @@
+// A batch is an envelope whose body has:
+//
+//   8 bytes   the model's fingerprint, little-endian
+//   a varint  the number of collections
+//   a varint  the number of cards in all of them
+//   the rest  one ANS stack, from which come each collection's size and then its cards
+import cursor
+import leb128
+import ../coder/ans { Stack }
+import ../reference/codebook { Codebook, all_fit, card_count, each_sorted }
+import ../reference/stack { State }
+import ./envelope
+import ./refusal { Refusal }
+
+pub const tag = "CPB1".bytes.load_le32(0)
+
+// `size` is how many bytes the header takes.
+pub data Header { fingerprint: u64, collection_count: Size, card_count: Size, size: Size }
+
+pub fn seal(fingerprint: u64, collection_count: Size, cards: Size, stack: Stack) -> List<u8> {
+  claim result
+    == envelope.sealed(tag, body_with(fingerprint, collection_count, cards, stack.state()))
+
+  var body = List<u8>()
+  body.put_le64(fingerprint)
+  leb128.put(edit body, u64(collection_count))
+  leb128.put(edit body, u64(cards))
+  stack.write(edit body)
+  prove body == body_with(fingerprint, collection_count, cards, stack.state())
+  envelope.seal(tag, body)
+}
+
+// Checks all that can be checked without decoding.
+pub fn open(batch: [u8], fingerprint: u64, max_items: Size) -> (Header, Stack) fails Refusal {
+  claim succeeds == opens(batch, fingerprint, max_items)
+  claim if succeeds {
+    header_of(batch) == result.0 and state_of(batch) == result.1.state()
+  }
+
+  claim never panics
+  claim terminates
+
+  proof {
+    unfold header_of(batch)
+    unfold state_of(batch)
+  }
+
+  body = envelope.open(tag, batch)
+  header = read_header(body) catch _ { fail :malformed }
+  if header.fingerprint != fingerprint { fail :wrong_model(header.fingerprint) }
+  if header.collection_count + header.card_count > max_items { fail :too_large(max_items) }
+  (header, Stack.read(body[header.size..]) else fail :malformed)
+}
+
+// Reads a header without testing the checksum.
+pub fn unchecked_header(batch: [u8]) -> Header? {
+  claim result == header_of(batch)
+  claim never panics
+  claim terminates
+
+  proof unfold header_of(batch)
+  read_header(envelope.unchecked_body(batch)) catch _ { none }
+}
+
+fn read_header(body: [u8]) -> Header fails cursor.Error {
+  claim if succeeds { header_in(body) == result } else { header_in(body) is none }
+
+  var fields = cursor.new(body)
+  fingerprint = fields.le64()
+  collection_count = fields.varint_size()
+  cards = fields.varint_size()
+  Header { fingerprint, collection_count, card_count: cards, size: fields.position() }
+}
+
+// The rest of this file is only for the proofs.
+
+// The bytes that a model packs these collections into.
+pub spec fn bytes_for(book: Codebook, collections: [List<u32>]) -> [u8] {
+  state = book.packed(collections)
+  envelope.sealed(
+    tag,
+    body_with(book.fingerprint, collections.size, card_count(collections), state),
+  )
+}
+
+// Whether a model unpacks these bytes.
+pub spec fn is_accepted(book: Codebook, batch: [u8], max_items: Int) -> Bool {
+  opens(batch, book.fingerprint, max_items)
+    and header_of(batch) is some(header)
+    and state_of(batch) is some(state)
+    and book.holds(state, header.collection_count, header.card_count)
+}
+
+// What it unpacks them to.
+pub spec fn collections_in(book: Codebook, batch: [u8]) -> [List<u32>] {
+  claim result.size == stated_count(batch)
+
+  book.unpacked(state_of(batch) else State.empty(), stated_count(batch))
+}
+
+pub spec fn stated_count(batch: [u8]) -> Int { header_of(batch)?.collection_count else 0 }
+
+pub spec fn opens(batch: [u8], fingerprint: u64, max_items: Int) -> Bool {
+  envelope.is_sealed(batch, tag)
+    and header_of(batch) is some(header)
+    and header.fingerprint == fingerprint
+    and header.collection_count + header.card_count <= max_items
+    and state_of(batch) is not none
+}
+
+pub spec fn body_with(fingerprint: u64, collection_count: Int, cards: Int, state: State) -> [u8] {
+  require collection_count >= 0, cards >= 0
+
+  fingerprint.le_bytes()
+    + leb128.encoding(collection_count)
+    + leb128.encoding(cards)
+    + state.bytes()
+}
+
+pub spec fn header_of(batch: [u8]) -> Header? {
+  opaque
+
+  header_in(envelope.body_of(batch))
+}
+
+pub spec fn state_of(batch: [u8]) -> State? {
+  opaque
+
+  header = try header_in(envelope.body_of(batch))
+  State.read(envelope.body_of(batch)[header.size..])
+}
+
+spec fn header_in(body: [u8]) -> Header? {
+  claim if result is some(header) { header.size <= body.size }
+
+  if body.size < 8 { return none }
+  counts = body[8..]
+  cards = counts[leb128.end(counts, 0)..]
+  if leb128.end(counts, 0) == 0 or leb128.end(cards, 0) == 0 { return none }
+  if max(leb128.first(counts), leb128.first(cards)) > 1 << 56 { return none }
+  Header {
+    fingerprint: body.load_le64(0),
+    collection_count: Size(leb128.first(counts)),
+    card_count: Size(leb128.first(cards)),
+    size: 8 + leb128.end(counts, 0) + leb128.end(cards, 0),
+  }
+}
+
+proof fn a_body_reads_back(fingerprint: u64, count: Size, cards: Size, state: State) {
+  spec body = body_with(fingerprint, count, cards, state)
+
+  claim header_in(body) is some(header)
+    and (header.fingerprint, header.collection_count, header.card_count)
+      == (fingerprint, count, cards)
+    and State.read(body[header.size..]) == state
+
+  last = leb128.encoding(cards) + state.bytes()
+  prove body[8..] == leb128.encoding(count) + last
+  leb128.reads_back(body[8..], u64(count))
+  prove body[8..][leb128.encoding(count).size..] == last
+  leb128.reads_back(last, u64(cards))
+  prove body[8 + leb128.encoding(count).size + leb128.encoding(cards).size..] == state.bytes()
+  stack.a_stack_reads_back(state)
+}
+
+pub proof fn a_batch_reads_back(book: Codebook, collections: [List<u32>], max_items: Size) {
+  spec batch = bytes_for(book, collections)
+
+  require book.is_valid(), all_fit(collections), batch.size <= 1 << 56
+  require collections.size + card_count(collections) <= max_items
+
+  claim is_accepted(book, batch, max_items)
+    and collections_in(book, batch) == each_sorted(collections)
+
+  (count, cards, state) = (collections.size, card_count(collections), book.packed(collections))
+  envelope.sealing_works(tag, body_with(book.fingerprint, count, cards, state))
+  a_body_reads_back(book.fingerprint, count, cards, state)
+  unfold header_of(batch)
+  unfold state_of(batch)
+  codebook.the_collections_come_back(book, collections)
+}
+
+pub proof fn a_batch_names_its_model(book: Codebook, collections: [List<u32>]) {
+  spec batch = bytes_for(book, collections)
+
+  require batch.size <= 1 << 56
+
+  claim envelope.is_sealed(batch, tag)
+  claim if header_of(batch) is some(header) { header.fingerprint == book.fingerprint }
+
+  state = book.packed(collections)
+  envelope.sealing_works(
+    tag,
+    body_with(book.fingerprint, collections.size, card_count(collections), state),
+  )
+  unfold header_of(batch)
+}

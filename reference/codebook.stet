@@ -1,0 +1,113 @@
+// What a batch's stack holds. It has each collection's size and then its cards, and the first
+// collection is on top.
+import sorted/numbers
+import ./collection { Work }
+import ./ranks
+import ./stack { State, word_count }
+import ./symbols { Span, top_symbol, with_symbol }
+
+// All of a model that the format depends on.
+pub spec data Codebook { cards: List<Span>, sizes: List<Span>, fingerprint: u64 }
+
+pub spec fn Codebook.is_valid(self) -> Bool {
+  symbols.is_valid(@cards) and symbols.is_valid(@sizes)
+}
+
+pub spec fn each_sorted(collections: [List<u32>]) -> [List<u32>] {
+  collections.map(cards => numbers.sorted_copy(cards))
+}
+
+pub spec fn card_count(collections: [List<u32>]) -> Int {
+  claim result >= 0
+
+  collections.sum(cards => cards.size)
+}
+
+pub spec fn all_fit(collections: [List<u32>]) -> Bool {
+  every cards in collections { cards.size < word_count }
+}
+
+pub spec fn Codebook.with_size(self, state: State, size: Int) -> State {
+  if 0 <= size < word_count { with_symbol(@sizes, state, u32(size)) } else { state }
+}
+
+// The stack that holds these collections. The order of their cards plays no part in it.
+pub spec fn Codebook.packed(self, collections: [List<u32>]) -> State {
+  opaque
+
+  cards = collections.first() else return State.empty()
+  work = Work { cards: numbers.sorted_copy(cards), state: @packed(collections[1..]) }
+  @with_size(work.all_pushed(@cards), cards.size)
+}
+
+// The collection that's on top of a stack, and what's under it.
+pub spec fn Codebook.top(self, state: State) -> Work {
+  size = top_symbol(@sizes, state)
+  Work { cards: [], state: size.rest }.popped_to(@cards, size.symbol)
+}
+
+// The top `count` collections.
+pub spec fn Codebook.unpacked(self, state: State, count: Int) -> [List<u32>] {
+  opaque
+
+  decreases max(count, 0)
+  claim result.size == max(count, 0)
+
+  if count <= 0 {
+    []
+  } else {
+    [@top(state).cards] + @unpacked(@top(state).state, count - 1)
+  }
+}
+
+// The stack has this many collections and cards, and nothing else.
+pub spec fn Codebook.holds(self, state: State, count: Int, cards: Int) -> Bool {
+  opaque
+
+  decreases max(count, 0)
+  claim if result { card_count(@unpacked(state, count)) == cards }
+
+  if count <= 0 { return cards == 0 and state.head == 0 }
+  @holds(@top(state).state, count - 1, cards - @top(state).cards.size)
+}
+
+pub proof fn the_collections_come_back(book: Codebook, collections: [List<u32>]) {
+  require book.is_valid(), all_fit(collections)
+  decreases collections.size
+
+  claim book.unpacked(book.packed(collections), collections.size) == each_sorted(collections)
+  claim book.holds(book.packed(collections), collections.size, card_count(collections))
+
+  state = book.packed(collections)
+  unfold book.packed(collections)
+  unfold book.unpacked(state, collections.size)
+  unfold book.holds(state, collections.size, card_count(collections))
+  if collections.first() is some(cards) {
+    work = Work { cards: numbers.sorted_copy(cards), state: book.packed(collections[1..]) }
+    the_collections_come_back(book, collections[1..])
+    symbols.a_symbol_comes_back(book.sizes, work.all_pushed(book.cards), u32(cards.size))
+    ranks.sorted_copy_is_the_sorting(cards)
+    collection.the_cards_come_back(book.cards, work, cards.size)
+    unfold work.popped_to(book.cards, cards.size)
+    prove book.top(state) == work
+  }
+}
+
+// `a` and `b` differ only in the order of the cards within each collection.
+pub spec fn are_shuffles(a: [List<u32>], b: [List<u32>]) -> Bool {
+  a.size == b.size and every i in 0..a.size { is_permutation(a[i], b[i]) }
+}
+
+pub proof fn shuffles_pack_alike(book: Codebook, a: [List<u32>], b: [List<u32>]) {
+  require are_shuffles(a, b)
+  decreases a.size
+
+  claim book.packed(a) == book.packed(b) and card_count(a) == card_count(b)
+
+  unfold book.packed(a)
+  unfold book.packed(b)
+  if a.size > 0 {
+    shuffles_pack_alike(book, a[1..], b[1..])
+    permutation_sorted(numbers.sorted_copy(a[0]), numbers.sorted_copy(b[0]), (x, y) => x < y)
+  }
+}
