@@ -25,6 +25,7 @@ import ./format/refusal
 import ./reference/codebook { Codebook }
 import ./reference/collection { Work }
 import ./reference/ranks
+import ./reference/symbols
 
 // Any number can name a card, and the numbers needn't be close together.
 pub type Card = u32
@@ -47,6 +48,7 @@ pub type Model {
   pub readonly fingerprint: u64,
 }
   claim if @catalog is some(catalog) { catalog.spans() == @cards.spans }
+  claim @fingerprint == xxh.xxh64_spec(saved_body(@cards, @sizes), 0)
 
 // Counts the cards in some typical collections, on all cores. Their order makes no difference.
 // Like `pack`, it panics if a collection is larger than `max_collection_size`.
@@ -90,6 +92,8 @@ simd fn count_cards_and_sizes(collections: [List<Card>]) -> (Census, Census) {
 }
 
 fn Model.of(take cards: Distribution, take sizes: Distribution) -> Model {
+  claim result.cards.spans == cards.spans and result.sizes.spans == sizes.spans
+
   fingerprint = xxh.xxh64(model_body(cards, sizes))
   Model { catalog: Catalog.of(cards.spans), cards, sizes, fingerprint }
 }
@@ -97,9 +101,15 @@ fn Model.of(take cards: Distribution, take sizes: Distribution) -> Model {
 const model_tag = "CPM1".bytes.load_le32(0)
 
 // Returns the bytes to store, for `Model.from_bytes`.
-pub fn Model.to_bytes(self) -> List<u8> { envelope.seal(model_tag, model_body(@cards, @sizes)) }
+pub fn Model.to_bytes(self) -> List<u8> {
+  claim result == @saved()
+
+  envelope.seal(model_tag, model_body(@cards, @sizes))
+}
 
 fn model_body(cards: Distribution, sizes: Distribution) -> List<u8> {
+  claim result == saved_body(cards, sizes)
+
   var body = List<u8>()
   cards.write(edit body)
   sizes.write(edit body)
@@ -108,6 +118,20 @@ fn model_body(cards: Distribution, sizes: Distribution) -> List<u8> {
 
 pub fn Model.from_bytes(bytes: [u8]) -> Model fails Refusal {
   claim if succeeds { envelope.is_sealed(bytes, model_tag) }
+  claim every model: Model {
+    if bytes == model.saved() { succeeds and result.book() == model.book() }
+  }
+
+  claim never panics
+  claim terminates
+
+  prove every model: Model {
+    if bytes == model.saved() {
+      envelope.is_sealed(bytes, model_tag) and is_body_of(envelope.body_of(bytes), model)
+    }
+  } by {
+    envelope.sealing_works(model_tag, saved_body(model.cards, model.sizes))
+  }
 
   body = envelope.open(model_tag, bytes)
   var at = 0
@@ -321,4 +345,20 @@ internal spec fn Model.book(self) -> Codebook {
   claim result.is_valid() and result.fingerprint == @fingerprint
 
   Codebook { cards: @cards.spans, sizes: @sizes.spans, fingerprint: @fingerprint }
+}
+
+// What `to_bytes` returns.
+internal spec fn Model.saved(self) -> [u8] {
+  envelope.sealed(model_tag, saved_body(@cards, @sizes))
+}
+
+spec fn saved_body(cards: Distribution, sizes: Distribution) -> [u8] {
+  symbols.saved(cards.spans) + symbols.saved(sizes.spans)
+}
+
+spec fn is_body_of(body: [u8], model: Model) -> Bool {
+  (cards, sizes) = (symbols.saved(model.cards.spans), symbols.saved(model.sizes.spans))
+  appears_at(body, cards, 0)
+    and appears_at(body, sizes, cards.size)
+    and body.size == cards.size + sizes.size
 }

@@ -21,6 +21,13 @@ pub fn a_batch_comes_back(
   model.unpack_batch(batch, max_items)
 }
 
+// A saved model loads, and then packs and unpacks just as it did.
+pub fn a_saved_model_loads(model: Model) -> Model {
+  claim succeeds and result.book() == model.book()
+
+  Model.from_bytes(model.to_bytes())
+}
+
 pub fn shuffling_never_changes_a_batch(model: Model, a: [List<Card>], b: [List<Card>]) -> Bool {
   proved require are_shuffles(a, b)
 

@@ -7,6 +7,8 @@ import leb128
 import ./ans { Stack }
 import ../reference/symbols { Top, escape_start, is_valid, width_count }
 
+part proofs/distribution
+
 const slot_count = ans.max_range
 const blocks_per_span = 4
 
@@ -26,29 +28,6 @@ pub type Distribution {
   claim is_guide_to(@guide, @block_bits, @spans)
 
 type BlockBits = Int where 0 <= it <= 32
-
-spec fn is_index_of(by_symbol: Map<u32, Span>, spans: [Span]) -> Bool {
-  opaque
-
-  every symbol: u32 {
-    (by_symbol.get(symbol) else Span { symbol, start: 0, size: 0 })
-      == symbols.span_of(spans, symbol)
-  }
-}
-
-spec fn is_guide_to(guide: [u32], block_bits: BlockBits, spans: [Span]) -> Bool {
-  opaque
-
-  guide.size == (slot_count >> block_bits) + 1 and every block in 0..guide.size {
-    spans.size == 0 or is_last_to_start_by(spans, guide[block], block << block_bits)
-  }
-}
-
-spec fn is_last_to_start_by(spans: [Span], at: Int, slot: Int) -> Bool {
-  0 <= at < spans.size
-    and spans[at].start <= slot
-    and (at + 1 == spans.size or spans[at + 1].start > slot)
-}
 
 // Makes each symbol as likely as it was frequent. This uses only integers, so that every machine
 // gets the same answer.
@@ -105,28 +84,81 @@ inline fn last_to_start_by(spans: [Span], slot: Int) -> u32 {
 // Appends varints: the number of known symbols, and then for each one, how many symbols were
 // skipped before it and how many slots it has.
 pub fn Distribution.write(self, edit output: List<u8>) {
+  claim output == old output + symbols.saved(@spans)
+  claim never panics
+
   leb128.put(edit output, u64(@spans.size))
   var next_symbol = 0
-  for span in @spans {
+  proof symbols.spans_are_in_order(@spans)
+  for i, span in @spans {
+    invariant next_symbol == symbols.symbol_after(@spans, i)
+    invariant output + symbols.saved_from(@spans, i) == old output + symbols.saved(@spans)
+
+    proof unfold symbols.saved_from(@spans, i)
     leb128.put(edit output, u64(span.symbol - next_symbol))
     leb128.put(edit output, span.size)
     next_symbol = Int(span.symbol) + 1
   }
+
+  proof unfold symbols.saved_from(@spans, @spans.size)
 }
 
 // Reads what `write` wrote at `at`, and moves past it. Returns none unless every symbol, and the
 // escape, has a slot.
 pub fn Distribution.read(bytes: [u8], edit at: Int) -> Distribution? {
-  claim never panics
+  claim every saved: Distribution {
+    if appears_at(bytes, symbols.saved(saved.spans), old at) {
+      result is some(read)
+        and read.spans == saved.spans
+        and at == old at + symbols.saved(saved.spans).size
+    }
+  }
 
+  claim never panics
+  claim terminates
+
+  spec first = at
+  count = read_u32(bytes, edit at)
+  prove every saved: Distribution {
+    if appears_at(bytes, symbols.saved(saved.spans), first) {
+      count is some(n) and n == saved.spans.size and is_partway(bytes, first, at, saved.spans, [])
+    }
+  } by {
+    reading_starts(bytes, first, saved.spans)
+  }
+
+  total = try count
   var spans = List<Span>(), next_symbol = 0, start = u32(0)
   proof symbols.no_spans_are_valid()
-  for _ in 0..try read_u32(bytes, edit at) {
-    invariant is_valid(spans) and start == escape_start(spans)
-    invariant next_symbol == if spans.last() is some(last) { last.symbol + 1 } else { 0 }
+  for i in 0..Int(total) {
+    invariant is_valid(spans) and start == escape_start(spans) and spans.size == i
+    invariant next_symbol == symbols.symbol_after(spans, i)
+    invariant every saved: Distribution {
+      if appears_at(bytes, symbols.saved(saved.spans), first) {
+        is_partway(bytes, first, at, saved.spans, spans)
+      }
+    }
 
-    symbol = try u32.of(next_symbol + try read_u32(bytes, edit at))
-    size = try read_u32(bytes, edit at)
+    spec before = at
+    skipped = read_u32(bytes, edit at)
+    slots = read_u32(bytes, edit at)
+    prove every saved: Distribution {
+      if appears_at(bytes, symbols.saved(saved.spans), first) {
+        span = saved.spans[i]
+        skipped is some(gap)
+          and next_symbol + gap == span.symbol
+          and slots == span.size
+          and start == span.start
+          and span.size > 0
+          and span.start + span.size < slot_count
+          and is_partway(bytes, first, at, saved.spans, spans + [span])
+      }
+    } by {
+      reading_goes_on(bytes, first, before, saved.spans, spans)
+    }
+
+    symbol = try u32.of(next_symbol + try skipped)
+    size = try slots
     if size == 0 { return none }
     next_start = try start.checked_add(size)
     proof symbols.one_more_span(spans, Span { symbol, start, size })
@@ -138,7 +170,17 @@ pub fn Distribution.read(bytes: [u8], edit at: Int) -> Distribution? {
   Distribution.of_spans(spans, start)
 }
 
-fn read_u32(bytes: [u8], edit at: Int) -> u32? { u32.of(try leb128.read(bytes, edit at)) }
+fn read_u32(bytes: [u8], edit at: Int) -> u32? {
+  claim every number: u32 {
+    if appears_at(bytes, leb128.encoding(number), old at) {
+      result == number and at == old at + leb128.encoding(number).size
+    }
+  } by {
+    leb128.reads_back(bytes[old at..], number)
+  }
+
+  u32.of(try leb128.read(bytes, edit at))
+}
 
 // The share of the slots that the escape has.
 pub fn Distribution.chance_of_unknown(self) -> F64 { 1.0 - F64(@escape_start) / F64(slot_count) }
@@ -248,43 +290,4 @@ fn pop_spelled_out(edit stack: Stack) -> u32 {
   if width == 0 { return 0 }
   highest_bit = 1 << (width - 1)
   u32(highest_bit + stack.pop(highest_bit))
-}
-
-// The rest of this file is only for the proofs.
-
-proof fn index_is_right(by_symbol: Map<u32, Span>, spans: [Span]) {
-  require is_valid(spans)
-  require every span in spans { by_symbol.has(span.symbol) }
-  require every symbol, span in by_symbol { span.symbol == symbol and spans.has(span) }
-
-  claim is_index_of(by_symbol, spans)
-
-  prove every symbol: u32 {
-    (by_symbol.get(symbol) else Span { symbol, start: 0, size: 0 })
-      == symbols.span_of(spans, symbol)
-  } by {
-    symbols.spans_are_in_order(spans)
-    unfold symbols.span_of(spans, symbol)
-  }
-
-  unfold is_index_of(by_symbol, spans)
-}
-
-// A slot's span is no earlier than its block's, and no later than the next block's.
-proof fn guide_brackets(guide: [u32], block_bits: BlockBits, spans: [Span], slot: Int) {
-  require is_valid(spans), is_guide_to(guide, block_bits, spans), 0 <= slot < escape_start(spans)
-
-  spec block = slot >> block_bits
-
-  claim 0 <= block and block + 1 < guide.size
-  claim guide[block] < spans.size and spans[guide[block]].start <= slot
-  claim guide[block + 1] < spans.size
-    and slot < spans[guide[block + 1]].start + spans[guide[block + 1]].size
-  claim guide[block] <= guide[block + 1]
-
-  unfold is_guide_to(guide, block_bits, spans)
-  symbols.spans_are_in_order(spans)
-  prove block < slot_count >> block_bits by { cases block_bits }
-  prove block << block_bits <= slot < (block + 1) << block_bits by { cases block_bits }
-  symbols.next_span(spans, guide[block + 1])
 }

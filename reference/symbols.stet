@@ -1,5 +1,6 @@
 // How a symbol is coded. There are 2^32 slots, and each known symbol owns a run of them. The slots
 // left at the end are an escape, after which any other symbol is spelled out.
+import leb128
 import ./stack { State, pop_undoes_push, push_undoes_pop, word_count }
 
 // A run of slots, and the symbol that owns it.
@@ -222,4 +223,24 @@ pub proof fn unknown_top(spans: [Span], state: State) {
 
   spans_are_in_order(spans)
   unfold top_symbol(spans, state)
+}
+
+// How the spans are saved: how many there are, and then for each one, how many symbols were skipped
+// before it and how many slots it has.
+pub spec fn saved(spans: [Span]) -> [u8] { leb128.encoding(spans.size) + saved_from(spans, 0) }
+
+pub spec fn saved_from(spans: [Span], at: Int) -> [u8] {
+  opaque
+
+  decreases max(spans.size - at, 0)
+
+  span = spans.get(at) else return []
+  leb128.encoding(max(span.symbol - symbol_after(spans, at), 0))
+    + leb128.encoding(span.size)
+    + saved_from(spans, at + 1)
+}
+
+// The lowest symbol that could come after the first `count` spans.
+pub spec fn symbol_after(spans: [Span], count: Int) -> Int {
+  if spans.get(count - 1) is some(span) { span.symbol + 1 } else { 0 }
 }

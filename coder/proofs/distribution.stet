@@ -1,0 +1,110 @@
+part of distribution
+
+spec fn is_index_of(by_symbol: Map<u32, Span>, spans: [Span]) -> Bool {
+  opaque
+
+  every symbol: u32 {
+    (by_symbol.get(symbol) else Span { symbol, start: 0, size: 0 })
+      == symbols.span_of(spans, symbol)
+  }
+}
+
+spec fn is_guide_to(guide: [u32], block_bits: BlockBits, spans: [Span]) -> Bool {
+  opaque
+
+  guide.size == (slot_count >> block_bits) + 1 and every block in 0..guide.size {
+    spans.size == 0 or is_last_to_start_by(spans, guide[block], block << block_bits)
+  }
+}
+
+spec fn is_last_to_start_by(spans: [Span], at: Int, slot: Int) -> Bool {
+  0 <= at < spans.size
+    and spans[at].start <= slot
+    and (at + 1 == spans.size or spans[at + 1].start > slot)
+}
+
+proof fn index_is_right(by_symbol: Map<u32, Span>, spans: [Span]) {
+  require is_valid(spans)
+  require every span in spans { by_symbol.has(span.symbol) }
+  require every symbol, span in by_symbol { span.symbol == symbol and spans.has(span) }
+
+  claim is_index_of(by_symbol, spans)
+
+  prove every symbol: u32 {
+    (by_symbol.get(symbol) else Span { symbol, start: 0, size: 0 })
+      == symbols.span_of(spans, symbol)
+  } by {
+    symbols.spans_are_in_order(spans)
+    unfold symbols.span_of(spans, symbol)
+  }
+
+  unfold is_index_of(by_symbol, spans)
+}
+
+// A slot's span is no earlier than its block's, and no later than the next block's.
+proof fn guide_brackets(guide: [u32], block_bits: BlockBits, spans: [Span], slot: Int) {
+  require is_valid(spans), is_guide_to(guide, block_bits, spans), 0 <= slot < escape_start(spans)
+
+  spec block = slot >> block_bits
+
+  claim 0 <= block and block + 1 < guide.size
+  claim guide[block] < spans.size and spans[guide[block]].start <= slot
+  claim guide[block + 1] < spans.size
+    and slot < spans[guide[block + 1]].start + spans[guide[block + 1]].size
+  claim guide[block] <= guide[block + 1]
+
+  unfold is_guide_to(guide, block_bits, spans)
+  symbols.spans_are_in_order(spans)
+  prove block < slot_count >> block_bits by { cases block_bits }
+  prove block << block_bits <= slot < (block + 1) << block_bits by { cases block_bits }
+  symbols.next_span(spans, guide[block + 1])
+}
+
+// Reading the saved spans from `first` has got as far as `at`, and has found those that are `done`.
+spec fn is_partway(bytes: [u8], first: Int, at: Int, saved: [Span], done: [Span]) -> Bool {
+  rest = symbols.saved_from(saved, done.size)
+  done.is_prefix_of(saved)
+    and appears_at(bytes, rest, at)
+    and at + rest.size == first + symbols.saved(saved).size
+}
+
+proof fn both_appear(bytes: [u8], a: [u8], b: [u8], at: Int) {
+  require appears_at(bytes, a + b, at)
+
+  claim appears_at(bytes, a, at) and appears_at(bytes, b, at + a.size)
+}
+
+proof fn reading_starts(bytes: [u8], first: Int, saved: [Span]) {
+  require is_valid(saved), appears_at(bytes, symbols.saved(saved), first)
+
+  claim saved.size < slot_count and appears_at(bytes, leb128.encoding(u32(saved.size)), first)
+  claim is_partway(bytes, first, first + leb128.encoding(saved.size).size, saved, [])
+
+  symbols.spans_are_in_order(saved)
+  both_appear(bytes, leb128.encoding(saved.size), symbols.saved_from(saved, 0), first)
+}
+
+proof fn reading_goes_on(bytes: [u8], first: Int, at: Int, saved: [Span], done: [Span]) {
+  require is_valid(saved), is_partway(bytes, first, at, saved, done), done.size < saved.size
+
+  spec span = saved[done.size]
+  spec gap = span.symbol - symbols.symbol_after(done, done.size)
+  spec middle = at + leb128.encoding(gap).size
+
+  claim 0 <= gap < slot_count and appears_at(bytes, leb128.encoding(u32(gap)), at)
+  claim appears_at(bytes, leb128.encoding(span.size), middle)
+  claim span.start == escape_start(done) and span.size > 0 and span.start + span.size < slot_count
+  claim is_partway(bytes, first, middle + leb128.encoding(span.size).size, saved, done + [span])
+
+  unfold is_valid(saved)
+  symbols.known_span(saved, done.size)
+  unfold symbols.saved_from(saved, done.size)
+  prove done == saved[..done.size]
+  both_appear(
+    bytes,
+    leb128.encoding(gap) + leb128.encoding(span.size),
+    symbols.saved_from(saved, done.size + 1),
+    at,
+  )
+  both_appear(bytes, leb128.encoding(gap), leb128.encoding(span.size), at)
+}
