@@ -15,7 +15,7 @@ import ./coder/distribution { Distribution }
 import ./coder/hand { Hand }
 import ./coder/lane_decoder
 import ./coder/lane_encoder
-import ./coder/lanes
+import ./coder/lane_set { lane_count }
 import ./coder/multiset
 import ./coder/quick
 import ./coder/tables { Tables }
@@ -209,7 +209,7 @@ pub fn Model.unpack(
 }
 
 // With fewer batches than this, sharing them among the cores does more good than filling lanes.
-const min_batches_for_lanes = 4 * lanes.lane_count
+const min_batches_for_lanes = 4 * lane_count
 
 // One unknown card takes its whole collection out of the lanes, so they're a loss if that's common.
 const max_chance_of_unknown = 0.02
@@ -220,7 +220,7 @@ fn Model.suits_lanes(self, batch_count: Size) -> Bool {
 
 // Some lanes are idle at the end of a share, so the shares are few and large.
 fn batches_per_share(batch_count: Size) -> Size {
-  batch_count.ceil_div(16).clamp(lanes.lane_count, 16 * lanes.lane_count)
+  batch_count.ceil_div(16).clamp(lane_count, 16 * lane_count)
 }
 
 // Returns what `unpack` does, or none if a batch is refused or doesn't suit this way of working.

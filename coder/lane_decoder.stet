@@ -11,7 +11,10 @@ import ./catalog { Catalog, Key }
 import ./distribution { Distribution }
 import ./hand { Hand, max_hand_size, max_rows, row_size }
 import ./key_tree { KeyTree, max_tree_size }
-import ./lanes { Found, Lane, LaneSet, Lanes, lane_count, lanes_where, members, only }
+import ./lanes { Found, Lanes }
+import ./lane_set {
+  Lane, LaneSet, all_lanes, except, has, lane_count, lanes_where, members, with_lane, without_lane,
+}
 import ./lane_math { Word }
 import ./multiset
 import ./outbox { Outbox }
@@ -71,10 +74,10 @@ pub simd fn unpack(
   }
 
   // These lanes have come to the end of a collection, or can go no further with it.
-  var stopped = LaneSet.max_value()
+  var stopped = all_lanes
   loop {
     for lane in members(stopped) {
-      if decoder.busy & only(lane) != 0 { decoder.finish_collection(lane, tables, edit output) }
+      if has(decoder.busy, lane) { decoder.finish_collection(lane, tables, edit output) }
 
       while not decoder.start_collection(lane, tables, edit output) {
         if decoder.jobs_started == job_count {
@@ -94,8 +97,8 @@ pub simd fn unpack(
     decoder.stacks.pop_cards(decoder.found)
     stopped = lanes_where(lane => decoder.found.counts[lane] == decoder.sizes[lane])
     for lane in members(lanes_where(lane => not decoder.stacks.is_ready(lane))) {
-      if decoder.busy & only(lane) == 0 or not decoder.stacks.make_ready(lane) {
-        stopped |= only(lane)
+      if not has(decoder.busy, lane) or not decoder.stacks.make_ready(lane) {
+        stopped = with_lane(stopped, lane)
       }
     }
   }
@@ -107,7 +110,7 @@ pub simd fn unpack(
 fn Decoder.start_job(edit self, lane: Lane, take job: Job) {
   @progress[lane] = Progress { next: job.start, end: job.end, cards_left: job.card_count }
   @stacks.put(lane, job.stack)
-  @busy |= only(lane)
+  @busy = with_lane(@busy, lane)
   @jobs_started += 1
 }
 
@@ -141,13 +144,13 @@ inline fn Decoder.start_collection(
     @progress[lane].next += 1
   }
 
-  if @busy & only(lane) != 0 { @end_job(lane) }
+  if has(@busy, lane) { @end_job(lane) }
   false
 }
 
 fn Decoder.end_job(edit self, lane: Lane) fails Mismatch {
   if @progress[lane].cards_left > 0 or not @stacks.remove(lane).is_empty() { fail Mismatch {} }
-  @busy &= ~only(lane)
+  @busy = without_lane(@busy, lane)
 }
 
 inline fn Decoder.pop_size(edit self, lane: Lane, sizes: Distribution) -> u32 fails Mismatch {
@@ -166,7 +169,7 @@ inline fn Decoder.pop_size(edit self, lane: Lane, sizes: Distribution) -> u32 fa
 fn Decoder.start_large(edit self, lane: Lane, catalog: Catalog, size: u32) {
   @trees[lane].tree = KeyTree.new(catalog.cards.size)
   @trees[lane].cards.reserve_exact(size)
-  @large |= only(lane)
+  @large = with_lane(@large, lane)
 }
 
 inline fn Decoder.finish_collection(
@@ -177,13 +180,13 @@ inline fn Decoder.finish_collection(
 ) {
   (at, count) = (@progress[lane].next, Int(@found.counts[lane]))
   @progress[lane].next += 1
-  if @large & only(lane) == 0 and count == Int(@sizes[lane]) {
+  if not has(@large, lane) and count == Int(@sizes[lane]) {
     if @outbox.is_full() { @outbox.deliver(tables.catalog.cards, edit output) }
     @outbox.add(edit @hands[lane], count, at)
     return
   }
 
-  var cards = if @large & only(lane) == 0 {
+  var cards = if not has(@large, lane) {
     @hands[lane].take_cards(count, tables.catalog.cards)
   } else {
     @finish_large(lane)
@@ -195,7 +198,7 @@ inline fn Decoder.finish_collection(
 }
 
 fn Decoder.finish_large(edit self, lane: Lane) -> List<u32> {
-  @large &= ~only(lane)
+  @large = without_lane(@large, lane)
   @hands[lane] = Hand.new()
   @trees[lane].tree = KeyTree.new(0)
   var cards = @trees[lane].cards.take()
@@ -247,7 +250,7 @@ simd fn Decoder.find_keys(edit self, catalog: Catalog) -> LaneSet {
       @found.offsets[lane] = @stacks.tops[lane] - catalog.slots[key].start()
       @found.slot_counts[lane] = catalog.slots[key].count()
     } else {
-      unknown |= only(lane)
+      unknown = with_lane(unknown, lane)
     }
   }
 

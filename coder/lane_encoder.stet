@@ -11,7 +11,10 @@ import ./catalog { Catalog, Key }
 import ./distribution { Distribution, Span }
 import ./hand { Hand, max_hand_size, max_rows, row_size }
 import ./key_tree { KeyTree, max_tree_size }
-import ./lanes { Chosen, Lane, LaneSet, Lanes, Numbers, lane_count, lanes_where, members, only }
+import ./lanes { Chosen, Lanes, Numbers }
+import ./lane_set {
+  Lane, LaneSet, all_lanes, except, has, lane_count, lanes_where, members, with_lane, without_lane,
+}
 import ./lane_math { Word }
 import ./multiset
 import ./tables { Tables }
@@ -63,13 +66,13 @@ pub simd fn pack(tables: Tables, collections: [List<u32>], batch_size: Size, fin
   }
 
   // These lanes have come to the end of a collection, or can go no further with it.
-  var stopped = LaneSet.max_value(), assigned: Size = 0
+  var stopped = all_lanes, assigned: Size = 0
   loop {
     for lane in members(stopped) {
-      if encoder.busy & only(lane) != 0 { encoder.finish_collection(lane, tables, collections) }
+      if has(encoder.busy, lane) { encoder.finish_collection(lane, tables, collections) }
 
       while not encoder.start_collection(lane, tables, collections) {
-        if encoder.busy & only(lane) != 0 { finish(encoder.end_batch(lane, batch_size)) }
+        if has(encoder.busy, lane) { finish(encoder.end_batch(lane, batch_size)) }
         if assigned == collections.size {
           encoder.rest(lane)
           break
@@ -92,8 +95,8 @@ pub simd fn pack(tables: Tables, collections: [List<u32>], batch_size: Size, fin
     encoder.stacks.push_cards(encoder.chosen)
     stopped = lanes_where(lane => encoder.counts[lane] == 0)
     for lane in members(lanes_where(lane => not encoder.stacks.is_ready(lane))) {
-      if encoder.busy & only(lane) == 0 or not encoder.stacks.make_ready(lane) {
-        stopped |= only(lane)
+      if not has(encoder.busy, lane) or not encoder.stacks.make_ready(lane) {
+        stopped = with_lane(stopped, lane)
       }
     }
   }
@@ -107,12 +110,12 @@ pub simd fn pack(tables: Tables, collections: [List<u32>], batch_size: Size, fin
 fn Encoder.start_batch(edit self, lane: Lane, start: Size, end: Size) {
   @progress[lane] = Progress { start, next: end, end }
   @stacks.put(lane, Stack.new())
-  @busy |= only(lane)
+  @busy = with_lane(@busy, lane)
 }
 
 fn Encoder.end_batch(edit self, lane: Lane, batch_size: Size) -> Packed {
   Progress { start, end, card_count, .. } = @progress[lane]
-  @busy &= ~only(lane)
+  @busy = without_lane(@busy, lane)
   Packed {
     index: start / batch_size,
     collection_count: end - start,
@@ -184,7 +187,7 @@ simd fn Encoder.deal_large(edit self, lane: Lane, cards: [u32], catalog: Catalog
   var tree = KeyTree.new(catalog.cards.size)
   for card in cards { _ = tree.add(catalog.key_of(card) else return false) }
   @trees[lane] = tree
-  @large |= only(lane)
+  @large = with_lane(@large, lane)
   true
 }
 
@@ -194,21 +197,21 @@ inline fn Encoder.finish_collection(
   tables: Tables,
   collections: [List<u32>],
 ) {
-  if @counts[lane] > 0 or @large & only(lane) != 0 { @push_undrawn(lane, tables) }
+  if @counts[lane] > 0 or has(@large, lane) { @push_undrawn(lane, tables) }
   @push_size(lane, tables.sizes, u32(collections[@progress[lane].next].size))
 }
 
 // Pushes any cards that are left, and empties the lane's hand or tree.
 fn Encoder.push_undrawn(edit self, lane: Lane, tables: Tables) {
   count = Int(@counts[lane])
-  cards = if @large & only(lane) == 0 {
+  cards = if not has(@large, lane) {
     @hands[lane].take_cards(count, tables.catalog.cards)
   } else {
     var tree = replace(edit @trees[lane], KeyTree.new(0))
     List.filled_by(count, _ => tables.catalog.cards[tree.draw(0).key])
   }
 
-  @large &= ~only(lane)
+  @large = without_lane(@large, lane)
   @push_slowly(lane, tables.cards, cards)
 }
 

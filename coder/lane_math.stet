@@ -54,9 +54,13 @@ pub inline fn divide<n>(
   tops: [Word; n],
   ranges: [Word; n],
 ) -> ([u64; n], [Word; n]) {
+  proved require every k in 0..n { ranges[k] > 0 }
+
   claim every k in 0..n {
     Popped { head: result.0[k], choice: result.1[k] }.is_exact(heads[k], tops[k], ranges[k])
   }
+
+  claim never panics
 
   var quotients = [u64(0); n], choices = [Word(0); n], errors = u64(0)
   for k in 0..n {
@@ -97,9 +101,13 @@ fn divide_by_integers<n>(
   tops: [Word; n],
   ranges: [Word; n],
 ) -> ([u64; n], [Word; n]) {
+  proved require every k in 0..n { ranges[k] > 0 }
+
   claim every k in 0..n {
     Popped { head: result.0[k], choice: result.1[k] }.is_exact(heads[k], tops[k], ranges[k])
   }
+
+  claim never panics
 
   var quotients = [u64(0); n], choices = [Word(0); n]
   for k in 0..n {

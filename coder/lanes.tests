@@ -10,12 +10,6 @@ fn Lanes.fill(edit self, edit rng: random.Rng) -> List<Stack> {
 
 fn any_range(edit rng: random.Rng) -> u32 { max(u32.wrap(rng.next()) >> rng.below(32), 1) }
 
-test "a set's members come in order" {
-  var found = List<Int>()
-  for lane in members(lanes_where(lane => lane % 21 == 0)) { found.push(lane) }
-  expect found == [0, 21, 42, 63]
-}
-
 test "a stack comes out as it went in" (seed: u32, depth: u8) {
   var rng = random.new(seed), lanes = Lanes.new(:shrinking)
   stack = samples.any_stack(edit rng, depth)
