@@ -22,7 +22,7 @@ import ./coder/tables { Tables }
 import ./format/batch as batch_format { bytes_for, collections_in, is_accepted }
 import ./format/envelope
 import ./format/refusal
-import ./reference/codebook { Codebook }
+import ./reference/codebook { Codebook, chunk }
 import ./reference/collection { Work }
 import ./reference/ranks
 import ./reference/symbols
@@ -154,33 +154,66 @@ pub fn Model.pack(
 ) -> List<List<u8>> {
   require batch_size > 0
 
+  claim @are_batches_for(result, collections, batch_size)
+
   batch_count = collections.size.ceil_div(batch_size)
   if @suits_lanes(batch_count) and @catalog is some(catalog) {
-    return @pack_in_lanes(catalog, collections, batch_size)
+    return pack_in_lanes(Tables.new(@cards, @sizes, catalog, @fingerprint), collections, batch_size)
   }
 
-  parallel.map(collections.chunks(batch_size).list(), chunk => @pack_batch(chunk))
+  parallel.filled_by(batch_count, index => @pack_batch(chunk_at(collections, index, batch_size)))
 }
 
-fn Model.pack_in_lanes(
-  self,
-  catalog: Catalog,
-  collections: [List<Card>],
-  batch_size: Size,
-) -> List<List<u8>> {
+fn chunk_at(collections: [List<Card>], index: Size, batch_size: Size) -> [List<Card>] {
+  require batch_size > 0, index < collections.size.ceil_div(batch_size)
+
+  claim result == chunk(collections, index, batch_size)
+  claim never panics
+
+  collections[index * batch_size..].first_items(batch_size)
+}
+
+fn pack_in_lanes(tables: Tables, collections: [List<Card>], batch_size: Size) -> List<List<u8>> {
   require batch_size > 0
 
-  tables = Tables { cards: @cards, sizes: @sizes, catalog }
+  claim result.size == collections.size.ceil_div(batch_size)
+  claim every i in 0..result.size {
+    result[i] == bytes_for(tables.book(), chunk(collections, i, batch_size))
+  }
+
   var batches = List.filled(collections.size.ceil_div(batch_size), List<u8>())
   batches.parallel_chunks(batches_per_share(batches.size), (first, edit output) => {
-    share = collections[first * batch_size..].first_items(output.size * batch_size)
-    lane_encoder.pack(tables, share, batch_size, packed => {
-      output[packed.index] =
-        batch_format.seal(@fingerprint, packed.collection_count, packed.card_count, packed.stack)
-    })
+    invariant every i in 0..min(first, batches.size) {
+      batches[i] == bytes_for(tables.book(), chunk(collections, i, batch_size))
+    }
+
+    pack_share(tables, collections, batch_size, first, edit output)
   })
 
   batches
+}
+
+// Fills `output` with the batches from number `first` on.
+fn pack_share(
+  tables: Tables,
+  collections: [List<Card>],
+  batch_size: Size,
+  first: Size,
+  edit output: [List<u8>],
+) {
+  proved require batch_size > 0, output.size > 0
+  proved require first + output.size <= collections.size.ceil_div(batch_size)
+
+  claim every i in 0..output.size {
+    output[i] == bytes_for(tables.book(), chunk(collections, first + i, batch_size))
+  }
+
+  claim never panics except [batch_format.count_cards]
+  claim terminates
+
+  proof codebook.chunks_of_a_share(collections, batch_size, first, output.size)
+  share = collections[first * batch_size..].first_items(output.size * batch_size)
+  lane_encoder.pack(tables, share, batch_size, edit output)
 }
 
 // The first batch that was refused, by its position in the list, and why.
@@ -220,13 +253,15 @@ fn Model.suits_lanes(self, batch_count: Size) -> Bool {
 
 // Some lanes are idle at the end of a share, so the shares are few and large.
 fn batches_per_share(batch_count: Size) -> Size {
+  claim lane_count <= result <= 16 * lane_count
+
   batch_count.ceil_div(16).clamp(lane_count, 16 * lane_count)
 }
 
 // Returns what `unpack` does, or none if a batch is refused or doesn't suit this way of working.
 fn Model.unpack_in_lanes(self, batches: [List<u8>], max_items: Size) -> List<List<Card>>? {
   catalog = try @catalog
-  tables = Tables { cards: @cards, sizes: @sizes, catalog }
+  tables = Tables.new(@cards, @sizes, catalog, @fingerprint)
 
   // Each collection goes straight to its place in the answer.
   var starts: List<Size> = [0]
@@ -268,12 +303,14 @@ fn likely_collection_count(batch: [u8], max_items: Size) -> Size? {
 }
 
 // Packs collections into one batch. They share a stack, so each borrows bits from those that were
-// packed before it, and only the first has none to borrow.
+// packed before it, and only the first has none to borrow. It panics if a collection is larger
+// than `max_collection_size`.
 pub fn Model.pack_batch(self, collections: [List<Card>]) -> List<u8> {
-  require collections.all(collection => collection.size <= max_collection_size)
+  claim result == bytes_for(@book(), collections) and codebook.all_fit(collections)
+  claim never panics except [batch_format.count_cards]
+  claim terminates
 
-  claim result == bytes_for(@book(), collections)
-
+  card_count = batch_format.count_cards(collections)
   var stack = Stack.new()
   proof unfold @book().packed(collections[collections.size..])
   for i, collection in reverse collections {  // What's pushed last is unpacked first.
@@ -286,7 +323,7 @@ pub fn Model.pack_batch(self, collections: [List<Card>]) -> List<u8> {
     proof unfold @book().packed(collections[i..])
   }
 
-  batch_format.seal(@fingerprint, collections.size, collections.sum(cards => cards.size), stack)
+  batch_format.seal(@fingerprint, collections.size, card_count, stack)
 }
 
 // Returns a batch's collections in the order they were given, each with its cards in ascending
@@ -345,6 +382,20 @@ internal spec fn Model.book(self) -> Codebook {
   claim result.is_valid() and result.fingerprint == @fingerprint
 
   Codebook { cards: @cards.spans, sizes: @sizes.spans, fingerprint: @fingerprint }
+}
+
+// Each batch has the bytes that `pack_batch` gives for its part of the collections.
+internal spec fn Model.are_batches_for(
+  self,
+  batches: [List<u8>],
+  collections: [List<Card>],
+  batch_size: Int,
+) -> Bool {
+  batch_size > 0
+    and batches.size == collections.size.ceil_div(batch_size)
+    and every i in 0..batches.size {
+      batches[i] == bytes_for(@book(), chunk(collections, i, batch_size))
+    }
 }
 
 // What `to_bytes` returns.

@@ -3,7 +3,7 @@ import ./cardpack { Card, Model }
 import ./coder/ans { Range, Stack }
 import ./format/batch as batch_format
 import ./format/envelope
-import ./reference/codebook { are_shuffles, card_count, each_sorted }
+import ./reference/codebook { are_shuffles, card_count, chunk, each_sorted }
 import ./reference/stack as reference
 
 // Every collection comes back in its place, with the same cards in the same quantities.
@@ -35,6 +35,26 @@ pub fn shuffling_never_changes_a_batch(model: Model, a: [List<Card>], b: [List<C
 
   proof codebook.shuffles_pack_alike(model.book(), a, b)
   model.pack_batch(a) == model.pack_batch(b)
+}
+
+pub fn shuffling_never_changes_the_batches(
+  model: Model,
+  a: [List<Card>],
+  b: [List<Card>],
+  batch_size: Size,
+) -> Bool {
+  require batch_size > 0
+  proved require are_shuffles(a, b)
+
+  claim result
+
+  (from_a, from_b) = (model.pack(a, batch_size), model.pack(b, batch_size))
+  prove every i in 0..from_a.size { from_a[i] == from_b[i] } by {
+    codebook.chunks_of_shuffles(a, b, i, batch_size)
+    codebook.shuffles_pack_alike(model.book(), chunk(a, i, batch_size), chunk(b, i, batch_size))
+  }
+
+  from_a == from_b
 }
 
 pub fn a_cut_batch_is_refused(model: Model, collections: [List<Card>], size: Size) -> Bool {

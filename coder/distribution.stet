@@ -202,10 +202,12 @@ pub inline fn Distribution.span_of(self, symbol: u32) -> Span {
 
 // The second half of `push`.
 pub inline fn Distribution.push_span(self, edit stack: Stack, span: Span) {
-  claim if span == symbols.span_of(@spans, span.symbol) {
-    stack.state() == symbols.with_symbol(@spans, (old stack).state(), span.symbol)
-  }
+  proved require span == symbols.span_of(@spans, span.symbol)
 
+  claim stack.state() == symbols.with_symbol(@spans, (old stack).state(), span.symbol)
+  claim never panics
+
+  proof symbols.a_span_fits(@spans, span.symbol)
   proof unfold symbols.with_symbol(@spans, stack.state(), span.symbol)
   if span.size > 0 {
     push_slot(edit stack, span.start, span.size)

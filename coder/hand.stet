@@ -23,6 +23,8 @@ pub type RowIndex = Int where 0 <= it < max_rows
 // The places after the last key hold `no_key`. The caller keeps count of the keys.
 pub type Hand { pub readonly keys: [Key; max_hand_size] }
 
+pub spec fn Hand.first(self, size: Int) -> [u32] { @keys[..min(max(size, 0), max_hand_size)] }
+
 // The hand has just these keys.
 pub spec fn Hand.holds(self, held: [u32]) -> Bool {
   opaque
@@ -30,6 +32,8 @@ pub spec fn Hand.holds(self, held: [u32]) -> Bool {
   claim if result {
     held.size <= max_hand_size and every i in 0..held.size { @keys[i] == held[i] }
   }
+
+  claim if result { @first(held.size) == held }
 
   fits(held) and every k in 0..max_hand_size { @keys[k] == padded(held, k) }
 }
@@ -45,11 +49,11 @@ pub fn Hand.new() -> Hand {
 pub fn Hand.of_copies(key: Key, size: Size) -> Hand {
   require size <= max_hand_size, key < no_key
 
-  claim result.holds(range_list(0, size).map(_ => u32(key)))
+  claim result.holds(result.first(size)) and every held in result.first(size) { held == key }
 
   var hand = Hand { keys: [no_key; max_hand_size] }
   hand.keys[..size].fill(key)
-  spec held = range_list(0, size).map(_ => u32(key))
+  spec held = hand.first(size)
   proof {
     ranks.neighbors_suffice(held)
     unfold hand.holds(held)
@@ -76,7 +80,7 @@ spec fn in_rows(count: Int, first: Int, end: Int) -> Int {
 pub inline fn Hand.add(edit self, key: Key, size: Size) -> Run {
   require size < max_hand_size
 
-  spec held = (old self).keys[..size]
+  spec held = (old self).first(size)
 
   claim if (old self).holds(held) and key < no_key {
     @holds(inserted(held, key)) and result.is_for(key, held)
@@ -160,9 +164,7 @@ pub inline fn Hand.deal(edit self, cards: [u32], catalog: Catalog) -> Bool {
 }
 
 // The keys in the first `size` places, as they'll be once they're sorted.
-pub spec fn Hand.in_order(self, size: Int) -> [u32] {
-  if 0 <= size <= max_hand_size { numbers.sorted_copy(widened(@keys[..size])) } else { [] }
-}
+pub spec fn Hand.in_order(self, size: Int) -> [u32] { numbers.sorted_copy(@first(size)) }
 
 // The hand has the keys of these cards, and only needs a `sort`.
 pub spec fn Hand.was_dealt(self, spans: [Span], sorted_cards: [u32]) -> Bool {
@@ -173,13 +175,16 @@ pub spec fn Hand.was_dealt(self, spans: [Span], sorted_cards: [u32]) -> Bool {
 pub inline fn Hand.sort(edit self, size: Size) {
   require size <= max_hand_size
 
-  claim every held: List<u32> {
-    if (old self).has_unsorted(held) and held.size == size { @holds(held) }
-  }
+  spec held = (old self).in_order(size)
+
+  claim if (old self).has_unsorted(held) { @holds(held) and @in_order(size) == held }
+  claim never panics
+  claim terminates
 
   spec before = self
   row_sort.sort(edit @keys, size.ceil_div(row_size))
   proof sorting_ends(before, self, size)
+  proof if @holds(held) { sorted_is_unsorted_too(self, held) }
 }
 
 pub inline fn Hand.key_at(self, position: Size) -> Key { @keys[position] }
@@ -227,7 +232,7 @@ pub inline fn Hand.move_to(edit self, size: Size, edit output: [Key]) {
   require size <= max_hand_size, output.size == max_hand_size
 
   claim output[..size] == (old self).keys[..size]
-  claim if (old self).holds((old self).keys[..size]) { @holds([]) }
+  claim if (old self).holds((old self).first(size)) { @holds([]) }
   claim never panics
 
   spec before = self
@@ -251,7 +256,7 @@ pub inline fn Hand.take_cards(edit self, size: Size, cards_by_key: [u32]) -> Lis
 
   claim result.size == size
   claim every i in 0..size { cards_by_key.get((old self).keys[i]) == result[i] }
-  claim if (old self).holds((old self).keys[..size]) { @holds([]) }
+  claim if (old self).holds((old self).first(size)) { @holds([]) }
 
   spec before = self
   cards = @keys[..size].map(key => cards_by_key[key])

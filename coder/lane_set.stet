@@ -79,3 +79,32 @@ pub proof fn lowest_lane(lanes: LaneSet) {
 pub proof fn none_and_all() {
   claim every lane in 0..lane_count { not has(0, lane) and has(all_lanes, lane) } by bits
 }
+
+pub proof fn a_small_set_lacks_a_lane(lanes: LaneSet) {
+  claim lanes.count_ones() == lane_count
+    or any lane in 0..lane_count { not has(lanes, lane) } by bits
+}
+
+// The lanes have less work in all if one has less, and none has more.
+pub proof fn total_falls(before: [Int], after: [Int], lane: Int) {
+  require before.size == after.size, every k in 0..after.size { 0 <= after[k] <= before[k] }
+  require 0 <= lane < after.size, after[lane] < before[lane]
+  decreases after.size
+
+  claim 0 <= after.sum() < before.sum()
+
+  last = after.size - 1
+  total_never_rises(before[..last], after[..last])
+  if lane < last { total_falls(before[..last], after[..last], lane) }
+}
+
+proof fn total_never_rises(before: [Int], after: [Int]) {
+  require before.size == after.size, every k in 0..after.size { 0 <= after[k] <= before[k] }
+  decreases after.size
+
+  claim 0 <= after.sum() <= before.sum()
+
+  if after.size > 0 {
+    total_never_rises(before[..after.size - 1], after[..after.size - 1])
+  }
+}

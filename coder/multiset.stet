@@ -15,11 +15,13 @@ import ../reference/ranks { below, copies_of, is_ascending, is_sorting_of }
 
 // The caller has to record how many cards there are.
 pub fn push(edit stack: Stack, popularity: Distribution, sorted_cards: [u32]) {
-  require sorted_cards.is_sorted()
+  require sorted_cards.is_sorted(), sorted_cards.size <= u32.max_value()
 
   spec goal = Work { cards: sorted_cards, state: (old stack).state() }.all_pushed(popularity.spans)
 
   claim stack.state() == goal
+  claim never panics
+  claim terminates
 
   proof ranks.neighbors_suffice(sorted_cards)
   var pile = Pile.new(sorted_cards)
@@ -36,6 +38,7 @@ pub fn push(edit stack: Stack, popularity: Distribution, sorted_cards: [u32]) {
       unfold work.after_push(popularity.spans)
     }
 
+    proof ranks.run_at(pile.cards, stack.state().choice(left))
     draw = pile.draw(stack.pop(left))
 
     // The decoder can't tell copies apart, so the choice among them goes back on the stack.

@@ -19,9 +19,11 @@ pub type Pile {
   claim is_ascending(@cards) and is_tree(@counts) and has_leaves(@counts, @kinds, @cards)
 
 pub fn Pile.new(sorted_cards: [u32]) -> Pile {
-  proved require is_ascending(sorted_cards)
+  proved require is_ascending(sorted_cards), sorted_cards.size <= u32.max_value()
 
   claim result.cards == sorted_cards
+  claim never panics
+  claim terminates
 
   proof unfold is_ascending(sorted_cards)
   var kinds = copy sorted_cards
@@ -39,8 +41,12 @@ pub fn Pile.new(sorted_cards: [u32]) -> Pile {
     invariant counts.size == 2 * leaves
       and every k in leaves..2 * leaves { counts[k] == counted[k] }
     invariant every n in node..leaves { adds_up(counts, n, 0) }
+    invariant counts[node..2 * node].sum() == sorted_cards.size
 
+    spec others = counts[node + 1..2 * node]
+    prove counts[node + 1..2 * node + 2] == others + [counts[2 * node]] + [counts[2 * node + 1]]
     counts[node] = counts[2 * node] + counts[2 * node + 1]
+    prove counts[node..2 * node] == [counts[node]] + others
   }
 
   proof {
@@ -53,9 +59,12 @@ pub fn Pile.new(sorted_cards: [u32]) -> Pile {
 
 inline fn count_copies(edit counts: [u32], kinds: [u32], sorted_cards: [u32]) {
   proved require is_ascending(sorted_cards), are_kinds_of(kinds, sorted_cards)
+  proved require sorted_cards.size <= u32.max_value()
   proved require kinds.size <= counts.size, every count in counts { count == 0 }
 
   claim every k in 0..counts.size { counts[k] == leaf_count(kinds, sorted_cards, k) }
+  claim counts.sum() == sorted_cards.size
+  claim never panics
 
   var kind = 0
   for i, card in sorted_cards {
@@ -66,6 +75,7 @@ inline fn count_copies(edit counts: [u32], kinds: [u32], sorted_cards: [u32]) {
     }
 
     invariant every k in 0..counts.size { counts[k] == leaf_count(kinds, sorted_cards[..i], k) }
+    invariant counts.sum() == i
 
     proof next_kind(kinds, sorted_cards, i, kind)
     kind += Int(card != kinds[kind])
@@ -91,6 +101,8 @@ pub inline fn Pile.draw(edit self, position: Int) -> Draw {
   claim result.which == position - below(old @cards, card)
   claim result.copies == copies_of(old @cards, card)
   claim @cards == (old @cards).without(position) and @kinds == old @kinds
+  claim never panics
+  claim terminates
 
   spec before = @counts
   proof {

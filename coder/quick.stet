@@ -83,7 +83,6 @@ inline fn pop_into_hand(
     spec before = reader.state()
     key = reader.pop_key(catalog) else break
     proof keys.pop_by_key(spans, held, before, key, size)
-    prove held == hand.keys[..count]
     run = hand.add(key, count)
     count += 1
     reader.push_position(run, count)
@@ -96,7 +95,6 @@ inline fn pop_into_hand(
     keys.cards_ascend(spans, held)
   }
 
-  prove held == hand.keys[..count]
   cards = hand.take_cards(count, catalog.cards)
   prove cards == cards_of(spans, held)
   cards

@@ -1,5 +1,27 @@
 import ./catalog { Catalog }
 import ./distribution { Distribution }
+import ../reference/codebook { Codebook }
 
-// All that the lane coders need of a model. `catalog` is made from `cards`.
-pub data Tables { cards: read Distribution, sizes: read Distribution, catalog: read Catalog }
+// All that the lane coders need of a model.
+pub type Tables {
+  pub readonly cards: read Distribution,
+  pub readonly sizes: read Distribution,
+  pub readonly catalog: read Catalog,
+  pub readonly fingerprint: u64,
+}
+  claim @catalog.spans() == @cards.spans
+
+pub inline fn Tables.new(
+  cards: Distribution,
+  sizes: Distribution,
+  catalog: Catalog,
+  fingerprint: u64,
+) -> Tables {
+  proved require catalog.spans() == cards.spans
+
+  Tables { cards, sizes, catalog, fingerprint }
+}
+
+pub spec fn Tables.book(self) -> Codebook {
+  Codebook { cards: @cards.spans, sizes: @sizes.spans, fingerprint: @fingerprint }
+}

@@ -17,9 +17,27 @@ pub const tag = "CPB1".bytes.load_le32(0)
 // `size` is how many bytes the header takes.
 pub data Header { fingerprint: u64, collection_count: Size, card_count: Size, size: Size }
 
+// Returns the number of cards for a header. This is the only place where packing can panic.
+pub fn count_cards(collections: [List<u32>]) -> Size {
+  claim all_fit(collections) and result == card_count(collections)
+
+  var total: Size = 0
+  for i, cards in collections {
+    invariant all_fit(collections[..i]) and total == card_count(collections[..i])
+
+    if cards.size > u32.max_value() { panic("a collection is larger than max_collection_size") }
+    total += cards.size
+  }
+
+  total
+}
+
 pub fn seal(fingerprint: u64, collection_count: Size, cards: Size, stack: Stack) -> List<u8> {
   claim result
     == envelope.sealed(tag, body_with(fingerprint, collection_count, cards, stack.state()))
+
+  claim never panics
+  claim terminates
 
   var body = List<u8>()
   body.put_le64(fingerprint)

@@ -27,6 +27,13 @@ pub spec fn all_fit(collections: [List<u32>]) -> Bool {
   every cards in collections { cards.size < word_count }
 }
 
+// The collections that go in batch number `index`.
+pub spec fn chunk(collections: [List<u32>], index: Int, batch_size: Int) -> [List<u32>] {
+  start = index * batch_size
+  if batch_size < 0 or not (0 <= start <= collections.size) { return [] }
+  collections[start..min(start + batch_size, collections.size)]
+}
+
 pub spec fn Codebook.with_size(self, state: State, size: Int) -> State {
   if 0 <= size < word_count { with_symbol(@sizes, state, u32(size)) } else { state }
 }
@@ -110,4 +117,29 @@ pub proof fn shuffles_pack_alike(book: Codebook, a: [List<u32>], b: [List<u32>])
     shuffles_pack_alike(book, a[1..], b[1..])
     permutation_sorted(numbers.sorted_copy(a[0]), numbers.sorted_copy(b[0]), (x, y) => x < y)
   }
+}
+
+// A run of whole batches can be cut out and packed by itself.
+pub proof fn chunks_of_a_share(collections: [List<u32>], batch_size: Int, first: Int, count: Int) {
+  require batch_size > 0,
+    first >= 0,
+    count > 0,
+    first + count <= collections.size.ceil_div(batch_size)
+
+  spec start = first * batch_size
+  spec share = collections[start..min(start + count * batch_size, collections.size)]
+
+  claim 0 <= start < collections.size and (count - 1) * batch_size < collections.size
+  claim share.size.ceil_div(batch_size) == count
+  claim every i in 0..count {
+    chunk(share, i, batch_size) == chunk(collections, first + i, batch_size)
+  }
+
+  prove (first + count - 1) * batch_size < collections.size
+}
+
+pub proof fn chunks_of_shuffles(a: [List<u32>], b: [List<u32>], index: Int, batch_size: Int) {
+  require are_shuffles(a, b)
+
+  claim are_shuffles(chunk(a, index, batch_size), chunk(b, index, batch_size))
 }

@@ -196,6 +196,15 @@ pub proof fn known_span(spans: [Span], at: Int) {
   unfold span_of(spans, spans[at].symbol)
 }
 
+pub proof fn a_span_fits(spans: [Span], symbol: u32) {
+  require is_valid(spans)
+
+  claim span_of(spans, symbol).start + span_of(spans, symbol).size < word_count
+
+  spans_are_in_order(spans)
+  unfold span_of(spans, symbol)
+}
+
 pub proof fn known_top(spans: [Span], state: State, at: Int) {
   require is_valid(spans), 0 <= at < spans.size, spans[at].has(state.choice(word_count))
 

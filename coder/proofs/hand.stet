@@ -65,10 +65,10 @@ proof fn emptying_ends(before: Hand, after: Hand, size: Int) {
     after.keys[k] == no_key or (k >= size and after.keys[k] == before.keys[k])
   }
 
-  claim if before.holds(before.keys[..size]) { after.holds([]) }
+  claim if before.holds(before.first(size)) { after.holds([]) }
 
-  unfold before.holds(before.keys[..size])
-  if before.holds(before.keys[..size]) { a_blank_hand_is_empty(after) }
+  unfold before.holds(before.first(size))
+  if before.holds(before.first(size)) { a_blank_hand_is_empty(after) }
 }
 
 proof fn rank_in_a_row(held: [u32], row: [u32], index: Int, limit: Int) {
@@ -245,7 +245,7 @@ proof fn dealing_ends(before: Hand, after: Hand, spans: [Span], cards: [u32]) {
 pub proof fn sorted_is_unsorted_too(hand: Hand, held: [u32]) {
   require hand.holds(held)
 
-  claim hand.has_unsorted(held)
+  claim hand.has_unsorted(held) and hand.in_order(held.size) == held
 
   unfold hand.holds(held)
   prove widened(hand.keys[..held.size]) == held
