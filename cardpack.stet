@@ -19,7 +19,10 @@ import ./coder/lane_set { lane_count }
 import ./coder/multiset
 import ./coder/quick
 import ./coder/tables { Tables }
-import ./format/batch as batch_format { bytes_for, collections_in, is_accepted }
+import ./format/batch as batch_format {
+  all_are_accepted, all_collections_in, bytes_for, collections_in, is_accepted, share_start,
+  total_count,
+}
 import ./format/envelope
 import ./format/refusal
 import ./reference/codebook { Codebook, chunk }
@@ -230,15 +233,47 @@ pub fn Model.unpack(
   batches: [List<u8>],
   max_items: Size = system.default_decode_limit,
 ) -> List<List<Card>> fails BadBatch {
+  claim succeeds == all_are_accepted(@book(), batches, max_items)
+  claim if succeeds { result == all_collections_in(@book(), batches) }
+  claim if fails bad {
+    bad.index < batches.size
+      and all_are_accepted(@book(), batches[..bad.index], max_items)
+      and @unpack_batch(batches[bad.index], max_items) fails bad.reason
+  }
+
+  claim never panics
+  claim terminates
+
   if @suits_lanes(batches.size) and @unpack_in_lanes(batches, max_items) is some(all) { return all }
 
-  parts = parallel.filled_by(batches.size, index => {
-    @unpack_batch(batches[index], max_items) catch reason { fail BadBatch { index, reason } }
-  })
-
+  outcomes = parallel.filled_by(batches.size, index => @outcome_of(batches[index], max_items))
+  spec found = outcomes
+  prove every i in 0..batches.size { @is_outcome_of(found[i], batches[i], max_items) }
   var collections = List<List<Card>>()
-  for part in take parts { collections.append(part) }
+  for index, outcome in take outcomes {
+    invariant all_are_accepted(@book(), batches[..index], max_items)
+    invariant collections == all_collections_in(@book(), batches[..index])
+
+    match take outcome {
+      :unpacked(part) => collections.append(part)
+      :refused(reason) => fail BadBatch { index, reason }
+    }
+
+    proof unfold all_collections_in(@book(), batches[..index + 1])
+  }
+
   collections
+}
+
+// A proof can't follow a parallel loop that fails, so a refusal comes out of it as a value.
+type Outcome = unpacked(List<List<Card>>) | refused(Refusal)
+
+fn Model.outcome_of(self, batch: [u8], max_items: Size) -> Outcome {
+  claim @is_outcome_of(result, batch, max_items)
+  claim never panics
+  claim terminates
+
+  :unpacked(@unpack_batch(batch, max_items) catch reason { return :refused(reason) })
 }
 
 // With fewer batches than this, sharing them among the cores does more good than filling lanes.
@@ -260,43 +295,111 @@ fn batches_per_share(batch_count: Size) -> Size {
 
 // Returns what `unpack` does, or none if a batch is refused or doesn't suit this way of working.
 fn Model.unpack_in_lanes(self, batches: [List<u8>], max_items: Size) -> List<List<Card>>? {
+  claim if result is some(all) {
+    all_are_accepted(@book(), batches, max_items) and all == all_collections_in(@book(), batches)
+  }
+
+  claim never panics
+  claim terminates
+
   catalog = try @catalog
   tables = Tables.new(@cards, @sizes, catalog, @fingerprint)
 
   // Each collection goes straight to its place in the answer.
+  share_size = batches_per_share(batches.size)
+  bounds = try share_bounds(batches, share_size, max_items)
+  var collections = parallel.filled_by(bounds[bounds.size - 1], _ => List<Card>())
+  worked = unpack_shares(tables, batches, max_items, share_size, bounds, edit collections)
+  if worked.has(false) { return none }
+  proof batch_format.shares_join(@book(), batches, max_items, share_size, collections, worked.size)
+  collections
+}
+
+// Returns whether each share was unpacked.
+fn unpack_shares(
+  tables: Tables,
+  batches: [List<u8>],
+  max_items: Size,
+  share_size: Size,
+  bounds: [Int],
+  edit collections: [List<Card>],
+) -> List<Bool> {
+  proved require are_bounds(bounds, batches, share_size), collections.size == total_count(batches)
+
+  claim result.size == bounds.size - 1
+  claim every share in 0..result.size {
+    not result[share]
+      or batch_format.has_share(tables.book(), batches, max_items, share_size, collections, share)
+  }
+
+  claim never panics
+  claim terminates
+
+  parallel.map_parts(edit collections, bounds, (share, edit output) => {
+    unpack_share(tables, batches, max_items, share_size, share, edit output)
+  })
+}
+
+fn unpack_share(
+  tables: Tables,
+  batches: [List<u8>],
+  max_items: Size,
+  share_size: Size,
+  share: Size,
+  edit output: [List<Card>],
+) -> Bool {
+  spec first = share_start(batches, share_size, share)
+  spec end = share_start(batches, share_size, share + 1)
+
+  proved require share_size > 0, share < batches.size.ceil_div(share_size)
+  proved require output.size == total_count(batches[..end]) - total_count(batches[..first])
+
+  claim if result {
+    batch_format.is_share(tables.book(), batches, max_items, share_size, output, share)
+  }
+
+  claim never panics
+  claim terminates
+
+  proof {
+    batch_format.share_is_a_slice(batches, share_size, share)
+    batch_format.part_of_all(tables.book(), batches, first, end)
+  }
+
+  own = batches[share * share_size..].first_items(share_size)
+  lane_decoder.unpack(tables, own, max_items, edit output) catch _ { return false }
+  true
+}
+
+// Returns where each share's collections start, and where the last one's end.
+fn share_bounds(batches: [List<u8>], share_size: Size, max_items: Size) -> List<Int>? {
+  require 0 < share_size <= 1 << 16
+
+  claim if result is some(bounds) { are_bounds(bounds, batches, share_size) }
+  claim never panics
+  claim terminates
+
   var starts: List<Size> = [0]
   for i, batch in batches {
-    starts.push(starts[i] + try likely_collection_count(batch, max_items))
+    invariant starts.size == i + 1 and every k in 0..=i { starts[k] == total_count(batches[..k]) }
+    invariant every k in 0..=i {
+      every j in 0..k { starts[j] <= starts[k] }
+    }
+
+    starts.push(try Size.of(starts[i] + try likely_collection_count(batch, max_items)))
   }
 
-  var collections = parallel.filled_by(starts[batches.size], _ => List<Card>())
-
-  share_size = batches_per_share(batches.size)
-  bounds = List.filled_by(batches.size.ceil_div(share_size) + 1, share => {
-    starts[min(share * share_size, batches.size)]
-  })
-
-  parallel.parts(edit collections, bounds, (share, edit output) => {
-    first = share * share_size
-    lane_decoder.unpack(tables, min(share_size, batches.size - first), job => {
-      (header, stack) = batch_format.open(batches[first + job], @fingerprint, max_items) catch _ {
-        return none
-      }
-
-      start = starts[first + job] - starts[first]
-      end = start + header.collection_count
-      lane_decoder.Job { stack, card_count: header.card_count, start, end }
-    }, edit output)
-  }) catch _ {
-    return none
-  }
-
-  collections
+  List.filled_by(
+    batches.size.ceil_div(share_size) + 1,
+    share => Int(starts[min(share * share_size, batches.size)]),
+  )
 }
 
 // Reads a batch's count before its checksum has been tested. The count decides how much memory is
 // set aside, so this returns none if it's out of proportion to the batch.
 fn likely_collection_count(batch: [u8], max_items: Size) -> Size? {
+  claim if result is some(count) { count == batch_format.stated_count(batch) }
+
   header = try batch_format.unchecked_header(batch)
   if header.collection_count > min(max(batch.size, default_batch_size), max_items) { return none }
   header.collection_count
@@ -412,4 +515,23 @@ spec fn is_body_of(body: [u8], model: Model) -> Bool {
   appears_at(body, cards, 0)
     and appears_at(body, sizes, cards.size)
     and body.size == cards.size + sizes.size
+}
+
+spec fn Model.is_outcome_of(self, outcome: Outcome, batch: [u8], max_items: Size) -> Bool {
+  match outcome {
+    :unpacked(part) =>
+      is_accepted(@book(), batch, max_items) and part == collections_in(@book(), batch)
+    :refused(reason) =>
+      not is_accepted(@book(), batch, max_items) and @unpack_batch(batch, max_items) fails reason
+  }
+}
+
+spec fn are_bounds(bounds: [Int], batches: [List<u8>], share_size: Int) -> Bool {
+  share_size > 0
+    and bounds.size == batches.size.ceil_div(share_size) + 1
+    and bounds[bounds.size - 1] == total_count(batches)
+    and (every share in 0..bounds.size {
+      bounds[share] == total_count(batches[..share_start(batches, share_size, share)])
+    })
+    and every share in 1..bounds.size { bounds[share - 1] <= bounds[share] <= total_count(batches) }
 }

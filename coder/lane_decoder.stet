@@ -6,32 +6,41 @@
 import cpu/simd
 import cpu/simd512
 import sorted/numbers
-import ./ans { Stack }
 import ./catalog { Catalog, Key }
-import ./distribution { Distribution }
-import ./hand { Hand, max_hand_size, max_rows, row_size }
+import ./distribution { Span }
+import ./hand { Hand, Rank, max_hand_size, max_rows, row_size }
 import ./key_tree { KeyTree, max_tree_size }
 import ./lanes { Found, Lanes }
+import ./lane_math { Word }
 import ./lane_set {
   Lane, LaneSet, all_lanes, except, has, lane_count, lanes_where, members, with_lane, without_lane,
 }
-import ./lane_math { Word }
 import ./multiset
 import ./outbox { Outbox }
 import ./quick
 import ./tables { Tables }
+import ../format/batch { all_are_accepted, all_collections_in, is_accepted, total_count }
+import ../reference/collection { Work }
+import ../reference/keys { are_keys, cards_of, work_on }
+import ../reference/ranks { below, copies_of, inserted, is_sorting_of }
+import ../reference/stack { State }
+import ../reference/symbols { Top }
 
-// A batch's stack, how many cards it's said to hold, and where in the output its collections go.
-pub data Job { stack: Stack, card_count: Size, start: Size, end: Size }
+part proofs/lane_decoder
 
-// A stack didn't hold what it was said to.
+// Some batch isn't one that `unpack_batch` would accept.
 pub data Mismatch {}
 
 // A round costs the same however many lanes are busy. With fewer than this, it's quicker to finish
 // their batches one at a time.
 const min_busy_lanes = lane_count / 2
 
-type Progress { next: Size = 0, end: Size = 0, cards_left: Size = 0 }
+// What's to be unpacked, and what with. `goal` is what the output should be.
+type Job { tables: Tables, batches: [List<u8>], max_items: Size, goal: ProofOnly<List<List<u32>>> }
+  claim @goal == all_collections_in(@tables.book(), @batches)
+
+// Batch number `index` has yet to fill the output from `next` to `end`.
+type Progress { index: Size = 0, next: Size = 0, end: Size = 0 }
 type LargeCollection { tree: KeyTree, cards: List<u32> }
 
 type Decoder {
@@ -39,218 +48,616 @@ type Decoder {
   stacks: Lanes,
   found: Found,
   keys: [Key; lane_count],
-  // The size of the collection that each lane is on.
+  // The size of the collection that each lane is on, and how many cards its batch has after that.
   sizes: [u16; lane_count],
+  cards_left: [Size; lane_count],
   progress: [Progress; lane_count],
   // The lanes in `large` use these in place of their hands.
   trees: List<LargeCollection>,
   large: LaneSet,
   busy: LaneSet,
-  jobs_started: Size,
+  batches_started: Size,
+  // Where the next batch's collections go.
+  assigned: Size,
   outbox: Outbox,
 }
+  claim @trees.size == lane_count
 
-// Fills `output`, which starts as empty collections, from the jobs numbered 0 to `job_count - 1`.
-pub simd fn unpack(
-  tables: Tables,
-  job_count: Size,
-  job_at: fn(Size) -> Job?,
-  edit output: [List<u32>],
-) fails Mismatch {
+// Fills `output` with the batches' collections.
+pub simd fn unpack(tables: Tables, batches: [List<u8>], max_items: Size, edit output: [List<u32>])
+    fails Mismatch {
+  proved require output.size == total_count(batches)
+
+  claim if succeeds {
+    all_are_accepted(tables.book(), batches, max_items)
+      and output == all_collections_in(tables.book(), batches)
+  }
+
+  claim never panics
+  claim terminates
+
   simd512.enable()
+  job = Job {
+    tables,
+    batches,
+    max_items,
+    goal: proof_only(all_collections_in(tables.book(), batches)),
+  }
+
+  var decoder = Decoder.new()
+  proof {
+    lane_set.none_and_all()
+    outbox.an_empty_outbox_agrees(decoder.outbox, job.goal, tables.catalog.cards)
+  }
+
+  decoder.attend_to_all(all_lanes, job, edit output)
+  while decoder.busy.count_ones() >= min_busy_lanes {
+    invariant decoder.can_go_on(0, job) and decoder.accounts_for(output, job)
+    invariant decoder.rests_only_after(batches.size, 0)
+    decreases (batches.size - decoder.batches_started, decoder.work_left())
+
+    spec before = decoder
+    var stopped = decoder.find_keys(job)
+    spec moved = if stopped == 0 { decoder.busy } else { stopped }
+    if stopped == 0 { stopped = decoder.take_round(job) }
+    decoder.attend_to_all(stopped, job, edit output)
+    proof if decoder.batches_started == before.batches_started {
+      work_falls(before, decoder, moved)
+    }
+  }
+
+  proof lane_set.a_small_set_lacks_a_lane(decoder.busy)
+  for lane in members(decoder.busy) {
+    invariant every k in 0..lane_count { has(decoder.busy, k) == has(_rest.left, k) }
+    invariant decoder.accounts_for(output, job) and decoder.batches_started == batches.size
+    invariant every k in 0..lane_count {
+      not has(decoder.busy, k) or decoder.view(k).is_finding(job)
+    }
+
+    decoder.finish_batch(lane, job, edit output)
+  }
+
+  prove batches[..batches.size] == batches
+  decoder.outbox.deliver(tables.catalog.cards, edit output, job.goal)
+}
+
+fn Decoder.new() -> Decoder {
+  claim result.busy == 0 and result.large == 0 and result.outbox.is_empty()
+  claim result.batches_started == 0 and result.assigned == 0
+  claim never panics
+
   zeros = [Word(0); lane_count]
-  var decoder = Decoder {
+  Decoder {
     hands: [Hand.new(); lane_count],
     stacks: Lanes.new(:shrinking),
     found: Found { offsets: zeros, slot_counts: zeros, lower: zeros, copies: zeros, counts: zeros },
     keys: [0; lane_count],
     sizes: [0; lane_count],
+    cards_left: [0; lane_count],
     progress: [Progress {}; lane_count],
     trees: List.filled(lane_count, LargeCollection { tree: KeyTree.new(0), cards: [] }),
     large: 0,
     busy: 0,
-    jobs_started: 0,
+    batches_started: 0,
+    assigned: 0,
     outbox: Outbox.new(),
   }
+}
 
-  // These lanes have come to the end of a collection, or can go no further with it.
-  var stopped = all_lanes
+// Pops the card that was found in every lane. Returns the lanes that have come to the end of a
+// collection, or can go no further with it.
+inline fn Decoder.take_round(edit self, job: Job) -> LaneSet {
+  proved require @can_go_on(0, job),
+    every lane in 0..lane_count { @has_key(lane, job.spans(), true) }
+
+  claim @can_go_on(result, job)
+  claim every lane in 0..lane_count { @found.counts[lane] > (old self).found.counts[lane] }
+  claim never panics
+  claim terminates
+
+  spec before = self
+  prove every lane in 0..lane_count {
+    @view(lane).has_cards(job.spans())
+      and @stacks.is_ready(lane)
+      and @found.counts[lane] < @sizes[lane]
+  }
+
+  @add_keys(job.tables.catalog)
+  prove every lane in 0..lane_count { @found.is_possible(lane) } by {
+    ranks.below_grows(before.view(lane).held(), @keys[lane], @keys[lane] + 1)
+  }
+
+  spec added = self
+  @stacks.pop_cards(@found)
+  prove every lane in 0..lane_count { @view(lane).is_finding(job) } by {
+    lanes.the_top_is_the_slot(before.stacks, lane)
+    prove added.view(lane).has_added_to(before.view(lane), @keys[lane], job.spans())
+    prove before.has_key(lane, job.spans(), true)
+    a_card_is_popped(before.view(lane), @view(lane), @found, lane, @keys[lane], job)
+  }
+
+  @stopped_lanes(job)
+}
+
+inline fn Decoder.stopped_lanes(edit self, job: Job) -> LaneSet {
+  proved require every lane in 0..lane_count { @view(lane).is_finding(job) }
+
+  claim @can_go_on(result, job)
+  claim never panics
+  claim terminates
+
+  spec before = self
+  var stopped = lanes_where(lane => @found.counts[lane] == @sizes[lane])
+  for lane in members(lanes_where(lane => not @stacks.is_ready(lane))) {
+    invariant every k in 0..lane_count {
+      @stacks.state(k) == before.stacks.state(k)
+        and (has(stopped, k)
+          or (@found.counts[k] != @sizes[k] and (has(_rest.left, k) or @stacks.is_ready(k))))
+    }
+
+    if not has(@busy, lane) or not @stacks.make_ready(lane) { stopped = with_lane(stopped, lane) }
+  }
+
+  proof lane_set.none_and_all()
+  prove every lane in 0..lane_count { @view(lane).is_finding(job) } by {
+    prove before.view(lane).is_finding(job)
+  }
+
+  stopped
+}
+
+// Gives each of the `stopped` lanes a new collection.
+simd fn Decoder.attend_to_all(edit self, stopped: LaneSet, job: Job, edit output: [List<u32>])
+    fails Mismatch {
+  proved require @can_go_on(stopped, job), @accounts_for(output, job)
+  proved require @rests_only_after(job.batches.size, stopped)
+
+  claim if succeeds {
+    @can_go_on(0, job)
+      and @accounts_for(output, job)
+      and @rests_only_after(job.batches.size, 0)
+      and @has_advanced_from(old self, stopped, 0)
+  }
+
+  claim never panics
+  claim terminates
+
+  simd512.enable()
+  spec before = self
+  proof lane_set.none_and_all()
+  for lane in members(stopped) {
+    invariant @can_go_on(_rest.left, job) and @accounts_for(output, job)
+    invariant @rests_only_after(job.batches.size, _rest.left)
+    invariant @has_advanced_from(before, stopped, _rest.left)
+    invariant every k in 0..lane_count {
+      not has(_rest.left, k) or has(@busy, k) == has(before.busy, k)
+    }
+
+    @attend_to(lane, job, edit output)
+  }
+}
+
+inline fn Decoder.attend_to(edit self, lane: Lane, job: Job, edit output: [List<u32>])
+    fails Mismatch {
+  proved require @view(lane).can_stop(job), @accounts_for(output, job)
+
+  claim if succeeds {
+    @view(lane).can_find(job)
+      and @differs_only_in(lane, old self)
+      and @accounts_for(output, job)
+      and (has(@busy, lane) or @batches_started == job.batches.size)
+      and @batches_started >= old @batches_started
+      and (@batches_started > old @batches_started
+        or @view(lane).work() + Int(has(old @busy, lane)) <= (old self).view(lane).work())
+  }
+
+  claim never panics
+  claim terminates
+
+  spec before = self
+  if has(@busy, lane) { @finish_collection(lane, job, edit output) }
+  spec finished = self
   loop {
-    for lane in members(stopped) {
-      if has(decoder.busy, lane) { decoder.finish_collection(lane, tables, edit output) }
+    invariant @view(lane).is_between(job) and @differs_only_in(lane, before)
+    invariant @accounts_for(output, job) and @batches_started >= before.batches_started
+    invariant @batches_started > before.batches_started
+      or (@busy == before.busy and @progress[lane] == finished.progress[lane])
+    decreases job.batches.size - @batches_started
 
-      while not decoder.start_collection(lane, tables, edit output) {
-        if decoder.jobs_started == job_count {
-          decoder.rest(lane)
-          break
-        }
-
-        decoder.start_job(lane, job_at(decoder.jobs_started) else fail Mismatch {})
-      }
+    if has(@busy, lane) {
+      if @start_collection(lane, job, edit output) { return }
+      @end_batch(lane, job, output)
     }
 
-    if decoder.busy.count_ones() < min_busy_lanes { break }
-    stopped = decoder.find_keys(tables.catalog)
-    if stopped != 0 { continue }
-
-    decoder.add_keys(tables.catalog)
-    decoder.stacks.pop_cards(decoder.found)
-    stopped = lanes_where(lane => decoder.found.counts[lane] == decoder.sizes[lane])
-    for lane in members(lanes_where(lane => not decoder.stacks.is_ready(lane))) {
-      if not has(decoder.busy, lane) or not decoder.stacks.make_ready(lane) {
-        stopped = with_lane(stopped, lane)
-      }
+    if @batches_started == job.batches.size {
+      @rest(lane, job)
+      return
     }
+
+    @start_batch(lane, job, output)
+  }
+}
+
+fn Decoder.start_batch(edit self, lane: Lane, job: Job, output: [List<u32>]) fails Mismatch {
+  proved require not has(@busy, lane), not has(@large, lane)
+  proved require @accounts_for(output, job), @batches_started < job.batches.size
+
+  claim if succeeds {
+    @view(lane).is_between(job)
+      and @differs_only_in(lane, old self)
+      and @accounts_for(output, job)
+      and @batches_started == old @batches_started + 1
   }
 
-  for lane in members(decoder.busy) { decoder.finish_job(lane, tables, edit output) }
-  decoder.outbox.deliver(tables.catalog.cards, edit output)
-}
+  claim never panics
+  claim terminates
 
-fn Decoder.start_job(edit self, lane: Lane, take job: Job) {
-  @progress[lane] = Progress { next: job.start, end: job.end, cards_left: job.card_count }
-  @stacks.put(lane, job.stack)
-  @busy = with_lane(@busy, lane)
-  @jobs_started += 1
-}
+  spec before = self
+  index = @batches_started
+  (header, opened) = batch.open(job.batches[index], job.tables.fingerprint, job.max_items) catch _ {
+    fail Mismatch {}
+  }
 
-// Gives a lane that has no work a made-up collection, which is thrown away.
-fn Decoder.rest(edit self, lane: Lane) {
-  @stacks.put_dummy(lane)
+  proof batch.one_of_all(job.tables.book(), job.batches, index)
+  @progress[lane] = Progress { index, next: @assigned, end: @assigned + header.collection_count }
+  @cards_left[lane] = header.card_count
   @hands[lane] = Hand.new()
-  (@found.counts[lane], @sizes[lane]) = (0, row_size)
+  @stacks.put(lane, opened)
+  @busy = with_lane(@busy, lane)
+  @batches_started += 1
+  @assigned += header.collection_count
+  prove @unpacks(lane, index) and every at in before.assigned..@assigned { @owes(lane, at) }
 }
 
-// Moves on to the next collection that the lane can take part in rounds with. Returns false if its
-// job has no more.
-inline fn Decoder.start_collection(
-  edit self,
-  lane: Lane,
-  tables: Tables,
-  edit output: [List<u32>],
-) -> Bool fails Mismatch {
-  while @progress[lane].next < @progress[lane].end {
-    size = @pop_size(lane, tables.sizes)
-    if size > 0 and size <= max_tree_size and @stacks.make_ready(lane) {
-      (@found.counts[lane], @sizes[lane]) = (0, u16(size))
-      if size > max_hand_size { @start_large(lane, tables.catalog, size) }
-      return true
-    }
+fn Decoder.end_batch(edit self, lane: Lane, job: Job, output: [List<u32>]) fails Mismatch {
+  proved require has(@busy, lane), @view(lane).is_between(job), @accounts_for(output, job)
+  proved require @progress[lane].next == @progress[lane].end
 
-    if size > 0 {
-      output[@progress[lane].next] = @pop_slowly(lane, tables.cards, size, [])
-    }
-
-    @progress[lane].next += 1
+  claim if succeeds {
+    @busy == without_lane(old @busy, lane)
+      and @differs_only_in(lane, old self)
+      and @accounts_for(output, job)
   }
 
-  if has(@busy, lane) { @end_job(lane) }
-  false
-}
+  claim never panics
+  claim terminates
 
-fn Decoder.end_job(edit self, lane: Lane) fails Mismatch {
-  if @progress[lane].cards_left > 0 or not @stacks.remove(lane).is_empty() { fail Mismatch {} }
+  proof unfold job.tables.book().holds(@stacks.state(lane), 0, @cards_left[lane])
+  if @cards_left[lane] > 0 or not @stacks.remove(lane).is_empty() { fail Mismatch {} }
   @busy = without_lane(@busy, lane)
 }
 
-inline fn Decoder.pop_size(edit self, lane: Lane, sizes: Distribution) -> u32 fails Mismatch {
+// Gives a lane that has no work a made-up collection, which is thrown away.
+fn Decoder.rest(edit self, lane: Lane, job: Job) {
+  proved require not has(@busy, lane), not has(@large, lane)
+
+  claim @view(lane).can_find(job) and @differs_only_in(lane, old self)
+  claim never panics
+
+  @stacks.put_dummy(lane)
+  @hands[lane] = Hand.new()
+  (@found.counts[lane], @sizes[lane]) = (0, row_size)
+  proof keys.no_keys(job.spans())
+}
+
+// Moves on to the next collection that the lane can take part in rounds with. Returns false if its
+// batch has no more.
+inline fn Decoder.start_collection(
+  edit self,
+  lane: Lane,
+  job: Job,
+  edit output: [List<u32>],
+) -> Bool fails Mismatch {
+  proved require has(@busy, lane), @view(lane).is_between(job), @accounts_for(output, job)
+
+  claim if succeeds {
+    if result {
+      @view(lane).can_find(job)
+    } else {
+      @view(lane).is_between(job) and @progress[lane].next == @progress[lane].end
+    }
+  }
+
+  claim if succeeds {
+    @differs_only_in(lane, old self)
+      and @accounts_for(output, job)
+      and @progress[lane].end - @progress[lane].next
+        <= old @progress[lane].end - old @progress[lane].next
+  }
+
+  claim never panics
+  claim terminates
+
+  spec before = self
+  while @progress[lane].next < @progress[lane].end {
+    invariant @view(lane).is_between(job)
+      and @differs_only_in(lane, before)
+      and @accounts_for(output, job)
+    invariant @progress[lane].end == before.progress[lane].end
+      and @progress[lane].next >= before.progress[lane].next
+    decreases @progress[lane].end - @progress[lane].next
+
+    size = @pop_size(lane, job)
+    if size > 0 and size <= max_tree_size and @stacks.make_ready(lane) {
+      @start_finding(lane, job, u16(size))
+      return true
+    }
+
+    proof if size == 0 {
+      unfold Work { cards: [], state: @stacks.state(lane) }.popped_to(job.spans(), 0)
+    }
+
+    cards: List<u32> = if size > 0 { @pop_slowly(lane, job, size, []) } else { [] }
+    @hand_over(lane, cards, job, edit output)
+  }
+
+  false
+}
+
+inline fn Decoder.pop_size(edit self, lane: Lane, job: Job) -> u32 fails Mismatch {
+  proved require has(@busy, lane),
+    @view(lane).is_between(job),
+    @progress[lane].next < @progress[lane].end
+
+  claim if succeeds {
+    @view(lane).leads_to_goal(
+      Work { cards: [], state: @stacks.state(lane) }.popped_to(job.spans(), result),
+      job,
+    ) and @differs_only_in(lane, old self)
+  }
+
+  claim never panics
+  claim terminates
+
+  spec before = @view(lane)
+  sizes = job.tables.sizes
   size = if @stacks.is_ready(lane) and sizes.known_span_at(u32(@stacks.tops[lane])) is some(span) {
+    proof {
+      lanes.the_top_is_the_slot(@stacks, lane)
+      symbols.top_in_span(sizes.spans, before.state, span)
+    }
+
     @stacks.pop_span(lane, span)
     span.symbol
   } else {
     @stacks.with_stack(lane, (edit stack) => sizes.pop(edit stack))
   }
 
-  if size > @progress[lane].cards_left { fail Mismatch {} }
-  @progress[lane].cards_left -= size
+  prove symbols.top_symbol(sizes.spans, before.state)
+    == Top { symbol: size, rest: @stacks.state(lane) }
+  if size > @cards_left[lane] { fail Mismatch {} }
+  @cards_left[lane] -= size
+  proof a_collection_starts(before, @view(lane), job)
   size
 }
 
-fn Decoder.start_large(edit self, lane: Lane, catalog: Catalog, size: u32) {
-  @trees[lane].tree = KeyTree.new(catalog.cards.size)
-  @trees[lane].cards.reserve_exact(size)
-  @large = with_lane(@large, lane)
+inline fn Decoder.start_finding(edit self, lane: Lane, job: Job, size: u16) {
+  proved require @view(lane).is_clear()
+
+  claim @view(lane).has_cards(job.spans()) and @view(lane).held() == [] and @sizes[lane] == size
+  claim @differs_only_in(lane, old self)
+  claim never panics
+  claim terminates
+
+  proof keys.no_keys(job.spans())
+  (@found.counts[lane], @sizes[lane]) = (0, size)
+  if size > max_hand_size {
+    @trees[lane] = LargeCollection.new(job.tables.catalog.cards.size, size)
+    @large = with_lane(@large, lane)
+  }
 }
 
-inline fn Decoder.finish_collection(
+fn LargeCollection.new(key_count: Size, size: Size) -> LargeCollection {
+  require key_count <= catalog.no_key, size <= max_tree_size
+
+  claim result.tree.keys == [] and result.tree.room() >= key_count and result.cards == []
+  claim never panics
+
+  var cards = List<u32>()
+  cards.reserve_exact(size)
+  LargeCollection { tree: KeyTree.new(key_count), cards }
+}
+
+// Puts a lane's finished collection in its place.
+inline fn Decoder.hand_over(
   edit self,
   lane: Lane,
-  tables: Tables,
+  take cards: List<u32>,
+  job: Job,
   edit output: [List<u32>],
 ) {
-  (at, count) = (@progress[lane].next, Int(@found.counts[lane]))
+  proved require has(@busy, lane), @view(lane).is_clear(), @accounts_for(output, job)
+  proved require @view(lane).leads_to_goal(Work { cards, state: @stacks.state(lane) }, job)
+
+  claim @has_finished_one(lane, old self, job) and @accounts_for(output, job)
+  claim never panics
+
+  output[@progress[lane].next] = cards
   @progress[lane].next += 1
-  if not has(@large, lane) and count == Int(@sizes[lane]) {
-    if @outbox.is_full() { @outbox.deliver(tables.catalog.cards, edit output) }
-    @outbox.add(edit @hands[lane], count, at)
+}
+
+inline fn Decoder.finish_collection(edit self, lane: Lane, job: Job, edit output: [List<u32>]) {
+  proved require has(@busy, lane), @view(lane).is_finding(job), @accounts_for(output, job)
+
+  claim @has_finished_one(lane, old self, job) and @accounts_for(output, job)
+  claim never panics
+  claim terminates
+
+  spec work = work_on(job.spans(), @view(lane).held(), @stacks.state(lane))
+  proof {
+    unfold work.popped_to(job.spans(), @sizes[lane])
+    keys.cards_ascend(job.spans(), @view(lane).held())
+  }
+
+  is_whole = @found.counts[lane] == @sizes[lane]
+  if is_whole and not has(@large, lane) {
+    @post(lane, job, edit output)
     return
   }
 
-  var cards = if not has(@large, lane) {
-    @hands[lane].take_cards(count, tables.catalog.cards)
-  } else {
-    @finish_large(lane)
-  }
-
-  if count < Int(@sizes[lane]) { cards = @pop_slowly(lane, tables.cards, @sizes[lane], cards) }
-
-  output[at] = cards
+  var cards = @take_found(lane, job.tables.catalog)
+  if not is_whole { cards = @pop_slowly(lane, job, @sizes[lane], cards) }
+  @hand_over(lane, cards, job, edit output)
 }
 
-fn Decoder.finish_large(edit self, lane: Lane) -> List<u32> {
+// Does what `hand_over` would with the cards in the lane's hand, by way of the outbox.
+inline fn Decoder.post(edit self, lane: Lane, job: Job, edit output: [List<u32>]) {
+  proved require has(@busy, lane), not has(@large, lane), @view(lane).has_cards(job.spans())
+  proved require @view(lane)
+    .leads_to_goal(work_on(job.spans(), @view(lane).held(), @stacks.state(lane)), job)
+  proved require @accounts_for(output, job)
+
+  claim @has_finished_one(lane, old self, job) and @accounts_for(output, job)
+  claim never panics
+  claim terminates
+
+  cards_by_key = job.tables.catalog.cards
+  if @outbox.is_full() {
+    @outbox.deliver(cards_by_key, edit output, job.goal)
+    proof outbox.an_empty_outbox_agrees(@outbox, job.goal, cards_by_key)
+  }
+
+  prove @accounts_for(output, job)
+  proof keys.card_of_each_key(job.spans(), @view(lane).held())
+  @outbox.add(
+    edit @hands[lane],
+    Int(@found.counts[lane]),
+    @progress[lane].next,
+    job.goal,
+    cards_by_key,
+  )
+  @progress[lane].next += 1
+}
+
+// Empties the lane's hand or tree, and returns its cards.
+fn Decoder.take_found(edit self, lane: Lane, catalog: Catalog) -> List<u32> {
+  proved require @view(lane).has_cards(catalog.spans())
+
+  spec held = (old self).view(lane).held()
+
+  claim result == cards_of(catalog.spans(), held)
+  claim @view(lane).is_clear() and @differs_only_in(lane, old self)
+  claim never panics
+  claim terminates
+
+  proof keys.card_of_each_key(catalog.spans(), held)
+  if not has(@large, lane) {
+    return @hands[lane].take_cards(Int(@found.counts[lane]), catalog.cards)
+  }
+
   @large = without_lane(@large, lane)
   @hands[lane] = Hand.new()
   @trees[lane].tree = KeyTree.new(0)
   var cards = @trees[lane].cards.take()
+  proof ranks.only_one_sorting(cards_of(catalog.spans(), held), cards)
   numbers.sort_u32s(edit cards)
   cards
 }
 
-fn Decoder.pop_slowly(
-  edit self,
-  lane: Lane,
-  cards: Distribution,
-  size: u32,
-  found: [u32],
-) -> List<u32> {
-  @stacks.with_stack(lane, (edit stack) => multiset.pop(edit stack, cards, size, found))
+fn Decoder.pop_slowly(edit self, lane: Lane, job: Job, size: u32, found: [u32]) -> List<u32> {
+  require found.size <= size
+
+  spec start = Work { cards: numbers.sorted_copy(found), state: (old self).stacks.state(lane) }
+
+  claim Work { cards: result, state: @stacks.state(lane) } == start.popped_to(job.spans(), size)
+  claim @differs_only_in(lane, old self)
+  claim never panics
+  claim terminates
+
+  @stacks.with_stack(lane, (edit stack) => multiset.pop(edit stack, job.tables.cards, size, found))
 }
 
-// Does the rest of a lane's job by itself.
-fn Decoder.finish_job(edit self, lane: Lane, tables: Tables, edit output: [List<u32>])
-    fails Mismatch {
-  @finish_collection(lane, tables, edit output)
-  for edit cards in output[@progress[lane].next..@progress[lane].end] {
-    size = @pop_size(lane, tables.sizes)
-    var stack = @stacks.remove(lane)
-    cards = quick.pop(edit stack, tables.cards, tables.catalog, edit @hands[lane], size)
-    @stacks.put(lane, stack)
+// Does the rest of a lane's batch by itself.
+fn Decoder.finish_batch(edit self, lane: Lane, job: Job, edit output: [List<u32>]) fails Mismatch {
+  proved require has(@busy, lane), @view(lane).is_finding(job), @accounts_for(output, job)
+
+  claim if succeeds {
+    @busy == without_lane(old @busy, lane)
+      and @differs_only_in(lane, old self)
+      and @accounts_for(output, job)
   }
 
-  @end_job(lane)
+  claim never panics
+  claim terminates
+
+  spec before = self
+  @finish_collection(lane, job, edit output)
+  while @progress[lane].next < @progress[lane].end {
+    invariant @view(lane).is_between(job)
+      and @differs_only_in(lane, before)
+      and @accounts_for(output, job)
+    decreases @progress[lane].end - @progress[lane].next
+
+    size = @pop_size(lane, job)
+    @hand_over(lane, @pop_quickly(lane, job, size), job, edit output)
+  }
+
+  @end_batch(lane, job, output)
 }
 
-// Finds the card on top of each stack. Returns the lanes that have an unknown one.
-simd fn Decoder.find_keys(edit self, catalog: Catalog) -> LaneSet {
+fn Decoder.pop_quickly(edit self, lane: Lane, job: Job, size: u32) -> List<u32> {
+  proved require @view(lane).is_clear()
+
+  spec start = Work { cards: [], state: (old self).stacks.state(lane) }
+
+  claim Work { cards: result, state: @stacks.state(lane) } == start.popped_to(job.spans(), size)
+  claim @view(lane).is_clear() and @differs_only_in(lane, old self)
+  claim never panics
+  claim terminates
+
+  var stack = @stacks.remove(lane)
+  cards = quick.pop(edit stack, job.tables.cards, job.tables.catalog, edit @hands[lane], size)
+  @stacks.put(lane, stack)
+  cards
+}
+
+// Finds the card on top of each stack. Returns the busy lanes that have an unknown one.
+simd fn Decoder.find_keys(edit self, job: Job) -> LaneSet {
+  claim every lane in 0..lane_count {
+    @has_key(lane, job.spans(), not has(result, lane))
+      and (has(@busy, lane) or not has(result, lane))
+  }
+
+  claim @found.counts == old @found.counts
+  claim never panics
+  claim terminates
+
   simd512.enable()
   simd.enable_gathers()
+  catalog = job.tables.catalog
   var slots = [u32(0); lane_count], offsets = [Word(0); lane_count]
   for lane in 0..lane_count { slots[lane] = u32(@stacks.tops[lane]) }
-  keys = catalog.guess_keys_at(slots)
-  (starts, slot_counts) = catalog.slots_of(keys)
+  guesses = catalog.guess_keys_at(slots)
+  (starts, slot_counts) = catalog.slots_of(guesses)
   for lane in 0..lane_count { offsets[lane] = @stacks.tops[lane] - starts[lane] }
-  for lane in 0..lane_count { @keys[lane] = Key(keys[lane]) }
+  for lane in 0..lane_count { @keys[lane] = Key(guesses[lane]) }
   for lane in 0..lane_count { @found.offsets[lane] = offsets[lane] }
   for lane in 0..lane_count { @found.slot_counts[lane] = slot_counts[lane] }
 
+  proof {
+    lane_set.none_and_all()
+    symbols.spans_are_in_order(job.spans())
+  }
+
   var unknown = LaneSet(0)
   for lane in members(lanes_where(lane => offsets[lane] >= slot_counts[lane])) {
-    if catalog.key_after(keys[lane], slots[lane]) is some(key) {
+    invariant every k in 0..lane_count {
+      (has(@busy, k) or not has(unknown, k))
+        and if has(_rest.left, k) {
+          @keys[k] < job.spans().size and @found.slot_counts[k] > 0
+        } else {
+          @has_key(k, job.spans(), not has(unknown, k))
+        }
+    }
+
+    if catalog.key_after(guesses[lane], slots[lane]) is some(key) {
       @keys[lane] = key
       @found.offsets[lane] = @stacks.tops[lane] - catalog.slots[key].start()
       @found.slot_counts[lane] = catalog.slots[key].count()
     } else {
-      unknown = with_lane(unknown, lane)
+      // Any card will do for a made-up collection.
+      @found.offsets[lane] = 0
+      if has(@busy, lane) { unknown = with_lane(unknown, lane) }
     }
   }
 
@@ -259,42 +666,146 @@ simd fn Decoder.find_keys(edit self, catalog: Catalog) -> LaneSet {
 
 // Adds each lane's card to its collection, and notes where it goes.
 simd fn Decoder.add_keys(edit self, catalog: Catalog) {
+  spec spans = catalog.spans()
+
+  proved require every lane in 0..lane_count {
+    @view(lane).has_cards(spans) and @found.counts[lane] < @sizes[lane] and @keys[lane] < spans.size
+  }
+
+  claim every lane in 0..lane_count {
+    held = (old self).view(lane).held()
+    @view(lane).has_added_to((old self).view(lane), @keys[lane], spans)
+      and @found.lower[lane] == below(held, @keys[lane])
+      and @found.copies[lane] == copies_of(held, @keys[lane]) + 1
+  }
+
+  claim @found.offsets == old @found.offsets and @found.slot_counts == old @found.slot_counts
+  claim never panics
+  claim terminates
+
   simd512.enable()
-  var lower = [u16(0); lane_count], same = [u16(0); lane_count]
+  spec before = self
+  var counts = [u16(0); lane_count]
+  for lane in 0..lane_count { counts[lane] = u16(@found.counts[lane]) }
+  var (lower, same) = add_to_hands(edit @hands, counts, @keys, @large)
   for lane in members(@large) {
-    edit large = @trees[lane]
-    run = large.tree.add(@keys[lane])
-    large.cards.push(catalog.cards[@keys[lane]])
+    invariant every k in 0..lane_count {
+      if has(_rest.left, k) {
+        has(@large, k) and view_of(@trees[k]) == view_of(before.trees[k])
+      } else {
+        is_rank(before.view(k).held(), @keys[k], lower[k], same[k])
+          and (not has(@large, k)
+            or view_of(@trees[k]) == view_of(before.trees[k]).with_key(@keys[k], spans))
+      }
+    }
+
+    invariant @trees.size == lane_count
+
+    proof ranks.below_grows(@trees[lane].tree.keys, @keys[lane], @keys[lane] + 1)
+    run = @trees[lane].tree.add(@keys[lane])
+    @trees[lane].cards.push(catalog.cards[@keys[lane]])
     (lower[lane], same[lane]) = (u16(run.start), u16(run.copies - 1))
   }
 
+  proof lane_set.none_and_all()
+  for lane in 0..lane_count { @found.lower[lane] = lower[lane] }
+  for lane in 0..lane_count { @found.copies[lane] = u64(same[lane]) + 1 }
+  for lane in 0..lane_count { @found.counts[lane] += 1 }
+  prove every lane in 0..lane_count {
+    @view(lane).has_added_to(before.view(lane), @keys[lane], spans)
+  } by {
+    a_key_is_added(before.view(lane), @view(lane), @keys[lane], spans)
+  }
+}
+
+type Shorts = [u16; lane_count]
+
+// Adds a key to each hand, and returns how many of its keys were lower, and how many were the same.
+// The `large` lanes get answers that mean nothing, and hands that have to be replaced.
+inline fn add_to_hands(
+  edit hands: [Hand; lane_count],
+  counts: Shorts,
+  added: Shorts,
+  large: LaneSet,
+) -> (Shorts, Shorts) {
+  proved require every lane in 0..lane_count {
+    has(large, lane)
+      or (counts[lane] < max_hand_size
+        and added[lane] < catalog.no_key
+        and hands[lane].holds(hands[lane].first(counts[lane])))
+  }
+
+  claim every lane in 0..lane_count {
+    held = (old hands)[lane].first(counts[lane])
+    has(large, lane)
+      or (is_rank(held, added[lane], result.0[lane], result.1[lane])
+        and hands[lane].holds(inserted(held, added[lane])))
+  }
+
+  claim never panics
+  claim terminates
+
+  spec before = hands
+  var lower = [u16(0); lane_count], same = [u16(0); lane_count]
+  proof lane_set.none_and_all()
+  prove every k in 0..lane_count {
+    has(large, k) or has_gained(hands[k], before[k].first(counts[k]), added[k], 0, 0, max_rows)
+  } by {
+    hand.adding_starts(hands[k], hands[k].first(counts[k]), added[k], counts[k] / row_size + 1)
+  }
+
   // Most hands have only one row, so the rest are left to a loop of their own.
-  var counts = [u16(0); lane_count]
-  for lane in 0..lane_count { counts[lane] = u16(@found.counts[lane]) }
   for row in reverse 1..max_rows {
-    for lane in members(lanes_where(lane => counts[lane] >= u16(row * row_size)) & ~@large) {
-      rank = @hands[lane].add_to_row(row, @keys[lane])
+    invariant every k in 0..lane_count {
+      has(large, k)
+        or has_gained(hands[k], before[k].first(counts[k]), added[k], lower[k], same[k], row)
+    }
+
+    invariant every k in 0..lane_count { not has(large, k) or (lower[k] == 0 and same[k] == 0) }
+
+    for lane in members(except(lanes_where(lane => counts[lane] >= u16(row * row_size)), large)) {
+      invariant every k in 0..lane_count {
+        not has(_rest.left, k) or (not has(large, k) and counts[k] >= row * row_size)
+      }
+
+      invariant every k in 0..lane_count {
+        first = if has(_rest.left, k) { row + 1 } else { row }
+        has(large, k)
+          or has_gained(hands[k], before[k].first(counts[k]), added[k], lower[k], same[k], first)
+      }
+
+      invariant every k in 0..lane_count { not has(large, k) or (lower[k] == 0 and same[k] == 0) }
+
+      rank = hands[lane].add_to_row(row, added[lane])
       lower[lane] += rank.lower
       same[lane] += rank.same
     }
   }
 
   // It takes less time to do this for every lane than to leave out the large ones.
+  spec partway = hands
   var first_lower = [u16(0); lane_count], first_same = [u16(0); lane_count]
   for lane in 0..lane_count {
-    rank = @hands[lane].add_to_row(0, @keys[lane])
+    invariant every k in lane..lane_count { hands[k] == partway[k] }
+    invariant every k in 0..lane {
+      held = before[k].first(counts[k])
+      first_lower[k] + first_same[k] <= row_size
+        and (has(large, k)
+          or (hands[k].is_adding(held, added[k], 0)
+            and Rank { lower: first_lower[k], same: first_same[k] }.is_among(held, added[k], 0, 1)))
+    }
+
+    rank = hands[lane].add_to_row(0, added[lane])
     (first_lower[lane], first_same[lane]) = (rank.lower, rank.same)
   }
 
-  for lane in 0..lane_count {
-    lower[lane] += if @sizes[lane] > max_hand_size { 0 } else { first_lower[lane] }
+  for lane in 0..lane_count { lower[lane] += first_lower[lane] }
+  for lane in 0..lane_count { same[lane] += first_same[lane] }
+  prove every lane in 0..lane_count {
+    has(large, lane) or hands[lane].holds(inserted(before[lane].first(counts[lane]), added[lane]))
+  } by {
+    hand.adding_ends(hands[lane], before[lane].first(counts[lane]), added[lane])
   }
 
-  for lane in 0..lane_count {
-    same[lane] += if @sizes[lane] > max_hand_size { 1 } else { first_same[lane] + 1 }
-  }
-
-  for lane in 0..lane_count { @found.lower[lane] = lower[lane] }
-  for lane in 0..lane_count { @found.copies[lane] = same[lane] }
-  for lane in 0..lane_count { @found.counts[lane] += 1 }
+  (lower, same)
 }

@@ -9,36 +9,103 @@ import ./hand { Hand, max_hand_size }
 
 const capacity = 4096
 
-// The next `size` keys are for this position in the output.
-type Label { position: Size, size: Size }
+// The `size` keys from `start` on are for this position in the output.
+type Label { position: Size, start: Size, size: Size }
 
 pub type Outbox { keys: [Key; capacity], cards: [u32; capacity], used: Size, labels: List<Label> }
+  claim @used <= capacity and every label in @labels { label.start + label.size <= @used }
+
+// Each collection that's waiting is the one that `goal` has at its position.
+pub spec fn Outbox.agrees_with(self, goal: [List<u32>], cards_by_key: [u32]) -> Bool {
+  opaque
+
+  (every at in 0..@used { @keys[at] < cards_by_key.size }) and every label in @labels {
+    goal.get(label.position) is some(cards)
+      and are_cards_of(cards, @keys[label.start..label.start + label.size], cards_by_key)
+  }
+}
+
+pub spec fn are_cards_of(cards: [u32], keys: [u32], cards_by_key: [u32]) -> Bool {
+  cards.size == keys.size and every i in 0..cards.size { cards_by_key.get(keys[i]) == cards[i] }
+}
+
+pub spec fn Outbox.has(self, position: Int) -> Bool {
+  opaque
+
+  any label in @labels { label.position == position }
+}
+
+pub spec fn Outbox.is_empty(self) -> Bool { @used == 0 and @labels.is_empty() }
 
 pub fn Outbox.new() -> Outbox {
+  claim result.is_empty()
+
   Outbox { keys: [0; capacity], cards: [0; capacity], used: 0, labels: [] }
 }
 
 pub inline fn Outbox.is_full(self) -> Bool { @used > capacity - max_hand_size }
 
 // Takes the `size` keys from a hand.
-pub inline fn Outbox.add(edit self, edit hand: Hand, size: Size, position: Size) {
-  require not @is_full()
+pub inline fn Outbox.add(
+  edit self,
+  edit hand: Hand,
+  size: Size,
+  position: Size,
+  goal: ProofOnly<List<List<u32>>>,
+  cards_by_key: [u32],
+) {
+  require not @is_full(), size <= max_hand_size
+  proved require @agrees_with(goal, cards_by_key), hand.holds(hand.first(size))
+  proved require position < goal.size, are_cards_of(goal[position], hand.first(size), cards_by_key)
 
+  claim @agrees_with(goal, cards_by_key) and hand.holds([])
+  claim every at in 0..goal.size { @has(at) == (at == position or (old self).has(at)) }
+  claim never panics
+  claim terminates
+
+  spec before = self
+  spec held = hand.first(size)
   hand.move_to(size, edit @keys[@used..][..max_hand_size])
+  @labels.push(Label { position, start: @used, size })
   @used += size
-  @labels.push(Label { position, size })
+  prove every at in 0..@used {
+    @keys[at] == if at < before.used { before.keys[at] } else { held[at - before.used] }
+  }
+
+  proof {
+    unfold before.agrees_with(goal, cards_by_key)
+    unfold @agrees_with(goal, cards_by_key)
+  }
 }
 
-pub simd fn Outbox.deliver(edit self, cards_by_key: [u32], edit output: [List<u32>]) {
+pub simd fn Outbox.deliver(
+  edit self,
+  cards_by_key: [u32],
+  edit output: [List<u32>],
+  goal: ProofOnly<List<List<u32>>>,
+) {
+  proved require @agrees_with(goal, cards_by_key), output.size == goal.size
+
+  claim @is_empty()
+  claim every at in 0..goal.size {
+    if (old self).has(at) or (old output)[at] == goal[at] { output[at] == goal[at] }
+  }
+
+  claim never panics
+  claim terminates
+
   simd512.enable()
   simd.enable_gathers()
+  proof unfold @agrees_with(goal, cards_by_key)
   for label in @labels { output.prefetch(label.position) }
   look_up(@keys[..@used], cards_by_key, edit @cards[..@used])
 
-  var start = 0
-  for label in @labels {
-    output[label.position] = copy @cards[start..][..label.size]
-    start += label.size
+  for i, label in @labels {
+    invariant every k in 0..i { output[@labels[k].position] == goal[@labels[k].position] }
+    invariant every at in 0..goal.size { (old output)[at] != goal[at] or output[at] == goal[at] }
+
+    prove @cards[label.start..label.start + label.size] == goal[label.position]
+    output[label.position] = copy @cards[label.start..][..label.size]
   }
 
   @labels.clear()
@@ -47,14 +114,28 @@ pub simd fn Outbox.deliver(edit self, cards_by_key: [u32], edit output: [List<u3
 
 inline fn look_up(keys: [Key], cards_by_key: [u32], edit cards: [u32]) {
   require cards.size == keys.size
+  proved require every key in keys { key < cards_by_key.size }
 
-  whole = keys.size / 16 * 16
-  for at in 0..whole by 16 {
+  claim every i in 0..cards.size { cards[i] == cards_by_key[keys[i]] }
+  claim never panics
+
+  for row in 0..keys.size / 16 {
+    invariant every i in 0..16 * row { cards[i] == cards_by_key[keys[i]] }
+
+    at = 16 * row
     var indexes = [u32(0); 16], found = [u32(0); 16]
     for k in 0..16 { indexes[k] = keys[at + k] }
     for k in 0..16 { found[k] = cards_by_key[indexes[k]] }
     for k in 0..16 { cards[at + k] = found[k] }
   }
 
-  for at in whole..keys.size { cards[at] = cards_by_key[keys[at]] }
+  for at in keys.size / 16 * 16..keys.size { cards[at] = cards_by_key[keys[at]] }
+}
+
+pub proof fn an_empty_outbox_agrees(outbox: Outbox, goal: [List<u32>], cards_by_key: [u32]) {
+  require outbox.is_empty()
+
+  claim outbox.agrees_with(goal, cards_by_key) and not outbox.is_full()
+
+  unfold outbox.agrees_with(goal, cards_by_key)
 }

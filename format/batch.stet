@@ -116,6 +116,29 @@ pub spec fn collections_in(book: Codebook, batch: [u8]) -> [List<u32>] {
   book.unpacked(state_of(batch) else State.empty(), stated_count(batch))
 }
 
+// The collections of several batches, one after another.
+pub spec fn all_collections_in(book: Codebook, batches: [List<u8>]) -> [List<u32>] {
+  opaque
+
+  decreases batches.size
+  claim result.size == total_count(batches)
+
+  last = batches.last() else return []
+  all_collections_in(book, batches[..batches.size - 1]) + collections_in(book, last)
+}
+
+pub spec fn all_are_accepted(book: Codebook, batches: [List<u8>], max_items: Int) -> Bool {
+  every batch in batches { is_accepted(book, batch, max_items) }
+}
+
+pub spec fn total_count(batches: [List<u8>]) -> Int {
+  decreases batches.size
+  claim result >= 0
+
+  last = batches.last() else return 0
+  total_count(batches[..batches.size - 1]) + stated_count(last)
+}
+
 pub spec fn stated_count(batch: [u8]) -> Int { header_of(batch)?.collection_count else 0 }
 
 pub spec fn opens(batch: [u8], fingerprint: u64, max_items: Int) -> Bool {
@@ -212,4 +235,127 @@ pub proof fn a_batch_names_its_model(book: Codebook, collections: [List<u32>]) {
     body_with(book.fingerprint, collections.size, card_count(collections), state),
   )
   unfold header_of(batch)
+}
+
+pub proof fn collections_join(book: Codebook, batches: [List<u8>], middle: Int, end: Int) {
+  require 0 <= middle <= end <= batches.size
+  decreases end
+
+  claim all_collections_in(book, batches[..end])
+    == all_collections_in(book, batches[..middle]) + all_collections_in(book, batches[middle..end])
+
+  unfold all_collections_in(book, batches[middle..end])
+  if middle < end {
+    collections_join(book, batches, middle, end - 1)
+    unfold all_collections_in(book, batches[..end])
+  }
+}
+
+// Where the collections of some of the batches are among those of them all.
+pub proof fn part_of_all(book: Codebook, batches: [List<u8>], first: Int, end: Int) {
+  require 0 <= first <= end <= batches.size
+
+  spec from = total_count(batches[..first])
+  spec to = total_count(batches[..end])
+
+  claim from + total_count(batches[first..end]) == to <= total_count(batches)
+  claim all_collections_in(book, batches)[from..to] == all_collections_in(book, batches[first..end])
+
+  collections_join(book, batches, first, end)
+  collections_join(book, batches, end, batches.size)
+  prove batches[..batches.size] == batches
+}
+
+pub proof fn one_of_all(book: Codebook, batches: [List<u8>], at: Int) {
+  require 0 <= at < batches.size
+
+  spec from = total_count(batches[..at])
+  spec to = total_count(batches[..at + 1])
+
+  claim from + stated_count(batches[at]) == to <= total_count(batches)
+  claim all_collections_in(book, batches)[from..to] == collections_in(book, batches[at])
+
+  part_of_all(book, batches, at, at + 1)
+  unfold all_collections_in(book, batches[at..at + 1])
+}
+
+// The first batch of a share, if each has `size` of them.
+pub spec fn share_start(batches: [List<u8>], size: Int, share: Int) -> Int {
+  opaque
+
+  claim 0 <= result <= batches.size
+
+  min(max(share * size, 0), batches.size)
+}
+
+pub proof fn share_is_a_slice(batches: [List<u8>], size: Int, share: Int) {
+  require size > 0, 0 <= share < batches.size.ceil_div(size)
+
+  claim share_start(batches, size, share) == share * size < batches.size
+  claim share_start(batches, size, share + 1) == min(share * size + size, batches.size)
+
+  unfold share_start(batches, size, share)
+  unfold share_start(batches, size, share + 1)
+}
+
+// The batches of a share are good, and `output` is their collections.
+pub spec fn is_share(
+  book: Codebook,
+  batches: [List<u8>],
+  max_items: Int,
+  size: Int,
+  output: [List<u32>],
+  share: Int,
+) -> Bool {
+  opaque
+
+  (first, end) = (share_start(batches, size, share), share_start(batches, size, share + 1))
+  first <= end
+    and all_are_accepted(book, batches[first..end], max_items)
+    and output == all_collections_in(book, batches[first..end])
+}
+
+// The same, of its part of the collections of all the batches.
+pub spec fn has_share(
+  book: Codebook,
+  batches: [List<u8>],
+  max_items: Int,
+  size: Int,
+  all: [List<u32>],
+  share: Int,
+) -> Bool {
+  from = total_count(batches[..share_start(batches, size, share)])
+  to = total_count(batches[..share_start(batches, size, share + 1)])
+  from <= to <= all.size and is_share(book, batches, max_items, size, all[from..to], share)
+}
+
+pub proof fn shares_join(
+  book: Codebook,
+  batches: [List<u8>],
+  max_items: Int,
+  size: Int,
+  all: [List<u32>],
+  count: Int,
+) {
+  require count >= 0,
+    every share in 0..count { has_share(book, batches, max_items, size, all, share) }
+  decreases count
+
+  spec done = batches[..share_start(batches, size, count)]
+
+  claim all_are_accepted(book, done, max_items)
+  claim total_count(done) <= all.size and all[..total_count(done)] == all_collections_in(book, done)
+
+  if count == 0 {
+    unfold share_start(batches, size, 0)
+  } else {
+    shares_join(book, batches, max_items, size, all, count - 1)
+    (first, end) = (share_start(batches, size, count - 1), share_start(batches, size, count))
+    (from, to) = (total_count(batches[..first]), total_count(done))
+    prove has_share(book, batches, max_items, size, all, count - 1)
+    unfold is_share(book, batches, max_items, size, all[from..to], count - 1)
+    collections_join(book, batches, first, end)
+    prove done == batches[..first] + batches[first..end]
+      and all[..to] == all[..from] + all[from..to]
+  }
 }
