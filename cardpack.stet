@@ -235,6 +235,12 @@ pub fn Model.unpack(
 ) -> List<List<Card>> fails BadBatch {
   claim succeeds == all_are_accepted(@book(), batches, max_items)
   claim if succeeds { result == all_collections_in(@book(), batches) }
+  claim if succeeds {
+    result.size + codebook.card_count(result) <= batches.size * max_items
+  } by {
+    batch_format.items_are_limited(@book(), batches, max_items)
+  }
+
   claim if fails bad {
     bad.index < batches.size
       and all_are_accepted(@book(), batches[..bad.index], max_items)

@@ -1,12 +1,36 @@
-// Laws that involve more than one call. This file is only here for its proofs.
+// The package's rules, as laws about its public calls. This file is only here for its proofs.
 import ./cardpack { Card, Model }
 import ./coder/ans { Range, Stack }
 import ./format/batch as batch_format
 import ./format/envelope
-import ./reference/codebook { are_shuffles, card_count, chunk, each_sorted }
+import ./reference/codebook { all_fit, are_shuffles, card_count, chunk, each_sorted }
 import ./reference/stack as reference
 
+// Packs collections and saves the model, as a server does, and then loads it and unpacks them.
 // Every collection comes back in its place, with the same cards in the same quantities.
+pub fn every_collection_comes_back(
+  model: Model,
+  collections: [List<Card>],
+  batch_size: Size,
+  max_items: Size,
+) -> List<List<Card>> {
+  require batch_size > 0
+  proved require all_fit(collections)
+  proved require every index in 0..collections.size.ceil_div(batch_size) {
+    part = chunk(collections, index, batch_size)
+    part.size + card_count(part) <= max_items
+  }
+
+  claim succeeds and result == each_sorted(collections)
+  claim if succeeds { are_shuffles(result, collections) }
+
+  batches = model.pack(collections, batch_size)
+  loaded = Model.from_bytes(model.to_bytes())
+  proof batch_format.batches_read_back(model.book(), collections, batch_size, max_items, batches)
+  loaded.unpack(batches, max_items)
+}
+
+// So do the collections of a single batch.
 pub fn a_batch_comes_back(
   model: Model,
   collections: [List<Card>],
@@ -21,11 +45,27 @@ pub fn a_batch_comes_back(
   model.unpack_batch(batch, max_items)
 }
 
-// A saved model loads, and then packs and unpacks just as it did.
-pub fn a_saved_model_loads(model: Model) -> Model {
-  claim succeeds and result.book() == model.book()
+// A saved model loads, and then packs to the same bytes.
+pub fn a_saved_model_loads(model: Model, collections: [List<Card>]) -> Bool {
+  claim succeeds and result
 
-  Model.from_bytes(model.to_bytes())
+  Model.from_bytes(model.to_bytes()).pack_batch(collections) == model.pack_batch(collections)
+}
+
+// So one player's collection can be read from its batch alone, whichever coder packed it.
+pub fn pack_is_pack_batch_on_each_part(
+  model: Model,
+  collections: [List<Card>],
+  batch_size: Size,
+  index: Size,
+) -> Bool {
+  require batch_size > 0, index < collections.size.ceil_div(batch_size)
+
+  claim result
+
+  part = collections[index * batch_size..].first_items(batch_size)
+  prove part == chunk(collections, index, batch_size)
+  model.pack(collections, batch_size)[index] == model.pack_batch(part)
 }
 
 pub fn shuffling_never_changes_a_batch(model: Model, a: [List<Card>], b: [List<Card>]) -> Bool {
@@ -57,12 +97,19 @@ pub fn shuffling_never_changes_the_batches(
   from_a == from_b
 }
 
-pub fn a_cut_batch_is_refused(model: Model, collections: [List<Card>], size: Size) -> Bool {
+// In the next three laws, the bad batch may be anywhere among any others.
+
+pub fn a_cut_batch_is_refused(
+  model: Model,
+  collections: [List<Card>],
+  size: Size,
+  among: Place,
+) -> Bool {
   claim result
 
   batch = model.pack_batch(collections)
   proof batch_format.a_batch_names_its_model(model.book(), collections)
-  size >= batch.size or is_refused(model, batch[..size])
+  size >= batch.size or is_refused(model, batch[..size], among)
 }
 
 pub fn a_changed_byte_is_refused(
@@ -70,6 +117,7 @@ pub fn a_changed_byte_is_refused(
   collections: [List<Card>],
   at: Size,
   byte: u8,
+  among: Place,
 ) -> Bool {
   claim result
 
@@ -78,19 +126,43 @@ pub fn a_changed_byte_is_refused(
   if at >= batch.size or batch[at] == byte { return true }
   proof envelope.changing_a_byte_breaks_the_seal(batch, batch.load_le32(0), at, byte)
   batch[at] = byte
-  is_refused(model, batch)
+  is_refused(model, batch, among)
 }
 
-pub fn another_model_is_refused(packer: Model, other: Model, collections: [List<Card>]) -> Bool {
+pub fn another_model_is_refused(
+  packer: Model,
+  other: Model,
+  collections: [List<Card>],
+  among: Place,
+) -> Bool {
   claim result
 
   batch = packer.pack_batch(collections)
   proof batch_format.a_batch_names_its_model(packer.book(), collections)
-  packer.fingerprint == other.fingerprint or is_refused(other, batch)
+  packer.fingerprint == other.fingerprint or is_refused(other, batch, among)
 }
 
-fn is_refused(model: Model, batch: [u8]) -> Bool {
-  _ = model.unpack_batch(batch) catch _ { return true }
+// The batches on either side of one, and the limit that they're all unpacked with.
+pub data Place { earlier: List<List<u8>>, later: List<List<u8>>, max_items: Size }
+
+// Both `unpack_batch` and `unpack` refuse it.
+fn is_refused(model: Model, batch: [u8], among: Place) -> Bool {
+  claim result == not batch_format.is_accepted(model.book(), batch, among.max_items)
+
+  var batches = copy among.earlier
+  batches.push(copy batch)
+  batches.extend(among.later)
+  prove batches[among.earlier.size] == batch
+  fails_alone(model, batch, among.max_items) and fails_together(model, batches, among.max_items)
+}
+
+fn fails_alone(model: Model, batch: [u8], max_items: Size) -> Bool {
+  _ = model.unpack_batch(batch, max_items) catch _ { return true }
+  false
+}
+
+fn fails_together(model: Model, batches: [List<u8>], max_items: Size) -> Bool {
+  _ = model.unpack(batches, max_items) catch _ { return true }
   false
 }
 

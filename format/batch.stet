@@ -7,7 +7,7 @@
 import cursor
 import leb128
 import ../coder/ans { Stack }
-import ../reference/codebook { Codebook, all_fit, card_count, each_sorted }
+import ../reference/codebook { Codebook, all_fit, card_count, chunk, each_sorted }
 import ../reference/stack { State }
 import ./envelope
 import ./refusal { Refusal }
@@ -357,5 +357,54 @@ pub proof fn shares_join(
     collections_join(book, batches, first, end)
     prove done == batches[..first] + batches[first..end]
       and all[..to] == all[..from] + all[from..to]
+  }
+}
+
+pub proof fn items_are_limited(book: Codebook, batches: [List<u8>], max_items: Int) {
+  require all_are_accepted(book, batches, max_items)
+  decreases batches.size
+
+  spec all = all_collections_in(book, batches)
+
+  claim all.size + card_count(all) <= batches.size * max_items
+
+  unfold all_collections_in(book, batches)
+  if batches.size > 0 {
+    items_are_limited(book, batches[..batches.size - 1], max_items)
+  }
+}
+
+// `batches` is the first of those that the collections are packed into.
+pub proof fn batches_read_back(
+  book: Codebook,
+  collections: [List<u32>],
+  batch_size: Int,
+  max_items: Size,
+  batches: [List<u8>],
+) {
+  require book.is_valid(), batch_size > 0, batches.size <= collections.size.ceil_div(batch_size)
+  require every index in 0..batches.size {
+    part = chunk(collections, index, batch_size)
+    batches[index] == bytes_for(book, part)
+      and batches[index].size <= 1 << 56
+      and all_fit(part)
+      and part.size + card_count(part) <= max_items
+  }
+
+  decreases batches.size
+
+  claim all_are_accepted(book, batches, max_items)
+  claim all_collections_in(book, batches)
+    == each_sorted(collections[..min(batches.size * batch_size, collections.size)])
+
+  unfold all_collections_in(book, batches)
+  if batches.size > 0 {
+    last = batches.size - 1
+    part = chunk(collections, last, batch_size)
+    batches_read_back(book, collections, batch_size, max_items, batches[..last])
+    a_batch_reads_back(book, part, max_items)
+    prove last * batch_size < collections.size
+    prove collections[..min(batches.size * batch_size, collections.size)]
+      == collections[..last * batch_size] + part
   }
 }
