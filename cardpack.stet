@@ -11,7 +11,7 @@ import sorted/numbers
 import ./coder/ans { Stack }
 import ./coder/catalog { Catalog }
 import ./coder/census { Census }
-import ./coder/distribution { Distribution }
+import ./coder/distribution { Distribution, are_positive }
 import ./coder/hand { Hand }
 import ./coder/lane_decoder
 import ./coder/lane_encoder
@@ -29,6 +29,9 @@ import ./reference/codebook { Codebook, chunk }
 import ./reference/collection { Work }
 import ./reference/ranks
 import ./reference/symbols
+
+must only panic explicitly
+must terminate
 
 // Any number can name a card, and the numbers needn't be close together.
 pub type Card = u32
@@ -61,6 +64,8 @@ pub fn Model.learn(sample: [List<Card>]) -> Model {
 
   var card_counts = Map<u32, Int>(), size_counts = Map<u32, Int>()
   for (cards, sizes) in parts {
+    invariant are_positive(card_counts) and are_positive(size_counts)
+
     cards.add_to(edit card_counts)
     sizes.add_to(edit size_counts)
   }
@@ -76,7 +81,13 @@ const min_census_size = 20_000
 const prefetch_distance = 16
 
 simd fn count_cards_and_sizes(collections: [List<Card>]) -> (Census, Census) {
-  first_cards = collections.first_items(min_census_size).sum(collection => collection.size)
+  var first_cards: Size = 0
+  for i, collection in collections.first_items(min_census_size) {
+    invariant first_cards <= i * max_collection_size
+
+    first_cards += batch_format.size_of(collection)
+  }
+
   var cards = Census.new(first_cards), sizes = Census.new(first_cards.isqrt())
   for i, collection in collections {
     if collections.get(i + prefetch_distance) is some(later) {
@@ -87,7 +98,7 @@ simd fn count_cards_and_sizes(collections: [List<Card>]) -> (Census, Census) {
     }
 
     collections.prefetch(i + 4 * prefetch_distance)
-    sizes.add_all([u32(collection.size)])
+    sizes.add_all([batch_format.size_of(collection)])
     cards.add_all(collection)
   }
 
@@ -211,7 +222,7 @@ fn pack_share(
     output[i] == bytes_for(tables.book(), chunk(collections, first + i, batch_size))
   }
 
-  claim never panics except [batch_format.count_cards]
+  claim never panics except [batch_format.too_many_cards]
   claim terminates
 
   proof codebook.chunks_of_a_share(collections, batch_size, first, output.size)
@@ -416,7 +427,7 @@ fn likely_collection_count(batch: [u8], max_items: Size) -> Size? {
 // than `max_collection_size`.
 pub fn Model.pack_batch(self, collections: [List<Card>]) -> List<u8> {
   claim result == bytes_for(@book(), collections) and codebook.all_fit(collections)
-  claim never panics except [batch_format.count_cards]
+  claim never panics except [batch_format.too_many_cards]
   claim terminates
 
   card_count = batch_format.count_cards(collections)
@@ -427,6 +438,7 @@ pub fn Model.pack_batch(self, collections: [List<Card>]) -> List<u8> {
 
     var cards = copy collection
     numbers.sort_u32s(edit cards)
+    proof ranks.sorted_copy_is_the_sorting(collection)
     multiset.push(edit stack, @cards, cards)
     @sizes.push(edit stack, u32(cards.size))
     proof unfold @book().packed(collections[i..])

@@ -1,6 +1,6 @@
 // A distribution of cards, laid out for the fast coders. They name each known card by a key, which
 // is its position among them in ascending order. Keys sort as their cards do, in half the space.
-import ./census { hash }
+import ./census { place_of }
 import ./distribution { Span }
 import ./lane_math { Word, low_word }
 import ../reference/symbols
@@ -127,12 +127,6 @@ fn keys_by_hash(spans: [Span], bits: TableBits) -> List<Key> {
   keys
 }
 
-inline fn place_of(card: u32, bits: TableBits) -> u32 {
-  claim result < 1 << bits and result ^ 1 < 1 << bits by bits
-
-  hash(card) >> (32 - bits)
-}
-
 // Returns none for an unknown card.
 pub inline fn Catalog.key_of(self, card: u32) -> Key? {
   claim if result is some(key) { key < @cards.size and @spans()[key].symbol == card }
@@ -143,6 +137,8 @@ pub inline fn Catalog.key_of(self, card: u32) -> Key? {
 }
 
 fn Catalog.search_for(self, card: u32, second_choice: u32) -> Key? {
+  proved require second_choice < @keys_by_hash.size
+
   claim if result is some(key) { key < @cards.size and @spans()[key].symbol == card }
 
   likely = @keys_by_hash[second_choice]
@@ -183,6 +179,8 @@ pub inline fn Catalog.guess_keys_at<n>(self, slots: [u32; n]) -> [u32; n] {
 
 // Returns the first slot of each key, and how many it has.
 pub inline fn Catalog.slots_of<n>(self, keys: [u32; n]) -> ([Word; n], [Word; n]) {
+  proved require every k in 0..n { keys[k] < @cards.size }
+
   claim every k in 0..n {
     @spans().get(keys[k]) is some(span) and result.0[k] == span.start and result.1[k] == span.size
   }

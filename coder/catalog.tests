@@ -1,4 +1,5 @@
 import random
+import ./census { hash }
 import ./samples
 
 fn Catalog.key_at(self, slot: u32) -> Key? {

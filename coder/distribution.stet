@@ -29,29 +29,42 @@ pub type Distribution {
 
 type BlockBits = Int where 0 <= it <= 32
 
+pub spec fn are_positive(counts: Map<u32, Int>) -> Bool {
+  every _, count in counts { count > 0 }
+}
+
 // Makes each symbol as likely as it was frequent. This uses only integers, so that every machine
 // gets the same answer.
 pub fn Distribution.of_counts(counts: Map<u32, Int>) -> Distribution {
-  require counts.size < slot_count, counts.all((_, count) => count > 0)
+  proved require are_positive(counts)
+
+  known = counts.keys().sorted()
+  if known.size >= slot_count { panic("a Map has fewer than 2^32 entries") }
+  weights = known.map(symbol => counts[symbol])
 
   // Symbols that were seen just once show how often a new one turns up (the Good-Turing estimate).
-  escapes = 1 + counts.count((_, count) => count == 1)
-  total = i128(counts.values().sum()) + escapes
+  var total = i128(1 + weights.count(weight => weight == 1))
+  for i, weight in weights {
+    invariant weights[..i].sum() < total <= (i + 1) * (1 << 63)
+
+    total += weight
+  }
 
   // One slot is set aside for each symbol and for the escape, so that rounding leaves none empty.
-  shared_slots = slot_count - counts.size - 1
+  shared_slots = slot_count - known.size - 1
   var spans = List<Span>(), start = u32(0)
-  known = counts.keys().sorted()
   proof symbols.no_spans_are_valid()
   for i, symbol in known {
     invariant is_valid(spans) and start == escape_start(spans)
     invariant spans.size == i and (i == 0 or spans[i - 1].symbol == known[i - 1])
+    invariant (start - i) * total <= weights[..i].sum() * shared_slots
 
-    size = u32(1 + i128(counts[symbol]) * shared_slots / total)
-    next_start = start + size
+    share = i128(weights[i]) * shared_slots / total
+    proof shares_fit(weights, i, start - i, shared_slots, total)
+    size = u32(1 + share)
     proof symbols.one_more_span(spans, Span { symbol, start, size })
     spans.push(Span { symbol, start, size })
-    start = next_start
+    start += size
   }
 
   Distribution.of_spans(spans, start)

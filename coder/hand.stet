@@ -187,7 +187,11 @@ pub inline fn Hand.sort(edit self, size: Size) {
   proof if @holds(held) { sorted_is_unsorted_too(self, held) }
 }
 
-pub inline fn Hand.key_at(self, position: Size) -> Key { @keys[position] }
+pub inline fn Hand.key_at(self, position: Size) -> Key {
+  require position < max_hand_size
+
+  @keys[position]
+}
 
 // Does one row's part of removing a key that the hand has. The rows before it have to be done
 // first. The rank is from before the key was removed.
@@ -253,6 +257,7 @@ pub inline fn Hand.move_to(edit self, size: Size, edit output: [Key]) {
 // Empties the hand, and returns the cards that its `size` keys stand for.
 pub inline fn Hand.take_cards(edit self, size: Size, cards_by_key: [u32]) -> List<u32> {
   require size <= max_hand_size
+  proved require every i in 0..size { @keys[i] < cards_by_key.size }
 
   claim result.size == size
   claim every i in 0..size { cards_by_key.get((old self).keys[i]) == result[i] }

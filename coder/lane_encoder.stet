@@ -84,7 +84,7 @@ pub simd fn pack(
     output[index] == batch.bytes_for(tables.book(), chunk(collections, index, batch_size))
   }
 
-  claim never panics except [batch.count_cards]
+  claim never panics except [batch.too_many_cards]
   claim terminates
 
   simd512.enable()
@@ -207,7 +207,7 @@ simd fn Encoder.attend_to_all(edit self, stopped: LaneSet, job: Job, edit output
 
   claim @rests_only_after(output.size, 0)
   claim @can_go_on(0, job) and @accounts_for(output, job) and @has_advanced_from(old self)
-  claim never panics except [batch.count_cards]
+  claim never panics except [batch.too_many_cards]
   claim terminates
 
   simd512.enable()
@@ -254,7 +254,7 @@ inline fn Encoder.attend_to(edit self, lane: Lane, job: Job, edit output: [List<
   claim @view(lane).can_draw(job, true) and @differs_only_in(lane, old self)
   claim @accounts_for(output, job) and (has(@busy, lane) or @batches_started == output.size)
   claim @has_advanced_from(old self)
-  claim never panics except [batch.count_cards]
+  claim never panics except [batch.too_many_cards]
   claim terminates
 
   spec before = self
@@ -287,7 +287,7 @@ fn Encoder.start_batch(edit self, lane: Lane, job: Job, output: [List<u8>]) {
 
   claim @view(lane).is_between(job) and @differs_only_in(lane, old self)
   claim @accounts_for(output, job) and @batches_started == old @batches_started + 1
-  claim never panics except [batch.count_cards]
+  claim never panics except [batch.too_many_cards]
   claim terminates
 
   spec before = self
@@ -529,6 +529,7 @@ fn Encoder.push_slowly(edit self, lane: Lane, job: Job, cards: [u32]) {
 
   var sorted_cards = copy cards
   numbers.sort_u32s(edit sorted_cards)
+  proof ranks.sorted_copy_is_the_sorting(cards)
   @stacks.with_stack(
     lane,
     (edit stack) => multiset.push(edit stack, job.tables.cards, sorted_cards),

@@ -123,6 +123,8 @@ fn divide_by_integers<n>(
 }
 
 pub inline fn divide_one(head: u64, top: Word, range: Word) -> Popped {
+  proved require range > 0
+
   claim result.is_exact(head, top, range)
 
   high = if takes_word(head, range) { head >> 32 } else { 0 }

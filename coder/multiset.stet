@@ -15,7 +15,7 @@ import ../reference/ranks { below, copies_of, is_ascending, is_sorting_of }
 
 // The caller has to record how many cards there are.
 pub fn push(edit stack: Stack, popularity: Distribution, sorted_cards: [u32]) {
-  require sorted_cards.is_sorted(), sorted_cards.size <= u32.max_value()
+  proved require is_ascending(sorted_cards), sorted_cards.size <= u32.max_value()
 
   spec goal = Work { cards: sorted_cards, state: (old stack).state() }.all_pushed(popularity.spans)
 
@@ -23,7 +23,6 @@ pub fn push(edit stack: Stack, popularity: Distribution, sorted_cards: [u32]) {
   claim never panics
   claim terminates
 
-  proof ranks.neighbors_suffice(sorted_cards)
   var pile = Pile.new(sorted_cards)
   spans = pile.kinds.map(card => popularity.span_of(card))
   spec kinds = pile.kinds

@@ -17,7 +17,7 @@ pub const tag = "CPB1".bytes.load_le32(0)
 // `size` is how many bytes the header takes.
 pub data Header { fingerprint: u64, collection_count: Size, card_count: Size, size: Size }
 
-// Returns the number of cards for a header. This is the only place where packing can panic.
+// Returns the number of cards for a header.
 pub fn count_cards(collections: [List<u32>]) -> Size {
   claim all_fit(collections) and result == card_count(collections)
 
@@ -25,11 +25,17 @@ pub fn count_cards(collections: [List<u32>]) -> Size {
   for i, cards in collections {
     invariant all_fit(collections[..i]) and total == card_count(collections[..i])
 
-    if cards.size > u32.max_value() { panic("a collection is larger than max_collection_size") }
-    total += cards.size
+    total = Size.of(total + size_of(cards)) else too_many_cards()
   }
 
   total
+}
+
+pub inline fn size_of(cards: [u32]) -> u32 { u32.of(cards.size) else too_many_cards() }
+
+// This is the only way for packing a batch to panic.
+pub fn too_many_cards() -> never {
+  panic("a collection is larger than max_collection_size, or a batch has over 2^56 cards")
 }
 
 pub fn seal(fingerprint: u64, collection_count: Size, cards: Size, stack: Stack) -> List<u8> {

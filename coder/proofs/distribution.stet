@@ -108,3 +108,20 @@ proof fn reading_goes_on(bytes: [u8], first: Int, at: Int, saved: [Span], done: 
   )
   both_appear(bytes, leb128.encoding(gap), leb128.encoding(span.size), at)
 }
+
+// Shares that are rounded down never add up to more than there is.
+proof fn shares_fit(weights: [Int], at: Int, given: Int, shared: Int, total: Int) {
+  require 0 <= at < weights.size, every weight in weights { weight > 0 }
+  require shared >= 0, weights.sum() < total, given * total <= weights[..at].sum() * shared
+
+  spec share = weights[at] * shared / total
+
+  claim total > 0
+  claim share >= 0 and given + share <= shared
+  claim (given + share) * total <= weights[..at + 1].sum() * shared
+
+  prove 0 <= weights[..at + 1].sum() <= weights.sum()
+  prove weights[..at + 1].sum() == weights[..at].sum() + weights[at]
+  prove share * total <= weights[at] * shared
+  prove weights[..at + 1].sum() * shared <= total * shared
+}
