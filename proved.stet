@@ -97,7 +97,7 @@ pub fn shuffling_never_changes_the_batches(
   from_a == from_b
 }
 
-// In the next three laws, the bad batch may be anywhere among any others.
+// In the next four laws, the bad batch may be anywhere among any others.
 
 pub fn a_cut_batch_is_refused(
   model: Model,
@@ -110,6 +110,20 @@ pub fn a_cut_batch_is_refused(
   batch = model.pack_batch(collections)
   proof batch_format.a_batch_names_its_model(model.book(), collections)
   size >= batch.size or is_refused(model, batch[..size], among)
+}
+
+pub fn bytes_after_a_batch_are_refused(
+  model: Model,
+  collections: [List<Card>],
+  extra: [u8],
+  among: Place,
+) -> Bool {
+  claim result
+
+  var batch = model.pack_batch(collections)
+  proof batch_format.a_batch_names_its_model(model.book(), collections)
+  batch.extend(extra)
+  extra.is_empty() or is_refused(model, batch, among)
 }
 
 pub fn a_changed_byte_is_refused(

@@ -1,0 +1,142 @@
+// Batches and models that have the right checksums, but that the package never wrote. The proofs
+// say that they can't cause a panic or a hang. These tests also cover the time that they take, and
+// the compiled vector code.
+import cardpack { BadBatch, Card, Model }
+import crc
+import leb128
+import random
+
+const batch_count = 256
+const max_items = 200_000
+
+fn sealed(tag: Str, body: [u8]) -> List<u8> {
+  bytes = concat([tag, u64(body.size).le_bytes(), body])
+  concat([bytes, crc.crc32c(0, bytes).le_bytes()])
+}
+
+// Every magnitude up to 2^bits is as likely as any other.
+fn any_number(edit rng: random.Rng, bits: Int) -> u64 { rng.next() >> (63 - rng.below(bits)) }
+
+// No sample would give these: some symbols have a single slot, and the escape may too.
+fn put_any_distribution(edit body: List<u8>, edit rng: random.Rng, gap_bits: Int) {
+  count = 1 + rng.below(40)
+  leb128.put(edit body, u64(count))
+  var left = (1 << 32) - 1 - count
+  for i in 0..count {
+    is_greedy = i + 1 == count and rng.chance(0.8)
+    extra = if is_greedy { left } else { rng.below(left + 1) >> rng.below(33) }
+    left -= extra
+    leb128.put(edit body, any_number(edit rng, gap_bits))
+    leb128.put(edit body, u64(1 + extra))
+  }
+}
+
+fn any_model_body(edit rng: random.Rng) -> List<u8> {
+  var body = List<u8>()
+  put_any_distribution(edit body, edit rng, 26)
+  put_any_distribution(edit body, edit rng, 1 + rng.below(14))
+  body
+}
+
+fn forged_batch(model: Model, collections: u64, cards: u64, head: u64, words: [u32]) -> List<u8> {
+  var body = List<u8>()
+  body.put_le64(model.fingerprint)
+  leb128.put(edit body, collections)
+  leb128.put(edit body, cards)
+  body.put_le64(head)
+  for word in words { body.put_le32(word) }
+  sealed("CPB1", body)
+}
+
+// Among enough others for the lanes, a batch has the effect that it has alone.
+fn expect_same_among_others(model: Model, batch: [u8], index: Size) {
+  var batches = List.filled(batch_count, model.pack_batch([[1, 2, 2]]))
+  batches[index] = copy batch
+  alone = model.unpack_batch(batch, max_items) catch reason {
+    expect reason is :malformed | :too_large(_)
+    expect model.unpack(batches, max_items) fails BadBatch { index, reason }
+    return
+  }
+
+  expect alone.size + alone.sum(cards => cards.size) <= max_items
+  expect model.unpack(batches, max_items)[index..][..alone.size] == alone
+}
+
+test "a forged batch with counts of any size is unpacked or refused" (seed: u32, index: u8) {
+  set_time_limit(120s)
+  var rng = random.new(seed)
+  model = Model.from_bytes(sealed("CPM1", any_model_body(edit rng)))
+  bits = if rng.chance(0.2) { 64 } else { 17 }
+  (collections, cards) = (any_number(edit rng, bits), any_number(edit rng, bits))
+  words = List.filled_by(Int(any_number(edit rng, 11)), _ => u32.wrap(rng.next()))
+  expect_same_among_others(model, forged_batch(model, collections, cards, rng.next(), words), index)
+}
+
+test "so is one whose counts are at the limits" {
+  sample: List<List<Card>> = [[1, 2, 2], []]
+  model = Model.learn(sample.repeat(200))
+  counts = [u64(0), 128, 65_536, 1 << 32, 1 << 56, (1 << 56) + 1, u64.max_value()]
+  words = List.filled(each(0, 200), each(u32(0), u32.max_value()))
+  batch = forged_batch(model, each(counts), each(counts), u64.max_value(), words)
+  expect_same_among_others(model, batch, 100)
+}
+
+// One forged batch among small ones would be finished by itself, so here every lane has one.
+test "forged batches in every lane are refused" (seed: u32) {
+  set_time_limit(120s)
+  var rng = random.new(seed)
+  model = Model.from_bytes(sealed("CPM1", any_model_body(edit rng)))
+  batches = List.filled_by(batch_count, _ => {
+    words = List.filled_by(rng.below(300), _ => u32.wrap(rng.next()))
+    forged_batch(model, 3, 1000, rng.next() | (1 << 32), words)
+  })
+
+  expect model.unpack(batches, max_items) fails BadBatch { index: 0, reason: :malformed }
+}
+
+test "a few bytes can stand for many cards, up to the limit" {
+  set_time_limit(120s)
+  hoard = List.filled(70_000, Card(7))
+  model = Model.learn([hoard, hoard])
+  batch = model.pack_batch([hoard, hoard])
+  expect batch.size < 50
+  expect_same_among_others(model, batch, 0)
+  expect model.unpack_batch(batch, 140_001) fails :too_large(140_001)
+}
+
+test "collections come back under a forged model" (seed: u32) {
+  set_time_limit(120s)
+  var rng = random.new(seed)
+  body = any_model_body(edit rng)
+  model = Model.from_bytes(sealed("CPM1", body))
+
+  // The body's second number is the lowest card that it knows.
+  var at = 1
+  known = Card(leb128.read(body, edit at) else panic("no cards"))
+  collections = List.filled_by(2 * batch_count, _ => {
+    List.filled_by(rng.below(40), _ => known + Card(rng.below(30) / 29))
+  })
+
+  expect model.unpack(model.pack(collections, 2)) == collections.map(cards => cards.sorted())
+}
+
+test "a saved model with any one number forged loads or is refused" (seed: u32) {
+  var rng = random.new(seed)
+  var body = any_model_body(edit rng)
+  at = rng.below(body.size)
+  var number = List<u8>()
+  leb128.put(edit number, any_number(edit rng, 64))
+  body = concat([body[..at], number, body[at + 1..]])
+  model = Model.from_bytes(sealed("CPM1", body)) catch reason {
+    expect reason == :malformed
+    return
+  }
+
+  expect model.unpack_batch(model.pack_batch([[9, 0, 9]])) == [[0, 9, 9]]
+}
+
+test "a model that says it has billions of cards is refused at once" {
+  var body = List<u8>()
+  leb128.put(edit body, each(u64(1) << 31, (1 << 32) - 1, 1 << 32, u64.max_value()))
+  expect Model.from_bytes(sealed("CPM1", body + [0, 1, 0, 1])) fails :malformed
+}
