@@ -64,8 +64,6 @@ pub fn Model.learn(sample: [List<Card>]) -> Model {
 
   var card_counts = Map<u32, Int>(), size_counts = Map<u32, Int>()
   for (cards, sizes) in parts {
-    invariant are_positive(card_counts) and are_positive(size_counts)
-
     cards.add_to(edit card_counts)
     sizes.add_to(edit size_counts)
   }
@@ -82,9 +80,7 @@ const prefetch_distance = 16
 
 simd fn count_cards_and_sizes(collections: [List<Card>]) -> (Census, Census) {
   var first_cards: Size = 0
-  for i, collection in collections.first_items(min_census_size) {
-    invariant first_cards <= i * max_collection_size
-
+  for collection in collections.first_items(min_census_size) {
     first_cards += batch_format.size_of(collection)
   }
 
@@ -378,11 +374,6 @@ fn unpack_share(
   claim never panics
   claim terminates
 
-  proof {
-    batch_format.share_is_a_slice(batches, share_size, share)
-    batch_format.part_of_all(tables.book(), batches, first, end)
-  }
-
   own = batches[share * share_size..].first_items(share_size)
   lane_decoder.unpack(tables, own, max_items, edit output) catch _ { return false }
   true
@@ -432,16 +423,13 @@ pub fn Model.pack_batch(self, collections: [List<Card>]) -> List<u8> {
 
   card_count = batch_format.count_cards(collections)
   var stack = Stack.new()
-  proof unfold @book().packed(collections[collections.size..])
   for i, collection in reverse collections {  // What's pushed last is unpacked first.
     invariant stack.state() == @book().packed(collections[i..])
 
     var cards = copy collection
     numbers.sort_u32s(edit cards)
-    proof ranks.sorted_copy_is_the_sorting(collection)
     multiset.push(edit stack, @cards, cards)
     @sizes.push(edit stack, u32(cards.size))
-    proof unfold @book().packed(collections[i..])
   }
 
   batch_format.seal(@fingerprint, collections.size, card_count, stack)
@@ -472,14 +460,10 @@ pub fn Model.unpack_batch(
   for done in 0..header.collection_count {
     spec left = header.collection_count - done
 
-    invariant hand.holds([])
     invariant collections + book.unpacked(stack.state(), left) == collections_in(book, batch)
     invariant book.holds(stack.state(), left, cards_left) == is_accepted(book, batch, max_items)
 
-    proof {
-      unfold book.unpacked(stack.state(), left)
-      unfold book.holds(stack.state(), left, cards_left)
-    }
+    proof { unfold book.unpacked(stack.state(), left) }
 
     size = @sizes.pop(edit stack)
     if size > cards_left { fail :malformed }

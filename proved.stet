@@ -64,7 +64,6 @@ pub fn pack_is_pack_batch_on_each_part(
   claim result
 
   part = collections[index * batch_size..].first_items(batch_size)
-  prove part == chunk(collections, index, batch_size)
   model.pack(collections, batch_size)[index] == model.pack_batch(part)
 }
 
@@ -90,7 +89,6 @@ pub fn shuffling_never_changes_the_batches(
 
   (from_a, from_b) = (model.pack(a, batch_size), model.pack(b, batch_size))
   prove every i in 0..from_a.size { from_a[i] == from_b[i] } by {
-    codebook.chunks_of_shuffles(a, b, i, batch_size)
     codebook.shuffles_pack_alike(model.book(), chunk(a, i, batch_size), chunk(b, i, batch_size))
   }
 
@@ -166,7 +164,6 @@ fn is_refused(model: Model, batch: [u8], among: Place) -> Bool {
   var batches = copy among.earlier
   batches.push(copy batch)
   batches.extend(among.later)
-  prove batches[among.earlier.size] == batch
   fails_alone(model, batch, among.max_items) and fails_together(model, batches, among.max_items)
 }
 
@@ -196,7 +193,6 @@ pub fn pop_undoes_push(before: Stack, choice: Int, range: Range) -> Bool {
 pub fn push_undoes_pop(before: Stack, range: Range) -> Bool {
   claim result
 
-  proof reference.push_undoes_pop(before.state(), range)
   var stack = before
   choice = stack.pop(range)
   stack.push(choice, range)

@@ -43,7 +43,6 @@ pub inline fn Stack.push(edit self, choice: Int, range: Range) {
 
   claim @state() == (old self).state().pushed(choice, range)
 
-  proof unfold @state().pushed(choice, range)
   wide = i128(@head) * range + choice
   if wide >= 1 << 64 {
     @words.push(u32.wrap(wide))
@@ -76,7 +75,6 @@ pub inline fn Stack.pop(edit self, range: Range) -> Int {
 pub inline fn Stack.push_word(edit self, word: u32) {
   claim @state() == (old self).state().pushed(word, max_range)
 
-  proof unfold @state().pushed(word, max_range)
   if @head >= 1 << 32 { @words.push(word) } else { @head = (@head << 32) + word }
 }
 
@@ -85,7 +83,6 @@ pub inline fn Stack.pop_word(edit self) -> u32 {
   claim result == (old self).state().choice(max_range)
   claim @state() == (old self).state().popped(max_range)
 
-  proof pop_of_word(@state())
   if @words.pop() is some(word) { return word }
   word = u32.wrap(@head)
   @head >>= 32
@@ -97,15 +94,7 @@ pub fn Stack.write(self, edit output: List<u8>) {
   claim output == old output + @state().bytes()
 
   output.put_le64(@head)
-  spec start = output.size
   output.put_le32s(@words, word => word)
-  prove every at in 0..4 * @words.size {
-    output[start + at] == stack.byte_of(@words[at / 4], at % 4)
-  } by {
-    prove has_le32(output[start..], 4 * (at / 4), @words[at / 4])
-  }
-
-  proof unfold @state().bytes()
 }
 
 // Returns none unless `write` could have written exactly these bytes.
@@ -118,7 +107,6 @@ pub fn Stack.read(bytes: [u8]) -> Stack? {
 
   claim never panics
 
-  proof unfold State.read(bytes)
   head = try bytes.le64(0)
   rest = bytes[8..]
   if rest.size % 4 != 0 or (not rest.is_empty() and head < 1 << 32) { return none }

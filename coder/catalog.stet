@@ -68,7 +68,6 @@ pub fn Catalog.of(spans: [Span]) -> Catalog? {
   bits = min(u64(spans.size).bit_width() + 2, max_table_bits)
   cards = spans.map(span => span.symbol)
   slots = spans.map(span => Slots.new(span.start, span.size))
-  prove spans_of(cards, slots) == spans
   Catalog {
     cards,
     slots,
@@ -85,23 +84,19 @@ fn guide_to(spans: [Span], bits: TableBits) -> List<u32> {
   claim never panics
   claim terminates
 
-  proof symbols.spans_are_in_order(spans)
   var guide = List<u32>(), key = 0
   guide.reserve_exact(1 << bits)
   for block in 0..1 << bits {
-    invariant 0 <= key < spans.size and spans[key].start <= block << (32 - bits)
     invariant guide.size == block
       and every done in 0..block { is_entry(guide[done], done, bits, spans) }
 
     (start, end) = (block << (32 - bits), (block + 1) << (32 - bits))
-    prove start < end <= 1 << 32 by { cases bits }
     while key + 1 < spans.size and spans[key + 1].start <= start { key += 1 }
     after = if spans.get(key + 1) is some(next) { max(end - next.start, 0) } else { 0 }
     proof a_new_entry(block, key, after, bits, spans)
     guide.push(u32((key << 16) + (after >> (16 - bits))))
   }
 
-  proof unfold is_guide_to(guide, bits, spans)
   guide
 }
 

@@ -53,11 +53,8 @@ pub fn Distribution.of_counts(counts: Map<u32, Int>) -> Distribution {
   // One slot is set aside for each symbol and for the escape, so that rounding leaves none empty.
   shared_slots = slot_count - known.size - 1
   var spans = List<Span>(), start = u32(0)
-  proof symbols.no_spans_are_valid()
   for i, symbol in known {
-    invariant is_valid(spans) and start == escape_start(spans)
     invariant spans.size == i and (i == 0 or spans[i - 1].symbol == known[i - 1])
-    invariant (start - i) * total <= weights[..i].sum() * shared_slots
 
     share = i128(weights[i]) * shared_slots / total
     proof shares_fit(weights, i, start - i, shared_slots, total)
@@ -84,7 +81,6 @@ fn Distribution.of_spans(take spans: List<Span>, end: u32) -> Distribution {
   })
 
   prove is_index_of(by_symbol, spans) by { index_is_right(by_symbol, spans) }
-  prove is_guide_to(guide, block_bits, spans) by { unfold is_guide_to(guide, block_bits, spans) }
   Distribution { spans, by_symbol, escape_start: end, guide, block_bits }
 }
 
@@ -102,18 +98,14 @@ pub fn Distribution.write(self, edit output: List<u8>) {
 
   leb128.put(edit output, u64(@spans.size))
   var next_symbol = 0
-  proof symbols.spans_are_in_order(@spans)
   for i, span in @spans {
     invariant next_symbol == symbols.symbol_after(@spans, i)
     invariant output + symbols.saved_from(@spans, i) == old output + symbols.saved(@spans)
 
-    proof unfold symbols.saved_from(@spans, i)
     leb128.put(edit output, u64(span.symbol - next_symbol))
     leb128.put(edit output, span.size)
     next_symbol = Int(span.symbol) + 1
   }
-
-  proof unfold symbols.saved_from(@spans, @spans.size)
 }
 
 // Reads what `write` wrote at `at`, and moves past it. Returns none unless every symbol, and the
@@ -142,7 +134,6 @@ pub fn Distribution.read(bytes: [u8], edit at: Int) -> Distribution? {
 
   total = try count
   var spans = List<Span>(), next_symbol = 0, start = u32(0)
-  proof symbols.no_spans_are_valid()
   for i in 0..Int(total) {
     invariant is_valid(spans) and start == escape_start(spans) and spans.size == i
     invariant next_symbol == symbols.symbol_after(spans, i)
@@ -174,7 +165,6 @@ pub fn Distribution.read(bytes: [u8], edit at: Int) -> Distribution? {
     size = try slots
     if size == 0 { return none }
     next_start = try start.checked_add(size)
-    proof symbols.one_more_span(spans, Span { symbol, start, size })
     spans.push(Span { symbol, start, size })
     next_symbol = Int(symbol) + 1
     start = next_start
@@ -188,8 +178,6 @@ fn read_u32(bytes: [u8], edit at: Int) -> u32? {
     if appears_at(bytes, leb128.encoding(number), old at) {
       result == number and at == old at + leb128.encoding(number).size
     }
-  } by {
-    leb128.reads_back(bytes[old at..], number)
   }
 
   u32.of(try leb128.read(bytes, edit at))
@@ -209,7 +197,6 @@ pub inline fn Distribution.push(self, edit stack: Stack, symbol: u32) {
 pub inline fn Distribution.span_of(self, symbol: u32) -> Span {
   claim result == symbols.span_of(@spans, symbol)
 
-  proof unfold is_index_of(@by_symbol, @spans)
   @by_symbol.get(symbol) else Span { symbol, start: 0, size: 0 }
 }
 
@@ -220,8 +207,6 @@ pub inline fn Distribution.push_span(self, edit stack: Stack, span: Span) {
   claim stack.state() == symbols.with_symbol(@spans, (old stack).state(), span.symbol)
   claim never panics
 
-  proof symbols.a_span_fits(@spans, span.symbol)
-  proof unfold symbols.with_symbol(@spans, stack.state(), span.symbol)
   if span.size > 0 {
     push_slot(edit stack, span.start, span.size)
   } else {
@@ -267,10 +252,8 @@ inline fn Distribution.span_at(self, slot: Int) -> Span {
   proof guide_brackets(@guide, @block_bits, @spans, slot)
   first = Int(@guide[block])
   if slot - @spans[first].start < @spans[first].size { return @spans[first] }
-  proof symbols.next_span(@spans, first)
   later = @spans[first + 1..=Int(@guide[block + 1])]
   at = later.partition_point(span => span.start <= slot) - 1
-  proof symbols.next_span(@spans, first + 1 + at)
   later[at]
 }
 
@@ -286,7 +269,6 @@ inline fn push_slot(edit stack: Stack, start: u32, size: ans.Range) {
 fn push_spelled_out(edit stack: Stack, symbol: u32) {
   claim stack.state() == symbols.with_spelling((old stack).state(), symbol)
 
-  proof unfold symbols.with_spelling(stack.state(), symbol)
   width = u64(symbol).bit_width()
   if width > 0 {
     highest_bit = 1 << (width - 1)
@@ -300,7 +282,6 @@ fn pop_spelled_out(edit stack: Stack) -> u32 {
   claim Top { symbol: result, rest: stack.state() } == symbols.top_spelling((old stack).state())
   claim never panics
 
-  proof unfold symbols.top_spelling(stack.state())
   width = stack.pop(width_count)
   if width == 0 { return 0 }
   highest_bit = 1 << (width - 1)

@@ -42,7 +42,6 @@ pub fn Hand.new() -> Hand {
   claim result.holds([])
 
   hand = Hand { keys: [no_key; max_hand_size] }
-  proof a_blank_hand_is_empty(hand)
   hand
 }
 
@@ -53,11 +52,6 @@ pub fn Hand.of_copies(key: Key, size: Size) -> Hand {
 
   var hand = Hand { keys: [no_key; max_hand_size] }
   hand.keys[..size].fill(key)
-  spec held = hand.first(size)
-  proof {
-    ranks.neighbors_suffice(held)
-    unfold hand.holds(held)
-  }
 
   hand
 }
@@ -90,10 +84,8 @@ pub inline fn Hand.add(edit self, key: Key, size: Size) -> Run {
 
   spec is_valid = @holds(held) and key < no_key
   rows = size / row_size + 1
-  proof if is_valid { adding_starts(self, held, key, rows) }
   var start = 0, copies = 1
   for row in reverse 0..rows {
-    invariant 0 <= start <= (rows - row) * row_size and 1 <= copies <= 1 + (rows - row) * row_size
     invariant if is_valid {
       @is_adding(held, key, row)
         and Rank { lower: u16(start), same: u16(copies - 1) }.is_among(held, key, row, max_rows)
@@ -146,15 +138,8 @@ pub inline fn Hand.deal(edit self, cards: [u32], catalog: Catalog) -> Bool {
 
   spec before = self
   for i, card in cards {
-    invariant every k in 0..i {
-      @keys[k] < catalog.cards.size and catalog.spans()[@keys[k]].symbol == cards[k]
-    }
-
-    invariant every k in i..max_hand_size { @keys[k] == before.keys[k] }
-
     @keys[i] = catalog.key_of(card) else {
       @keys.fill(no_key)
-      proof a_blank_hand_is_empty(self)
       return false
     }
   }
@@ -250,8 +235,6 @@ pub inline fn Hand.move_to(edit self, size: Size, edit output: [Key]) {
     for k in 0..row_size { output[at + k] = row[k] }
     for k in 0..row_size { @keys[at + k] = no_key }
   }
-
-  proof emptying_ends(before, self, size)
 }
 
 // Empties the hand, and returns the cards that its `size` keys stand for.
@@ -273,6 +256,5 @@ pub inline fn Hand.take_cards(edit self, size: Size, cards_by_key: [u32]) -> Lis
     for k in 0..row_size { @keys[index * row_size + k] = no_key }
   }
 
-  proof emptying_ends(before, self, size)
   cards
 }

@@ -33,7 +33,6 @@ pub inline fn KeyTree.room(self) -> Int { width * @bottom.size }
 pub fn KeyTree.new(key_count: Size) -> KeyTree {
   claim result.keys == [] and result.room() >= key_count
 
-  proof ranks.nothing_is_ascending()
   KeyTree {
     root: [0; root_width],
     middle: List.filled(key_count.ceil_div(width * width), [u16(0); width]),
@@ -45,10 +44,7 @@ pub fn KeyTree.new(key_count: Size) -> KeyTree {
 pub inline fn KeyTree.size(self) -> Size {
   claim result == @keys.size
 
-  proof {
-    unfold is_root(@root, @keys)
-    ranks.below_all_or_none(@keys, 1 << 16)
-  }
+  proof { unfold is_root(@root, @keys) }
 
   @root[root_width - 1]
 }
@@ -94,12 +90,9 @@ pub inline fn KeyTree.draw(edit self, position: u16) -> Drawn {
   proof path_to(was, position)
   var rest = position
   high = count_out(edit @root, edit rest)
-  prove high == key / (width * width)
   mid = high * width + count_out(edit @middle[high], edit rest)
-  prove mid == key / width
   edit bottom = @bottom[mid]
   low = child_at(bottom, rest)
-  prove low == key % width
   copies = u16(bottom[low] - before(bottom, low))
   _ = count_out(edit bottom, edit rest)
   @keys = proof_only(@keys.without(position))
@@ -138,7 +131,6 @@ inline fn child_at<n>(node: [u16; n], position: u16) -> u16 {
     var row = [u16(0); width]
     for k in 0..width { row[k] = node[part * width + k] }
     prove node[..(part + 1) * width] == node[..part * width] + row
-    proof ranks.below_joined(node[..part * width], row, position + 1)
     child += row_count.count_up_to(row, position)
   }
 

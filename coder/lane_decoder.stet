@@ -85,15 +85,10 @@ pub simd fn unpack(tables: Tables, batches: [List<u8>], max_items: Size, edit ou
   }
 
   var decoder = Decoder.new()
-  proof {
-    lane_set.none_and_all()
-    outbox.an_empty_outbox_agrees(decoder.outbox, job.goal, tables.catalog.cards)
-  }
 
   decoder.attend_to_all(all_lanes, job, edit output)
   while decoder.busy.count_ones() >= min_busy_lanes {
     invariant decoder.can_go_on(0, job) and decoder.accounts_for(output, job)
-    invariant decoder.rests_only_after(batches.size, 0)
     decreases (batches.size - decoder.batches_started, decoder.work_left())
 
     spec before = decoder
@@ -106,7 +101,6 @@ pub simd fn unpack(tables: Tables, batches: [List<u8>], max_items: Size, edit ou
     }
   }
 
-  proof lane_set.a_small_set_lacks_a_lane(decoder.busy)
   for lane in members(decoder.busy) {
     invariant every k in 0..lane_count { has(decoder.busy, k) == has(_rest.left, k) }
     invariant decoder.accounts_for(output, job) and decoder.batches_started == batches.size
@@ -117,7 +111,6 @@ pub simd fn unpack(tables: Tables, batches: [List<u8>], max_items: Size, edit ou
     decoder.finish_batch(lane, job, edit output)
   }
 
-  prove batches[..batches.size] == batches
   decoder.outbox.deliver(tables.catalog.cards, edit output, job.goal)
 }
 
@@ -156,11 +149,6 @@ inline fn Decoder.take_round(edit self, job: Job) -> LaneSet {
   claim terminates
 
   spec before = self
-  prove every lane in 0..lane_count {
-    @view(lane).has_cards(job.spans())
-      and @stacks.is_ready(lane)
-      and @found.counts[lane] < @sizes[lane]
-  }
 
   @add_keys(job.tables.catalog)
   prove every lane in 0..lane_count { @found.is_possible(lane) } by {
@@ -198,7 +186,6 @@ inline fn Decoder.stopped_lanes(edit self, job: Job) -> LaneSet {
     if not has(@busy, lane) or not @stacks.make_ready(lane) { stopped = with_lane(stopped, lane) }
   }
 
-  proof lane_set.none_and_all()
   prove every lane in 0..lane_count { @view(lane).is_finding(job) } by {
     prove before.view(lane).is_finding(job)
   }
@@ -224,14 +211,10 @@ simd fn Decoder.attend_to_all(edit self, stopped: LaneSet, job: Job, edit output
 
   simd512.enable()
   spec before = self
-  proof lane_set.none_and_all()
   for lane in members(stopped) {
     invariant @can_go_on(_rest.left, job) and @accounts_for(output, job)
     invariant @rests_only_after(job.batches.size, _rest.left)
     invariant @has_advanced_from(before, stopped, _rest.left)
-    invariant every k in 0..lane_count {
-      not has(_rest.left, k) or has(@busy, k) == has(before.busy, k)
-    }
 
     @attend_to(lane, job, edit output)
   }
@@ -292,7 +275,6 @@ fn Decoder.start_batch(edit self, lane: Lane, job: Job, output: [List<u32>]) fai
   claim never panics
   claim terminates
 
-  spec before = self
   index = @batches_started
   (header, opened) = batch.open(job.batches[index], job.tables.fingerprint, job.max_items) catch _ {
     fail Mismatch {}
@@ -306,7 +288,6 @@ fn Decoder.start_batch(edit self, lane: Lane, job: Job, output: [List<u32>]) fai
   @busy = with_lane(@busy, lane)
   @batches_started += 1
   @assigned += header.collection_count
-  prove @unpacks(lane, index) and every at in before.assigned..@assigned { @owes(lane, at) }
 }
 
 fn Decoder.end_batch(edit self, lane: Lane, job: Job, output: [List<u32>]) fails Mismatch {
@@ -337,7 +318,6 @@ fn Decoder.rest(edit self, lane: Lane, job: Job) {
   @stacks.put_dummy(lane)
   @hands[lane] = Hand.new()
   (@found.counts[lane], @sizes[lane]) = (0, row_size)
-  proof keys.no_keys(job.spans())
 }
 
 // Moves on to the next collection that the lane can take part in rounds with. Returns false if its
@@ -412,10 +392,7 @@ inline fn Decoder.pop_size(edit self, lane: Lane, job: Job) -> u32 fails Mismatc
   spec before = @view(lane)
   sizes = job.tables.sizes
   size = if @stacks.is_ready(lane) and sizes.known_span_at(u32(@stacks.tops[lane])) is some(span) {
-    proof {
-      lanes.the_top_is_the_slot(@stacks, lane)
-      symbols.top_in_span(sizes.spans, before.state, span)
-    }
+    proof { symbols.top_in_span(sizes.spans, before.state, span) }
 
     @stacks.pop_span(lane, span)
     span.symbol
@@ -439,7 +416,6 @@ inline fn Decoder.start_finding(edit self, lane: Lane, job: Job, size: u16) {
   claim never panics
   claim terminates
 
-  proof keys.no_keys(job.spans())
   (@found.counts[lane], @sizes[lane]) = (0, size)
   if size > max_hand_size {
     @trees[lane] = LargeCollection.new(job.tables.catalog.cards.size, size)
@@ -512,12 +488,8 @@ inline fn Decoder.post(edit self, lane: Lane, job: Job, edit output: [List<u32>]
   claim terminates
 
   cards_by_key = job.tables.catalog.cards
-  if @outbox.is_full() {
-    @outbox.deliver(cards_by_key, edit output, job.goal)
-    proof outbox.an_empty_outbox_agrees(@outbox, job.goal, cards_by_key)
-  }
+  if @outbox.is_full() { @outbox.deliver(cards_by_key, edit output, job.goal) }
 
-  prove @accounts_for(output, job)
   proof keys.card_of_each_key(job.spans(), @view(lane).held())
   @outbox.add(
     edit @hands[lane],
@@ -540,7 +512,6 @@ fn Decoder.take_found(edit self, lane: Lane, catalog: Catalog) -> List<u32> {
   claim never panics
   claim terminates
 
-  proof keys.card_of_each_key(catalog.spans(), held)
   if not has(@large, lane) {
     return @hands[lane].take_cards(Int(@found.counts[lane]), catalog.cards)
   }
@@ -634,11 +605,6 @@ simd fn Decoder.find_keys(edit self, job: Job) -> LaneSet {
   for lane in 0..lane_count { @found.offsets[lane] = offsets[lane] }
   for lane in 0..lane_count { @found.slot_counts[lane] = slot_counts[lane] }
 
-  proof {
-    lane_set.none_and_all()
-    symbols.spans_are_in_order(job.spans())
-  }
-
   var unknown = LaneSet(0)
   for lane in members(lanes_where(lane => offsets[lane] >= slot_counts[lane])) {
     invariant every k in 0..lane_count {
@@ -707,7 +673,6 @@ simd fn Decoder.add_keys(edit self, catalog: Catalog) {
     (lower[lane], same[lane]) = (u16(run.start), u16(run.copies - 1))
   }
 
-  proof lane_set.none_and_all()
   for lane in 0..lane_count { @found.lower[lane] = lower[lane] }
   for lane in 0..lane_count { @found.copies[lane] = u64(same[lane]) + 1 }
   for lane in 0..lane_count { @found.counts[lane] += 1 }
@@ -747,12 +712,6 @@ inline fn add_to_hands(
 
   spec before = hands
   var lower = [u16(0); lane_count], same = [u16(0); lane_count]
-  proof lane_set.none_and_all()
-  prove every k in 0..lane_count {
-    has(large, k) or has_gained(hands[k], before[k].first(counts[k]), added[k], 0, 0, max_rows)
-  } by {
-    hand.adding_starts(hands[k], hands[k].first(counts[k]), added[k], counts[k] / row_size + 1)
-  }
 
   // Most hands have only one row, so the rest are left to a loop of their own.
   for row in reverse 1..max_rows {
@@ -774,19 +733,14 @@ inline fn add_to_hands(
           or has_gained(hands[k], before[k].first(counts[k]), added[k], lower[k], same[k], first)
       }
 
-      invariant every k in 0..lane_count { not has(large, k) or (lower[k] == 0 and same[k] == 0) }
-
       rank = hands[lane].add_to_row(row, added[lane])
       lower[lane] += rank.lower
       same[lane] += rank.same
     }
   }
 
-  // It takes less time to do this for every lane than to leave out the large ones.
-  spec partway = hands
   var first_lower = [u16(0); lane_count], first_same = [u16(0); lane_count]
   for lane in 0..lane_count {
-    invariant every k in lane..lane_count { hands[k] == partway[k] }
     invariant every k in 0..lane {
       held = before[k].first(counts[k])
       first_lower[k] + first_same[k] <= row_size

@@ -192,7 +192,6 @@ inline fn Encoder.stopped_lanes(edit self, job: Job) -> LaneSet {
     if not has(@busy, lane) or not @stacks.make_ready(lane) { stopped = with_lane(stopped, lane) }
   }
 
-  proof lane_set.none_and_all()
   prove every lane in 0..lane_count { @view(lane).is_drawing(job) } by {
     prove before.view(lane).is_drawing(job)
   }
@@ -211,10 +210,7 @@ simd fn Encoder.attend_to_all(edit self, stopped: LaneSet, job: Job, edit output
   claim terminates
 
   simd512.enable()
-  spec before = self
-  proof lane_set.none_and_all()
   for lane in members(stopped) {
-    invariant @accounts_for(output, job) and @has_advanced_from(before)
     invariant every k in 0..lane_count {
       if has(_rest.left, k) {
         has(stopped, k) and @view(k).can_stop(job)
@@ -290,9 +286,7 @@ fn Encoder.start_batch(edit self, lane: Lane, job: Job, output: [List<u8>]) {
   claim never panics except [batch.too_many_cards]
   claim terminates
 
-  spec before = self
   index = @batches_started
-  prove index * job.batch_size < job.collections.size
   start = index * job.batch_size
   end = start + min(job.batch_size, job.collections.size - start)
   cards = batch.count_cards(job.collections[start..end])
@@ -301,20 +295,6 @@ fn Encoder.start_batch(edit self, lane: Lane, job: Job, output: [List<u8>]) {
   @stacks.put(lane, Stack.new())
   @busy = with_lane(@busy, lane)
   @batches_started += 1
-  proof {
-    unfold job.tables.book().packed(job.collections[end..end])
-    unfold job.is_batch(@progress[lane])
-  }
-
-  prove every other in 0..@batches_started {
-    @is_packing(other) or job.is_packed(output, other)
-  } by {
-    if other == index {
-      prove @packs(lane, other)
-    } else {
-      prove before.is_packing(other) or job.is_packed(output, other)
-    }
-  }
 }
 
 fn Encoder.end_batch(edit self, lane: Lane, job: Job, edit output: [List<u8>]) {
@@ -326,11 +306,9 @@ fn Encoder.end_batch(edit self, lane: Lane, job: Job, edit output: [List<u8>]) {
   claim never panics
   claim terminates
 
-  proof unfold job.is_batch(@progress[lane])
   Progress { index, start, end, card_count: cards, .. } = @progress[lane]
   @busy = without_lane(@busy, lane)
   output[index] = batch.seal(job.tables.fingerprint, end - start, cards, @stacks.remove(lane))
-  prove job.is_packed(output, index)
 }
 
 // Gives a lane that has no work a made-up collection, which is thrown away.
@@ -344,12 +322,7 @@ fn Encoder.rest(edit self, lane: Lane, job: Job) {
   @hands[lane] = Hand.of_copies(0, row_size)
   @counts[lane] = row_size
   spec held = @hands[lane].first(row_size)
-  proof {
-    hand.sorted_is_unsorted_too(@hands[lane], held)
-    unfold @hands[lane].holds(held)
-  }
-
-  proof unfold are_keys(job.spans(), held)
+  proof { hand.sorted_is_unsorted_too(@hands[lane], held) }
 }
 
 // Moves on to the next collection that the lane can take part in rounds with. Returns false if its
@@ -399,13 +372,8 @@ inline fn Encoder.take_next(edit self, lane: Lane, job: Job) -> Size {
   claim @differs_only_in(lane, old self) and @has_same_batches(old self)
   claim never panics
 
-  proof unfold job.is_batch(@progress[lane])
   index = @progress[lane].next - 1
   @progress[lane].next = index
-  proof {
-    unfold job.is_batch(@progress[lane])
-    unfold job.tables.book().packed(job.collections[index..@progress[lane].end])
-  }
 
   // The processor can't follow this many streams by itself.
   job.collections.prefetch(index - 4)
@@ -457,9 +425,7 @@ simd fn tree_of(cards: [u32], catalog: Catalog) -> KeyTree? {
 
   simd512.enable()
   var tree = KeyTree.new(catalog.cards.size)
-  proof keys.no_keys(spans)
   for i, card in cards {
-    invariant tree.room() >= spans.size and are_keys(spans, tree.keys)
     invariant cards_of(spans, tree.keys) == numbers.sorted_copy(cards[..i])
 
     key = try catalog.key_of(card)
@@ -503,7 +469,6 @@ fn Encoder.take_undrawn(edit self, lane: Lane, catalog: Catalog) -> List<u32> {
   claim never panics
   claim terminates
 
-  proof keys.card_of_each_key(catalog.spans(), held)
   count = Int(@counts[lane])
   if not has(@large, lane) { return @hands[lane].take_cards(count, catalog.cards) }
 
@@ -529,7 +494,6 @@ fn Encoder.push_slowly(edit self, lane: Lane, job: Job, cards: [u32]) {
 
   var sorted_cards = copy cards
   numbers.sort_u32s(edit sorted_cards)
-  proof ranks.sorted_copy_is_the_sorting(cards)
   @stacks.with_stack(
     lane,
     (edit stack) => multiset.push(edit stack, job.tables.cards, sorted_cards),
@@ -547,11 +511,6 @@ inline fn Encoder.push_size(edit self, lane: Lane, job: Job, size: u32) {
 
   span = job.size_spans.get(size) else job.tables.sizes.span_of(size)
   if span.size > 0 and @stacks.is_ready(lane) {
-    proof {
-      symbols.a_span_fits(spans, size)
-      unfold symbols.with_symbol(spans, before, size)
-    }
-
     @stacks.push_span(lane, span)
   } else {
     @stacks.with_stack(lane, (edit stack) => job.tables.sizes.push_span(edit stack, span))
@@ -614,14 +573,11 @@ simd fn Encoder.draw_cards(edit self, catalog: Catalog) {
       }
     }
 
-    invariant @trees.size == lane_count
-
     found = @trees[lane].draw(positions[lane])
     (drawn[lane], lower[lane], copies[lane]) =
       (found.key, positions[lane] - found.which, found.copies)
   }
 
-  proof lane_set.none_and_all()
   prove every lane in 0..lane_count {
     is_draw(before.view(lane).held(), positions[lane], drawn[lane], lower[lane], copies[lane])
       and drawn[lane] < spans.size
@@ -685,7 +641,6 @@ inline fn draw_from_hands(
   for lane in 0..lane_count { in_hand[lane] = min(positions[lane], max_hand_size - 1) }
   var drawn = [Key(0); lane_count], lower = [u16(0); lane_count], copies = [u16(0); lane_count]
   for lane in 0..lane_count {
-    invariant every k in lane..lane_count { hands[k] == before[k] }
     invariant every k in 0..lane {
       if has(large, k) {
         hands[k].holds([])
@@ -700,10 +655,6 @@ inline fn draw_from_hands(
           1,
         )
       }
-    }
-
-    proof if not has(large, lane) {
-      hand.removing_starts(hands[lane], hands[lane].first(counts[lane]), positions[lane])
     }
 
     key = hands[lane].key_at(in_hand[lane])

@@ -111,10 +111,6 @@ fn divide_by_integers<n>(
 
   var quotients = [u64(0); n], choices = [Word(0); n]
   for k in 0..n {
-    invariant every j in 0..k {
-      Popped { head: quotients[j], choice: choices[j] }.is_exact(heads[j], tops[j], ranges[j])
-    }
-
     popped = divide_one(heads[k], tops[k], ranges[k])
     (quotients[k], choices[k]) = (popped.head, popped.choice)
   }

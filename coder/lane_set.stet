@@ -94,17 +94,5 @@ pub proof fn total_falls(before: [Int], after: [Int], lane: Int) {
   claim 0 <= after.sum() < before.sum()
 
   last = after.size - 1
-  total_never_rises(before[..last], after[..last])
   if lane < last { total_falls(before[..last], after[..last], lane) }
-}
-
-proof fn total_never_rises(before: [Int], after: [Int]) {
-  require before.size == after.size, every k in 0..after.size { 0 <= after[k] <= before[k] }
-  decreases after.size
-
-  claim 0 <= after.sum() <= before.sum()
-
-  if after.size > 0 {
-    total_never_rises(before[..after.size - 1], after[..after.size - 1])
-  }
 }

@@ -76,9 +76,6 @@ pub fn Lanes.put(edit self, lane: Lane, take stack: Stack) {
   claim @state(lane) == stack.state() and @differs_only_in(lane, old self)
   claim never panics
 
-  spec before = self
-
-  spec all_words = stack.words
   var source = stack
   var (head, words) = source.take_parts()
   shown = words.last_items(@trend.starting_depth)
@@ -86,11 +83,6 @@ pub fn Lanes.put(edit self, lane: Lane, take stack: Stack) {
   (@heads[lane], @tops[lane], @depths[lane]) = (head, shown.last() else 0, u32(shown.size))
   words.truncate(words.size - shown.size)
   @deeper[lane] = words
-  prove @parts(lane).first_words(@depths[lane]) == all_words
-  proof {
-    others_are_kept(before, self, lane)
-    unfold @parts(lane).state()
-  }
 
   // These will be wanted next.
   below = @deeper[lane].last_items(window_size)
@@ -102,15 +94,10 @@ pub fn Lanes.remove(edit self, lane: Lane) -> Stack {
   claim result.state() == (old self).state(lane) and @differs_only_in(lane, old self)
   claim never panics
 
-  spec before = self
   var words = @deeper[lane].take()
   words.extend(@windows[lane * window_size..][..replace(edit @depths[lane], 0)])
   if edit words.last() is some(top) { top = u32(@tops[lane]) }
   head = replace(edit @heads[lane], 0)
-  proof {
-    others_are_kept(before, self, lane)
-    unfold before.parts(lane).state()
-  }
 
   Stack.of_parts(head, words)
 }
@@ -127,10 +114,7 @@ pub inline fn Lanes.with_stack<T>(edit self, lane: Lane, work: fn(edit Stack) ->
 pub fn Lanes.put_dummy(edit self, lane: Lane) {
   claim @is_ready(lane) and @differs_only_in(lane, old self)
 
-  spec before = self
-
   (@heads[lane], @tops[lane], @depths[lane]) = (1 << 32, 0, window_size / 2)
-  proof others_are_kept(before, self, lane)
 }
 
 // The steps below may only be taken when this holds.
@@ -169,10 +153,7 @@ pub inline fn Lanes.pop_span(edit self, lane: Lane, span: Span) {
   @heads[lane] = pushed.head
   @tops[lane] = pushed.top(under)
   @depths[lane] = if pushed.spills { depth } else { depth - 1 }
-  proof {
-    a_span_is_popped(before.parts(lane), @parts(lane), span)
-    others_are_kept(before, self, lane)
-  }
+  proof { a_span_is_popped(before.parts(lane), @parts(lane), span) }
 }
 
 // What the decoder knows of the card that's on top of each stack.
@@ -337,7 +318,6 @@ pub inline fn Lanes.push_span(edit self, lane: Lane, span: Span) {
   @depths[lane] = if takes_word(head, span.size) { depth } else { depth + 1 }
   proof {
     a_span_is_pushed(before.parts(lane), @parts(lane), span, offset)
-    others_are_kept(before, self, lane)
   }
 }
 

@@ -94,18 +94,11 @@ pub simd fn pop(
     stack.push(run.start + which, i + 1)
 
     proof ranks.sorting_grows(work.cards, earlier, card)
-    proof {
-      unfold work.popped_to(popularity.spans, size)
-      unfold work.after_pop(popularity.spans)
-    }
 
     spec work = work.after_pop(popularity.spans)
   }
 
-  proof {
-    ranks.only_one_sorting(work.cards, cards)
-    unfold work.popped_to(popularity.spans, size)
-  }
+  proof { ranks.only_one_sorting(work.cards, cards) }
 
   numbers.sort_u32s(edit cards)
   cards
@@ -123,18 +116,9 @@ inline fn scan_for_run(earlier: [u32], card: u32) -> Run {
 
   // A collection's size fits 32 bits, so these never wrap. A guard would stop vectorization.
   var start = u32(0), copies = u32(1)
-  for i, other in earlier {
-    invariant start == earlier[..i].count(item => item < card)
-    invariant start + copies == 1 + earlier[..i].count(item => item < card + 1)
-    invariant copies >= 1
-
+  for other in earlier {
     start +%= if other < card { 1 } else { 0 }
     copies +%= if other == card { 1 } else { 0 }
-  }
-
-  proof {
-    unfold below(earlier, card)
-    unfold below(earlier, card + 1)
   }
 
   Run { start, copies }

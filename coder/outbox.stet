@@ -63,19 +63,9 @@ pub inline fn Outbox.add(
   claim never panics
   claim terminates
 
-  spec before = self
-  spec held = hand.first(size)
   hand.move_to(size, edit @keys[@used..][..max_hand_size])
   @labels.push(Label { position, start: @used, size })
   @used += size
-  prove every at in 0..@used {
-    @keys[at] == if at < before.used { before.keys[at] } else { held[at - before.used] }
-  }
-
-  proof {
-    unfold before.agrees_with(goal, cards_by_key)
-    unfold @agrees_with(goal, cards_by_key)
-  }
 }
 
 pub simd fn Outbox.deliver(
@@ -96,15 +86,10 @@ pub simd fn Outbox.deliver(
 
   simd512.enable()
   simd.enable_gathers()
-  proof unfold @agrees_with(goal, cards_by_key)
   for label in @labels { output.prefetch(label.position) }
   look_up(@keys[..@used], cards_by_key, edit @cards[..@used])
 
-  for i, label in @labels {
-    invariant every k in 0..i { output[@labels[k].position] == goal[@labels[k].position] }
-    invariant every at in 0..goal.size { (old output)[at] != goal[at] or output[at] == goal[at] }
-
-    prove @cards[label.start..label.start + label.size] == goal[label.position]
+  for label in @labels {
     output[label.position] = copy @cards[label.start..][..label.size]
   }
 
@@ -120,8 +105,6 @@ inline fn look_up(keys: [Key], cards_by_key: [u32], edit cards: [u32]) {
   claim never panics
 
   for row in 0..keys.size / 16 {
-    invariant every i in 0..16 * row { cards[i] == cards_by_key[keys[i]] }
-
     at = 16 * row
     var indexes = [u32(0); 16], found = [u32(0); 16]
     for k in 0..16 { indexes[k] = keys[at + k] }
@@ -130,12 +113,4 @@ inline fn look_up(keys: [Key], cards_by_key: [u32], edit cards: [u32]) {
   }
 
   for at in keys.size / 16 * 16..keys.size { cards[at] = cards_by_key[keys[at]] }
-}
-
-pub proof fn an_empty_outbox_agrees(outbox: Outbox, goal: [List<u32>], cards_by_key: [u32]) {
-  require outbox.is_empty()
-
-  claim outbox.agrees_with(goal, cards_by_key) and not outbox.is_full()
-
-  unfold outbox.agrees_with(goal, cards_by_key)
 }

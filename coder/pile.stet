@@ -25,10 +25,8 @@ pub fn Pile.new(sorted_cards: [u32]) -> Pile {
   claim never panics
   claim terminates
 
-  proof unfold is_ascending(sorted_cards)
   var kinds = copy sorted_cards
   kinds.dedup()
-  prove are_kinds_of(kinds, sorted_cards) by { unfold are_kinds_of(kinds, sorted_cards) }
 
   height = u64(max(kinds.size, 1) - 1).bit_width()
   leaves = 1 << height
@@ -36,22 +34,11 @@ pub fn Pile.new(sorted_cards: [u32]) -> Pile {
   var counts = List.filled(2 * leaves, u32(0))
   count_copies(edit counts[leaves..], kinds, sorted_cards)
 
-  spec counted = counts
   for node in reverse 1..leaves {
-    invariant counts.size == 2 * leaves
-      and every k in leaves..2 * leaves { counts[k] == counted[k] }
     invariant every n in node..leaves { adds_up(counts, n, 0) }
     invariant counts[node..2 * node].sum() == sorted_cards.size
 
-    spec others = counts[node + 1..2 * node]
-    prove counts[node + 1..2 * node + 2] == others + [counts[2 * node]] + [counts[2 * node + 1]]
     counts[node] = counts[2 * node] + counts[2 * node + 1]
-    prove counts[node..2 * node] == [counts[node]] + others
-  }
-
-  proof {
-    unfold is_tree(counts)
-    unfold has_leaves(counts, kinds, sorted_cards)
   }
 
   Pile { kinds, counts, cards: proof_only(sorted_cards) }
@@ -74,10 +61,8 @@ inline fn count_copies(edit counts: [u32], kinds: [u32], sorted_cards: [u32]) {
       0 <= kind < kinds.size and kinds[kind] == sorted_cards[i - 1]
     }
 
-    invariant every k in 0..counts.size { counts[k] == leaf_count(kinds, sorted_cards[..i], k) }
     invariant counts.sum() == i
 
-    proof next_kind(kinds, sorted_cards, i, kind)
     kind += Int(card != kinds[kind])
     proof one_more_copy(kinds, sorted_cards, i, kind)
     counts[kind] += 1
@@ -105,10 +90,7 @@ pub inline fn Pile.draw(edit self, position: Int) -> Draw {
   claim terminates
 
   spec before = @counts
-  proof {
-    unfold is_tree(before)
-    root_counts_all(before, @kinds, @cards)
-  }
+  proof { root_counts_all(before, @kinds, @cards) }
 
   leaves = @counts.size / 2
   var node = 1, which = position
@@ -137,7 +119,6 @@ pub inline fn Pile.draw(edit self, position: Int) -> Draw {
   copies = Int(@counts[node])
   @counts[node] -= 1
   proof {
-    unfold is_tree(@counts)
     one_copy_less(before, @counts, @kinds, @cards, node - leaves, position)
   }
 

@@ -75,7 +75,6 @@ inline fn pop_into_hand(
   if stack.words.is_empty() { return [] }
   var reader = Reader.of(edit stack), count = 0
   spec var held: List<u32> = []
-  proof keys.no_keys(spans)
   while count < size {
     invariant held.size == count <= size and hand.holds(held) and are_keys(spans, held)
     invariant work_on(spans, held, reader.state()).popped_to(spans, size) == goal
@@ -90,10 +89,7 @@ inline fn pop_into_hand(
   }
 
   stack = reader.into_stack()
-  proof {
-    keys.card_of_each_key(spans, held)
-    keys.cards_ascend(spans, held)
-  }
+  proof { keys.cards_ascend(spans, held) }
 
   cards = hand.take_cards(count, catalog.cards)
   prove cards == cards_of(spans, held)
@@ -114,7 +110,6 @@ simd fn pop_into_tree(edit stack: Stack, catalog: Catalog, size: u32) -> List<u3
   if stack.words.is_empty() { return [] }
   var reader = Reader.of(edit stack), tree = KeyTree.new(catalog.cards.size), cards = List<u32>()
   cards.reserve_exact(size)
-  proof keys.no_keys(spans)
   while cards.size < size {
     invariant tree.keys.size == cards.size <= size and tree.room() >= spans.size
     invariant are_keys(spans, tree.keys) and is_sorting_of(cards_of(spans, tree.keys), cards)

@@ -10,10 +10,7 @@ pub inline fn count_below(row: Row, limit: u16) -> u16 {
   claim result == below(row, limit)
 
   mask = masks.bitmask_x32(k => row[k] < limit)
-  proof {
-    ones_count_items(mask, row, 0, limit, row_size)
-    ranks.below_all_or_none(row, 0)
-  }
+  proof { ones_count_items(mask, row, 0, limit, row_size) }
 
   u16(mask.count_ones())
 }
@@ -22,10 +19,7 @@ pub inline fn count_up_to(row: Row, limit: u16) -> u16 {
   claim result == below(row, limit + 1)
 
   mask = masks.bitmask_x32(k => row[k] <= limit)
-  proof {
-    ones_count_items(mask, row, 0, limit + 1, row_size)
-    ranks.below_all_or_none(row, 0)
-  }
+  proof { ones_count_items(mask, row, 0, limit + 1, row_size) }
 
   u16(mask.count_ones())
 }
@@ -56,11 +50,9 @@ proof fn ones_count_items(mask: u32, items: [u32], low: Int, high: Int, size: In
     one_more_bit(mask, last)
     prove items[..size] == items[..last] + [items[last]]
     ranks.below_pushed(items[..last], items[last], low)
-    ranks.below_pushed(items[..last], items[last], high)
   }
 
   prove first_bits(mask, row_size) == mask by bits
-  prove items[..row_size] == items
 }
 
 spec fn first_bits(mask: u32, count: Int) -> u32 {
@@ -73,7 +65,5 @@ proof fn one_more_bit(mask: u32, at: Int) {
   require 0 <= at < 32
 
   claim first_bits(mask, at + 1).count_ones()
-      == first_bits(mask, at).count_ones() + Int((u64(mask) >> at) & 1 == 1) by {
-    cases at
-  }
+    == first_bits(mask, at).count_ones() + Int((u64(mask) >> at) & 1 == 1)
 }

@@ -14,8 +14,6 @@ pub inline fn sort<n>(edit numbers: [u16; n], row_count: Size) {
   claim is_sorting_of(numbers[..size], (old numbers)[..size])
   claim every i in size..n { numbers[i] == (old numbers)[i] }
 
-  proof ranks.nothing_is_ascending()
-
   // Each new row is merged with the rows before it in turn, and keeps the higher half.
   for last in 0..row_count {
     invariant is_sorting_of(numbers[..last * row_size], (old numbers)[..last * row_size])
@@ -25,9 +23,7 @@ pub inline fn sort<n>(edit numbers: [u16; n], row_count: Size) {
     spec earlier = numbers[..end]
     incoming = load(numbers, end)
     var highest = sorted(incoming)
-    proof merging_starts(earlier, (old numbers)[..end], incoming, highest)
     for row in 0..last {
-      invariant is_merging(numbers[..row * row_size], highest, earlier, incoming)
       invariant every i in row * row_size..end { numbers[i] == earlier[i] }
       invariant every i in end..n { numbers[i] == (old numbers)[i] }
 
@@ -37,14 +33,11 @@ pub inline fn sort<n>(edit numbers: [u16; n], row_count: Size) {
       (low, high) = merged(next, highest)
       proof merging_goes_on(done, highest, earlier, incoming, next, low, high)
       store(edit numbers, at, low)
-      prove numbers[..at + row_size] == done + low
       highest = high
     }
 
     spec done = numbers[..end]
     store(edit numbers, end, highest)
-    prove numbers[..end + row_size] == done + highest
-    prove (old numbers)[..end + row_size] == (old numbers)[..end] + incoming
     proof merging_ends(done, highest, earlier, (old numbers)[..end], incoming)
   }
 }

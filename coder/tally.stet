@@ -52,7 +52,6 @@ pub inline fn Tally.add(edit self, card: u32) -> Run {
 
   spec earlier = @cards()
   if @nodes.is_empty() { @nodes.push(Node { card, count: 0 }) }
-  proof a_card_arrives(@nodes, card)
 
   var at: Size = 0, start = 0
 

@@ -22,9 +22,7 @@ pub fn count_cards(collections: [List<u32>]) -> Size {
   claim all_fit(collections) and result == card_count(collections)
 
   var total: Size = 0
-  for i, cards in collections {
-    invariant all_fit(collections[..i]) and total == card_count(collections[..i])
-
+  for cards in collections {
     total = Size.of(total + size_of(cards)) else too_many_cards()
   }
 
@@ -50,7 +48,6 @@ pub fn seal(fingerprint: u64, collection_count: Size, cards: Size, stack: Stack)
   leb128.put(edit body, u64(collection_count))
   leb128.put(edit body, u64(cards))
   stack.write(edit body)
-  prove body == body_with(fingerprint, collection_count, cards, stack.state())
   envelope.seal(tag, body)
 }
 
@@ -63,11 +60,6 @@ pub fn open(batch: [u8], fingerprint: u64, max_items: Size) -> (Header, Stack) f
 
   claim never panics
   claim terminates
-
-  proof {
-    unfold header_of(batch)
-    unfold state_of(batch)
-  }
 
   body = envelope.open(tag, batch)
   header = read_header(body) catch _ { fail :malformed }
@@ -82,7 +74,6 @@ pub fn unchecked_header(batch: [u8]) -> Header? {
   claim never panics
   claim terminates
 
-  proof unfold header_of(batch)
   read_header(envelope.unchecked_body(batch)) catch _ { none }
 }
 
@@ -201,11 +192,7 @@ proof fn a_body_reads_back(fingerprint: u64, count: Size, cards: Size, state: St
       == (fingerprint, count, cards)
     and State.read(body[header.size..]) == state
 
-  last = leb128.encoding(cards) + state.bytes()
-  prove body[8..] == leb128.encoding(count) + last
   leb128.reads_back(body[8..], u64(count))
-  prove body[8..][leb128.encoding(count).size..] == last
-  leb128.reads_back(last, u64(cards))
   prove body[8 + leb128.encoding(count).size + leb128.encoding(cards).size..] == state.bytes()
   stack.a_stack_reads_back(state)
 }
@@ -222,8 +209,6 @@ pub proof fn a_batch_reads_back(book: Codebook, collections: [List<u32>], max_it
   (count, cards, state) = (collections.size, card_count(collections), book.packed(collections))
   envelope.sealing_works(tag, body_with(book.fingerprint, count, cards, state))
   a_body_reads_back(book.fingerprint, count, cards, state)
-  unfold header_of(batch)
-  unfold state_of(batch)
   codebook.the_collections_come_back(book, collections)
 }
 
@@ -240,7 +225,6 @@ pub proof fn a_batch_names_its_model(book: Codebook, collections: [List<u32>]) {
     tag,
     body_with(book.fingerprint, collections.size, card_count(collections), state),
   )
-  unfold header_of(batch)
 }
 
 pub proof fn collections_join(book: Codebook, batches: [List<u8>], middle: Int, end: Int) {
@@ -250,26 +234,7 @@ pub proof fn collections_join(book: Codebook, batches: [List<u8>], middle: Int, 
   claim all_collections_in(book, batches[..end])
     == all_collections_in(book, batches[..middle]) + all_collections_in(book, batches[middle..end])
 
-  unfold all_collections_in(book, batches[middle..end])
-  if middle < end {
-    collections_join(book, batches, middle, end - 1)
-    unfold all_collections_in(book, batches[..end])
-  }
-}
-
-// Where the collections of some of the batches are among those of them all.
-pub proof fn part_of_all(book: Codebook, batches: [List<u8>], first: Int, end: Int) {
-  require 0 <= first <= end <= batches.size
-
-  spec from = total_count(batches[..first])
-  spec to = total_count(batches[..end])
-
-  claim from + total_count(batches[first..end]) == to <= total_count(batches)
-  claim all_collections_in(book, batches)[from..to] == all_collections_in(book, batches[first..end])
-
-  collections_join(book, batches, first, end)
-  collections_join(book, batches, end, batches.size)
-  prove batches[..batches.size] == batches
+  if middle < end { collections_join(book, batches, middle, end - 1) }
 }
 
 pub proof fn one_of_all(book: Codebook, batches: [List<u8>], at: Int) {
@@ -280,9 +245,6 @@ pub proof fn one_of_all(book: Codebook, batches: [List<u8>], at: Int) {
 
   claim from + stated_count(batches[at]) == to <= total_count(batches)
   claim all_collections_in(book, batches)[from..to] == collections_in(book, batches[at])
-
-  part_of_all(book, batches, at, at + 1)
-  unfold all_collections_in(book, batches[at..at + 1])
 }
 
 // The first batch of a share, if each has `size` of them.
@@ -292,16 +254,6 @@ pub spec fn share_start(batches: [List<u8>], size: Int, share: Int) -> Int {
   claim 0 <= result <= batches.size
 
   min(max(share * size, 0), batches.size)
-}
-
-pub proof fn share_is_a_slice(batches: [List<u8>], size: Int, share: Int) {
-  require size > 0, 0 <= share < batches.size.ceil_div(size)
-
-  claim share_start(batches, size, share) == share * size < batches.size
-  claim share_start(batches, size, share + 1) == min(share * size + size, batches.size)
-
-  unfold share_start(batches, size, share)
-  unfold share_start(batches, size, share + 1)
 }
 
 // The batches of a share are good, and `output` is their collections.
@@ -352,17 +304,10 @@ pub proof fn shares_join(
   claim all_are_accepted(book, done, max_items)
   claim total_count(done) <= all.size and all[..total_count(done)] == all_collections_in(book, done)
 
-  if count == 0 {
-    unfold share_start(batches, size, 0)
-  } else {
+  if count > 0 {
     shares_join(book, batches, max_items, size, all, count - 1)
     (first, end) = (share_start(batches, size, count - 1), share_start(batches, size, count))
-    (from, to) = (total_count(batches[..first]), total_count(done))
-    prove has_share(book, batches, max_items, size, all, count - 1)
-    unfold is_share(book, batches, max_items, size, all[from..to], count - 1)
     collections_join(book, batches, first, end)
-    prove done == batches[..first] + batches[first..end]
-      and all[..to] == all[..from] + all[from..to]
   }
 }
 
@@ -409,7 +354,6 @@ pub proof fn batches_read_back(
     part = chunk(collections, last, batch_size)
     batches_read_back(book, collections, batch_size, max_items, batches[..last])
     a_batch_reads_back(book, part, max_items)
-    prove last * batch_size < collections.size
     prove collections[..min(batches.size * batch_size, collections.size)]
       == collections[..last * batch_size] + part
   }

@@ -21,8 +21,6 @@ pub fn seal(tag: u32, body: [u8]) -> List<u8> {
   bytes.put_le32(tag)
   bytes.put_le64(u64(body.size))
   bytes.extend(body)
-  prove bytes == tag.le_bytes() + u64(body.size).le_bytes() + body
-  proof unfold sealed(tag, body)
   bytes.put_le32(crc.crc32c(0, bytes))
   bytes
 }
@@ -66,9 +64,6 @@ pub proof fn sealing_works(tag: u32, body: [u8]) {
   require body.size <= 1 << 56
 
   claim is_sealed(sealed(tag, body), tag) and body_of(sealed(tag, body)) == body
-
-  unfold sealed(tag, body)
-  prove sealed(tag, body)[..body.size + 12] == tag.le_bytes() + u64(body.size).le_bytes() + body
 }
 
 pub spec fn is_sealed(bytes: [u8], tag: u32) -> Bool {

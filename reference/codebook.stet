@@ -85,18 +85,11 @@ pub proof fn the_collections_come_back(book: Codebook, collections: [List<u32>])
   claim book.unpacked(book.packed(collections), collections.size) == each_sorted(collections)
   claim book.holds(book.packed(collections), collections.size, card_count(collections))
 
-  state = book.packed(collections)
-  unfold book.packed(collections)
-  unfold book.unpacked(state, collections.size)
-  unfold book.holds(state, collections.size, card_count(collections))
   if collections.first() is some(cards) {
     work = Work { cards: numbers.sorted_copy(cards), state: book.packed(collections[1..]) }
     the_collections_come_back(book, collections[1..])
     symbols.a_symbol_comes_back(book.sizes, work.all_pushed(book.cards), u32(cards.size))
-    ranks.sorted_copy_is_the_sorting(cards)
     collection.the_cards_come_back(book.cards, work, cards.size)
-    unfold work.popped_to(book.cards, cards.size)
-    prove book.top(state) == work
   }
 }
 
@@ -111,8 +104,6 @@ pub proof fn shuffles_pack_alike(book: Codebook, a: [List<u32>], b: [List<u32>])
 
   claim book.packed(a) == book.packed(b) and card_count(a) == card_count(b)
 
-  unfold book.packed(a)
-  unfold book.packed(b)
   if a.size > 0 {
     shuffles_pack_alike(book, a[1..], b[1..])
     permutation_sorted(numbers.sorted_copy(a[0]), numbers.sorted_copy(b[0]), (x, y) => x < y)
@@ -134,12 +125,4 @@ pub proof fn chunks_of_a_share(collections: [List<u32>], batch_size: Int, first:
   claim every i in 0..count {
     chunk(share, i, batch_size) == chunk(collections, first + i, batch_size)
   }
-
-  prove (first + count - 1) * batch_size < collections.size
-}
-
-pub proof fn chunks_of_shuffles(a: [List<u32>], b: [List<u32>], index: Int, batch_size: Int) {
-  require are_shuffles(a, b)
-
-  claim are_shuffles(chunk(a, index, batch_size), chunk(b, index, batch_size))
 }

@@ -69,13 +69,13 @@ proof fn a_card_comes_back(spans: [Span], work: Work) {
   position = work.state.choice(count)
   card = cards[position]
   (which, copies) = (position - below(cards, card), copies_of(cards, card))
-  unfold work.after_push(spans)
-  unfold work.after_push(spans).after_pop(spans)
+
+  // The cards that are left give the same run of copies, and the card goes back where it was.
   ranks.run_at(cards, position)
-  ranks.below_without(cards, position, card)
   ranks.below_without(cards, position, card + 1)
   ranks.inserting_undoes_removing(cards, position)
-  ranks.removing_keeps_order(cards, position)
+
+  // The decoder undoes the encoder's three moves, from the last to the first.
   symbols.a_symbol_comes_back(spans, work.state.popped(count).pushed(which, copies), card)
   pop_undoes_push(work.state.popped(count), which, copies)
   push_undoes_pop(work.state, count)
@@ -89,10 +89,8 @@ pub proof fn the_cards_come_back(spans: [Span], work: Work, size: Int) {
   claim Work { cards: [], state: work.all_pushed(spans) }.popped_to(spans, size)
     == work.popped_to(spans, size)
 
-  unfold work.all_pushed(spans)
   if work.cards.size > 0 {
     a_card_comes_back(spans, work)
     the_cards_come_back(spans, work.after_push(spans), size)
-    unfold work.after_push(spans).popped_to(spans, size)
   }
 }

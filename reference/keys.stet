@@ -27,22 +27,12 @@ pub spec fn work_on(spans: [Span], keys: [u32], state: State) -> Work {
   Work { cards: cards_of(spans, keys), state }
 }
 
-pub proof fn no_keys(spans: [Span]) {
-  claim are_keys(spans, []) and is_sorting_of(cards_of(spans, []), [])
-
-  ranks.nothing_is_ascending()
-  unfold are_keys(spans, [])
-}
-
 pub proof fn card_of_each_key(spans: [Span], keys: [u32]) {
   require are_keys(spans, keys)
 
   claim every i in 0..keys.size {
     keys[i] < spans.size and cards_of(spans, keys)[i] == spans[keys[i]].symbol
   }
-
-  unfold are_keys(spans, keys)
-  unfold cards_of(spans, keys)
 }
 
 pub proof fn cards_ascend(spans: [Span], keys: [u32]) {
@@ -51,10 +41,6 @@ pub proof fn cards_ascend(spans: [Span], keys: [u32]) {
   claim is_ascending(cards_of(spans, keys))
   claim numbers.sorted_copy(cards_of(spans, keys)) == cards_of(spans, keys)
 
-  symbols.spans_are_in_order(spans)
-  card_of_each_key(spans, keys)
-  unfold is_ascending(keys)
-  ranks.neighbors_suffice(cards_of(spans, keys))
   ranks.ascending_is_sorted(cards_of(spans, keys))
 }
 
@@ -67,9 +53,7 @@ proof fn keys_rank_as_cards(spans: [Span], keys: [u32], key: u32) {
   symbols.spans_are_in_order(spans)
   card_of_each_key(spans, keys)
   ranks.lower_items_are_first(keys, key)
-  ranks.lower_items_are_first(keys, key + 1)
   ranks.below_is(cards_of(spans, keys), spans[key].symbol, below(keys, key))
-  ranks.below_is(cards_of(spans, keys), spans[key].symbol + 1, below(keys, key + 1))
 }
 
 pub proof fn one_more_key(spans: [Span], keys: [u32], key: u32) {
@@ -80,11 +64,6 @@ pub proof fn one_more_key(spans: [Span], keys: [u32], key: u32) {
 
   keys_rank_as_cards(spans, keys, key)
   ranks.inserting_keeps_order(keys, key)
-  card_of_each_key(spans, keys)
-  unfold inserted(keys, key)
-  prove are_keys(spans, inserted(keys, key)) by { unfold are_keys(spans, inserted(keys, key)) }
-  card_of_each_key(spans, inserted(keys, key))
-  unfold inserted(cards_of(spans, keys), spans[key].symbol)
 }
 
 // The stack after the decoder's step, if the card on top has this span and this key.
@@ -106,9 +85,6 @@ pub proof fn pop_by_key(spans: [Span], keys: [u32], state: State, key: u32, size
   symbols.known_top(spans, state, key)
   keys_rank_as_cards(spans, keys, key)
   one_more_key(spans, keys, key)
-  ranks.below_grows(keys, key, key + 1)
-  unfold work_on(spans, keys, state).after_pop(spans)
-  unfold work_on(spans, keys, state).popped_to(spans, size)
 }
 
 // `state` is the stack from before the position was popped.
@@ -125,20 +101,13 @@ pub proof fn push_by_key(spans: [Span], keys: [u32], state: State) {
   claim below(keys, key) <= position < below(keys, key + 1)
   claim next.all_pushed(spans) == work_on(spans, keys, state).all_pushed(spans)
 
-  card_of_each_key(spans, keys)
   ranks.run_at(keys, position)
-  ranks.removing_keeps_order(keys, position)
-  prove are_keys(spans, keys.without(position)) by {
-    unfold are_keys(spans, keys.without(position))
-  }
 
-  card_of_each_key(spans, keys.without(position))
   prove cards_of(spans, keys.without(position)) == cards_of(spans, keys).without(position)
   keys_rank_as_cards(spans, keys, key)
   symbols.known_span(spans, key)
   unfold symbols.with_symbol(spans, under, spans[key].symbol)
   unfold work_on(spans, keys, state).after_push(spans)
-  unfold work_on(spans, keys, state).all_pushed(spans)
 }
 
 // Sorting the keys of some cards is a way to sort the cards.
@@ -150,13 +119,10 @@ pub proof fn sorting_by_keys(spans: [Span], keys: [u32], cards: [u32]) {
   claim are_keys(spans, numbers.sorted_copy(keys))
   claim cards_of(spans, numbers.sorted_copy(keys)) == numbers.sorted_copy(cards)
 
-  if keys.size == 0 {
-    no_keys(spans)
-  } else {
+  if keys.size > 0 {
     last = keys.size - 1
     sorting_by_keys(spans, keys[..last], cards[..last])
     ranks.sorted_copy_by_inserting(keys)
-    ranks.sorted_copy_by_inserting(cards)
     one_more_key(spans, numbers.sorted_copy(keys[..last]), keys[last])
   }
 }

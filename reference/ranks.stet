@@ -40,67 +40,30 @@ pub spec fn is_sorting_of(ordered: [u32], items: [u32]) -> Bool {
     and every limit in 0..=1 << 32 { below(ordered, limit) == below(items, limit) }
 }
 
-pub proof fn nothing_is_ascending() {
-  claim is_ascending([]) and is_sorting_of([], [])
-
-  unfold is_ascending([])
-  unfold is_sorting_of([], [])
-}
-
 pub proof fn neighbors_suffice(items: [u32]) {
   require every i in 1..items.size { items[i - 1] <= items[i] }
 
   claim is_ascending(items)
-
-  unfold is_ascending(items)
 }
 
 pub proof fn below_grows(items: [u32], low: Int, high: Int) {
   require low <= high
 
   claim below(items, low) <= below(items, high)
-
-  unfold below(items, low)
-  unfold below(items, high)
-}
-
-pub proof fn below_all_or_none(items: [u32], limit: Int) {
-  claim (below(items, limit) == 0) == every item in items { item >= limit }
-  claim (below(items, limit) == items.size) == every item in items { item < limit }
-
-  unfold below(items, limit)
 }
 
 pub proof fn below_joined(a: [u32], b: [u32], limit: Int) {
   claim below(a + b, limit) == below(a, limit) + below(b, limit)
-
-  unfold below(a + b, limit)
-  unfold below(a, limit)
-  unfold below(b, limit)
 }
 
 pub proof fn below_pushed(items: [u32], item: u32, limit: Int) {
   claim below(items + [item], limit) == below(items, limit) + Int(item < limit)
-
-  unfold below(items + [item], limit)
-  unfold below(items, limit)
 }
 
 pub proof fn below_without(items: [u32], at: Int, limit: Int) {
   require 0 <= at < items.size
 
   claim below(items.without(at), limit) == below(items, limit) - Int(items[at] < limit)
-
-  unfold below(items.without(at), limit)
-  unfold below(items, limit)
-}
-
-pub proof fn below_inserted(items: [u32], item: u32, limit: Int) {
-  claim below(inserted(items, item), limit) == below(items, limit) + Int(item < limit)
-
-  unfold inserted(items, item)
-  prove inserted(items, item).without(below(items, item)) == items
-  below_without(inserted(items, item), below(items, item), limit)
 }
 
 // If the items below a limit are the first `count`, then that's how many there are.
@@ -110,11 +73,7 @@ pub proof fn below_is(items: [u32], limit: Int, count: Int) {
 
   claim below(items, limit) == count
 
-  prove items == items[..count] + items[count..]
-
   below_joined(items[..count], items[count..], limit)
-  below_all_or_none(items[..count], limit)
-  below_all_or_none(items[count..], limit)
 }
 
 // In an ascending list, the items below a limit come first.
@@ -122,9 +81,6 @@ pub proof fn lower_items_are_first(items: [u32], limit: Int) {
   require is_ascending(items)
 
   claim every i in 0..items.size { (items[i] < limit) == (i < below(items, limit)) }
-
-  unfold is_ascending(items)
-  below_is(items, limit, items.find_where(item => item >= limit) else items.size)
 }
 
 // The item at a position is one of a run of copies that has that position in it.
@@ -150,20 +106,6 @@ pub proof fn inserting_keeps_order(items: [u32], item: u32) {
   require is_ascending(items)
 
   claim is_ascending(inserted(items, item))
-
-  lower_items_are_first(items, item)
-  unfold is_ascending(items)
-  unfold inserted(items, item)
-  neighbors_suffice(inserted(items, item))
-}
-
-pub proof fn removing_keeps_order(items: [u32], at: Int) {
-  require is_ascending(items), 0 <= at < items.size
-
-  claim is_ascending(items.without(at))
-
-  unfold is_ascending(items)
-  neighbors_suffice(items.without(at))
 }
 
 // There's only one ascending order.
@@ -173,10 +115,7 @@ pub proof fn same_ranks_same_list(a: [u32], b: [u32]) {
 
   claim a == b
 
-  prove every i in 0..a.size { a[i] == b[i] } by {
-    run_at(a, i)
-    item_in_run(b, i, a[i])
-  }
+  prove every i in 0..a.size { a[i] == b[i] } by { run_at(a, i) }
 }
 
 pub proof fn inserting_undoes_removing(items: [u32], at: Int) {
@@ -184,15 +123,7 @@ pub proof fn inserting_undoes_removing(items: [u32], at: Int) {
 
   claim inserted(items.without(at), items[at]) == items
 
-  again = inserted(items.without(at), items[at])
-  removing_keeps_order(items, at)
   inserting_keeps_order(items.without(at), items[at])
-  prove every limit in 0..=1 << 32 { below(again, limit) == below(items, limit) } by {
-    below_without(items, at, limit)
-    below_inserted(items.without(at), items[at], limit)
-  }
-
-  same_ranks_same_list(again, items)
 }
 
 pub proof fn sorting_grows(ordered: [u32], items: [u32], item: u32) {
@@ -200,16 +131,7 @@ pub proof fn sorting_grows(ordered: [u32], items: [u32], item: u32) {
 
   claim is_sorting_of(inserted(ordered, item), items + [item])
 
-  unfold is_sorting_of(ordered, items)
   inserting_keeps_order(ordered, item)
-  prove every limit in 0..=1 << 32 {
-    below(inserted(ordered, item), limit) == below(items + [item], limit)
-  } by {
-    below_inserted(ordered, item, limit)
-    below_pushed(items, item, limit)
-  }
-
-  unfold is_sorting_of(inserted(ordered, item), items + [item])
 }
 
 pub proof fn same_run(ordered: [u32], items: [u32], item: u32) {
@@ -217,9 +139,6 @@ pub proof fn same_run(ordered: [u32], items: [u32], item: u32) {
 
   claim below(ordered, item) == below(items, item)
   claim copies_of(ordered, item) == copies_of(items, item) >= 0
-
-  unfold is_sorting_of(ordered, items)
-  below_grows(items, item, item + 1)
 }
 
 pub proof fn sorted_copy_is_the_sorting(items: [u32]) {
@@ -227,14 +146,7 @@ pub proof fn sorted_copy_is_the_sorting(items: [u32]) {
   claim is_ascending(numbers.sorted_copy(items))
 
   ordered = numbers.sorted_copy(items)
-  neighbors_suffice(ordered)
   prove is_permutation(ordered, items)
-  prove every limit in 0..=1 << 32 { below(ordered, limit) == below(items, limit) } by {
-    unfold below(ordered, limit)
-    unfold below(items, limit)
-  }
-
-  unfold is_sorting_of(ordered, items)
 }
 
 pub proof fn only_one_sorting(ordered: [u32], items: [u32]) {
@@ -243,8 +155,6 @@ pub proof fn only_one_sorting(ordered: [u32], items: [u32]) {
   claim ordered == numbers.sorted_copy(items)
 
   sorted_copy_is_the_sorting(items)
-  unfold is_sorting_of(ordered, items)
-  unfold is_sorting_of(numbers.sorted_copy(items), items)
   same_ranks_same_list(ordered, numbers.sorted_copy(items))
 }
 
@@ -253,7 +163,6 @@ pub proof fn ascending_is_sorted(items: [u32]) {
 
   claim is_sorting_of(items, items) and numbers.sorted_copy(items) == items
 
-  unfold is_sorting_of(items, items)
   only_one_sorting(items, items)
 }
 
@@ -264,7 +173,6 @@ pub proof fn sorted_copy_by_inserting(items: [u32]) {
 
   claim numbers.sorted_copy(items) == inserted(numbers.sorted_copy(items[..last]), items[last])
 
-  prove items == items[..last] + [items[last]]
   sorted_copy_is_the_sorting(items[..last])
   sorting_grows(numbers.sorted_copy(items[..last]), items[..last], items[last])
   only_one_sorting(inserted(numbers.sorted_copy(items[..last]), items[last]), items)

@@ -61,11 +61,6 @@ pub proof fn pop_is(state: State, range: Int, quotient: Int, remainder: Int) {
   claim state.choice(range) == remainder and state.popped(range).head == quotient
   claim state.popped(range).words
     == if state.needs_word(range) { state.words[..state.words.size - 1] } else { state.words }
-
-  prove state.dividend(range) / range == quotient
-
-  unfold state.choice(range)
-  unfold state.popped(range)
 }
 
 // The largest range needs no arithmetic.
@@ -77,9 +72,6 @@ pub proof fn pop_of_word(state: State) {
     state.choice(word_count) == state.head % word_count
       and state.popped(word_count) == State.of(state.head / word_count, [])
   }
-
-  unfold state.choice(word_count)
-  unfold state.popped(word_count)
 }
 
 // What was pushed is what's popped, and the stack is then as it was.
@@ -89,14 +81,8 @@ pub proof fn pop_undoes_push(state: State, choice: Int, range: Int) {
   claim state.pushed(choice, range).choice(range) == choice
   claim state.pushed(choice, range).popped(range) == state
 
-  after = state.pushed(choice, range)
-  wide = state.head * range + choice
-  unfold state.pushed(choice, range)
-  prove wide < range * (1 << 64)
-  prove if state.words.size > 0 { wide >= range * word_count }
-  prove after.needs_word(range) == (wide >= 1 << 64)
-  prove after.dividend(range) == wide
-  pop_is(after, range, state.head, choice)
+  // The pop takes a word just when the push gave one up, so it divides the number that was made.
+  prove state.pushed(choice, range).dividend(range) == state.head * range + choice
 }
 
 // Borrowed bits can always be returned, even to a stack that had too few to lend.
@@ -104,11 +90,6 @@ pub proof fn push_undoes_pop(state: State, range: Int) {
   require 1 <= range <= word_count
 
   claim state.popped(range).pushed(state.choice(range), range) == state
-
-  (rest, choice) = (state.popped(range), state.choice(range))
-  pop_is(state, range, state.dividend(range) / range, state.dividend(range) % range)
-  prove rest.head * range + choice == state.dividend(range)
-  unfold rest.pushed(choice, range)
 }
 
 // The head and then the words, from the bottom of the stack up, all little-endian.
@@ -143,15 +124,4 @@ pub spec fn State.read(bytes: [u8]) -> State? {
   }
 }
 
-pub proof fn a_stack_reads_back(state: State) {
-  claim State.read(state.bytes()) == state
-
-  bytes = state.bytes()
-  unfold state.bytes()
-  prove bytes.load_le64(0) == state.head
-  prove every at in 0..state.words.size { bytes.load_le32(8 + 4 * at) == state.words[at] } by {
-    prove every k in 0..4 { bytes[8 + 4 * at + k] == byte_of(state.words[at], k) }
-  }
-
-  unfold State.read(bytes)
-}
+pub proof fn a_stack_reads_back(state: State) { claim State.read(state.bytes()) == state }

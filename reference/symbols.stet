@@ -94,18 +94,12 @@ pub proof fn a_symbol_comes_back(spans: [Span], state: State, symbol: u32) {
 
   claim top_symbol(spans, with_symbol(spans, state, symbol)) == Top { symbol, rest: state }
 
-  after = with_symbol(spans, state, symbol)
-  unfold with_symbol(spans, state, symbol)
   spans_are_in_order(spans)
   if spans.find_where(span => span.symbol == symbol) is some(at) {
-    known_span(spans, at)
     a_slot_comes_back(state, spans[at].start, spans[at].size)
-    known_top(spans, after, at)
   } else {
-    unfold span_of(spans, symbol)
     start = escape_start(spans)
     a_slot_comes_back(with_spelling(state, symbol), start, word_count - start)
-    unknown_top(spans, after)
     a_spelling_comes_back(state, symbol)
   }
 }
@@ -115,31 +109,17 @@ proof fn a_slot_comes_back(state: State, start: Int, size: Int) {
 
   claim with_slot(state, start, size).choice(word_count) == start + state.choice(size)
   claim without_slot(with_slot(state, start, size), start, size) == state
-
-  pop_undoes_push(state.popped(size), start + state.choice(size), word_count)
-  push_undoes_pop(state, size)
 }
 
 proof fn a_spelling_comes_back(state: State, symbol: u32) {
   claim top_spelling(with_spelling(state, symbol)) == Top { symbol, rest: state }
 
   width = u64(symbol).bit_width()
-  unfold with_spelling(state, symbol)
-  unfold top_spelling(with_spelling(state, symbol))
-  if width == 0 {
-    pop_undoes_push(state, 0, width_count)
-  } else {
+  if width > 0 {
     highest_bit = 1 << (width - 1)
-    prove width <= 32 and highest_bit <= symbol < 2 * highest_bit
     pop_undoes_push(state, symbol - highest_bit, highest_bit)
     pop_undoes_push(state.pushed(symbol - highest_bit, highest_bit), width, width_count)
   }
-}
-
-pub proof fn no_spans_are_valid() {
-  claim is_valid([])
-
-  unfold is_valid([])
 }
 
 pub proof fn one_more_span(spans: [Span], span: Span) {
@@ -148,19 +128,6 @@ pub proof fn one_more_span(spans: [Span], span: Span) {
   require spans.size == 0 or spans[spans.size - 1].symbol < span.symbol
 
   claim is_valid(spans + [span])
-
-  unfold is_valid(spans)
-  unfold is_valid(spans + [span])
-}
-
-// What starts where a span ends.
-pub proof fn next_span(spans: [Span], at: Int) {
-  require is_valid(spans), 0 <= at < spans.size
-
-  claim spans[at].start + spans[at].size
-    == if at + 1 < spans.size { spans[at + 1].start } else { escape_start(spans) }
-
-  unfold is_valid(spans)
 }
 
 pub proof fn spans_are_in_order(spans: [Span]) {
@@ -178,10 +145,8 @@ pub proof fn spans_are_in_order(spans: [Span]) {
     }
   }
 
-  unfold is_valid(spans)
   if spans.size > 0 {
     earlier = spans[..spans.size - 1]
-    prove is_valid(earlier) by { unfold is_valid(earlier) }
     spans_are_in_order(earlier)
   }
 }
@@ -191,18 +156,6 @@ pub proof fn known_span(spans: [Span], at: Int) {
 
   claim span_of(spans, spans[at].symbol) == spans[at]
   claim spans[at].size > 0 and spans[at].start + spans[at].size < word_count
-
-  spans_are_in_order(spans)
-  unfold span_of(spans, spans[at].symbol)
-}
-
-pub proof fn a_span_fits(spans: [Span], symbol: u32) {
-  require is_valid(spans)
-
-  claim span_of(spans, symbol).start + span_of(spans, symbol).size < word_count
-
-  spans_are_in_order(spans)
-  unfold span_of(spans, symbol)
 }
 
 pub proof fn known_top(spans: [Span], state: State, at: Int) {
@@ -212,7 +165,6 @@ pub proof fn known_top(spans: [Span], state: State, at: Int) {
   claim top_symbol(spans, state).rest == without_slot(state, spans[at].start, spans[at].size)
 
   spans_are_in_order(spans)
-  unfold top_symbol(spans, state)
 }
 
 pub proof fn top_in_span(spans: [Span], state: State, span: Span) {
@@ -231,7 +183,6 @@ pub proof fn unknown_top(spans: [Span], state: State) {
     == top_spelling(without_slot(state, escape_start(spans), word_count - escape_start(spans)))
 
   spans_are_in_order(spans)
-  unfold top_symbol(spans, state)
 }
 
 // How the spans are saved: how many there are, and then for each one, how many symbols were skipped

@@ -47,10 +47,6 @@ proof fn a_new_entry(block: Int, key: Int, after: Int, bits: TableBits, spans: [
 
   claim 0 <= after >> (16 - bits) < 65_536
   claim is_entry(u32((key << 16) + (after >> (16 - bits))), block, bits, spans)
-
-  fraction = after >> (16 - bits)
-  prove 0 <= fraction < 65_536 and fraction << (16 - bits) <= after by { cases bits }
-  unfold is_entry(u32((key << 16) + fraction), block, bits, spans)
 }
 
 spec fn is_good_guess(guide: [u32], bits: TableBits, spans: [Span], slot: u32) -> Bool {
@@ -64,17 +60,4 @@ proof fn a_guess_is_never_late(guide: [u32], bits: TableBits, spans: [Span], slo
   require is_guide_to(guide, bits, spans)
 
   claim is_good_guess(guide, bits, spans, slot)
-
-  (block, position) = (Int(slot >> (32 - bits)), Int((slot <<% bits) >> 16))
-  prove block < 1 << bits and position < 65_536 by bits
-  prove (block << (32 - bits)) + (position << (16 - bits)) <= slot by bits
-  unfold is_guide_to(guide, bits, spans)
-  unfold is_entry(guide[block], block, bits, spans)
-  fraction = Int(guide[block] % 65_536)
-  prove block << (32 - bits) <= slot by { cases bits }
-  prove if fraction + position >= 65_536 {
-    (block + 1) << (32 - bits) <= slot + (fraction << (16 - bits))
-  } by {
-    cases bits
-  }
 }

@@ -29,16 +29,6 @@ proof fn index_is_right(by_symbol: Map<u32, Span>, spans: [Span]) {
   require every symbol, span in by_symbol { span.symbol == symbol and spans.has(span) }
 
   claim is_index_of(by_symbol, spans)
-
-  prove every symbol: u32 {
-    (by_symbol.get(symbol) else Span { symbol, start: 0, size: 0 })
-      == symbols.span_of(spans, symbol)
-  } by {
-    symbols.spans_are_in_order(spans)
-    unfold symbols.span_of(spans, symbol)
-  }
-
-  unfold is_index_of(by_symbol, spans)
 }
 
 // A slot's span is no earlier than its block's, and no later than the next block's.
@@ -53,11 +43,7 @@ proof fn guide_brackets(guide: [u32], block_bits: BlockBits, spans: [Span], slot
     and slot < spans[guide[block + 1]].start + spans[guide[block + 1]].size
   claim guide[block] <= guide[block + 1]
 
-  unfold is_guide_to(guide, block_bits, spans)
   symbols.spans_are_in_order(spans)
-  prove block < slot_count >> block_bits by { cases block_bits }
-  prove block << block_bits <= slot < (block + 1) << block_bits by { cases block_bits }
-  symbols.next_span(spans, guide[block + 1])
 }
 
 // Reading the saved spans from `first` has got as far as `at`, and has found those that are `done`.
@@ -68,12 +54,6 @@ spec fn is_partway(bytes: [u8], first: Int, at: Int, saved: [Span], done: [Span]
     and at + rest.size == first + symbols.saved(saved).size
 }
 
-proof fn both_appear(bytes: [u8], a: [u8], b: [u8], at: Int) {
-  require appears_at(bytes, a + b, at)
-
-  claim appears_at(bytes, a, at) and appears_at(bytes, b, at + a.size)
-}
-
 proof fn reading_starts(bytes: [u8], first: Int, saved: [Span]) {
   require is_valid(saved), appears_at(bytes, symbols.saved(saved), first)
 
@@ -81,7 +61,6 @@ proof fn reading_starts(bytes: [u8], first: Int, saved: [Span]) {
   claim is_partway(bytes, first, first + leb128.encoding(saved.size).size, saved, [])
 
   symbols.spans_are_in_order(saved)
-  both_appear(bytes, leb128.encoding(saved.size), symbols.saved_from(saved, 0), first)
 }
 
 proof fn reading_goes_on(bytes: [u8], first: Int, at: Int, saved: [Span], done: [Span]) {
@@ -95,18 +74,6 @@ proof fn reading_goes_on(bytes: [u8], first: Int, at: Int, saved: [Span], done: 
   claim appears_at(bytes, leb128.encoding(span.size), middle)
   claim span.start == escape_start(done) and span.size > 0 and span.start + span.size < slot_count
   claim is_partway(bytes, first, middle + leb128.encoding(span.size).size, saved, done + [span])
-
-  unfold is_valid(saved)
-  symbols.known_span(saved, done.size)
-  unfold symbols.saved_from(saved, done.size)
-  prove done == saved[..done.size]
-  both_appear(
-    bytes,
-    leb128.encoding(gap) + leb128.encoding(span.size),
-    symbols.saved_from(saved, done.size + 1),
-    at,
-  )
-  both_appear(bytes, leb128.encoding(gap), leb128.encoding(span.size), at)
 }
 
 // Shares that are rounded down never add up to more than there is.
@@ -119,9 +86,4 @@ proof fn shares_fit(weights: [Int], at: Int, given: Int, shared: Int, total: Int
   claim total > 0
   claim share >= 0 and given + share <= shared
   claim (given + share) * total <= weights[..at + 1].sum() * shared
-
-  prove 0 <= weights[..at + 1].sum() <= weights.sum()
-  prove weights[..at + 1].sum() == weights[..at].sum() + weights[at]
-  prove share * total <= weights[at] * shared
-  prove weights[..at + 1].sum() * shared <= total * shared
 }

@@ -50,27 +50,6 @@ pub spec fn Hand.is_removing(self, held: [u32], key: Key, row: Int) -> Bool {
   }
 }
 
-proof fn a_blank_hand_is_empty(hand: Hand) {
-  require every k in 0..max_hand_size { hand.keys[k] == no_key }
-
-  claim hand.holds([])
-
-  ranks.nothing_is_ascending()
-  unfold hand.holds([])
-}
-
-proof fn emptying_ends(before: Hand, after: Hand, size: Int) {
-  require 0 <= size <= max_hand_size
-  require every k in 0..max_hand_size {
-    after.keys[k] == no_key or (k >= size and after.keys[k] == before.keys[k])
-  }
-
-  claim if before.holds(before.first(size)) { after.holds([]) }
-
-  unfold before.holds(before.first(size))
-  if before.holds(before.first(size)) { a_blank_hand_is_empty(after) }
-}
-
 proof fn rank_in_a_row(held: [u32], row: [u32], index: Int, limit: Int) {
   require fits(held), index >= 0, limit <= no_key, row.size == row_size
   require every k in 0..row_size { row[k] == padded(held, index * row_size + k) }
@@ -81,24 +60,12 @@ proof fn rank_in_a_row(held: [u32], row: [u32], index: Int, limit: Int) {
   ranks.below_is(row, limit, in_rows(below(held, limit), index, index + 1))
 }
 
-pub proof fn adding_starts(hand: Hand, held: [u32], key: Key, row: Int) {
-  require hand.holds(held), key < no_key, held.size < min(row * row_size, max_hand_size)
-
-  claim hand.is_adding(held, key, row)
-
-  unfold hand.holds(held)
-  unfold hand.is_adding(held, key, row)
-}
-
 pub proof fn adding_ends(hand: Hand, held: [u32], key: Key) {
   require hand.is_adding(held, key, 0)
 
   claim hand.holds(inserted(held, key))
 
-  unfold hand.is_adding(held, key, 0)
   ranks.inserting_keeps_order(held, key)
-  prove fits(inserted(held, key)) by { unfold inserted(held, key) }
-  unfold hand.holds(inserted(held, key))
 }
 
 proof fn place_after_inserting(held: [u32], key: Key, at: Int) {
@@ -107,10 +74,6 @@ proof fn place_after_inserting(held: [u32], key: Key, at: Int) {
   claim padded(inserted(held, key), at)
     == min(padded(held, at), if at == 0 { key } else { max(padded(held, at - 1), key) })
   claim at == 0 or padded(held, at - 1) <= padded(held, at)
-
-  ranks.lower_items_are_first(held, key)
-  unfold is_ascending(held)
-  unfold inserted(held, key)
 }
 
 proof fn a_row_takes_a_key(
@@ -140,25 +103,12 @@ proof fn a_row_takes_a_key(
         and below(row, key + 1) == in_rows(below(held, key + 1), index, index + 1)
     }
   } by {
-    unfold before.is_adding(held, key, index + 1)
     rank_in_a_row(held, row, index, key)
     rank_in_a_row(held, row, index, key + 1)
     prove every k in at..at + row_size { after.keys[k] == padded(inserted(held, key), k) } by {
       place_after_inserting(held, key, k)
-      prove at == 0 or padded(held, at - 1) <= padded(held, k - 1) by { unfold is_ascending(held) }
     }
-
-    unfold after.is_adding(held, key, index)
   }
-}
-
-pub proof fn removing_starts(hand: Hand, held: [u32], position: Int) {
-  require hand.holds(held), 0 <= position < held.size
-
-  claim hand.is_removing(held, hand.keys[position], 0)
-
-  unfold hand.holds(held)
-  unfold hand.is_removing(held, hand.keys[position], 0)
 }
 
 pub proof fn removing_ends(hand: Hand, held: [u32], key: Key, row: Int, position: Int) {
@@ -166,15 +116,6 @@ pub proof fn removing_ends(hand: Hand, held: [u32], key: Key, row: Int, position
   require held[position] == key
 
   claim hand.holds(held.without(position))
-
-  unfold hand.is_removing(held, key, row)
-  ranks.removing_keeps_order(held, position)
-  prove every k in 0..max_hand_size { hand.keys[k] == padded(held.without(position), k) } by {
-    unfold is_ascending(held)
-    prove if k < position { held[k] <= held[k + 1] <= key }
-  }
-
-  unfold hand.holds(held.without(position))
 }
 
 proof fn a_row_loses_a_key(
@@ -207,17 +148,11 @@ proof fn a_row_loses_a_key(
         and below(row, key + 1) == in_rows(below(held, key + 1), index, index + 1)
     }
   } by {
-    unfold before.is_removing(held, key, index)
     rank_in_a_row(held, row, index, key)
     rank_in_a_row(held, row, index, key + 1)
-    place_after_inserting(held, key, at)
-    unfold after.is_removing(held, key, index + 1)
   }
 
-  claim if index == 0 and before.holds([]) { after.holds([]) } by {
-    unfold before.holds([])
-    a_blank_hand_is_empty(after)
-  }
+  claim if index == 0 and before.holds([]) { after.holds([]) }
 }
 
 proof fn dealing_ends(before: Hand, after: Hand, spans: [Span], cards: [u32]) {
@@ -233,12 +168,8 @@ proof fn dealing_ends(before: Hand, after: Hand, spans: [Span], cards: [u32]) {
 
   claim after.was_dealt(spans, numbers.sorted_copy(cards))
 
-  held = after.in_order(cards.size)
-  unfold before.holds([])
   keys.sorting_by_keys(spans, after.keys[..cards.size], cards)
   ranks.sorted_copy_is_the_sorting(after.keys[..cards.size])
-  keys.card_of_each_key(spans, held)
-  unfold after.has_unsorted(held)
 }
 
 // Sorting a hand that's in order changes nothing.
@@ -247,10 +178,7 @@ pub proof fn sorted_is_unsorted_too(hand: Hand, held: [u32]) {
 
   claim hand.has_unsorted(held) and hand.in_order(held.size) == held
 
-  unfold hand.holds(held)
-  prove widened(hand.keys[..held.size]) == held
   ranks.ascending_is_sorted(held)
-  unfold hand.has_unsorted(held)
 }
 
 proof fn sorting_ends(before: Hand, after: Hand, size: Int) {
@@ -266,19 +194,7 @@ proof fn sorting_ends(before: Hand, after: Hand, size: Int) {
   } by {
     unfold before.has_unsorted(held)
     padding = widened(before.keys[size..end])
-    ranks.neighbors_suffice(held + padding)
-    unfold ranks.is_sorting_of(after.keys[..end], before.keys[..end])
-    unfold ranks.is_sorting_of(held, before.keys[..size])
-    prove widened(before.keys[..end]) == widened(before.keys[..size]) + padding
-    prove every limit in 0..=1 << 32 {
-      below(after.keys[..end], limit) == below(held + padding, limit)
-    } by {
-      ranks.below_joined(held, padding, limit)
-      ranks.below_joined(before.keys[..size], padding, limit)
-    }
 
     ranks.same_ranks_same_list(after.keys[..end], held + padding)
-    prove every k in 0..end { after.keys[k] == (held + padding)[k] }
-    unfold after.holds(held)
   }
 }

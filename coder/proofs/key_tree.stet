@@ -70,37 +70,6 @@ proof fn nodes_above(tree: KeyTree, key: Key) {
   claim every k in 0..width {
     tree.middle[high][k] <= tree.keys.size and tree.bottom[mid][k] <= tree.keys.size
   }
-
-  ranks.below_all_or_none(tree.keys, 0)
-  ranks.below_grows(tree.keys, key, key + 1)
-  prove has_totals(tree.middle[high], tree.keys, width * width * high, width)
-  prove has_totals(tree.bottom[mid], tree.keys, width * mid, 1)
-}
-
-// Counting a key in or out of its nodes keeps all the totals right.
-proof fn totals_follow(
-  was: KeyTree,
-  root: [u16; root_width],
-  middle: [[u16; width]],
-  bottom: [[u16; width]],
-  keys: [u32],
-  key: Int,
-  change: Int,
-) {
-  require key >= 0, is_changed_by(was, root, middle, bottom, key, change)
-  require every limit in 0..=1 << 70 {
-    below(keys, limit) == below(was.keys, limit) + if key < limit { change } else { 0 }
-  }
-
-  claim is_root(root, keys) and is_middle(middle, keys) and is_bottom(bottom, keys)
-
-  prove every at in 0..middle.size { has_totals(middle[at], keys, width * width * at, width) } by {
-    prove has_totals(was.middle[at], was.keys, width * width * at, width)
-  }
-
-  prove every at in 0..bottom.size { has_totals(bottom[at], keys, width * at, 1) } by {
-    prove has_totals(was.bottom[at], was.keys, width * at, 1)
-  }
 }
 
 proof fn after_adding(
@@ -121,12 +90,7 @@ proof fn after_adding(
   ranks.inserting_keeps_order(was.keys, key)
   prove every limit in 0..=1 << 70 {
     below(keys, limit) == below(was.keys, limit) + Int(key < limit)
-  } by {
-    ranks.below_inserted(was.keys, key, limit)
   }
-
-  totals_follow(was, root, middle, bottom, keys, key, 1)
-  unfold inserted(was.keys, key)
 }
 
 proof fn after_drawing(
@@ -145,14 +109,9 @@ proof fn after_drawing(
   claim is_root(root, keys) and is_middle(middle, keys) and is_bottom(bottom, keys)
 
   key = was.keys[position]
-  ranks.removing_keeps_order(was.keys, position)
   prove every limit in 0..=1 << 70 {
     below(keys, limit) == below(was.keys, limit) - Int(key < limit)
-  } by {
-    ranks.below_without(was.keys, position, limit)
   }
-
-  totals_follow(was, root, middle, bottom, keys, key, -1)
 }
 
 // A node's totals never fall, and they pass `position` at this child.
@@ -190,21 +149,12 @@ proof fn path_to(tree: KeyTree, position: Int) {
     ranks.lower_items_are_first(tree.keys, limit)
   }
 
-  prove every k in 1..root_width { tree.root[k - 1] <= tree.root[k] } by {
-    ranks.below_grows(tree.keys, width * width * k, width * width * (k + 1))
-  }
+  prove every k in 1..root_width { tree.root[k - 1] <= tree.root[k] }
 
   prove has_totals(tree.middle[high], tree.keys, width * width * high, width)
-  prove every k in 1..width { tree.middle[high][k - 1] <= tree.middle[high][k] } by {
-    ranks.below_grows(tree.keys, width * (width * high + k), width * (width * high + k + 1))
-  }
+  prove every k in 1..width { tree.middle[high][k - 1] <= tree.middle[high][k] }
 
   prove has_totals(tree.bottom[mid], tree.keys, width * mid, 1)
-  prove every k in 1..width { tree.bottom[mid][k - 1] <= tree.bottom[mid][k] } by {
-    ranks.below_grows(tree.keys, width * mid + k, width * mid + k + 1)
-  }
 
   ranks.neighbors_suffice(tree.root)
-  ranks.neighbors_suffice(tree.middle[high])
-  ranks.neighbors_suffice(tree.bottom[mid])
 }

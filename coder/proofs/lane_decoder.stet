@@ -199,8 +199,6 @@ proof fn work_falls(before: Decoder, after: Decoder, moved: LaneSet) {
 
   lane_set.lowest_lane(moved)
   lane_set.total_falls(before.work_by_lane(), after.work_by_lane(), moved.trailing_zeros())
-  unfold before.work_left()
-  unfold after.work_left()
 }
 
 proof fn a_collection_starts(before: View, after: View, job: Job) {
@@ -212,12 +210,6 @@ proof fn a_collection_starts(before: View, after: View, job: Job) {
     after.cards_left == before.cards_left - whole.cards.size
 
   claim after.leads_to_goal(whole, job)
-
-  (book, next, end) = (job.tables.book(), before.progress.next, before.progress.end)
-  unfold book.unpacked(before.state, end - next)
-  unfold book.holds(before.state, end - next, before.cards_left)
-  prove job.goal[next..end][1..] == job.goal[next + 1..end]
-    and job.goal[next..end][0] == job.goal[next]
 }
 
 spec fn is_rank(held: [u32], key: Key, lower: Int, same: Int) -> Bool {

@@ -179,10 +179,7 @@ proof fn work_falls(before: Encoder, after: Encoder) {
 
   claim 0 <= after.work_left() < before.work_left()
 
-  lane_set.lowest_lane(before.busy)
   lane_set.total_falls(before.work_by_lane(), after.work_by_lane(), before.busy.trailing_zeros())
-  unfold before.work_left()
-  unfold after.work_left()
 }
 
 // `key` is at `position`, and has `lower` keys before its `copies`.
@@ -245,9 +242,6 @@ proof fn a_card_is_drawn(before: View, after: View, position: Int, spans: [Span]
 
   claim after.has_drawn_from(before, position, spans)
 
-  ranks.removing_keeps_order(before.held(), position)
-  keys.card_of_each_key(spans, before.held())
-  prove are_keys(spans, left) by { unfold are_keys(spans, left) }
   if not after.is_large { hand.sorted_is_unsorted_too(after.hand, left) }
 }
 
@@ -263,7 +257,6 @@ proof fn a_drawn_card_fits(before: Encoder, after: Encoder, lane: Lane, job: Job
   claim after.stacks.can_push(lane, after.chosen.which[lane], after.chosen.copies[lane])
 
   ranks.run_at(held, position)
-  symbols.known_span(job.spans(), held[position])
   lanes.a_smaller_push_fits(
     after.stacks,
     lane,

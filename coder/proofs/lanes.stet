@@ -65,42 +65,12 @@ pub proof fn a_smaller_push_fits(
   require lanes.can_push(lane, choice, range), smaller <= choice, narrower <= range
 
   claim lanes.can_push(lane, smaller, narrower)
-
-  prove lanes.heads[lane] * narrower <= lanes.heads[lane] * range
-
-  unfold spills(lanes.heads[lane], choice, range)
-  unfold spills(lanes.heads[lane], smaller, narrower)
 }
 
 pub proof fn the_top_is_the_slot(lanes: Lanes, lane: Lane) {
   require lanes.is_ready(lane)
 
   claim lanes.state(lane).choice(word_count) == lanes.tops[lane]
-
-  unfold lanes.parts(lane).state()
-  pop_of_word(lanes.state(lane))
-}
-
-proof fn others_are_kept(before: Lanes, after: Lanes, lane: Lane) {
-  require every other in 0..lane_count {
-    other == lane
-      or (after.heads[other] == before.heads[other]
-        and after.tops[other] == before.tops[other]
-        and after.depths[other] == before.depths[other]
-        and after.deeper[other] == before.deeper[other])
-  }
-
-  require every at in 0..lane_count * window_size {
-    at / window_size == lane or after.windows[at] == before.windows[at]
-  }
-
-  claim after.differs_only_in(lane, before)
-
-  prove every other in 0..lane_count {
-    other == lane or after.parts(other) == before.parts(other)
-  } by {
-    prove other == lane or after.parts(other).window == before.parts(other).window
-  }
 }
 
 proof fn push_by_parts(head: u64, words: [u32], range: Word, choice: Word) {
@@ -111,10 +81,6 @@ proof fn push_by_parts(head: u64, words: [u32], range: Word, choice: Word) {
   claim pushed.head >= word_count and pushed.spills == spills(head, choice, range)
   claim State.of(head, words).pushed(choice, range)
     == State.of(pushed.head, if pushed.spills { words + [u32(pushed.top(0))] } else { words })
-
-  prove head * range >= head
-  unfold spills(head, choice, range)
-  unfold State.of(head, words).pushed(choice, range)
 }
 
 proof fn pop_by_parts(head: u64, under: [u32], top: Word, range: Word, popped: Popped) {
@@ -126,10 +92,6 @@ proof fn pop_by_parts(head: u64, under: [u32], top: Word, range: Word, popped: P
   claim state.popped(range)
     == State.of(popped.head, if takes_word(head, range) { under } else { under + [u32(top)] })
   claim spills(popped.head, popped.choice, range) == takes_word(head, range)
-
-  prove takes_word(head, range) == state.needs_word(range)
-  pop_is(state, range, popped.head, popped.choice)
-  unfold spills(popped.head, popped.choice, range)
 }
 
 // Once its top word is gone, a stack ends with the two that the window has under it.
@@ -143,9 +105,6 @@ proof fn without_the_top(parts: Parts) {
   claim parts.state().popped(word_count) == State.of(parts.head, under)
   claim under == parts.first_words(parts.depth - 2) + [parts.word(1)]
   claim parts.first_words(parts.depth - 2) == parts.first_words(parts.depth - 3) + [parts.word(2)]
-
-  unfold parts.state()
-  pop_of_word(parts.state())
 }
 
 proof fn a_span_is_popped(before: Parts, after: Parts, span: Span) {
@@ -160,14 +119,12 @@ proof fn a_span_is_popped(before: Parts, after: Parts, span: Span) {
   claim after.head >= word_count
   claim after.state() == without_slot(before.state(), span.start, span.size)
 
-  without_the_top(before)
   push_by_parts(
     before.head,
     before.first_words(before.depth - 1),
     span.size,
     before.top - span.start,
   )
-  unfold after.state()
 }
 
 proof fn a_span_is_pushed(before: Parts, after: Parts, span: Span, offset: Popped) {
@@ -180,12 +137,7 @@ proof fn a_span_is_pushed(before: Parts, after: Parts, span: Span, offset: Poppe
   claim after.head >= word_count
   claim after.state() == with_slot(before.state(), span.start, span.size)
 
-  under = before.first_words(before.depth - 1)
   unfold before.state()
-  a_slot_is_pushed(before.head, under, before.top, span.start, span.size, offset)
-  prove after.first_words(before.depth - 1) == under
-  prove after.first_words(before.depth) == under + [u32(before.top)]
-  unfold after.state()
 }
 
 proof fn a_slot_is_pushed(
@@ -203,9 +155,6 @@ proof fn a_slot_is_pushed(
   claim offset.head >= word_count
   claim with_slot(State.of(head, under + [u32(top)]), start, size)
     == State.of(offset.head, kept + [u32(start + offset.choice)])
-
-  pop_by_parts(head, under, top, size, offset)
-  unfold State.of(offset.head, kept).pushed(start + offset.choice, word_count)
 }
 
 proof fn a_card_is_popped(before: Parts, after: Parts, found: Found, lane: Lane, which: Popped) {
@@ -227,19 +176,11 @@ proof fn a_card_is_popped(before: Parts, after: Parts, found: Found, lane: Lane,
   claim after.head >= word_count and after.state() == found.applied_to(before.state(), lane)
 
   without_the_top(before)
-  push_by_parts(
-    before.head,
-    before.first_words(before.depth - 1),
-    found.slot_counts[lane],
-    found.offsets[lane],
-  )
   under = before.first_words(before.depth - 2 + Int(card.spills))
   pop_by_parts(card.head, under, top, found.copies[lane], which)
   words = before.first_words(at) + [u32(covered)]
-  prove words == if takes { under } else { under + [u32(top)] }
   push_by_parts(which.head, words, found.counts[lane], found.lower[lane] + which.choice)
   prove after.first_words(at) == before.first_words(at) and after.first_words(at + 1) == words
-  unfold after.state()
 }
 
 spec fn is_after_position(before: Parts, after: Parts, count: Int, position: Int) -> Bool {
@@ -258,10 +199,6 @@ proof fn a_position_is_popped(before: Parts, after: Parts, count: Word, position
   require after.window == before.window, after.deeper == before.deeper
 
   claim is_after_position(before, after, count, position)
-
-  without_the_top(before)
-  pop_by_parts(before.head, before.first_words(before.depth - 1), before.top, count, popped)
-  unfold after.state()
 }
 
 proof fn a_card_is_pushed(before: Parts, after: Parts, chosen: Chosen, lane: Lane, offset: Popped) {
@@ -279,11 +216,8 @@ proof fn a_card_is_pushed(before: Parts, after: Parts, chosen: Chosen, lane: Lan
   claim after.head >= word_count and after.state() == chosen.applied_to(before.state(), lane)
 
   words = before.first_words(before.depth - 1) + [u32(before.top)]
-  unfold before.state()
-  push_by_parts(before.head, words, chosen.copies[lane], chosen.which[lane])
   under = before.first_words(at)
   prove under + [u32(top)] == if which.spills { words + [u32(top)] } else { words }
   a_slot_is_pushed(which.head, under, top, chosen.starts[lane], chosen.slot_counts[lane], offset)
   prove after.first_words(at) == under and after.first_words(at + 1) == under + [u32(top)]
-  unfold after.state()
 }

@@ -74,11 +74,7 @@ proof fn children_have_the_same_total(counts: [u32], level: Int, end: Int) {
 
   claim total(counts, level, end) == total(counts, 2 * level, 2 * end)
 
-  if level < end {
-    children_have_the_same_total(counts, level, end - 1)
-    prove adds_up(counts, end - 1, 0) by { unfold is_tree(counts) }
-    unfold total(counts, 2 * level, 2 * end) 2
-  }
+  if level < end { children_have_the_same_total(counts, level, end - 1) }
 }
 
 proof fn one_level_down(counts: [u32], level: Int, node: Int) {
@@ -88,9 +84,6 @@ proof fn one_level_down(counts: [u32], level: Int, node: Int) {
   claim doubles_to(2 * level, counts.size / 2) and adds_up(counts, node, 0)
   claim total(counts, 2 * level, 2 * node) == total(counts, level, node)
   claim total(counts, 2 * level, 2 * node + 1) == total(counts, level, node) + counts[2 * node]
-
-  children_have_the_same_total(counts, level, node)
-  unfold is_tree(counts)
 }
 
 proof fn level_counts_all(counts: [u32], level: Int) {
@@ -117,10 +110,7 @@ proof fn leaves_before(counts: [u32], kinds: [u32], cards: [u32], kind: Int) {
   claim total(counts, counts.size / 2, counts.size / 2 + kind)
     == below(cards, card_from(kinds, kind))
 
-  unfold has_leaves(counts, kinds, cards)
-  if kind == 0 {
-    ranks.below_all_or_none(cards, card_from(kinds, 0))
-  } else {
+  if kind > 0 {
     leaves_before(counts, kinds, cards, kind - 1)
     if kind <= kinds.size { no_cards_between(kinds, cards, kind) }
   }
@@ -130,13 +120,6 @@ proof fn no_cards_between(kinds: [u32], cards: [u32], kind: Int) {
   require lists_each_once(kinds, cards), 0 < kind <= kinds.size
 
   claim below(cards, kinds[kind - 1] + 1) == below(cards, card_from(kinds, kind))
-
-  prove every card in cards {
-    (card < kinds[kind - 1] + 1) == (card < card_from(kinds, kind))
-  }
-
-  unfold below(cards, kinds[kind - 1] + 1)
-  unfold below(cards, card_from(kinds, kind))
 }
 
 proof fn root_counts_all(counts: [u32], kinds: [u32], cards: [u32]) {
@@ -144,12 +127,8 @@ proof fn root_counts_all(counts: [u32], kinds: [u32], cards: [u32]) {
 
   claim counts[1] == cards.size
 
-  unfold is_tree(counts)
-  unfold has_leaves(counts, kinds, cards)
   level_counts_all(counts, 1)
-  unfold total(counts, 1, 2) 2
   leaves_before(counts, kinds, cards, counts.size / 2)
-  ranks.below_all_or_none(cards, 1 << 32)
 }
 
 proof fn leaf_has_the_card(counts: [u32], kinds: [u32], cards: [u32], kind: Int, position: Int) {
@@ -162,7 +141,6 @@ proof fn leaf_has_the_card(counts: [u32], kinds: [u32], cards: [u32], kind: Int,
   claim total(counts, leaves, leaves + kind) == below(cards, kinds[kind])
   claim counts[leaves + kind] == copies_of(cards, kinds[kind])
 
-  unfold has_leaves(counts, kinds, cards)
   leaves_before(counts, kinds, cards, kind)
   ranks.item_in_run(cards, position, kinds[kind])
 }
@@ -183,32 +161,6 @@ proof fn one_copy_less(
   require every k in 0..leaves { after[leaves + k] == before[leaves + k] - Int(k == kind) }
 
   claim has_leaves(after, kinds, cards.without(position)) and is_ascending(cards.without(position))
-
-  ranks.removing_keeps_order(cards, position)
-  unfold has_leaves(before, kinds, cards)
-  prove every k in 0..kinds.size {
-    copies_of(cards.without(position), kinds[k]) == copies_of(cards, kinds[k]) - Int(k == kind)
-  } by {
-    ranks.below_without(cards, position, kinds[k])
-    ranks.below_without(cards, position, kinds[k] + 1)
-  }
-
-  unfold has_leaves(after, kinds, cards.without(position))
-}
-
-// A card is of the same kind as the one before it, or else of the next.
-proof fn next_kind(kinds: [u32], cards: [u32], at: Int, kind: Int) {
-  require is_ascending(cards), are_kinds_of(kinds, cards), 0 <= at < cards.size
-  require if at == 0 { kind == 0 } else { 0 <= kind < kinds.size and kinds[kind] == cards[at - 1] }
-
-  claim kind < kinds.size
-  claim kinds[kind] == cards[at] or (kind + 1 < kinds.size and kinds[kind + 1] == cards[at])
-
-  unfold is_ascending(cards)
-  unfold are_kinds_of(kinds, cards)
-  prove kinds.has(cards[at])
-  prove cards.has(kinds[kind])
-  prove if kind + 1 < kinds.size { cards.has(kinds[kind + 1]) }
 }
 
 proof fn one_more_copy(kinds: [u32], cards: [u32], at: Int, kind: Int) {
@@ -217,10 +169,5 @@ proof fn one_more_copy(kinds: [u32], cards: [u32], at: Int, kind: Int) {
 
   claim every k in 0..kinds.size {
     copies_of(cards[..at + 1], kinds[k]) == copies_of(cards[..at], kinds[k]) + Int(k == kind)
-  } by {
-    unfold are_kinds_of(kinds, cards)
-    prove cards[..at + 1] == cards[..at] + [cards[at]]
-    ranks.below_pushed(cards[..at], cards[at], kinds[k])
-    ranks.below_pushed(cards[..at], cards[at], kinds[k] + 1)
   }
 }

@@ -31,8 +31,6 @@ spec fn first_bits_below(row: Row, limit: Int, size: Int) -> u32 {
 
 proof fn bits_below_means(row: Row, limit: Int) {
   claim every k in 0..32 { has_bit(bits_below(row, limit), k) == (row[k] < limit) }
-
-  unfold bits_below(row, limit)
 }
 
 proof fn same_bits(a: u32, b: u32) {
@@ -127,12 +125,7 @@ proof fn prefixes_mean_ascending(row: Row) {
 
   claim is_ascending(row)
 
-  prove every k in 1..row_size { row[k - 1] <= row[k] } by {
-    bits_below_means(row, row[k] + 1)
-    prefix_means(bits_below(row, row[k] + 1))
-  }
-
-  ranks.neighbors_suffice(row)
+  prove every k in 1..row_size { row[k - 1] <= row[k] } by { bits_below_means(row, row[k] + 1) }
 }
 
 proof fn bit_of_exchange(mask: u32, flip: Int, k: Int) {
@@ -176,9 +169,7 @@ proof fn pairs_keep_ranks(before: Row, after: Row, flip: Int, end: Int, limit: I
   claim below(partly_exchanged(before, after, flip, end), limit) == below(before, limit)
 
   now = partly_exchanged(before, after, flip, end)
-  if end == 0 {
-    prove now == before
-  } else {
+  if end > 0 {
     (at, partner) = (end - 1, (end - 1) ^ flip)
     earlier = partly_exchanged(before, after, flip, at)
     pairs_keep_ranks(before, after, flip, at, limit)
@@ -187,8 +178,6 @@ proof fn pairs_keep_ranks(before: Row, after: Row, flip: Int, end: Int, limit: I
       prove now == earlier
     } else {
       prove now == earlier.with_item_at(at, after[at]).with_item_at(partner, after[partner])
-      unfold below(now, limit)
-      unfold below(earlier, limit)
     }
   }
 }
@@ -212,7 +201,6 @@ proof fn an_exchange_acts_on_each_limit(before: Row, after: Row, flip: Int) {
     same_bits(bits_below(after, limit), exchanged_bits(mask, flip))
   }
 
-  prove partly_exchanged(before, after, flip, row_size) == after
   prove every limit in 0..=1 << 32 { below(after, limit) == below(before, limit) } by {
     pairs_keep_ranks(before, after, flip, row_size, limit)
   }
@@ -235,13 +223,6 @@ proof fn first_pairs_keep_ranks(a: Row, b: Row, low: Row, high: Row, size: Int, 
   if size > 0 {
     last = size - 1
     first_pairs_keep_ranks(a, b, low, high, last, limit)
-    ranks.below_without(low[..size], last, limit)
-    ranks.below_without(high[..size], last, limit)
-    ranks.below_without(a[..size], last, limit)
-    ranks.below_without(b[row_size - size..], 0, limit)
-    prove low[..size].without(last) == low[..last] and high[..size].without(last) == high[..last]
-    prove a[..size].without(last) == a[..last]
-      and b[row_size - size..].without(0) == b[row_size - last..]
   }
 }
 
@@ -250,9 +231,6 @@ proof fn the_halves_keep_their_ranks(a: Row, b: Row, low: Row, high: Row, lower:
 
   claim every limit in 0..=1 << 32 { below(lower + higher, limit) == below(a + b, limit) } by {
     first_pairs_keep_ranks(a, b, low, high, row_size, limit)
-    prove low[..row_size] == low and high[..row_size] == high and a[..row_size] == a and b[0..] == b
-    ranks.below_joined(lower, higher, limit)
-    ranks.below_joined(a, b, limit)
   }
 }
 
@@ -317,7 +295,6 @@ proof fn the_halves_ascend(a: Row, b: Row, low: Row, high: Row, lower: Row, high
 
   unfold is_ascending(lower)
   unfold is_ascending(higher)
-  ranks.neighbors_suffice(lower + higher)
 }
 
 // Partway through merging a row with the `earlier` numbers, `done` has taken the place of the first
@@ -333,15 +310,6 @@ spec fn is_merging(done: [u16], highest: [u16], earlier: [u16], incoming: [u16])
       below(done, limit) + below(highest, limit)
         == below(earlier[..done.size], limit) + below(incoming, limit)
     }
-}
-
-proof fn merging_starts(earlier: [u16], unsorted: [u16], incoming: Row, highest: Row) {
-  require is_sorting_of(earlier, unsorted), is_ascending(highest), has_same_ranks(highest, incoming)
-
-  claim is_merging([], highest, earlier, incoming)
-
-  unfold is_sorting_of(earlier, unsorted)
-  unfold is_merging([], highest, earlier, incoming)
 }
 
 proof fn merging_goes_on(
@@ -361,47 +329,32 @@ proof fn merging_goes_on(
   claim is_merging(done + low, high, earlier, incoming)
 
   unfold is_merging(done, highest, earlier, incoming)
-  prove every k in 1..row_size { next[k - 1] <= next[k] } by { unfold is_ascending(earlier) }
-  prove every k in 1..row_size { highest[k - 1] <= highest[k] } by {
-    prove (done + highest)[done.size + k - 1] <= (done + highest)[done.size + k]
-  }
 
-  ranks.neighbors_suffice(next)
   ranks.neighbors_suffice(highest)
   prove low[31] <= next[31] by {
-    ranks.below_joined(next, highest, next[31] + 1)
     ranks.lower_items_are_first(next, next[31] + 1)
     ranks.lower_items_are_first(low + high, next[31] + 1)
-    prove (low + high)[31] == low[31]
   }
 
   if done.size > 0 {
     last = done[done.size - 1]
-    prove last <= next[0] by { unfold is_ascending(earlier) }
-    prove (done + highest)[done.size - 1] <= (done + highest)[done.size]
+    prove last <= next[0]
     ranks.below_joined(next, highest, last)
     ranks.lower_items_are_first(next, last)
-    ranks.lower_items_are_first(highest, last)
     ranks.lower_items_are_first(low + high, last)
     prove last <= (low + high)[0]
   }
 
   prove every k in 1..done.size { (done + highest)[k - 1] <= (done + highest)[k] }
   prove every k in 1..2 * row_size { (low + high)[k - 1] <= (low + high)[k] }
-  prove done + low + high == done + (low + high)
   ranks.neighbors_suffice(done + (low + high))
-  prove earlier[..done.size + row_size] == earlier[..done.size] + next
   prove every limit in 0..=1 << 32 {
     below(done + low, limit) + below(high, limit)
       == below(earlier[..done.size] + next, limit) + below(incoming, limit)
   } by {
-    ranks.below_joined(done, low, limit)
     ranks.below_joined(low, high, limit)
     ranks.below_joined(next, highest, limit)
-    ranks.below_joined(earlier[..done.size], next, limit)
   }
-
-  unfold is_merging(done + low, high, earlier, incoming)
 }
 
 proof fn merging_ends(done: [u16], highest: Row, earlier: [u16], unsorted: [u16], incoming: Row) {
@@ -409,16 +362,4 @@ proof fn merging_ends(done: [u16], highest: Row, earlier: [u16], unsorted: [u16]
   require is_sorting_of(earlier, unsorted)
 
   claim is_sorting_of(done + highest, unsorted + incoming)
-
-  unfold is_merging(done, highest, earlier, incoming)
-  unfold is_sorting_of(earlier, unsorted)
-  prove earlier[..done.size] == earlier
-  prove every limit in 0..=1 << 32 {
-    below(done + highest, limit) == below(unsorted + incoming, limit)
-  } by {
-    ranks.below_joined(done, highest, limit)
-    ranks.below_joined(unsorted, incoming, limit)
-  }
-
-  unfold is_sorting_of(done + highest, unsorted + incoming)
 }

@@ -93,20 +93,13 @@ proof fn least_width(a: u32, b: u32, limit: Int) {
   claim agree(a, b, limit) == (width <= limit)
   claim width == 0 or side_of(a, width) != side_of(b, width)
 
-  prove width <= 32 by bits
   prove (u64(a) >> limit == u64(b) >> limit) == (width <= limit) by bits
-  prove u64(a) >> width == u64(b) >> width by bits
-  prove width == 0 or (a >> (width - 1)) & 1 != (b >> (width - 1)) & 1 by bits
 }
 
 proof fn agreement_widens(a: u32, b: u32, c: u32, narrow: Int, wide: Int) {
   require agree(a, b, narrow), agree(b, c, wide), narrow <= wide
 
   claim agree(a, c, wide)
-
-  unfold agree(a, b, narrow)
-  unfold agree(b, c, wide)
-  prove if u64(a) >> narrow == u64(b) >> narrow { u64(a) >> wide == u64(b) >> wide } by bits
 }
 
 // Two cards under a node are under the same child, or else its side decides their order.
@@ -119,9 +112,6 @@ proof fn sides(a: u32, b: u32, width: Width) {
   (same, bit_a, bit_b) =
     (u64(a) >> width == u64(b) >> width, (a >> (width - 1)) & 1, (b >> (width - 1)) & 1)
   prove (u64(a) >> (width - 1) == u64(b) >> (width - 1)) == (same and bit_a == bit_b) by bits
-  prove if same and bit_a < bit_b { a < b } by bits
-  unfold agree(a, b, width)
-  unfold agree(a, b, width - 1)
 }
 
 // How `card` compares with the cards under one child of a node that it belongs under.
@@ -139,15 +129,12 @@ proof fn card_meets_child(node: Node, child: Node, side: Int, card: u32) {
     below(child.cards, card) == child.count and below(child.cards, card + 1) == child.count
   }
 
-  prove agree(card, child.card, node.width)
-  sides(card, child.card, node.width)
   prove every other in child.cards {
     agree(other, card, node.width)
       and agree(card, other, node.width)
       and side_of(other, node.width) == side
   } by {
     agreement_widens(other, child.card, child.card, child.width, node.width - 1)
-    sides(other, child.card, node.width)
   }
 
   prove every other in child.cards {
@@ -156,24 +143,6 @@ proof fn card_meets_child(node: Node, child: Node, side: Int, card: u32) {
     sides(card, other, node.width)
     sides(other, card, node.width)
   }
-
-  ranks.below_all_or_none(child.cards, card)
-  ranks.below_all_or_none(child.cards, card + 1)
-}
-
-proof fn a_card_arrives(nodes: [Node], card: u32) {
-  require is_trie(nodes, none, 0) or identical(nodes, [Node { card, count: 0 }])
-
-  claim is_trie(nodes, 0, card) and nodes.size > 0 and agree(card, nodes[0].card, 32)
-
-  unfold is_trie(nodes, none, 0)
-  prove every at in 0..nodes.size { is_sound(nodes, at, 0, card) } by {
-    unfold is_sound(nodes, at, none, 0)
-    unfold is_sound(nodes, at, 0, card)
-  }
-
-  unfold is_trie(nodes, 0, card)
-  least_width(card, nodes[0].card, 32)
 }
 
 // What the node that a card has reached says about its rank.
@@ -203,19 +172,12 @@ proof fn ranks_under(nodes: [Node], at: Int, card: u32) {
       and copies_of(node.cards, card) == copies_of(nodes[next].cards, card)
   }
 
-  unfold is_trie(nodes, at, card)
   unfold is_sound(nodes, at, at, card)
-  if node.width == 0 {
-    prove every other in node.cards { other == card }
-    ranks.below_all_or_none(node.cards, card)
-    ranks.below_all_or_none(node.cards, card + 1)
-  } else {
+  if node.width > 0 {
     (left, right) = (nodes[node.children], nodes[node.children + 1])
     unfold is_sound(nodes, node.children, at, card)
-    unfold is_sound(nodes, node.children + 1, at, card)
     card_meets_child(node, left, 0, card)
     card_meets_child(node, right, 1, card)
-    unfold is_shared_out(node.cards, left.cards, right.cards, [])
   }
 }
 
@@ -223,16 +185,6 @@ proof fn shared_out_after_passing(all: [u32], left: [u32], right: [u32], card: u
   claim if is_shared_out(all, left, right, []) { is_shared_out(all + [card], left, right, [card]) }
   claim if is_shared_out(all, left, right, [card]) {
     is_shared_out(all, left + [card], right, []) and is_shared_out(all, left, right + [card], [])
-  }
-
-  prove every limit in 0..=1 << 32 {
-    below(all + [card], limit) == below(all, limit) + below([card], limit)
-      and below(left + [card], limit) == below(left, limit) + below([card], limit)
-      and below(right + [card], limit) == below(right, limit) + below([card], limit)
-  } by {
-    ranks.below_joined(all, [card], limit)
-    ranks.below_joined(left, [card], limit)
-    ranks.below_joined(right, [card], limit)
   }
 }
 
@@ -254,25 +206,18 @@ proof fn a_card_passes(before: [Node], after: [Node], at: Int, card: u32) {
   next: Int? = if node.width == 0 { none } else { node.children + side_of(card, node.width) }
   carried = if node.width == 0 { u32(0) } else { card }
   ranks_under(before, at, card)
-  unfold is_trie(before, at, card)
   prove no_child_is_shared(after)
   prove every i in 0..after.size { is_sound(after, i, next, carried) } by {
     unfold is_sound(before, at, at, card)
     unfold is_sound(before, i, at, card)
-    prove is_whole(after[i])
     if before[i].width > 0 {
       left = before[i].children
       shared_out_after_passing(before[i].cards, before[left].cards, before[left + 1].cards, card)
-      prove i == at or node.width == 0 or left != node.children
       prove has_children(after, after[i], next, carried) by {
         cases i == at, left == at, left + 1 == at
       }
     }
-
-    unfold is_sound(after, i, next, carried)
   }
-
-  unfold is_trie(after, next, carried)
 }
 
 proof fn a_split_keeps_the_trie(before: [Node], after: [Node], at: Int, card: u32, width: Width) {
@@ -283,33 +228,18 @@ proof fn a_split_keeps_the_trie(before: [Node], after: [Node], at: Int, card: u3
   claim is_trie(after, at, card)
 
   (moved, size) = (before[at], before.size)
-  unfold is_trie(before, at, card)
   unfold is_sound(before, at, at, card)
   least_width(card, moved.card, width)
-  prove every i in 0..size { before[i].width == 0 or before[i].children + 1 < size } by {
-    unfold is_sound(before, i, at, card)
-  }
+  prove every i in 0..size { before[i].width == 0 or before[i].children + 1 < size }
 
-  prove no_child_is_shared(after)
   prove is_sound(after, at, at, card) by {
     prove every other in moved.cards { agree(other, moved.card, width) } by {
       agreement_widens(other, moved.card, moved.card, moved.width, width)
     }
-
-    prove is_shared_out(moved.cards, moved.cards, [], [])
-      and is_shared_out(moved.cards, [], moved.cards, [])
-    unfold is_sound(after, at, at, card)
-  }
-
-  prove every i in size..size + 2 { is_sound(after, i, at, card) } by {
-    unfold is_sound(after, i, at, card)
   }
 
   prove every i in 0..size { i == at or is_sound(after, i, at, card) } by {
     unfold is_sound(before, i, at, card)
     if before[i].width > 0 { least_width(card, moved.card, before[i].width - 1) }
-    unfold is_sound(after, i, at, card)
   }
-
-  unfold is_trie(after, at, card)
 }
