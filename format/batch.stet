@@ -12,6 +12,8 @@ import ../reference/stack { State }
 import ./envelope
 import ./refusal { Refusal }
 
+part proofs/batch
+
 pub const tag = "CPB1".bytes.load_le32(0)
 
 // `size` is how many bytes the header takes.
@@ -87,7 +89,7 @@ fn read_header(body: [u8]) -> Header fails cursor.Error {
   Header { fingerprint, collection_count, card_count: cards, size: fields.position() }
 }
 
-// The rest of this file is only for the proofs.
+// The rest of this file defines the layout for the proofs.
 
 // The bytes that a model packs these collections into.
 pub spec fn bytes_for(book: Codebook, collections: [List<u32>]) -> [u8] {
@@ -181,180 +183,5 @@ spec fn header_in(body: [u8]) -> Header? {
     collection_count: Size(leb128.first(counts)),
     card_count: Size(leb128.first(cards)),
     size: 8 + leb128.end(counts, 0) + leb128.end(cards, 0),
-  }
-}
-
-proof fn a_body_reads_back(fingerprint: u64, count: Size, cards: Size, state: State) {
-  spec body = body_with(fingerprint, count, cards, state)
-
-  claim header_in(body) is some(header)
-    and (header.fingerprint, header.collection_count, header.card_count)
-      == (fingerprint, count, cards)
-    and State.read(body[header.size..]) == state
-
-  leb128.reads_back(body[8..], u64(count))
-  prove body[8 + leb128.encoding(count).size + leb128.encoding(cards).size..] == state.bytes()
-  stack.a_stack_reads_back(state)
-}
-
-pub proof fn a_batch_reads_back(book: Codebook, collections: [List<u32>], max_items: Size) {
-  spec batch = bytes_for(book, collections)
-
-  require book.is_valid(), all_fit(collections), batch.size <= 1 << 56
-  require collections.size + card_count(collections) <= max_items
-
-  claim is_accepted(book, batch, max_items)
-    and collections_in(book, batch) == each_sorted(collections)
-
-  (count, cards, state) = (collections.size, card_count(collections), book.packed(collections))
-  envelope.sealing_works(tag, body_with(book.fingerprint, count, cards, state))
-  a_body_reads_back(book.fingerprint, count, cards, state)
-  codebook.the_collections_come_back(book, collections)
-}
-
-pub proof fn a_batch_names_its_model(book: Codebook, collections: [List<u32>]) {
-  spec batch = bytes_for(book, collections)
-
-  require batch.size <= 1 << 56
-
-  claim envelope.is_sealed(batch, tag)
-  claim if header_of(batch) is some(header) { header.fingerprint == book.fingerprint }
-
-  state = book.packed(collections)
-  envelope.sealing_works(
-    tag,
-    body_with(book.fingerprint, collections.size, card_count(collections), state),
-  )
-}
-
-pub proof fn collections_join(book: Codebook, batches: [List<u8>], middle: Int, end: Int) {
-  require 0 <= middle <= end <= batches.size
-  decreases end
-
-  claim all_collections_in(book, batches[..end])
-    == all_collections_in(book, batches[..middle]) + all_collections_in(book, batches[middle..end])
-
-  if middle < end { collections_join(book, batches, middle, end - 1) }
-}
-
-pub proof fn one_of_all(book: Codebook, batches: [List<u8>], at: Int) {
-  require 0 <= at < batches.size
-
-  spec from = total_count(batches[..at])
-  spec to = total_count(batches[..at + 1])
-
-  claim from + stated_count(batches[at]) == to <= total_count(batches)
-  claim all_collections_in(book, batches)[from..to] == collections_in(book, batches[at])
-}
-
-// The first batch of a share, if each has `size` of them.
-pub spec fn share_start(batches: [List<u8>], size: Int, share: Int) -> Int {
-  opaque
-
-  claim 0 <= result <= batches.size
-
-  min(max(share * size, 0), batches.size)
-}
-
-// The batches of a share are good, and `output` is their collections.
-pub spec fn is_share(
-  book: Codebook,
-  batches: [List<u8>],
-  max_items: Int,
-  size: Int,
-  output: [List<u32>],
-  share: Int,
-) -> Bool {
-  opaque
-
-  (first, end) = (share_start(batches, size, share), share_start(batches, size, share + 1))
-  first <= end
-    and all_are_accepted(book, batches[first..end], max_items)
-    and output == all_collections_in(book, batches[first..end])
-}
-
-// The same, of its part of the collections of all the batches.
-pub spec fn has_share(
-  book: Codebook,
-  batches: [List<u8>],
-  max_items: Int,
-  size: Int,
-  all: [List<u32>],
-  share: Int,
-) -> Bool {
-  from = total_count(batches[..share_start(batches, size, share)])
-  to = total_count(batches[..share_start(batches, size, share + 1)])
-  from <= to <= all.size and is_share(book, batches, max_items, size, all[from..to], share)
-}
-
-pub proof fn shares_join(
-  book: Codebook,
-  batches: [List<u8>],
-  max_items: Int,
-  size: Int,
-  all: [List<u32>],
-  count: Int,
-) {
-  require count >= 0,
-    every share in 0..count { has_share(book, batches, max_items, size, all, share) }
-  decreases count
-
-  spec done = batches[..share_start(batches, size, count)]
-
-  claim all_are_accepted(book, done, max_items)
-  claim total_count(done) <= all.size and all[..total_count(done)] == all_collections_in(book, done)
-
-  if count > 0 {
-    shares_join(book, batches, max_items, size, all, count - 1)
-    (first, end) = (share_start(batches, size, count - 1), share_start(batches, size, count))
-    collections_join(book, batches, first, end)
-  }
-}
-
-pub proof fn items_are_limited(book: Codebook, batches: [List<u8>], max_items: Int) {
-  require all_are_accepted(book, batches, max_items)
-  decreases batches.size
-
-  spec all = all_collections_in(book, batches)
-
-  claim all.size + card_count(all) <= batches.size * max_items
-
-  unfold all_collections_in(book, batches)
-  if batches.size > 0 {
-    items_are_limited(book, batches[..batches.size - 1], max_items)
-  }
-}
-
-// `batches` is the first of those that the collections are packed into.
-pub proof fn batches_read_back(
-  book: Codebook,
-  collections: [List<u32>],
-  batch_size: Int,
-  max_items: Size,
-  batches: [List<u8>],
-) {
-  require book.is_valid(), batch_size > 0, batches.size <= collections.size.ceil_div(batch_size)
-  require every index in 0..batches.size {
-    part = chunk(collections, index, batch_size)
-    batches[index] == bytes_for(book, part)
-      and batches[index].size <= 1 << 56
-      and all_fit(part)
-      and part.size + card_count(part) <= max_items
-  }
-
-  decreases batches.size
-
-  claim all_are_accepted(book, batches, max_items)
-  claim all_collections_in(book, batches)
-    == each_sorted(collections[..min(batches.size * batch_size, collections.size)])
-
-  unfold all_collections_in(book, batches)
-  if batches.size > 0 {
-    last = batches.size - 1
-    part = chunk(collections, last, batch_size)
-    batches_read_back(book, collections, batch_size, max_items, batches[..last])
-    a_batch_reads_back(book, part, max_items)
-    prove collections[..min(batches.size * batch_size, collections.size)]
-      == collections[..last * batch_size] + part
   }
 }
