@@ -16,6 +16,10 @@
 6. Two million collections of a couple of dozen cards pack in seconds, and one huge collection
    doesn't take quadratic time.
 7. What I stored yesterday still unpacks today.
+8. `pack` and `unpack` give what `pack_batch` and `unpack_batch` would for each batch, however many
+   batches there are.
+9. A forged batch or model never causes a panic or an endless loop, and no batch gives more than
+   `max_items`.
 
 ## Other rules
 - Batches don't know about each other. `unpack` can't tell that a whole batch is missing, repeated

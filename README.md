@@ -33,7 +33,7 @@ The checksum catches accidents, and not forgery, and a few bytes can stand for b
 ## How it works
 The coder is a stack of bits (ANS, with a 64-bit head and 32-bit words). To pack a collection, it pops bits to choose one of the remaining cards from a counting tree, and then pushes that card by its popularity. Unpacking runs the steps backward, and returns the borrowed bits. It has a counting tree too. A batch's collections share one stack, so only the first has nothing to borrow, and a batch costs about 40 bytes besides its collections.
 
-coder/multiset.stet has those steps. The byte layouts are described in cardpack.stet and format/envelope.stet.
+coder/multiset.stet has those steps. The byte layouts are described in format/.
 
 That general coder handles any input, and `pack_batch` always uses it. The other calls have faster ones, which write and read the same bytes:
 
@@ -59,28 +59,42 @@ On four cores of a shared 2.1 GHz Xeon, packing them takes about 0.25 s, and so 
 
 bench/nightly.stet times a nightly save and reload of 10,000,000 collections, with 240 million cards. On the same machine:
 
-| | Four cores | Four cores, without AVX-512 | One core |
-|-|-:|-:|-:|
-| `Model.learn` | 0.2 s | 0.2 s | 0.7 s |
-| `pack` | 1.3 s | 2.6 s | 4.4 s |
-| `unpack` | 1.4 s | 2.4 s | 3.8 s |
-| 1,000 calls of `unpack_batch` | 0.7 s | 0.8 s | 0.7 s |
+| | Four cores | Four cores, without AVX-512 |
+|-|-:|-:|
+| `Model.learn` | 0.2 s | 0.2 s |
+| `pack` | 1.6 s | 3.1 s |
+| `unpack` | 1.6 s | 2.7 s |
+| 1,000 calls of `unpack_batch` | 0.8 s | 0.9 s |
 
-Its peak is 2.8 GB, nearly all of which is the collections, the batches and the unpacked copy.
+Those are medians of nine runs, on a machine whose speed drifts. On one core, `pack` and `unpack` take three to four times as long. Its peak is 2.8 GB, nearly all of which is the collections, the batches and the unpacked copy.
 
 ## What's proved
-- Shuffling the cards within collections never changes the bytes that `pack_batch` returns.
-- `unpack_batch` refuses a batch that was cut short anywhere, or had any one byte changed, or was packed by a model with another fingerprint.
-- It never returns more collections and cards than `max_items`.
-- `Model.from_bytes` accepts only bytes with the right length and checksum.
-- The stack's push and pop undo each other, in either order, so borrowed bits can always be returned.
+These hold for every model and every input, whichever coder runs. The claims are in proved.stet and on the calls in cardpack.stet.
+
+- **Every collection comes back.** What `pack` returns, `unpack` accepts, unless a batch is over `max_items`. It gives each collection in its place, with the same cards in the same quantities, even if the model was saved and loaded in between. `unpack_batch` undoes `pack_batch` in the same way.
+- **Shuffling** the cards within collections never changes the bytes that `pack` or `pack_batch` returns.
+- **The calls for many batches do what those for one would.** Each of `pack`'s batches has `pack_batch`'s bytes. `unpack` succeeds just when `unpack_batch` would accept every batch, and returns the same collections. Otherwise it names the first batch that's refused, with the same reason.
+- **Damage is refused.** `unpack` and `unpack_batch` refuse a batch that was cut short anywhere, or had bytes added at its end, or had any one byte changed, or was packed by a model with another fingerprint.
+- **No batch gives more collections and cards than `max_items`.**
+- **A saved model loads,** and then packs and unpacks as it did. `Model.from_bytes` accepts only bytes with the right length and checksum.
+- **No bytes, however they were forged, make `unpack`, `unpack_batch` or `Model.from_bytes` panic or loop forever.**
+- **The other calls end too, and none of their indexes or sums can fail.** They panic only at the run-time checks below.
+
+reference/ defines the coding in plain, exact arithmetic, and proves that its decoder undoes its encoder. Each real coder is proved to do what that definition says, down to its counting trees, its sorting network and its vector steps.
+
+### Where the proofs stop
+- They don't limit time or memory. With no `max_items`, a forged batch can still ask for more memory than you have, or for hours of work.
+- Damage to more than one byte is left to the CRC-32C, which misses about one case in four billion. Two models are told apart only by a 64-bit hash.
+- They trust the compiler, and the claims of Stet's libraries, such as for sorting, varints and checksums.
+
+`stet add` still counts five guards and five loops as unproved, since it doesn't use all of a package's claims. `stet prove deps` proves them.
+
+## What's checked at run time
+- The lanes estimate each quotient by floats, which no proof follows. Every one is multiplied back by integers, and if any is wrong, they divide again by integers. So it's proved that the answer is exact, and only tested that the floats never need that help.
+- `pack` panics if `batch_size` is 0. `pack`, `pack_batch` and `Model.learn` panic if a collection is larger than `max_collection_size`. They also test for totals that no machine could hold, such as a batch of over 2^56 cards.
 
 ## What's only tested
-- That a batch is accepted and its collections come back, and that a saved model loads. The tests use generated collections, empty and all-duplicate ones, and the two million above, and compare the bytes with a plain encoder's and with stored ones.
-- The savings and the speed.
-- That `pack` and `unpack` do what `pack_batch` and `unpack_batch` would do for each batch. With many batches they have coders of their own, so the proofs about shuffling and `max_items` don't reach them. The tests compare their bytes, their cards and their refusals.
-- That the fast coders agree with the general one.
-- That `Model.learn` counts correctly, and that shuffling the sample doesn't change the model.
-- That a forged batch can't cause a panic. Indexes and sums that aren't proved safe are checked at run time, as are the size of a collection and that `batch_size` isn't 0.
-
-Damage to more than one byte is left to the CRC-32C, which misses about one case in four billion.
+- That the format is the one that earlier versions wrote. A change to reference/ and the coders together would keep every proof, so tests compare the bytes with stored ones and with a plain encoder's.
+- The savings and the speed. That includes that the fast coders take ordinary input themselves, since passing it all to the general one would keep every proof too.
+- That `Model.learn` counts correctly, and that shuffling the sample doesn't change the model. A wrong count could only make batches larger.
+- Which reason a `Refusal` gives.
