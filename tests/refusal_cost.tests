@@ -1,0 +1,25 @@
+// A batch's counts decide how much memory is set aside. A batch that can be refused without being
+// decoded must get none, or the caller could run out of memory before it gets the refusal.
+import cardpack { BadBatch, Card, Model }
+import tasks
+
+const batch_count = 4000
+
+// It doesn't expect unknown cards, so `unpack` uses the lanes.
+fn model_of(card: Card) -> Model { Model.learn([[], List.filled(1000, card)]) }
+
+// Room for 1,024 collections from each batch would take 98 MB.
+fn unpack_in_4_mb(model: Model, batches: [List<u8>], max_items: Size) {
+  tasks.isolated(limits: tasks.Limits { memory: 4 << 20 }, () => {
+    _ = model.unpack(batches, max_items)
+  })
+}
+
+test "junk is refused in little memory" {
+  // Where a batch has its number of collections, this has 1,024.
+  junk = concat([List.filled(20, u8(0)), [0x80, 8, 0, 0, 0, 0, 0]])
+  expect unpack_in_4_mb(model_of(1), List.filled(batch_count, junk), 100_000) fails BadBatch {
+    index: 0,
+    reason: :wrong_format,
+  }
+}
