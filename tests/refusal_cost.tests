@@ -23,3 +23,26 @@ test "junk is refused in little memory" {
     reason: :wrong_format,
   }
 }
+
+type Fault = cut_by(u8) | bit_flipped(u16) | byte_added(u8) | other_model | over_limit_by(u8)
+
+test "batches that are damaged, another model's or too large are refused in little memory" (
+  fault: Fault,
+) {
+  var collections = List.filled(1023, List<Card>())
+  collections.push(List.filled(1000, Card(1)))
+  var model = model_of(1), max_items: Size = 1024 + 1000
+  var batch = model.pack_batch(collections)
+  match fault {
+    :cut_by(count) => batch.truncate(batch.size - 1 - count % batch.size)
+    :bit_flipped(bit) => batch[bit / 8 % batch.size] ^= u8(1) << (bit % 8)
+    :byte_added(byte) => batch.push(byte)
+    :other_model => model = model_of(2)
+    :over_limit_by(count) => max_items -= 1 + Int(count)
+  }
+
+  expect unpack_in_4_mb(model, List.filled(batch_count, batch), max_items) fails BadBatch {
+    index: 0,
+    ..,
+  }
+}
