@@ -25,4 +25,5 @@
 - Batches don't know about each other. `unpack` can't tell that a whole batch is missing, repeated
   or out of place, so the caller keeps track of which players each one holds.
 - `pack` makes no batches from no collections, while `pack_batch` makes one that's empty.
+- No memory is set aside for a batch until its checksum, its model and `max_items` have been checked.
 - Bytes after the end of a batch or a saved model count as damage.

@@ -320,7 +320,7 @@ fn Model.unpack_in_lanes(self, batches: [List<u8>], max_items: Size) -> List<Lis
 
   // Each collection goes straight to its place in the answer.
   share_size = batches_per_share(batches.size)
-  bounds = try share_bounds(batches, share_size, max_items)
+  bounds = try @share_bounds(batches, share_size, max_items)
   var collections = parallel.filled_by(bounds[bounds.size - 1], _ => List<Card>())
   worked = unpack_shares(tables, batches, max_items, share_size, bounds, edit collections)
   if worked.has(false) { return none }
@@ -380,21 +380,22 @@ fn unpack_share(
 }
 
 // Returns where each share's collections start, and where the last one's end.
-fn share_bounds(batches: [List<u8>], share_size: Size, max_items: Size) -> List<Int>? {
+fn Model.share_bounds(self, batches: [List<u8>], share_size: Size, max_items: Size) -> List<Int>? {
   require 0 < share_size <= 1 << 16
 
   claim if result is some(bounds) { are_bounds(bounds, batches, share_size) }
   claim never panics
   claim terminates
 
+  counts = parallel.filled_by(batches.size, i => @room_for(batches[i], max_items))
   var starts: List<Size> = [0]
-  for i, batch in batches {
+  for i, count in counts {
     invariant starts.size == i + 1 and every k in 0..=i { starts[k] == total_count(batches[..k]) }
     invariant every k in 0..=i {
       every j in 0..k { starts[j] <= starts[k] }
     }
 
-    starts.push(try Size.of(starts[i] + try likely_collection_count(batch, max_items)))
+    starts.push(try Size.of(starts[i] + try count))
   }
 
   List.filled_by(
@@ -403,13 +404,13 @@ fn share_bounds(batches: [List<u8>], share_size: Size, max_items: Size) -> List<
   )
 }
 
-// Reads a batch's count before its checksum has been tested. The count decides how much memory is
-// set aside, so this returns none if it's out of proportion to the batch.
-fn likely_collection_count(batch: [u8], max_items: Size) -> Size? {
+// Returns how many collections to set memory aside for, before a batch is decoded. It's none if the
+// batch can already be refused, or if its count is out of proportion to it, as a forged one may be.
+fn Model.room_for(self, batch: [u8], max_items: Size) -> Size? {
   claim if result is some(count) { count == batch_format.stated_count(batch) }
 
-  header = try batch_format.unchecked_header(batch)
-  if header.collection_count > min(max(batch.size, default_batch_size), max_items) { return none }
+  (header, _) = batch_format.open_header(batch, @fingerprint, max_items) catch _ { return none }
+  if header.collection_count > max(batch.size, default_batch_size) { return none }
   header.collection_count
 }
 

@@ -63,20 +63,21 @@ pub fn open(batch: [u8], fingerprint: u64, max_items: Size) -> (Header, Stack) f
   claim never panics
   claim terminates
 
+  (header, rest) = open_header(batch, fingerprint, max_items)
+  (header, Stack.read(rest) else fail :malformed)
+}
+
+// The part of `open` that needs no memory. It returns the stack's bytes unread.
+pub fn open_header(batch: [u8], fingerprint: u64, max_items: Size) -> (Header, [u8]) fails Refusal {
+  claim if succeeds { header_of(batch) == result.0 }
+  claim never panics
+  claim terminates
+
   body = envelope.open(tag, batch)
   header = read_header(body) catch _ { fail :malformed }
   if header.fingerprint != fingerprint { fail :wrong_model(header.fingerprint) }
   if header.collection_count + header.card_count > max_items { fail :too_large(max_items) }
-  (header, Stack.read(body[header.size..]) else fail :malformed)
-}
-
-// Reads a header without testing the checksum.
-pub fn unchecked_header(batch: [u8]) -> Header? {
-  claim result == header_of(batch)
-  claim never panics
-  claim terminates
-
-  read_header(envelope.unchecked_body(batch)) catch _ { none }
+  (header, body[header.size..])
 }
 
 fn read_header(body: [u8]) -> Header fails cursor.Error {

@@ -42,13 +42,6 @@ pub fn open(tag: u32, bytes: [u8]) -> [u8] fails Refusal {
   body
 }
 
-// Returns what `open` would if it succeeded.
-pub fn unchecked_body(bytes: [u8]) -> [u8] {
-  claim result == body_of(bytes)
-
-  bytes.slice(header_size, bytes.size - checksum_size) else []
-}
-
 // The rest of this file is only for the proofs.
 
 pub spec fn sealed(tag: u32, body: [u8]) -> [u8] {
