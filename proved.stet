@@ -39,6 +39,7 @@ pub fn a_batch_comes_back(
   proved require collections.size + card_count(collections) <= max_items
 
   claim succeeds and result == each_sorted(collections)
+  claim never panics except [batch_format.too_many_cards]
 
   batch = model.pack_batch(collections)
   proof batch_format.a_batch_reads_back(model.book(), collections, max_items)

@@ -25,16 +25,19 @@ pub fn count_cards(collections: [List<u32>]) -> Size {
 
   var total: Size = 0
   for cards in collections {
-    total = Size.of(total + size_of(cards)) else too_many_cards()
+    total = Size.of(total + size_of(cards)) else too_many_cards(cards, total)
   }
 
   total
 }
 
-pub inline fn size_of(cards: [u32]) -> u32 { u32.of(cards.size) else too_many_cards() }
+pub inline fn size_of(cards: [u32]) -> u32 { u32.of(cards.size) else too_many_cards(cards, 0) }
 
-// This is the only way for packing a batch to panic.
-pub fn too_many_cards() -> never {
+// This is the only way for packing a batch to panic, so a caller has to prove that a limit was
+// passed. `earlier` is how many cards the batch has before these.
+pub fn too_many_cards(cards: [u32], earlier: Size) -> never {
+  proved require cards.size >= 1 << 32 or earlier + cards.size > 1 << 56
+
   panic("a collection is larger than max_collection_size, or a batch has over 2^56 cards")
 }
 

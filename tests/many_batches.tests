@@ -65,6 +65,12 @@ test "many batches of one collection" {
   expect_like_single_batches(Model.learn(collections), collections, 1)
 }
 
+test "a batch may be of any size, and there may be any number of them" {
+  set_time_limit(120s)
+  collections = List.filled_by(70_000, i => List.filled(i % 3, Card(i % 5)))
+  expect_like_single_batches(Model.learn(collections), collections, each(1, 65_536, 1 << 56))
+}
+
 test "many batches that are nearly all empty" {
   var collections = List.filled(20 * batch_count, List<Card>())
   collections[77] = [1, 2, 3]
