@@ -452,6 +452,10 @@ pub fn Model.unpack_batch(
     result.size + result.sum(collection => collection.size) <= max_items
   }
 
+  claim if fails reason {
+    batch_format.is_true_of(reason, batch, @fingerprint, max_items)
+  }
+
   claim never panics
   claim terminates
 

@@ -178,6 +178,30 @@ fn fails_together(model: Model, batches: [List<u8>], max_items: Size) -> Bool {
   false
 }
 
+// A caller may throw away a batch that it's told is damaged. So a whole one is only ever refused
+// for needing another model, which the refusal names, or for being over the limit.
+pub fn a_whole_batch_is_never_called_damaged(
+  packer: Model,
+  reader: Model,
+  collections: [List<Card>],
+  max_items: Size,
+) {
+  spec items = collections.size + card_count(collections)
+
+  proved require items <= 1 << 56
+
+  claim if reader.fingerprint != packer.fingerprint {
+    fails :wrong_model(packer.fingerprint)
+  } else if items > max_items {
+    fails :too_large(max_items)
+  }
+
+  batch = packer.pack_batch(collections)
+  proof batch_format.a_batch_names_its_model(packer.book(), collections)
+  proof batch_format.a_batch_states_its_counts(packer.book(), collections)
+  _ = reader.unpack_batch(batch, max_items)
+}
+
 // What was pushed is what's popped, and the stack is then as it was.
 pub fn pop_undoes_push(before: Stack, choice: Int, range: Range) -> Bool {
   require 0 <= choice < range

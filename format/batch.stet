@@ -63,6 +63,7 @@ pub fn open(batch: [u8], fingerprint: u64, max_items: Size) -> (Header, Stack) f
     header_of(batch) == result.0 and state_of(batch) == result.1.state()
   }
 
+  claim if fails reason { is_true_of(reason, batch, fingerprint, max_items) }
   claim never panics
   claim terminates
 
@@ -73,6 +74,7 @@ pub fn open(batch: [u8], fingerprint: u64, max_items: Size) -> (Header, Stack) f
 // The part of `open` that needs no memory. It returns the stack's bytes unread.
 pub fn open_header(batch: [u8], fingerprint: u64, max_items: Size) -> (Header, [u8]) fails Refusal {
   claim if succeeds { header_of(batch) == result.0 }
+  claim if fails reason { is_true_of(reason, batch, fingerprint, max_items) }
   claim never panics
   claim terminates
 
@@ -112,7 +114,16 @@ pub spec fn is_accepted(book: Codebook, batch: [u8], max_items: Int) -> Bool {
     and book.holds(state, header.collection_count, header.card_count)
 }
 
-// What it unpacks them to.
+// What a reason for refusing them tells the caller.
+pub spec fn is_true_of(reason: Refusal, batch: [u8], fingerprint: u64, max_items: Int) -> Bool {
+  if not envelope.is_sealed(batch, tag) { return reason is :truncated | :wrong_format | :damaged }
+  header = header_of(batch) else return reason is :malformed
+  if header.fingerprint != fingerprint { return reason == :wrong_model(header.fingerprint) }
+  if header.collection_count + header.card_count <= max_items { return reason is :malformed }
+  reason is :too_large(limit) and limit == max_items
+}
+
+// What a model unpacks them to.
 pub spec fn collections_in(book: Codebook, batch: [u8]) -> [List<u32>] {
   claim result.size == stated_count(batch)
 

@@ -29,6 +29,7 @@ pub fn seal(tag: u32, body: [u8]) -> List<u8> {
 pub fn open(tag: u32, bytes: [u8]) -> [u8] fails Refusal {
   claim succeeds == is_sealed(bytes, tag)
   claim if succeeds { result == body_of(bytes) }
+  claim if fails reason { reason is :truncated | :wrong_format | :damaged }
 
   if bytes.le32(0) is some(found) and found != tag { fail :wrong_format }
   end = bytes.size - checksum_size
