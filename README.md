@@ -28,7 +28,7 @@ A card is any `u32`, and a collection is a list of up to 2^32 - 1 of them. Colle
 | `model.unpack(batches)` | Unpacks on all cores, or fails with a `BadBatch`, which says which one and why. |
 | `model.pack_batch(collections)`, `model.unpack_batch(batch)` | Do the same for one batch. The failure is a `Refusal`. |
 
-The checksum catches accidents, and not forgery, and a few bytes can stand for billions of cards. If a batch comes from someone else, pass `max_items` to `unpack` or `unpack_batch`, to limit how many collections and cards it may hold.
+The checksum catches accidents, and not forgery, and a few bytes can stand for billions of cards. If a batch comes from someone else, pass `max_items` to `unpack` or `unpack_batch`, to limit how many collections and cards it may hold. That limit is for each batch, so also limit how many batches you give `unpack`. Only load models that you trust.
 
 ## How it works
 The coder is a stack of bits (ANS, with a 64-bit head and 32-bit words). To pack a collection, it pops bits to choose one of the remaining cards from a counting tree, and then pushes that card by its popularity. Unpacking runs the steps backward, and returns the borrowed bits. It has a counting tree too. A batch's collections share one stack, so only the first has nothing to borrow, and a batch costs about 40 bytes besides its collections.
@@ -75,16 +75,18 @@ These hold for every model and every input, whichever coder runs. The claims are
 - **Shuffling** the cards within collections never changes the bytes that `pack` or `pack_batch` returns.
 - **The calls for many batches do what those for one would.** Each of `pack`'s batches has `pack_batch`'s bytes. `unpack` succeeds just when `unpack_batch` would accept every batch, and returns the same collections. Otherwise it names the first batch that's refused, with the same reason.
 - **Damage is refused.** `unpack` and `unpack_batch` refuse a batch that was cut short anywhere, or had bytes added at its end, or had any one byte changed, or was packed by a model with another fingerprint.
+- **A refusal doesn't mislead.** It says `truncated`, `wrong_format` or `damaged` just when the batch's tag, length or checksum is wrong. A whole batch is refused only as `wrong_model`, with the fingerprint of the model that packed it, or as `too_large`.
 - **No batch gives more collections and cards than `max_items`.**
 - **A saved model loads,** and then packs and unpacks as it did. `Model.from_bytes` accepts only bytes with the right length and checksum.
-- **No bytes, however they were forged, make `unpack`, `unpack_batch` or `Model.from_bytes` panic or loop forever.**
-- **The other calls end too, and none of their indexes or sums can fail.** They panic only at the run-time checks below.
+- **No bytes, however they were forged, make `unpack`, `unpack_batch` or `Model.from_bytes` panic or loop forever,** as long as memory lasts.
+- **The other calls end too, and none of their indexes or sums can fail.** `pack_batch` panics only past the limits on size that are given below.
 
 reference/ defines the coding in plain, exact arithmetic, and proves that its decoder undoes its encoder. Each real coder is proved to do what that definition says, down to its counting trees, its sorting network and its vector steps.
 
 ### Where the proofs stop
-- They don't limit time or memory. With no `max_items`, a forged batch can still ask for more memory than you have, or for hours of work.
-- Damage to more than one byte is left to the CRC-32C, which misses about one case in four billion. Two models are told apart only by a 64-bit hash.
+- They don't limit time or memory. With no `max_items`, a forged batch can still ask for more memory than you have, or for hours of work. `unpack` may decode every other batch before it reports a bad one.
+- `pack` and `Model.learn` have no panics but the run-time checks below. No claim would catch a new `panic` or `require` in them, since a claim can't allow some panics in a parallel loop and rule out others.
+- Damage to more than one byte is left to the CRC-32C, which misses about one case in four billion. Two models are told apart only by a 64-bit hash. Two can be forged to share it, and then one unpacks the other's batches as other cards.
 - They trust the compiler, and the claims of Stet's libraries, such as for sorting, varints and checksums.
 
 `stet add` still counts five guards and five loops as unproved, since it doesn't use all of a package's claims. `stet prove deps` proves them.
@@ -96,5 +98,5 @@ reference/ defines the coding in plain, exact arithmetic, and proves that its de
 ## What's only tested
 - That the format is the one that earlier versions wrote. A change to reference/ and the coders together would keep every proof, so tests compare the bytes with stored ones and with a plain encoder's.
 - The savings and the speed. That includes that the fast coders take ordinary input themselves, since passing it all to the general one would keep every proof too.
-- That `Model.learn` counts correctly, and that shuffling the sample doesn't change the model. A wrong count could only make batches larger.
-- Which reason a `Refusal` gives.
+- That `Model.learn` counts correctly, and that shuffling the sample doesn't change the model. A wrong count could change the model, and so the bytes, but never the cards that come back.
+- Which of `truncated`, `wrong_format` and `damaged` a broken batch gets, and the reason that a saved model is refused.

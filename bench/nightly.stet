@@ -1,4 +1,4 @@
-// Times a game's nightly save and reload, which is the load that TICKET.md describes.
+// Times a game's nightly save and reload, and some lookups of single players.
 //
 //   stet build bench/nightly.stet && tmp/nightly [PLAYERS]
 import cardpack { Card, Model }
