@@ -51,10 +51,6 @@ pub proof fn a_batch_states_its_counts(book: Codebook, collections: [List<u32>])
 
   claim header_of(batch) is some(header)
     and (header.collection_count, header.card_count) == (collections.size, card_count(collections))
-
-  (count, cards, state) = (collections.size, card_count(collections), book.packed(collections))
-  envelope.sealing_works(tag, body_with(book.fingerprint, count, cards, state))
-  a_body_reads_back(book.fingerprint, count, cards, state)
 }
 
 pub proof fn collections_join(book: Codebook, batches: [List<u8>], middle: Int, end: Int) {
