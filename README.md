@@ -75,7 +75,7 @@ These hold for every model and every input, whichever coder runs. The claims are
 - **Shuffling** the cards within collections never changes the bytes that `pack` or `pack_batch` returns.
 - **The calls for many batches do what those for one would.** Each of `pack`'s batches has `pack_batch`'s bytes. `unpack` succeeds just when `unpack_batch` would accept every batch, and returns the same collections. Otherwise it names the first batch that's refused, with the same reason.
 - **Damage is refused.** `unpack` and `unpack_batch` refuse a batch that was cut short anywhere, or had bytes added at its end, or had any one byte changed, or was packed by a model with another fingerprint.
-- **A refusal doesn't mislead.** It says `truncated`, `wrong_format` or `damaged` just when the batch's tag, length or checksum is wrong. A whole batch is refused only as `wrong_model`, with the fingerprint of the model that packed it, or as `too_large`.
+- **A refusal doesn't mislead.** It says `truncated`, `wrong_format` or `damaged` just when the batch's tag, length or checksum is wrong. A whole batch from a model with another fingerprint gets `wrong_model`, with that fingerprint. Otherwise, one that's over `max_items` gets `too_large`.
 - **No batch gives more collections and cards than `max_items`.**
 - **A saved model loads,** and then packs and unpacks as it did. `Model.from_bytes` accepts only bytes with the right length and checksum.
 - **No bytes, however they were forged, make `unpack`, `unpack_batch` or `Model.from_bytes` panic or loop forever,** as long as memory lasts.

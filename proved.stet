@@ -178,9 +178,9 @@ fn fails_together(model: Model, batches: [List<u8>], max_items: Size) -> Bool {
   false
 }
 
-// A caller may throw away a batch that it's told is damaged. So a whole one is only ever refused
-// for needing another model, which the refusal names, or for being over the limit.
-pub fn a_whole_batch_is_never_called_damaged(
+// A caller may throw away a batch that it's told is damaged. So if a whole one needs another
+// model or is over the limit, the refusal says that, and names the model or the limit.
+pub fn a_whole_batch_is_refused_for_the_right_reason(
   packer: Model,
   reader: Model,
   collections: [List<Card>],
