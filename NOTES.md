@@ -1,38 +1,47 @@
 # Notes
 
 ## Open questions about the spec
-- Does the order of the *collections* matter? The spec only calls the order of cards meaningless.
-  A collection's position is what ties it to its player, so that order is kept.
-- How are cards named? The spec doesn't say, so a card is any 32-bit number, and the numbers may
-  have gaps.
-- Can a batch or a model come from an attacker? The spec only speaks of damage. If one can:
-  - Should `max_items` have a default? It has none, like Stet's own decoders, so a batch of 37 bytes
-    can use up all memory. A default would refuse large honest batches until the caller raised it.
-  - Should `max_items` limit a whole call of `unpack`? It limits each batch, so 1,000 batches of 36
-    bytes take over 3 GB with a limit of 100,000.
-  - Should the checksum and the fingerprint resist forgery? They don't, and two models can be made
-    to share a fingerprint. A stronger hash needs a new version of the format.
+- Which limit should `too_large` name when a collection has more copies than a list may have? The
+  ticket doesn't say, and a new reason would break callers' matches. It names `max_items` if the
+  batch is over that, and otherwise `max_collection_size`, since no higher `max_items` would help.
+- Can one player own every one of the 2^32 cards? That's 32 GB of entries, and one card more than
+  the coder counts. Learning and packing panic on it, as they do on a list of that length.
 
 ## Rules that must always hold
 1. Every collection comes back with the same cards in the same quantities, and in its own place,
-   even when it's empty, all duplicates, or has cards that the model has never seen.
-2. Shuffling a collection before packing never changes the bytes.
+   even when it's empty, all duplicates, or has cards or quantities that the model has never seen.
+   That holds in whichever form it was packed and is read, and no quantity is wrapped or cut down.
+2. Shuffling a collection before packing never changes the bytes. The bytes packed from entries, and
+   the model learned from them, depend only on what each player owns.
 3. A truncated or damaged batch is refused, and never comes back as other cards, as far as a 32-bit
    checksum can tell.
-4. A batch is never unpacked with a model other than the one that packed it, as far as their
-   fingerprints can tell.
-5. I don't pay for the order of the cards: the saving is close to the information that it carried.
-6. Two million collections of a couple of dozen cards pack in seconds, and one huge collection
-   doesn't take quadratic time.
-7. What I stored yesterday still unpacks today.
-8. `pack` and `unpack` give what `pack_batch` and `unpack_batch` would for each batch, however many
-   batches there are.
+4. A batch is never unpacked with a model other than the one that packed it, even one that differs
+   only in its quantities, as far as their fingerprints can tell.
+5. I don't pay for the order of the cards or of the entries: the saving is close to the information
+   that it carried.
+6. Two million collections of a couple of dozen cards or entries pack and unpack in seconds, and one
+   huge collection doesn't take quadratic time.
+7. Every batch and model that I stored yesterday still opens today.
+8. The calls for many batches give what those for one would for each batch, however many batches
+   there are, and of whichever kinds.
 9. A forged batch or model never causes a panic or an endless loop, as long as memory lasts, and no
-   batch gives more than `max_items`.
+   batch gives more than `max_items`. That counts collections and entries when a batch of entries is
+   read as entries, and otherwise collections and copies.
+10. Learning from entries, packing them and reading them back as entries take time, memory and bytes
+    by the number of entries, and not of copies.
+11. If a card's total passes 4,294,967,295, learning and packing fail without a panic, and name the
+    first such collection and its lowest such card.
+12. No quantity is expanded in a batch that's too large, whether it's over `max_items` or has a
+    collection with more copies than a list may have.
 
 ## Other rules
 - Batches don't know about each other. `unpack` can't tell that a whole batch is missing, repeated
   or out of place, so the caller keeps track of which players each one holds.
-- `pack` makes no batches from no collections, while `pack_batch` makes one that's empty.
+- `pack` and `pack_entries` make no batches from no collections, while the calls for one batch make
+  one that's empty.
 - No memory is set aside for a batch until its checksum, its model and `max_items` have been checked.
+  When a batch of entries is read as lists, that check counts its entries. Its copies are counted
+  once the entries have been decoded.
 - Bytes after the end of a batch or a saved model count as damage.
+- Batches and models come only from the owner's servers. So `max_items` has no default, and the
+  checksum and the fingerprint needn't resist forgery.
