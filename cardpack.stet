@@ -1,6 +1,7 @@
 // Packs trading-card collections without paying for the order of their cards.
 //
-// Learn a Model from some typical collections, and use it to `pack` and `unpack` them.
+// Learn a Model from some typical collections, and use it to `pack` and `unpack` them. A collection
+// is a plain list of copies here, and entries.stet has the same calls for cards with quantities.
 
 pub module
 
@@ -19,6 +20,7 @@ import ./coder/lane_set { lane_count }
 import ./coder/multiset
 import ./coder/quick
 import ./coder/tables { Tables }
+import ./coder/totals
 import ./format/batch as batch_format {
   all_are_accepted, all_collections_in, bytes_for, collections_in, is_accepted, share_start,
   total_count,
@@ -27,8 +29,11 @@ import ./format/envelope
 import ./format/refusal
 import ./reference/codebook { Codebook, chunk }
 import ./reference/collection { Work }
+import ./reference/ownership
 import ./reference/ranks
 import ./reference/symbols
+
+part entries
 
 must only panic explicitly
 must terminate
@@ -42,25 +47,26 @@ pub type Refusal = refusal.Refusal
 // The most cards that one collection can have, counting duplicates.
 pub const max_collection_size = 0xffff_ffff
 
-// How popular each card is, and how common each size of collection is. Any model can pack any
-// collection, and a good one makes it smaller. A batch can only be unpacked with the model that
-// packed it, so keep each model for as long as its batches.
+// How popular each card is, and how common each size of collection and each quantity is. Any model
+// can pack any collection in either form, and a good one makes it smaller. A batch can only be
+// unpacked with the model that packed it, so keep each model for as long as its batches.
 pub type Model {
   cards: Distribution,
   sizes: Distribution,
+  // A model that was learned from plain lists knows none.
+  quantities: Distribution,
   // The cards again, for the fast coders. Without it, only the general ones run.
   catalog: Catalog?,
   // A hash of the model, which a batch records. Use it to name a saved model.
   pub readonly fingerprint: u64,
 }
   claim if @catalog is some(catalog) { catalog.spans() == @cards.spans }
-  claim @fingerprint == xxh.xxh64_spec(saved_body(@cards, @sizes), 0)
+  claim @fingerprint == xxh.xxh64_spec(saved_body(@cards, @sizes, @quantities), 0)
 
 // Counts the cards in some typical collections, on all cores. Their order makes no difference.
 // Like `pack`, it panics if a collection is larger than `max_collection_size`.
 pub fn Model.learn(sample: [List<Card>]) -> Model {
-  part_size = max(sample.size.ceil_div(max_census_count), min_census_size)
-  parts = parallel.map(sample.chunks(part_size).list(), count_cards_and_sizes)
+  parts = parallel.map(sample.chunks(census_size(sample.size)).list(), count_cards_and_sizes)
 
   var card_counts = Map<u32, Int>(), size_counts = Map<u32, Int>()
   for (cards, sizes) in parts {
@@ -68,12 +74,20 @@ pub fn Model.learn(sample: [List<Card>]) -> Model {
     sizes.add_to(edit size_counts)
   }
 
-  Model.of(Distribution.of_counts(card_counts), Distribution.of_counts(size_counts))
+  Model.of(
+    Distribution.of_counts(card_counts),
+    Distribution.of_counts(size_counts),
+    Distribution.empty(),
+  )
 }
 
 // Each part of the sample needs tables of its own, so the parts are few and large.
 const max_census_count = 16
 const min_census_size = 20_000
+
+fn census_size(sample_size: Size) -> Size {
+  max(sample_size.ceil_div(max_census_count), min_census_size)
+}
 
 // How many collections ahead of the one in hand to fetch from memory.
 const prefetch_distance = 16
@@ -101,33 +115,46 @@ simd fn count_cards_and_sizes(collections: [List<Card>]) -> (Census, Census) {
   (cards, sizes)
 }
 
-fn Model.of(take cards: Distribution, take sizes: Distribution) -> Model {
+fn Model.of(
+  take cards: Distribution,
+  take sizes: Distribution,
+  take quantities: Distribution,
+) -> Model {
   claim result.cards.spans == cards.spans and result.sizes.spans == sizes.spans
+  claim result.quantities.spans == quantities.spans
 
-  fingerprint = xxh.xxh64(model_body(cards, sizes))
-  Model { catalog: Catalog.of(cards.spans), cards, sizes, fingerprint }
+  fingerprint = xxh.xxh64(model_body(cards, sizes, quantities))
+  Model { catalog: Catalog.of(cards.spans), cards, sizes, quantities, fingerprint }
 }
 
+// A saved model has its cards and then its sizes. If it knows any quantities, they follow, and it
+// has the second tag. So one that knows none has the bytes and the fingerprint that it always did.
 const model_tag = "CPM1".bytes.load_le32(0)
+const quantity_model_tag = "CPM2".bytes.load_le32(0)
+
+fn Model.tag(self) -> u32 {
+  if @quantities.spans.is_empty() { model_tag } else { quantity_model_tag }
+}
 
 // Returns the bytes to store, for `Model.from_bytes`.
 pub fn Model.to_bytes(self) -> List<u8> {
   claim result == @saved()
 
-  envelope.seal(model_tag, model_body(@cards, @sizes))
+  envelope.seal(@tag(), model_body(@cards, @sizes, @quantities))
 }
 
-fn model_body(cards: Distribution, sizes: Distribution) -> List<u8> {
-  claim result == saved_body(cards, sizes)
+fn model_body(cards: Distribution, sizes: Distribution, quantities: Distribution) -> List<u8> {
+  claim result == saved_body(cards, sizes, quantities)
 
   var body = List<u8>()
   cards.write(edit body)
   sizes.write(edit body)
+  if not quantities.spans.is_empty() { quantities.write(edit body) }
   body
 }
 
 pub fn Model.from_bytes(bytes: [u8]) -> Model fails Refusal {
-  claim if succeeds { envelope.is_sealed(bytes, model_tag) }
+  claim if succeeds { envelope.is_sealed(bytes, result.tag()) }
   claim every model: Model {
     if bytes == model.saved() { succeeds and result.book() == model.book() }
   }
@@ -137,18 +164,25 @@ pub fn Model.from_bytes(bytes: [u8]) -> Model fails Refusal {
 
   prove every model: Model {
     if bytes == model.saved() {
-      envelope.is_sealed(bytes, model_tag) and is_body_of(envelope.body_of(bytes), model)
+      envelope.is_sealed(bytes, model.tag()) and is_body_of(envelope.body_of(bytes), model)
     }
   } by {
-    envelope.sealing_works(model_tag, saved_body(model.cards, model.sizes))
+    envelope.sealing_works(model.tag(), saved_body(model.cards, model.sizes, model.quantities))
   }
 
-  body = envelope.open(model_tag, bytes)
+  has_quantities = bytes.le32(0) == quantity_model_tag
+  body = envelope.open(if has_quantities { quantity_model_tag } else { model_tag }, bytes)
   var at = 0
   cards = Distribution.read(body, edit at) else fail :malformed
   sizes = Distribution.read(body, edit at) else fail :malformed
-  if at != body.size { fail :malformed }
-  Model.of(cards, sizes)
+  quantities = if has_quantities {
+    Distribution.read(body, edit at) else fail :malformed
+  } else {
+    Distribution.empty()
+  }
+
+  if at != body.size or (has_quantities and quantities.spans.is_empty()) { fail :malformed }
+  Model.of(cards, sizes, quantities)
 }
 
 // A batch takes up to about 40 bytes besides its collections. At this size that's too little to
@@ -174,7 +208,7 @@ pub fn Model.pack(
   parallel.filled_by(batch_count, index => @pack_batch(chunk_at(collections, index, batch_size)))
 }
 
-fn chunk_at(collections: [List<Card>], index: Size, batch_size: Size) -> [List<Card>] {
+fn chunk_at<T: Equal>(collections: [T], index: Size, batch_size: Size) -> [T] {
   require batch_size > 0, index < collections.size.ceil_div(batch_size)
 
   claim result == chunk(collections, index, batch_size)
@@ -510,18 +544,24 @@ internal spec fn Model.are_batches_for(
 
 // What `to_bytes` returns.
 internal spec fn Model.saved(self) -> [u8] {
-  envelope.sealed(model_tag, saved_body(@cards, @sizes))
+  envelope.sealed(@tag(), saved_body(@cards, @sizes, @quantities))
 }
 
-spec fn saved_body(cards: Distribution, sizes: Distribution) -> [u8] {
-  symbols.saved(cards.spans) + symbols.saved(sizes.spans)
+spec fn saved_body(cards: Distribution, sizes: Distribution, quantities: Distribution) -> [u8] {
+  symbols.saved(cards.spans) + symbols.saved(sizes.spans) + saved_if_any(quantities)
+}
+
+spec fn saved_if_any(quantities: Distribution) -> [u8] {
+  if quantities.spans.is_empty() { [] } else { symbols.saved(quantities.spans) }
 }
 
 spec fn is_body_of(body: [u8], model: Model) -> Bool {
   (cards, sizes) = (symbols.saved(model.cards.spans), symbols.saved(model.sizes.spans))
+  quantities = saved_if_any(model.quantities)
   appears_at(body, cards, 0)
     and appears_at(body, sizes, cards.size)
-    and body.size == cards.size + sizes.size
+    and appears_at(body, quantities, cards.size + sizes.size)
+    and body.size == cards.size + sizes.size + quantities.size
 }
 
 spec fn Model.is_outcome_of(self, outcome: Outcome, batch: [u8], max_items: Size) -> Bool {

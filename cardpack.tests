@@ -25,7 +25,34 @@ test "a sample that's counted in parts gives the model that one count would" {
   }
 
   expect Model.learn(collections)
-    == Model.of(Distribution.of_counts(cards), Distribution.of_counts(sizes))
+    == Model.of(Distribution.of_counts(cards), Distribution.of_counts(sizes), Distribution.empty())
+}
+
+test "so does a sample of entries, in which a card counts once for each player who owns it" {
+  var rng = random.new(1), cards = Map<u32, Int>(), sizes = Map<u32, Int>()
+  var quantities = Map<u32, Int>()
+  collections = List.filled_by(2 * min_census_size + 1, _ => {
+    List.filled_by(rng.below(5), _ => {
+      Entry { card: Card.wrap(rng.next() >> rng.below(64)), quantity: u32(rng.below(6)) }
+    })
+  })
+
+  for entries in collections {
+    var owned = Map<u32, u32>()
+    for entry in entries { owned.get_or_insert(entry.card, 0) += entry.quantity }
+    owned.retain((_, quantity) => quantity > 0)
+    sizes.increment(u32(owned.size))
+    for card, quantity in owned {
+      cards.increment(card)
+      quantities.increment(quantity)
+    }
+  }
+
+  expect Model.learn_entries(collections) == Model.of(
+    Distribution.of_counts(cards),
+    Distribution.of_counts(sizes),
+    Distribution.of_counts(quantities),
+  )
 }
 
 test "a model's fingerprint depends on its cards and on its sizes" {
@@ -46,6 +73,16 @@ test "a saved model that's cut, damaged or forged is refused" {
   expect Model.from_bytes(envelope.seal(model_tag, [0, 0])) == Model.learn([])
   expect Model.from_bytes(envelope.seal(model_tag, [0])) fails :malformed
   expect Model.from_bytes(envelope.seal(model_tag, [0, 0, 0])) fails :malformed
+}
+
+test "a saved model has quantities just when its tag says so" {
+  body: List<u8> = [0, 0, 1, 4, 9]
+  saved = envelope.seal(quantity_model_tag, body)
+  expect Model.from_bytes(saved).to_bytes() == saved
+  expect Model.from_bytes(envelope.seal(model_tag, body)) fails :malformed
+  expect Model.from_bytes(envelope.seal(quantity_model_tag, body + [0])) fails :malformed
+  expect Model.from_bytes(envelope.seal(quantity_model_tag, [0, 0])) fails :malformed
+  expect Model.from_bytes(envelope.seal(quantity_model_tag, [0, 0, 0])) fails :malformed
 }
 
 fn each_sorted(collections: [List<Card>]) -> List<List<Card>> {

@@ -67,6 +67,13 @@ pub fn Distribution.of_counts(counts: Map<u32, Int>) -> Distribution {
   Distribution.of_spans(spans, start)
 }
 
+// Knows no symbols, so it spells each one out.
+pub fn Distribution.empty() -> Distribution {
+  claim result.spans.is_empty()
+
+  Distribution.of_spans([], 0)
+}
+
 fn Distribution.of_spans(take spans: List<Span>, end: u32) -> Distribution {
   proved require is_valid(spans), end == escape_start(spans)
 

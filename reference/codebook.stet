@@ -28,7 +28,7 @@ pub spec fn all_fit(collections: [List<u32>]) -> Bool {
 }
 
 // The collections that go in batch number `index`.
-pub spec fn chunk(collections: [List<u32>], index: Int, batch_size: Int) -> [List<u32>] {
+pub spec fn chunk<T: Exact>(collections: [T], index: Int, batch_size: Int) -> [T] {
   start = index * batch_size
   if batch_size < 0 or not (0 <= start <= collections.size) { return [] }
   collections[start..min(start + batch_size, collections.size)]

@@ -1,0 +1,50 @@
+// The calls for collections that are kept as entries, each a card and a quantity.
+part of cardpack
+
+// Some copies of one card. A collection's entries may come in any order. Those for the same card
+// add up, and a card whose total is 0 isn't owned.
+pub type Entry = ownership.Entry
+
+// Names the first collection in which a card's total doesn't fit a quantity, by its `position` from
+// 0, and its lowest such `card`.
+pub type TooManyCopies = totals.TooManyCopies
+
+// Counts, on all cores, how many players own each card, how many different cards each one owns, and
+// how common each quantity is.
+pub fn Model.learn_entries(sample: [List<Entry>]) -> Model fails TooManyCopies {
+  part_size = census_size(sample.size)
+  parts = parallel.filled_by(sample.size.ceil_div(part_size), index => {
+    count_entries(chunk_at(sample, index, part_size), index * part_size)
+  })
+
+  var card_counts = Map<u32, Int>(), size_counts = Map<u32, Int>()
+  var quantity_counts = Map<u32, Int>()
+  for (cards, sizes, quantities) in parts {
+    cards.add_to(edit card_counts)
+    sizes.add_to(edit size_counts)
+    quantities.add_to(edit quantity_counts)
+  }
+
+  Model.of(
+    Distribution.of_counts(card_counts),
+    Distribution.of_counts(size_counts),
+    Distribution.of_counts(quantity_counts),
+  )
+}
+
+// Counts the cards, sizes and quantities of the part of a sample that starts at position `first`.
+fn count_entries(collections: [List<Entry>], first: Size) -> (Census, Census, Census)
+    fails TooManyCopies {
+  expected = Size(collections.first_items(min_census_size).sum(entries => entries.size))
+  var cards = Census.new(expected), quantities = Census.new(expected)
+  var sizes = Census.new(expected.isqrt())
+  for i, entries in collections {
+    owned = totals.add_up(entries, first + i)
+    owned_cards = owned.map(entry => entry.card)
+    sizes.add_all([batch_format.size_of(owned_cards)])
+    cards.add_all(owned_cards)
+    quantities.add_all(owned.map(entry => entry.quantity))
+  }
+
+  (cards, sizes, quantities)
+}
