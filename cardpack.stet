@@ -18,6 +18,7 @@ import ./coder/lane_decoder
 import ./coder/lane_encoder
 import ./coder/lane_set { lane_count }
 import ./coder/multiset
+import ./coder/quantity_coder
 import ./coder/quick
 import ./coder/tables { Tables }
 import ./coder/totals
@@ -443,7 +444,10 @@ fn Model.share_bounds(self, batches: [List<u8>], share_size: Size, max_items: Si
 fn Model.room_for(self, batch: [u8], max_items: Size) -> Size? {
   claim if result is some(count) { count == batch_format.stated_count(batch) }
 
-  (header, _) = batch_format.open_header(batch, @fingerprint, max_items) catch _ { return none }
+  (header, _) = batch_format.open_header(:lists, batch, @fingerprint, max_items) catch _ {
+    return none
+  }
+
   if header.collection_count > max(batch.size, default_batch_size) { return none }
   header.collection_count
 }
@@ -467,7 +471,7 @@ pub fn Model.pack_batch(self, collections: [List<Card>]) -> List<u8> {
     @sizes.push(edit stack, u32(cards.size))
   }
 
-  batch_format.seal(@fingerprint, collections.size, card_count, stack)
+  batch_format.seal(:lists, @fingerprint, collections.size, card_count, stack)
 }
 
 // Returns a batch's collections in the order they were given, each with its cards in ascending
@@ -494,7 +498,7 @@ pub fn Model.unpack_batch(
   claim terminates
 
   spec book = @book()
-  var (header, stack) = batch_format.open(batch, @fingerprint, max_items)
+  var (header, stack) = batch_format.open(:lists, batch, @fingerprint, max_items)
   var collections = List<List<Card>>(), cards_left = header.card_count, hand = Hand.new()
   for done in 0..header.collection_count {
     spec left = header.collection_count - done
@@ -507,16 +511,22 @@ pub fn Model.unpack_batch(
     size = @sizes.pop(edit stack)
     if size > cards_left { fail :malformed }
     cards_left -= size
-    collections.push(match @catalog {
-      some(catalog) => quick.pop(edit stack, @cards, catalog, edit hand, size)
-      none => multiset.pop(edit stack, @cards, size)
-    })
+    collections.push(@pop_cards(edit stack, edit hand, size))
   }
 
   // Once every borrowed bit has been returned, the stack is as empty as the encoder found it.
   proof unfold book.holds(stack.state(), 0, cards_left)
   if cards_left > 0 or not stack.is_empty() { fail :malformed }
   collections
+}
+
+inline fn Model.pop_cards(self, edit stack: Stack, edit hand: Hand, size: u32) -> List<u32> {
+  proved require hand.holds([])
+
+  match @catalog {
+    some(catalog) => quick.pop(edit stack, @cards, catalog, edit hand, size)
+    none => multiset.pop(edit stack, @cards, size)
+  }
 }
 
 // The rest of this file is only for the proofs.

@@ -149,12 +149,12 @@ test "max_items counts collections and cards" {
 
 // A batch with the right checksum and fingerprint, whatever follows them.
 fn forge(model: Model, rest: [u8]) -> List<u8> {
-  envelope.seal(batch_format.tag, concat([model.fingerprint.le_bytes(), rest]))
+  envelope.seal(batch_format.Form.lists.tag, concat([model.fingerprint.le_bytes(), rest]))
 }
 
 test "a batch whose counts don't match its stack is refused" {
   model = Model.learn(sample)
-  stack = copy envelope.open(batch_format.tag, model.pack_batch(sample))[10..]
+  stack = copy envelope.open(batch_format.Form.lists.tag, model.pack_batch(sample))[10..]
   expect model.unpack_batch(forge(model, concat([[5, 12], stack]))) == each_sorted(sample)
   for counts in [[u8(5), 11], [5, 13], [4, 12], [4, 8]] {
     expect model.unpack_batch(forge(model, concat([counts, stack]))) fails :malformed
@@ -236,7 +236,7 @@ test "in lanes too, a batch whose counts don't match its stack is refused" {
   // The right counts are 20 and 48, and the last collection has 4 cards.
   counts = each([u8(20), 47], [u8(20), 49], [u8(19), 44])
   index = each(0, batches.size - 1)
-  stack = copy envelope.open(batch_format.tag, batches[index])[10..]
+  stack = copy envelope.open(batch_format.Form.lists.tag, batches[index])[10..]
   batches[index] = forge(model, concat([counts, stack]))
   expect model.unpack(batches) fails BadBatch { index, reason: :malformed }
 }

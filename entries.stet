@@ -48,3 +48,44 @@ fn count_entries(collections: [List<Entry>], first: Size) -> (Census, Census, Ce
 
   (cards, sizes, quantities)
 }
+
+// Packs collections of entries into one batch.
+pub fn Model.pack_entries_batch(self, collections: [List<Entry>]) -> List<u8> fails TooManyCopies {
+  @pack_totals(totals.add_up_each(collections, 0))
+}
+
+fn Model.pack_totals(self, collections: [List<Entry>]) -> List<u8> {
+  cards = collections.map(entries => entries.map(entry => entry.card))
+  card_count = batch_format.count_cards(cards)
+  var stack = Stack.new()
+  for i, entries in reverse collections {
+    quantity_coder.push(edit stack, @quantities, entries)
+    multiset.push(edit stack, @cards, cards[i])
+    @sizes.push(edit stack, u32(cards[i].size))
+  }
+
+  batch_format.seal(:entries, @fingerprint, collections.size, card_count, stack)
+}
+
+// Returns a batch's collections in the order they were given. Each has every owned card once, with
+// its total, in ascending order of card. `max_items` limits the collections and entries together.
+pub fn Model.unpack_entries_batch(
+  self,
+  batch: [u8],
+  max_items: Size = system.default_decode_limit,
+) -> List<List<Entry>> fails Refusal {
+  var (header, stack) = batch_format.open(:entries, batch, @fingerprint, max_items)
+  var collections = List<List<Entry>>(), cards_left = header.card_count, hand = Hand.new()
+  for _ in 0..header.collection_count {
+    size = @sizes.pop(edit stack)
+    if size > cards_left { fail :malformed }
+    cards_left -= size
+    cards = @pop_cards(edit stack, edit hand, size)
+    entries = quantity_coder.pop(edit stack, @quantities, cards)
+    if not totals.are_added_up(entries) { fail :malformed }
+    collections.push(entries)
+  }
+
+  if cards_left > 0 or not stack.is_empty() { fail :malformed }
+  collections
+}

@@ -276,7 +276,12 @@ fn Decoder.start_batch(edit self, lane: Lane, job: Job, output: [List<u32>]) fai
   claim terminates
 
   index = @batches_started
-  (header, opened) = batch.open(job.batches[index], job.tables.fingerprint, job.max_items) catch _ {
+  (header, opened) = batch.open(
+    :lists,
+    job.batches[index],
+    job.tables.fingerprint,
+    job.max_items,
+  ) catch _ {
     fail Mismatch {}
   }
 

@@ -308,7 +308,8 @@ fn Encoder.end_batch(edit self, lane: Lane, job: Job, edit output: [List<u8>]) {
 
   Progress { index, start, end, card_count: cards, .. } = @progress[lane]
   @busy = without_lane(@busy, lane)
-  output[index] = batch.seal(job.tables.fingerprint, end - start, cards, @stacks.remove(lane))
+  output[index] =
+    batch.seal(:lists, job.tables.fingerprint, end - start, cards, @stacks.remove(lane))
 }
 
 // Gives a lane that has no work a made-up collection, which is thrown away.

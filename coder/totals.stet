@@ -33,3 +33,20 @@ pub fn add_up(entries: [Entry], position: Size) -> List<Entry> fails TooManyCopi
 
   owned
 }
+
+// Adds up each of some collections, the first of which is at position `first`.
+pub fn add_up_each(collections: [List<Entry>], first: Size) -> List<List<Entry>>
+    fails TooManyCopies {
+  var owned = List<List<Entry>>()
+  for i, entries in collections { owned.push(add_up(entries, first + i)) }
+  owned
+}
+
+// Whether `add_up` could have returned these.
+pub fn are_added_up(entries: [Entry]) -> Bool {
+  for i, entry in entries {
+    if entry.quantity == 0 or (i > 0 and entries[i - 1].card >= entry.card) { return false }
+  }
+
+  true
+}

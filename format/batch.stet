@@ -4,6 +4,9 @@
 //   a varint  the number of collections
 //   a varint  the number of cards in all of them
 //   the rest  one ANS stack, from which come each collection's size and then its cards
+//
+// Its tag says which form it was packed from. A batch of entries has each owned card just once, in
+// its count and on its stack, where a collection's cards are followed by their quantities.
 import cursor
 import leb128
 import ../coder/ans { Stack }
@@ -14,7 +17,15 @@ import ./refusal { Refusal }
 
 part proofs/batch
 
-pub const tag = "CPB1".bytes.load_le32(0)
+pub table Form | tag: u32 {
+  lists        | "CPB1".bytes.load_le32(0)
+  entries      | "CPE1".bytes.load_le32(0)
+}
+
+// Bytes with neither tag count as lists, and are refused when they're opened.
+pub fn read_form(batch: [u8]) -> Form {
+  if batch.le32(0) == Form.entries.tag { :entries } else { :lists }
+}
 
 // `size` is how many bytes the header takes.
 pub data Header { fingerprint: u64, collection_count: Size, card_count: Size, size: Size }
@@ -41,9 +52,15 @@ pub fn too_many_cards(cards: [u32], earlier: Size) -> never {
   panic("a collection is larger than max_collection_size, or a batch has over 2^56 cards")
 }
 
-pub fn seal(fingerprint: u64, collection_count: Size, cards: Size, stack: Stack) -> List<u8> {
+pub fn seal(
+  form: Form,
+  fingerprint: u64,
+  collection_count: Size,
+  cards: Size,
+  stack: Stack,
+) -> List<u8> {
   claim result
-    == envelope.sealed(tag, body_with(fingerprint, collection_count, cards, stack.state()))
+    == envelope.sealed(form.tag, body_with(fingerprint, collection_count, cards, stack.state()))
 
   claim never panics
   claim terminates
@@ -53,11 +70,12 @@ pub fn seal(fingerprint: u64, collection_count: Size, cards: Size, stack: Stack)
   leb128.put(edit body, u64(collection_count))
   leb128.put(edit body, u64(cards))
   stack.write(edit body)
-  envelope.seal(tag, body)
+  envelope.seal(form.tag, body)
 }
 
 // Checks all that can be checked without decoding.
-pub fn open(batch: [u8], fingerprint: u64, max_items: Size) -> (Header, Stack) fails Refusal {
+pub fn open(form: Form, batch: [u8], fingerprint: u64, max_items: Size) -> (Header, Stack)
+    fails Refusal {
   claim succeeds == opens(batch, fingerprint, max_items)
   claim if succeeds {
     header_of(batch) == result.0 and state_of(batch) == result.1.state()
@@ -67,18 +85,19 @@ pub fn open(batch: [u8], fingerprint: u64, max_items: Size) -> (Header, Stack) f
   claim never panics
   claim terminates
 
-  (header, rest) = open_header(batch, fingerprint, max_items)
+  (header, rest) = open_header(form, batch, fingerprint, max_items)
   (header, Stack.read(rest) else fail :malformed)
 }
 
 // The part of `open` that needs no memory. It returns the stack's bytes unread.
-pub fn open_header(batch: [u8], fingerprint: u64, max_items: Size) -> (Header, [u8]) fails Refusal {
+pub fn open_header(form: Form, batch: [u8], fingerprint: u64, max_items: Size) -> (Header, [u8])
+    fails Refusal {
   claim if succeeds { header_of(batch) == result.0 }
   claim if fails reason { is_true_of(reason, batch, fingerprint, max_items) }
   claim never panics
   claim terminates
 
-  body = envelope.open(tag, batch)
+  body = envelope.open(form.tag, batch)
   header = read_header(body) catch _ { fail :malformed }
   if header.fingerprint != fingerprint { fail :wrong_model(header.fingerprint) }
   if header.collection_count + header.card_count > max_items { fail :too_large(max_items) }
@@ -101,7 +120,7 @@ fn read_header(body: [u8]) -> Header fails cursor.Error {
 pub spec fn bytes_for(book: Codebook, collections: [List<u32>]) -> [u8] {
   state = book.packed(collections)
   envelope.sealed(
-    tag,
+    Form.lists.tag,
     body_with(book.fingerprint, collections.size, card_count(collections), state),
   )
 }
@@ -116,7 +135,10 @@ pub spec fn is_accepted(book: Codebook, batch: [u8], max_items: Int) -> Bool {
 
 // What a reason for refusing them tells the caller.
 pub spec fn is_true_of(reason: Refusal, batch: [u8], fingerprint: u64, max_items: Int) -> Bool {
-  if not envelope.is_sealed(batch, tag) { return reason is :truncated | :wrong_format | :damaged }
+  if not envelope.is_sealed(batch, Form.lists.tag) {
+    return reason is :truncated | :wrong_format | :damaged
+  }
+
   header = header_of(batch) else return reason is :malformed
   if header.fingerprint != fingerprint { return reason == :wrong_model(header.fingerprint) }
   if header.collection_count + header.card_count <= max_items { return reason is :malformed }
@@ -156,7 +178,7 @@ pub spec fn total_count(batches: [List<u8>]) -> Int {
 pub spec fn stated_count(batch: [u8]) -> Int { header_of(batch)?.collection_count else 0 }
 
 pub spec fn opens(batch: [u8], fingerprint: u64, max_items: Int) -> Bool {
-  envelope.is_sealed(batch, tag)
+  envelope.is_sealed(batch, Form.lists.tag)
     and header_of(batch) is some(header)
     and header.fingerprint == fingerprint
     and header.collection_count + header.card_count <= max_items

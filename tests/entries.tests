@@ -1,7 +1,7 @@
 // Learning from entries, packing them and reading them back as entries.
-import cardpack { Entry, Model, TooManyCopies }
+import cardpack { Card, Entry, Model, TooManyCopies }
 import random
-import ./players { any_players, entries_of, most, owned, restated }
+import ./players { any_entries, any_players, entries_of, most, owned, restated }
 
 fn sample() -> List<List<Entry>> {
   [
@@ -47,11 +47,66 @@ test "the model depends only on what each player owns" (seed: u32) {
 }
 
 test "too many copies of a card names the first collection and its lowest card" {
-  expect Model.learn_entries(overfull_sample()) fails TooManyCopies { position: 1, card: 5 }
+  expected = TooManyCopies { position: 1, card: 5 }
+  model = Model.learn_entries(sample())
+  expect Model.learn_entries(overfull_sample()) fails expected
+  expect model.pack_entries_batch(overfull_sample()) fails expected
 }
 
 test "that position is among all the collections, however the work is shared out" {
   collections = (List.filled(30_000, List<Entry>()) + overfull_sample()).repeat(2)
   expected = TooManyCopies { position: 30_001, card: 5 }
   expect Model.learn_entries(collections) fails expected
+}
+
+test "entries come back added up, and other entries for the same cards give the same bytes" {
+  model = Model.learn_entries(sample())
+  batch = model.pack_entries_batch(sample())
+  loaded = Model.from_bytes(model.to_bytes())
+  expect loaded.unpack_entries_batch(batch)
+    == [entries_of([(4, 1), (25, 2), (150, 1)]), [], entries_of([(7, 3)])]
+
+  others = [entries_of([(150, 1), (25, 2), (4, 1)]), [], entries_of([(7, 1), (7, 2)])]
+  expect Model.learn_entries(others).to_bytes() == model.to_bytes()
+  expect model.pack_entries_batch(others) == batch
+}
+
+test "entries come back under any model" (seed: u32, lists: List<List<Card>>) {
+  var rng = random.new(seed)
+  collections = any_players(edit rng, rng.below(8))
+  for model in [Model.learn_entries(collections.first_items(3)), Model.learn(lists)] {
+    batch = model.pack_entries_batch(collections)
+    expect model.unpack_entries_batch(batch) == collections.map(owned)
+  }
+}
+
+test "so do collections of more entries than a hand holds" {
+  var rng = random.new(1)
+  collections = List.filled_by(3, _ => any_entries(edit rng, 900))
+  model = Model.learn_entries(collections[..each(0, 1, 3)])
+  expect model.unpack_entries_batch(model.pack_entries_batch(collections)) == collections.map(owned)
+}
+
+test "the bytes depend only on what each player owns" (seed: u32) {
+  var rng = random.new(seed)
+  collections = any_players(edit rng, 5)
+  model = Model.learn_entries(collections[..2])
+  others = collections.map(entries => restated(edit rng, entries))
+  expect model.pack_entries_batch(others) == model.pack_entries_batch(collections)
+}
+
+test "billions of copies take a few bytes" {
+  model = Model.learn_entries(sample())
+  batch = model.pack_entries_batch([entries_of([(0, most), (most, most - 1), (most, 1)])])
+  expect batch.size < 150
+  expect model.unpack_entries_batch(batch) == [entries_of([(0, most), (most, most)])]
+}
+
+test "models that differ only in their quantities refuse each other's batches" {
+  (singles, playsets) = (entries_of([(7, 1), (8, 1)]), entries_of([(7, 4), (8, 4)]))
+  (own, others) = each((singles, playsets), (playsets, singles))
+  packer = Model.learn_entries(List.filled(1000, own))
+  reader = Model.learn_entries(List.filled(1000, others))
+  batch = packer.pack_entries_batch([own])
+  expect reader.unpack_entries_batch(batch) fails :wrong_model(packer.fingerprint)
 }

@@ -24,7 +24,7 @@ pub proof fn a_batch_reads_back(book: Codebook, collections: [List<u32>], max_it
     and collections_in(book, batch) == each_sorted(collections)
 
   (count, cards, state) = (collections.size, card_count(collections), book.packed(collections))
-  envelope.sealing_works(tag, body_with(book.fingerprint, count, cards, state))
+  envelope.sealing_works(Form.lists.tag, body_with(book.fingerprint, count, cards, state))
   a_body_reads_back(book.fingerprint, count, cards, state)
   codebook.the_collections_come_back(book, collections)
 }
@@ -34,12 +34,12 @@ pub proof fn a_batch_names_its_model(book: Codebook, collections: [List<u32>]) {
 
   require batch.size <= 1 << 56
 
-  claim envelope.is_sealed(batch, tag)
+  claim envelope.is_sealed(batch, Form.lists.tag)
   claim if header_of(batch) is some(header) { header.fingerprint == book.fingerprint }
 
   state = book.packed(collections)
   envelope.sealing_works(
-    tag,
+    Form.lists.tag,
     body_with(book.fingerprint, collections.size, card_count(collections), state),
   )
 }
