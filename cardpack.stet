@@ -12,6 +12,7 @@ import sorted/numbers
 import ./coder/ans { Stack }
 import ./coder/catalog { Catalog }
 import ./coder/census { Census }
+import ./coder/copies
 import ./coder/distribution { Distribution, are_positive }
 import ./coder/hand { Hand }
 import ./coder/lane_decoder
@@ -45,8 +46,9 @@ pub type Card = u32
 // Why a batch or a saved model can't be read.
 pub type Refusal = refusal.Refusal
 
-// The most cards that one collection can have, counting duplicates.
-pub const max_collection_size = 0xffff_ffff
+// The most cards that a plain list can have, counting duplicates. A collection of entries can have
+// this many different cards.
+pub const max_collection_size = copies.max_list_size
 
 // How popular each card is, and how common each size of collection and each quantity is. Any model
 // can pack any collection in either form, and a good one makes it smaller. A batch can only be
@@ -475,7 +477,8 @@ pub fn Model.pack_batch(self, collections: [List<Card>]) -> List<u8> {
 }
 
 // Returns a batch's collections in the order they were given, each with its cards in ascending
-// order.
+// order. The batch may have been packed from entries, and is then too large if a collection has
+// more than `max_collection_size` copies.
 //
 // A few bytes can stand for billions of cards, and anyone can compute a checksum. So if the batch
 // isn't your own, set `max_items`, which limits the collections and cards, counted together.
@@ -497,6 +500,14 @@ pub fn Model.unpack_batch(
   claim never panics
   claim terminates
 
+  if batch_format.read_form(batch) is :lists { return @decode_lists(batch, max_items) }
+  collections = @decode_entries(batch, max_items)
+  if copies.limit_passed(collections, max_items) is some(limit) { fail :too_large(limit) }
+  collections.map(entries => copies.expand(entries))
+}
+
+// Reads a batch that was packed from plain lists.
+fn Model.decode_lists(self, batch: [u8], max_items: Size) -> List<List<Card>> fails Refusal {
   spec book = @book()
   var (header, stack) = batch_format.open(:lists, batch, @fingerprint, max_items)
   var collections = List<List<Card>>(), cards_left = header.card_count, hand = Hand.new()

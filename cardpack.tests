@@ -203,6 +203,8 @@ test "unpack names the first batch that's refused" {
 test "a refusal has a message" {
   expect "{BadBatch { index: 2, reason: :wrong_model(0xbeef) }}"
     == "batch 2: the batch needs the model whose fingerprint is 000000000000beef"
+  expect "{Refusal.too_large(3)}" == "the batch has more collections and cards than max_items (3)"
+  expect "{Refusal.too_large(max_collection_size)}".contains("more copies than a list may have")
 }
 
 // `unpack` would hide a fault here, by starting again with one batch at a time.

@@ -68,12 +68,21 @@ fn Model.pack_totals(self, collections: [List<Entry>]) -> List<u8> {
 }
 
 // Returns a batch's collections in the order they were given. Each has every owned card once, with
-// its total, in ascending order of card. `max_items` limits the collections and entries together.
+// its total, in ascending order of card.
+//
+// `max_items` limits the collections and entries, counted together. If the batch was packed from
+// plain lists, then every copy has to be decoded, so it limits the collections and copies.
 pub fn Model.unpack_entries_batch(
   self,
   batch: [u8],
   max_items: Size = system.default_decode_limit,
 ) -> List<List<Entry>> fails Refusal {
+  if batch_format.read_form(batch) is :entries { return @decode_entries(batch, max_items) }
+  @decode_lists(batch, max_items).map(cards => copies.group(cards))
+}
+
+// Reads a batch that was packed from entries.
+fn Model.decode_entries(self, batch: [u8], max_items: Size) -> List<List<Entry>> fails Refusal {
   var (header, stack) = batch_format.open(:entries, batch, @fingerprint, max_items)
   var collections = List<List<Entry>>(), cards_left = header.card_count, hand = Hand.new()
   for _ in 0..header.collection_count {

@@ -100,6 +100,7 @@ test "billions of copies take a few bytes" {
   batch = model.pack_entries_batch([entries_of([(0, most), (most, most - 1), (most, 1)])])
   expect batch.size < 150
   expect model.unpack_entries_batch(batch) == [entries_of([(0, most), (most, most)])]
+  expect model.unpack_batch(batch) fails :too_large(cardpack.max_collection_size)
 }
 
 test "models that differ only in their quantities refuse each other's batches" {

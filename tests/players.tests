@@ -32,6 +32,10 @@ pub fn owned(entries: [Entry]) -> List<Entry> {
   totals.keys().sorted().map(card => Entry { card, quantity: totals[card] })
 }
 
+pub fn copies_in(entries: [Entry]) -> List<Card> {
+  entries.flat_map(entry => List.filled(entry.quantity, entry.card))
+}
+
 // The same holdings, with entries split, shuffled and mixed with empty ones.
 pub fn restated(edit rng: random.Rng, entries: [Entry]) -> List<Entry> {
   var others = [Entry { card: Card(rng.below(9)), quantity: 0 }].list()

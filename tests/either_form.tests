@@ -1,0 +1,93 @@
+// Every batch can be read as plain lists or as entries, whichever it was packed from.
+import cardpack { Card, Entry, Model, max_collection_size }
+import tasks
+import ./players { copies_in, entries_of, most, owned }
+
+test "both forms of a collection come back in both forms" (players: List<List<(u8, u8)>>) {
+  collections = players.map(pairs => {
+    pairs.map(((card, quantity)) => Entry { card, quantity: quantity % 8 })
+  })
+
+  lists = collections.map(copies_in)
+  for model in [
+    Model.learn_entries(collections.first_items(2)),
+    Model.learn(lists.first_items(2)),
+  ] {
+    for batch in [model.pack_entries_batch(collections), model.pack_batch(lists)] {
+      expect model.unpack_entries_batch(batch) == collections.map(owned)
+      expect model.unpack_batch(batch) == lists.map(cards => cards.sorted())
+    }
+  }
+}
+
+test "max_items counts entries when a batch of entries is read as entries, and otherwise copies" {
+  model = Model.learn([])
+  batch = model.pack_entries_batch([entries_of([(7, 1_000_000), (9, 1), (9, 1)]), []])
+  expect model.unpack_entries_batch(batch, 4) == [entries_of([(7, 1_000_000), (9, 2)]), []]
+  expect model.unpack_entries_batch(batch, 3) fails :too_large(3)
+  expect model.unpack_batch(batch, 1_000_004) == [List.filled(1_000_000, Card(7)) + [9, 9], []]
+  expect model.unpack_batch(batch, 1_000_003) fails :too_large(1_000_003)
+  expect model.unpack_batch(batch, 3) fails :too_large(3)
+
+  plain = model.pack_batch([[7, 7, 7]])
+  expect model.unpack_entries_batch(plain, 4) == [entries_of([(7, 3)])]
+  expect model.unpack_entries_batch(plain, 3) fails :too_large(3)
+}
+
+fn read_as_lists_in_1_mb(collections: [List<Entry>], max_items: Size = Size.largest()) {
+  model = Model.learn([])
+  batch = model.pack_entries_batch(collections)
+  tasks.isolated(limits: tasks.Limits { memory: 1 << 20 }, () => {
+    _ = model.unpack_batch(batch, max_items)
+  })
+}
+
+test "a collection with more copies than a list may have is refused in little memory" {
+  for entries in [entries_of([(0, most), (most, most)]), entries_of([(1, most), (2, 1)])] {
+    expect read_as_lists_in_1_mb([entries]) fails :too_large(max_collection_size)
+  }
+}
+
+test "no quantity is expanded in a batch that's too large, even before the one at fault" {
+  (legal, too_long) = (entries_of([(1, most)]), entries_of([(1, most), (2, 1)]))
+  expect read_as_lists_in_1_mb([legal, too_long]) fails :too_large(max_collection_size)
+  expect read_as_lists_in_1_mb([legal, legal], 5_000_000_000) fails :too_large(5_000_000_000)
+  expect read_as_lists_in_1_mb([too_long, legal], 5_000_000_000) fails :too_large(5_000_000_000)
+}
+
+test "either reader refuses a batch of entries that's cut, extended or has any bit flipped" {
+  collections = [entries_of([(4, 2), (600, 500)]), []]
+  model = Model.learn_entries(collections)
+  batch = model.pack_entries_batch(collections)
+  for size in 0..batch.size { expect refusal_of(model, batch[..size]) == :truncated }
+  expect refusal_of(model, batch + [0]) == :damaged
+  for bit in 0..8 * batch.size {
+    var changed = copy batch
+    changed[bit / 8] ^= u8(1) << (bit % 8)
+    expect refusal_of(model, changed) == match bit / 8 {
+      0..=3 => :wrong_format
+      4..=11 if changed[bit / 8] > batch[bit / 8] => :truncated
+      else => :damaged
+    }
+  }
+}
+
+test "a batch isn't mistaken for the other kind, or for a model" {
+  model = Model.learn_entries([entries_of([(4, 2)])])
+  batch = model.pack_entries_batch([])
+  expect refusal_of(model, concat(["CPB1", batch[4..]])) == :damaged
+  expect refusal_of(model, concat(["CPE1", model.pack_batch([])[4..]])) == :damaged
+  expect refusal_of(model, model.to_bytes()) == :wrong_format
+  expect refusal_of(Model.learn([[4]]), batch) == :wrong_model(model.fingerprint)
+  expect Model.from_bytes(batch) fails :wrong_format
+}
+
+// Returns the reason that both readers give.
+fn refusal_of(model: Model, batch: [u8]) -> cardpack.Refusal? {
+  _ = model.unpack_entries_batch(batch) catch reason {
+    expect model.unpack_batch(batch) fails reason
+    return reason
+  }
+
+  none
+}
