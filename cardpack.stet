@@ -270,8 +270,8 @@ pub BadBatch is Shown {
   fn text(self) -> Text { "batch {@index}: {@reason}" }
 }
 
-// Unpacks batches on all cores, and joins their collections. `max_items` applies to each batch, as
-// in `unpack_batch`.
+// Unpacks batches of either kind on all cores, and joins their collections. `max_items` applies to
+// each batch, as in `unpack_batch`.
 pub fn Model.unpack(
   self,
   batches: [List<u8>],
@@ -305,8 +305,8 @@ pub fn Model.unpack(
     invariant collections == all_collections_in(@book(), batches[..index])
 
     match take outcome {
-      :unpacked(part) => collections.append(part)
-      :refused(reason) => fail BadBatch { index, reason }
+      :done(part) => collections.append(part)
+      :failed(reason) => fail BadBatch { index, reason }
     }
 
     proof unfold all_collections_in(@book(), batches[..index + 1])
@@ -315,15 +315,15 @@ pub fn Model.unpack(
   collections
 }
 
-// A proof can't follow a parallel loop that fails, so a refusal comes out of it as a value.
-type Outcome = unpacked(List<List<Card>>) | refused(Refusal)
+// A proof can't follow a parallel loop that fails, so a failure comes out of it as a value.
+type Outcome<T: Owned, E: Owned> = done(T) | failed(E)
 
-fn Model.outcome_of(self, batch: [u8], max_items: Size) -> Outcome {
+fn Model.outcome_of(self, batch: [u8], max_items: Size) -> Outcome<List<List<Card>>, Refusal> {
   claim @is_outcome_of(result, batch, max_items)
   claim never panics
   claim terminates
 
-  :unpacked(@unpack_batch(batch, max_items) catch reason { return :refused(reason) })
+  :done(@unpack_batch(batch, max_items) catch reason { return :failed(reason) })
 }
 
 // With fewer batches than this, sharing them among the cores does more good than filling lanes.
@@ -443,6 +443,7 @@ fn Model.share_bounds(self, batches: [List<u8>], share_size: Size, max_items: Si
 
 // Returns how many collections to set memory aside for, before a batch is decoded. It's none if the
 // batch can already be refused, or if its count is out of proportion to it, as a forged one may be.
+// It's also none for a batch of entries, which the lanes can't read.
 fn Model.room_for(self, batch: [u8], max_items: Size) -> Size? {
   claim if result is some(count) { count == batch_format.stated_count(batch) }
 
@@ -585,11 +586,15 @@ spec fn is_body_of(body: [u8], model: Model) -> Bool {
     and body.size == cards.size + sizes.size + quantities.size
 }
 
-spec fn Model.is_outcome_of(self, outcome: Outcome, batch: [u8], max_items: Size) -> Bool {
+spec fn Model.is_outcome_of(
+  self,
+  outcome: Outcome<List<List<Card>>, Refusal>,
+  batch: [u8],
+  max_items: Size,
+) -> Bool {
   match outcome {
-    :unpacked(part) =>
-      is_accepted(@book(), batch, max_items) and part == collections_in(@book(), batch)
-    :refused(reason) =>
+    :done(part) => is_accepted(@book(), batch, max_items) and part == collections_in(@book(), batch)
+    :failed(reason) =>
       not is_accepted(@book(), batch, max_items) and @unpack_batch(batch, max_items) fails reason
   }
 }

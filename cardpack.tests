@@ -242,3 +242,13 @@ test "in lanes too, a batch whose counts don't match its stack is refused" {
   batches[index] = forge(model, concat([counts, stack]))
   expect model.unpack(batches) fails BadBatch { index, reason: :malformed }
 }
+
+test "a batch of entries may be among enough others for the lanes" {
+  collections = sample.repeat(min_batches_for_lanes)
+  model = Model.learn(collections)
+  var batches = model.pack(collections, batch_size: 5)
+  expect model.suits_lanes(batches.size)
+
+  batches.push(model.pack_entries_batch([[Entry { card: 7, quantity: 2 }]]))
+  expect model.unpack(batches) == each_sorted(collections) + [[7, 7]]
+}

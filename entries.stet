@@ -49,6 +49,67 @@ fn count_entries(collections: [List<Entry>], first: Size) -> (Census, Census, Ce
   (cards, sizes, quantities)
 }
 
+// Packs collections of entries into batches, on all cores, as `pack` does for plain lists.
+pub fn Model.pack_entries(
+  self,
+  collections: [List<Entry>],
+  batch_size: Size = default_batch_size,
+) -> List<List<u8>> fails TooManyCopies {
+  require batch_size > 0
+
+  outcomes = parallel.filled_by(collections.size.ceil_div(batch_size), index => {
+    @packing_outcome_of(chunk_at(collections, index, batch_size), index * batch_size)
+  })
+
+  var batches = List<List<u8>>()
+  for outcome in take outcomes {
+    match take outcome {
+      :done(batch) => batches.push(batch)
+      :failed(excess) => fail excess
+    }
+  }
+
+  batches
+}
+
+// Packs one batch, whose first collection is at position `first`.
+fn Model.packing_outcome_of(
+  self,
+  collections: [List<Entry>],
+  first: Size,
+) -> Outcome<List<u8>, TooManyCopies> {
+  :done(@pack_totals(totals.add_up_each(collections, first) catch excess {
+    return :failed(excess)
+  }))
+}
+
+// Unpacks batches of either kind on all cores, and joins their collections. `max_items` applies to
+// each batch, as in `unpack_entries_batch`.
+pub fn Model.unpack_entries(
+  self,
+  batches: [List<u8>],
+  max_items: Size = system.default_decode_limit,
+) -> List<List<Entry>> fails BadBatch {
+  outcomes = parallel.filled_by(batches.size, i => @entries_outcome_of(batches[i], max_items))
+  var collections = List<List<Entry>>()
+  for index, outcome in take outcomes {
+    match take outcome {
+      :done(part) => collections.append(part)
+      :failed(reason) => fail BadBatch { index, reason }
+    }
+  }
+
+  collections
+}
+
+fn Model.entries_outcome_of(
+  self,
+  batch: [u8],
+  max_items: Size,
+) -> Outcome<List<List<Entry>>, Refusal> {
+  :done(@unpack_entries_batch(batch, max_items) catch reason { return :failed(reason) })
+}
+
 // Packs collections of entries into one batch.
 pub fn Model.pack_entries_batch(self, collections: [List<Entry>]) -> List<u8> fails TooManyCopies {
   @pack_totals(totals.add_up_each(collections, 0))

@@ -1,5 +1,5 @@
 // Learning from entries, packing them and reading them back as entries.
-import cardpack { Card, Entry, Model, TooManyCopies }
+import cardpack { BadBatch, Card, Entry, Model, TooManyCopies }
 import random
 import ./players { any_entries, any_players, entries_of, most, owned, restated }
 
@@ -51,12 +51,14 @@ test "too many copies of a card names the first collection and its lowest card" 
   model = Model.learn_entries(sample())
   expect Model.learn_entries(overfull_sample()) fails expected
   expect model.pack_entries_batch(overfull_sample()) fails expected
+  expect model.pack_entries(overfull_sample(), each(1, 2, 1024)) fails expected
 }
 
 test "that position is among all the collections, however the work is shared out" {
   collections = (List.filled(30_000, List<Entry>()) + overfull_sample()).repeat(2)
   expected = TooManyCopies { position: 30_001, card: 5 }
   expect Model.learn_entries(collections) fails expected
+  expect Model.learn([]).pack_entries(collections) fails expected
 }
 
 test "entries come back added up, and other entries for the same cards give the same bytes" {
@@ -65,6 +67,7 @@ test "entries come back added up, and other entries for the same cards give the 
   loaded = Model.from_bytes(model.to_bytes())
   expect loaded.unpack_entries_batch(batch)
     == [entries_of([(4, 1), (25, 2), (150, 1)]), [], entries_of([(7, 3)])]
+  expect loaded.unpack_batch(batch) == [[4, 25, 25, 150], [], [7, 7, 7]]
 
   others = [entries_of([(150, 1), (25, 2), (4, 1)]), [], entries_of([(7, 1), (7, 2)])]
   expect Model.learn_entries(others).to_bytes() == model.to_bytes()
@@ -110,4 +113,45 @@ test "models that differ only in their quantities refuse each other's batches" {
   reader = Model.learn_entries(List.filled(1000, others))
   batch = packer.pack_entries_batch([own])
   expect reader.unpack_entries_batch(batch) fails :wrong_model(packer.fingerprint)
+}
+
+test "the calls for many batches do what those for one would" (seed: u32) {
+  var rng = random.new(seed)
+  collections = any_players(edit rng, rng.below(12))
+  model = Model.learn_entries(collections.first_items(4))
+  batch_size = if rng.chance(0.1) { 1 << 56 } else { 1 + rng.below(5) }
+  batches = model.pack_entries(collections, batch_size)
+  expect batches == collections.chunks(batch_size).map(part => model.pack_entries_batch(part))
+  expect model.unpack_entries(batches) == collections.map(owned)
+}
+
+test "max_items applies to each batch, and the first that's refused is named" {
+  model = Model.learn_entries(sample())
+  var batches = model.pack_entries(sample().reversed().repeat(2), batch_size: 1)
+  expect model.unpack_entries(batches, 4).size == 6
+  expect model.unpack(batches, 5).size == 6
+  batches[4].truncate(20)
+  expect model.unpack_entries(batches, 3) fails BadBatch { index: 2, reason: :too_large(3) }
+  expect model.unpack(batches, 4) fails BadBatch { index: 2, reason: :too_large(4) }
+}
+
+fn bytes_per_player(collections: [List<Entry>]) -> F64 {
+  batches = Model.learn_entries(collections).pack_entries(collections, 1024)
+  F64(batches.sum(batch => batch.size)) / F64(collections.size)
+}
+
+test "playsets and hoards cost little, and the entries' order costs nothing" {
+  var rng = random.new(1), playsets = List<List<Entry>>(), with_hoards = List<List<Entry>>()
+  for player in 0..20_480 {
+    var cards = List<Card>()
+    while cards.size < 9 { _ = cards.push_unique(Card(rng.below(1024))) }
+    entries = cards[..8].map(card => Entry { card, quantity: u32(1 + rng.below(4)) })
+    playsets.push(entries)
+    with_hoards.push(
+      if player % 50 == 0 { entries + entries_of([(cards[8], 500)]) } else { entries }
+    )
+  }
+
+  expect bytes_per_player(playsets) <= 10.3
+  expect bytes_per_player(with_hoards) <= 10.4
 }

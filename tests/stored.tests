@@ -1,7 +1,8 @@
 // Bytes that version 1 of the format wrote. Users have such bytes in storage, so if this test
 // fails, the change needs a new tag, and a reader for the old one.
-import cardpack { Card, Model }
+import cardpack { BadBatch, Card, Model }
 import codec
+import ./players { copies_in, entries_of }
 
 const stored_model = "43504d3130000000000000000403a492c9a40203feffffff070ca492c9a402eb"
   + "cfacf30e92c9a492010300a592c9a40201c9a492c90401c9a492c904b4d54504"
@@ -23,4 +24,27 @@ test "what was stored still unpacks, and packs to the same bytes" {
   batch = codec.from_hex(stored_batch) else panic("not hex")
   expect model.unpack_batch(batch) == collections
   expect model.pack_batch(collections) == batch
+}
+
+fn bytes_of(hex: Str) -> List<u8> { codec.from_hex(hex) else panic("not hex") }
+
+// The last version without entries wrote these, for the lists [25, 4, 25] and [].
+const list_model =
+  "43504d311a000000000000000204b3e6cc990314e6cc99b3060200b3e6cc9903" + "02b3e6cc99030448e69b"
+
+const list_batch = "435042311200000000000000d4c9dc6228404f14020333333333020000002cb8af04"
+
+test "a stored model packs entries, and one call reads its old and new batches" {
+  model = Model.from_bytes(bytes_of(list_model))
+  expect model.to_bytes() == bytes_of(list_model)
+
+  collections = [entries_of([(4, 1), (25, 2)]), [], entries_of([(4, 2), (600, 500)])]
+  pairs = each(1, 150)
+  var batches = [bytes_of(list_batch), model.pack_entries_batch(collections[2..])].repeat(pairs)
+  expect model.unpack_entries(batches) == collections.repeat(pairs)
+  expect model.unpack(batches) == collections.map(copies_in).repeat(pairs)
+
+  _ = batches[1].pop()
+  expect model.unpack_entries(batches) fails BadBatch { index: 1, reason: :truncated }
+  expect model.unpack(batches) fails BadBatch { index: 1, reason: :truncated }
 }
