@@ -5,6 +5,7 @@ import cardpack { BadBatch, Card, Model }
 import crc
 import leb128
 import random
+import ./players { any_players, copies_in, entries_of, owned }
 
 const batch_count = 256
 const max_items = 200_000
@@ -38,14 +39,21 @@ fn any_model_body(edit rng: random.Rng) -> List<u8> {
   body
 }
 
-fn forged_batch(model: Model, collections: u64, cards: u64, head: u64, words: [u32]) -> List<u8> {
+fn forged_batch(
+  model: Model,
+  collections: u64,
+  cards: u64,
+  head: u64,
+  words: [u32],
+  tag: Str = "CPB1",
+) -> List<u8> {
   var body = List<u8>()
   body.put_le64(model.fingerprint)
   leb128.put(edit body, collections)
   leb128.put(edit body, cards)
   body.put_le64(head)
   for word in words { body.put_le32(word) }
-  sealed("CPB1", body)
+  sealed(tag, body)
 }
 
 // Among enough others for the lanes, a batch has the effect that it has alone.
@@ -139,4 +147,72 @@ test "a model that says it has billions of cards is refused at once" {
   var body = List<u8>()
   leb128.put(edit body, each(u64(1) << 31, (1 << 32) - 1, 1 << 32, u64.max_value()))
   expect Model.from_bytes(sealed("CPM1", body + [0, 1, 0, 1])) fails :malformed
+}
+
+// It may even know the quantity 0.
+fn any_model_with_quantities(edit rng: random.Rng) -> Model {
+  var body = any_model_body(edit rng)
+  put_any_distribution(edit body, edit rng, 1 + rng.below(26))
+  Model.from_bytes(sealed("CPM2", body))
+}
+
+test "entries come back under a forged model" (seed: u32) {
+  var rng = random.new(seed)
+  model = any_model_with_quantities(edit rng)
+  collections = any_players(edit rng, 6)
+  expect model.unpack_entries(model.pack_entries(collections, 4)) == collections.map(owned)
+}
+
+test "a forged batch of entries with counts of any size is unpacked or refused" (seed: u32) {
+  set_time_limit(120s)
+  var rng = random.new(seed)
+  model = any_model_with_quantities(edit rng)
+  bits = if rng.chance(0.2) { 64 } else { 17 }
+  (collections, cards) = (any_number(edit rng, bits), any_number(edit rng, bits))
+  words = List.filled_by(Int(any_number(edit rng, 11)), _ => u32.wrap(rng.next()))
+  batch = forged_batch(model, collections, cards, rng.next(), words, "CPE1")
+  expect_same_among_others(model, batch, 100)
+}
+
+// Random stacks are nearly always refused, but one that's close to a real one often isn't.
+test "a forged batch of entries that's accepted gives each card once" (seed: u32) {
+  var rng = random.new(seed)
+  model = Model.learn([])
+  var body = body_of(model.pack_entries_batch(any_players(edit rng, 2)))
+  at = 10 + rng.below(body.size - 10)
+  body[at] ^= u8(1) << rng.below(8)
+  batch = sealed("CPE1", body)
+  found = model.unpack_entries_batch(batch, max_items) catch reason {
+    expect model.unpack_batch(batch, max_items) fails reason
+    return
+  }
+
+  expect found == found.map(owned)
+}
+
+fn body_of(bytes: [u8]) -> List<u8> { copy bytes[12..bytes.size - 4] }
+
+test "a batch of entries whose counts don't match its stack is refused" {
+  collections = [entries_of([(4, 2), (9, 1)]), entries_of([(7, 3)])]
+  model = Model.learn_entries(collections)
+  var body = body_of(model.pack_entries_batch(collections))
+  expect body[8..10] == [2, 3]
+  expect model.unpack_batch(sealed("CPE1", body)) == collections.map(copies_in)
+
+  body[8..10].copy_from(each([u8(2), 2], [u8(2), 4], [u8(1), 3], [u8(1), 2]))
+  expect model.unpack_entries_batch(sealed("CPE1", body)) fails :malformed
+  expect model.unpack_batch(sealed("CPE1", body)) fails :malformed
+}
+
+// An empty stack gives the lowest size, card and quantity that the model knows, over and over.
+test "a batch of entries that repeats a card, or has a quantity of 0, is refused" {
+  (size, quantity) = (each(u8(1), 2), each(u8(0), 3))
+  model = Model.from_bytes(sealed("CPM2", [1, 7, 1, 1, size, 1, 1, quantity, 1]))
+  batch = forged_batch(model, 1, size, 0, [], "CPE1")
+  if (size, quantity) == (1, 3) {
+    expect model.unpack_entries_batch(batch) == [entries_of([(7, 3)])]
+  } else {
+    expect model.unpack_entries_batch(batch) fails :malformed
+    expect model.unpack_batch(batch) fails :malformed
+  }
 }

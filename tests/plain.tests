@@ -1,10 +1,11 @@
 // A slow and obvious encoder that shares no code with the package. A round trip would still pass if
 // the real encoder and decoder made the same mistake, and this comparison wouldn't.
-import cardpack { Card, Model }
+import cardpack { Card, Entry, Model }
 import crc
 import leb128
 import random
 import xxh
+import ./players { any_players, owned }
 
 const two_to_32 = 4_294_967_296
 
@@ -56,6 +57,19 @@ fn PlainStack.push_symbol(edit self, shares: [Share], symbol: Int) {
   @push(start + offset, two_to_32)
 }
 
+fn PlainStack.push_cards(edit self, card_shares: [Share], size_shares: [Share], cards: [Card]) {
+  var left = cards.sorted()
+  while not left.is_empty() {
+    position = @pop(left.size)
+    card = left[position]
+    @push(position - left.count(other => other < card), left.count(other => other == card))
+    @push_symbol(card_shares, card)
+    _ = left.remove(position)
+  }
+
+  @push_symbol(size_shares, cards.size)
+}
+
 fn put_shares(edit output: List<u8>, shares: [Share]) {
   leb128.put(edit output, u64(shares.size))
   for i, share in shares {
@@ -70,6 +84,15 @@ fn sealed(tag: Str, body: [u8]) -> List<u8> {
   concat([bytes, crc.crc32c(0, bytes).le_bytes()])
 }
 
+fn batch_body(model_body: [u8], collections: Size, cards: Size, stack: PlainStack) -> List<u8> {
+  var body = copy xxh.xxh64(model_body).le_bytes()[..]
+  leb128.put(edit body, u64(collections))
+  leb128.put(edit body, u64(cards))
+  body.put_le64(u64(stack.head))
+  for word in stack.words { body.put_le32(u32(word)) }
+  body
+}
+
 fn expect_plain_bytes(sample: [List<Card>], collections: [List<Card>]) {
   card_shares = shares_of(sample.flatten().map(card => Int(card)))
   size_shares = shares_of(sample.map(collection => collection.size))
@@ -78,24 +101,8 @@ fn expect_plain_bytes(sample: [List<Card>], collections: [List<Card>]) {
   put_shares(edit model_body, size_shares)
 
   var stack = PlainStack {}
-  for collection in reverse collections {
-    var left = collection.sorted()
-    while not left.is_empty() {
-      position = stack.pop(left.size)
-      card = left[position]
-      stack.push(position - left.count(other => other < card), left.count(other => other == card))
-      stack.push_symbol(card_shares, card)
-      _ = left.remove(position)
-    }
-
-    stack.push_symbol(size_shares, collection.size)
-  }
-
-  var body = copy xxh.xxh64(model_body).le_bytes()[..]
-  leb128.put(edit body, u64(collections.size))
-  leb128.put(edit body, u64(collections.flatten().size))
-  body.put_le64(u64(stack.head))
-  for word in stack.words { body.put_le32(u32(word)) }
+  for collection in reverse collections { stack.push_cards(card_shares, size_shares, collection) }
+  body = batch_body(model_body, collections.size, collections.flatten().size, stack)
 
   model = Model.learn(sample)
   expect model.to_bytes() == sealed("CPM1", model_body)
@@ -119,4 +126,30 @@ test "the bytes are the plain encoder's for a large collection" {
   var rng = random.new(2)
   cards = List.filled_by(1500, _ => Card.wrap(rng.next() >> rng.below(64)))
   expect_plain_bytes([copy cards[..100]], [cards])
+}
+
+test "the bytes for entries are the plain encoder's" (seed: u32) {
+  var rng = random.new(seed)
+  collections = any_players(edit rng, rng.below(10))
+  sample = collections.first_items(rng.below(6))
+
+  seen = sample.flat_map(owned)
+  card_shares = shares_of(seen.map(entry => Int(entry.card)))
+  size_shares = shares_of(sample.map(entries => owned(entries).size))
+  quantity_shares = shares_of(seen.map(entry => Int(entry.quantity)))
+  var model_body = List<u8>()
+  put_shares(edit model_body, card_shares)
+  put_shares(edit model_body, size_shares)
+  if not seen.is_empty() { put_shares(edit model_body, quantity_shares) }
+
+  var stack = PlainStack {}
+  for entries in reverse collections.map(owned) {
+    for entry in reverse entries { stack.push_symbol(quantity_shares, entry.quantity) }
+    stack.push_cards(card_shares, size_shares, entries.map(entry => entry.card))
+  }
+
+  body = batch_body(model_body, collections.size, collections.flat_map(owned).size, stack)
+  model = Model.learn_entries(sample)
+  expect model.to_bytes() == sealed(if seen.is_empty() { "CPM1" } else { "CPM2" }, model_body)
+  expect model.pack_entries_batch(collections) == sealed("CPE1", body)
 }

@@ -2,7 +2,7 @@
 // fails, the change needs a new tag, and a reader for the old one.
 import cardpack { BadBatch, Card, Model }
 import codec
-import ./players { copies_in, entries_of }
+import ./players { copies_in, entries_of, most }
 
 const stored_model = "43504d3130000000000000000403a492c9a40203feffffff070ca492c9a402eb"
   + "cfacf30e92c9a492010300a592c9a40201c9a492c90401c9a492c904b4d54504"
@@ -47,4 +47,25 @@ test "a stored model packs entries, and one call reads its old and new batches" 
   _ = batches[1].pop()
   expect model.unpack_entries(batches) fails BadBatch { index: 1, reason: :truncated }
   expect model.unpack(batches) fails BadBatch { index: 1, reason: :truncated }
+}
+
+// The first version with entries wrote these.
+const entries_model = "43504d323f0000000000000004049c8ec7e301029c8ec7e30111b89c8ec7037c"
+  + "9c8ec7e3010300a592c9a40201a592c9a40200a592c9a4020301c9a492c90400"
+  + "c9a492c90400a592c9a402c65c6def"
+
+const entries_batch =
+  "435045311a00000000000000d1e0fea9844423b804071ef261a6d910a665cfdb" + "debbb881676dc9b2ddbc"
+
+test "stored entries still unpack, and pack to the same bytes" {
+  collections = [
+    entries_of([(4, 1), (25, 2), (150, 1)]),
+    [],
+    entries_of([(7, 3), (25, 2)]),
+    entries_of([(0, 500), (most, most)]),
+  ]
+
+  model = Model.from_bytes(bytes_of(entries_model))
+  expect model.unpack_entries_batch(bytes_of(entries_batch)) == collections
+  expect model.pack_entries_batch(collections) == bytes_of(entries_batch)
 }
