@@ -78,6 +78,8 @@ fn Model.packing_outcome_of(
   collections: [List<Entry>],
   first: Size,
 ) -> Outcome<List<u8>, TooManyCopies> {
+  proved require first + collections.size <= 1 << 56
+
   :done(@pack_totals(totals.add_up_each(collections, first) catch excess {
     return :failed(excess)
   }))

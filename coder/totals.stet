@@ -1,6 +1,9 @@
 // Puts a collection's entries in canonical form: each owned card once, with its total, in ascending
 // order. Only that form is learned from or packed, so nothing else about the entries can show.
-import ../reference/ownership { Entry }
+import ../reference/ownership {
+  Entry, canonical, each_canonical, is_canonical, is_lowest_excess, own_the_same, total_of,
+  totals_fit,
+}
 
 // The total of `card` doesn't fit a quantity, in the collection at `position`.
 pub data TooManyCopies { position: Size, card: u32 }
@@ -13,40 +16,119 @@ pub TooManyCopies is Shown {
 
 // Fails at the lowest card whose total doesn't fit. `position` is only for that failure.
 pub fn add_up(entries: [Entry], position: Size) -> List<Entry> fails TooManyCopies {
+  claim succeeds == totals_fit(entries)
+  claim if succeeds {
+    result == canonical(entries) and is_canonical(result) and own_the_same(result, entries)
+  }
+
+  claim if fails excess {
+    excess.position == position and is_lowest_excess(entries, excess.card)
+  }
+
   claim never panics
   claim terminates
 
   var by_card = copy entries
   by_card.sort_by_int(entry => entry.card)
 
+  prove own_the_same(by_card, entries)
+
   var owned = List<Entry>()
   owned.reserve_exact(by_card.size)
-  for entry in by_card {
-    if owned.last() is some(last) and last.card == entry.card {
-      total = last.quantity.checked_add(entry.quantity)
-        else fail TooManyCopies { position, card: entry.card }
-      owned[owned.size - 1].quantity = total
-    } else if entry.quantity > 0 {
-      owned.push(entry)
+  for i, entry in by_card {
+    invariant is_canonical(owned) and own_the_same(owned, by_card[..i])
+    invariant owned.size == 0 or (i > 0 and owned[owned.size - 1].card <= by_card[i - 1].card)
+
+    proof ownership.one_more_entry(by_card[..i], entry)
+    prove by_card[..i + 1] == by_card[..i] + [entry]
+    proof ownership.only_one_canonical_form(owned, by_card[..i])
+    if not add_highest(edit owned, entry) {
+      proof ownership.first_excess_is_lowest(by_card, i)
+      fail TooManyCopies { position, card: entry.card }
     }
   }
 
+  proof ownership.only_one_canonical_form(owned, entries)
   owned
+}
+
+// Adds an entry whose card is no lower than any so far. Returns false if its total doesn't fit.
+inline fn add_highest(edit owned: List<Entry>, entry: Entry) -> Bool {
+  proved require is_canonical(owned), owned.size == 0 or owned[owned.size - 1].card <= entry.card
+
+  claim result == (total_of(old owned, entry.card) + entry.quantity < 1 << 32)
+  claim if result {
+    is_canonical(owned) and own_the_same(owned, old owned + [entry])
+  }
+
+  claim owned.size == 0 or owned[owned.size - 1].card <= entry.card
+
+  spec before = owned
+  proof ownership.one_more_entry(before, entry)
+  proof if before.size > 0 { ownership.last_is_highest(before) }
+  if owned.last() is some(last) and last.card == entry.card {
+    total = last.quantity.checked_add(entry.quantity) else return false
+    owned[owned.size - 1].quantity = total
+  } else {
+    proof ownership.none_from(before, entry.card)
+    if entry.quantity > 0 { owned.push(entry) }
+  }
+
+  true
 }
 
 // Adds up each of some collections, the first of which is at position `first`.
 pub fn add_up_each(collections: [List<Entry>], first: Size) -> List<List<Entry>>
     fails TooManyCopies {
+  proved require first + collections.size <= 1 << 56
+
+  claim if succeeds {
+    result == each_canonical(collections) and all_add_up(collections)
+  }
+
+  claim if fails excess { excess.is_first_in(collections, first) }
+  claim never panics
+  claim terminates
+
   var owned = List<List<Entry>>()
-  for i, entries in collections { owned.push(add_up(entries, first + i)) }
+  for i, entries in collections {
+    invariant owned == each_canonical(collections[..i]) and all_add_up(collections[..i])
+
+    owned.push(add_up(entries, first + i))
+  }
+
   owned
 }
 
 // Whether `add_up` could have returned these.
 pub fn are_added_up(entries: [Entry]) -> Bool {
+  claim result == is_canonical(entries)
+
   for i, entry in entries {
+    invariant is_canonical(entries[..i])
+
     if entry.quantity == 0 or (i > 0 and entries[i - 1].card >= entry.card) { return false }
   }
 
   true
+}
+
+// The rest of this file is only for the proofs.
+
+// Every total fits, and so each collection's canonical form has just what it does.
+pub spec fn all_add_up(collections: [List<Entry>]) -> Bool {
+  every entries in collections {
+    totals_fit(entries)
+      and is_canonical(canonical(entries))
+      and own_the_same(canonical(entries), entries)
+  }
+}
+
+// It names the first collection with a total that doesn't fit, if positions start at `first`, and
+// that collection's lowest such card.
+pub spec fn TooManyCopies.is_first_in(self, collections: [List<Entry>], first: Int) -> Bool {
+  at = @position - first
+  0 <= at < collections.size
+    and is_lowest_excess(collections[at], @card)
+    and every i in 0..at { totals_fit(collections[i]) }
 }
