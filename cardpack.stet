@@ -205,7 +205,11 @@ pub fn Model.pack(
 
   batch_count = collections.size.ceil_div(batch_size)
   if @suits_lanes(batch_count) and @catalog is some(catalog) {
-    return pack_in_lanes(Tables.new(@cards, @sizes, catalog, @fingerprint), collections, batch_size)
+    return pack_in_lanes(
+      Tables.new(@cards, @sizes, @quantities, catalog, @fingerprint),
+      collections,
+      batch_size,
+    )
   }
 
   parallel.filled_by(batch_count, index => @pack_batch(chunk_at(collections, index, batch_size)))
@@ -353,7 +357,7 @@ fn Model.unpack_in_lanes(self, batches: [List<u8>], max_items: Size) -> List<Lis
   claim terminates
 
   catalog = try @catalog
-  tables = Tables.new(@cards, @sizes, catalog, @fingerprint)
+  tables = Tables.new(@cards, @sizes, @quantities, catalog, @fingerprint)
 
   // Each collection goes straight to its place in the answer.
   share_size = batches_per_share(batches.size)
@@ -547,7 +551,12 @@ inline fn Model.pop_cards(self, edit stack: Stack, edit hand: Hand, size: u32) -
 internal spec fn Model.book(self) -> Codebook {
   claim result.is_valid() and result.fingerprint == @fingerprint
 
-  Codebook { cards: @cards.spans, sizes: @sizes.spans, fingerprint: @fingerprint }
+  Codebook {
+    cards: @cards.spans,
+    sizes: @sizes.spans,
+    quantities: @quantities.spans,
+    fingerprint: @fingerprint,
+  }
 }
 
 // Each batch has the bytes that `pack_batch` gives for its part of the collections.

@@ -1,15 +1,24 @@
 // Turns entries into plain lists of copies, and back.
-import ../reference/ownership { Entry }
+import ./totals
+import ../reference/expansion { all_fit_lists, copy_count, expanded, grouped, item_count, singles }
+import ../reference/ownership { Entry, is_canonical, own_the_same }
+import ../reference/ranks { is_ascending }
 
 // The most cards that a plain list can have.
 pub const max_list_size = 0xffff_ffff
 
 // Returns the limit that these collections would be over as plain lists, if there is one.
 pub fn limit_passed(collections: [List<Entry>], max_items: Size) -> Size? {
-  var items = i128(collections.size), all_fit = true
-  for entries in collections {
+  claim result == expansion.limit_passed(collections, max_items)
+  claim never panics
+
+  var items = i128(0), all_fit = true
+  for i, entries in collections {
+    invariant items == item_count(collections[..i]) <= max_items
+    invariant all_fit == all_fit_lists(collections[..i])
+
     size = count(entries)
-    items += size
+    items += 1 + size
     if items > max_items { return max_items }
     if size > max_list_size { all_fit = false }
   }
@@ -18,28 +27,58 @@ pub fn limit_passed(collections: [List<Entry>], max_items: Size) -> Size? {
 }
 
 fn count(entries: [Entry]) -> i128 {
+  claim result == copy_count(entries) <= entries.size * max_list_size
+  claim never panics
+
   var total = i128(0)
-  for entry in entries { total += entry.quantity }
+  for i, entry in entries {
+    invariant total == copy_count(entries[..i]) <= i * max_list_size
+
+    total += entry.quantity
+  }
+
   total
 }
 
 pub fn expand(entries: [Entry]) -> List<u32> {
+  proved require copy_count(entries) <= max_list_size
+
+  claim result == expanded(entries)
+  claim never panics
+  claim terminates
+
   var cards = List<u32>()
   cards.reserve_exact(Int(count(entries)))
-  for entry in entries { cards.grow_by(entry.quantity, entry.card) }
+  for i, entry in entries {
+    invariant cards == expanded(entries[..i])
+
+    proof unfold expanded(entries[..i + 1])
+    cards.grow_by(entry.quantity, entry.card)
+  }
+
   cards
 }
 
 // Returns an entry for each run of copies.
 pub fn group(sorted_cards: [u32]) -> List<Entry> {
-  var entries = List<Entry>()
-  for card in sorted_cards {
-    if entries.last() is some(last) and last.card == card {
-      entries[entries.size - 1].quantity += 1
-    } else {
-      entries.push(Entry { card, quantity: 1 })
-    }
+  proved require is_ascending(sorted_cards), sorted_cards.size <= max_list_size
+
+  claim result == grouped(sorted_cards)
+  claim never panics
+  claim terminates
+
+  var owned = List<Entry>()
+  for i, card in sorted_cards {
+    invariant is_canonical(owned) and own_the_same(owned, singles(sorted_cards[..i]))
+    invariant owned.size == 0 or (i > 0 and owned[owned.size - 1].card <= sorted_cards[i - 1])
+
+    single = Entry { card, quantity: 1 }
+    proof expansion.grouping_keeps_the_totals(sorted_cards[..i])
+    proof ownership.one_more_entry(singles(sorted_cards[..i]), single)
+    prove singles(sorted_cards[..i + 1]) == singles(sorted_cards[..i]) + [single]
+    if not totals.add_highest(edit owned, single) { panic("a list's size fits a quantity") }
   }
 
-  entries
+  proof ownership.only_one_canonical_form(owned, singles(sorted_cards))
+  owned
 }

@@ -33,7 +33,7 @@ pub fn FlatModel.new() -> FlatModel {
   FlatModel { catalog: Catalog.of(symbols.spans) else panic("no catalog"), symbols }
 }
 
-pub fn FlatModel.tables(self) -> Tables { Tables.new(@symbols, @symbols, @catalog, 0) }
+pub fn FlatModel.tables(self) -> Tables { Tables.new(@symbols, @symbols, @symbols, @catalog, 0) }
 
 // For batches of two. The second collection is packed first, and leaves a deep stack for the other,
 // which has `size` cards that a FlatModel knows.

@@ -1,8 +1,8 @@
 // Puts a collection's entries in canonical form: each owned card once, with its total, in ascending
 // order. Only that form is learned from or packed, so nothing else about the entries can show.
 import ../reference/ownership {
-  Entry, canonical, each_canonical, is_canonical, is_lowest_excess, own_the_same, total_of,
-  totals_fit,
+  Entry, all_totals_fit, canonical, each_canonical, is_canonical, is_lowest_excess, own_the_same,
+  total_of, totals_fit,
 }
 
 // The total of `card` doesn't fit a quantity, in the collection at `position`.
@@ -53,7 +53,7 @@ pub fn add_up(entries: [Entry], position: Size) -> List<Entry> fails TooManyCopi
 }
 
 // Adds an entry whose card is no lower than any so far. Returns false if its total doesn't fit.
-inline fn add_highest(edit owned: List<Entry>, entry: Entry) -> Bool {
+pub inline fn add_highest(edit owned: List<Entry>, entry: Entry) -> Bool {
   proved require is_canonical(owned), owned.size == 0 or owned[owned.size - 1].card <= entry.card
 
   claim result == (total_of(old owned, entry.card) + entry.quantity < 1 << 32)
@@ -83,7 +83,7 @@ pub fn add_up_each(collections: [List<Entry>], first: Size) -> List<List<Entry>>
   proved require first + collections.size <= 1 << 56
 
   claim if succeeds {
-    result == each_canonical(collections) and all_add_up(collections)
+    result == each_canonical(collections) and all_totals_fit(collections)
   }
 
   claim if fails excess { excess.is_first_in(collections, first) }
@@ -92,7 +92,7 @@ pub fn add_up_each(collections: [List<Entry>], first: Size) -> List<List<Entry>>
 
   var owned = List<List<Entry>>()
   for i, entries in collections {
-    invariant owned == each_canonical(collections[..i]) and all_add_up(collections[..i])
+    invariant owned == each_canonical(collections[..i]) and all_totals_fit(collections[..i])
 
     owned.push(add_up(entries, first + i))
   }
@@ -114,15 +114,6 @@ pub fn are_added_up(entries: [Entry]) -> Bool {
 }
 
 // The rest of this file is only for the proofs.
-
-// Every total fits, and so each collection's canonical form has just what it does.
-pub spec fn all_add_up(collections: [List<Entry>]) -> Bool {
-  every entries in collections {
-    totals_fit(entries)
-      and is_canonical(canonical(entries))
-      and own_the_same(canonical(entries), entries)
-  }
-}
 
 // It names the first collection with a total that doesn't fit, if positions start at `first`, and
 // that collection's lowest such card.

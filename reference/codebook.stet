@@ -7,10 +7,15 @@ import ./stack { State, word_count }
 import ./symbols { Span, top_symbol, with_symbol }
 
 // All of a model that the format depends on.
-pub spec data Codebook { cards: List<Span>, sizes: List<Span>, fingerprint: u64 }
+pub spec data Codebook {
+  cards: List<Span>,
+  sizes: List<Span>,
+  quantities: List<Span>,
+  fingerprint: u64,
+}
 
 pub spec fn Codebook.is_valid(self) -> Bool {
-  symbols.is_valid(@cards) and symbols.is_valid(@sizes)
+  symbols.is_valid(@cards) and symbols.is_valid(@sizes) and symbols.is_valid(@quantities)
 }
 
 pub spec fn each_sorted(collections: [List<u32>]) -> [List<u32>] {

@@ -1,4 +1,4 @@
-// What a collection's entries say that its player owns, and how they match a plain list.
+// What a collection's entries say that its player owns.
 import ./ranks { is_ascending }
 
 part proofs/ownership
@@ -57,4 +57,8 @@ spec fn owned_below(entries: [Entry], limit: Int) -> [Entry] {
 
 pub spec fn each_canonical(collections: [List<Entry>]) -> [List<Entry>] {
   collections.map(entries => canonical(entries))
+}
+
+pub spec fn all_totals_fit(collections: [List<Entry>]) -> Bool {
+  every entries in collections { totals_fit(entries) }
 }

@@ -97,3 +97,31 @@ proof fn total_splits(entries: [Entry], at: Int, card: u32) {
 
   claim total_of(entries, card) == total_of(entries[..at], card) + total_of(entries[at..], card)
 }
+
+proof fn all_is_found_below(entries: [Entry], limit: Int) {
+  require totals_fit(entries), 0 <= limit <= 1 << 32
+  decreases limit
+
+  spec owned = owned_below(entries, limit)
+
+  claim is_canonical(owned) and every entry in owned { entry.card < limit }
+  claim every card: u32 {
+    card >= limit or total_of(owned, card) == total_of(entries, card)
+  }
+
+  unfold owned_below(entries, limit)
+  if limit > 0 {
+    (lower, card) = (owned_below(entries, limit - 1), u32(limit - 1))
+    all_is_found_below(entries, limit - 1)
+    none_from(lower, limit - 1)
+    one_more_entry(lower, Entry { card, quantity: u32(total_of(entries, card)) })
+  }
+}
+
+pub proof fn the_canonical_form_has_it_all(entries: [Entry]) {
+  require totals_fit(entries)
+
+  claim is_canonical(canonical(entries)) and own_the_same(canonical(entries), entries)
+
+  all_is_found_below(entries, 1 << 32)
+}

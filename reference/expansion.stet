@@ -1,0 +1,122 @@
+// The plain list that some entries stand for, and the entries that a plain list does.
+import ./codebook { card_count }
+import ./ownership { Entry, is_canonical, total_of }
+import ./ranks { is_ascending }
+import ./stack { word_count }
+
+pub spec fn copy_count(entries: [Entry]) -> Int {
+  claim result >= 0
+
+  entries.sum(entry => entry.quantity)
+}
+
+// How many collections and copies there are, counted together.
+pub spec fn item_count(collections: [List<Entry>]) -> Int {
+  collections.size + collections.sum(entries => copy_count(entries))
+}
+
+pub spec fn all_fit_lists(collections: [List<Entry>]) -> Bool {
+  every entries in collections { copy_count(entries) < word_count }
+}
+
+// The limit that the collections would be over as plain lists, if there is one.
+pub spec fn limit_passed(collections: [List<Entry>], max_items: Int) -> Int? {
+  if item_count(collections) > max_items { return max_items }
+  if all_fit_lists(collections) { none } else { word_count - 1 }
+}
+
+pub spec fn repeated(entry: Entry) -> [u32] {
+  claim result.size == entry.quantity and every card in result { card == entry.card }
+
+  range_list(0, entry.quantity).map(_ => entry.card)
+}
+
+pub spec fn expanded(entries: [Entry]) -> [u32] {
+  opaque
+
+  decreases entries.size
+  claim result.size == copy_count(entries)
+
+  last = entries.last() else return []
+  expanded(entries[..entries.size - 1]) + repeated(last)
+}
+
+pub spec fn each_expanded(collections: [List<Entry>]) -> [List<u32>] {
+  claim result.size + card_count(result) == item_count(collections)
+
+  collections.map(entries => expanded(entries))
+}
+
+// An entry for each copy.
+pub spec fn singles(cards: [u32]) -> [Entry] { cards.map(card => Entry { card, quantity: 1 }) }
+
+pub spec fn grouped(cards: [u32]) -> [Entry] { ownership.canonical(singles(cards)) }
+
+pub spec fn each_grouped(collections: [List<u32>]) -> [List<Entry>] {
+  collections.map(cards => grouped(cards))
+}
+
+// The list has each card as many times as the entries say.
+pub spec fn are_copies_of(cards: [u32], entries: [Entry]) -> Bool {
+  every card: u32 { cards.count_of(card) == total_of(entries, card) }
+}
+
+proof fn copies_in_a_run(run: [u32], own: u32, card: u32) {
+  require every other in run { other == own }
+  decreases run.size
+
+  claim run.count_of(card) == if card == own { run.size } else { 0 }
+
+  if run.size > 0 { copies_in_a_run(run[..run.size - 1], own, card) }
+}
+
+pub proof fn expanding_keeps_the_totals(entries: [Entry]) {
+  decreases entries.size
+
+  claim are_copies_of(expanded(entries), entries)
+
+  unfold expanded(entries)
+  if entries.last() is some(last) {
+    earlier = entries[..entries.size - 1]
+    expanding_keeps_the_totals(earlier)
+    prove every card: u32 { expanded(entries).count_of(card) == total_of(entries, card) } by {
+      copies_in_a_run(repeated(last), last.card, card)
+      prove expanded(earlier).count_of(card) == total_of(earlier, card)
+    }
+  }
+}
+
+pub proof fn expanding_keeps_the_order(entries: [Entry]) {
+  require is_canonical(entries)
+  decreases entries.size
+
+  claim is_ascending(expanded(entries))
+  claim every card in expanded(entries) { entries.last() is some(last) and card <= last.card }
+
+  unfold expanded(entries)
+  if entries.size > 0 {
+    ownership.last_is_highest(entries)
+    expanding_keeps_the_order(entries[..entries.size - 1])
+  }
+}
+
+proof fn singles_add_up(cards: [u32], card: u32) {
+  decreases cards.size
+
+  claim total_of(singles(cards), card) == cards.count_of(card)
+
+  if cards.size > 0 { singles_add_up(cards[..cards.size - 1], card) }
+}
+
+pub proof fn grouping_keeps_the_totals(cards: [u32]) {
+  require cards.size < word_count
+
+  claim is_canonical(grouped(cards)) and are_copies_of(cards, grouped(cards))
+  claim are_copies_of(cards, singles(cards))
+
+  prove every card: u32 { total_of(singles(cards), card) == cards.count_of(card) } by {
+    singles_add_up(cards, card)
+  }
+
+  ownership.the_canonical_form_has_it_all(singles(cards))
+}
