@@ -24,14 +24,16 @@ import ./coder/quick
 import ./coder/tables { Tables }
 import ./coder/totals
 import ./format/batch as batch_format {
-  all_are_accepted, all_collections_in, bytes_for, collections_in, is_accepted, share_start,
-  total_count,
+  all_are_accepted, all_collections_in, bytes_for, collections_in, is_accepted, is_decodable,
+  entries_in, all_entries_in, all_are_decodable, bytes_for_entries, share_start, total_count,
 }
 import ./format/envelope
 import ./format/refusal
 import ./reference/codebook { Codebook, chunk }
 import ./reference/collection { Work }
-import ./reference/ownership
+import ./reference/entry_stack { are_packable, entry_count }
+import ./reference/expansion
+import ./reference/ownership { all_totals_fit, each_canonical, is_canonical }
 import ./reference/ranks
 import ./reference/symbols
 
@@ -499,7 +501,12 @@ pub fn Model.unpack_batch(
   }
 
   claim if fails reason {
-    batch_format.is_true_of(reason, batch, @fingerprint, max_items)
+    if is_decodable(@book(), batch, max_items) {
+      reason is :too_large(limit)
+        and expansion.limit_passed(entries_in(@book(), batch), max_items) == limit
+    } else {
+      batch_format.is_true_of(reason, batch, @fingerprint, max_items)
+    }
   }
 
   claim never panics
@@ -513,6 +520,17 @@ pub fn Model.unpack_batch(
 
 // Reads a batch that was packed from plain lists.
 fn Model.decode_lists(self, batch: [u8], max_items: Size) -> List<List<Card>> fails Refusal {
+  proved require batch_format.form_of(batch) is :lists
+
+  claim succeeds == is_decodable(@book(), batch, max_items)
+  claim if succeeds { result == collections_in(@book(), batch) }
+  claim if fails reason {
+    batch_format.is_true_of(reason, batch, @fingerprint, max_items)
+  }
+
+  claim never panics
+  claim terminates
+
   spec book = @book()
   var (header, stack) = batch_format.open(:lists, batch, @fingerprint, max_items)
   var collections = List<List<Card>>(), cards_left = header.card_count, hand = Hand.new()
@@ -520,7 +538,7 @@ fn Model.decode_lists(self, batch: [u8], max_items: Size) -> List<List<Card>> fa
     spec left = header.collection_count - done
 
     invariant collections + book.unpacked(stack.state(), left) == collections_in(book, batch)
-    invariant book.holds(stack.state(), left, cards_left) == is_accepted(book, batch, max_items)
+    invariant book.holds(stack.state(), left, cards_left) == is_decodable(book, batch, max_items)
 
     proof { unfold book.unpacked(stack.state(), left) }
 
@@ -538,6 +556,10 @@ fn Model.decode_lists(self, batch: [u8], max_items: Size) -> List<List<Card>> fa
 
 inline fn Model.pop_cards(self, edit stack: Stack, edit hand: Hand, size: u32) -> List<u32> {
   proved require hand.holds([])
+
+  claim Work { cards: result, state: stack.state() }
+    == Work { cards: [], state: (old stack).state() }.popped_to(@cards.spans, size)
+  claim hand.holds([])
 
   match @catalog {
     some(catalog) => quick.pop(edit stack, @cards, catalog, edit hand, size)

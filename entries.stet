@@ -40,13 +40,19 @@ fn count_entries(collections: [List<Entry>], first: Size) -> (Census, Census, Ce
   var sizes = Census.new(expected.isqrt())
   for i, entries in collections {
     owned = totals.add_up(entries, first + i)
-    owned_cards = owned.map(entry => entry.card)
+    owned_cards = cards_of(owned)
     sizes.add_all([batch_format.size_of(owned_cards)])
     cards.add_all(owned_cards)
     quantities.add_all(owned.map(entry => entry.quantity))
   }
 
   (cards, sizes, quantities)
+}
+
+fn cards_of(entries: [Entry]) -> List<Card> {
+  claim result == entry_stack.cards_in(entries)
+
+  entries.map(entry => entry.card)
 }
 
 // Packs collections of entries into batches, on all cores, as `pack` does for plain lists.
@@ -92,13 +98,31 @@ pub fn Model.unpack_entries(
   batches: [List<u8>],
   max_items: Size = system.default_decode_limit,
 ) -> List<List<Entry>> fails BadBatch {
+  claim succeeds == all_are_decodable(@book(), batches, max_items)
+  claim if succeeds { result == all_entries_in(@book(), batches) }
+  claim if fails bad {
+    bad.index < batches.size
+      and all_are_decodable(@book(), batches[..bad.index], max_items)
+      and @unpack_entries_batch(batches[bad.index], max_items) fails bad.reason
+  }
+
+  claim never panics
+  claim terminates
+
   outcomes = parallel.filled_by(batches.size, i => @entries_outcome_of(batches[i], max_items))
+  spec found = outcomes
+  prove every i in 0..batches.size { @is_entries_outcome_of(found[i], batches[i], max_items) }
   var collections = List<List<Entry>>()
   for index, outcome in take outcomes {
+    invariant all_are_decodable(@book(), batches[..index], max_items)
+    invariant collections == all_entries_in(@book(), batches[..index])
+
     match take outcome {
       :done(part) => collections.append(part)
       :failed(reason) => fail BadBatch { index, reason }
     }
+
+    proof unfold all_entries_in(@book(), batches[..index + 1])
   }
 
   collections
@@ -109,6 +133,10 @@ fn Model.entries_outcome_of(
   batch: [u8],
   max_items: Size,
 ) -> Outcome<List<List<Entry>>, Refusal> {
+  claim @is_entries_outcome_of(result, batch, max_items)
+  claim never panics
+  claim terminates
+
   :done(@unpack_entries_batch(batch, max_items) catch reason { return :failed(reason) })
 }
 
@@ -118,10 +146,21 @@ pub fn Model.pack_entries_batch(self, collections: [List<Entry>]) -> List<u8> fa
 }
 
 fn Model.pack_totals(self, collections: [List<Entry>]) -> List<u8> {
-  cards = collections.map(entries => entries.map(entry => entry.card))
+  proved require every entries in collections { is_canonical(entries) }
+
+  claim result == bytes_for_entries(@book(), collections) and are_packable(collections)
+  claim never panics except [batch_format.too_many_cards]
+  claim terminates
+
+  cards = collections.map(cards_of)
+  prove every i in 0..cards.size { cards[i] == entry_stack.cards_in(collections[i]) }
   card_count = batch_format.count_cards(cards)
   var stack = Stack.new()
   for i, entries in reverse collections {
+    invariant stack.state() == entry_stack.packed(@book(), collections[i..])
+
+    proof entry_stack.canonical_cards_ascend(entries)
+    proof unfold entry_stack.packed(@book(), collections[i..])
     quantity_coder.push(edit stack, @quantities, entries)
     multiset.push(edit stack, @cards, cards[i])
     @sizes.push(edit stack, u32(cards[i].size))
@@ -140,15 +179,53 @@ pub fn Model.unpack_entries_batch(
   batch: [u8],
   max_items: Size = system.default_decode_limit,
 ) -> List<List<Entry>> fails Refusal {
+  claim succeeds == is_decodable(@book(), batch, max_items)
+  claim if succeeds { result == entries_in(@book(), batch) }
+  claim if succeeds {
+    result.size + entry_count(result) <= max_items
+      and every entries in result { is_canonical(entries) }
+  } by {
+    batch_format.both_forms_agree(@book(), batch, max_items)
+  }
+
+  claim if fails reason {
+    batch_format.is_true_of(reason, batch, @fingerprint, max_items)
+  }
+
+  claim never panics
+  claim terminates
+
   if batch_format.read_form(batch) is :entries { return @decode_entries(batch, max_items) }
+  proof batch_format.lists_ascend(@book(), batch)
   @decode_lists(batch, max_items).map(cards => copies.group(cards))
 }
 
 // Reads a batch that was packed from entries.
 fn Model.decode_entries(self, batch: [u8], max_items: Size) -> List<List<Entry>> fails Refusal {
+  proved require batch_format.form_of(batch) is :entries
+
+  claim succeeds == is_decodable(@book(), batch, max_items)
+  claim if succeeds { result == entries_in(@book(), batch) }
+  claim if fails reason {
+    batch_format.is_true_of(reason, batch, @fingerprint, max_items)
+  }
+
+  claim never panics
+  claim terminates
+
+  spec book = @book()
   var (header, stack) = batch_format.open(:entries, batch, @fingerprint, max_items)
   var collections = List<List<Entry>>(), cards_left = header.card_count, hand = Hand.new()
-  for _ in 0..header.collection_count {
+  for done in 0..header.collection_count {
+    spec left = header.collection_count - done
+
+    invariant collections + entry_stack.unpacked(book, stack.state(), left)
+      == entries_in(book, batch)
+    invariant entry_stack.holds(book, stack.state(), left, cards_left)
+      == is_decodable(book, batch, max_items)
+
+    proof unfold entry_stack.unpacked(book, stack.state(), left)
+    proof unfold entry_stack.holds(book, stack.state(), left, cards_left)
     size = @sizes.pop(edit stack)
     if size > cards_left { fail :malformed }
     cards_left -= size
@@ -158,6 +235,22 @@ fn Model.decode_entries(self, batch: [u8], max_items: Size) -> List<List<Entry>>
     collections.push(entries)
   }
 
+  proof unfold entry_stack.holds(book, stack.state(), 0, cards_left)
   if cards_left > 0 or not stack.is_empty() { fail :malformed }
   collections
+}
+
+// The rest of this file is only for the proofs.
+
+spec fn Model.is_entries_outcome_of(
+  self,
+  outcome: Outcome<List<List<Entry>>, Refusal>,
+  batch: [u8],
+  max_items: Size,
+) -> Bool {
+  match outcome {
+    :done(part) => is_decodable(@book(), batch, max_items) and part == entries_in(@book(), batch)
+    :failed(reason) => not is_decodable(@book(), batch, max_items)
+      and @unpack_entries_batch(batch, max_items) fails reason
+  }
 }

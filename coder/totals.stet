@@ -86,6 +86,10 @@ pub fn add_up_each(collections: [List<Entry>], first: Size) -> List<List<Entry>>
     result == each_canonical(collections) and all_totals_fit(collections)
   }
 
+  claim if succeeds {
+    every entries in result { is_canonical(entries) }
+  }
+
   claim if fails excess { excess.is_first_in(collections, first) }
   claim never panics
   claim terminates
@@ -93,6 +97,7 @@ pub fn add_up_each(collections: [List<Entry>], first: Size) -> List<List<Entry>>
   var owned = List<List<Entry>>()
   for i, entries in collections {
     invariant owned == each_canonical(collections[..i]) and all_totals_fit(collections[..i])
+    invariant every earlier in owned { is_canonical(earlier) }
 
     owned.push(add_up(entries, first + i))
   }

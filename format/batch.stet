@@ -11,11 +11,15 @@ import cursor
 import leb128
 import ../coder/ans { Stack }
 import ../reference/codebook { Codebook, all_fit, card_count, chunk, each_sorted }
+import ../reference/entry_stack { are_packable, entry_count }
+import ../reference/expansion { each_expanded, each_grouped, limit_passed }
+import ../reference/ownership { Entry }
+import ../reference/ranks
 import ../reference/stack { State }
 import ./envelope
 import ./refusal { Refusal }
 
-part proofs/batch
+part proofs/batch, proofs/entries
 
 pub table Form | tag: u32 {
   lists        | "CPB1".bytes.load_le32(0)
@@ -24,6 +28,8 @@ pub table Form | tag: u32 {
 
 // Bytes with neither tag count as lists, and are refused when they're opened.
 pub fn read_form(batch: [u8]) -> Form {
+  claim result == form_of(batch)
+
   if batch.le32(0) == Form.entries.tag { :entries } else { :lists }
 }
 
@@ -76,12 +82,15 @@ pub fn seal(
 // Checks all that can be checked without decoding.
 pub fn open(form: Form, batch: [u8], fingerprint: u64, max_items: Size) -> (Header, Stack)
     fails Refusal {
-  claim succeeds == opens(batch, fingerprint, max_items)
+  claim succeeds == (form == form_of(batch) and opens(batch, fingerprint, max_items))
   claim if succeeds {
     header_of(batch) == result.0 and state_of(batch) == result.1.state()
   }
 
-  claim if fails reason { is_true_of(reason, batch, fingerprint, max_items) }
+  claim if fails reason {
+    form != form_of(batch) or is_true_of(reason, batch, fingerprint, max_items)
+  }
+
   claim never panics
   claim terminates
 
@@ -93,7 +102,10 @@ pub fn open(form: Form, batch: [u8], fingerprint: u64, max_items: Size) -> (Head
 pub fn open_header(form: Form, batch: [u8], fingerprint: u64, max_items: Size) -> (Header, [u8])
     fails Refusal {
   claim if succeeds { header_of(batch) == result.0 }
-  claim if fails reason { is_true_of(reason, batch, fingerprint, max_items) }
+  claim if fails reason {
+    form != form_of(batch) or is_true_of(reason, batch, fingerprint, max_items)
+  }
+
   claim never panics
   claim terminates
 
@@ -125,19 +137,35 @@ pub spec fn bytes_for(book: Codebook, collections: [List<u32>]) -> [u8] {
   )
 }
 
-// Whether a model unpacks these bytes.
-pub spec fn is_accepted(book: Codebook, batch: [u8], max_items: Int) -> Bool {
+// The same, for entries in canonical form.
+pub spec fn bytes_for_entries(book: Codebook, collections: [List<Entry>]) -> [u8] {
+  state = entry_stack.packed(book, collections)
+  envelope.sealed(
+    Form.entries.tag,
+    body_with(book.fingerprint, collections.size, entry_count(collections), state),
+  )
+}
+
+// Whether a model unpacks these bytes as entries, which it does whenever it can decode them.
+pub spec fn is_decodable(book: Codebook, batch: [u8], max_items: Int) -> Bool {
   opens(batch, book.fingerprint, max_items)
     and header_of(batch) is some(header)
     and state_of(batch) is some(state)
-    and book.holds(state, header.collection_count, header.card_count)
+    and match form_of(batch) {
+      :lists => book.holds(state, header.collection_count, header.card_count)
+      :entries => entry_stack.holds(book, state, header.collection_count, header.card_count)
+    }
 }
 
-// What a reason for refusing them tells the caller.
+// Whether it unpacks them as plain lists.
+pub spec fn is_accepted(book: Codebook, batch: [u8], max_items: Int) -> Bool {
+  is_decodable(book, batch, max_items)
+    and (form_of(batch) is :lists or limit_passed(entries_in(book, batch), max_items) is none)
+}
+
+// What a reason for not decoding them tells the caller.
 pub spec fn is_true_of(reason: Refusal, batch: [u8], fingerprint: u64, max_items: Int) -> Bool {
-  if not envelope.is_sealed(batch, Form.lists.tag) {
-    return reason is :truncated | :wrong_format | :damaged
-  }
+  if not is_whole(batch) { return reason is :truncated | :wrong_format | :damaged }
 
   header = header_of(batch) else return reason is :malformed
   if header.fingerprint != fingerprint { return reason == :wrong_model(header.fingerprint) }
@@ -145,11 +173,26 @@ pub spec fn is_true_of(reason: Refusal, batch: [u8], fingerprint: u64, max_items
   reason is :too_large(limit) and limit == max_items
 }
 
-// What a model unpacks them to.
+// The plain lists that a model unpacks them to.
 pub spec fn collections_in(book: Codebook, batch: [u8]) -> [List<u32>] {
   claim result.size == stated_count(batch)
 
-  book.unpacked(state_of(batch) else State.empty(), stated_count(batch))
+  state = state_of(batch) else State.empty()
+  match form_of(batch) {
+    :lists => book.unpacked(state, stated_count(batch))
+    :entries => each_expanded(entry_stack.unpacked(book, state, stated_count(batch)))
+  }
+}
+
+// The entries that it unpacks them to.
+pub spec fn entries_in(book: Codebook, batch: [u8]) -> [List<Entry>] {
+  claim result.size == stated_count(batch)
+
+  state = state_of(batch) else State.empty()
+  match form_of(batch) {
+    :lists => each_grouped(book.unpacked(state, stated_count(batch)))
+    :entries => entry_stack.unpacked(book, state, stated_count(batch))
+  }
 }
 
 // The collections of several batches, one after another.
@@ -161,6 +204,20 @@ pub spec fn all_collections_in(book: Codebook, batches: [List<u8>]) -> [List<u32
 
   last = batches.last() else return []
   all_collections_in(book, batches[..batches.size - 1]) + collections_in(book, last)
+}
+
+pub spec fn all_entries_in(book: Codebook, batches: [List<u8>]) -> [List<Entry>] {
+  opaque
+
+  decreases batches.size
+  claim result.size == total_count(batches)
+
+  last = batches.last() else return []
+  all_entries_in(book, batches[..batches.size - 1]) + entries_in(book, last)
+}
+
+pub spec fn all_are_decodable(book: Codebook, batches: [List<u8>], max_items: Int) -> Bool {
+  every batch in batches { is_decodable(book, batch, max_items) }
 }
 
 pub spec fn all_are_accepted(book: Codebook, batches: [List<u8>], max_items: Int) -> Bool {
@@ -177,8 +234,15 @@ pub spec fn total_count(batches: [List<u8>]) -> Int {
 
 pub spec fn stated_count(batch: [u8]) -> Int { header_of(batch)?.collection_count else 0 }
 
+pub spec fn form_of(batch: [u8]) -> Form {
+  if batch.size >= 4 and batch.load_le32(0) == Form.entries.tag { :entries } else { :lists }
+}
+
+// It has either tag, and the right length and checksum.
+pub spec fn is_whole(batch: [u8]) -> Bool { envelope.is_sealed(batch, form_of(batch).tag) }
+
 pub spec fn opens(batch: [u8], fingerprint: u64, max_items: Int) -> Bool {
-  envelope.is_sealed(batch, Form.lists.tag)
+  is_whole(batch)
     and header_of(batch) is some(header)
     and header.fingerprint == fingerprint
     and header.collection_count + header.card_count <= max_items

@@ -80,7 +80,7 @@ pub proof fn cutting_breaks_the_seal(bytes: [u8], tag: u32, size: Int) {
 pub proof fn changing_a_byte_breaks_the_seal(bytes: [u8], tag: u32, at: Int, byte: u8) {
   require is_sealed(bytes, tag), 0 <= at < bytes.size, byte != bytes[at]
 
-  claim not is_sealed(bytes.with_item_at(at, byte), tag)
+  claim every any_tag: u32 { not is_sealed(bytes.with_item_at(at, byte), any_tag) }
 
   end = bytes.size - 4
   if at < end { crc.crc32c_shows_change(0, bytes[..end], at, byte) }

@@ -98,6 +98,21 @@ pub proof fn the_collections_come_back(book: Codebook, collections: [List<u32>])
   }
 }
 
+pub proof fn unpacked_cards_ascend(book: Codebook, state: State, count: Int) {
+  decreases max(count, 0)
+
+  claim every cards in book.unpacked(state, count) {
+    ranks.is_ascending(cards) and cards.size < word_count
+  }
+
+  unfold book.unpacked(state, count)
+  if count > 0 {
+    size = top_symbol(book.sizes, state)
+    collection.popped_cards_ascend(book.cards, Work { cards: [], state: size.rest }, size.symbol)
+    unpacked_cards_ascend(book, book.top(state).state, count - 1)
+  }
+}
+
 // `a` and `b` differ only in the order of the cards within each collection.
 pub spec fn are_shuffles(a: [List<u32>], b: [List<u32>]) -> Bool {
   a.size == b.size and every i in 0..a.size { is_permutation(a[i], b[i]) }

@@ -94,3 +94,16 @@ pub proof fn the_cards_come_back(spans: [Span], work: Work, size: Int) {
     the_cards_come_back(spans, work.after_push(spans), size)
   }
 }
+
+// Whatever a stack holds, the decoder keeps its cards in order.
+pub proof fn popped_cards_ascend(spans: [Span], work: Work, size: Int) {
+  require is_ascending(work.cards)
+  decreases max(size - work.cards.size, 0)
+
+  claim is_ascending(work.popped_to(spans, size).cards)
+
+  if work.cards.size < size {
+    ranks.inserting_keeps_order(work.cards, top_symbol(spans, work.state).symbol)
+    popped_cards_ascend(spans, work.after_pop(spans), size)
+  }
+}

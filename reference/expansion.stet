@@ -120,3 +120,52 @@ pub proof fn grouping_keeps_the_totals(cards: [u32]) {
 
   ownership.the_canonical_form_has_it_all(singles(cards))
 }
+
+proof fn grouping_adds_no_items(cards: [u32]) {
+  require cards.size < word_count
+
+  claim grouped(cards).size <= cards.size
+
+  grouping_keeps_the_totals(cards)
+  expanding_keeps_the_totals(grouped(cards))
+  prove is_permutation(expanded(grouped(cards)), cards)
+  permutation_size(expanded(grouped(cards)), cards)
+  prove every entry in grouped(cards) { entry.quantity >= 1 }
+  prove grouped(cards).size <= copy_count(grouped(cards))
+}
+
+// Place for place, these are the same holdings, as a list in ascending order and in canonical form.
+pub spec fn are_two_forms(lists: [List<u32>], owned: [List<Entry>]) -> Bool {
+  lists.size == owned.size and every i in 0..lists.size {
+    are_copies_of(lists[i], owned[i]) and is_ascending(lists[i]) and is_canonical(owned[i])
+  }
+}
+
+pub proof fn each_expands(owned: [List<Entry>]) {
+  require every entries in owned { is_canonical(entries) }
+
+  claim are_two_forms(each_expanded(owned), owned)
+
+  prove every entries in owned {
+    are_copies_of(expanded(entries), entries) and is_ascending(expanded(entries))
+  } by {
+    expanding_keeps_the_totals(entries)
+    expanding_keeps_the_order(entries)
+  }
+}
+
+pub proof fn each_groups(lists: [List<u32>]) {
+  require every cards in lists { is_ascending(cards) and cards.size < word_count }
+
+  claim are_two_forms(lists, each_grouped(lists))
+  claim each_grouped(lists).sum(entries => entries.size) <= card_count(lists)
+
+  prove every cards in lists {
+    are_copies_of(cards, grouped(cards))
+      and is_canonical(grouped(cards))
+      and grouped(cards).size <= cards.size
+  } by {
+    grouping_keeps_the_totals(cards)
+    grouping_adds_no_items(cards)
+  }
+}
