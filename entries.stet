@@ -12,17 +12,30 @@ pub type TooManyCopies = totals.TooManyCopies
 // Counts, on all cores, how many players own each card, how many different cards each one owns, and
 // how common each quantity is.
 pub fn Model.learn_entries(sample: [List<Entry>]) -> Model fails TooManyCopies {
+  claim succeeds == all_totals_fit(sample)
+  claim if fails excess { excess.is_first_in(sample, 0) }
+
   part_size = census_size(sample.size)
-  parts = parallel.filled_by(sample.size.ceil_div(part_size), index => {
-    count_entries(chunk_at(sample, index, part_size), index * part_size)
-  })
+  parts = parallel.filled_by(
+    sample.size.ceil_div(part_size),
+    index => count_entries(sample, index, part_size),
+  )
+  prove every i in 0..parts.size { is_verdict_on(parts[i], sample, i, part_size) }
 
   var card_counts = Map<u32, Int>(), size_counts = Map<u32, Int>()
   var quantity_counts = Map<u32, Int>()
-  for (cards, sizes, quantities) in parts {
-    cards.add_to(edit card_counts)
-    sizes.add_to(edit size_counts)
-    quantities.add_to(edit quantity_counts)
+  for index, part in parts {
+    invariant totals.all_fit_before(sample, index * part_size)
+
+    proof totals.one_more_chunk(sample, index, part_size)
+    match part {
+      :done(counts) => {
+        counts.cards.add_to(edit card_counts)
+        counts.sizes.add_to(edit size_counts)
+        counts.quantities.add_to(edit quantity_counts)
+      }
+      :failed(excess) => fail excess
+    }
   }
 
   Model.of(
@@ -32,21 +45,39 @@ pub fn Model.learn_entries(sample: [List<Entry>]) -> Model fails TooManyCopies {
   )
 }
 
-// Counts the cards, sizes and quantities of the part of a sample that starts at position `first`.
-fn count_entries(collections: [List<Entry>], first: Size) -> (Census, Census, Census)
-    fails TooManyCopies {
-  expected = Size(collections.first_items(min_census_size).sum(entries => entries.size))
+type EntryCounts { cards: Census, sizes: Census, quantities: Census }
+
+// Counts part number `index` of a sample.
+fn count_entries(
+  sample: [List<Entry>],
+  index: Size,
+  part_size: Size,
+) -> Outcome<EntryCounts, TooManyCopies> {
+  proved require part_size > 0, index < sample.size.ceil_div(part_size)
+
+  claim is_verdict_on(result, sample, index, part_size)
+
+  collections = chunk_at(sample, index, part_size)
+
+  // This is only a guess at how many different cards there are, to size the tables by.
+  var expected: Size = 0
+  for entries in collections.first_items(min_census_size) {
+    expected += min(entries.size, max_collection_size)
+  }
+
   var cards = Census.new(expected), quantities = Census.new(expected)
   var sizes = Census.new(expected.isqrt())
   for i, entries in collections {
-    owned = totals.add_up(entries, first + i)
+    invariant all_totals_fit(collections[..i])
+
+    owned = totals.add_up(entries, index * part_size + i) catch excess { return :failed(excess) }
     owned_cards = cards_of(owned)
     sizes.add_all([batch_format.size_of(owned_cards)])
     cards.add_all(owned_cards)
     quantities.add_all(owned.map(entry => entry.quantity))
   }
 
-  (cards, sizes, quantities)
+  :done(EntryCounts { cards, sizes, quantities })
 }
 
 fn cards_of(entries: [Entry]) -> List<Card> {
@@ -63,12 +94,24 @@ pub fn Model.pack_entries(
 ) -> List<List<u8>> fails TooManyCopies {
   require batch_size > 0
 
+  claim succeeds == all_totals_fit(collections)
+  claim if succeeds { @are_entry_batches_for(result, collections, batch_size) }
+  claim if fails excess { excess.is_first_in(collections, 0) }
+
   outcomes = parallel.filled_by(collections.size.ceil_div(batch_size), index => {
-    @packing_outcome_of(chunk_at(collections, index, batch_size), index * batch_size)
+    @pack_entries_at(collections, index, batch_size)
   })
 
+  spec found = outcomes
+  prove every i in 0..found.size { @is_packing_of(found[i], collections, i, batch_size) }
   var batches = List<List<u8>>()
-  for outcome in take outcomes {
+  for index, outcome in take outcomes {
+    invariant totals.all_fit_before(collections, index * batch_size)
+    invariant batches.size == index and every i in 0..index {
+      @is_entry_batch_for(batches[i], chunk(collections, i, batch_size))
+    }
+
+    proof totals.one_more_chunk(collections, index, batch_size)
     match take outcome {
       :done(batch) => batches.push(batch)
       :failed(excess) => fail excess
@@ -78,17 +121,22 @@ pub fn Model.pack_entries(
   batches
 }
 
-// Packs one batch, whose first collection is at position `first`.
-fn Model.packing_outcome_of(
+// Packs batch number `index`.
+fn Model.pack_entries_at(
   self,
   collections: [List<Entry>],
-  first: Size,
+  index: Size,
+  batch_size: Size,
 ) -> Outcome<List<u8>, TooManyCopies> {
-  proved require first + collections.size <= 1 << 56
+  proved require batch_size > 0, index < collections.size.ceil_div(batch_size)
 
-  :done(@pack_totals(totals.add_up_each(collections, first) catch excess {
-    return :failed(excess)
-  }))
+  claim @is_packing_of(result, collections, index, batch_size)
+  claim never panics except [batch_format.too_many_cards]
+  claim terminates
+
+  part = chunk_at(collections, index, batch_size)
+  owned = totals.add_up_each(part, index * batch_size) catch excess { return :failed(excess) }
+  :done(@pack_totals(owned))
 }
 
 // Unpacks batches of either kind on all cores, and joins their collections. `max_items` applies to
@@ -142,13 +190,19 @@ fn Model.entries_outcome_of(
 
 // Packs collections of entries into one batch.
 pub fn Model.pack_entries_batch(self, collections: [List<Entry>]) -> List<u8> fails TooManyCopies {
+  claim succeeds == all_totals_fit(collections)
+  claim if succeeds { @is_entry_batch_for(result, collections) }
+  claim if fails excess { excess.is_first_in(collections, 0) }
+  claim never panics except [batch_format.too_many_cards]
+  claim terminates
+
   @pack_totals(totals.add_up_each(collections, 0))
 }
 
 fn Model.pack_totals(self, collections: [List<Entry>]) -> List<u8> {
   proved require every entries in collections { is_canonical(entries) }
 
-  claim result == bytes_for_entries(@book(), collections) and are_packable(collections)
+  claim batch_format.is_batch_of_entries(@book(), result, collections)
   claim never panics except [batch_format.too_many_cards]
   claim terminates
 
@@ -241,6 +295,51 @@ fn Model.decode_entries(self, batch: [u8], max_items: Size) -> List<List<Entry>>
 }
 
 // The rest of this file is only for the proofs.
+
+// These are the bytes for the collections' canonical forms.
+internal spec fn Model.is_entry_batch_for(self, batch: [u8], collections: [List<Entry>]) -> Bool {
+  batch_format.is_batch_of_entries(@book(), batch, each_canonical(collections))
+}
+
+// Each batch has the bytes that `pack_entries_batch` gives for its part of the collections.
+internal spec fn Model.are_entry_batches_for(
+  self,
+  batches: [List<u8>],
+  collections: [List<Entry>],
+  batch_size: Int,
+) -> Bool {
+  batch_size > 0
+    and batches.size == collections.size.ceil_div(batch_size)
+    and every i in 0..batches.size {
+      @is_entry_batch_for(batches[i], chunk(collections, i, batch_size))
+    }
+}
+
+// It's a failure just if a total in chunk number `index` doesn't fit, and then names the first.
+spec fn is_verdict_on<T: Owned>(
+  outcome: Outcome<T, TooManyCopies>,
+  collections: [List<Entry>],
+  index: Int,
+  size: Int,
+) -> Bool {
+  match outcome {
+    :done(_) => all_totals_fit(chunk(collections, index, size))
+    :failed(excess) => excess.is_first_in(chunk(collections, index, size), index * size)
+  }
+}
+
+spec fn Model.is_packing_of(
+  self,
+  outcome: Outcome<List<u8>, TooManyCopies>,
+  collections: [List<Entry>],
+  index: Int,
+  size: Int,
+) -> Bool {
+  is_verdict_on(outcome, collections, index, size) and match outcome {
+    :done(batch) => @is_entry_batch_for(batch, chunk(collections, index, size))
+    :failed(_) => true
+  }
+}
 
 spec fn Model.is_entries_outcome_of(
   self,

@@ -1,5 +1,6 @@
 // Puts a collection's entries in canonical form: each owned card once, with its total, in ascending
 // order. Only that form is learned from or packed, so nothing else about the entries can show.
+import ../reference/codebook { chunk }
 import ../reference/ownership {
   Entry, all_totals_fit, canonical, each_canonical, is_canonical, is_lowest_excess, own_the_same,
   total_of, totals_fit,
@@ -127,4 +128,24 @@ pub spec fn TooManyCopies.is_first_in(self, collections: [List<Entry>], first: I
   0 <= at < collections.size
     and is_lowest_excess(collections[at], @card)
     and every i in 0..at { totals_fit(collections[i]) }
+}
+
+pub spec fn all_fit_before(collections: [List<Entry>], end: Int) -> Bool {
+  every i in 0..min(end, collections.size) { totals_fit(collections[i]) }
+}
+
+// If the chunks are looked at in order, then the first to fail names the first excess of all.
+pub proof fn one_more_chunk(collections: [List<Entry>], index: Int, size: Int) {
+  require size > 0,
+    0 <= index < collections.size.ceil_div(size),
+    all_fit_before(collections, index * size)
+
+  spec part = chunk(collections, index, size)
+
+  claim if all_totals_fit(part) { all_fit_before(collections, (index + 1) * size) }
+  claim every excess: TooManyCopies {
+    if excess.is_first_in(part, index * size) {
+      excess.is_first_in(collections, 0) and not all_totals_fit(collections)
+    }
+  }
 }

@@ -146,6 +146,10 @@ pub spec fn bytes_for_entries(book: Codebook, collections: [List<Entry>]) -> [u8
   )
 }
 
+pub spec fn is_batch_of_entries(book: Codebook, batch: [u8], collections: [List<Entry>]) -> Bool {
+  are_packable(collections) and batch == bytes_for_entries(book, collections)
+}
+
 // Whether a model unpacks these bytes as entries, which it does whenever it can decode them.
 pub spec fn is_decodable(book: Codebook, batch: [u8], max_items: Int) -> Bool {
   opens(batch, book.fingerprint, max_items)
