@@ -509,6 +509,7 @@ pub fn Model.unpack_batch(
     }
   }
 
+  claim if fails { copies.expand never called }
   claim never panics
   claim terminates
 

@@ -1,10 +1,15 @@
 // The package's rules, as laws about its public calls. This file is only here for its proofs.
-import ./cardpack { Card, Model }
+import ./cardpack { Card, Entry, Model }
 import ./coder/ans { Range, Stack }
 import ./format/batch as batch_format
 import ./format/envelope
 import ./reference/codebook { all_fit, are_shuffles, card_count, chunk, each_sorted }
+import ./reference/entry_stack { entry_count }
+import ./reference/expansion { all_fit_lists, are_copies_of, item_count }
+import ./reference/ownership { all_totals_fit, each_canonical, is_canonical, own_the_same }
 import ./reference/stack as reference
+
+part proved_entries
 
 // Packs collections and saves the model, as a server does, and then loads it and unpacks them.
 // Every collection comes back in its place, with the same cards in the same quantities.
@@ -158,14 +163,17 @@ pub fn another_model_is_refused(
 // The batches on either side of one, and the limit that they're all unpacked with.
 pub data Place { earlier: List<List<u8>>, later: List<List<u8>>, max_items: Size }
 
-// Both `unpack_batch` and `unpack` refuse it.
+// It's refused both alone and among others, whether it's read as lists or as entries.
 fn is_refused(model: Model, batch: [u8], among: Place) -> Bool {
-  claim result == not batch_format.is_accepted(model.book(), batch, among.max_items)
+  claim result == not batch_format.is_decodable(model.book(), batch, among.max_items)
 
   var batches = copy among.earlier
   batches.push(copy batch)
   batches.extend(among.later)
-  fails_alone(model, batch, among.max_items) and fails_together(model, batches, among.max_items)
+  fails_alone(model, batch, among.max_items)
+    and fails_together(model, batches, among.max_items)
+    and entries_fail_alone(model, batch, among.max_items)
+    and entries_fail_together(model, batches, among.max_items)
 }
 
 fn fails_alone(model: Model, batch: [u8], max_items: Size) -> Bool {
@@ -175,6 +183,16 @@ fn fails_alone(model: Model, batch: [u8], max_items: Size) -> Bool {
 
 fn fails_together(model: Model, batches: [List<u8>], max_items: Size) -> Bool {
   _ = model.unpack(batches, max_items) catch _ { return true }
+  false
+}
+
+fn entries_fail_alone(model: Model, batch: [u8], max_items: Size) -> Bool {
+  _ = model.unpack_entries_batch(batch, max_items) catch _ { return true }
+  false
+}
+
+fn entries_fail_together(model: Model, batches: [List<u8>], max_items: Size) -> Bool {
+  _ = model.unpack_entries(batches, max_items) catch _ { return true }
   false
 }
 

@@ -13,7 +13,7 @@ import ../coder/ans { Stack }
 import ../reference/codebook { Codebook, all_fit, card_count, chunk, each_sorted }
 import ../reference/entry_stack { are_packable, entry_count }
 import ../reference/expansion { each_expanded, each_grouped, limit_passed }
-import ../reference/ownership { Entry }
+import ../reference/ownership { Entry, each_canonical }
 import ../reference/ranks
 import ../reference/stack { State }
 import ./envelope

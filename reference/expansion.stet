@@ -169,3 +169,14 @@ pub proof fn each_groups(lists: [List<u32>]) {
     grouping_adds_no_items(cards)
   }
 }
+
+// So a batch with too many entries has too many copies, and can be refused without being decoded.
+pub proof fn entries_are_no_more_than_copies(owned: [List<Entry>]) {
+  require every entries in owned { is_canonical(entries) }
+
+  claim owned.size + owned.sum(entries => entries.size) <= item_count(owned)
+
+  prove every entries in owned { entries.size <= copy_count(entries) } by {
+    prove every entry in entries { entry.quantity >= 1 }
+  }
+}

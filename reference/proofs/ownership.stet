@@ -125,3 +125,24 @@ pub proof fn the_canonical_form_has_it_all(entries: [Entry]) {
 
   all_is_found_below(entries, 1 << 32)
 }
+
+pub proof fn each_has_it_all(collections: [List<Entry>]) {
+  require all_totals_fit(collections)
+
+  claim every entries in collections {
+    is_canonical(canonical(entries)) and own_the_same(canonical(entries), entries)
+  } by {
+    the_canonical_form_has_it_all(entries)
+  }
+}
+
+pub proof fn same_holdings_same_forms(a: [List<Entry>], b: [List<Entry>]) {
+  require all_totals_fit(a), a.size == b.size, every i in 0..a.size { own_the_same(a[i], b[i]) }
+
+  claim each_canonical(a) == each_canonical(b) and all_totals_fit(b)
+
+  prove every i in 0..a.size { canonical(a[i]) == canonical(b[i]) and totals_fit(b[i]) } by {
+    the_canonical_form_has_it_all(a[i])
+    only_one_canonical_form(canonical(a[i]), b[i])
+  }
+}
