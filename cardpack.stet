@@ -25,13 +25,13 @@ import ./coder/tables { Tables }
 import ./coder/totals
 import ./format/batch as batch_format {
   all_are_accepted, all_collections_in, bytes_for, collections_in, is_accepted, is_decodable,
-  entries_in, all_entries_in, all_are_decodable, bytes_for_entries, share_start, total_count,
+  entries_in, all_entries_in, all_are_decodable, share_start, total_count,
 }
 import ./format/envelope
 import ./format/refusal
 import ./reference/codebook { Codebook, chunk }
 import ./reference/collection { Work }
-import ./reference/entry_stack { are_packable, entry_count }
+import ./reference/entry_stack { entry_count }
 import ./reference/expansion
 import ./reference/ownership { all_totals_fit, each_canonical, is_canonical }
 import ./reference/ranks

@@ -25,6 +25,7 @@ pub fn Model.learn_entries(sample: [List<Entry>]) -> Model fails TooManyCopies {
   var card_counts = Map<u32, Int>(), size_counts = Map<u32, Int>()
   var quantity_counts = Map<u32, Int>()
   for index, part in parts {
+    // This is why the first part to fail has the first excess of all.
     invariant totals.all_fit_before(sample, index * part_size)
 
     proof totals.one_more_chunk(sample, index, part_size)
@@ -68,8 +69,6 @@ fn count_entries(
   var cards = Census.new(expected), quantities = Census.new(expected)
   var sizes = Census.new(expected.isqrt())
   for i, entries in collections {
-    invariant all_totals_fit(collections[..i])
-
     owned = totals.add_up(entries, index * part_size + i) catch excess { return :failed(excess) }
     owned_cards = cards_of(owned)
     sizes.add_all([batch_format.size_of(owned_cards)])
@@ -102,10 +101,9 @@ pub fn Model.pack_entries(
     @pack_entries_at(collections, index, batch_size)
   })
 
-  spec found = outcomes
-  prove every i in 0..found.size { @is_packing_of(found[i], collections, i, batch_size) }
   var batches = List<List<u8>>()
   for index, outcome in take outcomes {
+    // This is why the first batch to fail has the first excess of all.
     invariant totals.all_fit_before(collections, index * batch_size)
     invariant batches.size == index and every i in 0..index {
       @is_entry_batch_for(batches[i], chunk(collections, i, batch_size))
@@ -162,7 +160,6 @@ pub fn Model.unpack_entries(
   prove every i in 0..batches.size { @is_entries_outcome_of(found[i], batches[i], max_items) }
   var collections = List<List<Entry>>()
   for index, outcome in take outcomes {
-    invariant all_are_decodable(@book(), batches[..index], max_items)
     invariant collections == all_entries_in(@book(), batches[..index])
 
     match take outcome {
@@ -213,8 +210,6 @@ fn Model.pack_totals(self, collections: [List<Entry>]) -> List<u8> {
   for i, entries in reverse collections {
     invariant stack.state() == entry_stack.packed(@book(), collections[i..])
 
-    proof entry_stack.canonical_cards_ascend(entries)
-    proof unfold entry_stack.packed(@book(), collections[i..])
     quantity_coder.push(edit stack, @quantities, entries)
     multiset.push(edit stack, @cards, cards[i])
     @sizes.push(edit stack, u32(cards[i].size))
@@ -278,8 +273,6 @@ fn Model.decode_entries(self, batch: [u8], max_items: Size) -> List<List<Entry>>
     invariant entry_stack.holds(book, stack.state(), left, cards_left)
       == is_decodable(book, batch, max_items)
 
-    proof unfold entry_stack.unpacked(book, stack.state(), left)
-    proof unfold entry_stack.holds(book, stack.state(), left, cards_left)
     size = @sizes.pop(edit stack)
     if size > cards_left { fail :malformed }
     cards_left -= size
@@ -289,7 +282,6 @@ fn Model.decode_entries(self, batch: [u8], max_items: Size) -> List<List<Entry>>
     collections.push(entries)
   }
 
-  proof unfold entry_stack.holds(book, stack.state(), 0, cards_left)
   if cards_left > 0 or not stack.is_empty() { fail :malformed }
   collections
 }

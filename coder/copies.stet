@@ -31,12 +31,7 @@ fn count(entries: [Entry]) -> i128 {
   claim never panics
 
   var total = i128(0)
-  for i, entry in entries {
-    invariant total == copy_count(entries[..i]) <= i * max_list_size
-
-    total += entry.quantity
-  }
-
+  for entry in entries { total += entry.quantity }
   total
 }
 
@@ -49,13 +44,7 @@ pub fn expand(entries: [Entry]) -> List<u32> {
 
   var cards = List<u32>()
   cards.reserve_exact(Int(count(entries)))
-  for i, entry in entries {
-    invariant cards == expanded(entries[..i])
-
-    proof unfold expanded(entries[..i + 1])
-    cards.grow_by(entry.quantity, entry.card)
-  }
-
+  for entry in entries { cards.grow_by(entry.quantity, entry.card) }
   cards
 }
 
@@ -73,7 +62,6 @@ pub fn group(sorted_cards: [u32]) -> List<Entry> {
     invariant owned.size == 0 or (i > 0 and owned[owned.size - 1].card <= sorted_cards[i - 1])
 
     single = Entry { card, quantity: 1 }
-    proof expansion.grouping_keeps_the_totals(sorted_cards[..i])
     proof ownership.one_more_entry(singles(sorted_cards[..i]), single)
     prove singles(sorted_cards[..i + 1]) == singles(sorted_cards[..i]) + [single]
     if not totals.add_highest(edit owned, single) { panic("a list's size fits a quantity") }

@@ -32,7 +32,6 @@ pub fn pop(edit stack: Stack, likelihood: Distribution, cards: [u32]) -> List<En
     invariant Popped { entries, state: stack.state() }
       == top_quantities(likelihood.spans, before, cards[..i])
 
-    proof unfold top_quantities(likelihood.spans, before, cards[..i + 1])
     entries.push(Entry { card, quantity: likelihood.pop(edit stack) })
   }
 

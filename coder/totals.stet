@@ -40,9 +40,7 @@ pub fn add_up(entries: [Entry], position: Size) -> List<Entry> fails TooManyCopi
     invariant is_canonical(owned) and own_the_same(owned, by_card[..i])
     invariant owned.size == 0 or (i > 0 and owned[owned.size - 1].card <= by_card[i - 1].card)
 
-    proof ownership.one_more_entry(by_card[..i], entry)
     prove by_card[..i + 1] == by_card[..i] + [entry]
-    proof ownership.only_one_canonical_form(owned, by_card[..i])
     if not add_highest(edit owned, entry) {
       proof ownership.first_excess_is_lowest(by_card, i)
       fail TooManyCopies { position, card: entry.card }
@@ -64,15 +62,11 @@ pub inline fn add_highest(edit owned: List<Entry>, entry: Entry) -> Bool {
 
   claim owned.size == 0 or owned[owned.size - 1].card <= entry.card
 
-  spec before = owned
-  proof ownership.one_more_entry(before, entry)
-  proof if before.size > 0 { ownership.last_is_highest(before) }
   if owned.last() is some(last) and last.card == entry.card {
     total = last.quantity.checked_add(entry.quantity) else return false
     owned[owned.size - 1].quantity = total
-  } else {
-    proof ownership.none_from(before, entry.card)
-    if entry.quantity > 0 { owned.push(entry) }
+  } else if entry.quantity > 0 {
+    owned.push(entry)
   }
 
   true
@@ -96,13 +90,7 @@ pub fn add_up_each(collections: [List<Entry>], first: Size) -> List<List<Entry>>
   claim terminates
 
   var owned = List<List<Entry>>()
-  for i, entries in collections {
-    invariant owned == each_canonical(collections[..i]) and all_totals_fit(collections[..i])
-    invariant every earlier in owned { is_canonical(earlier) }
-
-    owned.push(add_up(entries, first + i))
-  }
-
+  for i, entries in collections { owned.push(add_up(entries, first + i)) }
   owned
 }
 
@@ -111,8 +99,6 @@ pub fn are_added_up(entries: [Entry]) -> Bool {
   claim result == is_canonical(entries)
 
   for i, entry in entries {
-    invariant is_canonical(entries[..i])
-
     if entry.quantity == 0 or (i > 0 and entries[i - 1].card >= entry.card) { return false }
   }
 

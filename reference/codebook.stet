@@ -105,7 +105,6 @@ pub proof fn unpacked_cards_ascend(book: Codebook, state: State, count: Int) {
     ranks.is_ascending(cards) and cards.size < word_count
   }
 
-  unfold book.unpacked(state, count)
   if count > 0 {
     size = top_symbol(book.sizes, state)
     collection.popped_cards_ascend(book.cards, Work { cards: [], state: size.rest }, size.symbol)

@@ -3,7 +3,6 @@
 import ./codebook { Codebook }
 import ./collection { Work }
 import ./ownership { Entry, is_canonical }
-import ./ranks
 import ./stack { State, word_count }
 import ./symbols { Span, top_symbol, with_symbol }
 
@@ -89,19 +88,11 @@ proof fn the_quantities_come_back(spans: [Span], state: State, entries: [Entry],
   claim top_quantities(spans, with_quantities(spans, state, entries), cards_in(entries)[..count])
     == Popped { entries: entries[..count], state: with_quantities(spans, state, entries[count..]) }
 
-  unfold top_quantities(spans, with_quantities(spans, state, entries), cards_in(entries)[..count])
   if count > 0 {
     the_quantities_come_back(spans, state, entries, count - 1)
     under = with_quantities(spans, state, entries[count..])
-    unfold with_quantities(spans, state, entries[count - 1..])
     symbols.a_symbol_comes_back(spans, under, entries[count - 1].quantity)
   }
-}
-
-pub proof fn canonical_cards_ascend(entries: [Entry]) {
-  require is_canonical(entries)
-
-  claim ranks.is_ascending(cards_in(entries))
 }
 
 proof fn the_first_comes_back(book: Codebook, collections: [List<Entry>]) {
@@ -112,12 +103,9 @@ proof fn the_first_comes_back(book: Codebook, collections: [List<Entry>]) {
 
   claim top(book, packed(book, collections)) == Popped { entries, state: under }
 
-  unfold packed(book, collections)
   work = Work { cards: cards_in(entries), state: with_quantities(book.quantities, under, entries) }
-  canonical_cards_ascend(entries)
   symbols.a_symbol_comes_back(book.sizes, work.all_pushed(book.cards), u32(entries.size))
   collection.the_cards_come_back(book.cards, work, entries.size)
-  prove book.top(packed(book, collections)) == work
   the_quantities_come_back(book.quantities, under, entries, entries.size)
 }
 

@@ -61,28 +61,14 @@ pub spec fn are_copies_of(cards: [u32], entries: [Entry]) -> Bool {
   every card: u32 { cards.count_of(card) == total_of(entries, card) }
 }
 
-proof fn copies_in_a_run(run: [u32], own: u32, card: u32) {
-  require every other in run { other == own }
-  decreases run.size
-
-  claim run.count_of(card) == if card == own { run.size } else { 0 }
-
-  if run.size > 0 { copies_in_a_run(run[..run.size - 1], own, card) }
-}
-
 pub proof fn expanding_keeps_the_totals(entries: [Entry]) {
   decreases entries.size
 
   claim are_copies_of(expanded(entries), entries)
 
-  unfold expanded(entries)
   if entries.last() is some(last) {
     earlier = entries[..entries.size - 1]
     expanding_keeps_the_totals(earlier)
-    prove every card: u32 { expanded(entries).count_of(card) == total_of(entries, card) } by {
-      copies_in_a_run(repeated(last), last.card, card)
-      prove expanded(earlier).count_of(card) == total_of(earlier, card)
-    }
   }
 }
 
@@ -93,19 +79,7 @@ pub proof fn expanding_keeps_the_order(entries: [Entry]) {
   claim is_ascending(expanded(entries))
   claim every card in expanded(entries) { entries.last() is some(last) and card <= last.card }
 
-  unfold expanded(entries)
-  if entries.size > 0 {
-    ownership.last_is_highest(entries)
-    expanding_keeps_the_order(entries[..entries.size - 1])
-  }
-}
-
-proof fn singles_add_up(cards: [u32], card: u32) {
-  decreases cards.size
-
-  claim total_of(singles(cards), card) == cards.count_of(card)
-
-  if cards.size > 0 { singles_add_up(cards[..cards.size - 1], card) }
+  if entries.size > 0 { expanding_keeps_the_order(entries[..entries.size - 1]) }
 }
 
 pub proof fn grouping_keeps_the_totals(cards: [u32]) {
@@ -113,10 +87,6 @@ pub proof fn grouping_keeps_the_totals(cards: [u32]) {
 
   claim is_canonical(grouped(cards)) and are_copies_of(cards, grouped(cards))
   claim are_copies_of(cards, singles(cards))
-
-  prove every card: u32 { total_of(singles(cards), card) == cards.count_of(card) } by {
-    singles_add_up(cards, card)
-  }
 
   ownership.the_canonical_form_has_it_all(singles(cards))
 }
@@ -129,9 +99,6 @@ proof fn grouping_adds_no_items(cards: [u32]) {
   grouping_keeps_the_totals(cards)
   expanding_keeps_the_totals(grouped(cards))
   prove is_permutation(expanded(grouped(cards)), cards)
-  permutation_size(expanded(grouped(cards)), cards)
-  prove every entry in grouped(cards) { entry.quantity >= 1 }
-  prove grouped(cards).size <= copy_count(grouped(cards))
 }
 
 // Place for place, these are the same holdings, as a list in ascending order and in canonical form.
@@ -175,8 +142,4 @@ pub proof fn entries_are_no_more_than_copies(owned: [List<Entry>]) {
   require every entries in owned { is_canonical(entries) }
 
   claim owned.size + owned.sum(entries => entries.size) <= item_count(owned)
-
-  prove every entries in owned { entries.size <= copy_count(entries) } by {
-    prove every entry in entries { entry.quantity >= 1 }
-  }
 }

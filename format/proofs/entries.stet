@@ -33,8 +33,6 @@ pub proof fn all_agree_in_both_forms(book: Codebook, batches: [List<u8>], max_it
 
   claim expansion.are_two_forms(all_collections_in(book, batches), all_entries_in(book, batches))
 
-  unfold all_collections_in(book, batches)
-  unfold all_entries_in(book, batches)
   if batches.last() is some(last) {
     all_agree_in_both_forms(book, batches[..batches.size - 1], max_items)
     both_forms_agree(book, last, max_items)
@@ -92,13 +90,10 @@ pub proof fn entry_batches_read_back(
   claim all_entries_in(book, batches)
     == each_canonical(collections[..min(batches.size * batch_size, collections.size)])
 
-  unfold all_entries_in(book, batches)
   if batches.size > 0 {
     last = batches.size - 1
     part = chunk(collections, last, batch_size)
     entry_batches_read_back(book, collections, batch_size, max_items, batches[..last])
     entries_read_back(book, batches[last], each_canonical(part), max_items)
-    prove collections[..min(batches.size * batch_size, collections.size)]
-      == collections[..last * batch_size] + part
   }
 }

@@ -8,30 +8,6 @@ pub proof fn one_more_entry(entries: [Entry], entry: Entry) {
   }
 }
 
-pub proof fn none_from(entries: [Entry], limit: Int) {
-  require every entry in entries { entry.card < limit }
-
-  claim every card: u32 { card < limit or total_of(entries, card) == 0 }
-}
-
-// The last entry has its card's whole total, and no higher card is owned.
-pub proof fn last_is_highest(owned: [Entry]) {
-  require is_canonical(owned), owned.size > 0
-
-  spec last = owned[owned.size - 1]
-  spec earlier = owned[..owned.size - 1]
-
-  claim is_canonical(earlier) and total_of(owned, last.card) == last.quantity > 0
-  claim every entry in earlier { entry.card < last.card }
-  claim every card: u32 {
-    card == last.card or total_of(owned, card) == total_of(earlier, card)
-  }
-
-  none_from(earlier, last.card)
-  one_more_entry(earlier, last)
-  prove earlier + [last] == owned
-}
-
 proof fn one_form_below(owned: [Entry], entries: [Entry], limit: Int) {
   require is_canonical(owned), 0 <= limit <= 1 << 32, every entry in owned { entry.card < limit }
   require every card: u32 {
@@ -42,13 +18,10 @@ proof fn one_form_below(owned: [Entry], entries: [Entry], limit: Int) {
 
   claim owned == owned_below(entries, limit)
 
-  unfold owned_below(entries, limit)
   if limit > 0 {
-    if owned.size > 0 { last_is_highest(owned) }
     if owned.last() is some(last) and last.card == limit - 1 {
       one_form_below(owned[..owned.size - 1], entries, limit - 1)
     } else {
-      none_from(owned, limit - 1)
       one_form_below(owned, entries, limit - 1)
     }
   }
@@ -60,19 +33,6 @@ pub proof fn only_one_canonical_form(owned: [Entry], entries: [Entry]) {
   claim owned == canonical(entries) and totals_fit(entries)
 
   one_form_below(owned, entries, 1 << 32)
-  canonical_totals_fit(owned)
-}
-
-proof fn canonical_totals_fit(owned: [Entry]) {
-  require is_canonical(owned)
-  decreases owned.size
-
-  claim totals_fit(owned)
-
-  if owned.size > 0 {
-    last_is_highest(owned)
-    canonical_totals_fit(owned[..owned.size - 1])
-  }
 }
 
 // Among entries in order of card, the first total to overflow is that of the lowest such card.
@@ -82,20 +42,6 @@ pub proof fn first_excess_is_lowest(by_card: [Entry], at: Int) {
   require total_of(by_card[..at + 1], by_card[at].card) >= 1 << 32
 
   claim is_lowest_excess(by_card, by_card[at].card)
-
-  total_splits(by_card, at + 1, by_card[at].card)
-  prove every card: u32 {
-    if card < by_card[at].card { total_of(by_card, card) == total_of(by_card[..at], card) }
-  } by {
-    total_splits(by_card, at, card)
-    prove total_of(by_card[at..], card) == 0
-  }
-}
-
-proof fn total_splits(entries: [Entry], at: Int, card: u32) {
-  require 0 <= at <= entries.size
-
-  claim total_of(entries, card) == total_of(entries[..at], card) + total_of(entries[at..], card)
 }
 
 proof fn all_is_found_below(entries: [Entry], limit: Int) {
@@ -109,13 +55,7 @@ proof fn all_is_found_below(entries: [Entry], limit: Int) {
     card >= limit or total_of(owned, card) == total_of(entries, card)
   }
 
-  unfold owned_below(entries, limit)
-  if limit > 0 {
-    (lower, card) = (owned_below(entries, limit - 1), u32(limit - 1))
-    all_is_found_below(entries, limit - 1)
-    none_from(lower, limit - 1)
-    one_more_entry(lower, Entry { card, quantity: u32(total_of(entries, card)) })
-  }
+  if limit > 0 { all_is_found_below(entries, limit - 1) }
 }
 
 pub proof fn the_canonical_form_has_it_all(entries: [Entry]) {
@@ -140,9 +80,4 @@ pub proof fn same_holdings_same_forms(a: [List<Entry>], b: [List<Entry>]) {
   require all_totals_fit(a), a.size == b.size, every i in 0..a.size { own_the_same(a[i], b[i]) }
 
   claim each_canonical(a) == each_canonical(b) and all_totals_fit(b)
-
-  prove every i in 0..a.size { canonical(a[i]) == canonical(b[i]) and totals_fit(b[i]) } by {
-    the_canonical_form_has_it_all(a[i])
-    only_one_canonical_form(canonical(a[i]), b[i])
-  }
 }
