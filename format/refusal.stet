@@ -17,7 +17,8 @@ pub Refusal is Shown {
       :damaged => "the data doesn't match its length or its checksum"
       :malformed => "the data has the right checksum, but its contents are impossible"
       :wrong_model(needed) => "the batch needs the model whose fingerprint is {needed.hex(16)}"
-      :too_large(limit) if limit == max_list_size => "the batch is over max_items, or a collection has more copies than a list may have ({limit})"
+      :too_large(limit) if limit == max_list_size =>
+        "the batch is over max_items, or a player has more copies than a list may have ({limit})"
       :too_large(limit) => "the batch has more collections and cards than max_items ({limit})"
     }
   }
