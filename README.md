@@ -28,19 +28,53 @@ A card is any `u32`, and a collection is a list of up to 2^32 - 1 of them. Colle
 | `model.unpack(batches)` | Unpacks on all cores, or fails with a `BadBatch`, which says which one and why. |
 | `model.pack_batch(collections)`, `model.unpack_batch(batch)` | Do the same for one batch. The failure is a `Refusal`. |
 
-The checksum catches accidents, and not forgery, and a few bytes can stand for billions of cards. If a batch comes from someone else, pass `max_items` to `unpack` or `unpack_batch`, to limit how many collections and cards it may hold. That limit is for each batch, so also limit how many batches you give `unpack`. Only load models that you trust.
+The checksum catches accidents, and not forgery, and a few bytes can stand for billions of cards. If a batch comes from someone else, pass `max_items` to the call that unpacks it, to limit how many collections and cards it may hold. That limit is for each batch, so also limit how many batches you give `unpack`. Only load models that you trust.
+
+## Cards with quantities
+A collection can also be a list of entries, each a card and a `u32` quantity. Time, memory and bytes then go by the number of entries, and not of copies. Eight cards out of 1,024, with one to four copies each, take about 10.1 bytes, and 19.8 as a plain list.
+
+```stet
+import game/cardpack { Entry, Model }
+
+fn main() {
+  collections: List<List<Entry>> = [
+    [Entry { card: 25, quantity: 3 }, Entry { card: 4, quantity: 1 }],
+    [Entry { card: 9, quantity: 0 }],
+  ]
+
+  model = Model.learn_entries(collections)
+  batches = model.pack_entries(collections)
+  Console.print("{model.unpack_entries(batches)}")  // One of card 4 and three of 25, and then none.
+  Console.print("{model.unpack(batches)}")  // [[4, 25, 25, 25], []]
+}
+```
+
+Entries may come in any order. Those for the same card add up, and a card whose total is 0 isn't owned. Each owned card comes back once, with its total, in ascending order of card.
+
+| Call | What it does |
+|-|-|
+| `Model.learn_entries(sample)` | Learns how many players own each card, how many different cards they own, and which quantities are common. The model is saved and loaded like any other. |
+| `model.pack_entries(collections, batch_size: 1024)` | Packs entries, as `pack` does lists. |
+| `model.unpack_entries(batches)` | Unpacks to entries, or fails with a `BadBatch`. |
+| `model.pack_entries_batch(collections)`, `model.unpack_entries_batch(batch)` | Do the same for one batch. |
+
+- **A card's total can be up to 4,294,967,295.** Past that, learning and packing fail with `TooManyCopies`, which has the first such collection's `position` and its lowest such `card`.
+- **Any model packs either form,** though it does best on the one that it was learned from.
+- **Every call that unpacks reads either kind of batch,** and one call may mix them. Versions of this package from before entries refuse the new batches and models as `wrong_format`, so upgrade every reader before a server writes them.
+- **`max_items`** counts collections and entries when a batch of entries is read as entries, and otherwise collections and copies.
+- **A collection with more than `max_collection_size` copies** can only be read as entries. As lists, its batch is `too_large`.
 
 ## How it works
 The coder is a stack of bits (ANS, with a 64-bit head and 32-bit words). To pack a collection, it pops bits to choose one of the remaining cards from a counting tree, and then pushes that card by its popularity. Unpacking runs the steps backward, and returns the borrowed bits. It has a counting tree too. A batch's collections share one stack, so only the first has nothing to borrow, and a batch costs about 40 bytes besides its collections.
 
-coder/multiset.stet has those steps. The byte layouts are described in format/.
+coder/multiset.stet has those steps. Entries are first added up (coder/totals.stet). Their different cards are then packed in that way, and each card's quantity by how common it is. The byte layouts are described in format/.
 
-That general coder handles any input, and `pack_batch` always uses it. The other calls have faster ones, which write and read the same bytes:
+That general coder handles any input, and `pack_batch` always uses it, as do the calls that pack entries. The other calls have faster ones, which write and read the same bytes:
 
 | Call | Its coder | How it's faster |
 |-|-|-|
-| `unpack_batch` | coder/quick.stet | It has fewer branches and shorter waits. |
-| `pack` and `unpack`, with 256 batches or more | coder/lane_encoder.stet and lane_decoder.stet | Each core works on 64 batches at once, one in each vector lane. |
+| `unpack_batch`, and the calls that unpack to entries | coder/quick.stet | It has fewer branches and shorter waits. |
+| `pack` and `unpack`, with 256 batches or more, all of plain lists | coder/lane_encoder.stet and lane_decoder.stet | Each core works on 64 batches at once, one in each vector lane. |
 
 They name cards by 16-bit keys (coder/catalog.stet). A collection of up to 288 cards is kept sorted in a few vectors (hand.stet), and a larger one in a wide counting tree (key_tree.stet). They pass a collection to the general coder if it has an unknown card or more than 65,535 cards, or reaches the bottom of the stack. They aren't used if the model has more than 65,535 different cards, and the lanes aren't if it expects more than one card in fifty to be unknown.
 
@@ -57,6 +91,8 @@ test/full_size.stet makes up 2,000,000 collections, with 48 million cards from a
 
 On four cores of a shared 2.1 GHz Xeon, packing them takes about 0.25 s, and so does unpacking.
 
+It also makes up 2,000,000 collections of 24 entries, with over two trillion copies, which pack into 64 MB. In a run where the lists above took 0.5 s each way, these took 0.7 s to learn from, 1.8 s to pack and 3.3 s to unpack. One collection of a million entries took about 2 s for each.
+
 bench/nightly.stet times a nightly save and reload of 10,000,000 collections, with 240 million cards. On the same machine:
 
 | | Four cores | Four cores, without AVX-512 |
@@ -69,34 +105,36 @@ bench/nightly.stet times a nightly save and reload of 10,000,000 collections, wi
 Those are medians of nine runs, on a machine whose speed drifts. On one core, `pack` and `unpack` take three to four times as long. Its peak is 2.8 GB, nearly all of which is the collections, the batches and the unpacked copy.
 
 ## What's proved
-These hold for every model and every input, whichever coder runs. The claims are in proved.stet and on the calls in cardpack.stet.
+These hold for every model and every input, whichever coder runs. The claims are in proved.stet and proved_entries.stet, and on the calls in cardpack.stet and entries.stet.
 
 - **Every collection comes back.** What `pack` returns, `unpack` accepts, unless a batch is over `max_items`. It gives each collection in its place, with the same cards in the same quantities, even if the model was saved and loaded in between. `unpack_batch` undoes `pack_batch` in the same way.
-- **Shuffling** the cards within collections never changes the bytes that `pack` or `pack_batch` returns.
-- **The calls for many batches do what those for one would.** Each of `pack`'s batches has `pack_batch`'s bytes. `unpack` succeeds just when `unpack_batch` would accept every batch, and returns the same collections. Otherwise it names the first batch that's refused, with the same reason.
-- **Damage is refused.** `unpack` and `unpack_batch` refuse a batch that was cut short anywhere, or had bytes added at its end, or had any one byte changed, or was packed by a model with another fingerprint.
-- **A refusal doesn't mislead.** It says `truncated`, `wrong_format` or `damaged` just when the batch's tag, length or checksum is wrong. A whole batch from a model with another fingerprint gets `wrong_model`, with that fingerprint. Otherwise, one that's over `max_items` gets `too_large`.
-- **No batch gives more collections and cards than `max_items`.**
+- **So does every total, in either form.** What `pack_entries` returns, `unpack_entries` accepts, unless a batch is over `max_items`. It gives each collection in its place, with each owned card once, in ascending order, and with its exact total. `unpack` gives the same holdings as lists, unless there are too many copies, and `unpack_entries` gives those that `pack` packed. Any mix of batches that `unpack` accepts has the same holdings when it's read as entries.
+- **Shuffling** the cards within collections never changes the bytes that `pack` or `pack_batch` returns. Those from `pack_entries` and `pack_entries_batch` depend only on what each player owns.
+- **Learning from entries and packing them fail just when a card's total passes 4,294,967,295,** and name the first such collection and its lowest such card.
+- **The calls for many batches do what those for one would.** Each of `pack`'s batches has `pack_batch`'s bytes. `unpack` succeeds just when `unpack_batch` would accept every batch, and returns the same collections. Otherwise it names the first batch that's refused, with the same reason. The same holds of the calls for entries.
+- **Damage is refused.** All four calls that unpack refuse a batch of either kind that was cut short anywhere, or had bytes added at its end, or had any one byte changed, or was packed by a model with another fingerprint. The fingerprint is a hash of all that a model learned, including its quantities.
+- **A refusal doesn't mislead.** It says `truncated`, `wrong_format` or `damaged` just when the batch's tag, length or checksum is wrong. A whole batch from a model with another fingerprint gets `wrong_model`, with that fingerprint. Otherwise, one that this package packed gets `too_large` with `max_items` if it's over that, or else with `max_collection_size` if it's read as lists and one would be too long.
+- **No batch gives more than `max_items`** collections and cards, or collections and entries. `unpack_batch` expands no quantity in a batch that it refuses.
 - **A saved model loads,** and then packs and unpacks as it did. `Model.from_bytes` accepts only bytes with the right length and checksum.
-- **No bytes, however they were forged, make `unpack`, `unpack_batch` or `Model.from_bytes` panic or loop forever,** as long as memory lasts.
-- **The other calls end too, and none of their indexes or sums can fail.** `pack_batch` panics only past the limits on size that are given below.
+- **No bytes, however they were forged, make a call that unpacks, or `Model.from_bytes`, panic or loop forever,** as long as memory lasts.
+- **The other calls end too, and none of their indexes or sums can fail.** `pack_batch` and `pack_entries_batch` panic only past the limits on size that are given below.
 
 reference/ defines the coding in plain, exact arithmetic, and proves that its decoder undoes its encoder. Each real coder is proved to do what that definition says, down to its counting trees, its sorting network and its vector steps.
 
 ### Where the proofs stop
-- They don't limit time or memory. With no `max_items`, a forged batch can still ask for more memory than you have, or for hours of work. `unpack` may decode every other batch before it reports a bad one.
-- `pack` and `Model.learn` have no panics but the run-time checks below. No claim would catch a new `panic` or `require` in them, since a claim can't allow some panics in a parallel loop and rule out others.
+- They don't limit time or memory. With no `max_items`, a forged batch can still ask for more memory than you have, or for hours of work. `unpack` and `unpack_entries` may unpack every other batch before they report a bad one.
+- `pack`, `pack_entries`, `Model.learn` and `Model.learn_entries` have no panics but the run-time checks below. No claim would catch a new `panic` or `require` in them, since a claim can't allow some panics in a parallel loop and rule out others.
 - Damage to more than one byte is left to the CRC-32C, which misses about one case in four billion. Two models are told apart only by a 64-bit hash. Two can be forged to share it, and then one unpacks the other's batches as other cards.
 - They trust the compiler, and the claims of Stet's libraries, such as for sorting, varints and checksums.
 
-`stet add` still counts five guards and five loops as unproved, since it doesn't use all of a package's claims. `stet prove deps` proves them.
+`stet add` still counts six guards and five loops as unproved, since it doesn't use all of a package's claims. `stet prove deps` proves them.
 
 ## What's checked at run time
 - The lanes estimate each quotient by floats, which no proof follows. Every one is multiplied back by integers, and if any is wrong, they divide again by integers. So it's proved that the answer is exact, and only tested that the floats never need that help.
-- `pack` panics if `batch_size` is 0. `pack`, `pack_batch` and `Model.learn` panic if a collection is larger than `max_collection_size`. They also test for totals that no machine could hold, such as a batch of over 2^56 cards.
+- `pack` and `pack_entries` panic if `batch_size` is 0. `pack`, `pack_batch` and `Model.learn` panic if a collection is larger than `max_collection_size`, and their counterparts for entries if it has more different cards than that, which means every card there is. They also test for totals that no machine could hold, such as a batch of over 2^56 cards.
 
 ## What's only tested
 - That the format is the one that earlier versions wrote. A change to reference/ and the coders together would keep every proof, so tests compare the bytes with stored ones and with a plain encoder's.
-- The savings and the speed. That includes that the fast coders take ordinary input themselves, since passing it all to the general one would keep every proof too.
-- That `Model.learn` counts correctly, and that shuffling the sample doesn't change the model. A wrong count could change the model, and so the bytes, but never the cards that come back.
+- The savings, the speed and the memory. That includes that the cost of entries doesn't go by their copies, and that the fast coders take ordinary input themselves, since passing it all to the general one would keep every proof too.
+- That `Model.learn` and `Model.learn_entries` count correctly, and that the model depends only on what each player in the sample owns. A wrong count could change the model, and so the bytes, but never the cards that come back.
 - Which of `truncated`, `wrong_format` and `damaged` a broken batch gets, and the reason that a saved model is refused.
