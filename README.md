@@ -91,7 +91,7 @@ test/full_size.stet makes up 2,000,000 collections, with 48 million cards from a
 
 On four cores of a shared 2.1 GHz Xeon, packing them takes about 0.25 s, and so does unpacking.
 
-It also makes up 2,000,000 collections of 24 entries, with over two trillion copies, which pack into 64 MB. In a run where the lists above took 0.5 s each way, these took 0.7 s to learn from, 1.8 s to pack and 3.3 s to unpack. One collection of a million entries took about 2 s for each.
+test/full_size_entries.stet makes up 2,000,000 collections of 24 entries, with over two trillion copies, which pack into 64 MB. On four cores where the lists above took 0.5 s each way, two runs took about 0.6 s to learn, 1.1 and 1.8 s to pack, and 1.3 and 3.3 s to unpack. One collection of a million entries took about 2 s for each.
 
 bench/nightly.stet times a nightly save and reload of 10,000,000 collections, with 240 million cards. On the same machine:
 

@@ -1,39 +1,10 @@
 // Runs the package on as much data as the spec speaks of, and prints the times and the sizes.
-import cardpack { Card, Entry, Model }
+import cardpack { Card, Model }
 import parallel
 import random
+import ./support/trial { check, made_up_card, player_count, print_megabytes, timed }
 
-const player_count = 2_000_000
-const catalog_size = 20_000
 const huge_size = 5_000_000
-
-// This is loose enough for a slow, busy machine. A quadratic step would take hours.
-const time_limit = 60s
-
-data Failed { reason: Text }
-
-Failed is Shown {
-  fn text(self) -> Text { @reason }
-}
-
-fn check(holds: Bool, reason: Str) {
-  if not holds { fail Failed { reason } }
-}
-
-fn timed<T, E>(label: Str, work: fn() -> T fails E) -> T fails E | Failed {
-  start = Clock.monotonic()
-  answer = work()
-  elapsed = Clock.monotonic() - start
-  Console.print("{label.pad_end(24)}{elapsed.float_seconds().to_fixed(2)} s")
-  check(elapsed < time_limit, "{label} took too long")
-  answer
-}
-
-// The card of rank r turns up about 1 / (r + 10) of the time, and has an arbitrary number.
-fn made_up_card(edit rng: random.Rng) -> Card {
-  rank = (10.0 * (F64(catalog_size) / 10.0 + 1.0).pow(rng.float())).to_int() else panic("finite")
-  Card.wrap(rank * 2_654_435_761)
-}
 
 // Sizes average 24, with a long tail. A few players have no cards, and a few hoard just one.
 fn made_up_collection(edit rng: random.Rng) -> List<Card> {
@@ -69,10 +40,6 @@ fn order_bits(sorted_cards: [Card]) -> F64 {
   }
 
   bits
-}
-
-fn print_megabytes(label: Str, bits: F64) {
-  Console.print("{label.pad_end(24)}{(bits / 8e6).to_fixed(2)} MB")
 }
 
 fn many_collections(edit rng: random.Rng) {
@@ -113,56 +80,10 @@ fn one_huge_collection(name: Str, cards: List<Card>) {
   check(unpacked == [cards.sorted()], "the cards changed")
 }
 
-// Mostly playsets, with a hoard of up to 2^27 copies now and then, so that any 24 have a total that
-// fits.
-fn made_up_entry(edit rng: random.Rng) -> Entry {
-  most = if rng.chance(0.01) { 1 << rng.below(28) } else { 4 }
-  Entry { card: made_up_card(edit rng), quantity: u32(1 + rng.below(most)) }
-}
-
-fn added_up(entries: [Entry]) -> List<Entry> {
-  var cards = entries.map(entry => entry.card).sorted()
-  cards.dedup()
-  cards.map(card => {
-    total = entries.sum(entry => if entry.card == card { entry.quantity } else { 0 })
-    Entry { card, quantity: u32(total) }
-  })
-}
-
-fn many_collections_of_entries(edit rng: random.Rng) {
-  collections = List.filled_by(player_count, _ => List.filled_by(24, _ => made_up_entry(edit rng)))
-  copies = collections.sum(entries => entries.sum(entry => Int(entry.quantity)))
-  Console.print(
-    "\n{player_count.with_commas()} collections of 24 entries, {copies.with_commas()} copies"
-  )
-
-  model = timed("learn", () => Model.learn_entries(collections))
-  batches = timed("pack", () => model.pack_entries(collections))
-  unpacked = timed("unpack", () => model.unpack_entries(batches))
-  check(unpacked == parallel.map(collections, added_up), "the entries changed")
-  check(model.pack_entries(unpacked) == batches, "adding the entries up changed the bytes")
-  print_megabytes("packed", 8.0 * F64(batches.sum(batch => batch.size)))
-  print_megabytes("model", 8.0 * F64(model.to_bytes().size))
-}
-
-fn one_huge_collection_of_entries(edit rng: random.Rng, size: Size) {
-  Console.print("\none collection of {size.with_commas()} entries, with billions of copies each")
-  owned = List.filled_by(size, i => Entry { card: Card(3 * i), quantity: u32.max_value() - u32(i) })
-  var collections = [owned]
-  rng.shuffle(edit collections[0])
-
-  model = timed("learn", () => Model.learn_entries(collections))
-  batch = timed("pack", () => model.pack_entries_batch(collections))
-  unpacked = timed("unpack", () => model.unpack_entries_batch(batch))
-  check(unpacked == [owned], "the entries changed")
-}
-
 fn main() {
   var rng = random.new(2027)
   many_collections(edit rng)
   one_huge_collection("made-up cards", List.filled_by(huge_size, _ => made_up_card(edit rng)))
   one_huge_collection("different cards", List.filled_by(huge_size, i => Card(i)))
   one_huge_collection("copies of a card", List.filled(huge_size, Card(7)))
-  many_collections_of_entries(edit rng)
-  one_huge_collection_of_entries(edit rng, 1_000_000)
 }
