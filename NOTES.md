@@ -1,11 +1,12 @@
 # Notes
 
 ## Open questions about the spec
-- Which limit should `too_large` name when a collection has more copies than a list may have? The
-  ticket doesn't say, and a new reason would break callers' matches. It names `max_items` if the
-  batch is over that, and otherwise `max_collection_size`, since no higher `max_items` would help.
-- Can one player own every one of the 2^32 cards? That's 32 GB of entries, and one card more than
-  the coder counts. Learning and packing panic on it, as they do on a list of that length.
+- What should a gift do if a plain list can't hold it, because the player would have more than
+  4,294,967,295 cards? The ticket doesn't say. The batch has to keep its kind, so the gift fails as
+  `too_large`. A gift just under that is accepted, and needs tens of gigabytes.
+- Should a gift have a limit? The ticket gives none, so there's none by default. `give` takes
+  `max_items` like every call that reads a batch, and holds the new batch to it too, so that rule 12
+  holds and what it returns can be read with the same limit.
 
 ## Rules that must always hold
 1. Every collection comes back with the same cards in the same quantities, and in its own place,
@@ -27,12 +28,19 @@
 9. A forged batch or model never causes a panic or an endless loop, as long as memory lasts, and no
    batch gives more than `max_items`. That counts collections and entries when a batch of entries is
    read as entries, and otherwise collections and copies.
-10. Learning from entries, packing them and reading them back as entries take time, memory and bytes
-    by the number of entries, and not of copies.
-11. If a card's total passes 4,294,967,295, learning and packing fail without a panic, and name the
-    first such collection and its lowest such card.
+10. Learning from entries, packing them, reading them back as entries and giving to a batch of them
+    take time, memory and bytes by the number of entries, and not of copies.
+11. If a card's total passes 4,294,967,295, learning, packing and giving fail without a panic, and
+    name the first such collection and its lowest such card.
 12. No quantity is expanded in a batch that's too large, whether it's over `max_items` or has a
-    collection with more copies than a list may have.
+    collection with more copies than a list may have. That includes the batch that a gift would make.
+13. After a gift, the player owns just what they owned before plus the gift, and every other player
+    owns just what they did, in the same place.
+14. The batch that a gift returns is of the same kind as the old one, and has the bytes that packing
+    the new holdings afresh with the same model would give. So a gift of nothing changes no byte.
+15. A gift to a position that the batch doesn't have fails, whatever the gift, and names that position
+    and the number of collections. A gift that fails says why, and returns no batch.
+16. A gift takes about as long as unpacking that one batch and packing it again.
 
 ## Other rules
 - Batches don't know about each other. `unpack` can't tell that a whole batch is missing, repeated
@@ -42,6 +50,8 @@
 - No memory is set aside for a batch until its checksum, its model and `max_items` have been checked.
   When a batch of entries is read as lists, that check counts its entries. Its copies are counted
   once the entries have been decoded.
+- A gift always reads the whole batch and packs it again, even if it gives nothing. So it never hands
+  back a damaged batch, and a forged one that can be read comes back as this package would pack it.
 - Bytes after the end of a batch or a saved model count as damage.
 - Batches and models come only from the owner's servers. So `max_items` has no default, and the
   checksum and the fingerprint needn't resist forgery.
