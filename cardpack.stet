@@ -2,6 +2,7 @@
 //
 // Learn a Model from some typical collections, and use it to `pack` and `unpack` them. A collection
 // is a plain list of copies here, and entries.stet has the same calls for cards with quantities.
+// gifts.stet has the call that adds cards to a stored batch.
 
 pub module
 
@@ -37,7 +38,7 @@ import ./reference/ownership { all_totals_fit, each_canonical, is_canonical }
 import ./reference/ranks
 import ./reference/symbols
 
-part entries
+part entries, gifts
 
 must only panic explicitly
 must terminate
