@@ -1,7 +1,7 @@
 // Batches and models that have the right checksums, but that the package never wrote. The proofs
 // say that they can't cause a panic or a hang. These tests also cover the time that they take, and
 // the compiled vector code.
-import cardpack { BadBatch, Card, Model }
+import cardpack { BadBatch, Card, Entry, Model }
 import crc
 import leb128
 import random
@@ -216,3 +216,37 @@ test "a batch of entries that repeats a card, or has a quantity of 0, is refused
     expect model.unpack_batch(batch) fails :malformed
   }
 }
+
+test "a gift to a forged batch is refused as reading it is, or gives a freshly packed one" (
+  seed: u32,
+  is_of_entries: Bool,
+) {
+  var rng = random.new(seed)
+  model = Model.learn([])
+  collections = List.filled_by(2, _ => List.filled_by(3, _ => Card(rng.below(500))))
+  var body = body_of(
+    if is_of_entries {
+      model.pack_entries_batch(collections.map(singles))
+    } else {
+      model.pack_batch(collections)
+    }
+  )
+
+  body[10 + rng.below(body.size - 10)] ^= u8(1) << rng.below(8)
+  batch = sealed(if is_of_entries { "CPE1" } else { "CPB1" }, body)
+  gift = entries_of([(7, u32(rng.below(2)))])
+  var expected = model.unpack_entries_batch(batch, max_items) catch reason {
+    expect model.give(batch, 1, gift, max_items) fails :refused(reason)
+    return
+  }
+
+  expected[1].extend(gift)
+  expect model.give(batch, 1, gift, max_items)
+    == if is_of_entries {
+      model.pack_entries_batch(expected)
+    } else {
+      model.pack_batch(expected.map(copies_in))
+    }
+}
+
+fn singles(cards: [Card]) -> List<Entry> { cards.map(card => Entry { card, quantity: 1 }) }

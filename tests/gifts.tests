@@ -1,7 +1,8 @@
 // Giving cards to one player in a stored batch.
 import cardpack { Card, Entry, GiftFailure, Model, NoSuchPosition, TooManyCopies }
 import random
-import ./players { copies_in, entries_of, most }
+import tasks
+import ./players { any_players, copies_in, entries_of, most, restated }
 
 type Form = lists | entries
 
@@ -102,6 +103,98 @@ test "a hundred gifts to a full batch end in the bytes of the final holdings" {
   }
 
   expect batch == form.pack(model, collections)
+}
+
+// With so few cards, a gift often has some that the player owns.
+fn small_entries(pairs: [(u8, u8)]) -> List<Entry> {
+  pairs.map(((card, quantity)) => Entry { card: card % 16, quantity: quantity % 8 })
+}
+
+test "a gift gives the bytes of packing afresh, in either form and with either kind of model" (
+  players: List<List<(u8, u8)>>,
+  given: List<(u8, u8)>,
+  form: Form,
+  learned_from: Form,
+) {
+  (collections, gift) = (players.map(small_entries), small_entries(given))
+  model = learned_from.learn(collections.first_items(2))
+  batch = form.pack(model, collections)
+  for position in 0..collections.size {
+    var expected = copy collections
+    expected[position].extend(gift)
+    expect model.give(batch, position, gift) == form.pack(model, expected)
+  }
+}
+
+test "so does one with cards and quantities of any size" (seed: u32) {
+  var rng = random.new(seed)
+  collections = any_players(edit rng, 1 + rng.below(6))
+  model = Model.learn_entries(collections.first_items(2))
+  position = rng.below(collections.size)
+
+  var before = copy collections
+  gift = before[position].split_off(rng.below(collections[position].size + 1))
+  expect model.give(model.pack_entries_batch(before), position, restated(edit rng, gift))
+    == model.pack_entries_batch(collections)
+}
+
+test "a batch that can't be read is refused, whatever the position and the gift" {
+  (model, batch) = sample(each(Form.all))
+  (position, gift) = (each(1, 3), entries_of([(7, each(u32(0), 1, most))]))
+  for size in 0..batch.size {
+    expect model.give(batch[..size], position, gift) fails :refused(:truncated)
+  }
+
+  var changed = copy batch
+  changed[24] ^= 1
+  expect model.give(changed, position, gift) fails :refused(:damaged)
+  expect model.give(model.to_bytes(), position, gift) fails :refused(:wrong_format)
+  expect Model.learn([]).give(batch, position, gift) fails :refused(:wrong_model(model.fingerprint))
+  expect model.give(batch, position, gift, max_items: 5) fails :refused(:too_large(5))
+}
+
+fn give_in_1_mb(
+  form: Form,
+  position: Int,
+  gift: [(Card, u32)],
+  max_items: Size = Size.largest(),
+) -> List<u8> {
+  (model, batch) = sample(form)
+  tasks.isolated(limits: tasks.Limits { memory: 1 << 20 }, () => {
+    model.give(batch, position, entries_of(gift), max_items)
+  })
+}
+
+test "a total that doesn't fit names the lowest such card, counting what the player owned" {
+  form = each(Form.all)
+  expect give_in_1_mb(form, 2, [(9, most), (9, 1), (7, most - 2)]) fails :too_many_copies(
+    TooManyCopies { position: 2, card: 7 }
+  )
+  expect give_in_1_mb(form, 2, [(9, most), (9, 1), (7, most - 3)]) fails :too_many_copies(
+    TooManyCopies { position: 2, card: 9 }
+  )
+}
+
+test "a batch of entries takes billions of copies in little memory, and then takes more" {
+  (model, _) = sample(:entries)
+  hoard = give_in_1_mb(:entries, 2, [(7, most - 3), (8, most)])
+  expect model.unpack_entries_batch(model.give(hoard, 2, entries_of([(9, 1)])))[2]
+    == entries_of([(7, most), (8, most), (9, 1)])
+}
+
+test "a gift that a plain list can't hold fails in little memory" {
+  expect give_in_1_mb(:lists, 2, [(8, most - 2)]) fails :too_large(cardpack.max_collection_size)
+  expect give_in_1_mb(:lists, 1, [(8, most), (9, 1)]) fails :too_large(cardpack.max_collection_size)
+  expect give_in_1_mb(:lists, 1, [(8, most)], 1000) fails :too_large(1000)
+}
+
+test "max_items limits the new batch just as it would when that's read" {
+  gift = [(Card(7), u32(10)), (8, 10)]
+  (form, items) = each((Form.lists, 3 + 26), (Form.entries, 3 + 4))
+  (model, _) = sample(form)
+  given = give_in_1_mb(form, 2, gift, items)
+  expect model.unpack_entries_batch(given, items)[2] == entries_of([(7, 13), (8, 10)])
+  expect give_in_1_mb(form, 2, gift, items - 1) fails :too_large(items - 1)
 }
 
 test "each failure has a message" {
