@@ -25,8 +25,7 @@ pub GiftFailure is Shown {
 }
 
 // Adds a gift to what the player at `position` owns, counting from 0, and returns the batch to
-// store in place of this one. It's of the same kind, and has the bytes that packing it afresh would
-// give.
+// store in place of this one. It's of the same kind, and has the bytes that packing afresh gives.
 //
 // `max_items` limits both the old batch and the new one, as in `unpack_entries_batch`. A batch of
 // plain lists takes time and memory for every copy, so set it if the gift's quantities aren't your
@@ -38,14 +37,40 @@ pub fn Model.give(
   gift: [Entry],
   max_items: Size = system.default_decode_limit,
 ) -> List<u8> fails GiftFailure {
+  spec form = batch_format.form_of(batch)
+  spec before = entries_in(@book(), batch)
+  spec after = with_gift(before, position, gift)
+
+  claim if not is_decodable(@book(), batch, max_items) {
+    fails :refused(reason) and batch_format.is_true_of(reason, batch, @fingerprint, max_items)
+  } else if not (0 <= position < before.size) {
+    fails :no_such_position(missing)
+      and (missing.position, missing.collection_count) == (position, before.size)
+  } else if not ownership.totals_fit(before[position] + gift) {
+    fails :too_many_copies(excess)
+      and excess.position == position
+      and ownership.is_lowest_excess(before[position] + gift, excess.card)
+  } else if limit_passed_as(form, after, max_items) is some(limit) {
+    fails :too_large(named) and named == limit
+  } else {
+    succeeds and match form {
+      :lists => result == bytes_for(@book(), expansion.each_expanded(after))
+      :entries => batch_format.is_batch_of_entries(@book(), result, after)
+    }
+  }
+
+  claim if fails or form is :entries { copies.expand never called }
+  claim never panics except [batch_format.too_many_cards]
+  claim terminates
+
   var collections = @unpack_entries_batch(batch, max_items) catch reason { fail :refused(reason) }
   if not (0 <= position < collections.size) {
     fail :no_such_position(NoSuchPosition { position, collection_count: collections.size })
   }
 
-  collections[position] = totals.add_up(collections[position] + gift, position) catch excess {
-    fail :too_many_copies(excess)
-  }
+  edit owned = collections[position]
+  owned.extend(gift)
+  owned = totals.add_up(owned, position) catch excess { fail :too_many_copies(excess) }
 
   match batch_format.read_form(batch) {
     :lists => @repack_lists(collections, max_items)
@@ -55,12 +80,33 @@ pub fn Model.give(
 
 fn Model.repack_lists(self, collections: [List<Entry>], max_items: Size) -> List<u8>
     fails GiftFailure {
+  claim if limit_passed_as(:lists, collections, max_items) is some(limit) {
+    fails :too_large(named) and named == limit
+  } else {
+    succeeds and result == bytes_for(@book(), expansion.each_expanded(collections))
+  }
+
+  claim if fails { copies.expand never called }
+  claim never panics except [batch_format.too_many_cards]
+  claim terminates
+
   if copies.limit_passed(collections, max_items) is some(limit) { fail :too_large(limit) }
   @pack_batch(collections.map(entries => copies.expand(entries)))
 }
 
 fn Model.repack_entries(self, collections: [List<Entry>], max_items: Size) -> List<u8>
     fails GiftFailure {
+  proved require every entries in collections { is_canonical(entries) }
+
+  claim if limit_passed_as(:entries, collections, max_items) is some(limit) {
+    fails :too_large(named) and named == limit
+  } else {
+    succeeds and batch_format.is_batch_of_entries(@book(), result, collections)
+  }
+
+  claim never panics except [batch_format.too_many_cards]
+  claim terminates
+
   items = collections.size + collections.sum(entries => i128(entries.size))
   if items > max_items { fail :too_large(max_items) }
   if collections.any(entries => entries.size > max_collection_size) {
@@ -68,4 +114,23 @@ fn Model.repack_entries(self, collections: [List<Entry>], max_items: Size) -> Li
   }
 
   @pack_totals(collections)
+}
+
+// The rest of this file is only for the proofs.
+
+// What each player owns after a gift, if the position is there and the totals fit.
+internal spec fn with_gift(owned: [List<Entry>], position: Int, gift: [Entry]) -> [List<Entry>] {
+  if not (0 <= position < owned.size) { return owned }
+  owned.with_item_at(position, ownership.canonical(owned[position] + gift))
+}
+
+// The limit that these holdings would be over as a batch of this kind, if there is one.
+internal spec fn limit_passed_as(
+  form: batch_format.Form,
+  owned: [List<Entry>],
+  max_items: Int,
+) -> Int? {
+  if form is :lists { return expansion.limit_passed(owned, max_items) }
+  if owned.size + entry_count(owned) > max_items { return max_items }
+  if every entries in owned { entries.size <= 4_294_967_295 } { none } else { 4_294_967_295 }
 }
