@@ -6,10 +6,12 @@ import ./format/envelope
 import ./reference/codebook { all_fit, are_shuffles, card_count, chunk, each_sorted }
 import ./reference/entry_stack { entry_count }
 import ./reference/expansion { all_fit_lists, are_copies_of, item_count }
-import ./reference/ownership { all_totals_fit, each_canonical, is_canonical, own_the_same }
+import ./reference/ownership {
+  all_totals_fit, each_canonical, is_canonical, own_the_same, total_of,
+}
 import ./reference/stack as reference
 
-part proved_entries
+part proved_entries, proved_gifts
 
 // Packs collections and saves the model, as a server does, and then loads it and unpacks them.
 // Every collection comes back in its place, with the same cards in the same quantities.

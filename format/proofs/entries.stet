@@ -97,3 +97,25 @@ pub proof fn entry_batches_read_back(
     entries_read_back(book, batches[last], each_canonical(part), max_items)
   }
 }
+
+// Holdings that are packed as plain lists read back as the same entries.
+pub proof fn copies_read_back(book: Codebook, owned: [List<Entry>], max_items: Size) {
+  spec lists = each_expanded(owned)
+  spec batch = bytes_for(book, lists)
+
+  require book.is_valid(), batch.size <= 1 << 56, limit_passed(owned, max_items) is none
+  require every entries in owned { ownership.is_canonical(entries) }
+
+  claim is_decodable(book, batch, max_items) and entries_in(book, batch) == owned
+
+  a_batch_reads_back(book, lists, max_items)
+  a_batch_names_its_model(book, lists)
+  both_forms_agree(book, batch, max_items)
+  expansion.each_expands(owned)
+  found = entries_in(book, batch)
+  prove every i in 0..owned.size { found[i] == owned[i] } by {
+    prove is_permutation(collections_in(book, batch)[i], lists[i])
+    ownership.only_one_canonical_form(found[i], owned[i])
+    ownership.only_one_canonical_form(owned[i], owned[i])
+  }
+}
