@@ -109,12 +109,10 @@ pub proof fn copies_read_back(book: Codebook, owned: [List<Entry>], max_items: S
   claim is_decodable(book, batch, max_items) and entries_in(book, batch) == owned
 
   a_batch_reads_back(book, lists, max_items)
-  a_batch_names_its_model(book, lists)
   both_forms_agree(book, batch, max_items)
   expansion.each_expands(owned)
   found = entries_in(book, batch)
   prove every i in 0..owned.size { found[i] == owned[i] } by {
-    prove is_permutation(collections_in(book, batch)[i], lists[i])
     ownership.only_one_canonical_form(found[i], owned[i])
     ownership.only_one_canonical_form(owned[i], owned[i])
   }
