@@ -64,6 +64,34 @@ Entries may come in any order. Those for the same card add up, and a card whose 
 - **`max_items`** counts collections and entries when a batch of entries is read as entries, and otherwise collections and copies.
 - **A collection with more than `max_collection_size` copies** can only be read as entries. As lists, its batch is `too_large`.
 
+## Giving cards to a player
+`model.give(batch, position, gift)` adds a list of entries to what one player owns, and returns the batch to store in place of the old one. The position is within that batch, and counts from 0.
+
+```stet
+import game/cardpack { Card, Entry, Model }
+
+fn main() {
+  collections: List<List<Card>> = [[25, 4, 25], [], [7, 7, 7]]
+  model = Model.learn(collections)
+  var batch = model.pack_batch(collections)
+
+  batch = model.give(batch, 1, [Entry { card: 9, quantity: 2 }, Entry { card: 4, quantity: 1 }])
+  Console.print("{model.unpack_batch(batch)}")  // [[4, 25, 25], [4, 9, 9], [7, 7, 7]]
+}
+```
+
+The new batch is of the same kind as the old one, and has the bytes that packing the new holdings afresh would give. Otherwise the call fails with a `GiftFailure`, which is the first of these that's true:
+
+| Failure | When |
+|-|-|
+| `refused(reason)` | The old batch can't be read, even if the gift is empty. The reason is a `Refusal`. |
+| `no_such_position(missing)` | The batch doesn't have that position. It has the `position` and the `collection_count`. |
+| `too_many_copies(excess)` | With what the player owns, a card's total would pass 4,294,967,295. It has the `position` and the lowest such `card`. |
+| `too_large(limit)` | The new batch would be over `max_items`, or else the player's collection would be over `max_collection_size`. |
+
+- **A batch of plain lists takes time and memory for every copy,** so one entry with a quantity in the billions takes tens of gigabytes. If you can't trust a gift, pass `max_items`. It limits both the old batch and the new one, and counts as `unpack_entries_batch` does.
+- **Make the gifts to one batch in turn,** each to the batch that the last one returned. If two start from the same bytes, whichever is stored last lacks the other's cards, even if they're for different players.
+
 ## How it works
 The coder is a stack of bits (ANS, with a 64-bit head and 32-bit words). To pack a collection, it pops bits to choose one of the remaining cards from a counting tree, and then pushes that card by its popularity. Unpacking runs the steps backward, and returns the borrowed bits. It has a counting tree too. A batch's collections share one stack, so only the first has nothing to borrow, and a batch costs about 40 bytes besides its collections.
 
@@ -93,6 +121,8 @@ On four cores of a shared 2.1 GHz Xeon, packing them takes about 0.25 s, and so 
 
 test/full_size_entries.stet makes up 2,000,000 collections of 24 entries, with over two trillion copies, which pack into 64 MB. On four cores where the lists above took 0.5 s each way, two runs took about 0.6 s to learn, 1.1 and 1.8 s to pack, and 1.3 and 3.3 s to unpack. One collection of a million entries took about 2 s for each.
 
+test/full_size_gifts.stet gives five cards to one of 1,024 players, which takes about 2 ms. That's as long as unpacking the batch and packing it again for entries, and a tenth longer for plain lists. A gift of a million entries, to a player who has as many, takes 2 to 2.5 s.
+
 bench/nightly.stet times a nightly save and reload of 10,000,000 collections, with 240 million cards. On the same machine:
 
 | | Four cores | Four cores, without AVX-512 |
@@ -105,25 +135,29 @@ bench/nightly.stet times a nightly save and reload of 10,000,000 collections, wi
 Those are medians of nine runs, on a machine whose speed drifts. On one core, `pack` and `unpack` take three to four times as long. Its peak is 2.8 GB, nearly all of which is the collections, the batches and the unpacked copy.
 
 ## What's proved
-These hold for every model and every input, whichever coder runs. The claims are in proved.stet and proved_entries.stet, and on the calls in cardpack.stet and entries.stet.
+These hold for every model and every input, whichever coder runs. The claims are in proved.stet and its parts, and on the calls in cardpack.stet and its parts.
 
 - **Every collection comes back.** What `pack` returns, `unpack` accepts, unless a batch is over `max_items`. It gives each collection in its place, with the same cards in the same quantities, even if the model was saved and loaded in between. `unpack_batch` undoes `pack_batch` in the same way.
 - **So does every total, in either form.** What `pack_entries` returns, `unpack_entries` accepts, unless a batch is over `max_items`. It gives each collection in its place, with each owned card once, in ascending order, and with its exact total. `unpack` gives the same holdings as lists, unless there are too many copies, and `unpack_entries` gives those that `pack` packed. Any mix of batches that `unpack` accepts has the same holdings when it's read as entries.
 - **Shuffling** the cards within collections never changes the bytes that `pack` or `pack_batch` returns. Those from `pack_entries` and `pack_entries_batch` depend only on what each player owns.
 - **Learning from entries and packing them fail just when a card's total passes 4,294,967,295,** and name the first such collection and its lowest such card.
+- **A gift adds just the gift.** Whatever batch `give` returns can be read as entries with the same `max_items`. The player then owns what they did plus the gift, and every other player owns just what they did, in the same place.
+- **The new batch has the bytes of packing the new holdings afresh,** in the old batch's form. So a gift of nothing, to a batch that this package packed, gives back the same bytes.
+- **A gift fails just as its table above says,** and names what that says. It expands no quantity if it fails, or if the batch is of entries.
 - **The calls for many batches do what those for one would.** Each of `pack`'s batches has `pack_batch`'s bytes. `unpack` succeeds just when `unpack_batch` would accept every batch, and returns the same collections. Otherwise it names the first batch that's refused, with the same reason. The same holds of the calls for entries.
 - **Damage is refused.** All four calls that unpack refuse a batch of either kind that was cut short anywhere, or had bytes added at its end, or had any one byte changed, or was packed by a model with another fingerprint. The fingerprint is a hash of all that a model learned, including its quantities.
 - **A refusal doesn't mislead.** It says `truncated`, `wrong_format` or `damaged` just when the batch's tag, length or checksum is wrong. A whole batch from a model with another fingerprint gets `wrong_model`, with that fingerprint. Otherwise, one that this package packed gets `too_large` with `max_items` if it's over that, or else with `max_collection_size` if it's read as lists and one would be too long.
 - **No batch gives more than `max_items`** collections and cards, or collections and entries. `unpack_batch` expands no quantity in a batch that it refuses.
 - **A saved model loads,** and then packs and unpacks as it did. `Model.from_bytes` accepts only bytes with the right length and checksum.
 - **No bytes, however they were forged, make a call that unpacks, or `Model.from_bytes`, panic or loop forever,** as long as memory lasts.
-- **The other calls end too, and none of their indexes or sums can fail.** `pack_batch` and `pack_entries_batch` panic only past the limits on size that are given below.
+- **The other calls end too, and none of their indexes or sums can fail.** `pack_batch`, `pack_entries_batch` and `give` can panic only where packing passes the limits on size that are given below.
 
 reference/ defines the coding in plain, exact arithmetic, and proves that its decoder undoes its encoder. Each real coder is proved to do what that definition says, down to its counting trees, its sorting network and its vector steps.
 
 ### Where the proofs stop
 - They don't limit time or memory. With no `max_items`, a forged batch can still ask for more memory than you have, or for hours of work. `unpack` and `unpack_entries` may unpack every other batch before they report a bad one.
 - `pack`, `pack_entries`, `Model.learn` and `Model.learn_entries` have no panics but the run-time checks below. No claim would catch a new `panic` or `require` in them, since a claim can't allow some panics in a parallel loop and rule out others.
+- `give` checks those limits on size before it packs, and fails as `too_large`, so it should never panic. No claim says that its checks keep packing from that one panic. It's tested for plain lists, and not for a player with every card there is.
 - Damage to more than one byte is left to the CRC-32C, which misses about one case in four billion. Two models are told apart only by a 64-bit hash. Two can be forged to share it, and then one unpacks the other's batches as other cards.
 - They trust the compiler, and the claims of Stet's libraries, such as for sorting, varints and checksums.
 
