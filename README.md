@@ -138,28 +138,35 @@ Those are medians of nine runs, on a machine whose speed drifts. On one core, `p
 These hold for every model and every input, whichever coder runs. The claims are in proved.stet and its parts, and on the calls in cardpack.stet and its parts.
 
 - **Every collection comes back.** What `pack` returns, `unpack` accepts, unless a batch is over `max_items`. It gives each collection in its place, with the same cards in the same quantities, even if the model was saved and loaded in between. `unpack_batch` undoes `pack_batch` in the same way.
-- **So does every total, in either form.** What `pack_entries` returns, `unpack_entries` accepts, unless a batch is over `max_items`. It gives each collection in its place, with each owned card once, in ascending order, and with its exact total. `unpack` gives the same holdings as lists, unless there are too many copies, and `unpack_entries` gives those that `pack` packed. Any mix of batches that `unpack` accepts has the same holdings when it's read as entries.
-- **Shuffling** the cards within collections never changes the bytes that `pack` or `pack_batch` returns. Those from `pack_entries` and `pack_entries_batch` depend only on what each player owns.
+- **Every quantity comes back.** What `pack_entries` returns, `unpack_entries` accepts, unless a batch is over `max_items`. It gives each collection in its place, with each owned card once, in ascending order, and with its exact total.
+- **Either kind of batch reads in either form.** Each player owns the same cards whether a batch is read as lists or as entries, even if one call mixes both kinds. Reading entries as lists fails if they have too many copies.
+- **Shuffling never changes the bytes.** With the same model, `pack` and `pack_batch` give the same bytes however each collection is ordered. The bytes from `pack_entries` and `pack_entries_batch` depend only on what each player owns.
 - **Learning from entries and packing them fail just when a card's total passes 4,294,967,295,** and name the first such collection and its lowest such card.
 - **A gift adds just the gift.** Whatever batch `give` returns can be read as entries with the same `max_items`. The player then owns what they did plus the gift, and every other player owns just what they did, in the same place.
 - **The new batch has the bytes of packing the new holdings afresh,** in the old batch's form. So a gift of nothing, to a batch that this package packed, gives back the same bytes.
-- **A gift fails just as its table above says,** and names what that says. It expands no quantity if it fails, or if the batch is of entries.
+- **A gift fails just as its table above says,** with the details listed there.
 - **The calls for many batches do what those for one would.** Each of `pack`'s batches has `pack_batch`'s bytes. `unpack` succeeds just when `unpack_batch` would accept every batch, and returns the same collections. Otherwise it names the first batch that's refused, with the same reason. The same holds of the calls for entries.
 - **Damage is refused.** All four calls that unpack refuse a batch of either kind that was cut short anywhere, or had bytes added at its end, or had any one byte changed, or was packed by a model with another fingerprint. The fingerprint is a hash of all that a model learned, including its quantities.
-- **A refusal doesn't mislead.** It says `truncated`, `wrong_format` or `damaged` just when the batch's tag, length or checksum is wrong. A whole batch from a model with another fingerprint gets `wrong_model`, with that fingerprint. Otherwise, one that this package packed gets `too_large` with `max_items` if it's over that, or else with `max_collection_size` if it's read as lists and one would be too long.
-- **No batch gives more than `max_items`** collections and cards, or collections and entries. `unpack_batch` expands no quantity in a batch that it refuses.
+- **A refusal doesn't mislead.** For a batch that this package packed, the reason is the first of these that's true:
+  - `truncated`, `wrong_format` or `damaged`, if its tag, length or checksum is wrong. No intact batch gets one of these.
+  - `wrong_model`, with the fingerprint that it needs, if the model has another.
+  - `too_large` with `max_items`, if it's over that limit.
+  - `too_large` with `max_collection_size`, if it's read as lists and one would be too long.
+- **No batch gives more than `max_items`** collections and cards, or collections and entries.
+- **Quantities aren't turned into lists of copies** by an `unpack_batch` or a `give` that fails, or by a gift to a batch of entries. The memory that this saves is only tested, and a batch of plain lists is still decoded copy by copy, even for a gift that then fails.
 - **A saved model loads,** and then packs and unpacks as it did. `Model.from_bytes` accepts only bytes with the right length and checksum.
 - **No bytes, however they were forged, make a call that unpacks, or `Model.from_bytes`, panic or loop forever,** as long as memory lasts.
-- **The other calls end too, and none of their indexes or sums can fail.** `pack_batch`, `pack_entries_batch` and `give` can panic only where packing passes the limits on size that are given below.
+- **The other calls never loop forever, index out of range or overflow.** `pack_batch`, `pack_entries_batch` and `give` can panic only at the limits on size under "What's checked at run time".
 
 reference/ defines the coding in plain, exact arithmetic, and proves that its decoder undoes its encoder. Each real coder is proved to do what that definition says, down to its counting trees, its sorting network and its vector steps.
 
 ### Where the proofs stop
-- They don't limit time or memory. With no `max_items`, a forged batch can still ask for more memory than you have, or for hours of work. `unpack` and `unpack_entries` may unpack every other batch before they report a bad one.
-- `pack`, `pack_entries`, `Model.learn` and `Model.learn_entries` have no panics but the run-time checks below. No claim would catch a new `panic` or `require` in them, since a claim can't allow some panics in a parallel loop and rule out others.
-- `give` checks those limits on size before it packs, and fails as `too_large`, so it should never panic. No claim says that its checks keep packing from that one panic. It's tested for plain lists, and not for a player with every card there is.
+- A collection keeps its place only if you pass the batches back as you got them. If a whole batch is missing, repeated or out of order, nothing refuses it, and players get each other's cards.
+- The proofs don't limit time or memory. With no `max_items`, a forged batch can still ask for more memory than you have, or for hours of work. `unpack` and `unpack_entries` may unpack every other batch before they report a bad one.
+- It isn't proved that `pack`, `pack_entries`, `Model.learn` and `Model.learn_entries` never panic. Today their only panics are the run-time checks below, but no claim would catch a new one.
+- `give` is meant to fail as `too_large` at the limits on size, and never to panic. That it can't panic there isn't proved. It's tested for plain lists, and not for a player who owns every card there is.
 - Damage to more than one byte is left to the CRC-32C, which misses about one case in four billion. Two models are told apart only by a 64-bit hash. Two can be forged to share it, and then one unpacks the other's batches as other cards.
-- They trust the compiler, and the claims of Stet's libraries, such as for sorting, varints and checksums.
+- The proofs trust the compiler, and the claims of Stet's libraries, such as for sorting, varints and checksums.
 
 `stet add` still counts six guards and five loops as unproved, since it doesn't use all of a package's claims. `stet prove deps` proves them.
 
