@@ -1,12 +1,7 @@
 # Notes
 
 ## Open questions about the spec
-- What should a gift do if a plain list can't hold it, because the player would have more than
-  4,294,967,295 cards? The ticket doesn't say. The batch has to keep its kind, so the gift fails as
-  `too_large`. A gift just under that is accepted, and needs tens of gigabytes.
-- Should a gift have a limit? The ticket gives none, so there's none by default. `give` takes
-  `max_items` like every call that reads a batch, and holds the new batch to it too, so that rule 12
-  holds and what it returns can be read with the same limit.
+None.
 
 ## Rules that must always hold
 1. Every collection comes back with the same cards in the same quantities, and in its own place,
@@ -18,11 +13,14 @@
    checksum can tell.
 4. A batch is never unpacked with a model other than the one that packed it, even one that differs
    only in its quantities, as far as their fingerprints can tell.
-5. I don't pay for the order of the cards or of the entries: the saving is close to the information
-   that it carried.
+5. I don't pay for the order of the cards or of the entries, however large a collection is, wherever
+   it stands in its batch and whatever the cards' numbers. A batch takes at most 200 bytes more than
+   its ideal, which is what its model would charge for all that it holds, in order, less the
+   information in that order.
 6. Two million collections of a couple of dozen cards or entries pack and unpack in seconds, and one
    huge collection doesn't take quadratic time.
-7. Every batch and model that I stored yesterday still opens today.
+7. Every batch and model that I stored yesterday still opens today, with the same cards, in either
+   form.
 8. The calls for many batches give what those for one would for each batch, however many batches
    there are, and of whichever kinds.
 9. A forged batch or model never causes a panic or an endless loop, as long as memory lasts, and no
@@ -37,10 +35,14 @@
 13. After a gift, the player owns just what they owned before plus the gift, and every other player
     owns just what they did, in the same place.
 14. The batch that a gift returns is of the same kind as the old one, and has the bytes that packing
-    the new holdings afresh with the same model would give. So a gift of nothing changes no byte.
+    the new holdings afresh with the same model would give. So a gift of nothing changes no byte,
+    unless an earlier version packed the batch and rule 17 lets its bytes change.
 15. A gift to a position that the batch doesn't have fails, whatever the gift, and names that position
     and the number of collections. A gift that fails says why, and returns no batch.
 16. A gift takes about as long as unpacking that one batch and packing it again.
+17. Only a batch of plain lists that has a collection of more than 1,000 cards may get other bytes
+    than earlier versions gave it, and they refuse it or read it rightly. Every other batch and every
+    saved model keeps its bytes, since servers upgrade one at a time.
 
 ## Other rules
 - Batches don't know about each other. `unpack` can't tell that a whole batch is missing, repeated

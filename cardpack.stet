@@ -463,17 +463,18 @@ fn Model.room_for(self, batch: [u8], max_items: Size) -> Size? {
 }
 
 // Packs collections into one batch. They share a stack, so each borrows bits from those that were
-// packed before it, and only the first has none to borrow. It panics if a collection is larger
-// than `max_collection_size`.
+// packed before it. If one is large, the stack starts with some bits to lend. It
+// panics if a collection is larger than `max_collection_size`.
 pub fn Model.pack_batch(self, collections: [List<Card>]) -> List<u8> {
   claim result == bytes_for(@book(), collections) and codebook.all_fit(collections)
   claim never panics except [batch_format.too_many_cards]
   claim terminates
 
   card_count = batch_format.count_cards(collections)
-  var stack = Stack.new()
+  layout = batch_format.choose_layout(collections)
+  var stack = layout.new_stack()
   for i, collection in reverse collections {  // What's pushed last is unpacked first.
-    invariant stack.state() == @book().packed(collections[i..])
+    invariant stack.state() == @book().packed(layout.bottom(), collections[i..])
 
     var cards = copy collection
     numbers.sort_u32s(edit cards)
@@ -481,7 +482,7 @@ pub fn Model.pack_batch(self, collections: [List<Card>]) -> List<u8> {
     @sizes.push(edit stack, u32(cards.size))
   }
 
-  batch_format.seal(:lists, @fingerprint, collections.size, card_count, stack)
+  batch_format.seal(layout, @fingerprint, collections.size, card_count, stack)
 }
 
 // Returns a batch's collections in the order they were given, each with its cards in ascending
@@ -534,13 +535,15 @@ fn Model.decode_lists(self, batch: [u8], max_items: Size) -> List<List<Card>> fa
   claim terminates
 
   spec book = @book()
+  layout = batch_format.read_layout(batch)
   var (header, stack) = batch_format.open(:lists, batch, @fingerprint, max_items)
   var collections = List<List<Card>>(), cards_left = header.card_count, hand = Hand.new()
   for done in 0..header.collection_count {
     spec left = header.collection_count - done
 
     invariant collections + book.unpacked(stack.state(), left) == collections_in(book, batch)
-    invariant book.holds(stack.state(), left, cards_left) == is_decodable(book, batch, max_items)
+    invariant book.holds(layout.bottom(), stack.state(), left, cards_left)
+      == is_decodable(book, batch, max_items)
 
     proof { unfold book.unpacked(stack.state(), left) }
 
@@ -550,9 +553,8 @@ fn Model.decode_lists(self, batch: [u8], max_items: Size) -> List<List<Card>> fa
     collections.push(@pop_cards(edit stack, edit hand, size))
   }
 
-  // Once every borrowed bit has been returned, the stack is as empty as the encoder found it.
-  proof unfold book.holds(stack.state(), 0, cards_left)
-  if cards_left > 0 or not stack.is_empty() { fail :malformed }
+  proof unfold book.holds(layout.bottom(), stack.state(), 0, cards_left)
+  if cards_left > 0 or not layout.is_new(stack) { fail :malformed }
   collections
 }
 

@@ -1,5 +1,6 @@
 import leb128
 import random
+import ./format/batch { Layout }
 
 const sample: List<List<Card>> = [[7, 7, 20, 3], [], [7, 3], [7, 4_000_000_000], [20, 7, 7, 7]]
 
@@ -149,12 +150,12 @@ test "max_items counts collections and cards" {
 
 // A batch with the right checksum and fingerprint, whatever follows them.
 fn forge(model: Model, rest: [u8]) -> List<u8> {
-  envelope.seal(batch_format.Form.lists.tag, concat([model.fingerprint.le_bytes(), rest]))
+  envelope.seal(Layout.lists.tag, concat([model.fingerprint.le_bytes(), rest]))
 }
 
 test "a batch whose counts don't match its stack is refused" {
   model = Model.learn(sample)
-  stack = copy envelope.open(batch_format.Form.lists.tag, model.pack_batch(sample))[10..]
+  stack = copy envelope.open(Layout.lists.tag, model.pack_batch(sample))[10..]
   expect model.unpack_batch(forge(model, concat([[5, 12], stack]))) == each_sorted(sample)
   for counts in [[u8(5), 11], [5, 13], [4, 12], [4, 8]] {
     expect model.unpack_batch(forge(model, concat([counts, stack]))) fails :malformed
@@ -238,7 +239,7 @@ test "in lanes too, a batch whose counts don't match its stack is refused" {
   // The right counts are 20 and 48, and the last collection has 4 cards.
   counts = each([u8(20), 47], [u8(20), 49], [u8(19), 44])
   index = each(0, batches.size - 1)
-  stack = copy envelope.open(batch_format.Form.lists.tag, batches[index])[10..]
+  stack = copy envelope.open(Layout.lists.tag, batches[index])[10..]
   batches[index] = forge(model, concat([counts, stack]))
   expect model.unpack(batches) fails BadBatch { index, reason: :malformed }
 }
@@ -251,4 +252,25 @@ test "a batch of entries may be among enough others for the lanes" {
 
   batches.push(model.pack_entries_batch([[Entry { card: 7, quantity: 2 }]]))
   expect model.unpack(batches) == each_sorted(collections) + [[7, 7]]
+}
+
+const mixed_hoard: List<Card> = List.filled_by(1001, i => Card(i % 3))
+
+// `unpack` would hide a fault here too.
+test "batches with and without a seed are unpacked in lanes together" {
+  set_time_limit(120s)
+  collections = ([mixed_hoard] + sample).repeat(lane_count)
+  model = Model.learn(collections)
+  batches = model.pack(collections, batch_size: 3)
+  expect batches[0].starts_with("CPB2") and batches[1].starts_with("CPB1")
+  expect model.unpack_in_lanes(batches, Size(1 << 20)) == each_sorted(collections)
+}
+
+test "a batch is refused unless its stack ends as its tag says" {
+  model = Model.learn([mixed_hoard])
+  (layout, other) = each((Layout.lists, Layout.seeded_lists), (Layout.seeded_lists, Layout.lists))
+  good = model.pack_batch(if layout is :lists { sample } else { [mixed_hoard] })
+  var batches = List.filled(each(1, min_batches_for_lanes), good)
+  batches[0] = envelope.seal(other.tag, envelope.open(layout.tag, good))
+  expect model.unpack(batches) fails BadBatch { index: 0, reason: :malformed }
 }

@@ -1,7 +1,7 @@
 // The package's rules, as laws about its public calls. This file is only here for its proofs.
 import ./cardpack { Card, Entry, Model }
 import ./coder/ans { Range, Stack }
-import ./format/batch as batch_format
+import ./format/batch as batch_format { layout_for }
 import ./format/envelope
 import ./reference/codebook { all_fit, are_shuffles, card_count, chunk, each_sorted }
 import ./reference/entry_stack { entry_count }
@@ -49,7 +49,12 @@ pub fn a_batch_comes_back(
   claim never panics except [batch_format.too_many_cards]
 
   batch = model.pack_batch(collections)
-  proof batch_format.a_batch_reads_back(model.book(), collections, max_items)
+  proof batch_format.a_batch_reads_back(
+    layout_for(collections),
+    model.book(),
+    collections,
+    max_items,
+  )
   model.unpack_batch(batch, max_items)
 }
 
@@ -80,7 +85,7 @@ pub fn shuffling_never_changes_a_batch(model: Model, a: [List<Card>], b: [List<C
 
   claim result
 
-  proof codebook.shuffles_pack_alike(model.book(), a, b)
+  proof batch_format.shuffles_give_one_batch(model.book(), a, b)
   model.pack_batch(a) == model.pack_batch(b)
 }
 
@@ -97,7 +102,11 @@ pub fn shuffling_never_changes_the_batches(
 
   (from_a, from_b) = (model.pack(a, batch_size), model.pack(b, batch_size))
   prove every i in 0..from_a.size { from_a[i] == from_b[i] } by {
-    codebook.shuffles_pack_alike(model.book(), chunk(a, i, batch_size), chunk(b, i, batch_size))
+    batch_format.shuffles_give_one_batch(
+      model.book(),
+      chunk(a, i, batch_size),
+      chunk(b, i, batch_size),
+    )
   }
 
   from_a == from_b

@@ -53,7 +53,7 @@ pub fn a_gift_to_lists_packs_afresh(
 
   batch = model.pack_batch(before)
   proof {
-    batch_format.a_batch_reads_back(model.book(), before, max_items)
+    batch_format.a_batch_reads_back(layout_for(before), model.book(), before, max_items)
     batch_format.a_batch_names_its_model(model.book(), before)
     batch_format.both_forms_agree(model.book(), batch, max_items)
     owned = batch_format.entries_in(model.book(), batch)
@@ -61,7 +61,7 @@ pub fn a_gift_to_lists_packs_afresh(
     expected = cardpack.with_gift(owned, position, gift)
     expansion.each_expands(expected)
     prove are_shuffles(expansion.each_expanded(expected), after)
-    codebook.shuffles_pack_alike(model.book(), expansion.each_expanded(expected), after)
+    batch_format.shuffles_give_one_batch(model.book(), expansion.each_expanded(expected), after)
   }
 
   model.give(batch, position, gift, max_items) == model.pack_batch(after)

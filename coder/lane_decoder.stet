@@ -19,7 +19,7 @@ import ./multiset
 import ./outbox { Outbox }
 import ./quick
 import ./tables { Tables }
-import ../format/batch { all_are_accepted, all_collections_in, is_accepted, total_count }
+import ../format/batch { all_are_accepted, all_collections_in, is_accepted, layout_of, total_count }
 import ../reference/collection { Work }
 import ../reference/keys { are_keys, cards_of, work_on }
 import ../reference/ranks { below, copies_of, inserted, is_sorting_of }
@@ -308,8 +308,9 @@ fn Decoder.end_batch(edit self, lane: Lane, job: Job, output: [List<u32>]) fails
   claim never panics
   claim terminates
 
-  proof unfold job.tables.book().holds(@stacks.state(lane), 0, @cards_left[lane])
-  if @cards_left[lane] > 0 or not @stacks.remove(lane).is_empty() { fail Mismatch {} }
+  layout = batch.read_layout(job.batches[@progress[lane].index])
+  proof unfold job.tables.book().holds(layout.bottom(), @stacks.state(lane), 0, @cards_left[lane])
+  if @cards_left[lane] > 0 or not layout.is_new(@stacks.remove(lane)) { fail Mismatch {} }
   @busy = without_lane(@busy, lane)
 }
 

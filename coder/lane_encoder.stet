@@ -6,7 +6,6 @@
 import cpu/simd
 import cpu/simd512
 import sorted/numbers
-import ./ans { Stack }
 import ./catalog { Catalog, Key }
 import ./distribution { Span }
 import ./hand { Hand, Rank, max_hand_size, max_rows, row_size }
@@ -18,7 +17,7 @@ import ./lane_set {
 }
 import ./multiset
 import ./tables { Tables }
-import ../format/batch
+import ../format/batch { Layout }
 import ../reference/codebook { all_fit, card_count, chunk }
 import ../reference/collection { Work }
 import ../reference/keys { are_keys, cards_of, work_on }
@@ -52,6 +51,7 @@ type Progress {
   next: Size = 0,
   end: Size = 0,
   card_count: Size = 0,
+  layout: Layout = :lists,
 }
 
 type Encoder {
@@ -290,9 +290,10 @@ fn Encoder.start_batch(edit self, lane: Lane, job: Job, output: [List<u8>]) {
   start = index * job.batch_size
   end = start + min(job.batch_size, job.collections.size - start)
   cards = batch.count_cards(job.collections[start..end])
-  @progress[lane] = Progress { index, start, next: end, end, card_count: cards }
+  layout = batch.choose_layout(job.collections[start..end])
+  @progress[lane] = Progress { index, start, next: end, end, card_count: cards, layout }
   @hands[lane] = Hand.new()
-  @stacks.put(lane, Stack.new())
+  @stacks.put(lane, layout.new_stack())
   @busy = with_lane(@busy, lane)
   @batches_started += 1
 }
@@ -306,10 +307,10 @@ fn Encoder.end_batch(edit self, lane: Lane, job: Job, edit output: [List<u8>]) {
   claim never panics
   claim terminates
 
-  Progress { index, start, end, card_count: cards, .. } = @progress[lane]
+  Progress { index, start, end, card_count: cards, layout, .. } = @progress[lane]
   @busy = without_lane(@busy, lane)
   output[index] =
-    batch.seal(:lists, job.tables.fingerprint, end - start, cards, @stacks.remove(lane))
+    batch.seal(layout, job.tables.fingerprint, end - start, cards, @stacks.remove(lane))
 }
 
 // Gives a lane that has no work a made-up collection, which is thrown away.

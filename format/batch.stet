@@ -7,6 +7,8 @@
 //
 // Its tag says which form it was packed from. A batch of entries has each owned card just once, in
 // its count and on its stack, where a collection's cards are followed by their quantities.
+//
+// The tag also says what's at the bottom of the stack, under the collections: nothing, or the seed.
 import cursor
 import leb128
 import ../coder/ans { Stack }
@@ -21,16 +23,74 @@ import ./refusal { Refusal }
 
 part proofs/batch, proofs/entries
 
-pub table Form | tag: u32 {
-  lists        | "CPB1".bytes.load_le32(0)
-  entries      | "CPE1".bytes.load_le32(0)
+pub type Form = lists | entries
+
+pub table Layout | form: Form | tag: u32 {
+  lists          | :lists     | "CPB1".bytes.load_le32(0)
+  seeded_lists   | :lists     | "CPB2".bytes.load_le32(0)
+  entries        | :entries   | "CPE1".bytes.load_le32(0)
 }
 
-// Bytes with neither tag count as lists, and are refused when they're opened.
+// Bytes with none of the tags count as lists, and are refused when they're opened.
+pub inline fn read_layout(batch: [u8]) -> Layout {
+  claim result == layout_of(batch)
+
+  tag = batch.le32(0)
+  if tag == Layout.entries.tag { return :entries }
+  if tag == Layout.seeded_lists.tag { :seeded_lists } else { :lists }
+}
+
 pub fn read_form(batch: [u8]) -> Form {
   claim result == form_of(batch)
 
-  if batch.le32(0) == Form.entries.tag { :entries } else { :lists }
+  read_layout(batch).form
+}
+
+// An empty stack has no bits to lend. It chooses the lowest card every time, and if that's the
+// model's lowest too, pushing it leaves the stack empty. So all of its copies go first, and the
+// cards that are left pay for their order.
+//
+// A stack that starts with arbitrary bits draws as if at random. Its size then drifts up, and the
+// chance that it ever falls by n bits is about 2^-n, however many cards there are. So these few are
+// enough, and they also leave the fast coders the three words that they need. They're digits of pi.
+const seed_head: u64 = 0xc90f_daa2_2168_c234
+const seed_words: List<u32> = [0xc4c6_628b, 0x80dc_1cd1, 0x2902_4e08, 0x8a67_cc74]
+
+// A collection this small loses too little to be worth a tag that older readers refuse.
+const max_unseeded_size = 1000
+
+// The layout to pack these plain lists in. Earlier versions had no seed, so a batch that's read may
+// have large collections without one.
+pub inline fn choose_layout(collections: [List<u32>]) -> Layout {
+  claim result == layout_for(collections)
+
+  if collections.any(needs_seed) { :seeded_lists } else { :lists }
+}
+
+// Copies of one card have no order to pay for.
+fn needs_seed(cards: [u32]) -> Bool {
+  claim result == is_large_and_mixed(cards)
+
+  cards.size > max_unseeded_size and cards.any(card => card != cards[0])
+}
+
+// The stack that the encoder starts with.
+pub inline fn Layout.new_stack(self) -> Stack {
+  claim result.state() == @bottom()
+  claim never panics
+
+  if self is :seeded_lists { Stack.of_parts(seed_head, seed_words) } else { Stack.new() }
+}
+
+// Once every borrowed bit has been returned, a stack is as the encoder started it.
+pub inline fn Layout.is_new(self, stack: Stack) -> Bool {
+  claim result == (stack.state() == @bottom())
+
+  if self is :seeded_lists {
+    stack.head == seed_head and stack.words == seed_words
+  } else {
+    stack.is_empty()
+  }
 }
 
 // `size` is how many bytes the header takes.
@@ -59,14 +119,14 @@ pub fn too_many_cards(cards: [u32], earlier: Size) -> never {
 }
 
 pub fn seal(
-  form: Form,
+  layout: Layout,
   fingerprint: u64,
   collection_count: Size,
   cards: Size,
   stack: Stack,
 ) -> List<u8> {
   claim result
-    == envelope.sealed(form.tag, body_with(fingerprint, collection_count, cards, stack.state()))
+    == envelope.sealed(layout.tag, body_with(fingerprint, collection_count, cards, stack.state()))
 
   claim never panics
   claim terminates
@@ -76,7 +136,7 @@ pub fn seal(
   leb128.put(edit body, u64(collection_count))
   leb128.put(edit body, u64(cards))
   stack.write(edit body)
-  envelope.seal(form.tag, body)
+  envelope.seal(layout.tag, body)
 }
 
 // Checks all that can be checked without decoding.
@@ -109,7 +169,9 @@ pub fn open_header(form: Form, batch: [u8], fingerprint: u64, max_items: Size) -
   claim never panics
   claim terminates
 
-  body = envelope.open(form.tag, batch)
+  layout = read_layout(batch)
+  if layout.form != form { fail :wrong_format }
+  body = envelope.open(layout.tag, batch)
   header = read_header(body) catch _ { fail :malformed }
   if header.fingerprint != fingerprint { fail :wrong_model(header.fingerprint) }
   if header.collection_count + header.card_count > max_items { fail :too_large(max_items) }
@@ -128,11 +190,29 @@ fn read_header(body: [u8]) -> Header fails cursor.Error {
 
 // The rest of this file defines the layout for the proofs.
 
+// What a stack has under its collections.
+pub spec fn Layout.bottom(self) -> State {
+  if self is :seeded_lists { State.of(seed_head, seed_words) } else { State.empty() }
+}
+
+pub spec fn layout_for(collections: [List<u32>]) -> Layout {
+  if any cards in collections { is_large_and_mixed(cards) } { :seeded_lists } else { :lists }
+}
+
+spec fn is_large_and_mixed(cards: [u32]) -> Bool {
+  cards.size > max_unseeded_size and any card in cards { card != cards[0] }
+}
+
 // The bytes that a model packs these collections into.
 pub spec fn bytes_for(book: Codebook, collections: [List<u32>]) -> [u8] {
-  state = book.packed(collections)
+  bytes_as(layout_for(collections), book, collections)
+}
+
+// Their bytes in either layout for plain lists.
+pub spec fn bytes_as(layout: Layout, book: Codebook, collections: [List<u32>]) -> [u8] {
+  state = book.packed(layout.bottom(), collections)
   envelope.sealed(
-    Form.lists.tag,
+    layout.tag,
     body_with(book.fingerprint, collections.size, card_count(collections), state),
   )
 }
@@ -141,7 +221,7 @@ pub spec fn bytes_for(book: Codebook, collections: [List<u32>]) -> [u8] {
 pub spec fn bytes_for_entries(book: Codebook, collections: [List<Entry>]) -> [u8] {
   state = entry_stack.packed(book, collections)
   envelope.sealed(
-    Form.entries.tag,
+    Layout.entries.tag,
     body_with(book.fingerprint, collections.size, entry_count(collections), state),
   )
 }
@@ -156,7 +236,8 @@ pub spec fn is_decodable(book: Codebook, batch: [u8], max_items: Int) -> Bool {
     and header_of(batch) is some(header)
     and state_of(batch) is some(state)
     and match form_of(batch) {
-      :lists => book.holds(state, header.collection_count, header.card_count)
+      :lists =>
+        book.holds(layout_of(batch).bottom(), state, header.collection_count, header.card_count)
       :entries => entry_stack.holds(book, state, header.collection_count, header.card_count)
     }
 }
@@ -238,12 +319,16 @@ pub spec fn total_count(batches: [List<u8>]) -> Int {
 
 pub spec fn stated_count(batch: [u8]) -> Int { header_of(batch)?.collection_count else 0 }
 
-pub spec fn form_of(batch: [u8]) -> Form {
-  if batch.size >= 4 and batch.load_le32(0) == Form.entries.tag { :entries } else { :lists }
+pub spec fn layout_of(batch: [u8]) -> Layout {
+  if batch.size < 4 { return :lists }
+  if batch.load_le32(0) == Layout.entries.tag { return :entries }
+  if batch.load_le32(0) == Layout.seeded_lists.tag { :seeded_lists } else { :lists }
 }
 
-// It has either tag, and the right length and checksum.
-pub spec fn is_whole(batch: [u8]) -> Bool { envelope.is_sealed(batch, form_of(batch).tag) }
+pub spec fn form_of(batch: [u8]) -> Form { layout_of(batch).form }
+
+// It has one of the tags, and the right length and checksum.
+pub spec fn is_whole(batch: [u8]) -> Bool { envelope.is_sealed(batch, layout_of(batch).tag) }
 
 pub spec fn opens(batch: [u8], fingerprint: u64, max_items: Int) -> Bool {
   is_whole(batch)

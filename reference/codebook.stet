@@ -1,5 +1,5 @@
 // What a batch's stack holds. It has each collection's size and then its cards, and the first
-// collection is on top.
+// collection is on top. Under the last one is the `bottom`, which the encoder started with.
 import sorted/numbers
 import ./collection { Work }
 import ./ranks
@@ -44,11 +44,11 @@ pub spec fn Codebook.with_size(self, state: State, size: Int) -> State {
 }
 
 // The stack that holds these collections. The order of their cards plays no part in it.
-pub spec fn Codebook.packed(self, collections: [List<u32>]) -> State {
+pub spec fn Codebook.packed(self, bottom: State, collections: [List<u32>]) -> State {
   opaque
 
-  cards = collections.first() else return State.empty()
-  work = Work { cards: numbers.sorted_copy(cards), state: @packed(collections[1..]) }
+  cards = collections.first() else return bottom
+  work = Work { cards: numbers.sorted_copy(cards), state: @packed(bottom, collections[1..]) }
   @with_size(work.all_pushed(@cards), cards.size)
 }
 
@@ -72,27 +72,33 @@ pub spec fn Codebook.unpacked(self, state: State, count: Int) -> [List<u32>] {
   }
 }
 
-// The stack has this many collections and cards, and nothing else.
-pub spec fn Codebook.holds(self, state: State, count: Int, cards: Int) -> Bool {
+// The stack has this many collections and cards, and nothing else above its bottom.
+pub spec fn Codebook.holds(self, bottom: State, state: State, count: Int, cards: Int) -> Bool {
   opaque
 
   decreases max(count, 0)
   claim if result { card_count(@unpacked(state, count)) == cards }
 
-  if count <= 0 { return cards == 0 and state.head == 0 }
-  @holds(@top(state).state, count - 1, cards - @top(state).cards.size)
+  if count <= 0 { return cards == 0 and state == bottom }
+  @holds(bottom, @top(state).state, count - 1, cards - @top(state).cards.size)
 }
 
-pub proof fn the_collections_come_back(book: Codebook, collections: [List<u32>]) {
+pub proof fn the_collections_come_back(book: Codebook, bottom: State, collections: [List<u32>]) {
   require book.is_valid(), all_fit(collections)
   decreases collections.size
 
-  claim book.unpacked(book.packed(collections), collections.size) == each_sorted(collections)
-  claim book.holds(book.packed(collections), collections.size, card_count(collections))
+  claim book.unpacked(book.packed(bottom, collections), collections.size)
+    == each_sorted(collections)
+  claim book.holds(
+    bottom,
+    book.packed(bottom, collections),
+    collections.size,
+    card_count(collections),
+  )
 
   if collections.first() is some(cards) {
-    work = Work { cards: numbers.sorted_copy(cards), state: book.packed(collections[1..]) }
-    the_collections_come_back(book, collections[1..])
+    work = Work { cards: numbers.sorted_copy(cards), state: book.packed(bottom, collections[1..]) }
+    the_collections_come_back(book, bottom, collections[1..])
     symbols.a_symbol_comes_back(book.sizes, work.all_pushed(book.cards), u32(cards.size))
     collection.the_cards_come_back(book.cards, work, cards.size)
   }
@@ -117,14 +123,14 @@ pub spec fn are_shuffles(a: [List<u32>], b: [List<u32>]) -> Bool {
   a.size == b.size and every i in 0..a.size { is_permutation(a[i], b[i]) }
 }
 
-pub proof fn shuffles_pack_alike(book: Codebook, a: [List<u32>], b: [List<u32>]) {
+pub proof fn shuffles_pack_alike(book: Codebook, bottom: State, a: [List<u32>], b: [List<u32>]) {
   require are_shuffles(a, b)
   decreases a.size
 
-  claim book.packed(a) == book.packed(b) and card_count(a) == card_count(b)
+  claim book.packed(bottom, a) == book.packed(bottom, b) and card_count(a) == card_count(b)
 
   if a.size > 0 {
-    shuffles_pack_alike(book, a[1..], b[1..])
+    shuffles_pack_alike(book, bottom, a[1..], b[1..])
     permutation_sorted(numbers.sorted_copy(a[0]), numbers.sorted_copy(b[0]), (x, y) => x < y)
   }
 }

@@ -1,10 +1,6 @@
 // A large collection gets its whole saving, wherever it stands in its batch.
 import cardpack { Card, Model }
-
-// As many copies of card 1 as of card 2. Nearly all that such a list says is its order.
-fn ones_and_twos(copies: Size) -> List<Card> {
-  List.filled(copies, Card(1)) + List.filled(copies, Card(2))
-}
+import ./players { entries_of, ones_and_twos }
 
 fn expect_at_most(size: Size, model: Model, collections: [List<Card>]) {
   batch = model.pack_batch(collections)
@@ -36,4 +32,15 @@ test "a collector costs as little last among ordinary players as first" {
 
   collections.insert(each(0, 1023), collector)
   expect_at_most(9720, Model.learn(collections), collections)
+}
+
+test "packing many batches, or a gift, gives the same small batch" {
+  set_time_limit(120s)
+  hoard = ones_and_twos(5000)
+  model = Model.learn([hoard])
+  expect_at_most(210, model, [hoard])
+
+  batch = model.pack_batch([hoard])
+  expect model.pack(List.filled(300, hoard), batch_size: 1) == List.filled(300, batch)
+  expect model.give(model.pack_batch([[]]), 0, entries_of([(2, 5000), (1, 5000)])) == batch
 }

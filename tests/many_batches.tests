@@ -86,6 +86,19 @@ test "many batches, around the size of the largest counting tree" {
   expect_like_single_batches(model, collections, 4)
 }
 
+test "many batches, some with a seed and some without" {
+  set_time_limit(120s)
+  var rng = random.new(7), collections = any_collections(7, 3 * batch_count, 300)
+  model = Model.learn(collections)
+  for _ in 0..batch_count {
+    kinds = 1 + rng.below(4)
+    collections[rng.below(collections.size)] =
+      List.filled_by(998 + rng.below(6), _ => Card(7 * rng.below(kinds)))
+  }
+
+  expect_like_single_batches(model, collections, 3)
+}
+
 fn unpack_one_by_one(model: Model, batches: [List<u8>], max_items: Size) -> List<List<Card>> {
   var collections = List<List<Card>>()
   for index, batch in batches {

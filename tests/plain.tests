@@ -100,14 +100,25 @@ fn expect_plain_bytes(sample: [List<Card>], collections: [List<Card>]) {
   put_shares(edit model_body, card_shares)
   put_shares(edit model_body, size_shares)
 
-  var stack = PlainStack {}
-  for collection in reverse collections { stack.push_cards(card_shares, size_shares, collection) }
-  body = batch_body(model_body, collections.size, collections.flatten().size, stack)
-
   model = Model.learn(sample)
   expect model.to_bytes() == sealed("CPM1", model_body)
-  expect model.pack_batch(collections) == sealed("CPB1", body)
-  expect model.unpack_batch(sealed("CPB1", body)) == collections.map(cards => cards.sorted())
+
+  // Either tag can be read, whatever the collections. Earlier versions only wrote the first.
+  is_seeded = collections.any(cards => cards.size > 1000 and Set.of(cards).size > 1)
+  for tag in ["CPB1", "CPB2"] {
+    var stack = if tag == "CPB2" { seeded_stack() } else { PlainStack {} }
+    for collection in reverse collections { stack.push_cards(card_shares, size_shares, collection) }
+    batch = sealed(tag, batch_body(model_body, collections.size, collections.flatten().size, stack))
+    expect (model.pack_batch(collections) == batch) == (is_seeded == (tag == "CPB2"))
+    expect model.unpack_batch(batch) == collections.map(cards => cards.sorted())
+  }
+}
+
+fn seeded_stack() -> PlainStack {
+  PlainStack {
+    head: 0xc90f_daa2_2168_c234,
+    words: [0xc4c6_628b, 0x80dc_1cd1, 0x2902_4e08, 0x8a67_cc74],
+  }
 }
 
 test "the bytes are the plain encoder's" (known: List<List<Card>>, others: List<List<Card>>) {
@@ -126,6 +137,14 @@ test "the bytes are the plain encoder's for a large collection" {
   var rng = random.new(2)
   cards = List.filled_by(1500, _ => Card.wrap(rng.next() >> rng.below(64)))
   expect_plain_bytes([copy cards[..100]], [cards])
+}
+
+test "only a collection of more than 1,000 cards that aren't all the same gets its batch a seed" {
+  var cards = List.filled(each(999, 1000), Card(4))
+  cards.insert(each(0, cards.size), each(Card(4), 9))
+  var collections: List<List<Card>> = [[4, 9], []]
+  collections.insert(each(0, 2), cards)
+  expect_plain_bytes([[4, 4, 9]], collections)
 }
 
 test "the bytes for entries are the plain encoder's" (seed: u32) {

@@ -47,3 +47,8 @@ pub fn restated(edit rng: random.Rng, entries: [Entry]) -> List<Entry> {
   rng.shuffle(edit others)
   others
 }
+
+// As many copies of card 1 as of card 2. Nearly all that such a list says is its order.
+pub fn ones_and_twos(copies: Size) -> List<Card> {
+  List.filled(copies, Card(1)) + List.filled(copies, Card(2))
+}

@@ -11,12 +11,20 @@ spec fn Job.is_batch(self, progress: Progress) -> Bool {
     progress.start <= progress.next <= progress.end <= @collections.size
   }
 
-  Progress { index, start, next, end, card_count: cards } = progress
+  Progress { index, start, next, end, card_count: cards, layout } = progress
   start <= next <= end <= @collections.size
     and index < @collections.size.ceil_div(@batch_size)
     and @collections[start..end] == chunk(@collections, index, @batch_size)
     and all_fit(@collections[start..end])
     and cards == card_count(@collections[start..end])
+    and layout == batch.layout_for(@collections[start..end])
+}
+
+// The stack that has all of the collections that were started.
+spec fn Progress.packed(self, job: Job) -> State {
+  require job.is_batch(self)
+
+  job.tables.book().packed(@layout.bottom(), job.collections[@next..@end])
 }
 
 spec fn Job.is_packed(self, output: [List<u8>], index: Int) -> Bool {
@@ -80,7 +88,7 @@ spec fn View.has_left(self, cards: [u32], job: Job) -> Bool {
     and book.with_size(
       Work { cards, state: @state }.all_pushed(job.spans()),
       job.collections[next].size,
-    ) == book.packed(job.collections[next..end])
+    ) == @progress.packed(job)
 }
 
 spec fn View.is_on_course(self, job: Job) -> Bool {
@@ -107,9 +115,7 @@ spec fn View.can_stop(self, job: Job) -> Bool {
 spec fn View.is_between(self, job: Job) -> Bool {
   not @is_large
     and (not @is_busy
-      or (@hand.holds([])
-        and job.is_batch(@progress)
-        and @state == job.tables.book().packed(job.collections[@progress.next..@progress.end])))
+      or (@hand.holds([]) and job.is_batch(@progress) and @state == @progress.packed(job)))
 }
 
 // Every lane but the `stopped` ones can take part in a round.

@@ -14,32 +14,39 @@ proof fn a_body_reads_back(fingerprint: u64, count: Size, cards: Size, state: St
   stack.a_stack_reads_back(state)
 }
 
-pub proof fn a_batch_reads_back(book: Codebook, collections: [List<u32>], max_items: Size) {
-  spec batch = bytes_for(book, collections)
+pub proof fn a_batch_reads_back(
+  layout: Layout,
+  book: Codebook,
+  collections: [List<u32>],
+  max_items: Size,
+) {
+  spec batch = bytes_as(layout, book, collections)
 
-  require book.is_valid(), all_fit(collections), batch.size <= 1 << 56
+  require layout.form is :lists, book.is_valid(), all_fit(collections), batch.size <= 1 << 56
   require collections.size + card_count(collections) <= max_items
 
   claim is_accepted(book, batch, max_items)
     and collections_in(book, batch) == each_sorted(collections)
 
-  (count, cards, state) = (collections.size, card_count(collections), book.packed(collections))
-  envelope.sealing_works(Form.lists.tag, body_with(book.fingerprint, count, cards, state))
+  (count, cards) = (collections.size, card_count(collections))
+  state = book.packed(layout.bottom(), collections)
+  envelope.sealing_works(layout.tag, body_with(book.fingerprint, count, cards, state))
   a_body_reads_back(book.fingerprint, count, cards, state)
-  codebook.the_collections_come_back(book, collections)
+  codebook.the_collections_come_back(book, layout.bottom(), collections)
 }
 
 pub proof fn a_batch_names_its_model(book: Codebook, collections: [List<u32>]) {
   spec batch = bytes_for(book, collections)
+  spec layout = layout_for(collections)
 
   require batch.size <= 1 << 56
 
-  claim envelope.is_sealed(batch, Form.lists.tag)
+  claim envelope.is_sealed(batch, layout.tag)
   claim if header_of(batch) is some(header) { header.fingerprint == book.fingerprint }
 
-  state = book.packed(collections)
+  state = book.packed(layout.bottom(), collections)
   envelope.sealing_works(
-    Form.lists.tag,
+    layout.tag,
     body_with(book.fingerprint, collections.size, card_count(collections), state),
   )
 }
@@ -51,6 +58,14 @@ pub proof fn a_batch_states_its_counts(book: Codebook, collections: [List<u32>])
 
   claim header_of(batch) is some(header)
     and (header.collection_count, header.card_count) == (collections.size, card_count(collections))
+}
+
+pub proof fn shuffles_give_one_batch(book: Codebook, a: [List<u32>], b: [List<u32>]) {
+  require codebook.are_shuffles(a, b)
+
+  claim bytes_for(book, a) == bytes_for(book, b)
+
+  codebook.shuffles_pack_alike(book, layout_for(a).bottom(), a, b)
 }
 
 pub proof fn collections_join(book: Codebook, batches: [List<u8>], middle: Int, end: Int) {
@@ -179,7 +194,7 @@ pub proof fn batches_read_back(
     last = batches.size - 1
     part = chunk(collections, last, batch_size)
     batches_read_back(book, collections, batch_size, max_items, batches[..last])
-    a_batch_reads_back(book, part, max_items)
+    a_batch_reads_back(layout_for(part), book, part, max_items)
     prove collections[..min(batches.size * batch_size, collections.size)]
       == collections[..last * batch_size] + part
   }

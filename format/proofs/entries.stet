@@ -47,7 +47,7 @@ pub proof fn entries_name_their_model(book: Codebook, batch: [u8], owned: [List<
 
   state = entry_stack.packed(book, owned)
   envelope.sealing_works(
-    Form.entries.tag,
+    Layout.entries.tag,
     body_with(book.fingerprint, owned.size, entry_count(owned), state),
   )
 }
@@ -63,7 +63,7 @@ pub proof fn entries_read_back(book: Codebook, batch: [u8], owned: [List<Entry>]
   claim is_decodable(book, batch, max_items) == (owned.size + entry_count(owned) <= max_items)
 
   (count, cards, state) = (owned.size, entry_count(owned), entry_stack.packed(book, owned))
-  envelope.sealing_works(Form.entries.tag, body_with(book.fingerprint, count, cards, state))
+  envelope.sealing_works(Layout.entries.tag, body_with(book.fingerprint, count, cards, state))
   a_body_reads_back(book.fingerprint, count, cards, state)
   entry_stack.the_collections_come_back(book, owned)
 }
@@ -108,7 +108,7 @@ pub proof fn copies_read_back(book: Codebook, owned: [List<Entry>], max_items: S
 
   claim is_decodable(book, batch, max_items) and entries_in(book, batch) == owned
 
-  a_batch_reads_back(book, lists, max_items)
+  a_batch_reads_back(layout_for(lists), book, lists, max_items)
   both_forms_agree(book, batch, max_items)
   expansion.each_expands(owned)
   found = entries_in(book, batch)
