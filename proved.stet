@@ -11,7 +11,7 @@ import ./reference/ownership {
 }
 import ./reference/stack as reference
 
-part proved_entries, proved_gifts
+part proved_entries, proved_gifts, proved_versions
 
 // Packs collections and saves the model, as a server does, and then loads it and unpacks them.
 // Every collection comes back in its place, with the same cards in the same quantities.
@@ -123,7 +123,7 @@ pub fn a_cut_batch_is_refused(
   claim result
 
   batch = model.pack_batch(collections)
-  proof batch_format.a_batch_names_its_model(model.book(), collections)
+  proof batch_format.a_batch_names_its_model(layout_for(collections), model.book(), collections)
   size >= batch.size or is_refused(model, batch[..size], among)
 }
 
@@ -136,7 +136,7 @@ pub fn bytes_after_a_batch_are_refused(
   claim result
 
   var batch = model.pack_batch(collections)
-  proof batch_format.a_batch_names_its_model(model.book(), collections)
+  proof batch_format.a_batch_names_its_model(layout_for(collections), model.book(), collections)
   batch.extend(extra)
   extra.is_empty() or is_refused(model, batch, among)
 }
@@ -151,7 +151,7 @@ pub fn a_changed_byte_is_refused(
   claim result
 
   var batch = model.pack_batch(collections)
-  proof batch_format.a_batch_names_its_model(model.book(), collections)
+  proof batch_format.a_batch_names_its_model(layout_for(collections), model.book(), collections)
   if at >= batch.size or batch[at] == byte { return true }
   proof envelope.changing_a_byte_breaks_the_seal(batch, batch.load_le32(0), at, byte)
   batch[at] = byte
@@ -167,7 +167,7 @@ pub fn another_model_is_refused(
   claim result
 
   batch = packer.pack_batch(collections)
-  proof batch_format.a_batch_names_its_model(packer.book(), collections)
+  proof batch_format.a_batch_names_its_model(layout_for(collections), packer.book(), collections)
   packer.fingerprint == other.fingerprint or is_refused(other, batch, among)
 }
 
@@ -226,8 +226,8 @@ pub fn a_whole_batch_is_refused_for_the_right_reason(
   }
 
   batch = packer.pack_batch(collections)
-  proof batch_format.a_batch_names_its_model(packer.book(), collections)
-  proof batch_format.a_batch_states_its_counts(packer.book(), collections)
+  proof batch_format.a_batch_names_its_model(layout_for(collections), packer.book(), collections)
+  proof batch_format.a_batch_states_its_counts(layout_for(collections), packer.book(), collections)
   _ = reader.unpack_batch(batch, max_items)
 }
 

@@ -165,6 +165,21 @@ pub fn damaged_entries_are_refused(
 
   batch = model.pack_entries_batch(collections)
   proof batch_format.entries_name_their_model(model.book(), batch, each_canonical(collections))
+  is_refused_when_damaged(model, batch, at, byte, extra, among)
+}
+
+fn is_refused_when_damaged(
+  model: Model,
+  batch: [u8],
+  at: Size,
+  byte: u8,
+  extra: [u8],
+  among: Place,
+) -> Bool {
+  proved require batch_format.is_whole(batch)
+
+  claim result
+
   var longer = copy batch, changed = copy batch
   longer.extend(extra)
   if not (extra.is_empty() or is_refused(model, longer, among)) { return false }

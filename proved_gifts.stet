@@ -54,7 +54,7 @@ pub fn a_gift_to_lists_packs_afresh(
   batch = model.pack_batch(before)
   proof {
     batch_format.a_batch_reads_back(layout_for(before), model.book(), before, max_items)
-    batch_format.a_batch_names_its_model(model.book(), before)
+    batch_format.a_batch_names_its_model(layout_for(before), model.book(), before)
     batch_format.both_forms_agree(model.book(), batch, max_items)
     owned = batch_format.entries_in(model.book(), batch)
     ownership.the_canonical_form_has_it_all(owned[position] + gift)
@@ -62,6 +62,13 @@ pub fn a_gift_to_lists_packs_afresh(
     expansion.each_expands(expected)
     prove are_shuffles(expansion.each_expanded(expected), after)
     batch_format.shuffles_give_one_batch(model.book(), expansion.each_expanded(expected), after)
+    prove every i in 0..expected.size { expansion.copy_count(expected[i]) == after[i].size } by {
+      prove is_permutation(expansion.each_expanded(expected)[i], after[i])
+    }
+
+    prove expansion.limit_passed(expected, max_items) is none
+    prove ownership.totals_fit(owned[position] + gift)
+    prove batch_format.form_of(batch) is :lists
   }
 
   model.give(batch, position, gift, max_items) == model.pack_batch(after)

@@ -35,13 +35,12 @@ pub proof fn a_batch_reads_back(
   codebook.the_collections_come_back(book, layout.bottom(), collections)
 }
 
-pub proof fn a_batch_names_its_model(book: Codebook, collections: [List<u32>]) {
-  spec batch = bytes_for(book, collections)
-  spec layout = layout_for(collections)
+pub proof fn a_batch_names_its_model(layout: Layout, book: Codebook, collections: [List<u32>]) {
+  spec batch = bytes_as(layout, book, collections)
 
   require batch.size <= 1 << 56
 
-  claim envelope.is_sealed(batch, layout.tag)
+  claim envelope.is_sealed(batch, layout.tag) and layout_of(batch) == layout
   claim if header_of(batch) is some(header) { header.fingerprint == book.fingerprint }
 
   state = book.packed(layout.bottom(), collections)
@@ -51,8 +50,8 @@ pub proof fn a_batch_names_its_model(book: Codebook, collections: [List<u32>]) {
   )
 }
 
-pub proof fn a_batch_states_its_counts(book: Codebook, collections: [List<u32>]) {
-  spec batch = bytes_for(book, collections)
+pub proof fn a_batch_states_its_counts(layout: Layout, book: Codebook, collections: [List<u32>]) {
+  spec batch = bytes_as(layout, book, collections)
 
   require batch.size <= 1 << 56, collections.size + card_count(collections) <= 1 << 56
 
@@ -63,7 +62,7 @@ pub proof fn a_batch_states_its_counts(book: Codebook, collections: [List<u32>])
 pub proof fn shuffles_give_one_batch(book: Codebook, a: [List<u32>], b: [List<u32>]) {
   require codebook.are_shuffles(a, b)
 
-  claim bytes_for(book, a) == bytes_for(book, b)
+  claim bytes_for(book, a) == bytes_for(book, b) and card_count(a) == card_count(b)
 
   codebook.shuffles_pack_alike(book, layout_for(a).bottom(), a, b)
 }
