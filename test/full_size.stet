@@ -69,6 +69,7 @@ fn many_collections(edit rng: random.Rng) {
   print_megabytes("information in order", in_order)
   print_megabytes("model", 8.0 * F64(model.to_bytes().size))
   check(ordered - packed > 0.995 * in_order, "less than 99.5% of the order's bits were saved")
+  a_new_set(model)
 }
 
 fn one_huge_collection(name: Str, cards: List<Card>) {
@@ -80,10 +81,31 @@ fn one_huge_collection(name: Str, cards: List<Card>) {
   check(unpacked == [cards.sorted()], "the cards changed")
 }
 
+// Nearly all that this says is its order, and nothing else in its batch has bits to lend.
+fn two_cards_in_any_order() {
+  Console.print("\none collection of {huge_size.with_commas()} copies of two cards")
+  collections = [List.filled_by(huge_size, i => Card(1 + i % 2))]
+  model = Model.learn(collections)
+  batch = timed("pack", () => model.pack_batch(collections))
+  unpacked = timed("unpack", () => model.unpack_batch(batch))
+  check(unpacked == [collections[0].sorted()], "the cards changed")
+  check(batch.size <= 200, "it paid for its order, and took {batch.size} bytes")
+}
+
+// README.md quotes these sizes.
+fn a_new_set(old_model: Model) {
+  var rng = random.new(1)
+  new_cards = List.filled_by(300, _ => Card.wrap(rng.next()))
+  players = List.filled_by(1024, _ => List.filled_by(24, _ => new_cards[rng.below(300)]))
+  (stale, fresh) = (old_model.pack_batch(players), Model.learn(players).pack_batch(players))
+  Console.print("a batch from a new set  {stale.size} bytes, or {fresh.size} with its own model")
+}
+
 fn main() {
   var rng = random.new(2027)
   many_collections(edit rng)
   one_huge_collection("made-up cards", List.filled_by(huge_size, _ => made_up_card(edit rng)))
   one_huge_collection("different cards", List.filled_by(huge_size, i => Card(i)))
   one_huge_collection("copies of a card", List.filled(huge_size, Card(7)))
+  two_cards_in_any_order()
 }

@@ -55,6 +55,15 @@ test "no quantity is expanded in a batch that's too large, even before the one a
   expect read_as_lists_in_1_mb([too_long, legal], 5_000_000_000) fails :too_large(5_000_000_000)
 }
 
+test "a tiny batch that would take 41 GB as lists is refused in little memory, given a limit" {
+  collections = List.filled(1024, entries_of([(1, 10_000_000)]))
+  model = Model.learn_entries(collections)
+  batch = model.pack_entries_batch(collections)
+  expect tasks.isolated(limits: tasks.Limits { memory: 1 << 20 }, () => {
+    model.unpack_batch(batch, 100_000_000)
+  }) fails :too_large(100_000_000)
+}
+
 test "either reader refuses a batch of entries that's cut, extended or has any bit flipped" {
   collections = [entries_of([(4, 2), (600, 500)]), []]
   model = Model.learn_entries(collections)

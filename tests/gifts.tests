@@ -188,13 +188,22 @@ test "a gift that a plain list can't hold fails in little memory" {
   expect give_in_1_mb(:lists, 1, [(8, most)], 1000) fails :too_large(1000)
 }
 
-test "max_items limits the new batch just as it would when that's read" {
+test "max_items limits the new batch just as it would when that's read as entries" {
   gift = [(Card(7), u32(10)), (8, 10)]
   (form, items) = each((Form.lists, 3 + 26), (Form.entries, 3 + 4))
   (model, _) = sample(form)
   given = give_in_1_mb(form, 2, gift, items)
   expect model.unpack_entries_batch(given, items)[2] == entries_of([(7, 13), (8, 10)])
   expect give_in_1_mb(form, 2, gift, items - 1) fails :too_large(items - 1)
+}
+
+test "so a gift within the limit can put a batch of entries over it as lists" {
+  collections = [entries_of([(7, 1)]), entries_of([(8, 1)])]
+  model = Model.learn_entries(collections)
+  given = model.give(model.pack_entries_batch(collections), 0, entries_of([(7, 1_000_000)]), 100)
+  expect model.unpack_entries_batch(given, 100)
+    == [entries_of([(7, 1_000_001)]), entries_of([(8, 1)])]
+  expect model.unpack_batch(given, 100) fails :too_large(100)
 }
 
 test "each failure has a message" {
