@@ -92,8 +92,15 @@ The new batch is of the same kind as the old one, and has the bytes that packing
 - **A batch of plain lists takes time and memory for every copy,** so one entry with a quantity in the billions takes tens of gigabytes. If you can't trust a gift, pass `max_items`. It limits both the old batch and the new one, and counts as `unpack_entries_batch` does.
 - **Make the gifts to one batch in turn,** each to the batch that the last one returned. If two start from the same bytes, whichever is stored last lacks the other's cards, even if they're for different players.
 
+## Upgrading
+Every stored batch and model still opens. **Only a batch of plain lists in which a collection has more than 1,000 cards, not all the same, needs an upgraded reader.** It now has the tag `CPB2`, which earlier versions refuse as `wrong_format`. So upgrade every reader before a server packs such a batch, or makes a gift that returns one. All other batches, and all saved models, have the bytes that they always did.
+
+Packing such a batch again gets back any saving that an earlier version lost. So does any gift to it, which means that even a gift of nothing changes its bytes.
+
 ## How it works
-The coder is a stack of bits (ANS, with a 64-bit head and 32-bit words). To pack a collection, it pops bits to choose one of the remaining cards from a counting tree, and then pushes that card by its popularity. Unpacking runs the steps backward, and returns the borrowed bits. It has a counting tree too. A batch's collections share one stack, so only the first has nothing to borrow, and a batch costs about 40 bytes besides its collections.
+The coder is a stack of bits (ANS, with a 64-bit head and 32-bit words). To pack a collection, it pops bits to choose one of the remaining cards from a counting tree, and then pushes that card by its popularity. Unpacking runs the steps backward, and returns the borrowed bits. It has a counting tree too. A batch's collections share one stack, so each borrows from those that were packed before it. If a plain list has more than 1,000 cards, not all the same, the stack starts with a seed of 24 fixed bytes, so that there's always something to borrow.
+
+A batch's ideal is what its model would charge for all that it holds, in order, less the information in that order. A batch usually takes about 40 bytes more than that, or 60 with a seed, and at most 200 more, whatever the cards' numbers and wherever each collection stands. A million cards, half of them card 1 and half card 2, take 56 bytes with a model of their own.
 
 coder/multiset.stet has those steps. Entries are first added up (coder/totals.stet). Their different cards are then packed in that way, and each card's quantity by how common it is. The byte layouts are described in format/.
 
@@ -140,10 +147,11 @@ These hold for every model and every input, whichever coder runs. The claims are
 - **Every collection comes back.** What `pack` returns, `unpack` accepts, unless a batch is over `max_items`. It gives each collection in its place, with the same cards in the same quantities, even if the model was saved and loaded in between. `unpack_batch` undoes `pack_batch` in the same way.
 - **Every quantity comes back.** What `pack_entries` returns, `unpack_entries` accepts, unless a batch is over `max_items`. It gives each collection in its place, with each owned card once, in ascending order, and with its exact total.
 - **Either kind of batch reads in either form.** Each player owns the same cards whether a batch is read as lists or as entries, even if one call mixes both kinds. Reading entries as lists fails if they have too many copies.
+- **A batch without a seed still comes back,** in either form, however large its collections are. A batch gets the seed and the new tag just when it's of plain lists and one has more than 1,000 cards, not all the same. That the bytes without a seed are those of earlier versions is only tested.
 - **Shuffling never changes the bytes.** With the same model, `pack` and `pack_batch` give the same bytes however each collection is ordered. The bytes from `pack_entries` and `pack_entries_batch` depend only on what each player owns.
 - **Learning from entries and packing them fail just when a card's total passes 4,294,967,295,** and name the first such collection and its lowest such card.
 - **A gift adds just the gift.** Whatever batch `give` returns can be read as entries with the same `max_items`. The player then owns what they did plus the gift, and every other player owns just what they did, in the same place.
-- **The new batch has the bytes of packing the new holdings afresh,** in the old batch's form. So a gift of nothing, to a batch that this package packed, gives back the same bytes.
+- **The new batch has the bytes of packing the new holdings afresh,** in the old batch's form. So a gift of nothing, to a batch that this version packed, gives back the same bytes.
 - **A gift fails just as its table above says,** with the details listed there.
 - **The calls for many batches do what those for one would.** Each of `pack`'s batches has `pack_batch`'s bytes. `unpack` succeeds just when `unpack_batch` would accept every batch, and returns the same collections. Otherwise it names the first batch that's refused, with the same reason. The same holds of the calls for entries.
 - **Damage is refused.** All four calls that unpack refuse a batch of either kind that was cut short anywhere, or had bytes added at its end, or had any one byte changed, or was packed by a model with another fingerprint. The fingerprint is a hash of all that a model learned, including its quantities.
@@ -176,6 +184,7 @@ reference/ defines the coding in plain, exact arithmetic, and proves that its de
 
 ## What's only tested
 - That the format is the one that earlier versions wrote. A change to reference/ and the coders together would keep every proof, so tests compare the bytes with stored ones and with a plain encoder's.
-- The savings, the speed and the memory. That includes that the cost of entries doesn't go by their copies, and that the fast coders take ordinary input themselves, since passing it all to the general one would keep every proof too.
+- That a batch is within 200 bytes of its ideal, on drawn batches of both kinds. It rests on the stack's bits being as good as random, so a model and a collection that were built to defeat the seed might take more.
+- The speed and the memory. That includes that the cost of entries doesn't go by their copies, and that the fast coders take ordinary input themselves, since passing it all to the general one would keep every proof too.
 - That `Model.learn` and `Model.learn_entries` count correctly, and that the model depends only on what each player in the sample owns. A wrong count could change the model, and so the bytes, but never the cards that come back.
 - Which of `truncated`, `wrong_format` and `damaged` a broken batch gets, and the reason that a saved model is refused.

@@ -191,7 +191,7 @@ pub fn Model.from_bytes(bytes: [u8]) -> Model fails Refusal {
   Model.of(cards, sizes, quantities)
 }
 
-// A batch takes up to about 40 bytes besides its collections. At this size that's too little to
+// A batch takes about 40 to 60 bytes besides its collections. At this size that's too little to
 // notice, and unpacking a batch to reach one player still takes under a millisecond.
 pub const default_batch_size = 1024
 
