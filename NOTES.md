@@ -54,6 +54,8 @@ None.
   once the entries have been decoded.
 - A gift always reads the whole batch and packs it again, even if it gives nothing. So it never hands
   back a damaged batch, and a forged one that can be read comes back as this package would pack it.
+- What `give` returns can be read as entries with the same `max_items`. A batch of entries may be
+  over that limit when it's read as lists.
 - Bytes after the end of a batch or a saved model count as damage.
 - Batches and models come only from the owner's servers. So `max_items` has no default, and the
   checksum and the fingerprint needn't resist forgery.

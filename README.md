@@ -22,13 +22,29 @@ A card is any `u32`, and a collection is a list of up to 2^32 - 1 of them. Colle
 
 | Call | What it does |
 |-|-|
-| `Model.learn(sample)` | Learns, on all cores, how popular each card is, and how common each size of collection. Cards and sizes that aren't in the sample still pack, at a higher cost. |
+| `Model.learn(sample)` | Learns, on all cores, how popular each card is, and how common each size of collection. Cards and sizes that aren't in the sample still pack, but a new card can cost more than its 4 unpacked bytes (see "When a new set comes out"). |
 | `model.to_bytes()`, `Model.from_bytes(bytes)` | Saves and loads a model. A batch needs the model that packed it, whose `fingerprint` it records. |
 | `model.pack(collections, batch_size: 1024)` | Packs on all cores, into batches that each stand alone. Collection `i` is in batch `i / batch_size`. |
 | `model.unpack(batches)` | Unpacks on all cores, or fails with a `BadBatch`, which says which one and why. |
 | `model.pack_batch(collections)`, `model.unpack_batch(batch)` | Do the same for one batch. The failure is a `Refusal`. |
 
-The checksum catches accidents, and not forgery, and a few bytes can stand for billions of cards. If a batch comes from someone else, pass `max_items` to the call that unpacks it, to limit how many collections and cards it may hold. That limit is for each batch, so also limit how many batches you give `unpack`. Only load models that you trust.
+The checksum catches accidents, and not forgery, and a few bytes can stand for billions of cards. `max_items` limits how many collections and cards a batch may hold, and has no default. Pass it:
+- whenever batches of entries may be read as lists, even your own
+- with every gift to a batch of plain lists
+- whenever a batch comes from someone else.
+
+That limit is for each batch, so also limit how many batches you give `unpack`. Only load models that you trust.
+
+## When a new set comes out
+**Learn a new model, and repack with it.** A card that the model has never seen is spelled out for every copy in a plain list, and for every entry. With a model learned from two million players, and arbitrary 32-bit numbers, that's over 6 bytes each. For 1,024 players with 24 cards each, from a new set of 300:
+
+| | Bytes |
+|-|-:|
+| Packed with the old model | about 155,000 |
+| Not packed, at 4 bytes a card | 98,304 |
+| Packed with a model learned from them | about 15,000 |
+
+A gift keeps its batch's model, so new cards cost that much in gifts too. To repack, unpack with the old model and pack with the new one. Keep the old model until none of its batches is left.
 
 ## Cards with quantities
 A collection can also be a list of entries, each a card and a `u32` quantity. Time, memory and bytes then go by the number of entries, and not of copies. Eight cards out of 1,024, with one to four copies each, take about 10.1 bytes, and 19.8 as a plain list.
@@ -45,7 +61,7 @@ fn main() {
   model = Model.learn_entries(collections)
   batches = model.pack_entries(collections)
   Console.print("{model.unpack_entries(batches)}")  // One of card 4 and three of 25, and then none.
-  Console.print("{model.unpack(batches)}")  // [[4, 25, 25, 25], []]
+  Console.print("{model.unpack(batches, max_items: 1_000_000)}")  // [[4, 25, 25, 25], []]
 }
 ```
 
@@ -62,6 +78,7 @@ Entries may come in any order. Those for the same card add up, and a card whose 
 - **Any model packs either form,** though it does best on the one that it was learned from.
 - **Every call that unpacks reads either kind of batch,** and one call may mix them. Versions of this package from before entries refuse the new batches and models as `wrong_format`, so upgrade every reader before a server writes them.
 - **`max_items`** counts collections and entries when a batch of entries is read as entries, and otherwise collections and copies.
+- **Reading entries as lists takes 4 bytes of memory for every copy,** and time to match, however small the batch is. 1,024 players with 10,000,000 copies of one card each pack into a tiny batch, and need 41 GB as lists. So always pass `max_items` when `unpack` or `unpack_batch` may be given a batch of entries. One that's over it is refused in little memory.
 - **A collection with more than `max_collection_size` copies** can only be read as entries. As lists, its batch is `too_large`.
 
 ## Giving cards to a player
@@ -75,7 +92,8 @@ fn main() {
   model = Model.learn(collections)
   var batch = model.pack_batch(collections)
 
-  batch = model.give(batch, 1, [Entry { card: 9, quantity: 2 }, Entry { card: 4, quantity: 1 }])
+  gift = [Entry { card: 9, quantity: 2 }, Entry { card: 4, quantity: 1 }]
+  batch = model.give(batch, 1, gift, max_items: 1_000_000)
   Console.print("{model.unpack_batch(batch)}")  // [[4, 25, 25], [4, 9, 9], [7, 7, 7]]
 }
 ```
@@ -89,7 +107,8 @@ The new batch is of the same kind as the old one, and has the bytes that packing
 | `too_many_copies(excess)` | With what the player owns, a card's total would pass 4,294,967,295. It has the `position` and the lowest such `card`. |
 | `too_large(limit)` | The new batch would be over `max_items`, or else the player's collection would be over `max_collection_size`. |
 
-- **A batch of plain lists takes time and memory for every copy,** so one entry with a quantity in the billions takes tens of gigabytes. If you can't trust a gift, pass `max_items`. It limits both the old batch and the new one, and counts as `unpack_entries_batch` does.
+- **Pass `max_items` with every gift to a batch of plain lists,** even one that you trust. Such a batch takes time and memory for every copy, and tens of gigabytes for a quantity in the billions. So a mistyped quantity slows each later call on that batch, and no call takes it back. The limit applies to both the old batch and the new one, and counts as `unpack_entries_batch` does.
+- **After a gift to a batch of entries, the same limit is only sure to do for reading entries,** since it counted entries and not copies. With a limit of 100,000, a gift of 1,000,000 copies of a card is accepted. Read as lists with that limit, the whole batch is then refused as `too_large`. So have all your servers read entries before any player gets such quantities.
 - **Make the gifts to one batch in turn,** each to the batch that the last one returned. If two start from the same bytes, whichever is stored last lacks the other's cards, even if they're for different players.
 
 ## Upgrading

@@ -489,8 +489,9 @@ pub fn Model.pack_batch(self, collections: [List<Card>]) -> List<u8> {
 // order. The batch may have been packed from entries, and is then too large if a collection has
 // more than `max_collection_size` copies.
 //
-// A few bytes can stand for billions of cards, and anyone can compute a checksum. So if the batch
-// isn't your own, set `max_items`, which limits the collections and cards, counted together.
+// A few bytes can stand for billions of cards, each of which takes 4 bytes here. So if the batch
+// may be of entries, or isn't your own, set `max_items`, which limits the collections and cards,
+// counted together.
 pub fn Model.unpack_batch(
   self,
   batch: [u8],

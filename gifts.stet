@@ -28,8 +28,8 @@ pub GiftFailure is Shown {
 // store in place of this one. It's of the same kind, and has the bytes that packing afresh gives.
 //
 // `max_items` limits both the old batch and the new one, as in `unpack_entries_batch`. A batch of
-// plain lists takes time and memory for every copy, so set it if the gift's quantities aren't your
-// own.
+// plain lists takes time and memory for every copy, so set it for every gift to one. In a batch of
+// entries it doesn't count copies, so the new batch may be over it when it's read as lists.
 pub fn Model.give(
   self,
   batch: [u8],
