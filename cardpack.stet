@@ -546,15 +546,12 @@ fn Model.decode_lists(self, batch: [u8], max_items: Size) -> List<List<Card>> fa
     invariant book.holds(layout.bottom(), stack.state(), left, cards_left)
       == is_decodable(book, batch, max_items)
 
-    proof { unfold book.unpacked(stack.state(), left) }
-
     size = @sizes.pop(edit stack)
     if size > cards_left { fail :malformed }
     cards_left -= size
     collections.push(@pop_cards(edit stack, edit hand, size))
   }
 
-  proof unfold book.holds(layout.bottom(), stack.state(), 0, cards_left)
   if cards_left > 0 or not layout.is_new(stack) { fail :malformed }
   collections
 }

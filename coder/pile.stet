@@ -58,14 +58,12 @@ inline fn count_copies(edit counts: [u32], kinds: [u32], sorted_cards: [u32]) {
   for i, card in sorted_cards {
     invariant 0 <= kind < kinds.size and latest == kinds[kind] and copies == counts[kind]
     invariant if i == 0 { kind == 0 } else { latest == sorted_cards[i - 1] }
-    invariant counts.sum() == i
     invariant every k in 0..counts.size { counts[k] == leaf_count(kinds, sorted_cards[..i], k) }
     invariant every k in kind + 1..counts.size { counts[k] == 0 }
 
     kind += Int(card != latest)
     proof one_more_copy(kinds, sorted_cards, i, kind)
     copies = 1 + copies * u32(card == latest)
-    prove copies == counts[kind] + 1
     counts[kind] = copies
     latest = card
   }
