@@ -463,8 +463,8 @@ fn Model.room_for(self, batch: [u8], max_items: Size) -> Size? {
 }
 
 // Packs collections into one batch. They share a stack, so each borrows bits from those that were
-// packed before it. If one is large, the stack starts with some bits to lend. It
-// panics if a collection is larger than `max_collection_size`.
+// packed before it. If one is large, the stack starts with some bits to lend. It panics if a
+// collection is larger than `max_collection_size`.
 pub fn Model.pack_batch(self, collections: [List<Card>]) -> List<u8> {
   claim result == bytes_for(@book(), collections) and codebook.all_fit(collections)
   claim never panics except [batch_format.too_many_cards]

@@ -52,7 +52,7 @@ pub fn read_form(batch: [u8]) -> Form {
 //
 // A stack that starts with arbitrary bits draws as if at random. Its size then drifts up, and the
 // chance that it ever falls by n bits is about 2^-n, however many cards there are. So these few are
-// enough, and they also leave the fast coders the three words that they need. They're digits of pi.
+// enough, and they also leave the fast coders the three words that they need. They're bits of pi.
 const seed_head: u64 = 0xc90f_daa2_2168_c234
 const seed_words: List<u32> = [0xc4c6_628b, 0x80dc_1cd1, 0x2902_4e08, 0x8a67_cc74]
 
@@ -67,7 +67,7 @@ pub inline fn choose_layout(collections: [List<u32>]) -> Layout {
   if collections.any(needs_seed) { :seeded_lists } else { :lists }
 }
 
-// Copies of one card have no order to pay for.
+// Copies of one card have no order to pay for, and are coded faster on an empty stack.
 fn needs_seed(cards: [u32]) -> Bool {
   claim result == is_large_and_mixed(cards)
 
