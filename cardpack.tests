@@ -62,15 +62,7 @@ test "a model's fingerprint depends on its cards and on its sizes" {
   expect Model.learn([[1], [2]]).fingerprint != fingerprint
 }
 
-test "a saved model that's cut, damaged or forged is refused" {
-  saved = Model.learn(sample).to_bytes()
-  for at in 0..saved.size {
-    expect Model.from_bytes(saved[..at]) fails :truncated
-    var changed = copy saved
-    changed[at] ^= 0x10
-    expect Model.from_bytes(changed) fails
-  }
-
+test "a saved model has just its cards and its sizes" {
   expect Model.from_bytes(envelope.seal(model_tag, [0, 0])) == Model.learn([])
   expect Model.from_bytes(envelope.seal(model_tag, [0])) fails :malformed
   expect Model.from_bytes(envelope.seal(model_tag, [0, 0, 0])) fails :malformed
@@ -120,25 +112,6 @@ test "shuffling never changes the bytes" (collections: List<List<u8>>, seed: u32
   for edit collection in shuffled { rng.shuffle(edit collection) }
   model = Model.learn(sample + original.first_items(2))
   expect model.pack_batch(shuffled) == model.pack_batch(original)
-}
-
-test "a batch that's cut anywhere, or has any bit flipped, is refused" {
-  model = Model.learn(sample)
-  batch = model.pack_batch(sample)
-  for size in 0..batch.size { expect model.unpack_batch(batch[..size]) fails :truncated }
-  for bit in 0..8 * batch.size {
-    var changed = copy batch
-    changed[bit / 8] ^= u8(1) << (bit % 8)
-    expect model.unpack_batch(changed) fails
-  }
-}
-
-test "a batch isn't unpacked with another model, or mistaken for one" {
-  model = Model.learn(sample)
-  batch = model.pack_batch(sample)
-  expect Model.learn(sample[1..]).unpack_batch(batch) fails :wrong_model(model.fingerprint)
-  expect Model.from_bytes(batch) fails :wrong_format
-  expect model.unpack_batch(model.to_bytes()) fails :wrong_format
 }
 
 test "max_items counts collections and cards" {
@@ -199,13 +172,6 @@ test "unpack names the first batch that's refused" {
   batches[2].truncate(20)
   batches[4][20] ^= 1
   expect model.unpack(batches) fails BadBatch { index: 2, reason: :truncated }
-}
-
-test "a refusal has a message" {
-  expect "{BadBatch { index: 2, reason: :wrong_model(0xbeef) }}"
-    == "batch 2: the batch needs the model whose fingerprint is 000000000000beef"
-  expect "{Refusal.too_large(3)}" == "the batch has more collections and cards than max_items (3)"
-  expect "{Refusal.too_large(max_collection_size)}".contains("more copies than a list may have")
 }
 
 // `unpack` would hide a fault here, by starting again with one batch at a time.

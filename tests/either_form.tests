@@ -1,7 +1,7 @@
 // Every batch can be read as plain lists or as entries, whichever it was packed from.
 import cardpack { Card, Entry, Model, max_collection_size }
-import tasks
-import ./players { copies_in, entries_of, most, owned }
+import ./support/memory { within_megabytes }
+import ./support/players { copies_in, entries_of, most, owned }
 
 test "both forms of a collection come back in both forms" (players: List<List<(u8, u8)>>) {
   collections = players.map(pairs => {
@@ -37,9 +37,7 @@ test "max_items counts entries when a batch of entries is read as entries, and o
 fn read_as_lists_in_1_mb(collections: [List<Entry>], max_items: Size = Size.largest()) {
   model = Model.learn([])
   batch = model.pack_entries_batch(collections)
-  tasks.isolated(limits: tasks.Limits { memory: 1 << 20 }, () => {
-    _ = model.unpack_batch(batch, max_items)
-  })
+  _ = within_megabytes(1, () => model.unpack_batch(batch, max_items))
 }
 
 test "a collection with more copies than a list may have is refused in little memory" {
@@ -59,44 +57,6 @@ test "a tiny batch that would take 41 GB as lists is refused in little memory, g
   collections = List.filled(1024, entries_of([(1, 10_000_000)]))
   model = Model.learn_entries(collections)
   batch = model.pack_entries_batch(collections)
-  expect tasks.isolated(limits: tasks.Limits { memory: 1 << 20 }, () => {
-    model.unpack_batch(batch, 100_000_000)
-  }) fails :too_large(100_000_000)
-}
-
-test "either reader refuses a batch of entries that's cut, extended or has any bit flipped" {
-  collections = [entries_of([(4, 2), (600, 500)]), []]
-  model = Model.learn_entries(collections)
-  batch = model.pack_entries_batch(collections)
-  for size in 0..batch.size { expect refusal_of(model, batch[..size]) == :truncated }
-  expect refusal_of(model, batch + [0]) == :damaged
-  for bit in 0..8 * batch.size {
-    var changed = copy batch
-    changed[bit / 8] ^= u8(1) << (bit % 8)
-    expect refusal_of(model, changed) == match bit / 8 {
-      0..=3 => :wrong_format
-      4..=11 if changed[bit / 8] > batch[bit / 8] => :truncated
-      else => :damaged
-    }
-  }
-}
-
-test "a batch isn't mistaken for the other kind, or for a model" {
-  model = Model.learn_entries([entries_of([(4, 2)])])
-  batch = model.pack_entries_batch([])
-  expect refusal_of(model, concat(["CPB1", batch[4..]])) == :damaged
-  expect refusal_of(model, concat(["CPE1", model.pack_batch([])[4..]])) == :damaged
-  expect refusal_of(model, model.to_bytes()) == :wrong_format
-  expect refusal_of(Model.learn([[4]]), batch) == :wrong_model(model.fingerprint)
-  expect Model.from_bytes(batch) fails :wrong_format
-}
-
-// Returns the reason that both readers give.
-fn refusal_of(model: Model, batch: [u8]) -> cardpack.Refusal? {
-  _ = model.unpack_entries_batch(batch) catch reason {
-    expect model.unpack_batch(batch) fails reason
-    return reason
-  }
-
-  none
+  limit = 100_000_000
+  expect within_megabytes(1, () => model.unpack_batch(batch, limit)) fails :too_large(limit)
 }

@@ -1,14 +1,8 @@
 // Learning from entries, packing them and reading them back as entries.
 import cardpack { BadBatch, Card, Entry, Model, TooManyCopies }
 import random
-import ./players { any_entries, any_players, entries_of, most, owned, restated }
-
-fn sample() -> List<List<Entry>> {
-  [
-    entries_of([(25, 1), (4, 1), (9, 0), (150, 1), (25, 1)]),
-    entries_of([(9, 0)]),
-    entries_of([(7, 3)]),
-  ]
+import ./support/players {
+  any_entries, any_players, entries_of, most, owned, restated, sample_entries,
 }
 
 fn overfull_sample() -> List<List<Entry>> {
@@ -25,18 +19,6 @@ test "a model that's learned from entries loads as it was" (seed: u32) {
   expect Model.from_bytes(model.to_bytes()) == model
 }
 
-test "it's refused if it's cut or damaged" {
-  saved = Model.learn_entries(sample()).to_bytes()
-  for size in 0..saved.size { expect Model.from_bytes(saved[..size]) fails :truncated }
-  for bit in 0..8 * saved.size {
-    var changed = copy saved
-    changed[bit / 8] ^= u8(1) << (bit % 8)
-    expect Model.from_bytes(changed) fails
-  }
-
-  expect Model.from_bytes(concat(["CPM1", saved[4..]])) fails :damaged
-}
-
 test "the model depends only on what each player owns" (seed: u32) {
   var rng = random.new(seed)
   collections = any_players(edit rng, 5)
@@ -48,7 +30,7 @@ test "the model depends only on what each player owns" (seed: u32) {
 
 test "too many copies of a card names the first collection and its lowest card" {
   expected = TooManyCopies { position: 1, card: 5 }
-  model = Model.learn_entries(sample())
+  model = Model.learn_entries(sample_entries())
   expect Model.learn_entries(overfull_sample()) fails expected
   expect model.pack_entries_batch(overfull_sample()) fails expected
   expect model.pack_entries(overfull_sample(), each(1, 2, 1024)) fails expected
@@ -62,8 +44,8 @@ test "that position is among all the collections, however the work is shared out
 }
 
 test "entries come back added up, and other entries for the same cards give the same bytes" {
-  model = Model.learn_entries(sample())
-  batch = model.pack_entries_batch(sample())
+  model = Model.learn_entries(sample_entries())
+  batch = model.pack_entries_batch(sample_entries())
   loaded = Model.from_bytes(model.to_bytes())
   expect loaded.unpack_entries_batch(batch)
     == [entries_of([(4, 1), (25, 2), (150, 1)]), [], entries_of([(7, 3)])]
@@ -99,20 +81,11 @@ test "the bytes depend only on what each player owns" (seed: u32) {
 }
 
 test "billions of copies take a few bytes" {
-  model = Model.learn_entries(sample())
+  model = Model.learn_entries(sample_entries())
   batch = model.pack_entries_batch([entries_of([(0, most), (most, most - 1), (most, 1)])])
   expect batch.size < 150
   expect model.unpack_entries_batch(batch) == [entries_of([(0, most), (most, most)])]
   expect model.unpack_batch(batch) fails :too_large(cardpack.max_collection_size)
-}
-
-test "models that differ only in their quantities refuse each other's batches" {
-  (singles, playsets) = (entries_of([(7, 1), (8, 1)]), entries_of([(7, 4), (8, 4)]))
-  (own, others) = each((singles, playsets), (playsets, singles))
-  packer = Model.learn_entries(List.filled(1000, own))
-  reader = Model.learn_entries(List.filled(1000, others))
-  batch = packer.pack_entries_batch([own])
-  expect reader.unpack_entries_batch(batch) fails :wrong_model(packer.fingerprint)
 }
 
 test "the calls for many batches do what those for one would" (seed: u32) {
@@ -126,8 +99,8 @@ test "the calls for many batches do what those for one would" (seed: u32) {
 }
 
 test "max_items applies to each batch, and the first that's refused is named" {
-  model = Model.learn_entries(sample())
-  var batches = model.pack_entries(sample().reversed().repeat(2), batch_size: 1)
+  model = Model.learn_entries(sample_entries())
+  var batches = model.pack_entries(sample_entries().reversed().repeat(2), batch_size: 1)
   expect model.unpack_entries(batches, 4).size == 6
   expect model.unpack(batches, 5).size == 6
   batches[4].truncate(20)

@@ -2,18 +2,13 @@
 // say that they can't cause a panic or a hang. These tests also cover the time that they take, and
 // the compiled vector code.
 import cardpack { BadBatch, Card, Entry, Model }
-import crc
 import leb128
 import random
-import ./players { any_players, copies_in, entries_of, owned }
+import ./support/bytes { body_of, forged_batch, sealed }
+import ./support/players { any_players, copies_in, entries_of, owned, singles }
 
 const batch_count = 256
 const max_items = 200_000
-
-fn sealed(tag: Str, body: [u8]) -> List<u8> {
-  bytes = concat([tag, u64(body.size).le_bytes(), body])
-  concat([bytes, crc.crc32c(0, bytes).le_bytes()])
-}
 
 // Every magnitude up to 2^bits is as likely as any other.
 fn any_number(edit rng: random.Rng, bits: Int) -> u64 { rng.next() >> (63 - rng.below(bits)) }
@@ -39,21 +34,11 @@ fn any_model_body(edit rng: random.Rng) -> List<u8> {
   body
 }
 
-fn forged_batch(
-  model: Model,
-  collections: u64,
-  cards: u64,
-  head: u64,
-  words: [u32],
-  tag: Str = "CPB1",
-) -> List<u8> {
-  var body = List<u8>()
-  body.put_le64(model.fingerprint)
-  leb128.put(edit body, collections)
-  leb128.put(edit body, cards)
-  body.put_le64(head)
-  for word in words { body.put_le32(word) }
-  sealed(tag, body)
+fn stack_of(head: u64, words: [u32]) -> List<u8> {
+  var stack = List<u8>()
+  stack.put_le64(head)
+  for word in words { stack.put_le32(word) }
+  stack
 }
 
 // Among enough others for the lanes, a batch has the effect that it has alone.
@@ -77,7 +62,8 @@ test "a forged batch with counts of any size is unpacked or refused" (seed: u32,
   bits = if rng.chance(0.2) { 64 } else { 17 }
   (collections, cards) = (any_number(edit rng, bits), any_number(edit rng, bits))
   words = List.filled_by(Int(any_number(edit rng, 11)), _ => u32.wrap(rng.next()))
-  expect_same_among_others(model, forged_batch(model, collections, cards, rng.next(), words), index)
+  batch = forged_batch(model, collections, cards, stack_of(rng.next(), words))
+  expect_same_among_others(model, batch, index)
 }
 
 test "so is one whose counts are at the limits" {
@@ -85,7 +71,7 @@ test "so is one whose counts are at the limits" {
   model = Model.learn(sample.repeat(200))
   counts = [u64(0), 128, 65_536, 1 << 32, 1 << 56, (1 << 56) + 1, u64.max_value()]
   words = List.filled(each(0, 200), each(u32(0), u32.max_value()))
-  batch = forged_batch(model, each(counts), each(counts), u64.max_value(), words)
+  batch = forged_batch(model, each(counts), each(counts), stack_of(u64.max_value(), words))
   expect_same_among_others(model, batch, 100)
 }
 
@@ -96,7 +82,7 @@ test "forged batches in every lane are refused" (seed: u32) {
   model = Model.from_bytes(sealed("CPM1", any_model_body(edit rng)))
   batches = List.filled_by(batch_count, _ => {
     words = List.filled_by(rng.below(300), _ => u32.wrap(rng.next()))
-    forged_batch(model, 3, 1000, rng.next() | (1 << 32), words)
+    forged_batch(model, 3, 1000, stack_of(rng.next() | (1 << 32), words))
   })
 
   expect model.unpack(batches, max_items) fails BadBatch { index: 0, reason: :malformed }
@@ -170,7 +156,7 @@ test "a forged batch of entries with counts of any size is unpacked or refused" 
   bits = if rng.chance(0.2) { 64 } else { 17 }
   (collections, cards) = (any_number(edit rng, bits), any_number(edit rng, bits))
   words = List.filled_by(Int(any_number(edit rng, 11)), _ => u32.wrap(rng.next()))
-  batch = forged_batch(model, collections, cards, rng.next(), words, "CPE1")
+  batch = forged_batch(model, collections, cards, stack_of(rng.next(), words), "CPE1")
   expect_same_among_others(model, batch, 100)
 }
 
@@ -190,8 +176,6 @@ test "a forged batch of entries that's accepted gives each card once" (seed: u32
   expect found == found.map(owned)
 }
 
-fn body_of(bytes: [u8]) -> List<u8> { copy bytes[12..bytes.size - 4] }
-
 test "a batch of entries whose counts don't match its stack is refused" {
   collections = [entries_of([(4, 2), (9, 1)]), entries_of([(7, 3)])]
   model = Model.learn_entries(collections)
@@ -208,7 +192,7 @@ test "a batch of entries whose counts don't match its stack is refused" {
 test "a batch of entries that repeats a card, or has a quantity of 0, is refused" {
   (size, quantity) = (each(u8(1), 2), each(u8(0), 3))
   model = Model.from_bytes(sealed("CPM2", [1, 7, 1, 1, size, 1, 1, quantity, 1]))
-  batch = forged_batch(model, 1, size, 0, [], "CPE1")
+  batch = forged_batch(model, 1, size, stack_of(0, []), "CPE1")
   if (size, quantity) == (1, 3) {
     expect model.unpack_entries_batch(batch) == [entries_of([(7, 3)])]
   } else {
@@ -248,5 +232,3 @@ test "a gift to a forged batch is refused as reading it is, or gives a freshly p
       model.pack_batch(expected.map(copies_in))
     }
 }
-
-fn singles(cards: [Card]) -> List<Entry> { cards.map(card => Entry { card, quantity: 1 }) }

@@ -1,8 +1,8 @@
 // Giving cards to one player in a stored batch.
 import cardpack { Card, Entry, GiftFailure, Model, NoSuchPosition, TooManyCopies }
 import random
-import tasks
-import ./players { any_players, copies_in, entries_of, most, restated }
+import ./support/memory { within_megabytes }
+import ./support/players { any_players, copies_in, entries_of, most, restated }
 
 type Form = lists | entries
 
@@ -160,9 +160,7 @@ fn give_in_1_mb(
   max_items: Size = Size.largest(),
 ) -> List<u8> {
   (model, batch) = sample(form)
-  tasks.isolated(limits: tasks.Limits { memory: 1 << 20 }, () => {
-    model.give(batch, position, entries_of(gift), max_items)
-  })
+  within_megabytes(1, () => model.give(batch, position, entries_of(gift), max_items))
 }
 
 test "a total that doesn't fit names the lowest such card, counting what the player owned" {

@@ -1,6 +1,6 @@
 // A large collection gets its whole saving, wherever it stands in its batch.
 import cardpack { Card, Model }
-import ./players { entries_of, ones_and_twos }
+import ./support/players { entries_of, ones_and_twos }
 
 fn expect_at_most(size: Size, model: Model, collections: [List<Card>]) {
   batch = model.pack_batch(collections)

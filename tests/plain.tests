@@ -1,11 +1,11 @@
 // A slow and obvious encoder that shares no code with the package. A round trip would still pass if
 // the real encoder and decoder made the same mistake, and this comparison wouldn't.
 import cardpack { Card, Entry, Model }
-import crc
 import leb128
 import random
 import xxh
-import ./players { any_players, owned }
+import ./support/bytes { sealed }
+import ./support/players { any_players, owned }
 
 const two_to_32 = 4_294_967_296
 
@@ -77,11 +77,6 @@ fn put_shares(edit output: List<u8>, shares: [Share]) {
     leb128.put(edit output, u64(skipped))
     leb128.put(edit output, u64(share.slots))
   }
-}
-
-fn sealed(tag: Str, body: [u8]) -> List<u8> {
-  bytes = concat([tag, u64(body.size).le_bytes(), body])
-  concat([bytes, crc.crc32c(0, bytes).le_bytes()])
 }
 
 fn batch_body(model_body: [u8], collections: Size, cards: Size, stack: PlainStack) -> List<u8> {

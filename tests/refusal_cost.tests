@@ -1,7 +1,8 @@
 // A batch's counts decide how much memory is set aside. A batch that can be refused without being
 // decoded must get none, or the caller could run out of memory before it gets the refusal.
 import cardpack { BadBatch, Card, Model }
-import tasks
+import ./support/bytes { flipped }
+import ./support/memory { within_megabytes }
 
 const batch_count = 4000
 
@@ -10,9 +11,7 @@ fn model_of(card: Card) -> Model { Model.learn([[], List.filled(1000, card)]) }
 
 // Room for 1,024 collections from each batch would take 98 MB.
 fn unpack_in_4_mb(model: Model, batches: [List<u8>], max_items: Size) {
-  tasks.isolated(limits: tasks.Limits { memory: 4 << 20 }, () => {
-    _ = model.unpack(batches, max_items)
-  })
+  _ = within_megabytes(4, () => model.unpack(batches, max_items))
 }
 
 test "junk is refused in little memory" {
@@ -35,7 +34,7 @@ test "batches that are damaged, another model's or too large are refused in litt
   var batch = model.pack_batch(collections)
   match fault {
     :cut_by(count) => batch.truncate(batch.size - 1 - count % batch.size)
-    :bit_flipped(bit) => batch[bit / 8 % batch.size] ^= u8(1) << (bit % 8)
+    :bit_flipped(bit) => batch = flipped(batch, bit % (8 * batch.size))
     :byte_added(byte) => batch.push(byte)
     :other_model => model = model_of(2)
     :over_limit_by(count) => max_items -= 1 + Int(count)

@@ -4,7 +4,7 @@
 import cardpack { Card, Entry, Model }
 import leb128
 import random
-import ./players { owned }
+import ./support/players { owned, singles }
 
 const max_excess_bytes = 200.0
 
@@ -127,9 +127,7 @@ test "a batch takes at most 200 bytes more than its ideal, in either form" (
   )
 }
 
-fn entries_for(cards: [Card]) -> List<Entry> {
-  owned(cards.map(card => Entry { card, quantity: 1 }))
-}
+fn entries_for(cards: [Card]) -> List<Entry> { owned(singles(cards)) }
 
 fn expect_near_ideal_as_lists(model: Model, collections: [List<Card>]) {
   prices = PriceList.of(model)

@@ -2,7 +2,7 @@
 // fails, the change needs a new tag, and a reader for the old one.
 import cardpack { BadBatch, Card, Model }
 import codec
-import ./players { copies_in, entries_of, most, ones_and_twos }
+import ./support/players { copies_in, entries_of, most, ones_and_twos }
 
 const stored_model = "43504d3130000000000000000403a492c9a40203feffffff070ca492c9a402eb"
   + "cfacf30e92c9a492010300a592c9a40201c9a492c90401c9a492c904b4d54504"

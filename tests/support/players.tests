@@ -1,12 +1,31 @@
-// Made-up collections of entries, and slow, obvious answers for them.
+// Made-up collections, and slow, obvious answers for them.
 import cardpack { Card, Entry }
 import random
 
 pub const most = u32.max_value()
 
+pub const sample_lists: List<List<Card>> = [
+  [7, 7, 20, 3],
+  [],
+  [7, 3],
+  [7, 4_000_000_000],
+  [20, 7, 7, 7],
+]
+
 pub fn entries_of(pairs: [(Card, u32)]) -> List<Entry> {
   pairs.map(((card, quantity)) => Entry { card, quantity })
 }
+
+pub fn sample_entries() -> List<List<Entry>> {
+  [
+    entries_of([(25, 1), (4, 1), (9, 0), (150, 1), (25, 1)]),
+    entries_of([(9, 0)]),
+    entries_of([(7, 3)]),
+  ]
+}
+
+// An entry for each copy.
+pub fn singles(cards: [Card]) -> List<Entry> { cards.map(card => Entry { card, quantity: 1 }) }
 
 // Cards and quantities of every magnitude, with some repeats and zeros. Every total fits.
 pub fn any_entries(edit rng: random.Rng, size: Size) -> List<Entry> {
