@@ -339,7 +339,7 @@ const min_batches_for_lanes = 4 * lane_count
 // One unknown card takes its whole collection out of the lanes, so they're a loss if that's common.
 const max_chance_of_unknown = 0.02
 
-fn Model.suits_lanes(self, batch_count: Size) -> Bool {
+internal fn Model.suits_lanes(self, batch_count: Size) -> Bool {
   batch_count >= min_batches_for_lanes and @cards.chance_of_unknown() <= max_chance_of_unknown
 }
 

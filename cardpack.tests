@@ -1,8 +1,5 @@
-import leb128
 import random
-import ./format/batch { Layout }
-
-const sample: List<List<Card>> = [[7, 7, 20, 3], [], [7, 3], [7, 4_000_000_000], [20, 7, 7, 7]]
+import ./tests/support/players { mixed_hoard, sample_lists }
 
 test "a saved model loads as it was" (collections: List<List<Card>>) {
   model = Model.learn(collections)
@@ -62,22 +59,6 @@ test "a model's fingerprint depends on its cards and on its sizes" {
   expect Model.learn([[1], [2]]).fingerprint != fingerprint
 }
 
-test "a saved model has just its cards and its sizes" {
-  expect Model.from_bytes(envelope.seal(model_tag, [0, 0])) == Model.learn([])
-  expect Model.from_bytes(envelope.seal(model_tag, [0])) fails :malformed
-  expect Model.from_bytes(envelope.seal(model_tag, [0, 0, 0])) fails :malformed
-}
-
-test "a saved model has quantities just when its tag says so" {
-  body: List<u8> = [0, 0, 1, 4, 9]
-  saved = envelope.seal(quantity_model_tag, body)
-  expect Model.from_bytes(saved).to_bytes() == saved
-  expect Model.from_bytes(envelope.seal(model_tag, body)) fails :malformed
-  expect Model.from_bytes(envelope.seal(quantity_model_tag, body + [0])) fails :malformed
-  expect Model.from_bytes(envelope.seal(quantity_model_tag, [0, 0])) fails :malformed
-  expect Model.from_bytes(envelope.seal(quantity_model_tag, [0, 0, 0])) fails :malformed
-}
-
 fn each_sorted(collections: [List<Card>]) -> List<List<Card>> {
   collections.map(collection => collection.sorted())
 }
@@ -96,7 +77,7 @@ test "empty and all-duplicate collections come back" {
     Model.learn([]),
     Model.learn([[]]),
     Model.learn([duplicates]),
-    Model.learn(sample),
+    Model.learn(sample_lists),
   ] {
     expect_round_trip(model, [])
     expect_round_trip(model, [[]])
@@ -110,44 +91,15 @@ test "shuffling never changes the bytes" (collections: List<List<u8>>, seed: u32
   original = collections.map(collection => collection.map(card => Card(card)))
   var shuffled = copy original, rng = random.new(seed)
   for edit collection in shuffled { rng.shuffle(edit collection) }
-  model = Model.learn(sample + original.first_items(2))
+  model = Model.learn(sample_lists + original.first_items(2))
   expect model.pack_batch(shuffled) == model.pack_batch(original)
 }
 
 test "max_items counts collections and cards" {
-  model = Model.learn(sample)
-  batch = model.pack_batch(sample)
-  expect model.unpack_batch(batch, max_items: 5 + 12) == each_sorted(sample)
+  model = Model.learn(sample_lists)
+  batch = model.pack_batch(sample_lists)
+  expect model.unpack_batch(batch, max_items: 5 + 12) == each_sorted(sample_lists)
   expect model.unpack_batch(batch, max_items: 5 + 11) fails :too_large(16)
-}
-
-// A batch with the right checksum and fingerprint, whatever follows them.
-fn forge(model: Model, rest: [u8]) -> List<u8> {
-  envelope.seal(Layout.lists.tag, concat([model.fingerprint.le_bytes(), rest]))
-}
-
-test "a batch whose counts don't match its stack is refused" {
-  model = Model.learn(sample)
-  stack = copy envelope.open(Layout.lists.tag, model.pack_batch(sample))[10..]
-  expect model.unpack_batch(forge(model, concat([[5, 12], stack]))) == each_sorted(sample)
-  for counts in [[u8(5), 11], [5, 13], [4, 12], [4, 8]] {
-    expect model.unpack_batch(forge(model, concat([counts, stack]))) fails :malformed
-  }
-
-  expect model.unpack_batch(forge(model, [5])) fails :malformed
-  expect model.unpack_batch(forge(model, [5, 12, 0])) fails :malformed
-}
-
-test "a forged batch can't panic, or pass the limit" (count: u8, cards: u8, words: List<u32>) {
-  model = Model.learn(sample)
-  var rest: List<u8> = [count % 8, cards % 128]
-  for word in words { rest.put_le32(word) }
-  collections = model.unpack_batch(forge(model, rest), max_items: 100) catch e {
-    expect e is :malformed | :too_large(100)
-    return
-  }
-
-  expect collections.size + collections.sum(collection => collection.size) <= 100
 }
 
 type BatchSize = Int where 1 <= it <= 5
@@ -156,7 +108,7 @@ test "each collection is in the batch that its position gives" (
   collections: List<List<Card>>,
   batch_size: BatchSize,
 ) {
-  model = Model.learn(sample)
+  model = Model.learn(sample_lists)
   batches = model.pack(collections, batch_size)
   expect batches.size == collections.size.ceil_div(batch_size)
   expect model.unpack(batches) == each_sorted(collections)
@@ -166,8 +118,8 @@ test "each collection is in the batch that its position gives" (
 }
 
 test "unpack names the first batch that's refused" {
-  model = Model.learn(sample)
-  var batches = model.pack(sample, batch_size: 1)
+  model = Model.learn(sample_lists)
+  var batches = model.pack(sample_lists, batch_size: 1)
   expect model.unpack(batches, max_items: 4) fails BadBatch { index: 0, reason: :too_large(4) }
   batches[2].truncate(20)
   batches[4][20] ^= 1
@@ -186,32 +138,8 @@ test "good batches are unpacked in lanes" {
   expect model.unpack_in_lanes(batches, Size(1 << 20)) == each_sorted(collections)
 }
 
-test "no room is set aside for a count that's out of proportion to its batch" {
-  model = Model.learn(sample.repeat(100))
-  expect model.suits_lanes(min_batches_for_lanes)
-  var rest = List<u8>()
-  leb128.put(edit rest, 1 << 50)
-  rest.extend([0, 1, 2, 3])
-  batches = List.filled(min_batches_for_lanes, forge(model, rest))
-  expect model.unpack(batches) fails BadBatch { index: 0, reason: :malformed }
-}
-
-test "in lanes too, a batch whose counts don't match its stack is refused" {
-  collections = sample.repeat(4 * min_batches_for_lanes)
-  model = Model.learn(collections)
-  var batches = model.pack(collections, batch_size: 20)
-  expect model.suits_lanes(batches.size)
-
-  // The right counts are 20 and 48, and the last collection has 4 cards.
-  counts = each([u8(20), 47], [u8(20), 49], [u8(19), 44])
-  index = each(0, batches.size - 1)
-  stack = copy envelope.open(Layout.lists.tag, batches[index])[10..]
-  batches[index] = forge(model, concat([counts, stack]))
-  expect model.unpack(batches) fails BadBatch { index, reason: :malformed }
-}
-
 test "a batch of entries may be among enough others for the lanes" {
-  collections = sample.repeat(min_batches_for_lanes)
+  collections = sample_lists.repeat(min_batches_for_lanes)
   model = Model.learn(collections)
   var batches = model.pack(collections, batch_size: 5)
   expect model.suits_lanes(batches.size)
@@ -220,23 +148,12 @@ test "a batch of entries may be among enough others for the lanes" {
   expect model.unpack(batches) == each_sorted(collections) + [[7, 7]]
 }
 
-const mixed_hoard: List<Card> = List.filled_by(1001, i => Card(i % 3))
-
 // `unpack` would hide a fault here too.
 test "batches with and without a seed are unpacked in lanes together" {
   set_time_limit(120s)
-  collections = ([mixed_hoard] + sample).repeat(lane_count)
+  collections = ([mixed_hoard] + sample_lists).repeat(lane_count)
   model = Model.learn(collections)
   batches = model.pack(collections, batch_size: 3)
   expect batches[0].starts_with("CPB2") and batches[1].starts_with("CPB1")
   expect model.unpack_in_lanes(batches, Size(1 << 20)) == each_sorted(collections)
-}
-
-test "a batch is refused unless its stack ends as its tag says" {
-  model = Model.learn([mixed_hoard])
-  (layout, other) = each((Layout.lists, Layout.seeded_lists), (Layout.seeded_lists, Layout.lists))
-  good = model.pack_batch(if layout is :lists { sample } else { [mixed_hoard] })
-  var batches = List.filled(each(1, min_batches_for_lanes), good)
-  batches[0] = envelope.seal(other.tag, envelope.open(layout.tag, good))
-  expect model.unpack(batches) fails BadBatch { index: 0, reason: :malformed }
 }

@@ -1,12 +1,15 @@
 // Batches and models that have the right checksums, but that the package never wrote. The proofs
 // say that they can't cause a panic or a hang. These tests also cover the time that they take, and
 // the compiled vector code.
-import cardpack { BadBatch, Card, Entry, Model }
 import leb128
 import random
+import ../cardpack { BadBatch, Card, Entry, Model }
 import ./support/bytes { body_of, forged_batch, sealed }
-import ./support/players { any_players, copies_in, entries_of, owned, singles }
+import ./support/players {
+  any_players, copies_in, entries_of, mixed_hoard, owned, sample_lists, singles,
+}
 
+// This is just enough for `unpack` to use the lanes.
 const batch_count = 256
 const max_items = 200_000
 
@@ -88,6 +91,67 @@ test "forged batches in every lane are refused" (seed: u32) {
   expect model.unpack(batches, max_items) fails BadBatch { index: 0, reason: :malformed }
 }
 
+// Returns a real batch's stack. Each of its counts has to fit one byte.
+fn stack_in(batch: [u8]) -> List<u8> { copy body_of(batch)[10..] }
+
+test "a batch whose counts don't match its stack is refused" {
+  model = Model.learn(sample_lists)
+  stack = stack_in(model.pack_batch(sample_lists))
+  expect model.unpack_batch(forged_batch(model, 5, 12, stack))
+    == sample_lists.map(cards => cards.sorted())
+  for (collections, cards) in [(u64(5), u64(11)), (5, 13), (4, 12), (4, 8)] {
+    expect model.unpack_batch(forged_batch(model, collections, cards, stack)) fails :malformed
+  }
+
+  just_one_count = concat([model.fingerprint.le_bytes(), [5]])
+  expect model.unpack_batch(sealed("CPB1", just_one_count)) fails :malformed
+  expect model.unpack_batch(forged_batch(model, 5, 12, [0])) fails :malformed
+}
+
+test "in lanes too, a batch whose counts don't match its stack is refused" {
+  collections = sample_lists.repeat(4 * batch_count)
+  model = Model.learn(collections)
+  var batches = model.pack(collections, batch_size: 20)
+  expect model.suits_lanes(batches.size)
+
+  // The right counts are 20 and 48, and the last collection has 4 cards.
+  (count, cards) = each((u64(20), u64(47)), (u64(20), u64(49)), (u64(19), u64(44)))
+  index = each(0, batches.size - 1)
+  batches[index] = forged_batch(model, count, cards, stack_in(batches[index]))
+  expect model.unpack(batches) fails BadBatch { index, reason: :malformed }
+}
+
+test "a batch is refused unless its stack ends as its tag says" {
+  model = Model.learn([mixed_hoard])
+  (tag, other_tag) = each(("CPB1", "CPB2"), ("CPB2", "CPB1"))
+  good = model.pack_batch(if tag == "CPB1" { sample_lists } else { [mixed_hoard] })
+  expect good.starts_with(tag)
+
+  var batches = List.filled(each(1, batch_count), good)
+  batches[0] = sealed(other_tag, body_of(good))
+  expect model.unpack(batches) fails BadBatch { index: 0, reason: :malformed }
+}
+
+test "a forged batch can't panic, or pass the limit" (count: u8, cards: u8, words: List<u32>) {
+  model = Model.learn(sample_lists)
+  var stack = List<u8>()
+  for word in words { stack.put_le32(word) }
+  batch = forged_batch(model, count % 8, cards % 128, stack)
+  collections = model.unpack_batch(batch, max_items: 100) catch e {
+    expect e is :malformed | :too_large(100)
+    return
+  }
+
+  expect collections.size + collections.sum(collection => collection.size) <= 100
+}
+
+test "no room is set aside for a count that's out of proportion to its batch" {
+  model = Model.learn(sample_lists.repeat(100))
+  expect model.suits_lanes(batch_count)
+  batches = List.filled(batch_count, forged_batch(model, 1 << 50, 0, [1, 2, 3]))
+  expect model.unpack(batches) fails BadBatch { index: 0, reason: :malformed }
+}
+
 test "a few bytes can stand for many cards, up to the limit" {
   set_time_limit(120s)
   hoard = List.filled(70_000, Card(7))
@@ -133,6 +197,22 @@ test "a model that says it has billions of cards is refused at once" {
   var body = List<u8>()
   leb128.put(edit body, each(u64(1) << 31, (1 << 32) - 1, 1 << 32, u64.max_value()))
   expect Model.from_bytes(sealed("CPM1", body + [0, 1, 0, 1])) fails :malformed
+}
+
+test "a saved model has just its cards and its sizes" {
+  expect Model.from_bytes(sealed("CPM1", [0, 0])) == Model.learn([])
+  expect Model.from_bytes(sealed("CPM1", [0])) fails :malformed
+  expect Model.from_bytes(sealed("CPM1", [0, 0, 0])) fails :malformed
+}
+
+test "a saved model has quantities just when its tag says so" {
+  body: List<u8> = [0, 0, 1, 4, 9]
+  saved = sealed("CPM2", body)
+  expect Model.from_bytes(saved).to_bytes() == saved
+  expect Model.from_bytes(sealed("CPM1", body)) fails :malformed
+  expect Model.from_bytes(sealed("CPM2", body + [0])) fails :malformed
+  expect Model.from_bytes(sealed("CPM2", [0, 0])) fails :malformed
+  expect Model.from_bytes(sealed("CPM2", [0, 0, 0])) fails :malformed
 }
 
 // It may even know the quantity 0.

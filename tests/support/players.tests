@@ -71,3 +71,6 @@ pub fn restated(edit rng: random.Rng, entries: [Entry]) -> List<Entry> {
 pub fn ones_and_twos(copies: Size) -> List<Card> {
   List.filled(copies, Card(1)) + List.filled(copies, Card(2))
 }
+
+// The smallest collection that gets its batch a seed.
+pub const mixed_hoard: List<Card> = List.filled_by(1001, i => Card(i % 3))
