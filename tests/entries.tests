@@ -80,14 +80,6 @@ test "the bytes depend only on what each player owns" (seed: u32) {
   expect model.pack_entries_batch(others) == model.pack_entries_batch(collections)
 }
 
-test "billions of copies take a few bytes" {
-  model = Model.learn_entries(sample_entries())
-  batch = model.pack_entries_batch([entries_of([(0, most), (most, most - 1), (most, 1)])])
-  expect batch.size < 150
-  expect model.unpack_entries_batch(batch) == [entries_of([(0, most), (most, most)])]
-  expect model.unpack_batch(batch) fails :too_large(cardpack.max_collection_size)
-}
-
 test "the calls for many batches do what those for one would" (seed: u32) {
   var rng = random.new(seed)
   collections = any_players(edit rng, rng.below(12))
@@ -106,25 +98,4 @@ test "max_items applies to each batch, and the first that's refused is named" {
   batches[4].truncate(20)
   expect model.unpack_entries(batches, 3) fails BadBatch { index: 2, reason: :too_large(3) }
   expect model.unpack(batches, 4) fails BadBatch { index: 2, reason: :too_large(4) }
-}
-
-fn bytes_per_player(collections: [List<Entry>]) -> F64 {
-  batches = Model.learn_entries(collections).pack_entries(collections, 1024)
-  F64(batches.sum(batch => batch.size)) / F64(collections.size)
-}
-
-test "playsets and hoards cost little, and the entries' order costs nothing" {
-  var rng = random.new(1), playsets = List<List<Entry>>(), with_hoards = List<List<Entry>>()
-  for player in 0..20_480 {
-    var cards = List<Card>()
-    while cards.size < 9 { _ = cards.push_unique(Card(rng.below(1024))) }
-    entries = cards[..8].map(card => Entry { card, quantity: u32(1 + rng.below(4)) })
-    playsets.push(entries)
-    with_hoards.push(
-      if player % 50 == 0 { entries + entries_of([(cards[8], 500)]) } else { entries }
-    )
-  }
-
-  expect bytes_per_player(playsets) <= 10.3
-  expect bytes_per_player(with_hoards) <= 10.4
 }

@@ -1,65 +1,10 @@
-// No batch is much larger than its ideal, which is what its model would charge for all that it
-// holds, in order, less the information in that order. This works the ideal out from the saved
-// model, and shares no code with the package.
+// What packing saves: no batch is much larger than its ideal, and some known ones stay small.
 import cardpack { Card, Entry, Model }
-import leb128
 import random
-import ./support/players { owned, singles }
+import ./support/players { entries_of, most, ones_and_twos, owned, sample_entries, singles }
+import ./support/prices { PriceList }
 
 const max_excess_bytes = 200.0
-
-// How many of the 2^32 slots each known symbol has, and how many are left for the others.
-type Prices { slots: Map<Int, Int>, escape_slots: Int }
-
-fn Prices.bits_for(self, symbol: Int) -> F64 {
-  if @slots.get(symbol) is some(count) { return 32.0 - F64(count).log2() }
-  spelling = 33.0.log2() + F64(max(u64(symbol).bit_width() - 1, 0))
-  32.0 - F64(@escape_slots).log2() + spelling
-}
-
-// A model with no quantities ends before them, which reads as knowing none.
-fn read_prices(body: [u8], edit at: Int) -> Prices {
-  var slots = Map<Int, Int>(), symbol = -1
-  count = if at < body.size { read_number(body, edit at) } else { 0 }
-  for _ in 0..count {
-    symbol += 1 + read_number(body, edit at)
-    slots[symbol] = read_number(body, edit at)
-  }
-
-  Prices { escape_slots: (1 << 32) - slots.values().sum(), slots }
-}
-
-fn read_number(body: [u8], edit at: Int) -> Int {
-  Int(leb128.read(body, edit at) else panic("the model was cut short"))
-}
-
-type PriceList { cards: Prices, sizes: Prices, quantities: Prices }
-
-fn PriceList.of(model: Model) -> PriceList {
-  saved = model.to_bytes()
-  body = saved[12..saved.size - 4]
-  var at = 0
-  cards = read_prices(body, edit at)
-  sizes = read_prices(body, edit at)
-  PriceList { cards, sizes, quantities: read_prices(body, edit at) }
-}
-
-// The order of n cards, with c1, c2… copies of each, is worth log2(n! / (c1! c2! …)) bits.
-fn PriceList.ideal_bits(self, cards: [Card]) -> F64 {
-  var bits = @sizes.bits_for(cards.size), copies = Map<Card, Int>()
-  for i, card in cards {
-    copies.increment(card)
-    bits += @cards.bits_for(card) - (F64(i + 1) / F64(copies[card])).log2()
-  }
-
-  bits
-}
-
-fn PriceList.ideal_bits_as_entries(self, entries: [Entry]) -> F64 {
-  var bits = @ideal_bits(entries.map(entry => entry.card))
-  for entry in entries { bits += @quantities.bits_for(entry.quantity) }
-  bits
-}
 
 // The cards of a game, with the commonest first. Their numbers may rise, fall or be arbitrary.
 fn any_catalog(edit rng: random.Rng) -> List<Card> {
@@ -153,4 +98,76 @@ test "so does one collection that's just what its model expects, of any size" {
   cards = List.filled_by(size, i => lowest + Card(i % kinds))
   expect_near_ideal_as_lists(Model.learn([cards]), [cards])
   expect_near_ideal_as_entries(Model.learn_entries([entries_for(cards)]), [entries_for(cards)])
+}
+
+fn expect_at_most(size: Size, model: Model, collections: [List<Card>]) {
+  batch = model.pack_batch(collections)
+  expect batch.size <= size
+  expect model.unpack_batch(batch) == collections.map(cards => cards.sorted())
+}
+
+test "a million cards don't pay for their order, whether they're alone, last or first" {
+  set_time_limit(120s)
+  (hoard, few) = (ones_and_twos(500_000), [Card(1), 2, 2].list())
+  for collections in [[hoard].list(), [few, hoard], [hoard, few]] {
+    expect_at_most(210, Model.learn([hoard]), collections)
+  }
+}
+
+test "nor do they if the players after them own nothing, or only the lowest card" {
+  set_time_limit(120s)
+  (copies, size) = each((0, 210), (1, 335))
+  collections = [ones_and_twos(500_000)] + List.filled(1023, List.filled(copies, Card(1)))
+  expect_at_most(size, Model.learn(collections), collections)
+}
+
+test "a collector costs as little last among ordinary players as first" {
+  set_time_limit(120s)
+  collector = List.filled(40_000, Card(0)) + List.filled_by(200 * 300, i => Card(1 + i / 300))
+  var collections = List.filled_by(1023, i => {
+    List.filled(10, Card(0)) + List.filled_by(14, j => Card(1 + (14 * i + j) % 200))
+  })
+
+  collections.insert(each(0, 1023), collector)
+  expect_at_most(9720, Model.learn(collections), collections)
+}
+
+test "packing many batches, or a gift, gives the same small batch" {
+  set_time_limit(120s)
+  hoard = ones_and_twos(5000)
+  model = Model.learn([hoard])
+  expect_at_most(210, model, [hoard])
+
+  batch = model.pack_batch([hoard])
+  expect model.pack(List.filled(300, hoard), batch_size: 1) == List.filled(300, batch)
+  expect model.give(model.pack_batch([[]]), 0, entries_of([(2, 5000), (1, 5000)])) == batch
+}
+
+fn bytes_per_player(collections: [List<Entry>]) -> F64 {
+  batches = Model.learn_entries(collections).pack_entries(collections, 1024)
+  F64(batches.sum(batch => batch.size)) / F64(collections.size)
+}
+
+test "playsets and hoards cost little, and the entries' order costs nothing" {
+  var rng = random.new(1), playsets = List<List<Entry>>(), with_hoards = List<List<Entry>>()
+  for player in 0..20_480 {
+    var cards = List<Card>()
+    while cards.size < 9 { _ = cards.push_unique(Card(rng.below(1024))) }
+    entries = cards[..8].map(card => Entry { card, quantity: u32(1 + rng.below(4)) })
+    playsets.push(entries)
+    with_hoards.push(
+      if player % 50 == 0 { entries + entries_of([(cards[8], 500)]) } else { entries }
+    )
+  }
+
+  expect bytes_per_player(playsets) <= 10.3
+  expect bytes_per_player(with_hoards) <= 10.4
+}
+
+test "billions of copies take a few bytes" {
+  model = Model.learn_entries(sample_entries())
+  batch = model.pack_entries_batch([entries_of([(0, most), (most, most - 1), (most, 1)])])
+  expect batch.size < 150
+  expect model.unpack_entries_batch(batch) == [entries_of([(0, most), (most, most)])]
+  expect model.unpack_batch(batch) fails :too_large(cardpack.max_collection_size)
 }

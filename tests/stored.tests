@@ -1,9 +1,12 @@
-// Bytes that version 1 of the format wrote. Users have such bytes in storage, so if this test
-// fails, the change needs a new tag, and a reader for the old one.
+// Bytes that each version of the package has written, from the oldest on. Users have such bytes in
+// storage, so if a test here fails, the change needs a new tag, and a reader for the old one.
 import cardpack { BadBatch, Card, Model }
 import codec
 import ./support/players { copies_in, entries_of, most, ones_and_twos }
 
+fn bytes_of(hex: Str) -> List<u8> { codec.from_hex(hex) else panic("not hex") }
+
+// The first version wrote these.
 const stored_model = "43504d3130000000000000000403a492c9a40203feffffff070ca492c9a402eb"
   + "cfacf30e92c9a492010300a592c9a40201c9a492c90401c9a492c904b4d54504"
 
@@ -20,13 +23,11 @@ test "what was stored still unpacks, and packs to the same bytes" {
     List.filled_by(70, i => Card(i % 9)).sorted(),
   ]
 
-  model = Model.from_bytes(codec.from_hex(stored_model) else panic("not hex"))
-  batch = codec.from_hex(stored_batch) else panic("not hex")
+  model = Model.from_bytes(bytes_of(stored_model))
+  batch = bytes_of(stored_batch)
   expect model.unpack_batch(batch) == collections
   expect model.pack_batch(collections) == batch
 }
-
-fn bytes_of(hex: Str) -> List<u8> { codec.from_hex(hex) else panic("not hex") }
 
 // The last version without entries wrote these, for the lists [25, 4, 25] and [].
 const list_model =
