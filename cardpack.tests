@@ -117,6 +117,14 @@ test "each collection is in the batch that its position gives" (
   }
 }
 
+test "a batch that's missing, repeated or out of place isn't noticed" {
+  collections: List<List<Card>> = [[1], [2], [3]]
+  model = Model.learn(collections)
+  batches = model.pack(collections, batch_size: 1)
+  expect model.unpack([batches[0], batches[2]]) == [[1], [3]]
+  expect model.unpack([batches[2], batches[0], batches[0]]) == [[3], [1], [1]]
+}
+
 test "unpack names the first batch that's refused" {
   model = Model.learn(sample_lists)
   var batches = model.pack(sample_lists, batch_size: 1)

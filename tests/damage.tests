@@ -1,7 +1,7 @@
 // Batches and saved models that were cut short, changed, or given to the wrong reader.
 import cardpack { BadBatch, Model, Refusal, max_collection_size }
 import ./support/bytes { flipped }
-import ./support/players { entries_of, sample_entries, sample_lists }
+import ./support/players { entries_of, ones_and_twos, sample_entries, sample_lists }
 
 // Cuts the bytes at every length, adds to them, and flips each of their bits.
 fn expect_damage_refused(whole: [u8], refusal_for: fn([u8]) -> Refusal?) {
@@ -17,10 +17,11 @@ fn expect_damage_refused(whole: [u8], refusal_for: fn([u8]) -> Refusal?) {
   }
 }
 
-// Returns the reason that both readers give.
-fn refusal_of(model: Model, batch: [u8]) -> Refusal? {
-  _ = model.unpack_entries_batch(batch) catch reason {
-    expect model.unpack_batch(batch) fails reason
+// Returns the reason that both readers and a gift of nothing all give.
+fn refusal_of(model: Model, batch: [u8], max_items: Size = Size.largest()) -> Refusal? {
+  _ = model.unpack_entries_batch(batch, max_items) catch reason {
+    expect model.unpack_batch(batch, max_items) fails reason
+    expect model.give(batch, 0, [], max_items) fails :refused(reason)
     return reason
   }
 
@@ -43,6 +44,21 @@ test "either reader refuses a batch of entries that's cut, extended or has any b
   expect_damage_refused(model.pack_entries_batch(collections), batch => refusal_of(model, batch))
 }
 
+test "every call refuses a batch with a seed for the same reason" {
+  hoard = ones_and_twos(5000)
+  model = Model.learn([hoard])
+  batch = model.pack_batch([hoard])
+  expect batch.size == 55
+  expect_damage_refused(batch, damaged => refusal_of(model, damaged))
+  expect refusal_of(model, concat(["CPB1", batch[4..]])) == :damaged
+  expect refusal_of(model, concat(["CPB3", batch[4..]])) == :wrong_format
+  expect refusal_of(model, batch, 10_000) == :too_large(10_000)
+
+  expect model.unpack_batch(batch, 10_001) == [hoard]
+  expect model.unpack_entries_batch(batch, 10_001) == [entries_of([(1, 5000), (2, 5000)])]
+  expect model.give(batch, 0, [], 10_001) == batch
+}
+
 test "a saved model that's cut or damaged is refused" {
   expect_damage_refused(Model.learn(sample_lists).to_bytes(), refusal_of_model)
 }
@@ -51,6 +67,13 @@ test "so is one that was learned from entries" {
   saved = Model.learn_entries(sample_entries()).to_bytes()
   expect_damage_refused(saved, refusal_of_model)
   expect Model.from_bytes(concat(["CPM1", saved[4..]])) fails :damaged
+}
+
+test "a byte after the end of either kind of saved model is damage" {
+  of_entries = Model.learn_entries([entries_of([(2, 3), (9, 1)])])
+  for model in [Model.learn([ones_and_twos(5000)]), of_entries] {
+    expect Model.from_bytes(model.to_bytes() + [0]) fails :damaged
+  }
 }
 
 test "a batch isn't unpacked with another model, or mistaken for one" {

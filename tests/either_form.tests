@@ -1,7 +1,7 @@
 // Every batch can be read as plain lists or as entries, whichever it was packed from.
 import cardpack { Card, Entry, Model, max_collection_size }
 import ./support/memory { within_megabytes }
-import ./support/players { copies_in, entries_of, most, owned }
+import ./support/players { copies_in, entries_of, most, ones_and_twos, owned }
 
 test "both forms of a collection come back in both forms" (players: List<List<(u8, u8)>>) {
   collections = players.map(pairs => {
@@ -17,6 +17,54 @@ test "both forms of a collection come back in both forms" (players: List<List<(u
       expect model.unpack_entries_batch(batch) == collections.map(owned)
       expect model.unpack_batch(batch) == lists.map(cards => cards.sorted())
     }
+  }
+}
+
+test "one call reads batches with all three tags, in either form" {
+  set_time_limit(120s)
+  hoard = ones_and_twos(5000)
+  model = Model.learn([hoard])
+  batches = [
+    model.pack_batch([[2, 1, 2]]),
+    model.pack_batch([hoard]),
+    model.pack_entries_batch([entries_of([(2, 3), (9, 1)])]),
+  ]
+
+  for i, tag in ["CPB1", "CPB2", "CPE1"] { expect batches[i].starts_with(tag) }
+
+  lists: List<List<Card>> = [[1, 2, 2], hoard, [2, 2, 2, 9]]
+  entries = [
+    entries_of([(1, 1), (2, 2)]),
+    entries_of([(1, 5000), (2, 5000)]),
+    entries_of([(2, 3), (9, 1)]),
+  ]
+
+  times = each(1, 100)
+  expect model.unpack(batches.repeat(times)) == lists.repeat(times)
+  expect model.unpack_entries(batches.repeat(times)) == entries.repeat(times)
+}
+
+test "no collections make no batches, or one empty batch, in either form" {
+  model = Model.learn([ones_and_twos(5000)])
+  expect model.pack([]) == [] and model.pack_entries([]) == []
+  expect model.unpack([]) == [] and model.unpack_entries([]) == []
+  for batch in [model.pack_batch([]), model.pack_entries_batch([])] {
+    expect batch.size == 34
+    for max_items in [0, Size.largest()] {
+      expect model.unpack_batch(batch, max_items) == []
+      expect model.unpack_entries_batch(batch, max_items) == []
+    }
+  }
+}
+
+test "over 1,000 different cards get a seed as a list and not as entries, and count the same" {
+  entries = List.filled_by(1001, card => Entry { card: Card(card), quantity: 1 })
+  model = Model.learn_entries([entries])
+  batches = [model.pack_entries_batch([entries]), model.pack_batch([copies_in(entries)])]
+  expect batches[0].starts_with("CPE1") and batches[1].starts_with("CPB2")
+  for batch in batches {
+    expect model.unpack_entries_batch(batch, 1002) == [entries]
+    expect model.unpack_entries_batch(batch, 1001) fails :too_large(1001)
   }
 }
 

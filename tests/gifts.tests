@@ -2,7 +2,7 @@
 import cardpack { Card, Entry, GiftFailure, Model, NoSuchPosition, TooManyCopies }
 import random
 import ./support/memory { within_megabytes }
-import ./support/players { any_players, copies_in, entries_of, most, restated }
+import ./support/players { any_players, copies_in, entries_of, most, ones_and_twos, restated }
 
 type Form = lists | entries
 
@@ -65,6 +65,28 @@ test "the kind of batch comes from the batch, and not from the model" {
   (of_lists, _) = sample(:lists)
   expect of_lists.give(of_lists.pack_entries_batch([entries_of([(4, 2)])]), 0, gift)
     == of_lists.pack_entries_batch([entries_of([(4, 3)])])
+}
+
+test "a gift that takes a mixed collection past 1,000 cards gives its batch a seed" {
+  cards = ones_and_twos(500)
+  model = Model.learn([cards])
+  batch = model.pack_batch([cards])
+  expect batch.size == 95 and batch.starts_with("CPB1")
+
+  given = model.give(batch, 0, entries_of([(2, 1)]))
+  expect given.size == 55 and given.starts_with("CPB2")
+  expect given == model.pack_batch([cards + [2]])
+}
+
+test "a large collection of one card only gets a seed when it's given another card" {
+  cards = List.filled(2000, Card(7))
+  model = Model.learn([cards])
+  batch = model.pack_batch([cards])
+  expect batch.starts_with("CPB1")
+
+  (card, tag) = each((Card(7), "CPB1"), (Card(8), "CPB2"))
+  given = model.give(batch, 0, entries_of([(card, 1)]))
+  expect given.starts_with(tag) and given == model.pack_batch([cards + [card]])
 }
 
 test "a position that the batch doesn't have is named, whatever the gift" {
