@@ -1,4 +1,4 @@
-// The rules for gifts, as laws about the public calls.
+// What a gift changes, and the bytes that it gives.
 part of proved
 
 // Gives to any batch, and reads both it and the new one. The player owns just what they did plus
