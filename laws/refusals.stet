@@ -1,212 +1,137 @@
 // Which batches are refused, and for what reason.
 part of proved
 
-pub fn a_cut_batch_is_refused(
-  model: Model,
-  collections: [List<Card>],
-  size: Size,
-  among: Place,
-) -> Bool {
-  claim result
+// Every way that a stored batch can have been packed. A law that takes one covers them all.
+pub type Origin =
+  | lists(List<List<Card>>)               // By `pack_batch`, with a seed or without.
+  | entries(List<List<Entry>>)            // By `pack_entries_batch`.
+  | unseeded(List<List<Card>>, List<u8>)  // By a version before the seed, into these bytes.
 
-  batch = model.pack_batch(collections)
-  proof batch_format.a_batch_names_its_model(layout_for(collections), model.book(), collections)
-  size >= batch.size or is_refused(model, batch[..size], among)
+spec fn Origin.is_possible(self, packer: Model) -> Bool {
+  match self {
+    :lists(_) => true
+    :entries(collections) => all_totals_fit(collections)
+    :unseeded(collections, stored) => stored == unseeded_bytes(packer, collections)
+  }
 }
 
-pub fn bytes_after_a_batch_are_refused(
-  model: Model,
-  collections: [List<Card>],
-  extra: [u8],
-  among: Place,
-) -> Bool {
-  claim result
-
-  var batch = model.pack_batch(collections)
-  proof batch_format.a_batch_names_its_model(layout_for(collections), model.book(), collections)
-  batch.extend(extra)
-  extra.is_empty() or is_refused(model, batch, among)
+// How many collections and cards the batch has, or collections and entries.
+spec fn Origin.items(self) -> Int {
+  match self {
+    :lists(collections) | :unseeded(collections, _) => collections.size + card_count(collections)
+    :entries(collections) => collections.size + entry_count(each_canonical(collections))
+  }
 }
 
-pub fn a_changed_byte_is_refused(
-  model: Model,
-  collections: [List<Card>],
-  at: Size,
-  byte: u8,
-  among: Place,
-) -> Bool {
-  claim result
+fn Origin.batch(self, packer: Model) -> List<u8> {
+  proved require @is_possible(packer)
 
-  var batch = model.pack_batch(collections)
-  proof batch_format.a_batch_names_its_model(layout_for(collections), model.book(), collections)
-  if at >= batch.size or batch[at] == byte { return true }
-  proof envelope.changing_a_byte_breaks_the_seal(batch, batch.load_le32(0), at, byte)
-  batch[at] = byte
+  claim succeeds and batch_format.is_whole(result)
+  claim if succeeds and batch_format.header_of(result) is some(header) {
+    header.fingerprint == packer.fingerprint
+  }
+
+  claim if succeeds and @items() <= 1 << 56 {
+    batch_format.header_of(result) is some(header)
+      and header.collection_count + header.card_count == @items()
+  }
+
+  spec book = packer.book()
+  spec is_countable = @items() <= 1 << 56
+  match self {
+    :lists(collections) => {
+      batch = packer.pack_batch(collections)
+      proof batch_format.a_batch_names_its_model(layout_for(collections), book, collections)
+      proof if is_countable {
+        batch_format.a_batch_states_its_counts(layout_for(collections), book, collections)
+      }
+
+      batch
+    }
+    :entries(collections) => {
+      batch = packer.pack_entries_batch(collections)
+      proof batch_format.entries_name_their_model(book, batch, each_canonical(collections))
+      proof if is_countable {
+        batch_format.entries_read_back(book, batch, each_canonical(collections), 0)
+      }
+
+      batch
+    }
+    :unseeded(collections, stored) => {
+      proof batch_format.a_batch_names_its_model(:lists, book, collections)
+      proof if is_countable {
+        batch_format.a_batch_states_its_counts(:lists, book, collections)
+      }
+
+      stored
+    }
+  }
+}
+
+pub type Damage = cut_to(Size) | extended_by(List<u8>) | byte_set(Size, u8)
+
+// A batch that's cut short anywhere, or has bytes added, or has any one byte changed, is refused.
+pub fn damage_is_refused(model: Model, origin: Origin, damage: Damage, among: Place) -> Bool {
+  proved require origin.is_possible(model)
+
+  claim succeeds and result
+
+  var batch = origin.batch(model)
+  match damage {
+    :cut_to(size) => {
+      if size >= batch.size { return true }
+      batch.truncate(size)
+    }
+    :extended_by(extra) => {
+      if extra.is_empty() { return true }
+      batch.extend(extra)
+    }
+    :byte_set(at, byte) => {
+      if at >= batch.size or batch[at] == byte { return true }
+      proof envelope.changing_a_byte_breaks_the_seal(batch, batch.load_le32(0), at, byte)
+      batch[at] = byte
+    }
+  }
+
   is_refused(model, batch, among)
 }
 
-// A batch of entries that's cut, or has bytes added, or has one changed, is refused by every
-// reader.
-pub fn damaged_entries_are_refused(
-  model: Model,
-  collections: [List<Entry>],
-  at: Size,
-  byte: u8,
-  extra: [u8],
-  among: Place,
-) -> Bool {
-  proved require all_totals_fit(collections)
+pub fn another_model_is_refused(packer: Model, other: Model, origin: Origin, among: Place) -> Bool {
+  proved require origin.is_possible(packer)
 
   claim succeeds and result
 
-  batch = model.pack_entries_batch(collections)
-  proof batch_format.entries_name_their_model(model.book(), batch, each_canonical(collections))
-  is_refused_when_damaged(model, batch, at, byte, extra, among)
-}
-
-// One that's cut, or has bytes added, or has one changed, is refused by every reader.
-pub fn a_damaged_unseeded_batch_is_refused(
-  model: Model,
-  batch: [u8],
-  collections: [List<Card>],
-  at: Size,
-  byte: u8,
-  extra: [u8],
-  among: Place,
-) -> Bool {
-  proved require batch == unseeded_bytes(model, collections)
-
-  claim result
-
-  proof batch_format.a_batch_names_its_model(:lists, model.book(), collections)
-  is_refused_when_damaged(model, batch, at, byte, extra, among)
-}
-
-fn is_refused_when_damaged(
-  model: Model,
-  batch: [u8],
-  at: Size,
-  byte: u8,
-  extra: [u8],
-  among: Place,
-) -> Bool {
-  proved require batch_format.is_whole(batch)
-
-  claim result
-
-  var longer = copy batch, changed = copy batch
-  longer.extend(extra)
-  if not (extra.is_empty() or is_refused(model, longer, among)) { return false }
-  if at >= batch.size { return true }
-
-  proof if byte != batch[at] {
-    envelope.changing_a_byte_breaks_the_seal(batch, batch.load_le32(0), at, byte)
-  }
-
-  changed[at] = byte
-  is_refused(model, batch[..at], among) and (byte == batch[at] or is_refused(model, changed, among))
-}
-
-pub fn another_model_is_refused(
-  packer: Model,
-  other: Model,
-  collections: [List<Card>],
-  among: Place,
-) -> Bool {
-  claim result
-
-  batch = packer.pack_batch(collections)
-  proof batch_format.a_batch_names_its_model(layout_for(collections), packer.book(), collections)
-  packer.fingerprint == other.fingerprint or is_refused(other, batch, among)
-}
-
-pub fn entries_need_their_own_model(
-  packer: Model,
-  other: Model,
-  collections: [List<Entry>],
-  among: Place,
-) -> Bool {
-  proved require all_totals_fit(collections)
-
-  claim succeeds and result
-
-  batch = packer.pack_entries_batch(collections)
-  proof batch_format.entries_name_their_model(packer.book(), batch, each_canonical(collections))
+  batch = origin.batch(packer)
   packer.fingerprint == other.fingerprint or is_refused(other, batch, among)
 }
 
 // A caller may throw away a batch that it's told is damaged. So if a whole one needs another
-// model or is over the limit, the refusal says that, and names the model or the limit.
+// model or is over the limit, either reader says that, and names the model or the limit.
 pub fn a_whole_batch_is_refused_for_the_right_reason(
   packer: Model,
   reader: Model,
-  collections: [List<Card>],
+  origin: Origin,
   max_items: Size,
+  is_read_as_lists: Bool,
 ) {
-  spec items = collections.size + card_count(collections)
-
-  proved require items <= 1 << 56
+  proved require origin.is_possible(packer), origin.items() <= 1 << 56
 
   claim if reader.fingerprint != packer.fingerprint {
     fails :wrong_model(packer.fingerprint)
-  } else if items > max_items {
+  } else if origin.items() > max_items {
     fails :too_large(max_items)
   }
 
-  batch = packer.pack_batch(collections)
-  proof batch_format.a_batch_names_its_model(layout_for(collections), packer.book(), collections)
-  proof batch_format.a_batch_states_its_counts(layout_for(collections), packer.book(), collections)
-  _ = reader.unpack_batch(batch, max_items)
-}
-
-pub fn an_unseeded_batch_is_refused_for_the_right_reason(
-  packer: Model,
-  reader: Model,
-  batch: [u8],
-  collections: [List<Card>],
-  max_items: Size,
-) {
-  spec items = collections.size + card_count(collections)
-
-  proved require batch == unseeded_bytes(packer, collections), items <= 1 << 56
-
-  claim if reader.fingerprint != packer.fingerprint {
-    fails :wrong_model(packer.fingerprint)
-  } else if items > max_items {
-    fails :too_large(max_items)
+  batch = origin.batch(packer)
+  if is_read_as_lists {
+    _ = reader.unpack_batch(batch, max_items)
+  } else {
+    _ = reader.unpack_entries_batch(batch, max_items)
   }
-
-  proof batch_format.a_batch_names_its_model(:lists, packer.book(), collections)
-  proof batch_format.a_batch_states_its_counts(:lists, packer.book(), collections)
-  _ = reader.unpack_batch(batch, max_items)
 }
 
-// As entries, a whole batch is only refused for its model, or for its collections and entries.
-pub fn the_limit_counts_entries(
-  packer: Model,
-  reader: Model,
-  collections: [List<Entry>],
-  max_items: Size,
-) -> List<List<Entry>> {
-  spec owned = each_canonical(collections)
-  spec items = owned.size + entry_count(owned)
-
-  proved require all_totals_fit(collections), items <= 1 << 56
-
-  claim if reader.fingerprint != packer.fingerprint {
-    fails :wrong_model(packer.fingerprint)
-  } else if items > max_items {
-    fails :too_large(max_items)
-  } else if reader.book() == packer.book() {
-    succeeds and result == owned
-  }
-
-  batch = packer.pack_entries_batch(collections)
-  proof batch_format.entries_read_back(packer.book(), batch, owned, max_items)
-  reader.unpack_entries_batch(batch, max_items)
-}
-
-// As lists, it's refused just if it has too many copies, and the refusal names the limit.
+// A batch of entries that's read as lists by its own model is refused just if it has too many
+// copies, and the refusal names the limit.
 pub fn as_lists_the_limit_counts_copies(
   model: Model,
   collections: [List<Entry>],

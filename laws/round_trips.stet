@@ -100,7 +100,26 @@ pub fn every_total_comes_back(
   loaded.unpack_entries(batches, max_items)
 }
 
-// They also come back as lists, if they have few enough copies.
+// So do those of a single batch, whatever their quantities, if the reader has the same model.
+pub fn a_batch_of_entries_comes_back(
+  packer: Model,
+  reader: Model,
+  collections: [List<Entry>],
+  max_items: Size,
+) -> List<List<Entry>> {
+  spec owned = each_canonical(collections)
+
+  proved require all_totals_fit(collections), owned.size + entry_count(owned) <= max_items
+  proved require reader.book() == packer.book()
+
+  claim succeeds and result == owned
+
+  batch = packer.pack_entries_batch(collections)
+  proof batch_format.entries_read_back(packer.book(), batch, owned, max_items)
+  reader.unpack_entries_batch(batch, max_items)
+}
+
+// Entries also come back as lists, if they have few enough copies.
 pub fn entries_come_back_as_lists(
   model: Model,
   collections: [List<Entry>],
@@ -139,6 +158,7 @@ pub fn entries_come_back_as_lists(
   model.unpack(batches, max_items)
 }
 
+// Lists also come back as entries.
 pub fn lists_come_back_as_entries(
   model: Model,
   collections: [List<Card>],
