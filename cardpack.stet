@@ -25,8 +25,8 @@ import ./coder/quick
 import ./coder/tables { Tables }
 import ./coder/totals
 import ./format/batch as batch_format {
-  all_are_accepted, all_collections_in, bytes_for, collections_in, is_accepted, is_decodable,
-  entries_in, all_entries_in, all_are_decodable, share_start, total_count,
+  all_read_as_lists, all_lists_in, bytes_for, lists_in, reads_as_lists, reads_as_entries,
+  entries_in, all_entries_in, all_read_as_entries, share_start, total_count,
 }
 import ./format/envelope
 import ./format/refusal
@@ -284,8 +284,8 @@ pub fn Model.unpack(
   batches: [List<u8>],
   max_items: Size = system.default_decode_limit,
 ) -> List<List<Card>> fails BadBatch {
-  claim succeeds == all_are_accepted(@book(), batches, max_items)
-  claim if succeeds { result == all_collections_in(@book(), batches) }
+  claim succeeds == all_read_as_lists(@book(), batches, max_items)
+  claim if succeeds { result == all_lists_in(@book(), batches) }
   claim if succeeds {
     result.size + codebook.card_count(result) <= batches.size * max_items
   } by {
@@ -294,7 +294,7 @@ pub fn Model.unpack(
 
   claim if fails bad {
     bad.index < batches.size
-      and all_are_accepted(@book(), batches[..bad.index], max_items)
+      and all_read_as_lists(@book(), batches[..bad.index], max_items)
       and @unpack_batch(batches[bad.index], max_items) fails bad.reason
   }
 
@@ -308,15 +308,15 @@ pub fn Model.unpack(
   prove every i in 0..batches.size { @is_outcome_of(found[i], batches[i], max_items) }
   var collections = List<List<Card>>()
   for index, outcome in take outcomes {
-    invariant all_are_accepted(@book(), batches[..index], max_items)
-    invariant collections == all_collections_in(@book(), batches[..index])
+    invariant all_read_as_lists(@book(), batches[..index], max_items)
+    invariant collections == all_lists_in(@book(), batches[..index])
 
     match take outcome {
       :done(part) => collections.append(part)
       :failed(reason) => fail BadBatch { index, reason }
     }
 
-    proof unfold all_collections_in(@book(), batches[..index + 1])
+    proof unfold all_lists_in(@book(), batches[..index + 1])
   }
 
   collections
@@ -353,7 +353,7 @@ fn batches_per_share(batch_count: Size) -> Size {
 // Returns what `unpack` does, or none if a batch is refused or doesn't suit this way of working.
 fn Model.unpack_in_lanes(self, batches: [List<u8>], max_items: Size) -> List<List<Card>>? {
   claim if result is some(all) {
-    all_are_accepted(@book(), batches, max_items) and all == all_collections_in(@book(), batches)
+    all_read_as_lists(@book(), batches, max_items) and all == all_lists_in(@book(), batches)
   }
 
   claim never panics
@@ -472,7 +472,7 @@ pub fn Model.pack_batch(self, collections: [List<Card>]) -> List<u8> {
 
   card_count = batch_format.count_cards(collections)
   layout = batch_format.choose_layout(collections)
-  var stack = layout.new_stack()
+  var stack = layout.starting_stack()
   for i, collection in reverse collections {  // What's pushed last is unpacked first.
     invariant stack.state() == @book().packed(layout.bottom(), collections[i..])
 
@@ -497,14 +497,14 @@ pub fn Model.unpack_batch(
   batch: [u8],
   max_items: Size = system.default_decode_limit,
 ) -> List<List<Card>> fails Refusal {
-  claim succeeds == is_accepted(@book(), batch, max_items)
-  claim if succeeds { result == collections_in(@book(), batch) }
+  claim succeeds == reads_as_lists(@book(), batch, max_items)
+  claim if succeeds { result == lists_in(@book(), batch) }
   claim if succeeds {
     result.size + result.sum(collection => collection.size) <= max_items
   }
 
   claim if fails reason {
-    if is_decodable(@book(), batch, max_items) {
+    if reads_as_entries(@book(), batch, max_items) {
       reason is :too_large(limit)
         and expansion.limit_passed(entries_in(@book(), batch), max_items) == limit
     } else {
@@ -526,8 +526,8 @@ pub fn Model.unpack_batch(
 fn Model.decode_lists(self, batch: [u8], max_items: Size) -> List<List<Card>> fails Refusal {
   proved require batch_format.form_of(batch) is :lists
 
-  claim succeeds == is_decodable(@book(), batch, max_items)
-  claim if succeeds { result == collections_in(@book(), batch) }
+  claim succeeds == reads_as_entries(@book(), batch, max_items)
+  claim if succeeds { result == lists_in(@book(), batch) }
   claim if fails reason {
     batch_format.is_true_of(reason, batch, @fingerprint, max_items)
   }
@@ -538,13 +538,13 @@ fn Model.decode_lists(self, batch: [u8], max_items: Size) -> List<List<Card>> fa
   spec book = @book()
   layout = batch_format.read_layout(batch)
   var (header, stack) = batch_format.open(:lists, batch, @fingerprint, max_items)
-  var collections = List<List<Card>>(), cards_left = header.card_count, hand = Hand.new()
+  var collections = List<List<Card>>(), cards_left = header.card_or_entry_count, hand = Hand.new()
   for done in 0..header.collection_count {
     spec left = header.collection_count - done
 
-    invariant collections + book.unpacked(stack.state(), left) == collections_in(book, batch)
+    invariant collections + book.unpacked(stack.state(), left) == lists_in(book, batch)
     invariant book.holds(layout.bottom(), stack.state(), left, cards_left)
-      == is_decodable(book, batch, max_items)
+      == reads_as_entries(book, batch, max_items)
 
     size = @sizes.pop(edit stack)
     if size > cards_left { fail :malformed }
@@ -552,7 +552,7 @@ fn Model.decode_lists(self, batch: [u8], max_items: Size) -> List<List<Card>> fa
     collections.push(@pop_cards(edit stack, edit hand, size))
   }
 
-  if cards_left > 0 or not layout.is_new(stack) { fail :malformed }
+  if cards_left > 0 or not layout.is_starting_stack(stack) { fail :malformed }
   collections
 }
 
@@ -626,9 +626,9 @@ spec fn Model.is_outcome_of(
   max_items: Size,
 ) -> Bool {
   match outcome {
-    :done(part) => is_accepted(@book(), batch, max_items) and part == collections_in(@book(), batch)
+    :done(part) => reads_as_lists(@book(), batch, max_items) and part == lists_in(@book(), batch)
     :failed(reason) =>
-      not is_accepted(@book(), batch, max_items) and @unpack_batch(batch, max_items) fails reason
+      not reads_as_lists(@book(), batch, max_items) and @unpack_batch(batch, max_items) fails reason
   }
 }
 

@@ -144,11 +144,11 @@ pub fn Model.unpack_entries(
   batches: [List<u8>],
   max_items: Size = system.default_decode_limit,
 ) -> List<List<Entry>> fails BadBatch {
-  claim succeeds == all_are_decodable(@book(), batches, max_items)
+  claim succeeds == all_read_as_entries(@book(), batches, max_items)
   claim if succeeds { result == all_entries_in(@book(), batches) }
   claim if fails bad {
     bad.index < batches.size
-      and all_are_decodable(@book(), batches[..bad.index], max_items)
+      and all_read_as_entries(@book(), batches[..bad.index], max_items)
       and @unpack_entries_batch(batches[bad.index], max_items) fails bad.reason
   }
 
@@ -228,7 +228,7 @@ pub fn Model.unpack_entries_batch(
   batch: [u8],
   max_items: Size = system.default_decode_limit,
 ) -> List<List<Entry>> fails Refusal {
-  claim succeeds == is_decodable(@book(), batch, max_items)
+  claim succeeds == reads_as_entries(@book(), batch, max_items)
   claim if succeeds { result == entries_in(@book(), batch) }
   claim if succeeds {
     result.size + entry_count(result) <= max_items
@@ -253,7 +253,7 @@ pub fn Model.unpack_entries_batch(
 fn Model.decode_entries(self, batch: [u8], max_items: Size) -> List<List<Entry>> fails Refusal {
   proved require batch_format.form_of(batch) is :entries
 
-  claim succeeds == is_decodable(@book(), batch, max_items)
+  claim succeeds == reads_as_entries(@book(), batch, max_items)
   claim if succeeds { result == entries_in(@book(), batch) }
   claim if fails reason {
     batch_format.is_true_of(reason, batch, @fingerprint, max_items)
@@ -264,14 +264,14 @@ fn Model.decode_entries(self, batch: [u8], max_items: Size) -> List<List<Entry>>
 
   spec book = @book()
   var (header, stack) = batch_format.open(:entries, batch, @fingerprint, max_items)
-  var collections = List<List<Entry>>(), cards_left = header.card_count, hand = Hand.new()
+  var collections = List<List<Entry>>(), cards_left = header.card_or_entry_count, hand = Hand.new()
   for done in 0..header.collection_count {
     spec left = header.collection_count - done
 
     invariant collections + entry_stack.unpacked(book, stack.state(), left)
       == entries_in(book, batch)
     invariant entry_stack.holds(book, stack.state(), left, cards_left)
-      == is_decodable(book, batch, max_items)
+      == reads_as_entries(book, batch, max_items)
 
     size = @sizes.pop(edit stack)
     if size > cards_left { fail :malformed }
@@ -340,8 +340,9 @@ spec fn Model.is_entries_outcome_of(
   max_items: Size,
 ) -> Bool {
   match outcome {
-    :done(part) => is_decodable(@book(), batch, max_items) and part == entries_in(@book(), batch)
-    :failed(reason) => not is_decodable(@book(), batch, max_items)
+    :done(part) =>
+      reads_as_entries(@book(), batch, max_items) and part == entries_in(@book(), batch)
+    :failed(reason) => not reads_as_entries(@book(), batch, max_items)
       and @unpack_entries_batch(batch, max_items) fails reason
   }
 }

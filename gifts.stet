@@ -41,7 +41,7 @@ pub fn Model.give(
   spec before = entries_in(@book(), batch)
   spec after = with_gift(before, position, gift)
 
-  claim if not is_decodable(@book(), batch, max_items) {
+  claim if not reads_as_entries(@book(), batch, max_items) {
     fails :refused(reason) and batch_format.is_true_of(reason, batch, @fingerprint, max_items)
   } else if not (0 <= position < before.size) {
     fails :no_such_position(missing)

@@ -19,7 +19,7 @@ import ./multiset
 import ./outbox { Outbox }
 import ./quick
 import ./tables { Tables }
-import ../format/batch { all_are_accepted, all_collections_in, is_accepted, layout_of, total_count }
+import ../format/batch { all_read_as_lists, all_lists_in, reads_as_lists, layout_of, total_count }
 import ../reference/collection { Work }
 import ../reference/keys { are_keys, cards_of, work_on }
 import ../reference/ranks { below, copies_of, inserted, is_sorting_of }
@@ -37,7 +37,7 @@ const min_busy_lanes = lane_count / 2
 
 // What's to be unpacked, and what with. `goal` is what the output should be.
 type Job { tables: Tables, batches: [List<u8>], max_items: Size, goal: ProofOnly<List<List<u32>>> }
-  claim @goal == all_collections_in(@tables.book(), @batches)
+  claim @goal == all_lists_in(@tables.book(), @batches)
 
 // Batch number `index` has yet to fill the output from `next` to `end`.
 type Progress { index: Size = 0, next: Size = 0, end: Size = 0 }
@@ -69,20 +69,15 @@ pub simd fn unpack(tables: Tables, batches: [List<u8>], max_items: Size, edit ou
   proved require output.size == total_count(batches)
 
   claim if succeeds {
-    all_are_accepted(tables.book(), batches, max_items)
-      and output == all_collections_in(tables.book(), batches)
+    all_read_as_lists(tables.book(), batches, max_items)
+      and output == all_lists_in(tables.book(), batches)
   }
 
   claim never panics
   claim terminates
 
   simd512.enable()
-  job = Job {
-    tables,
-    batches,
-    max_items,
-    goal: proof_only(all_collections_in(tables.book(), batches)),
-  }
+  job = Job { tables, batches, max_items, goal: proof_only(all_lists_in(tables.book(), batches)) }
 
   var decoder = Decoder.new()
 
@@ -287,7 +282,7 @@ fn Decoder.start_batch(edit self, lane: Lane, job: Job, output: [List<u32>]) fai
 
   proof batch.one_of_all(job.tables.book(), job.batches, index)
   @progress[lane] = Progress { index, next: @assigned, end: @assigned + header.collection_count }
-  @cards_left[lane] = header.card_count
+  @cards_left[lane] = header.card_or_entry_count
   @hands[lane] = Hand.new()
   @stacks.put(lane, opened)
   @busy = with_lane(@busy, lane)
@@ -310,7 +305,10 @@ fn Decoder.end_batch(edit self, lane: Lane, job: Job, output: [List<u32>]) fails
 
   layout = batch.read_layout(job.batches[@progress[lane].index])
   proof unfold job.tables.book().holds(layout.bottom(), @stacks.state(lane), 0, @cards_left[lane])
-  if @cards_left[lane] > 0 or not layout.is_new(@stacks.remove(lane)) { fail Mismatch {} }
+  if @cards_left[lane] > 0 or not layout.is_starting_stack(@stacks.remove(lane)) {
+    fail Mismatch {}
+  }
+
   @busy = without_lane(@busy, lane)
 }
 

@@ -13,7 +13,7 @@ test "ordinary collections are popped in rounds, from their first card to their 
     tables,
     batches,
     max_items: 1000,
-    goal: proof_only(all_collections_in(tables.book(), batches)),
+    goal: proof_only(all_lists_in(tables.book(), batches)),
   }
 
   var decoder = Decoder.new(), output = List.filled(2 * lane_count, List<u32>())

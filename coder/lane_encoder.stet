@@ -293,7 +293,7 @@ fn Encoder.start_batch(edit self, lane: Lane, job: Job, output: [List<u8>]) {
   layout = batch.choose_layout(job.collections[start..end])
   @progress[lane] = Progress { index, start, next: end, end, card_count: cards, layout }
   @hands[lane] = Hand.new()
-  @stacks.put(lane, layout.new_stack())
+  @stacks.put(lane, layout.starting_stack())
   @busy = with_lane(@busy, lane)
   @batches_started += 1
 }

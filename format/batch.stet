@@ -75,7 +75,7 @@ fn needs_seed(cards: [u32]) -> Bool {
 }
 
 // The stack that the encoder starts with.
-pub inline fn Layout.new_stack(self) -> Stack {
+pub inline fn Layout.starting_stack(self) -> Stack {
   claim result.state() == @bottom()
   claim never panics
 
@@ -83,7 +83,7 @@ pub inline fn Layout.new_stack(self) -> Stack {
 }
 
 // Once every borrowed bit has been returned, a stack is as the encoder started it.
-pub inline fn Layout.is_new(self, stack: Stack) -> Bool {
+pub inline fn Layout.is_starting_stack(self, stack: Stack) -> Bool {
   claim result == (stack.state() == @bottom())
 
   if self is :seeded_lists {
@@ -94,7 +94,7 @@ pub inline fn Layout.is_new(self, stack: Stack) -> Bool {
 }
 
 // `size` is how many bytes the header takes.
-pub data Header { fingerprint: u64, collection_count: Size, card_count: Size, size: Size }
+pub data Header { fingerprint: u64, collection_count: Size, card_or_entry_count: Size, size: Size }
 
 // Returns the number of cards for a header.
 pub fn count_cards(collections: [List<u32>]) -> Size {
@@ -174,7 +174,7 @@ pub fn open_header(form: Form, batch: [u8], fingerprint: u64, max_items: Size) -
   body = envelope.open(layout.tag, batch)
   header = read_header(body) catch _ { fail :malformed }
   if header.fingerprint != fingerprint { fail :wrong_model(header.fingerprint) }
-  if header.collection_count + header.card_count > max_items { fail :too_large(max_items) }
+  if header.collection_count + header.card_or_entry_count > max_items { fail :too_large(max_items) }
   (header, body[header.size..])
 }
 
@@ -185,7 +185,7 @@ fn read_header(body: [u8]) -> Header fails cursor.Error {
   fingerprint = fields.le64()
   collection_count = fields.varint_size()
   cards = fields.varint_size()
-  Header { fingerprint, collection_count, card_count: cards, size: fields.position() }
+  Header { fingerprint, collection_count, card_or_entry_count: cards, size: fields.position() }
 }
 
 // The rest of this file defines the layout for the proofs.
@@ -231,20 +231,25 @@ pub spec fn is_batch_of_entries(book: Codebook, batch: [u8], collections: [List<
 }
 
 // Whether a model unpacks these bytes as entries, which it does whenever it can decode them.
-pub spec fn is_decodable(book: Codebook, batch: [u8], max_items: Int) -> Bool {
+pub spec fn reads_as_entries(book: Codebook, batch: [u8], max_items: Int) -> Bool {
   opens(batch, book.fingerprint, max_items)
     and header_of(batch) is some(header)
     and state_of(batch) is some(state)
     and match form_of(batch) {
-      :lists =>
-        book.holds(layout_of(batch).bottom(), state, header.collection_count, header.card_count)
-      :entries => entry_stack.holds(book, state, header.collection_count, header.card_count)
+      :lists => book.holds(
+        layout_of(batch).bottom(),
+        state,
+        header.collection_count,
+        header.card_or_entry_count,
+      )
+      :entries =>
+        entry_stack.holds(book, state, header.collection_count, header.card_or_entry_count)
     }
 }
 
 // Whether it unpacks them as plain lists.
-pub spec fn is_accepted(book: Codebook, batch: [u8], max_items: Int) -> Bool {
-  is_decodable(book, batch, max_items)
+pub spec fn reads_as_lists(book: Codebook, batch: [u8], max_items: Int) -> Bool {
+  reads_as_entries(book, batch, max_items)
     and (form_of(batch) is :lists or limit_passed(entries_in(book, batch), max_items) is none)
 }
 
@@ -254,12 +259,15 @@ pub spec fn is_true_of(reason: Refusal, batch: [u8], fingerprint: u64, max_items
 
   header = header_of(batch) else return reason is :malformed
   if header.fingerprint != fingerprint { return reason == :wrong_model(header.fingerprint) }
-  if header.collection_count + header.card_count <= max_items { return reason is :malformed }
+  if header.collection_count + header.card_or_entry_count <= max_items {
+    return reason is :malformed
+  }
+
   reason is :too_large(limit) and limit == max_items
 }
 
 // The plain lists that a model unpacks them to.
-pub spec fn collections_in(book: Codebook, batch: [u8]) -> [List<u32>] {
+pub spec fn lists_in(book: Codebook, batch: [u8]) -> [List<u32>] {
   claim result.size == stated_count(batch)
 
   state = state_of(batch) else State.empty()
@@ -281,14 +289,14 @@ pub spec fn entries_in(book: Codebook, batch: [u8]) -> [List<Entry>] {
 }
 
 // The collections of several batches, one after another.
-pub spec fn all_collections_in(book: Codebook, batches: [List<u8>]) -> [List<u32>] {
+pub spec fn all_lists_in(book: Codebook, batches: [List<u8>]) -> [List<u32>] {
   opaque
 
   decreases batches.size
   claim result.size == total_count(batches)
 
   last = batches.last() else return []
-  all_collections_in(book, batches[..batches.size - 1]) + collections_in(book, last)
+  all_lists_in(book, batches[..batches.size - 1]) + lists_in(book, last)
 }
 
 pub spec fn all_entries_in(book: Codebook, batches: [List<u8>]) -> [List<Entry>] {
@@ -301,12 +309,12 @@ pub spec fn all_entries_in(book: Codebook, batches: [List<u8>]) -> [List<Entry>]
   all_entries_in(book, batches[..batches.size - 1]) + entries_in(book, last)
 }
 
-pub spec fn all_are_decodable(book: Codebook, batches: [List<u8>], max_items: Int) -> Bool {
-  every batch in batches { is_decodable(book, batch, max_items) }
+pub spec fn all_read_as_entries(book: Codebook, batches: [List<u8>], max_items: Int) -> Bool {
+  every batch in batches { reads_as_entries(book, batch, max_items) }
 }
 
-pub spec fn all_are_accepted(book: Codebook, batches: [List<u8>], max_items: Int) -> Bool {
-  every batch in batches { is_accepted(book, batch, max_items) }
+pub spec fn all_read_as_lists(book: Codebook, batches: [List<u8>], max_items: Int) -> Bool {
+  every batch in batches { reads_as_lists(book, batch, max_items) }
 }
 
 pub spec fn total_count(batches: [List<u8>]) -> Int {
@@ -334,7 +342,7 @@ pub spec fn opens(batch: [u8], fingerprint: u64, max_items: Int) -> Bool {
   is_whole(batch)
     and header_of(batch) is some(header)
     and header.fingerprint == fingerprint
-    and header.collection_count + header.card_count <= max_items
+    and header.collection_count + header.card_or_entry_count <= max_items
     and state_of(batch) is not none
 }
 
@@ -371,7 +379,7 @@ spec fn header_in(body: [u8]) -> Header? {
   Header {
     fingerprint: body.load_le64(0),
     collection_count: Size(leb128.first(counts)),
-    card_count: Size(leb128.first(cards)),
+    card_or_entry_count: Size(leb128.first(cards)),
     size: 8 + leb128.end(counts, 0) + leb128.end(cards, 0),
   }
 }

@@ -33,7 +33,7 @@ fn Origin.batch(self, packer: Model) -> List<u8> {
 
   claim if succeeds and @items() <= 1 << 56 {
     batch_format.header_of(result) is some(header)
-      and header.collection_count + header.card_count == @items()
+      and header.collection_count + header.card_or_entry_count == @items()
   }
 
   spec book = packer.book()
@@ -160,7 +160,7 @@ pub data Place { earlier: List<List<u8>>, later: List<List<u8>>, max_items: Size
 
 // It's refused both alone and among others, whether it's read as lists or as entries.
 fn is_refused(model: Model, batch: [u8], among: Place) -> Bool {
-  claim result == not batch_format.is_decodable(model.book(), batch, among.max_items)
+  claim result == not batch_format.reads_as_entries(model.book(), batch, among.max_items)
 
   var batches = copy among.earlier
   batches.push(copy batch)

@@ -142,7 +142,7 @@ pub fn entries_come_back_as_lists(
   prove every index in 0..batches.size {
     part = each_canonical(chunk(collections, index, batch_size))
     part.size + entry_count(part) <= max_items
-      and batch_format.is_accepted(model.book(), batches[index], max_items)
+      and batch_format.reads_as_lists(model.book(), batches[index], max_items)
   } by {
     part = each_canonical(chunk(collections, index, batch_size))
     expansion.entries_are_no_more_than_copies(part)

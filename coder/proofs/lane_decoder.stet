@@ -76,7 +76,7 @@ spec fn View.has_the_rest(self, state: State, next: Int, job: Job) -> Bool {
       state,
       end - next,
       @cards_left,
-    ) or is_accepted(book, job.batches[@progress.index], job.max_items))
+    ) or reads_as_lists(book, job.batches[@progress.index], job.max_items))
 }
 
 // `whole` is the lane's next collection, and the stack that's left after it.
@@ -151,7 +151,7 @@ spec fn Decoder.accounts_for(self, output: [List<u32>], job: Job) -> Bool {
     and @assigned <= output.size == job.goal.size
     and @outbox.agrees_with(job.goal, job.tables.catalog.cards)
     and (every index in 0..@batches_started {
-      is_accepted(job.tables.book(), job.batches[index], job.max_items)
+      reads_as_lists(job.tables.book(), job.batches[index], job.max_items)
         or any lane in 0..lane_count { @unpacks(lane, index) }
     })
     and every at in 0..@assigned {

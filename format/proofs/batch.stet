@@ -5,7 +5,7 @@ proof fn a_body_reads_back(fingerprint: u64, count: Size, cards: Size, state: St
   spec body = body_with(fingerprint, count, cards, state)
 
   claim header_in(body) is some(header)
-    and (header.fingerprint, header.collection_count, header.card_count)
+    and (header.fingerprint, header.collection_count, header.card_or_entry_count)
       == (fingerprint, count, cards)
     and State.read(body[header.size..]) == state
 
@@ -25,8 +25,7 @@ pub proof fn a_batch_reads_back(
   require layout.form is :lists, book.is_valid(), all_fit(collections), batch.size <= 1 << 56
   require collections.size + card_count(collections) <= max_items
 
-  claim is_accepted(book, batch, max_items)
-    and collections_in(book, batch) == each_sorted(collections)
+  claim reads_as_lists(book, batch, max_items) and lists_in(book, batch) == each_sorted(collections)
 
   (count, cards) = (collections.size, card_count(collections))
   state = book.packed(layout.bottom(), collections)
@@ -56,7 +55,8 @@ pub proof fn a_batch_states_its_counts(layout: Layout, book: Codebook, collectio
   require batch.size <= 1 << 56, collections.size + card_count(collections) <= 1 << 56
 
   claim header_of(batch) is some(header)
-    and (header.collection_count, header.card_count) == (collections.size, card_count(collections))
+    and (header.collection_count, header.card_or_entry_count)
+      == (collections.size, card_count(collections))
 }
 
 pub proof fn shuffles_give_one_batch(book: Codebook, a: [List<u32>], b: [List<u32>]) {
@@ -71,8 +71,8 @@ pub proof fn collections_join(book: Codebook, batches: [List<u8>], middle: Int, 
   require 0 <= middle <= end <= batches.size
   decreases end
 
-  claim all_collections_in(book, batches[..end])
-    == all_collections_in(book, batches[..middle]) + all_collections_in(book, batches[middle..end])
+  claim all_lists_in(book, batches[..end])
+    == all_lists_in(book, batches[..middle]) + all_lists_in(book, batches[middle..end])
 
   if middle < end { collections_join(book, batches, middle, end - 1) }
 }
@@ -84,7 +84,7 @@ pub proof fn one_of_all(book: Codebook, batches: [List<u8>], at: Int) {
   spec to = total_count(batches[..at + 1])
 
   claim from + stated_count(batches[at]) == to <= total_count(batches)
-  claim all_collections_in(book, batches)[from..to] == collections_in(book, batches[at])
+  claim all_lists_in(book, batches)[from..to] == lists_in(book, batches[at])
 }
 
 // The first batch of a share, if each has `size` of them.
@@ -109,8 +109,8 @@ pub spec fn is_share(
 
   (first, end) = (share_start(batches, size, share), share_start(batches, size, share + 1))
   first <= end
-    and all_are_accepted(book, batches[first..end], max_items)
-    and output == all_collections_in(book, batches[first..end])
+    and all_read_as_lists(book, batches[first..end], max_items)
+    and output == all_lists_in(book, batches[first..end])
 }
 
 // The same, of its part of the collections of all the batches.
@@ -141,8 +141,8 @@ pub proof fn shares_join(
 
   spec done = batches[..share_start(batches, size, count)]
 
-  claim all_are_accepted(book, done, max_items)
-  claim total_count(done) <= all.size and all[..total_count(done)] == all_collections_in(book, done)
+  claim all_read_as_lists(book, done, max_items)
+  claim total_count(done) <= all.size and all[..total_count(done)] == all_lists_in(book, done)
 
   if count > 0 {
     shares_join(book, batches, max_items, size, all, count - 1)
@@ -152,14 +152,14 @@ pub proof fn shares_join(
 }
 
 pub proof fn items_are_limited(book: Codebook, batches: [List<u8>], max_items: Int) {
-  require all_are_accepted(book, batches, max_items)
+  require all_read_as_lists(book, batches, max_items)
   decreases batches.size
 
-  spec all = all_collections_in(book, batches)
+  spec all = all_lists_in(book, batches)
 
   claim all.size + card_count(all) <= batches.size * max_items
 
-  unfold all_collections_in(book, batches)
+  unfold all_lists_in(book, batches)
   if batches.size > 0 {
     items_are_limited(book, batches[..batches.size - 1], max_items)
   }
@@ -184,11 +184,11 @@ pub proof fn batches_read_back(
 
   decreases batches.size
 
-  claim all_are_accepted(book, batches, max_items)
-  claim all_collections_in(book, batches)
+  claim all_read_as_lists(book, batches, max_items)
+  claim all_lists_in(book, batches)
     == each_sorted(collections[..min(batches.size * batch_size, collections.size)])
 
-  unfold all_collections_in(book, batches)
+  unfold all_lists_in(book, batches)
   if batches.size > 0 {
     last = batches.size - 1
     part = chunk(collections, last, batch_size)

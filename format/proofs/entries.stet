@@ -4,34 +4,32 @@ part of batch
 pub proof fn lists_ascend(book: Codebook, batch: [u8]) {
   require form_of(batch) is :lists
 
-  claim every cards in collections_in(book, batch) {
-    ranks.is_ascending(cards) and cards.size < 1 << 32
-  }
+  claim every cards in lists_in(book, batch) { ranks.is_ascending(cards) and cards.size < 1 << 32 }
 
   codebook.unpacked_cards_ascend(book, state_of(batch) else State.empty(), stated_count(batch))
 }
 
 pub proof fn both_forms_agree(book: Codebook, batch: [u8], max_items: Int) {
-  require is_decodable(book, batch, max_items)
+  require reads_as_entries(book, batch, max_items)
 
   spec owned = entries_in(book, batch)
 
-  claim expansion.are_two_forms(collections_in(book, batch), owned)
+  claim expansion.are_two_forms(lists_in(book, batch), owned)
   claim owned.size + entry_count(owned) <= max_items
 
   if form_of(batch) is :lists {
     lists_ascend(book, batch)
-    expansion.each_groups(collections_in(book, batch))
+    expansion.each_groups(lists_in(book, batch))
   } else {
     expansion.each_expands(owned)
   }
 }
 
 pub proof fn all_agree_in_both_forms(book: Codebook, batches: [List<u8>], max_items: Int) {
-  require all_are_decodable(book, batches, max_items)
+  require all_read_as_entries(book, batches, max_items)
   decreases batches.size
 
-  claim expansion.are_two_forms(all_collections_in(book, batches), all_entries_in(book, batches))
+  claim expansion.are_two_forms(all_lists_in(book, batches), all_entries_in(book, batches))
 
   if batches.last() is some(last) {
     all_agree_in_both_forms(book, batches[..batches.size - 1], max_items)
@@ -58,9 +56,9 @@ pub proof fn entries_read_back(book: Codebook, batch: [u8], owned: [List<Entry>]
 
   claim form_of(batch) is :entries and is_whole(batch) and entries_in(book, batch) == owned
   claim header_of(batch) is some(header)
-    and (header.fingerprint, header.collection_count, header.card_count)
+    and (header.fingerprint, header.collection_count, header.card_or_entry_count)
       == (book.fingerprint, owned.size, entry_count(owned))
-  claim is_decodable(book, batch, max_items) == (owned.size + entry_count(owned) <= max_items)
+  claim reads_as_entries(book, batch, max_items) == (owned.size + entry_count(owned) <= max_items)
 
   (count, cards, state) = (owned.size, entry_count(owned), entry_stack.packed(book, owned))
   envelope.sealing_works(Layout.entries.tag, body_with(book.fingerprint, count, cards, state))
@@ -86,7 +84,7 @@ pub proof fn entry_batches_read_back(
 
   decreases batches.size
 
-  claim all_are_decodable(book, batches, max_items)
+  claim all_read_as_entries(book, batches, max_items)
   claim all_entries_in(book, batches)
     == each_canonical(collections[..min(batches.size * batch_size, collections.size)])
 
@@ -106,7 +104,7 @@ pub proof fn copies_read_back(book: Codebook, owned: [List<Entry>], max_items: S
   require book.is_valid(), batch.size <= 1 << 56, limit_passed(owned, max_items) is none
   require every entries in owned { ownership.is_canonical(entries) }
 
-  claim is_decodable(book, batch, max_items) and entries_in(book, batch) == owned
+  claim reads_as_entries(book, batch, max_items) and entries_in(book, batch) == owned
 
   a_batch_reads_back(layout_for(lists), book, lists, max_items)
   both_forms_agree(book, batch, max_items)
