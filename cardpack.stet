@@ -25,8 +25,8 @@ import ./coder/quick
 import ./coder/tables { Tables }
 import ./coder/totals
 import ./format/batch as batch_format {
-  all_read_as_lists, all_lists_in, bytes_for, lists_in, reads_as_lists, reads_as_entries,
-  entries_in, all_entries_in, all_read_as_entries, share_start, total_count,
+  Header, Layout, all_read_as_lists, all_lists_in, bytes_for, lists_in, reads_as_lists,
+  reads_as_entries, entries_in, all_entries_in, all_read_as_entries, share_start, total_count,
 }
 import ./format/envelope
 import ./format/refusal
@@ -454,10 +454,9 @@ fn Model.share_bounds(self, batches: [List<u8>], share_size: Size, max_items: Si
 fn Model.room_for(self, batch: [u8], max_items: Size) -> Size? {
   claim if result is some(count) { count == batch_format.stated_count(batch) }
 
-  (header, _) = batch_format.open_header(:lists, batch, @fingerprint, max_items) catch _ {
-    return none
-  }
-
+  // This comes first, to save a pass over the batch for its checksum.
+  if batch_format.read_layout(batch) is :entries { return none }
+  (header, _) = batch_format.open_header(batch, @fingerprint, max_items) catch _ { return none }
   if header.collection_count > max(batch.size, default_batch_size) { return none }
   header.collection_count
 }
@@ -516,35 +515,33 @@ pub fn Model.unpack_batch(
   claim never panics
   claim terminates
 
-  if batch_format.read_form(batch) is :lists { return @decode_lists(batch, max_items) }
-  collections = @decode_entries(batch, max_items)
+  (header, stack) = batch_format.open(batch, @fingerprint, max_items)
+  if header.layout is not :entries { return @decode_lists(header, stack) }
+  collections = @decode_entries(header, stack)
   if copies.limit_passed(collections, max_items) is some(limit) { fail :too_large(limit) }
   collections.map(entries => copies.expand(entries))
 }
 
 // Reads a batch that was packed from plain lists.
-fn Model.decode_lists(self, batch: [u8], max_items: Size) -> List<List<Card>> fails Refusal {
-  proved require batch_format.form_of(batch) is :lists
+fn Model.decode_lists(self, header: Header, take stack: Stack) -> List<List<Card>> fails Refusal {
+  spec book = @book()
+  spec bottom = header.layout.bottom()
+  spec start = (old stack).state()
+  spec is_good = book.holds(bottom, start, header.collection_count, header.card_or_entry_count)
 
-  claim succeeds == reads_as_entries(@book(), batch, max_items)
-  claim if succeeds { result == lists_in(@book(), batch) }
-  claim if fails reason {
-    batch_format.is_true_of(reason, batch, @fingerprint, max_items)
-  }
-
+  claim succeeds == is_good
+  claim if succeeds { result == book.unpacked(start, header.collection_count) }
+  claim if fails reason { reason is :malformed }
   claim never panics
   claim terminates
 
-  spec book = @book()
-  layout = batch_format.read_layout(batch)
-  var (header, stack) = batch_format.open(:lists, batch, @fingerprint, max_items)
   var collections = List<List<Card>>(), cards_left = header.card_or_entry_count, hand = Hand.new()
   for done in 0..header.collection_count {
     spec left = header.collection_count - done
 
-    invariant collections + book.unpacked(stack.state(), left) == lists_in(book, batch)
-    invariant book.holds(layout.bottom(), stack.state(), left, cards_left)
-      == reads_as_entries(book, batch, max_items)
+    invariant collections + book.unpacked(stack.state(), left)
+      == book.unpacked(start, header.collection_count)
+    invariant book.holds(bottom, stack.state(), left, cards_left) == is_good
 
     size = @sizes.pop(edit stack)
     if size > cards_left { fail :malformed }
@@ -552,7 +549,7 @@ fn Model.decode_lists(self, batch: [u8], max_items: Size) -> List<List<Card>> fa
     collections.push(@pop_cards(edit stack, edit hand, size))
   }
 
-  if cards_left > 0 or not layout.is_starting_stack(stack) { fail :malformed }
+  if cards_left > 0 or not header.layout.is_starting_stack(stack) { fail :malformed }
   collections
 }
 

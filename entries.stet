@@ -206,7 +206,7 @@ fn Model.pack_totals(self, collections: [List<Entry>]) -> List<u8> {
   cards = collections.map(cards_of)
   prove every i in 0..cards.size { cards[i] == entry_stack.cards_in(collections[i]) }
   card_count = batch_format.count_cards(cards)
-  var stack = Stack.new()
+  var stack = Layout.entries.starting_stack()
   for i, entries in reverse collections {
     invariant stack.state() == entry_stack.packed(@book(), collections[i..])
 
@@ -244,34 +244,37 @@ pub fn Model.unpack_entries_batch(
   claim never panics
   claim terminates
 
-  if batch_format.read_form(batch) is :entries { return @decode_entries(batch, max_items) }
+  (header, stack) = batch_format.open(batch, @fingerprint, max_items)
+  if header.layout is :entries { return @decode_entries(header, stack) }
   proof batch_format.lists_ascend(@book(), batch)
-  @decode_lists(batch, max_items).map(cards => copies.group(cards))
+  @decode_lists(header, stack).map(cards => copies.group(cards))
 }
 
 // Reads a batch that was packed from entries.
-fn Model.decode_entries(self, batch: [u8], max_items: Size) -> List<List<Entry>> fails Refusal {
-  proved require batch_format.form_of(batch) is :entries
+fn Model.decode_entries(self, header: Header, take stack: Stack) -> List<List<Entry>>
+    fails Refusal {
+  spec book = @book()
+  spec start = (old stack).state()
+  spec is_good = entry_stack.holds(book, start, header.collection_count, header.card_or_entry_count)
 
-  claim succeeds == reads_as_entries(@book(), batch, max_items)
-  claim if succeeds { result == entries_in(@book(), batch) }
-  claim if fails reason {
-    batch_format.is_true_of(reason, batch, @fingerprint, max_items)
+  proved require header.layout is :entries
+
+  claim succeeds == is_good
+  claim if succeeds {
+    result == entry_stack.unpacked(book, start, header.collection_count)
   }
 
+  claim if fails reason { reason is :malformed }
   claim never panics
   claim terminates
 
-  spec book = @book()
-  var (header, stack) = batch_format.open(:entries, batch, @fingerprint, max_items)
   var collections = List<List<Entry>>(), cards_left = header.card_or_entry_count, hand = Hand.new()
   for done in 0..header.collection_count {
     spec left = header.collection_count - done
 
     invariant collections + entry_stack.unpacked(book, stack.state(), left)
-      == entries_in(book, batch)
-    invariant entry_stack.holds(book, stack.state(), left, cards_left)
-      == reads_as_entries(book, batch, max_items)
+      == entry_stack.unpacked(book, start, header.collection_count)
+    invariant entry_stack.holds(book, stack.state(), left, cards_left) == is_good
 
     size = @sizes.pop(edit stack)
     if size > cards_left { fail :malformed }
@@ -282,7 +285,7 @@ fn Model.decode_entries(self, batch: [u8], max_items: Size) -> List<List<Entry>>
     collections.push(entries)
   }
 
-  if cards_left > 0 or not stack.is_empty() { fail :malformed }
+  if cards_left > 0 or not header.layout.is_starting_stack(stack) { fail :malformed }
   collections
 }
 

@@ -37,7 +37,7 @@ pub fn Model.give(
   gift: [Entry],
   max_items: Size = system.default_decode_limit,
 ) -> List<u8> fails GiftFailure {
-  spec form = batch_format.form_of(batch)
+  spec layout = batch_format.layout_of(batch)
   spec before = entries_in(@book(), batch)
   spec after = with_gift(before, position, gift)
 
@@ -50,16 +50,16 @@ pub fn Model.give(
     fails :too_many_copies(excess)
       and excess.position == position
       and ownership.is_lowest_excess(before[position] + gift, excess.card)
-  } else if limit_passed_as(form, after, max_items) is some(limit) {
+  } else if limit_passed_as(layout, after, max_items) is some(limit) {
     fails :too_large(named) and named == limit
   } else {
-    succeeds and match form {
-      :lists => result == bytes_for(@book(), expansion.each_expanded(after))
+    succeeds and match layout {
+      :lists | :seeded_lists => result == bytes_for(@book(), expansion.each_expanded(after))
       :entries => batch_format.is_batch_of_entries(@book(), result, after)
     }
   }
 
-  claim if fails or form is :entries { copies.expand never called }
+  claim if fails or layout is :entries { copies.expand never called }
   claim never panics except [batch_format.too_many_cards]
   claim terminates
 
@@ -72,8 +72,8 @@ pub fn Model.give(
   owned.extend(gift)
   owned = totals.add_up(owned, position) catch excess { fail :too_many_copies(excess) }
 
-  match batch_format.read_form(batch) {
-    :lists => @repack_lists(collections, max_items)
+  match batch_format.read_layout(batch) {
+    :lists | :seeded_lists => @repack_lists(collections, max_items)
     :entries => @repack_entries(collections, max_items)
   }
 }
@@ -125,12 +125,8 @@ internal spec fn with_gift(owned: [List<Entry>], position: Int, gift: [Entry]) -
 }
 
 // The limit that these holdings would be over as a batch of this kind, if there is one.
-internal spec fn limit_passed_as(
-  form: batch_format.Form,
-  owned: [List<Entry>],
-  max_items: Int,
-) -> Int? {
-  if form is :lists { return expansion.limit_passed(owned, max_items) }
+internal spec fn limit_passed_as(layout: Layout, owned: [List<Entry>], max_items: Int) -> Int? {
+  if layout is not :entries { return expansion.limit_passed(owned, max_items) }
   if owned.size + entry_count(owned) > max_items { return max_items }
   if every entries in owned { entries.size <= 4_294_967_295 } { none } else { 4_294_967_295 }
 }

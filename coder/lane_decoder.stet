@@ -19,7 +19,7 @@ import ./multiset
 import ./outbox { Outbox }
 import ./quick
 import ./tables { Tables }
-import ../format/batch { all_read_as_lists, all_lists_in, reads_as_lists, layout_of, total_count }
+import ../format/batch { Layout, all_read_as_lists, all_lists_in, reads_as_lists, total_count }
 import ../reference/collection { Work }
 import ../reference/keys { are_keys, cards_of, work_on }
 import ../reference/ranks { below, copies_of, inserted, is_sorting_of }
@@ -28,7 +28,7 @@ import ../reference/symbols { Top }
 
 part proofs/lane_decoder
 
-// Some batch isn't one that `unpack_batch` would accept.
+// Some batch is of entries, or isn't one that `unpack_batch` would accept.
 pub data Mismatch {}
 
 // A round costs the same however many lanes are busy. With fewer than this, it's quicker to finish
@@ -40,7 +40,7 @@ type Job { tables: Tables, batches: [List<u8>], max_items: Size, goal: ProofOnly
   claim @goal == all_lists_in(@tables.book(), @batches)
 
 // Batch number `index` has yet to fill the output from `next` to `end`.
-type Progress { index: Size = 0, next: Size = 0, end: Size = 0 }
+type Progress { index: Size = 0, next: Size = 0, end: Size = 0, layout: Layout = :lists }
 type LargeCollection { tree: KeyTree, cards: List<u32> }
 
 type Decoder {
@@ -271,23 +271,20 @@ fn Decoder.start_batch(edit self, lane: Lane, job: Job, output: [List<u32>]) fai
   claim terminates
 
   index = @batches_started
-  (header, opened) = batch.open(
-    :lists,
-    job.batches[index],
-    job.tables.fingerprint,
-    job.max_items,
-  ) catch _ {
+  (header, opened) = batch.open(job.batches[index], job.tables.fingerprint, job.max_items) catch _ {
     fail Mismatch {}
   }
 
+  if header.layout is :entries { fail Mismatch {} }
   proof batch.one_of_all(job.tables.book(), job.batches, index)
-  @progress[lane] = Progress { index, next: @assigned, end: @assigned + header.collection_count }
+  end = @assigned + header.collection_count
+  @progress[lane] = Progress { index, next: @assigned, end, layout: header.layout }
   @cards_left[lane] = header.card_or_entry_count
   @hands[lane] = Hand.new()
   @stacks.put(lane, opened)
   @busy = with_lane(@busy, lane)
   @batches_started += 1
-  @assigned += header.collection_count
+  @assigned = end
 }
 
 fn Decoder.end_batch(edit self, lane: Lane, job: Job, output: [List<u32>]) fails Mismatch {
@@ -303,7 +300,7 @@ fn Decoder.end_batch(edit self, lane: Lane, job: Job, output: [List<u32>]) fails
   claim never panics
   claim terminates
 
-  layout = batch.read_layout(job.batches[@progress[lane].index])
+  layout = @progress[lane].layout
   proof unfold job.tables.book().holds(layout.bottom(), @stacks.state(lane), 0, @cards_left[lane])
   if @cards_left[lane] > 0 or not layout.is_starting_stack(@stacks.remove(lane)) {
     fail Mismatch {}

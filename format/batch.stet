@@ -2,13 +2,10 @@
 //
 //   8 bytes   the model's fingerprint, little-endian
 //   a varint  the number of collections
-//   a varint  the number of cards in all of them
+//   a varint  the number of cards in all of them, or of entries
 //   the rest  one ANS stack, from which come each collection's size and then its cards
 //
-// Its tag says which form it was packed from. A batch of entries has each owned card just once, in
-// its count and on its stack, where a collection's cards are followed by their quantities.
-//
-// The tag also says what's at the bottom of the stack, under the collections: nothing, or the seed.
+// Its tag gives its layout, which says what else the stack has.
 import cursor
 import leb128
 import ../coder/ans { Stack }
@@ -23,12 +20,13 @@ import ./refusal { Refusal }
 
 part proofs/batch, proofs/entries
 
-pub type Form = lists | entries
-
-pub table Layout | form: Form | tag: u32 {
-  lists          | :lists     | "CPB1".bytes.load_le32(0)
-  seeded_lists   | :lists     | "CPB2".bytes.load_le32(0)
-  entries        | :entries   | "CPE1".bytes.load_le32(0)
+pub table Layout | tag: u32 {
+  // The stack has nothing else.
+  lists          | "CPB1".bytes.load_le32(0)
+  // The seed is at its bottom, under the collections.
+  seeded_lists   | "CPB2".bytes.load_le32(0)
+  // Each owned card is there just once, and a collection's cards are followed by their quantities.
+  entries        | "CPE1".bytes.load_le32(0)
 }
 
 // Bytes with none of the tags count as lists, and are refused when they're opened.
@@ -38,12 +36,6 @@ pub inline fn read_layout(batch: [u8]) -> Layout {
   tag = batch.le32(0)
   if tag == Layout.entries.tag { return :entries }
   if tag == Layout.seeded_lists.tag { :seeded_lists } else { :lists }
-}
-
-pub fn read_form(batch: [u8]) -> Form {
-  claim result == form_of(batch)
-
-  read_layout(batch).form
 }
 
 // An empty stack has no bits to lend. It chooses the lowest card every time, and if that's the
@@ -93,8 +85,14 @@ pub inline fn Layout.is_starting_stack(self, stack: Stack) -> Bool {
   }
 }
 
-// `size` is how many bytes the header takes.
-pub data Header { fingerprint: u64, collection_count: Size, card_or_entry_count: Size, size: Size }
+// What a batch says about itself. `size` is how many bytes of its body that takes.
+pub data Header {
+  layout: Layout,
+  fingerprint: u64,
+  collection_count: Size,
+  card_or_entry_count: Size,
+  size: Size,
+}
 
 // Returns the number of cards for a header.
 pub fn count_cards(collections: [List<u32>]) -> Size {
@@ -122,11 +120,13 @@ pub fn seal(
   layout: Layout,
   fingerprint: u64,
   collection_count: Size,
-  cards: Size,
+  card_or_entry_count: Size,
   stack: Stack,
 ) -> List<u8> {
-  claim result
-    == envelope.sealed(layout.tag, body_with(fingerprint, collection_count, cards, stack.state()))
+  claim result == envelope.sealed(
+    layout.tag,
+    body_with(fingerprint, collection_count, card_or_entry_count, stack.state()),
+  )
 
   claim never panics
   claim terminates
@@ -134,58 +134,49 @@ pub fn seal(
   var body = List<u8>()
   body.put_le64(fingerprint)
   leb128.put(edit body, u64(collection_count))
-  leb128.put(edit body, u64(cards))
+  leb128.put(edit body, u64(card_or_entry_count))
   stack.write(edit body)
   envelope.seal(layout.tag, body)
 }
 
 // Checks all that can be checked without decoding.
-pub fn open(form: Form, batch: [u8], fingerprint: u64, max_items: Size) -> (Header, Stack)
-    fails Refusal {
-  claim succeeds == (form == form_of(batch) and opens(batch, fingerprint, max_items))
+pub fn open(batch: [u8], fingerprint: u64, max_items: Size) -> (Header, Stack) fails Refusal {
+  claim succeeds == opens(batch, fingerprint, max_items)
   claim if succeeds {
     header_of(batch) == result.0 and state_of(batch) == result.1.state()
   }
 
-  claim if fails reason {
-    form != form_of(batch) or is_true_of(reason, batch, fingerprint, max_items)
-  }
-
+  claim if fails reason { is_true_of(reason, batch, fingerprint, max_items) }
   claim never panics
   claim terminates
 
-  (header, rest) = open_header(form, batch, fingerprint, max_items)
+  (header, rest) = open_header(batch, fingerprint, max_items)
   (header, Stack.read(rest) else fail :malformed)
 }
 
 // The part of `open` that needs no memory. It returns the stack's bytes unread.
-pub fn open_header(form: Form, batch: [u8], fingerprint: u64, max_items: Size) -> (Header, [u8])
-    fails Refusal {
+pub fn open_header(batch: [u8], fingerprint: u64, max_items: Size) -> (Header, [u8]) fails Refusal {
   claim if succeeds { header_of(batch) == result.0 }
-  claim if fails reason {
-    form != form_of(batch) or is_true_of(reason, batch, fingerprint, max_items)
-  }
-
+  claim if fails reason { is_true_of(reason, batch, fingerprint, max_items) }
   claim never panics
   claim terminates
 
   layout = read_layout(batch)
-  if layout.form != form { fail :wrong_format }
   body = envelope.open(layout.tag, batch)
-  header = read_header(body) catch _ { fail :malformed }
+  header = read_header(layout, body) catch _ { fail :malformed }
   if header.fingerprint != fingerprint { fail :wrong_model(header.fingerprint) }
   if header.collection_count + header.card_or_entry_count > max_items { fail :too_large(max_items) }
   (header, body[header.size..])
 }
 
-fn read_header(body: [u8]) -> Header fails cursor.Error {
-  claim if succeeds { header_in(body) == result } else { header_in(body) is none }
+fn read_header(layout: Layout, body: [u8]) -> Header fails cursor.Error {
+  claim if succeeds { header_in(layout, body) == result } else { header_in(layout, body) is none }
 
   var fields = cursor.new(body)
   fingerprint = fields.le64()
   collection_count = fields.varint_size()
-  cards = fields.varint_size()
-  Header { fingerprint, collection_count, card_or_entry_count: cards, size: fields.position() }
+  card_or_entry_count = fields.varint_size()
+  Header { layout, fingerprint, collection_count, card_or_entry_count, size: fields.position() }
 }
 
 // The rest of this file defines the layout for the proofs.
@@ -235,8 +226,8 @@ pub spec fn reads_as_entries(book: Codebook, batch: [u8], max_items: Int) -> Boo
   opens(batch, book.fingerprint, max_items)
     and header_of(batch) is some(header)
     and state_of(batch) is some(state)
-    and match form_of(batch) {
-      :lists => book.holds(
+    and match layout_of(batch) {
+      :lists | :seeded_lists => book.holds(
         layout_of(batch).bottom(),
         state,
         header.collection_count,
@@ -250,7 +241,8 @@ pub spec fn reads_as_entries(book: Codebook, batch: [u8], max_items: Int) -> Boo
 // Whether it unpacks them as plain lists.
 pub spec fn reads_as_lists(book: Codebook, batch: [u8], max_items: Int) -> Bool {
   reads_as_entries(book, batch, max_items)
-    and (form_of(batch) is :lists or limit_passed(entries_in(book, batch), max_items) is none)
+    and (layout_of(batch) is not :entries
+      or limit_passed(entries_in(book, batch), max_items) is none)
 }
 
 // What a reason for not decoding them tells the caller.
@@ -271,8 +263,8 @@ pub spec fn lists_in(book: Codebook, batch: [u8]) -> [List<u32>] {
   claim result.size == stated_count(batch)
 
   state = state_of(batch) else State.empty()
-  match form_of(batch) {
-    :lists => book.unpacked(state, stated_count(batch))
+  match layout_of(batch) {
+    :lists | :seeded_lists => book.unpacked(state, stated_count(batch))
     :entries => each_expanded(entry_stack.unpacked(book, state, stated_count(batch)))
   }
 }
@@ -282,8 +274,8 @@ pub spec fn entries_in(book: Codebook, batch: [u8]) -> [List<Entry>] {
   claim result.size == stated_count(batch)
 
   state = state_of(batch) else State.empty()
-  match form_of(batch) {
-    :lists => each_grouped(book.unpacked(state, stated_count(batch)))
+  match layout_of(batch) {
+    :lists | :seeded_lists => each_grouped(book.unpacked(state, stated_count(batch)))
     :entries => entry_stack.unpacked(book, state, stated_count(batch))
   }
 }
@@ -333,8 +325,6 @@ pub spec fn layout_of(batch: [u8]) -> Layout {
   if batch.load_le32(0) == Layout.seeded_lists.tag { :seeded_lists } else { :lists }
 }
 
-pub spec fn form_of(batch: [u8]) -> Form { layout_of(batch).form }
-
 // It has one of the tags, and the right length and checksum.
 pub spec fn is_whole(batch: [u8]) -> Bool { envelope.is_sealed(batch, layout_of(batch).tag) }
 
@@ -358,17 +348,19 @@ pub spec fn body_with(fingerprint: u64, collection_count: Int, cards: Int, state
 pub spec fn header_of(batch: [u8]) -> Header? {
   opaque
 
-  header_in(envelope.body_of(batch))
+  claim if result is some(header) { header.layout == layout_of(batch) }
+
+  header_in(layout_of(batch), envelope.body_of(batch))
 }
 
 pub spec fn state_of(batch: [u8]) -> State? {
   opaque
 
-  header = try header_in(envelope.body_of(batch))
+  header = try header_in(layout_of(batch), envelope.body_of(batch))
   State.read(envelope.body_of(batch)[header.size..])
 }
 
-spec fn header_in(body: [u8]) -> Header? {
+spec fn header_in(layout: Layout, body: [u8]) -> Header? {
   claim if result is some(header) { header.size <= body.size }
 
   if body.size < 8 { return none }
@@ -377,6 +369,7 @@ spec fn header_in(body: [u8]) -> Header? {
   if leb128.end(counts, 0) == 0 or leb128.end(cards, 0) == 0 { return none }
   if max(leb128.first(counts), leb128.first(cards)) > 1 << 56 { return none }
   Header {
+    layout,
     fingerprint: body.load_le64(0),
     collection_count: Size(leb128.first(counts)),
     card_or_entry_count: Size(leb128.first(cards)),

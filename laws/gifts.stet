@@ -17,7 +17,7 @@ pub fn a_gift_adds_just_the_gift(
   proof {
     expected = cardpack.with_gift(before, position, gift)
     ownership.the_canonical_form_has_it_all(before[position] + gift)
-    if batch_format.form_of(batch) is :lists {
+    if batch_format.layout_of(batch) is not :entries {
       batch_format.copies_read_back(model.book(), expected, max_items)
     } else {
       batch_format.entries_read_back(model.book(), given, expected, max_items)
@@ -68,7 +68,7 @@ pub fn a_gift_to_lists_packs_afresh(
 
     prove expansion.limit_passed(expected, max_items) is none
     prove ownership.totals_fit(owned[position] + gift)
-    prove batch_format.form_of(batch) is :lists
+    prove batch_format.layout_of(batch) is not :entries
   }
 
   model.give(batch, position, gift, max_items) == model.pack_batch(after)

@@ -71,12 +71,8 @@ spec fn View.has_the_rest(self, state: State, next: Int, job: Job) -> Bool {
   0 <= next <= end <= job.goal.size
     and @progress.index < job.batches.size
     and book.unpacked(state, end - next) == job.goal[next..end]
-    and (not book.holds(
-      layout_of(job.batches[@progress.index]).bottom(),
-      state,
-      end - next,
-      @cards_left,
-    ) or reads_as_lists(book, job.batches[@progress.index], job.max_items))
+    and (not book.holds(@progress.layout.bottom(), state, end - next, @cards_left)
+      or reads_as_lists(book, job.batches[@progress.index], job.max_items))
 }
 
 // `whole` is the lane's next collection, and the stack that's left after it.

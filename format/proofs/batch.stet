@@ -1,10 +1,16 @@
 // Why a batch reads back, and how several batches' collections fit together.
 part of batch
 
-proof fn a_body_reads_back(fingerprint: u64, count: Size, cards: Size, state: State) {
+proof fn a_body_reads_back(
+  layout: Layout,
+  fingerprint: u64,
+  count: Size,
+  cards: Size,
+  state: State,
+) {
   spec body = body_with(fingerprint, count, cards, state)
 
-  claim header_in(body) is some(header)
+  claim header_in(layout, body) is some(header)
     and (header.fingerprint, header.collection_count, header.card_or_entry_count)
       == (fingerprint, count, cards)
     and State.read(body[header.size..]) == state
@@ -22,7 +28,7 @@ pub proof fn a_batch_reads_back(
 ) {
   spec batch = bytes_as(layout, book, collections)
 
-  require layout.form is :lists, book.is_valid(), all_fit(collections), batch.size <= 1 << 56
+  require layout is not :entries, book.is_valid(), all_fit(collections), batch.size <= 1 << 56
   require collections.size + card_count(collections) <= max_items
 
   claim reads_as_lists(book, batch, max_items) and lists_in(book, batch) == each_sorted(collections)
@@ -30,7 +36,7 @@ pub proof fn a_batch_reads_back(
   (count, cards) = (collections.size, card_count(collections))
   state = book.packed(layout.bottom(), collections)
   envelope.sealing_works(layout.tag, body_with(book.fingerprint, count, cards, state))
-  a_body_reads_back(book.fingerprint, count, cards, state)
+  a_body_reads_back(layout, book.fingerprint, count, cards, state)
   codebook.the_collections_come_back(book, layout.bottom(), collections)
 }
 

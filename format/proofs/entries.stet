@@ -2,7 +2,7 @@
 part of batch
 
 pub proof fn lists_ascend(book: Codebook, batch: [u8]) {
-  require form_of(batch) is :lists
+  require layout_of(batch) is not :entries
 
   claim every cards in lists_in(book, batch) { ranks.is_ascending(cards) and cards.size < 1 << 32 }
 
@@ -17,7 +17,7 @@ pub proof fn both_forms_agree(book: Codebook, batch: [u8], max_items: Int) {
   claim expansion.are_two_forms(lists_in(book, batch), owned)
   claim owned.size + entry_count(owned) <= max_items
 
-  if form_of(batch) is :lists {
+  if layout_of(batch) is not :entries {
     lists_ascend(book, batch)
     expansion.each_groups(lists_in(book, batch))
   } else {
@@ -40,7 +40,7 @@ pub proof fn all_agree_in_both_forms(book: Codebook, batches: [List<u8>], max_it
 pub proof fn entries_name_their_model(book: Codebook, batch: [u8], owned: [List<Entry>]) {
   require batch == bytes_for_entries(book, owned), batch.size <= 1 << 56
 
-  claim form_of(batch) is :entries and is_whole(batch)
+  claim layout_of(batch) is :entries and is_whole(batch)
   claim if header_of(batch) is some(header) { header.fingerprint == book.fingerprint }
 
   state = entry_stack.packed(book, owned)
@@ -54,7 +54,7 @@ pub proof fn entries_read_back(book: Codebook, batch: [u8], owned: [List<Entry>]
   require book.is_valid(), is_batch_of_entries(book, batch, owned), batch.size <= 1 << 56
   require owned.size + entry_count(owned) <= 1 << 56
 
-  claim form_of(batch) is :entries and is_whole(batch) and entries_in(book, batch) == owned
+  claim layout_of(batch) is :entries and is_whole(batch) and entries_in(book, batch) == owned
   claim header_of(batch) is some(header)
     and (header.fingerprint, header.collection_count, header.card_or_entry_count)
       == (book.fingerprint, owned.size, entry_count(owned))
@@ -62,7 +62,7 @@ pub proof fn entries_read_back(book: Codebook, batch: [u8], owned: [List<Entry>]
 
   (count, cards, state) = (owned.size, entry_count(owned), entry_stack.packed(book, owned))
   envelope.sealing_works(Layout.entries.tag, body_with(book.fingerprint, count, cards, state))
-  a_body_reads_back(book.fingerprint, count, cards, state)
+  a_body_reads_back(:entries, book.fingerprint, count, cards, state)
   entry_stack.the_collections_come_back(book, owned)
 }
 
