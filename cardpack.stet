@@ -8,7 +8,6 @@ pub module
 
 import parallel
 import system
-import xxh
 import sorted/numbers
 import ./coder/ans { Stack }
 import ./coder/catalog { Catalog }
@@ -30,13 +29,13 @@ import ./format/batch as batch_format {
 }
 import ./format/envelope
 import ./format/refusal
+import ./format/saved_model
 import ./reference/codebook { Codebook, chunk }
 import ./reference/collection { Work }
 import ./reference/entry_stack { entry_count }
 import ./reference/expansion
 import ./reference/ownership { all_totals_fit, each_canonical, is_canonical }
 import ./reference/ranks
-import ./reference/symbols
 
 part entries, gifts
 
@@ -67,7 +66,7 @@ pub type Model {
   pub readonly fingerprint: u64,
 }
   claim if @catalog is some(catalog) { catalog.spans() == @cards.spans }
-  claim @fingerprint == xxh.xxh64_spec(saved_body(@cards, @sizes, @quantities), 0)
+  claim @fingerprint == saved_model.fingerprint_for(@cards, @sizes, @quantities)
 
 // Counts the cards in some typical collections, on all cores. Their order makes no difference.
 // Like `pack`, it panics if a collection is larger than `max_collection_size`.
@@ -129,38 +128,23 @@ fn Model.of(
   claim result.cards.spans == cards.spans and result.sizes.spans == sizes.spans
   claim result.quantities.spans == quantities.spans
 
-  fingerprint = xxh.xxh64(model_body(cards, sizes, quantities))
+  fingerprint = saved_model.fingerprint(cards, sizes, quantities)
   Model { catalog: Catalog.of(cards.spans), cards, sizes, quantities, fingerprint }
-}
-
-// A saved model has its cards and then its sizes. If it knows any quantities, they follow, and it
-// has the second tag. So one that knows none has the bytes and the fingerprint that it always did.
-const model_tag = "CPM1".bytes.load_le32(0)
-const quantity_model_tag = "CPM2".bytes.load_le32(0)
-
-fn Model.tag(self) -> u32 {
-  if @quantities.spans.is_empty() { model_tag } else { quantity_model_tag }
 }
 
 // Returns the bytes to store, for `Model.from_bytes`.
 pub fn Model.to_bytes(self) -> List<u8> {
   claim result == @saved()
 
-  envelope.seal(@tag(), model_body(@cards, @sizes, @quantities))
+  saved_model.seal(@cards, @sizes, @quantities)
 }
 
-fn model_body(cards: Distribution, sizes: Distribution, quantities: Distribution) -> List<u8> {
-  claim result == saved_body(cards, sizes, quantities)
-
-  var body = List<u8>()
-  cards.write(edit body)
-  sizes.write(edit body)
-  if not quantities.spans.is_empty() { quantities.write(edit body) }
-  body
-}
-
+// Loads a model that `to_bytes` saved. Only load one that you trust.
 pub fn Model.from_bytes(bytes: [u8]) -> Model fails Refusal {
-  claim if succeeds { envelope.is_sealed(bytes, result.tag()) }
+  claim if succeeds {
+    envelope.is_sealed(bytes, saved_model.tag_for(result.quantities))
+  }
+
   claim every model: Model {
     if bytes == model.saved() { succeeds and result.book() == model.book() }
   }
@@ -168,26 +152,7 @@ pub fn Model.from_bytes(bytes: [u8]) -> Model fails Refusal {
   claim never panics
   claim terminates
 
-  prove every model: Model {
-    if bytes == model.saved() {
-      envelope.is_sealed(bytes, model.tag()) and is_body_of(envelope.body_of(bytes), model)
-    }
-  } by {
-    envelope.sealing_works(model.tag(), saved_body(model.cards, model.sizes, model.quantities))
-  }
-
-  has_quantities = bytes.le32(0) == quantity_model_tag
-  body = envelope.open(if has_quantities { quantity_model_tag } else { model_tag }, bytes)
-  var at = 0
-  cards = Distribution.read(body, edit at) else fail :malformed
-  sizes = Distribution.read(body, edit at) else fail :malformed
-  quantities = if has_quantities {
-    Distribution.read(body, edit at) else fail :malformed
-  } else {
-    Distribution.empty()
-  }
-
-  if at != body.size or (has_quantities and quantities.spans.is_empty()) { fail :malformed }
+  saved_model.Contents { cards, sizes, quantities } = saved_model.open(bytes)
   Model.of(cards, sizes, quantities)
 }
 
@@ -595,26 +560,7 @@ internal spec fn Model.are_batches_for(
 }
 
 // What `to_bytes` returns.
-internal spec fn Model.saved(self) -> [u8] {
-  envelope.sealed(@tag(), saved_body(@cards, @sizes, @quantities))
-}
-
-spec fn saved_body(cards: Distribution, sizes: Distribution, quantities: Distribution) -> [u8] {
-  symbols.saved(cards.spans) + symbols.saved(sizes.spans) + saved_if_any(quantities)
-}
-
-spec fn saved_if_any(quantities: Distribution) -> [u8] {
-  if quantities.spans.is_empty() { [] } else { symbols.saved(quantities.spans) }
-}
-
-spec fn is_body_of(body: [u8], model: Model) -> Bool {
-  (cards, sizes) = (symbols.saved(model.cards.spans), symbols.saved(model.sizes.spans))
-  quantities = saved_if_any(model.quantities)
-  appears_at(body, cards, 0)
-    and appears_at(body, sizes, cards.size)
-    and appears_at(body, quantities, cards.size + sizes.size)
-    and body.size == cards.size + sizes.size + quantities.size
-}
+internal spec fn Model.saved(self) -> [u8] { saved_model.bytes_for(@cards, @sizes, @quantities) }
 
 spec fn Model.is_outcome_of(
   self,
