@@ -11,8 +11,9 @@ import system
 import sorted/numbers
 import ./coder/ans { Stack }
 import ./coder/catalog { Catalog }
-import ./coder/census { Census }
+import ./coder/chunks { Outcome, chunk_at }
 import ./coder/copies
+import ./coder/counting
 import ./coder/distribution { Distribution, are_positive }
 import ./coder/hand { Hand }
 import ./coder/lane_decoder
@@ -70,54 +71,14 @@ pub type Model {
 
 // Counts the cards in some typical collections, on all cores. Their order makes no difference.
 // Like `pack`, it panics if a collection is larger than `max_collection_size`.
-pub fn Model.learn(sample: [List<Card>]) -> Model {
-  parts = parallel.map(sample.chunks(census_size(sample.size)).list(), count_cards_and_sizes)
+pub fn Model.learn(sample: [List<Card>]) -> Model { Model.of_counts(counting.count_lists(sample)) }
 
-  var card_counts = Map<u32, Int>(), size_counts = Map<u32, Int>()
-  for (cards, sizes) in parts {
-    cards.add_to(edit card_counts)
-    sizes.add_to(edit size_counts)
-  }
-
+fn Model.of_counts(counts: counting.Counts) -> Model {
   Model.of(
-    Distribution.of_counts(card_counts),
-    Distribution.of_counts(size_counts),
-    Distribution.empty(),
+    Distribution.of_counts(counts.cards),
+    Distribution.of_counts(counts.sizes),
+    Distribution.of_counts(counts.quantities),
   )
-}
-
-// Each part of the sample needs tables of its own, so the parts are few and large.
-const max_census_count = 16
-const min_census_size = 20_000
-
-fn census_size(sample_size: Size) -> Size {
-  max(sample_size.ceil_div(max_census_count), min_census_size)
-}
-
-// How many collections ahead of the one in hand to fetch from memory.
-const prefetch_distance = 16
-
-simd fn count_cards_and_sizes(collections: [List<Card>]) -> (Census, Census) {
-  var first_cards: Size = 0
-  for collection in collections.first_items(min_census_size) {
-    first_cards += batch_format.size_of(collection)
-  }
-
-  var cards = Census.new(first_cards), sizes = Census.new(first_cards.isqrt())
-  for i, collection in collections {
-    if collections.get(i + prefetch_distance) is some(later) {
-      later.prefetch(0)
-      later.prefetch(16)
-      later.prefetch(32)
-      later.prefetch(later.size - 1)
-    }
-
-    collections.prefetch(i + 4 * prefetch_distance)
-    sizes.add_all([batch_format.size_of(collection)])
-    cards.add_all(collection)
-  }
-
-  (cards, sizes)
 }
 
 fn Model.of(
@@ -181,15 +142,6 @@ pub fn Model.pack(
   }
 
   parallel.filled_by(batch_count, index => @pack_batch(chunk_at(collections, index, batch_size)))
-}
-
-fn chunk_at<T: Equal>(collections: [T], index: Size, batch_size: Size) -> [T] {
-  require batch_size > 0, index < collections.size.ceil_div(batch_size)
-
-  claim result == chunk(collections, index, batch_size)
-  claim never panics
-
-  collections[index * batch_size..].first_items(batch_size)
 }
 
 fn pack_in_lanes(tables: Tables, collections: [List<Card>], batch_size: Size) -> List<List<u8>> {
@@ -286,9 +238,6 @@ pub fn Model.unpack(
 
   collections
 }
-
-// A proof can't follow a parallel loop that fails, so a failure comes out of it as a value.
-type Outcome<T: Owned, E: Owned> = done(T) | failed(E)
 
 fn Model.outcome_of(self, batch: [u8], max_items: Size) -> Outcome<List<List<Card>>, Refusal> {
   claim @is_outcome_of(result, batch, max_items)

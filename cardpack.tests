@@ -13,7 +13,7 @@ test "the order of the sample doesn't change the model" (collections: List<List<
 
 test "a sample that's counted in parts gives the model that one count would" {
   var rng = random.new(1), cards = Map<u32, Int>(), sizes = Map<u32, Int>()
-  collections = List.filled_by(2 * min_census_size + 1, _ => {
+  collections = List.filled_by(2 * counting.min_part_size + 1, _ => {
     List.filled_by(rng.below(5), _ => Card.wrap(rng.next() >> rng.below(64)))
   })
 
@@ -29,7 +29,7 @@ test "a sample that's counted in parts gives the model that one count would" {
 test "so does a sample of entries, in which a card counts once for each player who owns it" {
   var rng = random.new(1), cards = Map<u32, Int>(), sizes = Map<u32, Int>()
   var quantities = Map<u32, Int>()
-  collections = List.filled_by(2 * min_census_size + 1, _ => {
+  collections = List.filled_by(2 * counting.min_part_size + 1, _ => {
     List.filled_by(rng.below(5), _ => {
       Entry { card: Card.wrap(rng.next() >> rng.below(64)), quantity: u32(rng.below(6)) }
     })

@@ -15,74 +15,7 @@ pub fn Model.learn_entries(sample: [List<Entry>]) -> Model fails TooManyCopies {
   claim succeeds == all_totals_fit(sample)
   claim if fails excess { excess.is_first_in(sample, 0) }
 
-  part_size = census_size(sample.size)
-  parts = parallel.filled_by(
-    sample.size.ceil_div(part_size),
-    index => count_entries(sample, index, part_size),
-  )
-  prove every i in 0..parts.size { is_verdict_on(parts[i], sample, i, part_size) }
-
-  var card_counts = Map<u32, Int>(), size_counts = Map<u32, Int>()
-  var quantity_counts = Map<u32, Int>()
-  for index, part in parts {
-    // This is why the first part to fail has the first excess of all.
-    invariant totals.all_fit_before(sample, index * part_size)
-
-    proof totals.one_more_chunk(sample, index, part_size)
-    match part {
-      :done(counts) => {
-        counts.cards.add_to(edit card_counts)
-        counts.sizes.add_to(edit size_counts)
-        counts.quantities.add_to(edit quantity_counts)
-      }
-      :failed(excess) => fail excess
-    }
-  }
-
-  Model.of(
-    Distribution.of_counts(card_counts),
-    Distribution.of_counts(size_counts),
-    Distribution.of_counts(quantity_counts),
-  )
-}
-
-type EntryCounts { cards: Census, sizes: Census, quantities: Census }
-
-// Counts part number `index` of a sample.
-fn count_entries(
-  sample: [List<Entry>],
-  index: Size,
-  part_size: Size,
-) -> Outcome<EntryCounts, TooManyCopies> {
-  proved require part_size > 0, index < sample.size.ceil_div(part_size)
-
-  claim is_verdict_on(result, sample, index, part_size)
-
-  collections = chunk_at(sample, index, part_size)
-
-  // This is only a guess at how many different cards there are, to size the tables by.
-  var expected: Size = 0
-  for entries in collections.first_items(min_census_size) {
-    expected += min(entries.size, max_collection_size)
-  }
-
-  var cards = Census.new(expected), quantities = Census.new(expected)
-  var sizes = Census.new(expected.isqrt())
-  for i, entries in collections {
-    owned = totals.add_up(entries, index * part_size + i) catch excess { return :failed(excess) }
-    owned_cards = cards_of(owned)
-    sizes.add_all([batch_format.size_of(owned_cards)])
-    cards.add_all(owned_cards)
-    quantities.add_all(owned.map(entry => entry.quantity))
-  }
-
-  :done(EntryCounts { cards, sizes, quantities })
-}
-
-fn cards_of(entries: [Entry]) -> List<Card> {
-  claim result == entry_stack.cards_in(entries)
-
-  entries.map(entry => entry.card)
+  Model.of_counts(counting.count_entries(sample))
 }
 
 // Packs collections of entries into batches, on all cores, as `pack` does for plain lists.
@@ -203,7 +136,7 @@ fn Model.pack_totals(self, collections: [List<Entry>]) -> List<u8> {
   claim never panics except [batch_format.too_many_cards]
   claim terminates
 
-  cards = collections.map(cards_of)
+  cards = collections.map(totals.cards_of)
   prove every i in 0..cards.size { cards[i] == entry_stack.cards_in(collections[i]) }
   card_count = batch_format.count_cards(cards)
   var stack = Layout.entries.starting_stack()
@@ -310,19 +243,6 @@ internal spec fn Model.are_entry_batches_for(
     }
 }
 
-// It's a failure just if a total in chunk number `index` doesn't fit, and then names the first.
-spec fn is_verdict_on<T: Owned>(
-  outcome: Outcome<T, TooManyCopies>,
-  collections: [List<Entry>],
-  index: Int,
-  size: Int,
-) -> Bool {
-  match outcome {
-    :done(_) => all_totals_fit(chunk(collections, index, size))
-    :failed(excess) => excess.is_first_in(chunk(collections, index, size), index * size)
-  }
-}
-
 spec fn Model.is_packing_of(
   self,
   outcome: Outcome<List<u8>, TooManyCopies>,
@@ -330,7 +250,7 @@ spec fn Model.is_packing_of(
   index: Int,
   size: Int,
 ) -> Bool {
-  is_verdict_on(outcome, collections, index, size) and match outcome {
+  totals.is_verdict_on(outcome, collections, index, size) and match outcome {
     :done(batch) => @is_entry_batch_for(batch, chunk(collections, index, size))
     :failed(_) => true
   }

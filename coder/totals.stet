@@ -1,6 +1,8 @@
 // Puts a collection's entries in canonical form: each owned card once, with its total, in ascending
 // order. Only that form is learned from or packed, so nothing else about the entries can show.
+import ./chunks { Outcome }
 import ../reference/codebook { chunk }
+import ../reference/entry_stack { cards_in }
 import ../reference/ownership {
   Entry, all_totals_fit, canonical, each_canonical, is_canonical, is_lowest_excess, own_the_same,
   total_of, totals_fit,
@@ -105,6 +107,12 @@ pub fn are_added_up(entries: [Entry]) -> Bool {
   true
 }
 
+pub fn cards_of(entries: [Entry]) -> List<u32> {
+  claim result == cards_in(entries)
+
+  entries.map(entry => entry.card)
+}
+
 // The rest of this file is only for the proofs.
 
 // It names the first collection with a total that doesn't fit, if positions start at `first`, and
@@ -114,6 +122,19 @@ pub spec fn TooManyCopies.is_first_in(self, collections: [List<Entry>], first: I
   0 <= at < collections.size
     and is_lowest_excess(collections[at], @card)
     and every i in 0..at { totals_fit(collections[i]) }
+}
+
+// It's a failure just if a total in chunk number `index` doesn't fit, and then names the first.
+pub spec fn is_verdict_on<T: Owned>(
+  outcome: Outcome<T, TooManyCopies>,
+  collections: [List<Entry>],
+  index: Int,
+  size: Int,
+) -> Bool {
+  match outcome {
+    :done(_) => all_totals_fit(chunk(collections, index, size))
+    :failed(excess) => excess.is_first_in(chunk(collections, index, size), index * size)
+  }
 }
 
 pub spec fn all_fit_before(collections: [List<Entry>], end: Int) -> Bool {
