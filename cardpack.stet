@@ -16,17 +16,15 @@ import ./coder/copies
 import ./coder/counting
 import ./coder/distribution { Distribution, are_positive }
 import ./coder/hand { Hand }
-import ./coder/lane_decoder
-import ./coder/lane_encoder
-import ./coder/lane_set { lane_count }
 import ./coder/multiset
 import ./coder/quantity_coder
 import ./coder/quick
+import ./coder/shares
 import ./coder/tables { Tables }
 import ./coder/totals
 import ./format/batch as batch_format {
   Header, Layout, all_read_as_lists, all_lists_in, bytes_for, lists_in, reads_as_lists,
-  reads_as_entries, entries_in, all_entries_in, all_read_as_entries, share_start, total_count,
+  reads_as_entries, entries_in, all_entries_in, all_read_as_entries,
 }
 import ./format/envelope
 import ./format/refusal
@@ -133,58 +131,11 @@ pub fn Model.pack(
   claim @are_batches_for(result, collections, batch_size)
 
   batch_count = collections.size.ceil_div(batch_size)
-  if @suits_lanes(batch_count) and @catalog is some(catalog) {
-    return pack_in_lanes(
-      Tables.new(@cards, @sizes, @quantities, catalog, @fingerprint),
-      collections,
-      batch_size,
-    )
+  if @suits_lanes(batch_count) and @tables() is some(tables) {
+    return shares.pack(tables, collections, batch_size)
   }
 
   parallel.filled_by(batch_count, index => @pack_batch(chunk_at(collections, index, batch_size)))
-}
-
-fn pack_in_lanes(tables: Tables, collections: [List<Card>], batch_size: Size) -> List<List<u8>> {
-  require batch_size > 0
-
-  claim result.size == collections.size.ceil_div(batch_size)
-  claim every i in 0..result.size {
-    result[i] == bytes_for(tables.book(), chunk(collections, i, batch_size))
-  }
-
-  var batches = List.filled(collections.size.ceil_div(batch_size), List<u8>())
-  batches.parallel_chunks(batches_per_share(batches.size), (first, edit output) => {
-    invariant every i in 0..min(first, batches.size) {
-      batches[i] == bytes_for(tables.book(), chunk(collections, i, batch_size))
-    }
-
-    pack_share(tables, collections, batch_size, first, edit output)
-  })
-
-  batches
-}
-
-// Fills `output` with the batches from number `first` on.
-fn pack_share(
-  tables: Tables,
-  collections: [List<Card>],
-  batch_size: Size,
-  first: Size,
-  edit output: [List<u8>],
-) {
-  proved require batch_size > 0, output.size > 0
-  proved require first + output.size <= collections.size.ceil_div(batch_size)
-
-  claim every i in 0..output.size {
-    output[i] == bytes_for(tables.book(), chunk(collections, first + i, batch_size))
-  }
-
-  claim never panics except [batch_format.too_many_cards]
-  claim terminates
-
-  proof codebook.chunks_of_a_share(collections, batch_size, first, output.size)
-  share = collections[first * batch_size..].first_items(output.size * batch_size)
-  lane_encoder.pack(tables, share, batch_size, edit output)
 }
 
 // The first batch that was refused, by its position in the list, and why.
@@ -218,7 +169,9 @@ pub fn Model.unpack(
   claim never panics
   claim terminates
 
-  if @suits_lanes(batches.size) and @unpack_in_lanes(batches, max_items) is some(all) { return all }
+  if @suits_lanes(batches.size) and @tables() is some(tables) {
+    if shares.unpack(tables, batches, max_items) is some(all) { return all }
+  }
 
   outcomes = parallel.filled_by(batches.size, index => @outcome_of(batches[index], max_items))
   spec found = outcomes
@@ -245,134 +198,6 @@ fn Model.outcome_of(self, batch: [u8], max_items: Size) -> Outcome<List<List<Car
   claim terminates
 
   :done(@unpack_batch(batch, max_items) catch reason { return :failed(reason) })
-}
-
-// With fewer batches than this, sharing them among the cores does more good than filling lanes.
-const min_batches_for_lanes = 4 * lane_count
-
-// One unknown card takes its whole collection out of the lanes, so they're a loss if that's common.
-const max_chance_of_unknown = 0.02
-
-internal fn Model.suits_lanes(self, batch_count: Size) -> Bool {
-  batch_count >= min_batches_for_lanes and @cards.chance_of_unknown() <= max_chance_of_unknown
-}
-
-// Some lanes are idle at the end of a share, so the shares are few and large.
-fn batches_per_share(batch_count: Size) -> Size {
-  claim lane_count <= result <= 16 * lane_count
-
-  batch_count.ceil_div(16).clamp(lane_count, 16 * lane_count)
-}
-
-// Returns what `unpack` does, or none if a batch is refused or doesn't suit this way of working.
-fn Model.unpack_in_lanes(self, batches: [List<u8>], max_items: Size) -> List<List<Card>>? {
-  claim if result is some(all) {
-    all_read_as_lists(@book(), batches, max_items) and all == all_lists_in(@book(), batches)
-  }
-
-  claim never panics
-  claim terminates
-
-  catalog = try @catalog
-  tables = Tables.new(@cards, @sizes, @quantities, catalog, @fingerprint)
-
-  // Each collection goes straight to its place in the answer.
-  share_size = batches_per_share(batches.size)
-  bounds = try @share_bounds(batches, share_size, max_items)
-  var collections = parallel.filled_by(bounds[bounds.size - 1], _ => List<Card>())
-  worked = unpack_shares(tables, batches, max_items, share_size, bounds, edit collections)
-  if worked.has(false) { return none }
-  proof batch_format.shares_join(@book(), batches, max_items, share_size, collections, worked.size)
-  collections
-}
-
-// Returns whether each share was unpacked.
-fn unpack_shares(
-  tables: Tables,
-  batches: [List<u8>],
-  max_items: Size,
-  share_size: Size,
-  bounds: [Int],
-  edit collections: [List<Card>],
-) -> List<Bool> {
-  proved require are_bounds(bounds, batches, share_size), collections.size == total_count(batches)
-
-  claim result.size == bounds.size - 1
-  claim every share in 0..result.size {
-    not result[share]
-      or batch_format.has_share(tables.book(), batches, max_items, share_size, collections, share)
-  }
-
-  claim never panics
-  claim terminates
-
-  parallel.map_parts(edit collections, bounds, (share, edit output) => {
-    unpack_share(tables, batches, max_items, share_size, share, edit output)
-  })
-}
-
-fn unpack_share(
-  tables: Tables,
-  batches: [List<u8>],
-  max_items: Size,
-  share_size: Size,
-  share: Size,
-  edit output: [List<Card>],
-) -> Bool {
-  spec first = share_start(batches, share_size, share)
-  spec end = share_start(batches, share_size, share + 1)
-
-  proved require share_size > 0, share < batches.size.ceil_div(share_size)
-  proved require output.size == total_count(batches[..end]) - total_count(batches[..first])
-
-  claim if result {
-    batch_format.is_share(tables.book(), batches, max_items, share_size, output, share)
-  }
-
-  claim never panics
-  claim terminates
-
-  own = batches[share * share_size..].first_items(share_size)
-  lane_decoder.unpack(tables, own, max_items, edit output) catch _ { return false }
-  true
-}
-
-// Returns where each share's collections start, and where the last one's end.
-fn Model.share_bounds(self, batches: [List<u8>], share_size: Size, max_items: Size) -> List<Int>? {
-  require 0 < share_size <= 1 << 16
-
-  claim if result is some(bounds) { are_bounds(bounds, batches, share_size) }
-  claim never panics
-  claim terminates
-
-  counts = parallel.filled_by(batches.size, i => @room_for(batches[i], max_items))
-  var starts: List<Size> = [0]
-  for i, count in counts {
-    invariant starts.size == i + 1 and every k in 0..=i { starts[k] == total_count(batches[..k]) }
-    invariant every k in 0..=i {
-      every j in 0..k { starts[j] <= starts[k] }
-    }
-
-    starts.push(try Size.of(starts[i] + try count))
-  }
-
-  List.filled_by(
-    batches.size.ceil_div(share_size) + 1,
-    share => Int(starts[min(share * share_size, batches.size)]),
-  )
-}
-
-// Returns how many collections to set memory aside for, before a batch is decoded. It's none if the
-// batch can already be refused, or if its count is out of proportion to it, as a forged one may be.
-// It's also none for a batch of entries, which the lanes can't read.
-fn Model.room_for(self, batch: [u8], max_items: Size) -> Size? {
-  claim if result is some(count) { count == batch_format.stated_count(batch) }
-
-  // This comes first, to save a pass over the batch for its checksum.
-  if batch_format.read_layout(batch) is :entries { return none }
-  (header, _) = batch_format.open_header(batch, @fingerprint, max_items) catch _ { return none }
-  if header.collection_count > max(batch.size, default_batch_size) { return none }
-  header.collection_count
 }
 
 // Packs collections into one batch. They share a stack, so each borrows bits from those that were
@@ -480,6 +305,18 @@ inline fn Model.pop_cards(self, edit stack: Stack, edit hand: Hand, size: u32) -
   }
 }
 
+internal fn Model.suits_lanes(self, batch_count: Size) -> Bool {
+  shares.suit_lanes(@cards, batch_count)
+}
+
+// Returns none if the model has too many cards for the lanes.
+fn Model.tables(self) -> Tables? {
+  claim if result is some(tables) { tables.book() == @book() }
+
+  catalog = try @catalog
+  Tables.new(@cards, @sizes, @quantities, catalog, @fingerprint)
+}
+
 // The rest of this file is only for the proofs.
 
 // All of a model that its batches depend on.
@@ -522,14 +359,4 @@ spec fn Model.is_outcome_of(
     :failed(reason) =>
       not reads_as_lists(@book(), batch, max_items) and @unpack_batch(batch, max_items) fails reason
   }
-}
-
-spec fn are_bounds(bounds: [Int], batches: [List<u8>], share_size: Int) -> Bool {
-  share_size > 0
-    and bounds.size == batches.size.ceil_div(share_size) + 1
-    and bounds[bounds.size - 1] == total_count(batches)
-    and (every share in 0..bounds.size {
-      bounds[share] == total_count(batches[..share_start(batches, share_size, share)])
-    })
-    and every share in 1..bounds.size { bounds[share - 1] <= bounds[share] <= total_count(batches) }
 }

@@ -1,4 +1,5 @@
 import random
+import ./coder/lane_set { lane_count }
 import ./tests/support/players { mixed_hoard, sample_lists }
 
 test "a saved model loads as it was" (collections: List<List<Card>>) {
@@ -134,6 +135,10 @@ test "unpack names the first batch that's refused" {
   expect model.unpack(batches) fails BadBatch { index: 2, reason: :truncated }
 }
 
+fn unpack_in_lanes(model: Model, batches: [List<u8>]) -> List<List<Card>>? {
+  shares.unpack(try model.tables(), batches, 1 << 20)
+}
+
 // `unpack` would hide a fault here, by starting again with one batch at a time.
 test "good batches are unpacked in lanes" {
   var rng = random.new(1)
@@ -143,11 +148,11 @@ test "good batches are unpacked in lanes" {
 
   model = Model.learn(collections[..each(100, 2000)])
   batches = model.pack(collections, batch_size: 10)
-  expect model.unpack_in_lanes(batches, Size(1 << 20)) == each_sorted(collections)
+  expect unpack_in_lanes(model, batches) == each_sorted(collections)
 }
 
 test "a batch of entries may be among enough others for the lanes" {
-  collections = sample_lists.repeat(min_batches_for_lanes)
+  collections = sample_lists.repeat(shares.min_batches_for_lanes)
   model = Model.learn(collections)
   var batches = model.pack(collections, batch_size: 5)
   expect model.suits_lanes(batches.size)
@@ -163,5 +168,5 @@ test "batches with and without a seed are unpacked in lanes together" {
   model = Model.learn(collections)
   batches = model.pack(collections, batch_size: 3)
   expect batches[0].starts_with("CPB2") and batches[1].starts_with("CPB1")
-  expect model.unpack_in_lanes(batches, Size(1 << 20)) == each_sorted(collections)
+  expect unpack_in_lanes(model, batches) == each_sorted(collections)
 }
