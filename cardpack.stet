@@ -36,7 +36,7 @@ import ./reference/expansion
 import ./reference/ownership { all_totals_fit, each_canonical, is_canonical }
 import ./reference/ranks
 
-part entries, gifts
+part entries, gifts, unpacking
 
 must only panic explicitly
 must terminate
@@ -152,7 +152,7 @@ pub fn Model.unpack(
   batches: [List<u8>],
   max_items: Size = system.default_decode_limit,
 ) -> List<List<Card>> fails BadBatch {
-  claim succeeds == all_read_as_lists(@book(), batches, max_items)
+  claim succeeds == all_read_as_lists(@book(), batches, max_items) by { cases succeeds }
   claim if succeeds { result == all_lists_in(@book(), batches) }
   claim if succeeds {
     result.size + codebook.card_count(result) <= batches.size * max_items
@@ -173,31 +173,7 @@ pub fn Model.unpack(
     if shares.unpack(tables, batches, max_items) is some(all) { return all }
   }
 
-  outcomes = parallel.filled_by(batches.size, index => @outcome_of(batches[index], max_items))
-  spec found = outcomes
-  prove every i in 0..batches.size { @is_outcome_of(found[i], batches[i], max_items) }
-  var collections = List<List<Card>>()
-  for index, outcome in take outcomes {
-    invariant all_read_as_lists(@book(), batches[..index], max_items)
-    invariant collections == all_lists_in(@book(), batches[..index])
-
-    match take outcome {
-      :done(part) => collections.append(part)
-      :failed(reason) => fail BadBatch { index, reason }
-    }
-
-    proof unfold all_lists_in(@book(), batches[..index + 1])
-  }
-
-  collections
-}
-
-fn Model.outcome_of(self, batch: [u8], max_items: Size) -> Outcome<List<List<Card>>, Refusal> {
-  claim @is_outcome_of(result, batch, max_items)
-  claim never panics
-  claim terminates
-
-  :done(@unpack_batch(batch, max_items) catch reason { return :failed(reason) })
+  unpack_each(batches, batch => @unpack_batch(batch, max_items))
 }
 
 // Packs collections into one batch. They share a stack, so each borrows bits from those that were
@@ -347,16 +323,3 @@ internal spec fn Model.are_batches_for(
 
 // What `to_bytes` returns.
 internal spec fn Model.saved(self) -> [u8] { saved_model.bytes_for(@cards, @sizes, @quantities) }
-
-spec fn Model.is_outcome_of(
-  self,
-  outcome: Outcome<List<List<Card>>, Refusal>,
-  batch: [u8],
-  max_items: Size,
-) -> Bool {
-  match outcome {
-    :done(part) => reads_as_lists(@book(), batch, max_items) and part == lists_in(@book(), batch)
-    :failed(reason) =>
-      not reads_as_lists(@book(), batch, max_items) and @unpack_batch(batch, max_items) fails reason
-  }
-}

@@ -77,7 +77,7 @@ pub fn Model.unpack_entries(
   batches: [List<u8>],
   max_items: Size = system.default_decode_limit,
 ) -> List<List<Entry>> fails BadBatch {
-  claim succeeds == all_read_as_entries(@book(), batches, max_items)
+  claim succeeds == all_read_as_entries(@book(), batches, max_items) by { cases succeeds }
   claim if succeeds { result == all_entries_in(@book(), batches) }
   claim if fails bad {
     bad.index < batches.size
@@ -88,34 +88,7 @@ pub fn Model.unpack_entries(
   claim never panics
   claim terminates
 
-  outcomes = parallel.filled_by(batches.size, i => @entries_outcome_of(batches[i], max_items))
-  spec found = outcomes
-  prove every i in 0..batches.size { @is_entries_outcome_of(found[i], batches[i], max_items) }
-  var collections = List<List<Entry>>()
-  for index, outcome in take outcomes {
-    invariant collections == all_entries_in(@book(), batches[..index])
-
-    match take outcome {
-      :done(part) => collections.append(part)
-      :failed(reason) => fail BadBatch { index, reason }
-    }
-
-    proof unfold all_entries_in(@book(), batches[..index + 1])
-  }
-
-  collections
-}
-
-fn Model.entries_outcome_of(
-  self,
-  batch: [u8],
-  max_items: Size,
-) -> Outcome<List<List<Entry>>, Refusal> {
-  claim @is_entries_outcome_of(result, batch, max_items)
-  claim never panics
-  claim terminates
-
-  :done(@unpack_entries_batch(batch, max_items) catch reason { return :failed(reason) })
+  unpack_each(batches, batch => @unpack_entries_batch(batch, max_items))
 }
 
 // Packs collections of entries into one batch.
@@ -253,19 +226,5 @@ spec fn Model.is_packing_of(
   totals.is_verdict_on(outcome, collections, index, size) and match outcome {
     :done(batch) => @is_entry_batch_for(batch, chunk(collections, index, size))
     :failed(_) => true
-  }
-}
-
-spec fn Model.is_entries_outcome_of(
-  self,
-  outcome: Outcome<List<List<Entry>>, Refusal>,
-  batch: [u8],
-  max_items: Size,
-) -> Bool {
-  match outcome {
-    :done(part) =>
-      reads_as_entries(@book(), batch, max_items) and part == entries_in(@book(), batch)
-    :failed(reason) => not reads_as_entries(@book(), batch, max_items)
-      and @unpack_entries_batch(batch, max_items) fails reason
   }
 }

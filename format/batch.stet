@@ -286,6 +286,7 @@ pub spec fn all_lists_in(book: Codebook, batches: [List<u8>]) -> [List<u32>] {
 
   decreases batches.size
   claim result.size == total_count(batches)
+  claim result == batches.flat_map(batch => lists_in(book, batch))
 
   last = batches.last() else return []
   all_lists_in(book, batches[..batches.size - 1]) + lists_in(book, last)
@@ -296,6 +297,7 @@ pub spec fn all_entries_in(book: Codebook, batches: [List<u8>]) -> [List<Entry>]
 
   decreases batches.size
   claim result.size == total_count(batches)
+  claim result == batches.flat_map(batch => entries_in(book, batch))
 
   last = batches.last() else return []
   all_entries_in(book, batches[..batches.size - 1]) + entries_in(book, last)
