@@ -237,50 +237,6 @@ pub fn Model.unpack_batch(
   collections.map(entries => copies.expand(entries))
 }
 
-// Reads a batch that was packed from plain lists.
-fn Model.decode_lists(self, header: Header, take stack: Stack) -> List<List<Card>> fails Refusal {
-  spec book = @book()
-  spec bottom = header.layout.bottom()
-  spec start = (old stack).state()
-  spec is_good = book.holds(bottom, start, header.collection_count, header.card_or_entry_count)
-
-  claim succeeds == is_good
-  claim if succeeds { result == book.unpacked(start, header.collection_count) }
-  claim if fails reason { reason is :malformed }
-  claim never panics
-  claim terminates
-
-  var collections = List<List<Card>>(), cards_left = header.card_or_entry_count, hand = Hand.new()
-  for done in 0..header.collection_count {
-    spec left = header.collection_count - done
-
-    invariant collections + book.unpacked(stack.state(), left)
-      == book.unpacked(start, header.collection_count)
-    invariant book.holds(bottom, stack.state(), left, cards_left) == is_good
-
-    size = @sizes.pop(edit stack)
-    if size > cards_left { fail :malformed }
-    cards_left -= size
-    collections.push(@pop_cards(edit stack, edit hand, size))
-  }
-
-  if cards_left > 0 or not header.layout.is_starting_stack(stack) { fail :malformed }
-  collections
-}
-
-inline fn Model.pop_cards(self, edit stack: Stack, edit hand: Hand, size: u32) -> List<u32> {
-  proved require hand.holds([])
-
-  claim Work { cards: result, state: stack.state() }
-    == Work { cards: [], state: (old stack).state() }.popped_to(@cards.spans, size)
-  claim hand.holds([])
-
-  match @catalog {
-    some(catalog) => quick.pop(edit stack, @cards, catalog, edit hand, size)
-    none => multiset.pop(edit stack, @cards, size)
-  }
-}
-
 internal fn Model.suits_lanes(self, batch_count: Size) -> Bool {
   shares.suit_lanes(@cards, batch_count)
 }

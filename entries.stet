@@ -156,45 +156,6 @@ pub fn Model.unpack_entries_batch(
   @decode_lists(header, stack).map(cards => copies.group(cards))
 }
 
-// Reads a batch that was packed from entries.
-fn Model.decode_entries(self, header: Header, take stack: Stack) -> List<List<Entry>>
-    fails Refusal {
-  spec book = @book()
-  spec start = (old stack).state()
-  spec is_good = entry_stack.holds(book, start, header.collection_count, header.card_or_entry_count)
-
-  proved require header.layout is :entries
-
-  claim succeeds == is_good
-  claim if succeeds {
-    result == entry_stack.unpacked(book, start, header.collection_count)
-  }
-
-  claim if fails reason { reason is :malformed }
-  claim never panics
-  claim terminates
-
-  var collections = List<List<Entry>>(), cards_left = header.card_or_entry_count, hand = Hand.new()
-  for done in 0..header.collection_count {
-    spec left = header.collection_count - done
-
-    invariant collections + entry_stack.unpacked(book, stack.state(), left)
-      == entry_stack.unpacked(book, start, header.collection_count)
-    invariant entry_stack.holds(book, stack.state(), left, cards_left) == is_good
-
-    size = @sizes.pop(edit stack)
-    if size > cards_left { fail :malformed }
-    cards_left -= size
-    cards = @pop_cards(edit stack, edit hand, size)
-    entries = quantity_coder.pop(edit stack, @quantities, cards)
-    if not totals.are_added_up(entries) { fail :malformed }
-    collections.push(entries)
-  }
-
-  if cards_left > 0 or not header.layout.is_starting_stack(stack) { fail :malformed }
-  collections
-}
-
 // The rest of this file is only for the proofs.
 
 // These are the bytes for the collections' canonical forms.

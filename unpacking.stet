@@ -37,3 +37,101 @@ fn unpack_each<T: Owned + Copy + Equal>(
 
   collections
 }
+
+// Reads a batch that was packed from plain lists.
+fn Model.decode_lists(self, header: Header, take stack: Stack) -> List<List<Card>> fails Refusal {
+  spec book = @book()
+  spec bottom = header.layout.bottom()
+  spec start = (old stack).state()
+  spec is_good = book.holds(bottom, start, header.collection_count, header.card_or_entry_count)
+
+  claim succeeds == is_good
+  claim if succeeds { result == book.unpacked(start, header.collection_count) }
+  claim if fails reason { reason is :malformed }
+  claim never panics
+  claim terminates
+
+  var collections = List<List<Card>>(), reader = Reader.new(header, stack)
+  for done in 0..header.collection_count {
+    spec left = header.collection_count - done
+
+    invariant collections + book.unpacked(reader.stack.state(), left)
+      == book.unpacked(start, header.collection_count)
+    invariant book.holds(bottom, reader.stack.state(), left, reader.cards_left) == is_good
+
+    collections.push(reader.next_cards(self))
+  }
+
+  reader.finish(header.layout)
+  collections
+}
+
+// Reads a batch that was packed from entries.
+fn Model.decode_entries(self, header: Header, take stack: Stack) -> List<List<Entry>>
+    fails Refusal {
+  spec book = @book()
+  spec start = (old stack).state()
+  spec is_good = entry_stack.holds(book, start, header.collection_count, header.card_or_entry_count)
+
+  proved require header.layout is :entries
+
+  claim succeeds == is_good
+  claim if succeeds {
+    result == entry_stack.unpacked(book, start, header.collection_count)
+  }
+
+  claim if fails reason { reason is :malformed }
+  claim never panics
+  claim terminates
+
+  var collections = List<List<Entry>>(), reader = Reader.new(header, stack)
+  for done in 0..header.collection_count {
+    spec left = header.collection_count - done
+
+    invariant collections + entry_stack.unpacked(book, reader.stack.state(), left)
+      == entry_stack.unpacked(book, start, header.collection_count)
+    invariant entry_stack.holds(book, reader.stack.state(), left, reader.cards_left) == is_good
+
+    cards = reader.next_cards(self)
+    entries = quantity_coder.pop(edit reader.stack, @quantities, cards)
+    if not totals.are_added_up(entries) { fail :malformed }
+    collections.push(entries)
+  }
+
+  reader.finish(header.layout)
+  collections
+}
+
+// Takes a batch's collections off its stack, and checks that they're what its header says. An
+// entry has just one card on the stack, so `cards_left` counts entries too.
+type Reader { stack: Stack, cards_left: Size, hand: Hand }
+  claim @hand.holds([])
+
+inline fn Reader.new(header: Header, take stack: Stack) -> Reader {
+  Reader { stack, cards_left: header.card_or_entry_count, hand: Hand.new() }
+}
+
+inline fn Reader.next_cards(edit self, model: Model) -> List<Card> fails Refusal {
+  spec top = model.book().top((old self).stack.state())
+
+  claim if top.cards.size > old @cards_left {
+    fails :malformed
+  } else {
+    succeeds
+      and Work { cards: result, state: @stack.state() } == top
+      and @cards_left == old @cards_left - result.size
+  }
+
+  size = model.sizes.pop(edit @stack)
+  if size > @cards_left { fail :malformed }
+  @cards_left -= size
+  match model.catalog {
+    some(catalog) => quick.pop(edit @stack, model.cards, catalog, edit @hand, size)
+    none => multiset.pop(edit @stack, model.cards, size)
+  }
+}
+
+// After the last collection, there may be no cards and no bits left over.
+inline fn Reader.finish(self, layout: Layout) fails Refusal {
+  if @cards_left > 0 or not layout.is_starting_stack(@stack) { fail :malformed }
+}
