@@ -27,6 +27,7 @@ import ./format/batch as batch_format {
   reads_as_entries, entries_in, all_entries_in, all_read_as_entries,
 }
 import ./format/envelope
+import ./format/limits
 import ./format/refusal
 import ./format/saved_model
 import ./reference/codebook { Codebook, chunk }
@@ -49,7 +50,7 @@ pub type Refusal = refusal.Refusal
 
 // The most cards that a plain list can have, counting duplicates. A collection of entries can have
 // this many different cards.
-pub const max_collection_size = copies.max_list_size
+pub const max_collection_size = limits.max_collection_size
 
 // How popular each card is, and how common each size of collection and each quantity is. Any model
 // can pack any collection in either form, and a good one makes it smaller. A batch can only be

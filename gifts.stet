@@ -126,7 +126,8 @@ internal spec fn with_gift(owned: [List<Entry>], position: Int, gift: [Entry]) -
 
 // The limit that these holdings would be over as a batch of this kind, if there is one.
 internal spec fn limit_passed_as(layout: Layout, owned: [List<Entry>], max_items: Int) -> Int? {
-  if layout is not :entries { return expansion.limit_passed(owned, max_items) }
-  if owned.size + entry_count(owned) > max_items { return max_items }
-  if every entries in owned { entries.size <= 4_294_967_295 } { none } else { 4_294_967_295 }
+  match layout {
+    :lists | :seeded_lists => expansion.limit_passed(owned, max_items)
+    :entries => entry_stack.limit_passed(owned, max_items)
+  }
 }

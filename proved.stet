@@ -6,6 +6,7 @@ import ./format/envelope
 import ./reference/codebook { all_fit, are_shuffles, card_count, chunk, each_sorted }
 import ./reference/entry_stack { entry_count }
 import ./reference/expansion { all_fit_lists, are_copies_of, item_count }
+import ./reference/limits { max_collection_size }
 import ./reference/ownership {
   all_totals_fit, each_canonical, is_canonical, own_the_same, total_of,
 }

@@ -1,11 +1,9 @@
 // Turns entries into plain lists of copies, and back.
 import ./totals
+import ../format/limits { max_collection_size, max_quantity }
 import ../reference/expansion { all_fit_lists, copy_count, expanded, grouped, item_count, singles }
 import ../reference/ownership { Entry, is_canonical, own_the_same }
 import ../reference/ranks { is_ascending }
-
-// The most cards that a plain list can have.
-pub const max_list_size = 0xffff_ffff
 
 // Returns the limit that these collections would be over as plain lists, if there is one.
 pub fn limit_passed(collections: [List<Entry>], max_items: Size) -> Size? {
@@ -20,14 +18,14 @@ pub fn limit_passed(collections: [List<Entry>], max_items: Size) -> Size? {
     size = count(entries)
     items += 1 + size
     if items > max_items { return max_items }
-    if size > max_list_size { all_fit = false }
+    if size > max_collection_size { all_fit = false }
   }
 
-  if all_fit { none } else { max_list_size }
+  if all_fit { none } else { max_collection_size }
 }
 
 fn count(entries: [Entry]) -> i128 {
-  claim result == copy_count(entries) <= entries.size * max_list_size
+  claim result == copy_count(entries) <= entries.size * max_quantity
   claim never panics
 
   var total = i128(0)
@@ -36,7 +34,7 @@ fn count(entries: [Entry]) -> i128 {
 }
 
 pub fn expand(entries: [Entry]) -> List<u32> {
-  proved require copy_count(entries) <= max_list_size
+  proved require copy_count(entries) <= max_collection_size
 
   claim result == expanded(entries)
   claim never panics
@@ -48,9 +46,9 @@ pub fn expand(entries: [Entry]) -> List<u32> {
   cards
 }
 
-// Returns an entry for each run of copies.
+// Returns an entry for each run of copies. The whole list may be one run.
 pub fn group(sorted_cards: [u32]) -> List<Entry> {
-  proved require is_ascending(sorted_cards), sorted_cards.size <= max_list_size
+  proved require is_ascending(sorted_cards), sorted_cards.size <= max_quantity
 
   claim result == grouped(sorted_cards)
   claim never panics

@@ -2,10 +2,10 @@
 import parallel
 import ./census { Census }
 import ./chunks { Outcome, chunk_at }
-import ./copies
 import ./distribution { are_positive }
 import ./totals { TooManyCopies, is_verdict_on }
 import ../format/batch
+import ../format/limits { max_collection_size }
 import ../reference/ownership { Entry, all_totals_fit }
 
 // How often each card, each size of collection and each quantity turned up.
@@ -108,7 +108,7 @@ fn count_part_of_entries(
   // This too is only a guess.
   var expected: Size = 0
   for entries in collections.first_items(min_part_size) {
-    expected += min(entries.size, copies.max_list_size)
+    expected += min(entries.size, max_collection_size)
   }
 
   var cards = Census.new(expected), quantities = Census.new(expected)

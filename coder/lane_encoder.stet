@@ -18,6 +18,7 @@ import ./lane_set {
 import ./multiset
 import ./tables { Tables }
 import ../format/batch { Layout }
+import ../format/limits { max_collection_size }
 import ../reference/codebook { all_fit, card_count, chunk }
 import ../reference/collection { Work }
 import ../reference/keys { are_keys, cards_of, work_on }
@@ -486,7 +487,7 @@ fn Encoder.take_undrawn(edit self, lane: Lane, catalog: Catalog) -> List<u32> {
 }
 
 fn Encoder.push_slowly(edit self, lane: Lane, job: Job, cards: [u32]) {
-  proved require cards.size <= u32.max_value()
+  proved require cards.size <= max_collection_size
 
   spec work = Work { cards: numbers.sorted_copy(cards), state: (old self).stacks.state(lane) }
 

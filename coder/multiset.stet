@@ -10,12 +10,13 @@ import ./ans { Stack }
 import ./distribution { Distribution }
 import ./pile { Pile }
 import ./tally { Run, Tally }
+import ../format/limits { max_collection_size }
 import ../reference/collection { Work }
 import ../reference/ranks { below, copies_of, is_ascending, is_sorting_of }
 
 // The caller has to record how many cards there are.
 pub fn push(edit stack: Stack, popularity: Distribution, sorted_cards: [u32]) {
-  proved require is_ascending(sorted_cards), sorted_cards.size <= u32.max_value()
+  proved require is_ascending(sorted_cards), sorted_cards.size <= max_collection_size
 
   spec goal = Work { cards: sorted_cards, state: (old stack).state() }.all_pushed(popularity.spans)
 
@@ -110,7 +111,7 @@ const max_scanned = 256
 
 // Returns what a tally of the `earlier` cards would, if `card` were added to it.
 inline fn scan_for_run(earlier: [u32], card: u32) -> Run {
-  proved require earlier.size < u32.max_value()
+  proved require earlier.size < max_collection_size
 
   claim result.is_for(card, earlier)
 

@@ -1,4 +1,5 @@
 // The cards that the encoder has yet to draw, in a counting tree.
+import ../format/limits { max_collection_size }
 import ../reference/ranks { below, copies_of, is_ascending }
 
 part proofs/pile
@@ -19,7 +20,7 @@ pub type Pile {
   claim is_ascending(@cards) and is_tree(@counts) and has_leaves(@counts, @kinds, @cards)
 
 pub fn Pile.new(sorted_cards: [u32]) -> Pile {
-  proved require is_ascending(sorted_cards), sorted_cards.size <= u32.max_value()
+  proved require is_ascending(sorted_cards), sorted_cards.size <= max_collection_size
 
   claim result.cards == sorted_cards
   claim never panics
@@ -46,7 +47,7 @@ pub fn Pile.new(sorted_cards: [u32]) -> Pile {
 
 inline fn count_copies(edit counts: [u32], kinds: [u32], sorted_cards: [u32]) {
   proved require is_ascending(sorted_cards), are_kinds_of(kinds, sorted_cards)
-  proved require sorted_cards.size <= u32.max_value()
+  proved require sorted_cards.size <= max_collection_size
   proved require kinds.size <= counts.size, every count in counts { count == 0 }
 
   claim every k in 0..counts.size { counts[k] == leaf_count(kinds, sorted_cards, k) }

@@ -13,6 +13,7 @@ import ./hand { Hand, max_hand_size }
 import ./key_tree { KeyTree, max_tree_size }
 import ./multiset
 import ./tally { Run }
+import ../format/limits { max_collection_size }
 import ../reference/collection { Work, with_position }
 import ../reference/keys { are_keys, cards_of, work_on }
 import ../reference/ranks { is_sorting_of }
@@ -201,7 +202,7 @@ inline fn Reader.pop_key(edit self, catalog: Catalog) -> Key? {
 // Pops which copy of its card the latest is, and pushes its position among `count` cards.
 inline fn Reader.push_position(edit self, run: Run, count: Size) {
   proved require @words.size > 0, run.start >= 0, run.copies > 0
-  proved require run.start + run.copies <= count <= u32.max_value()
+  proved require run.start + run.copies <= count <= max_collection_size
 
   claim @state() == with_position((old self).state(), run.start, run.copies, count)
   claim never panics

@@ -3,6 +3,7 @@
 // Unlike the encoder, the decoder doesn't know which cards are coming, so this tree has to grow.
 // It branches on the highest bit in which its cards differ (a PATRICIA trie). That needs no
 // balancing, and no order of arrival can make it more than 32 levels deep.
+import ../format/limits { max_collection_size }
 import ../reference/ranks { below, copies_of }
 
 part proofs/tally
@@ -44,7 +45,7 @@ pub fn Tally.new() -> Tally {
 
 // Adds a card, and returns the run that it's now part of.
 pub inline fn Tally.add(edit self, card: u32) -> Run {
-  proved require @cards().size < u32.max_value()
+  proved require @cards().size < max_collection_size
 
   claim result.is_for(card, (old self).cards()) and @cards() == (old self).cards() + [card]
   claim never panics

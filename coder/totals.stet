@@ -1,6 +1,7 @@
 // Puts a collection's entries in canonical form: each owned card once, with its total, in ascending
 // order. Only that form is learned from or packed, so nothing else about the entries can show.
 import ./chunks { Outcome }
+import ../format/limits { max_quantity }
 import ../reference/codebook { chunk }
 import ../reference/entry_stack { cards_in }
 import ../reference/ownership {
@@ -13,7 +14,7 @@ pub data TooManyCopies { position: Size, card: u32 }
 
 pub TooManyCopies is Shown {
   fn text(self) -> Text {
-    "collection {@position} has more than {u32.max_value()} copies of card {@card}"
+    "collection {@position} has more than {max_quantity} copies of card {@card}"
   }
 }
 
@@ -57,7 +58,7 @@ pub fn add_up(entries: [Entry], position: Size) -> List<Entry> fails TooManyCopi
 pub inline fn add_highest(edit owned: List<Entry>, entry: Entry) -> Bool {
   proved require is_canonical(owned), owned.size == 0 or owned[owned.size - 1].card <= entry.card
 
-  claim result == (total_of(old owned, entry.card) + entry.quantity < 1 << 32)
+  claim result == (total_of(old owned, entry.card) + entry.quantity <= max_quantity)
   claim if result {
     is_canonical(owned) and own_the_same(owned, old owned + [entry])
   }

@@ -12,6 +12,7 @@ import ../coder/ans { Stack }
 import ../reference/codebook { Codebook, all_fit, card_count, chunk, each_sorted }
 import ../reference/entry_stack { are_packable, entry_count }
 import ../reference/expansion { each_expanded, each_grouped, limit_passed }
+import ../reference/limits { max_collection_size }
 import ../reference/ownership { Entry, each_canonical }
 import ../reference/ranks
 import ../reference/stack { State }
@@ -111,7 +112,7 @@ pub inline fn size_of(cards: [u32]) -> u32 { u32.of(cards.size) else too_many_ca
 // This is the only way for packing a batch to panic, so a caller has to prove that a limit was
 // passed. `earlier` is how many cards the batch has before these.
 pub fn too_many_cards(cards: [u32], earlier: Size) -> never {
-  proved require cards.size >= 1 << 32 or earlier + cards.size > 1 << 56
+  proved require cards.size > max_collection_size or earlier + cards.size > 1 << 56
 
   panic("a collection is larger than max_collection_size, or a batch has over 2^56 cards")
 }

@@ -1,5 +1,5 @@
 // Why stored bytes can't be read.
-import ../coder/copies { max_list_size }
+import ./limits { max_collection_size }
 
 pub type Refusal =
   | truncated
@@ -7,7 +7,7 @@ pub type Refusal =
   | damaged
   | malformed
   | wrong_model(u64)  // This is the fingerprint of the model that's needed.
-  | too_large(Size)   // This is the limit that the caller set, or else the one on a list's size.
+  | too_large(Size)   // This is `max_items`, or else `max_collection_size`.
 
 pub Refusal is Shown {
   fn text(self) -> Text {
@@ -17,7 +17,7 @@ pub Refusal is Shown {
       :damaged => "the data doesn't match its length or its checksum"
       :malformed => "the data has the right checksum, but its contents are impossible"
       :wrong_model(needed) => "the batch needs the model whose fingerprint is {needed.hex(16)}"
-      :too_large(limit) if limit == max_list_size =>
+      :too_large(limit) if limit == max_collection_size =>
         "the batch is over max_items, or a player has more copies than a list may have ({limit})"
       :too_large(limit) => "the batch has more collections and cards than max_items ({limit})"
     }

@@ -144,7 +144,7 @@ pub fn as_lists_the_limit_counts_copies(
   claim if item_count(owned) > max_items {
     fails :too_large(max_items)
   } else if not all_fit_lists(owned) {
-    fails :too_large(4_294_967_295)
+    fails :too_large(max_collection_size)
   } else {
     succeeds and result == expansion.each_expanded(owned)
   }

@@ -2,8 +2,9 @@
 // collection is on top. Under the last one is the `bottom`, which the encoder started with.
 import sorted/numbers
 import ./collection { Work }
+import ./limits { max_collection_size }
 import ./ranks
-import ./stack { State, word_count }
+import ./stack { State }
 import ./symbols { Span, top_symbol, with_symbol }
 
 // All of a model that the format depends on.
@@ -29,7 +30,7 @@ pub spec fn card_count(collections: [List<u32>]) -> Int {
 }
 
 pub spec fn all_fit(collections: [List<u32>]) -> Bool {
-  every cards in collections { cards.size < word_count }
+  every cards in collections { cards.size <= max_collection_size }
 }
 
 // The collections that go in batch number `index`.
@@ -40,7 +41,7 @@ pub spec fn chunk<T: Exact>(collections: [T], index: Int, batch_size: Int) -> [T
 }
 
 pub spec fn Codebook.with_size(self, state: State, size: Int) -> State {
-  if 0 <= size < word_count { with_symbol(@sizes, state, u32(size)) } else { state }
+  if 0 <= size <= max_collection_size { with_symbol(@sizes, state, u32(size)) } else { state }
 }
 
 // The stack that holds these collections. The order of their cards plays no part in it.
@@ -108,7 +109,7 @@ pub proof fn unpacked_cards_ascend(book: Codebook, state: State, count: Int) {
   decreases max(count, 0)
 
   claim every cards in book.unpacked(state, count) {
-    ranks.is_ascending(cards) and cards.size < word_count
+    ranks.is_ascending(cards) and cards.size <= max_collection_size
   }
 
   if count > 0 {

@@ -2,8 +2,9 @@
 // as a plain list of them would. Their quantities come next, in ascending order of card.
 import ./codebook { Codebook }
 import ./collection { Work }
+import ./limits { max_collection_size }
 import ./ownership { Entry, is_canonical }
-import ./stack { State, word_count }
+import ./stack { State }
 import ./symbols { Span, top_symbol, with_symbol }
 
 pub spec fn cards_in(entries: [Entry]) -> [u32] { entries.map(entry => entry.card) }
@@ -16,7 +17,16 @@ pub spec fn entry_count(collections: [List<Entry>]) -> Int {
 
 // The collections that a stack can hold.
 pub spec fn are_packable(collections: [List<Entry>]) -> Bool {
-  every entries in collections { is_canonical(entries) and entries.size < word_count }
+  every entries in collections {
+    is_canonical(entries) and entries.size <= max_collection_size
+  }
+}
+
+// The limit that the collections would be over as a batch of entries, if there is one.
+pub spec fn limit_passed(collections: [List<Entry>], max_items: Int) -> Int? {
+  if collections.size + entry_count(collections) > max_items { return max_items }
+  if every entries in collections { entries.size <= max_collection_size } { return none }
+  max_collection_size
 }
 
 // The stack with these entries' quantities on it, and the first on top.

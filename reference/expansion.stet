@@ -1,8 +1,8 @@
 // The plain list that some entries stand for, and the entries that a plain list does.
 import ./codebook { card_count }
+import ./limits { max_collection_size, max_quantity }
 import ./ownership { Entry, is_canonical, total_of }
 import ./ranks { is_ascending }
-import ./stack { word_count }
 
 pub spec fn copy_count(entries: [Entry]) -> Int {
   claim result >= 0
@@ -16,13 +16,13 @@ pub spec fn item_count(collections: [List<Entry>]) -> Int {
 }
 
 pub spec fn all_fit_lists(collections: [List<Entry>]) -> Bool {
-  every entries in collections { copy_count(entries) < word_count }
+  every entries in collections { copy_count(entries) <= max_collection_size }
 }
 
 // The limit that the collections would be over as plain lists, if there is one.
 pub spec fn limit_passed(collections: [List<Entry>], max_items: Int) -> Int? {
   if item_count(collections) > max_items { return max_items }
-  if all_fit_lists(collections) { none } else { word_count - 1 }
+  if all_fit_lists(collections) { none } else { max_collection_size }
 }
 
 pub spec fn repeated(entry: Entry) -> [u32] {
@@ -83,7 +83,7 @@ pub proof fn expanding_keeps_the_order(entries: [Entry]) {
 }
 
 pub proof fn grouping_keeps_the_totals(cards: [u32]) {
-  require cards.size < word_count
+  require cards.size <= max_quantity
 
   claim is_canonical(grouped(cards)) and are_copies_of(cards, grouped(cards))
   claim are_copies_of(cards, singles(cards))
@@ -92,7 +92,7 @@ pub proof fn grouping_keeps_the_totals(cards: [u32]) {
 }
 
 proof fn grouping_adds_no_items(cards: [u32]) {
-  require cards.size < word_count
+  require cards.size <= max_quantity
 
   claim grouped(cards).size <= cards.size
 
@@ -122,7 +122,7 @@ pub proof fn each_expands(owned: [List<Entry>]) {
 }
 
 pub proof fn each_groups(lists: [List<u32>]) {
-  require every cards in lists { is_ascending(cards) and cards.size < word_count }
+  require every cards in lists { is_ascending(cards) and cards.size <= max_collection_size }
 
   claim are_two_forms(lists, each_grouped(lists))
   claim each_grouped(lists).sum(entries => entries.size) <= card_count(lists)

@@ -1,4 +1,5 @@
 // What a collection's entries say that its player owns.
+import ./limits { max_quantity }
 import ./ranks { is_ascending }
 
 part proofs/ownership
@@ -18,13 +19,13 @@ pub spec fn own_the_same(a: [Entry], b: [Entry]) -> Bool {
 }
 
 pub spec fn totals_fit(entries: [Entry]) -> Bool {
-  every card: u32 { total_of(entries, card) <= 4_294_967_295 }
+  every card: u32 { total_of(entries, card) <= max_quantity }
 }
 
 // This is the lowest card whose total doesn't fit.
 pub spec fn is_lowest_excess(entries: [Entry], card: u32) -> Bool {
-  total_of(entries, card) > 4_294_967_295
-    and every lower: u32 { lower >= card or total_of(entries, lower) <= 4_294_967_295 }
+  total_of(entries, card) > max_quantity
+    and every lower: u32 { lower >= card or total_of(entries, lower) <= max_quantity }
 }
 
 // There's one entry for each owned card, in ascending order, and no others.
@@ -52,7 +53,7 @@ spec fn owned_below(entries: [Entry], limit: Int) -> [Entry] {
   card = u32(limit - 1)
   total = total_of(entries, card)
   lower = owned_below(entries, limit - 1)
-  if 0 < total < 1 << 32 { lower + [Entry { card, quantity: u32(total) }] } else { lower }
+  if 0 < total <= max_quantity { lower + [Entry { card, quantity: u32(total) }] } else { lower }
 }
 
 pub spec fn each_canonical(collections: [List<Entry>]) -> [List<Entry>] {

@@ -84,7 +84,7 @@ spec fn View.has_left(self, cards: [u32], job: Job) -> Bool {
   (book, next, end) = (job.tables.book(), @progress.next, @progress.end)
   job.is_batch(@progress)
     and next < end
-    and job.collections[next].size <= u32.max_value()
+    and job.collections[next].size <= max_collection_size
     and book.with_size(
       Work { cards, state: @state }.all_pushed(job.spans()),
       job.collections[next].size,

@@ -4,7 +4,9 @@ part of batch
 pub proof fn lists_ascend(book: Codebook, batch: [u8]) {
   require layout_of(batch) is not :entries
 
-  claim every cards in lists_in(book, batch) { ranks.is_ascending(cards) and cards.size < 1 << 32 }
+  claim every cards in lists_in(book, batch) {
+    ranks.is_ascending(cards) and cards.size <= max_collection_size
+  }
 
   codebook.unpacked_cards_ascend(book, state_of(batch) else State.empty(), stated_count(batch))
 }

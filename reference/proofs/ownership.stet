@@ -39,7 +39,7 @@ pub proof fn only_one_canonical_form(owned: [Entry], entries: [Entry]) {
 pub proof fn first_excess_is_lowest(by_card: [Entry], at: Int) {
   require 0 <= at < by_card.size, totals_fit(by_card[..at])
   require every i in at..by_card.size { by_card[at].card <= by_card[i].card }
-  require total_of(by_card[..at + 1], by_card[at].card) >= 1 << 32
+  require total_of(by_card[..at + 1], by_card[at].card) > max_quantity
 
   claim is_lowest_excess(by_card, by_card[at].card)
 }
