@@ -14,7 +14,7 @@ import ./coder/catalog { Catalog }
 import ./coder/chunks { Outcome, chunk_at }
 import ./coder/copies
 import ./coder/counting
-import ./coder/distribution { Distribution, are_positive }
+import ./coder/distribution { Distribution }
 import ./coder/hand { Hand }
 import ./coder/multiset
 import ./coder/quantity_coder
@@ -35,7 +35,6 @@ import ./reference/collection { Work }
 import ./reference/entry_stack { entry_count }
 import ./reference/expansion
 import ./reference/ownership { all_totals_fit, each_canonical, is_canonical }
-import ./reference/ranks
 
 part entries, gifts, unpacking
 

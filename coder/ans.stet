@@ -7,7 +7,7 @@
 //
 // Each of `push` and `pop` undoes the other, in either order and for any range. Bits-back coding
 // depends on that, since it pops choices that were never pushed.
-import ../reference/stack as reference { State, pop_is, pop_of_word }
+import ../reference/stack as reference { State, pop_is }
 
 part proofs/ans
 

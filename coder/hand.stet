@@ -7,7 +7,7 @@ import ./row_sort
 import ./tally { Run }
 import ./distribution { Span }
 import ../reference/keys
-import ../reference/ranks { below, copies_of, inserted, is_ascending }
+import ../reference/ranks { below, inserted, is_ascending }
 import ../reference/symbols
 
 part proofs/hand

@@ -8,9 +8,9 @@ import cpu/simd512
 import ./ans { Stack }
 import ./distribution { Span }
 import ./lane_set { Lane, lane_count }
-import ./lane_math { Popped, Pushed, Word, divide, divide_one, multiply_add, takes_word }
+import ./lane_math { Popped, Word, divide, divide_one, multiply_add, takes_word }
 import ../reference/collection { with_position }
-import ../reference/stack { State, pop_is, pop_of_word, word_count }
+import ../reference/stack { State, word_count }
 import ../reference/symbols { with_slot, without_slot }
 
 part proofs/lanes

@@ -12,7 +12,7 @@ import ./pile { Pile }
 import ./tally { Run, Tally }
 import ../format/limits { max_collection_size }
 import ../reference/collection { Work }
-import ../reference/ranks { below, copies_of, is_ascending, is_sorting_of }
+import ../reference/ranks { is_ascending, is_sorting_of }
 
 // The caller has to record how many cards there are.
 pub fn push(edit stack: Stack, popularity: Distribution, sorted_cards: [u32]) {

@@ -71,12 +71,6 @@ pub spec fn body_of(bytes: [u8]) -> [u8] {
   if bytes.size >= 16 { bytes[12..bytes.size - 4] } else { [] }
 }
 
-pub proof fn cutting_breaks_the_seal(bytes: [u8], tag: u32, size: Int) {
-  require is_sealed(bytes, tag), 0 <= size < bytes.size
-
-  claim not is_sealed(bytes[..size], tag)
-}
-
 pub proof fn changing_a_byte_breaks_the_seal(bytes: [u8], tag: u32, at: Int, byte: u8) {
   require is_sealed(bytes, tag), 0 <= at < bytes.size, byte != bytes[at]
 

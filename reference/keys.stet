@@ -2,7 +2,7 @@
 // show that working on keys gives what working on cards would.
 import sorted/numbers
 import ./collection { Work, with_position }
-import ./ranks { below, copies_of, inserted, is_ascending, is_sorting_of }
+import ./ranks { below, copies_of, inserted, is_ascending }
 import ./stack { State, word_count }
 import ./symbols { Span, is_valid, with_slot, without_slot }
 

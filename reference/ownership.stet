@@ -1,6 +1,5 @@
 // What a collection's entries say that its player owns.
 import ./limits { max_quantity }
-import ./ranks { is_ascending }
 
 part proofs/ownership
 

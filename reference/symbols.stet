@@ -1,7 +1,7 @@
 // How a symbol is coded. There are 2^32 slots, and each known symbol owns a run of them. The slots
 // left at the end are an escape, after which any other symbol is spelled out.
 import leb128
-import ./stack { State, pop_undoes_push, push_undoes_pop, word_count }
+import ./stack { State, pop_undoes_push, word_count }
 
 // A run of slots, and the symbol that owns it.
 pub data Span { symbol: u32, start: u32, size: u32 }

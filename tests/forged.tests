@@ -3,7 +3,7 @@
 // the compiled vector code.
 import leb128
 import random
-import ../cardpack { BadBatch, Card, Entry, Model }
+import ../cardpack { BadBatch, Card, Model }
 import ./support/bytes { body_of, forged_batch, sealed }
 import ./support/players {
   any_players, copies_in, entries_of, mixed_hoard, owned, sample_lists, singles,

@@ -1,6 +1,6 @@
 // A slow and obvious encoder that shares no code with the package. A round trip would still pass if
 // the real encoder and decoder made the same mistake, and this comparison wouldn't.
-import cardpack { Card, Entry, Model }
+import cardpack { Card, Model }
 import leb128
 import random
 import xxh
