@@ -1,5 +1,6 @@
 // Counts what a model is learned from. The sample is cut into parts, and each core counts a part.
 import parallel
+import ./cache
 import ./census { Census }
 import ./chunks { Outcome, chunk_at }
 import ./distribution { are_positive }
@@ -51,13 +52,9 @@ simd fn count_part_of_lists(collections: [List<u32>]) -> PartCounts {
 
   var cards = Census.new(expected), sizes = Census.new(expected.isqrt())
   for i, collection in collections {
-    if collections.get(i + prefetch_distance) is some(later) {
-      later.prefetch(0)
-      later.prefetch(16)
-      later.prefetch(32)
-      later.prefetch(later.size - 1)
-    }
+    if collections.get(i + prefetch_distance) is some(later) { cache.prefetch_cards(later) }
 
+    // Where a collection is has to be fetched before its cards can be.
     collections.prefetch(i + 4 * prefetch_distance)
     sizes.add_all([batch.size_of(collection)])
     cards.add_all(collection)

@@ -6,6 +6,7 @@
 import cpu/simd
 import cpu/simd512
 import sorted/numbers
+import ./cache
 import ./catalog { Catalog, Key }
 import ./distribution { Span }
 import ./hand { Hand, Rank, max_hand_size, max_rows, row_size }
@@ -380,12 +381,7 @@ inline fn Encoder.take_next(edit self, lane: Lane, job: Job) -> Size {
 
   // The processor can't follow this many streams by itself.
   job.collections.prefetch(index - 4)
-  if job.collections.get(index - 1) is some(later) {
-    later.prefetch(0)
-    later.prefetch(16)
-    later.prefetch(32)
-    later.prefetch(later.size - 1)
-  }
+  if job.collections.get(index - 1) is some(later) { cache.prefetch_cards(later) }
 
   index
 }

@@ -8,6 +8,7 @@ import cpu/simd512
 import ./ans { Stack }
 import ./distribution { Span }
 import ./lane_set { Lane, lane_count }
+import ./cache
 import ./lane_math { Popped, Word, divide, divide_one, multiply_add, takes_word }
 import ../reference/collection { with_position }
 import ../reference/stack { State, word_count }
@@ -86,7 +87,7 @@ pub fn Lanes.put(edit self, lane: Lane, take stack: Stack) {
 
   // These will be wanted next.
   below = @deeper[lane].last_items(window_size)
-  for at in 0..below.size by 16 { below.prefetch(at) }
+  for at in 0..below.size by cache.words_per_line { below.prefetch(at) }
 }
 
 // Takes a lane's stack, and leaves it an empty one.

@@ -64,6 +64,9 @@ inline fn count_copies(edit counts: [u32], kinds: [u32], sorted_cards: [u32]) {
 
     kind += Int(card != latest)
     proof one_more_copy(kinds, sorted_cards, i, kind)
+
+    // Multiplying by 0 starts the count again at a new card. An `if` could become a branch, which
+    // would be mispredicted at the end of most runs.
     copies = 1 + copies * u32(card == latest)
     counts[kind] = copies
     latest = card
