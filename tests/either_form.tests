@@ -1,7 +1,7 @@
 // Every batch can be read as plain lists or as entries, whichever it was packed from.
 import cardpack { Card, Entry, Model, max_collection_size }
 import ./support/memory { within_megabytes }
-import ./support/players { copies_in, entries_of, most, ones_and_twos, owned }
+import ./support/players { copies_in, each_sorted, entries_of, most, ones_and_twos, owned }
 
 test "both forms of a collection come back in both forms" (players: List<List<(u8, u8)>>) {
   collections = players.map(pairs => {
@@ -15,7 +15,7 @@ test "both forms of a collection come back in both forms" (players: List<List<(u
   ] {
     for batch in [model.pack_entries_batch(collections), model.pack_batch(lists)] {
       expect model.unpack_entries_batch(batch) == collections.map(owned)
-      expect model.unpack_batch(batch) == lists.map(cards => cards.sorted())
+      expect model.unpack_batch(batch) == each_sorted(lists)
     }
   }
 }

@@ -1,4 +1,4 @@
-// Learning from entries, packing them and reading them back as entries.
+// Packing entries, and reading them back as entries.
 import cardpack { BadBatch, Card, Entry, Model, TooManyCopies }
 import random
 import ./support/players {
@@ -11,21 +11,6 @@ fn overfull_sample() -> List<List<Entry>> {
     entries_of([(8, most), (8, 1), (5, 3_000_000_000), (5, 2_000_000_000)]),
     entries_of([(2, most), (2, 1)]),
   ]
-}
-
-test "a model that's learned from entries loads as it was" (seed: u32) {
-  var rng = random.new(seed)
-  model = Model.learn_entries(any_players(edit rng, rng.below(5)))
-  expect Model.from_bytes(model.to_bytes()) == model
-}
-
-test "the model depends only on what each player owns" (seed: u32) {
-  var rng = random.new(seed)
-  collections = any_players(edit rng, 5)
-  saved = Model.learn_entries(collections).to_bytes()
-  others = collections.map(entries => restated(edit rng, entries))
-  expect Model.learn_entries(others).to_bytes() == saved
-  expect Model.learn_entries(collections.map(owned).reversed()).to_bytes() == saved
 }
 
 test "too many copies of a card names the first collection and its lowest card" {

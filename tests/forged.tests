@@ -6,7 +6,7 @@ import random
 import ../cardpack { BadBatch, Card, Model }
 import ./support/bytes { body_of, forged_batch, sealed }
 import ./support/players {
-  any_players, copies_in, entries_of, mixed_hoard, owned, sample_lists, singles,
+  any_players, copies_in, each_sorted, entries_of, mixed_hoard, owned, sample_lists, singles,
 }
 
 // This is just enough for `unpack` to use the lanes.
@@ -97,8 +97,7 @@ fn stack_in(batch: [u8]) -> List<u8> { copy body_of(batch)[10..] }
 test "a batch whose counts don't match its stack is refused" {
   model = Model.learn(sample_lists)
   stack = stack_in(model.pack_batch(sample_lists))
-  expect model.unpack_batch(forged_batch(model, 5, 12, stack))
-    == sample_lists.map(cards => cards.sorted())
+  expect model.unpack_batch(forged_batch(model, 5, 12, stack)) == each_sorted(sample_lists)
   for (collections, cards) in [(u64(5), u64(11)), (5, 13), (4, 12), (4, 8)] {
     expect model.unpack_batch(forged_batch(model, collections, cards, stack)) fails :malformed
   }
@@ -175,7 +174,7 @@ test "collections come back under a forged model" (seed: u32) {
     List.filled_by(rng.below(40), _ => known + Card(rng.below(30) / 29))
   })
 
-  expect model.unpack(model.pack(collections, 2)) == collections.map(cards => cards.sorted())
+  expect model.unpack(model.pack(collections, 2)) == each_sorted(collections)
 }
 
 test "a saved model with any one number forged loads or is refused" (seed: u32) {

@@ -3,6 +3,7 @@
 import cardpack { BadBatch, Card, Model }
 import crc
 import random
+import ./support/players { each_sorted }
 
 const batch_count = 300
 
@@ -27,7 +28,7 @@ fn any_collections(seed: Int, count: Size, kinds: Int) -> List<List<Card>> {
 fn expect_like_single_batches(model: Model, collections: [List<Card>], batch_size: Size) {
   batches = collections.chunks(batch_size).map(chunk => model.pack_batch(chunk))
   expect model.pack(collections, batch_size) == batches
-  expect model.unpack(batches) == collections.map(cards => cards.sorted())
+  expect model.unpack(batches) == each_sorted(collections)
 }
 
 test "many batches, with few or many kinds of card, some of them unknown" {

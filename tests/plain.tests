@@ -5,7 +5,7 @@ import leb128
 import random
 import xxh
 import ./support/bytes { sealed }
-import ./support/players { any_players, owned }
+import ./support/players { any_players, each_sorted, owned }
 
 const two_to_32 = 4_294_967_296
 
@@ -105,7 +105,7 @@ fn expect_plain_bytes(sample: [List<Card>], collections: [List<Card>]) {
     for collection in reverse collections { stack.push_cards(card_shares, size_shares, collection) }
     batch = sealed(tag, batch_body(model_body, collections.size, collections.flatten().size, stack))
     expect (model.pack_batch(collections) == batch) == (is_seeded == (tag == "CPB2"))
-    expect model.unpack_batch(batch) == collections.map(cards => cards.sorted())
+    expect model.unpack_batch(batch) == each_sorted(collections)
   }
 }
 

@@ -1,7 +1,9 @@
 // What packing saves: no batch is much larger than its ideal, and some known ones stay small.
 import cardpack { Card, Entry, Model }
 import random
-import ./support/players { entries_of, most, ones_and_twos, owned, sample_entries, singles }
+import ./support/players {
+  each_sorted, entries_of, most, ones_and_twos, owned, sample_entries, singles,
+}
 import ./support/prices { PriceList }
 
 const max_excess_bytes = 200.0
@@ -80,7 +82,7 @@ fn expect_near_ideal_as_lists(model: Model, collections: [List<Card>]) {
   for cards in collections { ideal += prices.ideal_bits(cards) / 8.0 }
   batch = model.pack_batch(collections)
   expect F64(batch.size) - ideal <= max_excess_bytes
-  expect model.unpack_batch(batch) == collections.map(cards => cards.sorted())
+  expect model.unpack_batch(batch) == each_sorted(collections)
 }
 
 fn expect_near_ideal_as_entries(model: Model, collections: [List<Entry>]) {
@@ -103,7 +105,7 @@ test "so does one collection that's just what its model expects, of any size" {
 fn expect_at_most(size: Size, model: Model, collections: [List<Card>]) {
   batch = model.pack_batch(collections)
   expect batch.size <= size
-  expect model.unpack_batch(batch) == collections.map(cards => cards.sorted())
+  expect model.unpack_batch(batch) == each_sorted(collections)
 }
 
 test "a million cards don't pay for their order, whether they're alone, last or first" {

@@ -51,6 +51,10 @@ pub fn owned(entries: [Entry]) -> List<Entry> {
   totals.keys().sorted().map(card => Entry { card, quantity: totals[card] })
 }
 
+pub fn each_sorted(collections: [List<Card>]) -> List<List<Card>> {
+  collections.map(collection => collection.sorted())
+}
+
 pub fn copies_in(entries: [Entry]) -> List<Card> {
   entries.flat_map(entry => List.filled(entry.quantity, entry.card))
 }
