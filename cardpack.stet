@@ -23,8 +23,8 @@ import ./coder/shares
 import ./coder/tables { Tables }
 import ./coder/totals
 import ./format/batch as batch_format {
-  Header, Layout, all_read_as_lists, all_lists_in, bytes_for, lists_in, reads_as_lists,
-  reads_as_entries, entries_in, all_entries_in, all_read_as_entries,
+  Header, Layout, all_entries_in, all_lists_in, all_read_as_entries, all_read_as_lists, bytes_for,
+  entries_in, lists_in, reads_as_entries, reads_as_lists,
 }
 import ./format/envelope
 import ./format/limits
@@ -237,6 +237,7 @@ pub fn Model.unpack_batch(
   collections.map(entries => copies.expand(entries))
 }
 
+// Tests ask this too, to be sure that they reach the lanes.
 internal fn Model.suits_lanes(self, batch_count: Size) -> Bool {
   shares.suit_lanes(@cards, batch_count)
 }

@@ -54,7 +54,7 @@ simd fn count_part_of_lists(collections: [List<u32>]) -> PartCounts {
   for i, collection in collections {
     if collections.get(i + prefetch_distance) is some(later) { cache.prefetch_cards(later) }
 
-    // Where a collection is has to be fetched before its cards can be.
+    // The list's own pointer is fetched earlier still, since it's needed to fetch the cards.
     collections.prefetch(i + 4 * prefetch_distance)
     sizes.add_all([batch.size_of(collection)])
     cards.add_all(collection)

@@ -6,9 +6,9 @@
 import cpu/simd
 import cpu/simd512
 import ./ans { Stack }
+import ./cache
 import ./distribution { Span }
 import ./lane_set { Lane, lane_count }
-import ./cache
 import ./lane_math { Popped, Word, divide, divide_one, multiply_add, takes_word }
 import ../reference/collection { with_position }
 import ../reference/stack { State, word_count }
