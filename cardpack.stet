@@ -152,7 +152,7 @@ pub fn Model.unpack(
   batches: [List<u8>],
   max_items: Size = system.default_decode_limit,
 ) -> List<List<Card>> fails BadBatch {
-  claim succeeds == all_read_as_lists(@book(), batches, max_items) by { cases succeeds }
+  claim succeeds == all_read_as_lists(@book(), batches, max_items)
   claim if succeeds { result == all_lists_in(@book(), batches) }
   claim if succeeds {
     result.size + codebook.card_count(result) <= batches.size * max_items

@@ -77,7 +77,7 @@ pub fn Model.unpack_entries(
   batches: [List<u8>],
   max_items: Size = system.default_decode_limit,
 ) -> List<List<Entry>> fails BadBatch {
-  claim succeeds == all_read_as_entries(@book(), batches, max_items) by { cases succeeds }
+  claim succeeds == all_read_as_entries(@book(), batches, max_items)
   claim if succeeds { result == all_entries_in(@book(), batches) }
   claim if fails bad {
     bad.index < batches.size

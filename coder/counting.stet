@@ -73,7 +73,6 @@ pub fn count_entries(sample: [List<Entry>]) -> Counts fails TooManyCopies {
     sample.size.ceil_div(part_size),
     index => count_part_of_entries(sample, index, part_size),
   )
-  prove every i in 0..outcomes.size { is_verdict_on(outcomes[i], sample, i, part_size) }
 
   var counts = Counts {}
   for index, outcome in outcomes {

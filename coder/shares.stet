@@ -159,9 +159,6 @@ fn share_bounds(
   var starts: List<Size> = [0]
   for i, count in counts {
     invariant starts.size == i + 1 and every k in 0..=i { starts[k] == total_count(batches[..k]) }
-    invariant every k in 0..=i {
-      every j in 0..k { starts[j] <= starts[k] }
-    }
 
     starts.push(try Size.of(starts[i] + try count))
   }

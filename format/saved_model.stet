@@ -56,11 +56,6 @@ pub fn open(bytes: [u8]) -> Contents fails Refusal {
       envelope.is_sealed(bytes, tag_for(saved.quantities))
         and is_body_of(envelope.body_of(bytes), saved)
     }
-  } by {
-    envelope.sealing_works(
-      tag_for(saved.quantities),
-      body_for(saved.cards, saved.sizes, saved.quantities),
-    )
   }
 
   has_quantities = bytes.le32(0) == quantity_tag

@@ -59,10 +59,6 @@ fn Origin.batch(self, packer: Model) -> List<u8> {
     }
     :unseeded(collections, stored) => {
       proof batch_format.a_batch_names_its_model(:lists, book, collections)
-      proof if is_countable {
-        batch_format.a_batch_states_its_counts(:lists, book, collections)
-      }
-
       stored
     }
   }

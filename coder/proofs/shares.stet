@@ -71,6 +71,8 @@ proof fn shares_join(
   if count > 0 {
     shares_join(book, batches, max_items, size, all, count - 1)
     (first, end) = (share_start(batches, size, count - 1), share_start(batches, size, count))
+
+    // The last share goes on from where those before it end.
     batch_format.collections_join(book, batches, first, end)
   }
 }
