@@ -51,7 +51,7 @@ fn Model.decode_lists(self, header: Header, take stack: Stack) -> List<List<Card
   claim never panics
   claim terminates
 
-  var collections = List<List<Card>>(), reader = Reader.new(header, stack)
+  var collections = List<List<Card>>(), reader = BatchReader.new(header, stack)
   for done in 0..header.collection_count {
     spec left = header.collection_count - done
 
@@ -84,7 +84,7 @@ fn Model.decode_entries(self, header: Header, take stack: Stack) -> List<List<En
   claim never panics
   claim terminates
 
-  var collections = List<List<Entry>>(), reader = Reader.new(header, stack)
+  var collections = List<List<Entry>>(), reader = BatchReader.new(header, stack)
   for done in 0..header.collection_count {
     spec left = header.collection_count - done
 
@@ -104,14 +104,14 @@ fn Model.decode_entries(self, header: Header, take stack: Stack) -> List<List<En
 
 // Takes a batch's collections off its stack, and checks that they're what its header says. An
 // entry has just one card on the stack, so `cards_left` counts entries too.
-type Reader { stack: Stack, cards_left: Size, hand: Hand }
+type BatchReader { stack: Stack, cards_left: Size, hand: Hand }
   claim @hand.holds([])
 
-inline fn Reader.new(header: Header, take stack: Stack) -> Reader {
-  Reader { stack, cards_left: header.card_or_entry_count, hand: Hand.new() }
+inline fn BatchReader.new(header: Header, take stack: Stack) -> BatchReader {
+  BatchReader { stack, cards_left: header.card_or_entry_count, hand: Hand.new() }
 }
 
-inline fn Reader.next_cards(edit self, model: Model) -> List<Card> fails Refusal {
+inline fn BatchReader.next_cards(edit self, model: Model) -> List<Card> fails Refusal {
   spec top = model.book().top((old self).stack.state())
 
   claim if top.cards.size > old @cards_left {
@@ -132,6 +132,6 @@ inline fn Reader.next_cards(edit self, model: Model) -> List<Card> fails Refusal
 }
 
 // After the last collection, there may be no cards and no bits left over.
-inline fn Reader.finish(self, layout: Layout) fails Refusal {
+inline fn BatchReader.finish(self, layout: Layout) fails Refusal {
   if @cards_left > 0 or not layout.is_starting_stack(@stack) { fail :malformed }
 }
